@@ -1,0 +1,33 @@
+# Notes
+
+## Open questions about the spec
+- **What if no two names clash, but three do?** Each pair can share a species while all of them share none. The app then offers nothing, and names a group that can't be the same wood.
+- **What if no name is recognized?** Every species would then "fit every recognized name". The app offers none.
+- **Does a region include the places within it?** No. A usage from "West Africa" says nothing about "Ghana". A name that's only approved elsewhere is unknown, and the app says where it's known.
+- **May an unapproved usage widen a result?** The spec only says that it can't narrow one. Here it does neither.
+- **Who approves a lone specialist's usages?** Nobody, until there's a second specialist. An admin isn't one.
+
+## Rules that must always hold
+Who may see and do what:
+- A visitor sees only the sign-in form. Accounts are by an admin's invitation, so that a specialist can't make a second account to get around the rule on approval.
+- Everyone who is signed in can read the dictionary, enter usages, check papers and save shipments.
+- Only a wood specialist approves, returns or retires a usage, or marks a species for extra checks.
+- Only an admin invites people, gives roles, disables accounts or sees email addresses.
+- Only the person who saved a shipment can see, change or delete it.
+
+The dictionary:
+- Every usage has a name, a region, at least one species and a source, and is in the name of whoever entered it.
+- Nobody approves a usage that she entered herself.
+- A specialist approves exactly the words that she was shown.
+- Only its author can reword or withdraw a usage, and only until it's approved. After that it can be retired, but never changed or removed.
+
+A check:
+- A name is recognized if it has an approved usage in its stated region. It then covers the species of all such usages.
+- A species is offered if, and only if, some name is recognized and the species fits every recognized name.
+- Unknown names are always reported separately, and never rule a species out.
+- A usage that's waiting, returned or retired makes no difference to the result.
+- Two names are said to clash if, and only if, both are recognized and they share no species.
+
+## Other rules that a user would notice
+- Names and regions are compared without regard to case, accents or punctuation, since papers often drop those. "IPE" is "Ipê", and "dark-red meranti" is "Dark Red Meranti".
+- A species is a genus and an epithet, such as Khaya ivorensis. "Khaya spp." and varieties are refused, since they would seem to clash with the species that they cover.
