@@ -1,0 +1,79 @@
+// Entering a usage.
+import editing { Draft }
+import router
+import widgets/combobox { MultiSelect, Option }
+import widgets/toasts
+import ../../share/spelling
+import ../../src/usages { Proposal }
+import ./layout { Field, Shell }
+
+view NewUsageScreen() at "/usages/new" in Shell {
+  var draft = Draft<Proposal>.blank()
+
+  <title>"Add a usage"</title>
+  <header>
+    <hgroup>
+      <h1>"Add a usage"</h1>
+      <p>"Record what one source says that a trade name means in one region."</p>
+    </hgroup>
+  </header>
+  <form
+    class="card measure"
+    edits={edit @draft}
+    key={1}
+    on.submit={
+      _ = await Server.usages.add(form)
+      form.reset()
+      toasts.show("Sent for review.", kind: :success)
+      router.push("/usages")
+    }
+  >
+    <UsageFields draft={edit @draft}/>
+  </form>
+}
+
+view UsageFields(edit draft: Draft<Proposal>) {
+  <div class="pair">
+    <Field label="Trade name" value={edit @draft.name} required/>
+    <Field label="Region" value={edit @draft.region} required/>
+  </div>
+  <SpeciesField species={edit @draft.species}/>
+  <div class="field">
+    <label>"Source" <textarea value={edit @draft.source} required></textarea></label>
+    <small>
+      "A document, a book, a web address or a person, precise enough for a specialist to check."
+    </small>
+  </div>
+  <footer>
+    <button class="primary">"Send for review"</button>
+    <button type="button" class="ghost" on.click={router.push("/usages")}>"Cancel"</button>
+  </footer>
+}
+
+view SpeciesField(edit species: Draft<List<Text>>) {
+  live chosen = (@species.value() else []).map(name => Option { value: name, label: name })
+
+  <div class="field">
+    <label for="species">"Species it covers"</label>
+    <MultiSelect
+      id="species"
+      form-part={edit @species}
+      allows_custom={true}
+      no_options=""
+      options={[]}
+      chosen={@chosen}
+      on.change={@species.set(value.map(option => option.value))}
+    >
+      view chip(option) {
+        if spelling.species_name(option.value) is some(name) {
+          <i class="latin">{name}</i>
+        } else {
+          <span class="danger">"{option.value} (not one species)"</span>
+        }
+      }
+    </MultiSelect>
+    <small>
+      "List every species that the source gives, such as Khaya ivorensis. Press Enter after each, or paste a list."
+    </small>
+  </div>
+}

@@ -1,0 +1,38 @@
+// A usage records that one source gives a trade name, in a region, to some species.
+import ../share/limits { max_species }
+import ../share/spelling { is_name, is_remark, key_of }
+
+// A form shows the message that follows each `where`.
+pub type TradeName = Text where is_name(it), "Enter a trade name of up to 80 characters."
+pub type Region = Text where is_name(it), "Enter a region of up to 80 characters."
+
+pub type Source = Text where is_remark(it), "Give the source, in up to 500 characters."
+
+pub type Reason = Text where is_remark(it), "Give a reason, in up to 500 characters."
+
+pub type SpeciesList = List<Text> where 1 <= it.size <= max_species
+
+// What the author wrote.
+pub data Entry { name: TradeName, region: Region, species: SpeciesList, source: Source }
+
+// Who did something, and when.
+pub data Stamp { user_id: Text, at: Moment }
+
+pub data Objection { stamp: Stamp, reason: Reason }
+
+pub type Status =
+  | waiting
+  | approved(Stamp)
+  | returned(Objection)
+  | retired(approval: Stamp, objection: Objection)
+
+pub data Usage { entry: Entry, author: Stamp, status: Status = :waiting }
+
+// A trade name in a region, spelled as they're compared.
+pub data Term { name: Text, region: Text }
+
+pub fn Term.new(name: Str, region: Str) -> Term {
+  Term { name: key_of(name), region: key_of(region) }
+}
+
+pub fn Entry.term(self) -> Term { Term(@name, @region) }
