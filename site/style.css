@@ -55,4 +55,6 @@ fieldset[name=code] { display: contents }
 .species-list > li { padding: .15rem .6rem; border-radius: var(--radius); background: var(--paper) }
 .source { color: var(--muted-foreground) }
 .source cite { color: var(--foreground); font-style: normal; white-space: pre-line }
-.trail { margin: 0; padding: 0; list-style: none; color: var(--muted-foreground); font-size: .8125rem }
+.trail { color: var(--muted-foreground); font-size: .8125rem }
+.usage > footer { display: flex; flex-wrap: wrap; gap: .5rem; margin-top: auto }
+.trail blockquote { margin: .5rem 0 0; color: var(--foreground); font-size: var(--font-size); white-space: pre-line }

@@ -1,10 +1,65 @@
 // Who may see and do what. Everyone who is signed in may read the dictionary. For anything else,
 // queries and mutations get their rows from these functions, and don't test the user themselves.
-import server/backend { User }
+import calls
+import server/backend { Tx, User }
+import ./roles { Role }
 import ./state { State }
-import ./usage { Usage }
+import ./usage { Status, Usage }
+
+// Whoever is asking.
+pub type Caller { id: Text, is_specialist: Bool }
+
+pub fn reader(user: User) -> Caller {
+  Caller { id: user.id, is_specialist: user.role == Role.specialist.rank() }
+}
+
+// A mutation goes by its Tx and not by its User, since that's what `State.rules` is proved from.
+fn writer(tx: Tx) -> Caller {
+  Caller { id: tx.user_id, is_specialist: tx.role == Role.specialist.rank() }
+}
+
+// ## Usages
+
+pub type UsageAction = approve | send_back | retire
+
+// Returns why the caller may not do this, or none if she may. The page offers just what this
+// allows.
+pub fn usage_refusal(caller: Caller, saved: Usage, action: UsageAction) -> Str? {
+  is_author = saved.author.user_id == caller.id
+  if refusal_by_role(action, caller.is_specialist, is_author) is some(reason) { return reason }
+  refusal_by_status(action, saved.status)
+}
+
+table refusal_by_role(action: UsageAction, is_specialist: Bool, is_author: Bool) -> Str? {
+  _                      | false | _    => "Only a wood specialist can do that."
+  :approve or :send_back | true  | true => "You entered this usage, so another specialist has to review it."
+  _                      | true  | _    => none
+}
+
+table refusal_by_status(action: UsageAction, status: Status) -> Str? {
+  _                      | :retired(_, _) => "That usage has been retired."
+  :retire                | :approved(_)   => none
+  :retire                | _              => "That usage isn't approved, so it can't be retired."
+  _                      | :approved(_)   => "That usage has already been approved."
+  :approve or :send_back | :returned(_)   => "That usage has been returned to its author."
+  _                      | _              => none
+}
+
+// Returns the usage if the caller may do `action` to it. Otherwise the page shows why she may not.
+pub fn usage_to(db: State, tx: Tx, action: UsageAction, id: Str) -> Usage {
+  saved = db.usages.get(id) else fail calls.not_found("That usage has been withdrawn.")
+  if usage_refusal(writer(tx), saved, action) is some(reason) { fail calls.forbidden(reason) }
+  saved
+}
 
 // The newest comes first.
 pub fn own_usages(db: State, user: User) -> List<(Text, Usage)> {
   db.usages.all_with_key(it => it.author, user.id).reversed().to_list()
+}
+
+// The oldest comes first.
+pub fn reviewable_usages(db: State, user: User) -> List<(Text, Usage)> {
+  caller = reader(user)
+  waiting = db.usages.all_by(it => it.waiting_since).to_list()
+  waiting.filter(((_, saved)) => usage_refusal(caller, saved, :approve) is none)
 }

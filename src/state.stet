@@ -5,6 +5,7 @@ import server/saved_state
 import server/store
 import ./roles { Role }
 import ./usage { Usage }
+import ./usage_rules
 
 // A form shows the message that follows each `where`.
 pub type UserName = Text
@@ -13,12 +14,14 @@ pub type UserName = Text
 pub data UsageIndexes {
   name: store.Index<Text>,  // the trade name's key
   author: store.Index<Text>,
+  waiting_since: store.Index<Moment>,
 }
 
 pub UsageIndexes is store.Indexes<Text, Usage> {
   fn add_keys(edit self, _id: Text, usage: Usage) {
     @name.add(usage.entry.term().name)
     @author.add(usage.author.user_id)
+    if usage.status is :waiting { @waiting_since.add(usage.author.at) }
   }
 }
 
@@ -59,13 +62,26 @@ pub State is saved_state.Stored {
       only_own_name or tx.role >= Role.admin.rank(),
     )
 
-    starts_waiting = usages.all_changes(before.usages, (_, old_usage, new_usage) => {
-      usage = new_usage else return true
-      old_usage is not none or (usage.author.user_id == tx.user_id and usage.status is :waiting)
+    is_specialist = tx.role == Role.specialist.rank()
+
+    // This follows from the next rule, but is stated by itself so that a slip there can't undo it.
+    no_own_approval = usages.all_new_values(
+      before.usages,
+      usage => (usage.approver_id(), usage.author.user_id),
+      ((approver_id, author_id)) => approver_id != author_id,
+    )
+    kept_no_own_approval =
+      tx.keeps_rule("nobody approves a usage that she entered", no_own_approval)
+    proved require kept_no_own_approval
+
+    follows_review = usages.all_changes(before.usages, (_, old_usage, new_usage) => {
+      usage_rules.is_allowed(old_usage, new_usage, tx.user_id, is_specialist)
     })
 
-    kept_starts_waiting =
-      tx.keeps_rule("a new usage waits, in the name of whoever entered it", starts_waiting)
-    proved require kept_starts_waiting
+    kept_follows_review = tx.keeps_rule(
+      "only its author words a usage, and only a specialist decides on it",
+      follows_review,
+    )
+    proved require kept_follows_review
   }
 }

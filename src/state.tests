@@ -1,8 +1,10 @@
 // These tests break each rule in `State.rules` on purpose. The mutations never do, so nothing else
 // would notice if a rule were weakened or removed.
-import ./usage { Entry, Stamp, Status }
+import ./usage { Entry, Objection, Stamp, Status }
 
 fn stamp(user_id: Str) -> Stamp { Stamp { user_id, at: Moment.epoch() } }
+
+fn objection(user_id: Str) -> Objection { Objection { stamp: stamp(user_id), reason: "Unsourced" } }
 
 fn teak(author_id: Str, status: Status = :waiting, region: Str = "Myanmar") -> Usage {
   entry = Entry { name: "Teak", region, species: ["Tectona grandis"], source: "A permit" }
@@ -42,4 +44,37 @@ test "a new usage waits, in the name of whoever entered it" {
   expect may_change("ann", none, teak("ann"))
   expect not may_change(each("bo", "sam"), none, teak("ann"))
   expect not may_change("ann", none, teak("ann", :approved(stamp("sam"))))
+}
+
+test "only a specialist approves a usage, in her own name, and never one that she entered" {
+  expect may_change("sam", teak("sue"), teak("sue", :approved(stamp("sam"))))
+  expect not may_change("sam", teak("sam"), teak("sam", :approved(stamp(each("sam", "sue")))))
+  expect not may_change("sam", teak("sam"), teak("ann", :approved(stamp("sam"))))
+
+  other = each("bo", "admin", "")
+  expect not may_change(other, teak("ann"), teak("ann", :approved(stamp(other))))
+}
+
+test "a specialist can't reword a usage, before she approves it or as she does" {
+  status: Status = each(:waiting, :approved(stamp("sam")))
+  expect not may_change("sam", teak("ann"), teak("ann", status, region: "Laos"))
+}
+
+test "only a specialist returns or retires a usage, and retiring keeps its approval" {
+  approved = teak("ann", :approved(stamp("sue")))
+  user_id = each("sam", "ann", "admin")
+  returned = teak("ann", :returned(objection(user_id)))
+  retired = teak("ann", :retired(stamp("sue"), objection(user_id)))
+  expect may_change(user_id, teak("ann"), returned) == (user_id == "sam")
+  expect may_change(user_id, approved, retired) == (user_id == "sam")
+  expect not may_change("sam", approved, teak("ann", :retired(stamp("sam"), objection("sam"))))
+}
+
+test "only its author rewords or removes a usage, and only before it's approved" {
+  reworded_or_removed: Usage? = each(teak("ann", region: "Laos"), none)
+  open = teak("ann", each(:waiting, :returned(objection("sam"))))
+  closed = teak("ann", each(:approved(stamp("sam")), :retired(stamp("sam"), objection("sam"))))
+  expect may_change("ann", open, reworded_or_removed)
+  expect not may_change(each("bo", "sam", "admin"), open, reworded_or_removed)
+  expect not may_change(each("ann", "sam"), closed, reworded_or_removed)
 }

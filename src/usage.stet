@@ -28,6 +28,14 @@ pub type Status =
 
 pub data Usage { entry: Entry, author: Stamp, status: Status = :waiting }
 
+// A usage keeps its approval when it's retired.
+pub fn Usage.approver_id(self) -> Text? {
+  match @status {
+    :approved(stamp) | :retired(stamp, _) => stamp.user_id
+    :waiting | :returned(_) => none
+  }
+}
+
 // A trade name in a region, spelled as they're compared.
 pub data Term { name: Text, region: Text }
 

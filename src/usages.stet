@@ -1,31 +1,19 @@
-// What an author does with her usages, and how any usage is shown.
+// What an author does with her usages.
 import calls
 import unicode
 import server/backend { Tx, User }
 import ../share/limits { max_species }
 import ../share/spelling
 import ./access
-import ./account
+import ./showing { ShownUsage }
 import ./state { State }
 import ./usage { Entry, Region, Source, SpeciesList, Stamp, TradeName, Usage }
 
 // An entry as it was typed, before its species have been checked.
 pub data Proposal { name: TradeName, region: Region, species: List<Text>, source: Source }
 
-pub data Signature { name: Text, at: Moment }
-
-pub data ShownUsage { key id: Text, entry: Entry, author: Signature }
-
-pub fn signature(db: State, stamp: Stamp) -> Signature {
-  Signature { name: account.name_of(db, stamp.user_id), at: stamp.at }
-}
-
-pub fn shown(db: State, id: Str, saved: Usage) -> ShownUsage {
-  ShownUsage { id, entry: saved.entry, author: signature(db, saved.author) }
-}
-
 export query mine(user: User, db: State) -> List<ShownUsage> {
-  access.own_usages(db, user).map(((id, saved)) => shown(db, id, saved))
+  access.own_usages(db, user).map(((id, saved)) => ShownUsage(db, user, id, saved))
 }
 
 export mutation add(edit db: State, edit tx: Tx, proposal: Proposal) -> Text {

@@ -6,6 +6,7 @@ import widgets/dialog
 import widgets/menus
 import widgets/toasts
 import ../../src/account { Me }
+import ../../src/review
 import ./sign_in { SignInAgain }
 
 // Goes around every screen.
@@ -27,6 +28,7 @@ pub view Layout(children: view()) {
 // Goes around the screens that need an account.
 pub view Shell(children: view()) in Layout {
   live me = await Server.account.me()
+  live to_review = await Server.review.count()
 
   task live { await Server.follow_changes() }
 
@@ -37,6 +39,12 @@ pub view Shell(children: view()) in Layout {
         <a href="/usages" aria-current={current(["usages"])}>
           <Icon name={icons.notebook_pen}/>"My usages"
         </a>
+        if @me.role is :specialist {
+          <a href="/review" aria-current={current(["review"])}>
+            <Icon name={icons.stamp}/>"Review"
+            if @to_review > 0 { <span class="badge primary">{@to_review}</span> }
+          </a>
+        }
       </nav>
       <div class="row"><AccountMenu me={@me}/></div>
     </header>

@@ -1,0 +1,68 @@
+// What this person may do to a usage. Each call sends the words that she saw, so that the server
+// can refuse it if they've changed.
+import calls
+import icons { Icon }
+import widgets/dialog
+import ../../src/review
+import ../../src/showing { ShownUsage, Wording }
+import ../../src/usage { Reason }
+
+table Objection | verb: Str | effect: Str {
+  send_back     | "Return"  | "Its author can correct it and send it again."
+  retire        | "Retire"  | "It will stop counting in checks, for good, but stay on record."
+}
+
+pub view UsageButtons(usage: ShownUsage) {
+  live decision = calls.deciding_on(Wording { id: usage.id, entry: usage.entry })
+  live title = "{usage.entry.name} in {usage.entry.region}"
+  var objection: Objection? = none
+
+  <footer>
+    if usage.actions.has(:approve) {
+      <button
+        class="primary"
+        aria-label="Approve {@title}"
+        on.click={await Server.review.approve(@decision.seen)}
+      >
+        <Icon name={icons.check}/>"Approve"
+      </button>
+    }
+    if usage.actions.has(:send_back) {
+      <button aria-label="Return {@title}" on.click={@objection = :send_back}>"Return…"</button>
+    }
+    if usage.actions.has(:retire) {
+      <button class="small" aria-label="Retire {@title}" on.click={@objection = :retire}>
+        "Retire…"
+      </button>
+    }
+  </footer>
+  if @objection is some(objection) {
+    <ReasonDialog
+      objection={objection}
+      title={@title}
+      on.close={@objection = none}
+      on.give={
+        match objection {
+          :send_back => await Server.review.send_back(@decision.seen, value)
+          :retire => await Server.review.retire(@decision.seen, value)
+        }
+        @objection = none
+      }
+    />
+  }
+}
+
+view ReasonDialog(objection: Objection, title: Str, on.give: Reason, on.close) {
+  fn give(reason: Reason) { await on.give(reason) }
+
+  <dialog.Dialog aria-label="{objection.verb} this usage?" on.close={on.close()}>
+    <form on.submit={await give(form)}>
+      <hgroup><h2>"{objection.verb} {title}?"</h2><p>{objection.effect}</p></hgroup>
+      <div><label>"Reason" <textarea name="reason" required autofocus></textarea></label></div>
+      <footer>
+        <button class="danger">"{objection.verb} it"</button>
+        <button type="button" on.click={on.close()}>"Cancel"</button>
+      </footer>
+    </form>
+  </dialog.Dialog>
+}

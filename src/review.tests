@@ -1,0 +1,112 @@
+import tasks
+import test_tabs { css }
+import server/scenarios { TestClient, becomes_true }
+import ./account { joined, signed_in }
+import ./main { play }
+import ./people { invited }
+import ./usages { enter_teak, proposal }
+
+with scenarios
+
+pub fn specialist(name: Str) -> TestClient { invited(name, :specialist).0 }
+
+pub fn newest(author: TestClient) -> ShownUsage { copy author.send(Server.usages.mine())[0] }
+
+// The author's newest usage, as a page would send it back.
+pub fn seen_newest(author: TestClient) -> Seen<Wording> {
+  shown = newest(author)
+  Seen.of(Wording { id: shown.id, entry: shown.entry })
+}
+
+test "a specialist works through the queue, oldest first, and the author sees what she decided"
+    with test_tabs {
+  play(() => {
+    ann = joined("ann")
+    _ = enter_teak(ann)
+    _ = ann.send(Server.usages.add(proposal("Iroko", "Ghana", "Milicia excelsa")))
+    tab = specialist("sam").open_tab("/review")
+    expect tab.texts(css(".usage h3")) == ["Teak in Myanmar", "Iroko in Ghana"]
+    expect tab.texts(css("nav .badge")) == ["2"]
+
+    tab.click("Approve Teak in Myanmar")
+    expect tab.texts(css("nav .badge")) == ["1"]
+    tab.click("Return Iroko in Ghana")
+    tab.type("Reason", "Which permit?")
+    tab.click("Return it")
+    expect tab.has_text(css(".empty"), "Nothing is waiting")
+
+    mine = ann.open_tab("/usages")
+    expect mine.texts(css(".usage .status")) == ["Returned", "Approved"]
+    expect mine.texts(css(".usage blockquote")) == ["Which permit?"]
+    expect mine.is_visible("Approved by sam on Mar 1, 2027")
+  })
+}
+
+test "a specialist's own usage is left for another specialist" {
+  play(() => {
+    (sam, sue) = (specialist("sam"), specialist("sue"))
+    _ = enter_teak(sam)
+    expect sam.send(Server.review.queue()).is_empty() and sam.send(Server.review.count()) == 0
+    expect not newest(sam).actions.has(:approve)
+    expect sam.send(Server.review.approve(seen_newest(sam))) fails e
+      and e.message == "You entered this usage, so another specialist has to review it."
+    sue.send(Server.review.approve(seen_newest(sam)))
+    expect newest(sam).status is :approved(by) and by.name == "sue"
+  })
+}
+
+test "an auditor who is promoted still can't approve what she entered before" {
+  play(() => {
+    (ann, ann_id) = invited("ann")
+    _ = enter_teak(ann)
+    signed_in("admin").send(Server.people.set_role(ann_id, :specialist))
+    expect ann.send(Server.review.approve(seen_newest(ann))) fails e
+      and e.message.starts_with("You entered this usage")
+  })
+}
+
+test "neither an auditor nor an admin decides on a usage" {
+  play(() => {
+    (ann, (other, _)) = (joined("ann"), invited("bo", each(:auditor, :admin)))
+    _ = enter_teak(ann)
+    (seen, refusal) = (seen_newest(ann), "Only a wood specialist can do that.")
+    expect other.send(Server.review.approve(seen)) fails e and e.message == refusal
+    expect other.send(Server.review.send_back(seen, "No")) fails e and e.message == refusal
+    specialist("sam").send(Server.review.approve(seen))
+    expect other.send(Server.review.retire(seen, "No")) fails e and e.message == refusal
+  })
+}
+
+test "only an approved usage is retired, and then it stays so" {
+  play(() => {
+    (ann, sam) = (joined("ann"), specialist("sam"))
+    _ = enter_teak(ann)
+    seen = seen_newest(ann)
+    expect sam.send(Server.review.retire(seen, "Outdated")) fails e
+      and e.message.contains("isn't approved")
+    sam.send(Server.review.approve(seen))
+    sam.send(Server.review.retire(seen, "Outdated"))
+    expect sam.send(Server.review.approve(seen)) fails e
+      and e.message == "That usage has been retired."
+    expect newest(ann).status is :retired(_, _, "Outdated")
+  })
+}
+
+test "of two specialists who decide at once, exactly one has her way" {
+  play(() => {
+    (ann, sam, sue) = (joined("ann"), specialist("sam"), specialist("sue"))
+    _ = enter_teak(ann)
+    seen = seen_newest(ann)
+    simulate(only: [], () => {
+      statuses = tasks.map_index(2, i => {
+        if i == 0 {
+          sam.post_call(Server.review.approve(seen)).status()
+        } else {
+          sue.post_call(Server.review.send_back(seen, "No")).status()
+        }
+      })
+
+      expect statuses == if newest(ann).status is :approved(_) { [200, 403] } else { [403, 200] }
+    })
+  })
+}

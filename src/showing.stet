@@ -1,0 +1,46 @@
+// A usage as the page gets it, with people's names in place of their ids.
+import server/backend { User }
+import ./access { UsageAction }
+import ./account
+import ./state { State }
+import ./usage { Entry, Stamp, Usage }
+
+pub data Signature { name: Text, at: Moment }
+
+pub fn Signature.new(db: State, stamp: Stamp) -> Signature {
+  Signature { name: account.name_of(db, stamp.user_id), at: stamp.at }
+}
+
+pub type ShownStatus =
+  | waiting
+  | approved(Signature)
+  | returned(by: Signature, reason: Text)
+  | retired(approval: Signature, by: Signature, reason: Text)
+
+// The words that someone was shown. A decision sends this back, and is refused if they've changed.
+pub data Wording { id: Text, entry: Entry }
+
+pub data ShownUsage {
+  key id: Text,
+  entry: Entry,
+  author: Signature,
+  status: ShownStatus,
+  actions: List<UsageAction>,  // what this user may do to it
+}
+
+pub fn ShownUsage.new(db: State, user: User, id: Str, saved: Usage) -> ShownUsage {
+  caller = access.reader(user)
+  ShownUsage {
+    id,
+    entry: saved.entry,
+    author: Signature(db, saved.author),
+    status: match saved.status {
+      :waiting => :waiting
+      :approved(stamp) => :approved(Signature(db, stamp))
+      :returned(objection) => :returned(Signature(db, objection.stamp), objection.reason)
+      :retired(approval, objection) =>
+        :retired(Signature(db, approval), Signature(db, objection.stamp), objection.reason)
+    },
+    actions: UsageAction.all.filter(action => access.usage_refusal(caller, saved, action) is none),
+  }
+}

@@ -1,0 +1,30 @@
+// How a saved usage may change. `State.rules` holds every mutation to this.
+import ./usage { Usage }
+
+// A usage is none before it's added, and after it's removed.
+pub fn is_allowed(before: Usage?, after: Usage?, user_id: Str, is_specialist: Bool) -> Bool {
+  if is_authors_change(before, after, user_id) { return true }
+  is_specialist and before is some(was) and after is some(now) and is_decision(was, now, user_id)
+}
+
+// An author adds, rewords or withdraws what has never been approved. What she leaves is waiting.
+fn is_authors_change(before: Usage?, after: Usage?, user_id: Str) -> Bool {
+  if before is some(was) and (was.author.user_id != user_id or was.approver_id() is not none) {
+    return false
+  }
+
+  now = after else return true
+  now.author.user_id == user_id and now.status is :waiting
+}
+
+// A decision changes only the status, and is signed by whoever made it.
+fn is_decision(before: Usage, after: Usage, user_id: Str) -> Bool {
+  if after.entry != before.entry or after.author != before.author { return false }
+  match (before.status, after.status) {
+    (:waiting, :approved(stamp)) => stamp.user_id == user_id and before.author.user_id != user_id
+    (:waiting, :returned(objection)) => objection.stamp.user_id == user_id
+    (:approved(approval), :retired(kept, objection)) =>
+      kept == approval and objection.stamp.user_id == user_id
+    else => false
+  }
+}
