@@ -14,13 +14,13 @@ pub fn reader(user: User) -> Caller {
 }
 
 // A mutation goes by its Tx and not by its User, since that's what `State.rules` is proved from.
-fn writer(tx: Tx) -> Caller {
+pub fn writer(tx: Tx) -> Caller {
   Caller { id: tx.user_id, is_specialist: tx.role == Role.specialist.rank() }
 }
 
 // ## Usages
 
-pub type UsageAction = approve | send_back | retire
+pub type UsageAction = reword | withdraw | approve | send_back | retire
 
 // Returns why the caller may not do this, or none if she may. The page offers just what this
 // allows.
@@ -31,9 +31,11 @@ pub fn usage_refusal(caller: Caller, saved: Usage, action: UsageAction) -> Str? 
 }
 
 table refusal_by_role(action: UsageAction, is_specialist: Bool, is_author: Bool) -> Str? {
-  _                      | false | _    => "Only a wood specialist can do that."
-  :approve or :send_back | true  | true => "You entered this usage, so another specialist has to review it."
-  _                      | true  | _    => none
+  :reword or :withdraw   | _     | true  => none
+  :reword or :withdraw   | _     | false => "Only the person who entered a usage can change it."
+  _                      | false | _     => "Only a wood specialist can do that."
+  :approve or :send_back | true  | true  => "You entered this usage, so another specialist has to review it."
+  _                      | true  | _     => none
 }
 
 table refusal_by_status(action: UsageAction, status: Status) -> Str? {
@@ -46,9 +48,9 @@ table refusal_by_status(action: UsageAction, status: Status) -> Str? {
 }
 
 // Returns the usage if the caller may do `action` to it. Otherwise the page shows why she may not.
-pub fn usage_to(db: State, tx: Tx, action: UsageAction, id: Str) -> Usage {
+pub fn usage_to(db: State, caller: Caller, action: UsageAction, id: Str) -> Usage {
   saved = db.usages.get(id) else fail calls.not_found("That usage has been withdrawn.")
-  if usage_refusal(writer(tx), saved, action) is some(reason) { fail calls.forbidden(reason) }
+  if usage_refusal(caller, saved, action) is some(reason) { fail calls.forbidden(reason) }
   saved
 }
 

@@ -1,7 +1,7 @@
 // What a wood specialist decides about usages.
 import calls { Seen }
 import server/backend { Tx, User }
-import ./access { UsageAction }
+import ./access
 import ./showing { ShownUsage, Wording }
 import ./state { State }
 import ./usage { Objection, Reason, Stamp, Usage }
@@ -18,27 +18,20 @@ export query queue(user: User, db: State) -> List<ShownUsage> {
 export query count(user: User, db: State) -> Int { access.reviewable_usages(db, user).size }
 
 export mutation approve(edit db: State, edit tx: Tx, seen: Seen<Wording>) {
-  saved = as_seen(db, tx, :approve, seen)
+  saved = showing.as_seen(db, tx, :approve, seen)
   approval = Stamp { user_id: tx.user_id, at: tx.now }
   db.usages.put(seen.value.id, Usage { ..saved, status: :approved(approval) })
 }
 
 export mutation send_back(edit db: State, edit tx: Tx, seen: Seen<Wording>, reason: Reason) {
-  saved = as_seen(db, tx, :send_back, seen)
+  saved = showing.as_seen(db, tx, :send_back, seen)
   db.usages.put(seen.value.id, Usage { ..saved, status: :returned(objection(tx, reason)) })
 }
 
 export mutation retire(edit db: State, edit tx: Tx, seen: Seen<Wording>, reason: Reason) {
-  saved = as_seen(db, tx, :retire, seen)
+  saved = showing.as_seen(db, tx, :retire, seen)
   :approved(approval) = saved.status else panic("only an approved usage may be retired")
   db.usages.put(seen.value.id, Usage { ..saved, status: :retired(approval, objection(tx, reason)) })
-}
-
-fn as_seen(db: State, tx: Tx, action: UsageAction, seen: Seen<Wording>) -> Usage {
-  id = seen.value.id
-  saved = access.usage_to(db, tx, action, id)
-  seen.check_unchanged(Wording { id, entry: saved.entry })
-  saved
 }
 
 fn objection(tx: Tx, reason: Reason) -> Objection {

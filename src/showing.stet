@@ -1,5 +1,6 @@
 // A usage as the page gets it, with people's names in place of their ids.
-import server/backend { User }
+import calls { Seen }
+import server/backend { Tx, User }
 import ./access { UsageAction }
 import ./account
 import ./state { State }
@@ -43,4 +44,13 @@ pub fn ShownUsage.new(db: State, user: User, id: Str, saved: Usage) -> ShownUsag
     },
     actions: UsageAction.all.filter(action => access.usage_refusal(caller, saved, action) is none),
   }
+}
+
+// Returns the saved usage, if the caller may do `action` to it and it reads as it did on her
+// screen.
+pub fn as_seen(db: State, tx: Tx, action: UsageAction, seen: Seen<Wording>) -> Usage {
+  id = seen.value.id
+  saved = access.usage_to(db, access.writer(tx), action, id)
+  seen.check_unchanged(Wording { id, entry: saved.entry })
+  saved
 }

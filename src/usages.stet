@@ -1,16 +1,20 @@
 // What an author does with her usages.
-import calls
+import calls { Edit, Seen }
 import unicode
 import server/backend { Tx, User }
 import ../share/limits { max_species }
 import ../share/spelling
 import ./access
-import ./showing { ShownUsage }
+import ./showing { ShownUsage, Wording }
 import ./state { State }
 import ./usage { Entry, Region, Source, SpeciesList, Stamp, TradeName, Usage }
 
 // An entry as it was typed, before its species have been checked.
 pub data Proposal { name: TradeName, region: Region, species: List<Text>, source: Source }
+
+fn Proposal.new(entry: Entry) -> Proposal {
+  Proposal { name: entry.name, region: entry.region, species: entry.species, source: entry.source }
+}
 
 export query mine(user: User, db: State) -> List<ShownUsage> {
   access.own_usages(db, user).map(((id, saved)) => ShownUsage(db, user, id, saved))
@@ -21,6 +25,24 @@ export mutation add(edit db: State, edit tx: Tx, proposal: Proposal) -> Text {
   id = tx.new_id()
   db.usages.insert(id, Usage { entry, author: Stamp { user_id: tx.user_id, at: tx.now } })
   id
+}
+
+// What the author's form starts from.
+export query wording(user: User, db: State, id: Text) -> Proposal {
+  Proposal(access.usage_to(db, access.reader(user), :reword, id).entry)
+}
+
+// A usage that was returned goes back to the specialists, even if its words are the same.
+export mutation reword(edit db: State, edit tx: Tx, id: Text, change: Edit<Proposal>) -> Proposal {
+  saved = access.usage_to(db, access.writer(tx), :reword, id)
+  entry = read_entry(change.over(Proposal(saved.entry)))
+  db.usages.put(id, Usage { entry, author: Stamp { user_id: tx.user_id, at: tx.now } })
+  Proposal(entry)
+}
+
+export mutation withdraw(edit db: State, edit tx: Tx, seen: Seen<Wording>) {
+  _ = showing.as_seen(db, tx, :withdraw, seen)
+  db.usages.remove(seen.value.id)
 }
 
 fn read_entry(proposal: Proposal) -> Entry {

@@ -2,6 +2,7 @@ import test_tabs { BrowserTab, css }
 import server/scenarios { TestClient, anonymous, kill, start, wait }
 import ./account { joined }
 import ./main { play }
+import ./review { newest, seen_newest, specialist }
 
 with scenarios
 
@@ -74,5 +75,65 @@ test "each auditor's list has only her own usages, and a visitor can't add one" 
     _ = enter_teak(joined("ann"))
     expect joined("bo").send(Server.usages.mine()).is_empty()
     expect enter_teak(anonymous()) fails e and e.kind is :signed_out
+  })
+}
+
+fn move_teak_to_laos(author: TestClient, id: Str) {
+  change = Edit.of(
+    proposal("Teak", "Myanmar", "Tectona grandis"),
+    proposal("Teak", "Laos", "Tectona grandis"),
+  )
+  _ = author.send(Server.usages.reword(id, change))
+}
+
+test "an author corrects a returned usage, which waits again, and then withdraws it"
+    with test_tabs {
+  play(() => {
+    (ann, sam) = (joined("ann"), specialist("sam"))
+    _ = enter_teak(ann)
+    sam.send(Server.review.send_back(seen_newest(ann), "Which permit?"))
+    expect sam.send(Server.review.approve(seen_newest(ann))) fails e
+      and e.message.contains("returned")
+
+    tab = ann.open_tab("/usages")
+    tab.click("Edit Teak in Myanmar")
+    tab.type("Source", "Permit 114")
+    tab.click("Send for review")
+    expect tab.texts(css(".usage .status")) == ["Waiting"]
+    expect sam.send(Server.review.queue()).map(shown => shown.entry.source) == ["Permit 114"]
+
+    seen = seen_newest(ann)
+    tab.click("Withdraw Teak in Myanmar")
+    tab.click("Withdraw it")
+    expect tab.count(css(".usage")) == 0
+    expect sam.send(Server.review.approve(seen)) fails e
+      and e.message == "That usage has been withdrawn."
+  })
+}
+
+test "a usage that was reworded after the specialist read it isn't approved" {
+  play(() => {
+    (ann, sam) = (joined("ann"), specialist("sam"))
+    id = enter_teak(ann)
+    seen = seen_newest(ann)
+    move_teak_to_laos(ann, id)
+    expect sam.send(Server.review.approve(seen)) fails e and e.code == "changed_elsewhere"
+    expect newest(ann).status is :waiting
+  })
+}
+
+test "nobody else changes a usage, and nor does its author once it's approved" {
+  play(() => {
+    (ann, sam) = (joined("ann"), specialist("sam"))
+    id = enter_teak(ann)
+    seen = seen_newest(ann)
+    expect move_teak_to_laos(sam, id) fails e and e.message.starts_with("Only the person")
+    expect sam.send(Server.usages.withdraw(seen)) fails e
+      and e.message.starts_with("Only the person")
+    sam.send(Server.review.approve(seen))
+    expect move_teak_to_laos(ann, id) fails e and e.message.contains("already been approved")
+    expect ann.send(Server.usages.withdraw(seen)) fails e
+      and e.message.contains("already been approved")
+    expect newest(ann).actions.is_empty()
   })
 }

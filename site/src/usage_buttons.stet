@@ -6,6 +6,7 @@ import widgets/dialog
 import ../../src/review
 import ../../src/showing { ShownUsage, Wording }
 import ../../src/usage { Reason }
+import ../../src/usages
 
 table Objection | verb: Str | effect: Str {
   send_back     | "Return"  | "Its author can correct it and send it again."
@@ -17,7 +18,21 @@ pub view UsageButtons(usage: ShownUsage) {
   live title = "{usage.entry.name} in {usage.entry.region}"
   var objection: Objection? = none
 
+  fn withdraw() {
+    if await dialog.confirm("Withdraw {@title}?", accept: "Withdraw it", is_destructive: true) {
+      await Server.usages.withdraw(@decision.seen)
+    }
+  }
+
   <footer>
+    if usage.actions.has(:reword) {
+      <a class="button small" href="/usages/{usage.id}/edit" aria-label="Edit {@title}">"Edit"</a>
+    }
+    if usage.actions.has(:withdraw) {
+      <button class="small ghost" aria-label="Withdraw {@title}" on.click={await withdraw()}>
+        "Withdraw"
+      </button>
+    }
     if usage.actions.has(:approve) {
       <button
         class="primary"

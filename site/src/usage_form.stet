@@ -1,4 +1,4 @@
-// Entering a usage.
+// Entering a usage, and correcting one.
 import editing { Draft }
 import router
 import widgets/combobox { MultiSelect, Option }
@@ -24,6 +24,26 @@ view NewUsageScreen() at "/usages/new" in Shell {
     on.submit={
       _ = await Server.usages.add(form)
       form.reset()
+      toasts.show("Sent for review.", kind: :success)
+      router.push("/usages")
+    }
+  >
+    <UsageFields draft={edit @draft}/>
+  </form>
+}
+
+view EditUsageScreen(id: Text) at "/usages/{id}/edit" in Shell {
+  live wording = await Server.usages.wording(id)
+  var draft = Draft.of(@wording)
+
+  <title>"Edit a usage"</title>
+  <header><h1>"Edit a usage"</h1></header>
+  <form
+    class="card measure"
+    edits={edit @draft}
+    key={id}
+    on.submit={
+      await Server.usages.reword(id, form)
       toasts.show("Sent for review.", kind: :success)
       router.push("/usages")
     }
