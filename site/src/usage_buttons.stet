@@ -61,7 +61,7 @@ pub view UsageButtons(usage: ShownUsage) {
           :send_back => await Server.review.send_back(@decision.seen, value)
           :retire => await Server.review.retire(@decision.seen, value)
         }
-        @objection = none
+        if @objection == objection { @objection = none }
       }
     />
   }

@@ -1,0 +1,169 @@
+// Works out which species could lie behind all the names on a shipment's papers. It takes plain
+// values, and refers to each name by its position. matching_spec.stet has the claims' vocabulary.
+import ./matching_spec { clash, covers, fits, is_recognized }
+import ./usage { Term, Usage }
+
+pub data Pair { first: Int, second: Int }
+
+pub data Finding {
+  offered: List<Text>,  // the species that fit every recognized name
+  unknown: List<Int>,
+  clashes: List<Pair>,
+
+  // Names that can't all be the same wood, although any two could. It's empty if two names clash.
+  clashing_group: List<Int>,
+}
+
+// The species that a name covers. There are none if it's unknown.
+type Meaning = List<Text>
+
+pub fn find(usages: [Usage], terms: [Term]) -> Finding {
+  claim every species: Text { result.offered.has(species) == fits(usages, terms, species) }
+  claim every at: Int {
+    result.unknown.has(at) == (0 <= at < terms.size and not is_recognized(usages, terms[at]))
+  }
+
+  claim every pair: Pair {
+    result.clashes.has(pair)
+      == (0 <= pair.first < pair.second < terms.size
+        and clash(usages, terms[pair.first], terms[pair.second]))
+  }
+
+  // Nobody is told that the papers disagree without being told which, or about names that agree.
+  claim if result.offered.is_empty() and (any term in terms { is_recognized(usages, term) }) {
+    not result.clashes.is_empty() or not result.clashing_group.is_empty()
+  }
+
+  claim every at in result.clashing_group {
+    0 <= at < terms.size and is_recognized(usages, terms[at])
+  }
+
+  claim every species: Text {
+    result.clashing_group.is_empty() or any at in result.clashing_group {
+      0 <= at < terms.size and not covers(usages, terms[at], species)
+    }
+  }
+
+  meanings = terms.map(term => meaning(usages, term))
+  recognized = positions(meanings, is_recognized: true)
+  offered = shared_species(meanings, recognized)
+  clashes = clashing_pairs(meanings)
+  is_unexplained = offered.is_empty() and clashes.is_empty()
+  Finding {
+    offered,
+    unknown: positions(meanings, is_recognized: false),
+    clashes,
+    clashing_group: if is_unexplained { pare_down(meanings, recognized) } else { [] },
+  }
+}
+
+// The harm that the brief warns of: whatever unapproved usages come or go, no species is lost.
+pub proof fn unapproved_usages_never_narrow(
+  before: [Usage],
+  after: [Usage],
+  terms: [Term],
+  species: Text,
+) {
+  require every usage in before { usage.status is not :approved(_) or after.has(usage) }
+  require every usage in after { usage.status is not :approved(_) or before.has(usage) }
+  claim find(before, terms).offered.has(species) == find(after, terms).offered.has(species)
+}
+
+pub fn meaning(usages: [Usage], term: Term) -> List<Text> {
+  claim every species: Text { result.has(species) == covers(usages, term, species) }
+  claim result.is_empty() == not is_recognized(usages, term)
+
+  approved = usages.filter(usage => usage.status is :approved(_) and usage.entry.term() == term)
+  covered = distinct(approved.flat_map(usage => usage.entry.species))
+  prove approved.is_empty() == not is_recognized(usages, term)
+  prove if not approved.is_empty() { covered.has(approved[0].entry.species[0]) }
+  covered
+}
+
+// In alphabetical order.
+pub fn distinct(names: [Text]) -> List<Text> {
+  claim every name: Text { result.has(name) == names.has(name) }
+
+  var found = List<Text>()
+  for name in names.sorted() {
+    if found.last() != name { found.push(name) }
+  }
+
+  found
+}
+
+fn positions(meanings: [Meaning], is_recognized: Bool) -> List<Int> {
+  claim every at: Int {
+    result.has(at) == (0 <= at < meanings.size and meanings[at].is_empty() != is_recognized)
+  }
+
+  var found = List<Int>()
+  for at, species in meanings {
+    if species.is_empty() != is_recognized { found.push(at) }
+  }
+
+  found
+}
+
+// A group of no names shares no species.
+fn shared_species(meanings: [Meaning], group: [Int]) -> List<Text> {
+  require group.all(at => 0 <= at < meanings.size)
+  claim every species: Text {
+    result.has(species)
+      == (not group.is_empty() and every at in group { meanings[at].has(species) })
+  }
+
+  first = group.first() else return []
+  meanings[first].filter(species => group.all(at => meanings[at].has(species)))
+}
+
+fn are_disjoint(one: Meaning, other: Meaning) -> Bool {
+  not one.is_empty() and not other.is_empty() and not one.any(species => other.has(species))
+}
+
+spec fn is_clash(meanings: [Meaning], pair: Pair) -> Bool {
+  0 <= pair.first < pair.second < meanings.size
+    and are_disjoint(meanings[pair.first], meanings[pair.second])
+}
+
+fn clashing_pairs(meanings: [Meaning]) -> List<Pair> {
+  claim every pair: Pair { result.has(pair) == is_clash(meanings, pair) }
+
+  var pairs = List<Pair>()
+  for first in 0..meanings.size {
+    invariant every pair: Pair {
+      pairs.has(pair) == (is_clash(meanings, pair) and pair.first < first)
+    }
+
+    for second in first + 1..meanings.size {
+      invariant every pair: Pair {
+        pairs.has(pair)
+          == (is_clash(meanings, pair)
+            and (pair.first < first or (pair.first == first and pair.second < second)))
+      }
+
+      if are_disjoint(meanings[first], meanings[second]) { pairs.push(Pair { first, second }) }
+    }
+  }
+
+  pairs
+}
+
+// Leaves out each name that the rest would clash without, so that no innocent paper is blamed.
+fn pare_down(meanings: [Meaning], names: [Int]) -> List<Int> {
+  require names.all(at => 0 <= at < meanings.size)
+  proved require shared_species(meanings, names).is_empty()
+  claim result.all(at => names.has(at)) and result.is_empty() == names.is_empty()
+  claim shared_species(meanings, result).is_empty()
+
+  var group: List<Int> = names
+  for candidate in names {
+    invariant group.all(at => names.has(at)) and group.is_empty() == names.is_empty()
+    invariant shared_species(meanings, group).is_empty()
+
+    rest = group.filter(at => at != candidate)
+    if not rest.is_empty() and shared_species(meanings, rest).is_empty() { group = rest }
+  }
+
+  group
+}

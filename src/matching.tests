@@ -1,0 +1,68 @@
+import ./usage { Entry, Objection, Stamp, Status }
+
+const stamp = Stamp { user_id: "sam", at: Moment.epoch() }
+const objection = Objection { stamp, reason: "Unsourced" }
+
+const statuses: List<Status> = [
+  :approved(stamp),
+  :waiting,
+  :returned(objection),
+  :retired(stamp, objection),
+]
+
+// Each letter of `species` stands for one.
+fn used(
+  name: Str,
+  species: Str,
+  region: Str = "Ghana",
+  status: Status = :approved(stamp),
+) -> Usage {
+  entry = Entry { name, region, species: species.bytes.map(c => "{Char(c)}"), source: "A permit" }
+  Usage { entry, author: Stamp { ..stamp, user_id: "ann" }, status }
+}
+
+fn in_ghana(usages: [Usage], names: [Str]) -> Finding {
+  find(usages, names.map(name => Term(name, "Ghana")))
+}
+
+const nothing = Finding { offered: [], unknown: [], clashes: [], clashing_group: [] }
+
+test "a name covers all its usages' species, and only those that every name covers are offered" {
+  usages = [used("X", "ba"), used("x", "cb"), used("Y", "bcd")]
+  expect in_ghana(usages, ["X"]).offered == ["a", "b", "c"]
+  expect in_ghana(usages, ["X", "Y", "X"]) == Finding { ..nothing, offered: ["b", "c"] }
+}
+
+test "a name that's only known in another region is unknown, and rules nothing out" {
+  usages = [used("X", "ab"), used("X", "c", region: "Peru"), used("Y", "a", region: "Peru")]
+  expect in_ghana(usages, ["Y", "X"]) == Finding { ..nothing, offered: ["a", "b"], unknown: [0] }
+}
+
+test "nothing is offered if no name is recognized" {
+  expect in_ghana([used("X", "a")], ["Y", "Z"]) == Finding { ..nothing, unknown: [0, 1] }
+  expect in_ghana([used("X", "a")], []) == nothing
+}
+
+test "only the two names that share nothing are said to clash" {
+  usages = [used("X", "a"), used("Y", "ab"), used("Z", "b")]
+  expect in_ghana(usages, ["X", "Y", "Q", "Z"])
+    == Finding { ..nothing, unknown: [2], clashes: [Pair { first: 0, second: 3 }] }
+}
+
+test "three names can clash when no two do, and a fourth isn't blamed" {
+  usages = [used("W", "abc"), used("X", "ab"), used("Y", "bc"), used("Z", "ac")]
+  expect in_ghana(usages, ["X", "W", "Y", "Z"]) == Finding { ..nothing, clashing_group: [0, 2, 3] }
+}
+
+type Few = Int where 0 <= it <= 3
+data Drawn { name: Few, first: Few, second: Few, status: Few }
+
+test "taking out the unapproved usages, or reordering them all, changes nothing" (
+  drawn: List<Drawn>,
+  names: List<Few>,
+) {
+  usages = drawn.map(it => used("{it.name}", "{it.first}{it.second}", status: statuses[it.status]))
+  terms = names.map(name => Term("{name}", "Ghana"))
+  expect find(usages, terms) == find(usages.filter(it => it.status is :approved(_)), terms)
+  expect find(usages, terms) == find(usages.reversed(), terms)
+}

@@ -1,0 +1,27 @@
+// What the brief's words mean. matching.stet is proved against these, and none of them ever runs.
+import ./usage { Term, Usage }
+
+pub spec fn is_recognized(usages: [Usage], term: Term) -> Bool {
+  any usage in usages { usage.status is :approved(_) and usage.entry.term() == term }
+}
+
+pub spec fn covers(usages: [Usage], term: Term, species: Text) -> Bool {
+  any usage in usages {
+    usage.status is :approved(_) and usage.entry.term() == term and usage.entry.species.has(species)
+  }
+}
+
+pub spec fn fits(usages: [Usage], terms: [Term], species: Text) -> Bool {
+  (any term in terms { is_recognized(usages, term) })
+    and (every term in terms {
+      if is_recognized(usages, term) { covers(usages, term, species) }
+    })
+}
+
+pub spec fn clash(usages: [Usage], one: Term, other: Term) -> Bool {
+  is_recognized(usages, one)
+    and is_recognized(usages, other)
+    and (every species: Text {
+      not (covers(usages, one, species) and covers(usages, other, species))
+    })
+}
