@@ -58,3 +58,40 @@ fieldset[name=code] { display: contents }
 .trail { color: var(--muted-foreground); font-size: .8125rem }
 .usage > footer { display: flex; flex-wrap: wrap; gap: .5rem; margin-top: auto }
 .trail blockquote { margin: .5rem 0 0; color: var(--foreground); font-size: var(--font-size); white-space: pre-line }
+
+/* The papers */
+.papers { display: grid; gap: .625rem; background: var(--paper) }
+.line { display: grid; gap: .625rem; grid-template-columns: 10rem 3fr 2fr 2.25rem; align-items: center }
+.line > * { min-width: 0 }
+.line :is(input, select) { width: 100% }
+.line.headings { color: var(--muted-foreground); font-size: .8125rem; font-weight: 500 }
+
+@media (width < 40rem) {
+  .line { grid-template-columns: 1fr 1fr; padding-bottom: .75rem; border-bottom: 1px solid var(--border) }
+  .line > button { grid-area: 1 / 2; justify-self: end }
+  .line.headings { display: none }
+}
+
+/* The result of a check */
+.report, .report > section { display: grid; grid-template-columns: minmax(0, 1fr) }
+.report { gap: 1.75rem; overflow-wrap: anywhere }
+.report > section { gap: .75rem }
+.report[aria-busy=true] { opacity: .4; transition: opacity .2s .3s }
+.verdict { --tone: var(--warning); display: flex; flex-wrap: wrap; gap: 1.5rem; padding: 1.5rem; border-inline-start: 5px solid var(--tone); border-radius: var(--radius); background: color-mix(in srgb, var(--tone) 8%, var(--background)) }
+.verdict-success { --tone: var(--success) }
+.verdict-danger { --tone: var(--destructive) }
+.verdict > .stack { flex: 1 1 20rem; align-content: start }
+.verdict h2 { display: flex; gap: .6rem; align-items: center; font-size: 1.5rem }
+.verdict h2 svg { flex: none; width: 1.6rem; height: 1.6rem; color: var(--tone) }
+.offered { display: flex; flex-wrap: wrap; gap: .5rem; margin: 0; padding: 0; list-style: none }
+.offered > li { padding: .5rem .85rem; border: 1px solid var(--border); border-radius: var(--radius); background: var(--card) }
+.offered .latin { font-size: 1.15rem }
+.clashes { display: grid; gap: .5rem; margin: 0; padding: 0; list-style: none }
+.unknown { padding: 1.25rem 1.5rem .5rem; border: 1.5px dashed var(--warning); border-radius: var(--radius) }
+.unknown li p { color: var(--muted-foreground) }
+.fit { display: inline-flex; gap: .35rem; align-items: center }
+.comparison th { white-space: normal; overflow-wrap: normal }
+tr:has(.fits-all) { --row-background: color-mix(in srgb, var(--success) 8%, var(--background)) }
+.evidence { display: grid; gap: 1.25rem; grid-template-columns: repeat(auto-fill, minmax(min(17rem, 100%), 1fr)) }
+.evidence > div { display: grid; gap: .5rem; align-content: start; padding-inline-start: .85rem; border-inline-start: 2px solid var(--heartwood) }
+.evidence small { display: block }

@@ -4,6 +4,7 @@ import calls { CallError }
 import site
 import ./layout { Doorway, Layout }
 import ./account_screen
+import ./check_screen
 import ./my_usages_screen
 import ./people_screen
 import ./reset_screens

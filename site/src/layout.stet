@@ -36,6 +36,7 @@ pub view Shell(children: view()) in Layout {
     <header>
       <a class="brand" href="/"><Rings/><span>"One Timber," <br/> "Many Names"</span></a>
       <nav>
+        <a href="/" aria-current={current([""])}><Icon name={icons.file_search}/>"Check"</a>
         <a href="/usages" aria-current={current(["usages"])}>
           <Icon name={icons.notebook_pen}/>"My usages"
         </a>

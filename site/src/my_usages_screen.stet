@@ -24,5 +24,3 @@ view MyUsagesScreen() at "/usages" in Shell {
     for usage in @mine { <UsageCard usage={usage}/> }
   </div>
 }
-
-view Home() at "/" in Shell { <h1>"One Timber, Many Names"</h1> }

@@ -1,0 +1,79 @@
+// The lines in which an auditor copies names from the papers. They last while she visits other
+// screens, as when she goes to add a usage.
+import icons { Icon }
+import ../../share/limits { max_name_length, max_names }
+import ../../share/papers { Mention, Mentions, Paper, Words }
+
+data Line { key id: Int, paper: Paper, name: Text = "", region: Text = "" }
+
+const usual_lines: List<Line> = [
+  Line { id: 1, paper: :invoice },
+  Line { id: 2, paper: :permit },
+  Line { id: 3, paper: :label },
+]
+
+var lines = usual_lines
+var last_id = usual_lines.size
+
+// The lines that have a name. It's none if one is too long, so that a check never leaves one out.
+pub live mentions = to_mentions(@lines)
+
+fn to_mentions(typed: [Line]) -> Mentions? {
+  var found = List<Mention>()
+  for line in typed {
+    if line.name.is_blank() { continue }
+    found.push(Mention {
+      paper: line.paper,
+      name: try Words.of(line.name),
+      region: try Words.of(line.region),
+    })
+  }
+
+  Mentions.of(found)
+}
+
+pub fn clear() { @lines = usual_lines }
+
+fn add_line(paper: Paper, name: Str = "", region: Str = "") {
+  @last_id += 1
+  @lines.push(Line { id: @last_id, paper, name, region })
+}
+
+pub view PaperLines() {
+  <div class="card papers">
+    <div class="line headings" aria-hidden="true">
+      <span>"Paper"</span><span>"Name, as it's written"</span><span>"Region"</span>
+    </div>
+    for i, line in @lines {
+      <LineFields
+        line={edit @lines[i]}
+        number={i + 1}
+        on.remove={@lines.retain(other => other.id != line.id)}
+      />
+    }
+    if @mentions is none {
+      <p class="danger" role="alert">
+        "A name or a region can have up to {max_name_length} characters."
+      </p>
+    }
+    <div class="row">
+      <button disabled={@lines.size >= max_names} on.click={add_line(:other)}>
+        <Icon name={icons.plus}/>"Add a name"
+      </button>
+      <button class="ghost" on.click={clear()}>"Clear"</button>
+    </div>
+  </div>
+}
+
+view LineFields(edit line: Line, number: Int, on.remove) {
+  <div class="line">
+    <select aria-label="Paper {number}" value={edit @line.paper}>
+      for paper in Paper.all { <option value={paper.name}>{paper.title()}</option> }
+    </select>
+    <input aria-label="Name {number}" placeholder="Trade name" value={edit @line.name}/>
+    <input aria-label="Region {number}" placeholder="Region" value={edit @line.region}/>
+    <button class="icon ghost" aria-label="Remove line {number}" on.click={on.remove()}>
+      <Icon name={icons.x}/>
+    </button>
+  </div>
+}

@@ -1,0 +1,95 @@
+// The whole result of a check: the verdict, the unknown names, and the working behind them.
+import fields
+import icons { Icon }
+import extra/data_table
+import ../../src/checks { Reading, Report }
+import ./unknown_names { UnknownNames }
+import ./usage_card { signed }
+import ./verdict { Verdict }
+
+pub view ReportView(report: Report, ...div) {
+  live recognized = report.readings.filter(reading => not reading.species.is_empty())
+
+  <div class="report" ...>
+    <Verdict report={report}/>
+    if not report.finding.unknown.is_empty() {
+      <UnknownNames readings={report.finding.unknown.map(at => report.readings[at])}/>
+    }
+    if @recognized.size > 1 { <Comparison readings={@recognized}/> }
+    if not @recognized.is_empty() { <Evidence readings={@recognized}/> }
+  </div>
+}
+
+data Candidate { species: Text, misses: Int }
+
+Candidate is fields.Fields
+
+// Every species that any of the names covers, with the nearest to fitting first.
+fn candidates(readings: [Reading]) -> List<Candidate> {
+  var found = List<Candidate>()
+  for species in Set.of(readings.flat_map(reading => reading.species)) {
+    found.push(Candidate {
+      species,
+      misses: readings.count(reading => not reading.species.has(species)),
+    })
+  }
+
+  found.sorted_by(candidate => (candidate.misses, candidate.species[..]))
+}
+
+// A name's column has its position for a field.
+fn columns_for(readings: [Reading]) -> List<data_table.Column> {
+  var columns: List<data_table.Column> = [data_table.column("species", "Species")]
+  for at, reading in readings {
+    columns.push(data_table.column("{at}", reading.mention.caption(), has_data: false))
+  }
+
+  columns
+}
+
+view Comparison(readings: [Reading]) {
+  live table = data_table.table(candidates(readings), row => row.species, columns_for(readings))
+
+  <section class="comparison">
+    <h2>"What each name covers"</h2>
+    <data_table.Table table={@table} label="What each name covers" class="pin-first">
+      view cell(candidate, field) {
+        if field.to_int() is some(at) and readings.get(at) is some(reading) {
+          <Fit is_covered={reading.species.has(candidate.species)}/>
+        } else {
+          <span class.fits-all={candidate.misses == 0}>
+            <i class="latin">{candidate.species}</i>
+          </span>
+        }
+      }
+    </data_table.Table>
+    if @table.page_count > 1 { <data_table.Footer table={@table}/> }
+  </section>
+}
+
+view Fit(is_covered: Bool) {
+  if is_covered {
+    <span class="fit success"><Icon name={icons.check}/>"Yes"</span>
+  } else {
+    <span class="fit muted"><Icon name={icons.minus}/>"No"</span>
+  }
+}
+
+view Evidence(readings: [Reading]) {
+  <section>
+    <h2>"Sources"</h2>
+    <div class="evidence">
+      for i, reading in readings key i {
+        <div>
+          <h3>{reading.mention.caption()}</h3>
+          for usage in reading.evidence {
+            <p class="source">
+              <cite>{usage.entry.source}</cite>
+              if usage.status is :approved(by) { <small>{signed("Approved", by)}</small> }
+            </p>
+          }
+        </div>
+      }
+    </div>
+  </section>
+}

@@ -1,0 +1,80 @@
+// The answer to a check: the species that fit, or the names that clash.
+import icons { Icon }
+import ../../share/papers { Mention }
+import ../../src/checks { Report }
+import ../../src/matching { Finding }
+
+pub table Outcome | tone: Literal {
+  fits            | "success"
+  fits_in_part    | "warning"  // Some names are unknown.
+  clashes         | "danger"
+  unrecognized    | "warning"
+}
+
+pub fn outcome_of(finding: Finding) -> Outcome {
+  if not finding.clashes.is_empty() or not finding.clashing_group.is_empty() { return :clashes }
+  if finding.offered.is_empty() { return :unrecognized }
+  if finding.unknown.is_empty() { :fits } else { :fits_in_part }
+}
+
+pub fn headline(finding: Finding, name_count: Int) -> Text {
+  species_fit = finding.offered.size.with_noun("species fits", "species fit")
+  match (outcome_of(finding), name_count - finding.unknown.size) {
+    (:clashes, _) => "These papers can't describe the same wood"
+    (:unrecognized, _) => "No name is recognized"
+    (:fits, 1) => "{species_fit} this name"
+    (:fits, 2) => "{species_fit} both names"
+    (:fits, count) => "{species_fit} all {count} names"
+    (:fits_in_part, 1) => "{species_fit} the one recognized name"
+    (:fits_in_part, count) => "{species_fit} the {count} recognized names"
+  }
+}
+
+pub view Verdict(report: Report) {
+  live finding = report.finding
+  live mentions = report.readings.map(reading => reading.mention)
+  live outcome = outcome_of(@finding)
+
+  <div class="verdict verdict-{@outcome.tone}">
+    <div class="stack">
+      <h2 aria-live="polite">
+        match @outcome {
+          :fits => <Icon name={icons.circle_check}/>
+          :clashes => <Icon name={icons.circle_x}/>
+          :fits_in_part | :unrecognized => <Icon name={icons.circle_alert}/>
+        }
+        {headline(@finding, @mentions.size)}
+      </h2>
+      match @outcome {
+        :clashes => <Clashes finding={@finding} mentions={@mentions}/>
+        :unrecognized => <p>
+          "No species can be offered until a name has an approved usage in its region."
+        </p>
+        :fits | :fits_in_part => <Offered report={report}/>
+      }
+    </div>
+  </div>
+}
+
+view Offered(report: Report) {
+  <ul class="offered">
+    for name in report.finding.offered { <li><i class="latin">{name}</i></li> }
+  </ul>
+}
+
+pub view Clashes(finding: Finding, mentions: [Mention]) {
+  if not finding.clashing_group.is_empty() {
+    <p>"Any two of these names could be the same wood, but no species fits them all."</p>
+  }
+  <ul class="clashes">
+    for i, pair in finding.clashes key i {
+      <li>
+        <b>{mentions[pair.first].caption()}</b>
+        " and "
+        <b>{mentions[pair.second].caption()}</b>
+        " have no species in common."
+      </li>
+    }
+    for at in finding.clashing_group { <li><b>{mentions[at].caption()}</b></li> }
+  </ul>
+}

@@ -1,0 +1,41 @@
+// Checking a shipment's papers against the dictionary.
+import server/backend { User }
+import ../share/papers { Mention, Mentions }
+import ./matching { Finding }
+import ./showing { ShownUsage }
+import ./state { State }
+import ./usage { Term, Usage }
+
+// What the dictionary says about one of the names.
+pub data Reading {
+  mention: Mention,
+  species: List<Text>,
+  evidence: List<ShownUsage>,  // the approved usages
+}
+
+pub data Report { finding: Finding, readings: List<Reading> }
+
+export query run(user: User, db: State, mentions: Mentions) -> Report {
+  Report {
+    finding: finding_for(db, mentions),
+    readings: mentions.map(mention => reading_of(db, user, mention)),
+  }
+}
+
+pub fn finding_for(db: State, mentions: [Mention]) -> Finding {
+  terms = mentions.map(mention => Term(mention.name, mention.region))
+  usages = terms.flat_map(term => db.usages.all_with_key(it => it.name, term.name).values())
+  matching.find(usages, terms)
+}
+
+fn reading_of(db: State, user: User, mention: Mention) -> Reading {
+  term = Term(mention.name, mention.region)
+  named = db.usages.all_with_key(it => it.name, term.name).to_list()
+  approved =
+    named.filter(((_, usage)) => usage.status is :approved(_) and usage.entry.term() == term)
+  Reading {
+    mention,
+    species: matching.meaning(named.map(((_, usage)) => usage), term),
+    evidence: approved.map(((id, usage)) => ShownUsage(db, user, id, usage)),
+  }
+}

@@ -1,0 +1,126 @@
+import test_tabs { BrowserTab, css }
+import server/scenarios { TestClient, anonymous, becomes_true }
+import ./account { joined }
+import ./main { play }
+import ./review { seen_newest, specialist }
+import ./usages { proposal }
+
+with scenarios
+
+pub data Team { ann: TestClient, sam: TestClient }
+
+pub fn Team.enter(self, name: Str, region: Str, species: Str, source: Str = "A permit") {
+  _ = @ann.send(Server.usages.add(proposal(name, region, species, source: source)))
+}
+
+pub fn Team.approve(self, name: Str, region: Str, species: Str, source: Str = "A permit") {
+  @enter(name, region, species, source: source)
+  @sam.send(Server.review.approve(seen_newest(@ann)))
+}
+
+// Ann is an auditor and Sam is a specialist. They've made a small dictionary.
+pub fn team() -> Team {
+  made = Team { ann: joined("ann"), sam: specialist("sam") }
+  made.approve("Mahogany", "Ghana", "Khaya ivorensis, Khaya anthotheca", source: "Export list")
+  made.approve("mahogany", "ghana", "Khaya senegalensis, Khaya ivorensis", source: "Mill register")
+  made.approve("Mahogany", "Peru", "Swietenia macrophylla")
+  made.approve("Acajou", "Côte d'Ivoire", "Khaya ivorensis, Khaya anthotheca, Khaya grandifoliola")
+  made.approve("Caïlcédrat", "Mali", "Khaya senegalensis, Khaya grandifoliola")
+  made
+}
+
+pub fn type_line(tab: BrowserTab, number: Int, name: Str, region: Str) {
+  tab.type("Name {number}", name)
+  tab.type("Region {number}", region)
+}
+
+pub fn verdict(tab: BrowserTab) -> Text { tab.texts(css(".verdict h2")).join("") }
+pub fn offered(tab: BrowserTab) -> List<Text> { tab.texts(css(".offered .latin")) }
+
+test "each name narrows the species, and the table and the sources show why" with test_tabs {
+  play(() => {
+    tab = team().ann.open_tab("/")
+    expect verdict(tab) == ""
+    type_line(tab, 1, "MAHOGANY", "Ghana")
+    expect verdict(tab) == "3 species fit this name"
+    type_line(tab, 3, "acajou", "Cote d’Ivoire")
+    expect verdict(tab) == "2 species fit both names"
+    expect offered(tab) == ["Khaya anthotheca", "Khaya ivorensis"]
+    expect tab.texts(css("tbody .latin"))
+      == ["Khaya anthotheca", "Khaya ivorensis", "Khaya grandifoliola", "Khaya senegalensis"]
+    expect tab.texts(css("tbody .fit")) == ["Yes", "Yes", "Yes", "Yes", "No", "Yes", "Yes", "No"]
+    expect tab.texts(css(".evidence cite")) == ["Export list", "Mill register", "A permit"]
+    tab.click("Remove line 1")
+    expect offered(tab) == ["Khaya anthotheca", "Khaya grandifoliola", "Khaya ivorensis"]
+    tab.click("Clear")
+    expect verdict(tab) == "" and tab.value("Name 2") == ""
+  })
+}
+
+test "the two names that can't be the same wood are named, apart from an unknown one"
+    with test_tabs {
+  play(() => {
+    tab = team().ann.open_tab("/")
+    type_line(tab, 1, "Redwood", "Ghana")
+    type_line(tab, 2, "Mahogany", "Ghana")
+    expect verdict(tab) == "3 species fit the one recognized name"
+    tab.click("Add a name")
+    tab.type("Paper 4", "Packing list")
+    type_line(tab, 4, "Mahogany", "Peru")
+    expect verdict(tab) == "These papers can't describe the same wood" and offered(tab).is_empty()
+    expect tab.texts(css(".clashes li")) == [
+      "“Mahogany” (permit, Ghana) and “Mahogany” (packing list, Peru) have no species in common.",
+    ]
+    expect tab.texts(css(".unknown h3")) == ["“Redwood” (invoice, Ghana)"]
+  })
+}
+
+test "three names that only clash together are named together" with test_tabs {
+  play(() => {
+    tab = team().ann.open_tab("/")
+    type_line(tab, 1, "Mahogany", "Ghana")
+    type_line(tab, 2, "Acajou", "Côte d'Ivoire")
+    type_line(tab, 3, "Cailcedrat", "Mali")
+    expect offered(tab).is_empty() and tab.has_text(css(".verdict"), "Any two of these names")
+    expect tab.texts(css(".clashes li")) == [
+      "“Mahogany” (invoice, Ghana)",
+      "“Acajou” (permit, Côte d'Ivoire)",
+      "“Cailcedrat” (label, Mali)",
+    ]
+  })
+}
+
+test "a name with no region, or the wrong one, is unknown and isn't dropped" with test_tabs {
+  play(() => {
+    tab = team().ann.open_tab("/")
+    type_line(tab, 1, "Mahogany", "")
+    type_line(tab, 2, "Acajou", "Ghana")
+    type_line(tab, 3, "???", "Ghana")
+    expect verdict(tab) == "No name is recognized" and offered(tab).is_empty()
+    expect tab.texts(css(".unknown h3"))
+      == ["“Mahogany” (invoice, no region)", "“Acajou” (permit, Ghana)", "“???” (label, Ghana)"]
+  })
+}
+
+test "a usage narrows an open check only while it's approved" with test_tabs {
+  play(() => {
+    people = team()
+    people.enter("Dubini", "Ghana", "Khaya ivorensis")
+    tab = people.ann.open_tab("/")
+    type_line(tab, 1, "Mahogany", "Ghana")
+    type_line(tab, 2, "Dubini", "Ghana")
+    expect offered(tab).size == 3 and tab.count(css(".unknown h3")) == 1
+    expect tab.count(css(".evidence cite")) == 2
+    people.sam.send(Server.review.approve(seen_newest(people.ann)))
+    expect becomes_true(15s, () => offered(tab) == ["Khaya ivorensis"])
+    expect verdict(tab) == "1 species fits both names" and tab.count(css(".unknown h3")) == 0
+    people.sam.send(Server.review.retire(seen_newest(people.ann), "Misread"))
+    expect becomes_true(15s, () => offered(tab).size == 3)
+  })
+}
+
+test "a visitor can't run a check" {
+  play(() => {
+    expect anonymous().send(Server.checks.run([])) fails e and e.kind is :signed_out
+  })
+}
