@@ -95,3 +95,9 @@ tr:has(.fits-all) { --row-background: color-mix(in srgb, var(--success) 8%, var(
 .evidence { display: grid; gap: 1.25rem; grid-template-columns: repeat(auto-fill, minmax(min(17rem, 100%), 1fr)) }
 .evidence > div { display: grid; gap: .5rem; align-content: start; padding-inline-start: .85rem; border-inline-start: 2px solid var(--heartwood) }
 .evidence small { display: block }
+
+/* The dictionary */
+.senses { display: grid; gap: 0 }
+.senses > div { display: grid; gap: .5rem 1rem; grid-template-columns: minmax(6rem, 1fr) 4fr; align-items: baseline; padding-block: .75rem; border-bottom: 1px solid var(--border); overflow-wrap: anywhere }
+.senses dt { color: var(--heartwood); font-weight: 600 }
+.senses dd { margin: 0 }

@@ -5,6 +5,7 @@ import site
 import ./layout { Doorway, Layout }
 import ./account_screen
 import ./check_screen
+import ./dictionary_screens
 import ./my_usages_screen
 import ./people_screen
 import ./reset_screens

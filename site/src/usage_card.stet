@@ -1,6 +1,7 @@
 // One usage, with its source and who has had a hand in it.
 import locale
 import ../../src/showing { ShownStatus, ShownUsage, Signature }
+import ./species_parts { SpeciesList }
 import ./usage_buttons { UsageButtons }
 
 pub view UsageCard(usage: ShownUsage) {
@@ -8,12 +9,14 @@ pub view UsageCard(usage: ShownUsage) {
 
   <article class="card usage" tabindex="-1">
     <header>
-      <h3>{@entry.name} <span class="muted">" in {@entry.region}"</span></h3>
+      <h3>
+        <a href="/names/{@entry.name}">{@entry.name}</a> <span class="muted">
+          " in {@entry.region}"
+        </span>
+      </h3>
       <StatusLabel status={usage.status}/>
     </header>
-    <ul class="species-list">
-      for name in @entry.species { <li><i class="latin">{name}</i></li> }
-    </ul>
+    <SpeciesList names={@entry.species}/>
     <p class="source">"Source: " <cite>{@entry.source}</cite></p>
     <Trail usage={usage}/>
     if not usage.actions.is_empty() { <UsageButtons usage={usage}/> }

@@ -7,8 +7,12 @@ import ../../share/spelling
 import ../../src/usages { Proposal }
 import ./layout { Field, Shell }
 
-view NewUsageScreen() at "/usages/new" in Shell {
-  var draft = Draft<Proposal>.blank()
+// A link can fill in the name and the region.
+view NewUsageScreen(name: Text = "", region: Text = "") at "/usages/new" in Shell {
+  var draft = Draft<Proposal>.blank().preset((edit new) => {
+    editing.enter(edit new.name, name)
+    editing.enter(edit new.region, region)
+  })
 
   <title>"Add a usage"</title>
   <header>

@@ -1,0 +1,55 @@
+import test_tabs { css }
+import server/scenarios { wait }
+import ./account { joined }
+import ./checks { team }
+import ./main { play }
+
+with scenarios
+
+test "the dictionary has a row for each approved name in each region, to search and sort"
+    with test_tabs {
+  play(() => {
+    people = team()
+    people.enter("Mahogany", "Ghana", "Toona ciliata")
+    tab = people.ann.open_tab("/names")
+    expect tab.texts(css("tbody .row-link")) == ["Acajou", "Caïlcédrat", "Mahogany", "Mahogany"]
+    expect tab.texts(css("tbody .source-count")) == ["1", "1", "2", "1"]
+
+    tab.type(css("input[type=search]"), "GHANA ivorensis")
+    wait(1s)
+    expect tab.texts(css("tbody .latin"))
+      == ["Khaya anthotheca, Khaya ivorensis, Khaya senegalensis"]
+    tab.visit("/names?sort=-region")
+    expect tab.texts(css("tbody .region")) == ["Peru", "Mali", "Ghana", "Côte d'Ivoire"]
+
+    in_mali = people.ann.send(Server.dictionary.list(Query {}.with_filter_value("region", "Mali")))
+    expect in_mali.rows.map(sense => sense.name) == ["Caïlcédrat"]
+    expect people.ann.send(Server.dictionary.regions())
+      == ["Côte d'Ivoire", "Ghana", "Mali", "Peru"]
+  })
+}
+
+test "a name's page has its meaning in each region, and retiring a usage there changes that"
+    with test_tabs {
+  play(() => {
+    tab = team().sam.open_tab("/names/MAHOGANY")
+    expect tab.texts(css(".senses dt")) == ["Ghana", "Peru"]
+    expect tab.texts(css(".senses .latin"))
+      == ["Khaya anthotheca", "Khaya ivorensis", "Khaya senegalensis", "Swietenia macrophylla"]
+
+    tab.click("Retire Mahogany in Peru")
+    tab.type("Reason", "It's caoba there.")
+    tab.click("Retire it")
+    expect tab.texts(css(".senses dt")) == ["Ghana"]
+    expect tab.texts(css(".usage .status")) == ["Approved", "Approved", "Retired"]
+  })
+}
+
+test "an empty dictionary says how to begin" with test_tabs {
+  play(() => {
+    tab = joined("ann").open_tab("/names")
+    expect tab.has_text(css("main"), "No usage has been approved yet.")
+    tab.visit("/names/teak")
+    expect tab.has_text(css(".empty"), "no approved usage")
+  })
+}
