@@ -46,6 +46,8 @@ fieldset[name=code] { display: contents }
 
 /* Usages and species */
 .latin { font: italic 1.07em var(--font-heading) }
+:is(a.latin, .usage h3 a, .senses dt a) { color: inherit; text-decoration: none }
+:is(a.latin, .usage h3 a, .senses dt a):hover { text-decoration: underline }
 .cards { display: grid; gap: 1rem; grid-template-columns: repeat(auto-fill, minmax(min(24rem, 100%), 1fr)) }
 .usage { display: flex; flex-direction: column; gap: .75rem; overflow-wrap: anywhere }
 .usage > header { display: flex; gap: .75rem; align-items: baseline; justify-content: space-between }
@@ -101,3 +103,12 @@ tr:has(.fits-all) { --row-background: color-mix(in srgb, var(--success) 8%, var(
 .senses > div { display: grid; gap: .5rem 1rem; grid-template-columns: minmax(6rem, 1fr) 4fr; align-items: baseline; padding-block: .75rem; border-bottom: 1px solid var(--border); overflow-wrap: anywhere }
 .senses dt { color: var(--heartwood); font-weight: 600 }
 .senses dd { margin: 0 }
+.senses dt .muted { font-weight: 400 }
+
+/* Marks */
+.mark-icon { display: inline-flex; margin-inline-start: .4rem; color: var(--warning); vertical-align: -.15em }
+.mark-icon svg { fill: currentColor }
+.mark { display: grid; gap: .5rem; align-content: start; padding: 1rem 1.25rem; border: 1px solid color-mix(in srgb, var(--warning) 45%, transparent); border-radius: var(--radius); overflow-wrap: anywhere }
+.mark > p { white-space: pre-line }
+.mark .latin { font-size: 1.15rem }
+.offered > .is-marked { border-color: var(--warning) }

@@ -3,7 +3,7 @@
 import calls
 import server/backend { Tx, User }
 import ./roles { Role }
-import ./state { State }
+import ./state { Mark, State }
 import ./usage { Status, Usage }
 
 // Whoever is asking.
@@ -64,4 +64,14 @@ pub fn reviewable_usages(db: State, user: User) -> List<(Text, Usage)> {
   caller = reader(user)
   waiting = db.usages.all_by(it => it.waiting_since).to_list()
   waiting.filter(((_, saved)) => usage_refusal(caller, saved, :approve) is none)
+}
+
+// ## Marks
+
+pub fn may_mark(caller: Caller) -> Bool { caller.is_specialist }
+
+// Returns none if the species isn't marked yet.
+pub fn mark_to_change(db: State, tx: Tx, species: Str) -> Mark? {
+  if not may_mark(writer(tx)) { fail calls.forbidden("Only a wood specialist can do that.") }
+  db.marks.get(species)
 }

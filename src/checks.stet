@@ -1,6 +1,7 @@
 // Checking a shipment's papers against the dictionary.
 import server/backend { User }
 import ../share/papers { Mention, Mentions }
+import ./marks { mark_of, ShownMark }
 import ./matching { Finding }
 import ./showing { ShownUsage }
 import ./state { State }
@@ -13,12 +14,16 @@ pub data Reading {
   evidence: List<ShownUsage>,  // the approved usages
 }
 
-pub data Report { finding: Finding, readings: List<Reading> }
+// `marks` covers every species behind any of the names, even one that the others rule out.
+pub data Report { finding: Finding, readings: List<Reading>, marks: List<ShownMark> }
 
 export query run(user: User, db: State, mentions: Mentions) -> Report {
+  readings = mentions.map(mention => reading_of(db, user, mention))
+  named_species = matching.distinct(readings.flat_map(reading => reading.species))
   Report {
     finding: finding_for(db, mentions),
-    readings: mentions.map(mention => reading_of(db, user, mention)),
+    readings,
+    marks: named_species.filter_map(species => mark_of(db, species)),
   }
 }
 

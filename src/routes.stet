@@ -5,9 +5,11 @@ import ./account
 import ./account_mail
 import ./checks
 import ./dictionary
+import ./marks
 import ./people
 import ./reset
 import ./review
+import ./species
 import ./state { database }
 import ./usages
 
@@ -23,9 +25,11 @@ pub fn add(edit router: backend.Router) {
   account.add_routes(edit router)
   checks.add_routes(edit router)
   dictionary.add_routes(edit router)
+  marks.add_routes(edit router)
   people.add_routes(edit router)
   reset.add_routes(edit router)
   review.add_routes(edit router)
+  species.add_routes(edit router)
   usages.add_routes(edit router)
   backend.add_sign_out(edit router, database)
   router.background(() => account_mail.send_codes(database))

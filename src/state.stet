@@ -4,7 +4,7 @@ import server/members
 import server/saved_state
 import server/store
 import ./roles { Role }
-import ./usage { Usage }
+import ./usage { Reason, Stamp, Usage }
 import ./usage_rules
 
 // A form shows the message that follows each `where`.
@@ -25,10 +25,18 @@ pub UsageIndexes is store.Indexes<Text, Usage> {
   }
 }
 
+pub type Concern = cites | threatened | restricted | lookalike | other
+
+// Why a species needs extra checks, and what they are.
+pub data Caution { concern: Concern, advice: Reason }
+
+pub data Mark { caution: Caution, stamp: Stamp }
+
 pub type State {
   // By user id. Show these to others, and not email addresses.
   pub names: store.Table<Text, UserName> = store.Table(),
   pub usages: store.Table<Text, Usage, store.InMemory, UsageIndexes> = store.Table(),  // by id
+  pub marks: store.Table<Text, Mark> = store.Table(),                                  // by species
 }
 
 pub State is store.Tables
@@ -54,7 +62,7 @@ pub State is saved_state.Stored {
   // This runs after every change, whichever mutation, job or sign-up made it. If a rule is broken,
   // nothing is saved.
   fn rules(before: State, after: State, edit tx: saved_state.Tx) {
-    State { names, usages } = after
+    State { names, usages, marks } = after
 
     only_own_name = names.all_changes(before.names, (member_id, _, _) => member_id == tx.user_id)
     tx.guard_rule(
@@ -83,5 +91,10 @@ pub State is saved_state.Stored {
       follows_review,
     )
     proved require kept_follows_review
+
+    only_specialists_mark = marks.all_changes(before.marks, (_, _, _) => is_specialist)
+    kept_only_specialists_mark =
+      tx.keeps_rule("only a specialist marks a species", only_specialists_mark)
+    proved require kept_only_specialists_mark
   }
 }

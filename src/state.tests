@@ -78,3 +78,14 @@ test "only its author rewords or removes a usage, and only before it's approved"
   expect not may_change(each("bo", "sam", "admin"), open, reworded_or_removed)
   expect not may_change(each("ann", "sam"), closed, reworded_or_removed)
 }
+
+test "only a specialist marks a species, or removes its mark" {
+  user_id = each("sam", "ann", "admin")
+  mark = Mark { caution: Caution { concern: :cites, advice: "Ask" }, stamp: stamp(user_id) }
+  var before = State {}
+  before.marks.put("Dalbergia nigra", mark)
+  expect is_allowed(user_id, before, after => after.marks.put("Toona ciliata", mark))
+    == (user_id == "sam")
+  expect is_allowed(user_id, before, after => after.marks.remove("Dalbergia nigra"))
+    == (user_id == "sam")
+}

@@ -11,6 +11,7 @@ import ./people_screen
 import ./reset_screens
 import ./review_screen
 import ./sign_in { SignInForm }
+import ./species_screens
 import ./usage_form
 
 // The page's settings, which an ordinary app leaves as they are.

@@ -5,6 +5,7 @@ import router
 import widgets/dialog
 import widgets/menus
 import widgets/toasts
+import widgets/tooltips
 import ../../src/account { Me }
 import ../../src/review
 import ./sign_in { SignInAgain }
@@ -19,6 +20,7 @@ pub view Layout(children: view()) {
     children()
     <dialog.ConfirmDialog/>
     <toasts.ToastList/>
+    <tooltips.Tooltips/>
   </div>
 
   // The last title wins, and the screen's may be private.
@@ -36,12 +38,14 @@ pub view Shell(children: view()) in Layout {
     <header>
       <a class="brand" href="/"><Rings/><span>"One Timber," <br/> "Many Names"</span></a>
       <nav>
-        <a href="/" aria-current={current([""])}><Icon name={icons.file_search}/>"Check"</a>
-        <a href="/usages" aria-current={current(["usages"])}>
+        <a href="/" aria-current={current("")}><Icon name={icons.file_search}/>"Check"</a>
+        <a href="/names" aria-current={current("names")}><Icon name={icons.book_open}/>"Names"</a>
+        <a href="/species" aria-current={current("species")}><Icon name={icons.trees}/>"Species"</a>
+        <a href="/usages" aria-current={current("usages")}>
           <Icon name={icons.notebook_pen}/>"My usages"
         </a>
         if @me.role is :specialist {
-          <a href="/review" aria-current={current(["review"])}>
+          <a href="/review" aria-current={current("review")}>
             <Icon name={icons.stamp}/>"Review"
             if @to_review > 0 { <span class="badge primary">{@to_review}</span> }
           </a>
@@ -53,8 +57,8 @@ pub view Shell(children: view()) in Layout {
   </div>
 }
 
-fn current(sections: [Str]) -> Literal? {
-  if sections.has(router.segments().first() else "") { "page" } else { none }
+fn current(section: Str) -> Literal? {
+  if (router.segments().first() else "") == section { "page" } else { none }
 }
 
 view AccountMenu(me: Me) {

@@ -3,21 +3,44 @@ import fields
 import icons { Icon }
 import extra/data_table
 import ../../src/checks { Reading, Report }
+import ../../src/marks { ShownMark }
+import ./species_parts { MarkIcon, MarkNotice, SpeciesLink }
 import ./unknown_names { UnknownNames }
 import ./usage_card { signed }
 import ./verdict { Verdict }
 
 pub view ReportView(report: Report, ...div) {
   live recognized = report.readings.filter(reading => not reading.species.is_empty())
+  live offered_marks = report.marks.filter(mark => report.finding.offered.has(mark.species))
+  live other_marks = report.marks.filter(mark => not report.finding.offered.has(mark.species))
 
   <div class="report" ...>
     <Verdict report={report}/>
     if not report.finding.unknown.is_empty() {
       <UnknownNames readings={report.finding.unknown.map(at => report.readings[at])}/>
     }
-    if @recognized.size > 1 { <Comparison readings={@recognized}/> }
+    <Marks title="Extra checks needed" marks={@offered_marks} class="extra-checks"/>
+    if @recognized.size > 1 {
+      <Comparison readings={@recognized} marks={report.marks}/>
+    }
+    <Marks
+      title="Marked species that only some of the names cover"
+      marks={@other_marks}
+      class="other-marks"
+    />
     if not @recognized.is_empty() { <Evidence readings={@recognized}/> }
   </div>
+}
+
+view Marks(title: Str, marks: [ShownMark], ...section) {
+  if not marks.is_empty() {
+    <section ...>
+      <h2>{title}</h2>
+      <div class="cards">
+        for mark in marks { <MarkNotice mark={mark}/> }
+      </div>
+    </section>
+  }
 }
 
 data Candidate { species: Text, misses: Int }
@@ -47,7 +70,7 @@ fn columns_for(readings: [Reading]) -> List<data_table.Column> {
   columns
 }
 
-view Comparison(readings: [Reading]) {
+view Comparison(readings: [Reading], marks: [ShownMark]) {
   live table = data_table.table(candidates(readings), row => row.species, columns_for(readings))
 
   <section class="comparison">
@@ -58,7 +81,11 @@ view Comparison(readings: [Reading]) {
           <Fit is_covered={reading.species.has(candidate.species)}/>
         } else {
           <span class.fits-all={candidate.misses == 0}>
-            <i class="latin">{candidate.species}</i>
+            <SpeciesLink name={candidate.species}/> if marks.any(
+              mark => mark.species == candidate.species
+            ) {
+              <MarkIcon/>
+            }
           </span>
         }
       }

@@ -3,6 +3,7 @@ import icons { Icon }
 import ../../share/papers { Mention }
 import ../../src/checks { Report }
 import ../../src/matching { Finding }
+import ./species_parts { MarkIcon, SpeciesLink }
 
 pub table Outcome | tone: Literal {
   fits            | "success"
@@ -35,7 +36,14 @@ pub view Verdict(report: Report) {
   live mentions = report.readings.map(reading => reading.mention)
   live outcome = outcome_of(@finding)
 
-  <div class="verdict verdict-{@outcome.tone}">
+  // Papers that agree on a marked species mustn't look like an all-clear.
+  live tone: Literal = if @finding.offered.any(name => is_marked(report, name)) {
+    "warning"
+  } else {
+    @outcome.tone
+  }
+
+  <div class="verdict verdict-{@tone}">
     <div class="stack">
       <h2 aria-live="polite">
         match @outcome {
@@ -56,9 +64,18 @@ pub view Verdict(report: Report) {
   </div>
 }
 
+pub fn is_marked(report: Report, species: Str) -> Bool {
+  report.marks.any(mark => mark.species == species)
+}
+
 view Offered(report: Report) {
   <ul class="offered">
-    for name in report.finding.offered { <li><i class="latin">{name}</i></li> }
+    for name in report.finding.offered {
+      <li class.is-marked={is_marked(report, name)}>
+        <SpeciesLink name={name}/>
+        if is_marked(report, name) { <MarkIcon/> }
+      </li>
+    }
   </ul>
 }
 

@@ -1,0 +1,99 @@
+// What a specialist uses to mark a species, or to change its mark.
+import calls
+import editing { Draft }
+import icons { Icon }
+import widgets/dialog
+import ../../src/marks { ShownMark }
+import ../../src/state { Caution, Concern }
+import ./layout { Field }
+import ./species_parts { concern_title }
+
+pub view AddMarkButton(species: Str = "") {
+  var is_open = false
+
+  <button on.click={@is_open = true}><Icon name={icons.flag}/>"Mark for extra checks"</button>
+  if @is_open {
+    <AddMarkDialog species={species} on.close={@is_open = false}/>
+  }
+}
+
+view AddMarkDialog(species: Str, on.close) {
+  var draft = Draft<Caution>.blank()
+
+  <dialog.Dialog aria-label="New mark" on.close={on.close()}>
+    <form
+      edits={edit @draft}
+      key={species}
+      on.submit={
+        await Server.marks.add(form)
+        form.reset()
+        await on.close()
+      }
+    >
+      <h2>"Mark a species for extra checks"</h2>
+      <Field label="Scientific name" name="species" value={species} required/>
+      <CautionFields draft={edit @draft} on.cancel={on.close()}/>
+    </form>
+  </dialog.Dialog>
+}
+
+pub view MarkButtons(mark: ShownMark) {
+  live decision = calls.deciding_on(mark.caution)
+  var is_editing = false
+
+  fn remove() {
+    question = "Stop asking for extra checks on {mark.species}?"
+    if await dialog.confirm(question, accept: "Remove it", is_destructive: true) {
+      await Server.marks.remove(mark.species, @decision.seen)
+    }
+  }
+
+  <div class="row">
+    <button class="small" on.click={@is_editing = true}>"Edit the mark"</button>
+    <button class="small ghost" on.click={await remove()}>"Remove the mark"</button>
+  </div>
+  if @is_editing {
+    <EditMarkDialog mark={mark} on.close={@is_editing = false}/>
+  }
+}
+
+view EditMarkDialog(mark: ShownMark, on.close) {
+  var draft = Draft.of(mark.caution)
+
+  <dialog.Dialog aria-label="This mark" on.close={on.close()}>
+    <form
+      edits={edit @draft}
+      key={mark.species}
+      on.submit={
+        await Server.marks.reword(mark.species, form)
+        await on.close()
+      }
+    >
+      <h2>"Extra checks on {mark.species}"</h2>
+      <CautionFields draft={edit @draft} on.cancel={on.close()}/>
+    </form>
+  </dialog.Dialog>
+}
+
+view CautionFields(edit draft: Draft<Caution>, on.cancel) {
+  <div>
+    <label>
+      "Concern"
+      <select value={edit @draft.concern} required>
+        <option value="">"Choose one"</option>
+        for concern in Concern.all {
+          <option value={concern.name}>{concern_title(concern)}</option>
+        }
+      </select>
+    </label>
+  </div>
+  <div>
+    <label>
+      "What should an auditor check?" <textarea value={edit @draft.advice} required></textarea>
+    </label>
+  </div>
+  <footer>
+    <button class="primary">"Save the mark"</button>
+    <button type="button" on.click={on.cancel()}>"Cancel"</button>
+  </footer>
+}

@@ -1,0 +1,52 @@
+// Marking the species that need extra checks.
+import calls { Edit, Seen }
+import server/backend { Tx, User }
+import ./access
+import ./showing { Signature }
+import ./state { Caution, Mark, State }
+import ./usage { Stamp }
+import ./usages { read_species }
+
+pub data ShownMark { key species: Text, caution: Caution, by: Signature }
+
+pub fn mark_of(db: State, species: Str) -> ShownMark? {
+  mark = try db.marks.get(species)
+  ShownMark { species, caution: mark.caution, by: Signature(db, mark.stamp) }
+}
+
+export query marked_species(_user: User, db: State) -> List<Text> { db.marks.all().keys() }
+
+export query may_mark(user: User) -> Bool { access.may_mark(access.reader(user)) }
+
+// A species can be marked before any usage names it.
+export mutation add(edit db: State, edit tx: Tx, species: Text, caution: Caution) {
+  name = read_species(species)
+  if access.mark_to_change(db, tx, name) is not none {
+    fail calls.invalid("{name} is already marked. You can edit that mark on its page.")
+  }
+
+  save(edit db, tx, name, caution)
+}
+
+export mutation reword(
+  edit db: State,
+  edit tx: Tx,
+  species: Text,
+  change: Edit<Caution>,
+) -> Caution {
+  saved =
+    access.mark_to_change(db, tx, species) else fail calls.not_found("That mark has been removed.")
+  caution = change.over(saved.caution)
+  if caution != saved.caution { save(edit db, tx, species, caution) }
+  caution
+}
+
+export mutation remove(edit db: State, edit tx: Tx, species: Text, seen: Seen<Caution>) {
+  saved = access.mark_to_change(db, tx, species) else return
+  seen.check_unchanged(saved.caution)
+  db.marks.remove(species)
+}
+
+fn save(edit db: State, tx: Tx, species: Str, caution: Caution) {
+  db.marks.put(species, Mark { caution, stamp: Stamp { user_id: tx.user_id, at: tx.now } })
+}

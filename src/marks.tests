@@ -1,0 +1,82 @@
+import test_tabs { css }
+import server/scenarios
+import ./checks { offered, team, type_line }
+import ./main { play }
+import ./people { invited }
+import ./review { specialist }
+import ./species
+
+with scenarios
+
+pub const ask_for_permit = Caution { concern: :cites, advice: "Ask for the export permit." }
+const take_a_sample = Caution { concern: :lookalike, advice: "Take a sample." }
+
+test "a specialist marks a species, edits the mark and removes it" with test_tabs {
+  play(() => {
+    tab = specialist("sam").open_tab("/species")
+    tab.click("Mark for extra checks")
+    tab.type("Scientific name", "dalbergia NIGRA")
+    tab.type("Concern", "Threatened")
+    tab.type("What should an auditor check?", "Ask for the permit.")
+    tab.click("Save the mark")
+    expect tab.texts(css("tbody .badge")) == ["Threatened"]
+
+    tab.click("Dalbergia nigra")
+    tab.click("Edit the mark")
+    tab.type("What should an auditor check?", "Take a sample.")
+    tab.click("Save the mark")
+    expect tab.texts(css(".mark > p")) == ["Take a sample."]
+    tab.click("Remove the mark")
+    tab.click("Remove it")
+    expect tab.count(css(".mark")) == 0
+  })
+}
+
+test "a check asks for extra checks on what it offers, and tells of other marked species apart"
+    with test_tabs {
+  play(() => {
+    people = team()
+    people.sam.send(Server.marks.add("Khaya ivorensis", ask_for_permit))
+    people.sam.send(Server.marks.add("Khaya senegalensis", take_a_sample))
+    people.sam.send(Server.marks.add("Swietenia macrophylla", ask_for_permit))
+    tab = people.ann.open_tab("/")
+    type_line(tab, 1, "Mahogany", "Ghana")
+    type_line(tab, 2, "Acajou", "Côte d'Ivoire")
+    expect offered(tab) == ["Khaya anthotheca", "Khaya ivorensis"]
+    expect tab.texts(css(".offered .is-marked .latin")) == ["Khaya ivorensis"]
+    expect tab.texts(css(".extra-checks .mark > p")) == ["Ask for the export permit."]
+    expect tab.texts(css(".other-marks .mark > p")) == ["Take a sample."]
+    expect tab.count(css("tbody .mark-icon")) == 2 and tab.count(css(".verdict-success")) == 0
+
+    tab.visit("/names/acajou")
+    expect tab.count(css(".senses .mark-icon")) == 1
+  })
+}
+
+test "neither an auditor nor an admin can touch a mark" {
+  play(() => {
+    specialist("sam").send(Server.marks.add("Dalbergia nigra", ask_for_permit))
+    (bo, _) = invited("bo", each(:auditor, :admin))
+    change = Edit.of(ask_for_permit, take_a_sample)
+    expect bo.send(Server.marks.add("Toona ciliata", take_a_sample)) fails e
+      and e.kind is :forbidden
+    expect bo.send(Server.marks.reword("Dalbergia nigra", change)) fails e and e.kind is :forbidden
+    expect bo.send(Server.marks.remove("Dalbergia nigra", Seen.of(ask_for_permit))) fails e
+      and e.kind is :forbidden
+  })
+}
+
+test "a specialist whose screen is behind doesn't undo another's mark" {
+  play(() => {
+    (sam, sue, name) = (specialist("sam"), specialist("sue"), "Dalbergia nigra")
+    sam.send(Server.marks.add(name, ask_for_permit))
+    expect sue.send(Server.marks.add(name, take_a_sample)) fails e
+      and e.message.contains("already marked")
+    _ = sam.send(Server.marks.reword(name, Edit.of(ask_for_permit, take_a_sample)))
+    late_edit = Edit.of(ask_for_permit, Caution { ..ask_for_permit, advice: "Ask twice." })
+    expect sue.send(Server.marks.reword(name, late_edit)) fails _
+    expect sue.send(Server.marks.remove(name, Seen.of(ask_for_permit))) fails e
+      and e.code == "changed_elsewhere"
+    expect sue.send(Server.species.page(name)).mark?.caution == take_a_sample
+  })
+}

@@ -1,0 +1,50 @@
+// Browsing the dictionary by species.
+import fields
+import extra/data_table { Query, ServerPage }
+import server/backend { User }
+import ../share/spelling { key_of }
+import ./dictionary { Sense }
+import ./marks { ShownMark }
+import ./state { Concern, State }
+import ./usages { read_species }
+
+pub data SpeciesRow { name: Text, trade_names: List<Text>, concern: Concern? }
+
+pub SpeciesRow is fields.Fields
+
+// Every species that's marked or is in an approved usage, in alphabetical order.
+fn all_rows(db: State) -> List<SpeciesRow> {
+  var sold_as = Map.of(db.marks.all().keys(), name => (name, List<Text>()))
+  for entry in dictionary.approved_entries(db) {
+    for name in entry.species { sold_as.get_or_insert(name, []).push(entry.name) }
+  }
+
+  sold_as.keys().sorted().map(name => SpeciesRow {
+    name,
+    trade_names: dictionary.one_spelling_each(sold_as[name]),
+    concern: db.marks.get(name).map(mark => mark.caution.concern),
+  })
+}
+
+export query list(_user: User, db: State, query: Query) -> ServerPage<SpeciesRow> {
+  (search, chosen) = (key_of(query.search), query.filter_values("concern"))
+  var found = all_rows(db)
+  found.retain(
+    row => chosen.is_empty() or (row.concern is some(concern) and chosen.has(concern.name))
+  )
+  found.retain(row => dictionary.has_every_word("{row.name} {row.trade_names.join(" ")}", search))
+  if query.order("name").is_descending { found.reverse() }
+  query.page_of(found)
+}
+
+pub data SpeciesPage { name: Text, mark: ShownMark?, senses: List<Sense> }
+
+export query page(_user: User, db: State, species: Text) -> SpeciesPage {
+  name = read_species(species)
+  senses = dictionary.senses_of(dictionary.approved_entries(db))
+  SpeciesPage {
+    name,
+    mark: marks.mark_of(db, name),
+    senses: senses.filter(sense => sense.species.has(name)),
+  }
+}
