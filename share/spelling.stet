@@ -16,6 +16,23 @@ pub fn key_of(name: Str) -> Text {
   words.filter(word => not word.is_empty()).join(" ")
 }
 
+// Whether two keys differ by one slip: a letter that's added, left out or wrong, or two swapped.
+pub fn is_near(one: Str, other: Str) -> Bool {
+  var left = one.chars.list(), right = other.chars.list()
+  drop_shared_end(edit left, edit right)
+  left.reverse()
+  right.reverse()
+  drop_shared_end(edit left, edit right)
+  max(left.size, right.size) == 1 or (left.size == 2 and left == right.reversed())
+}
+
+fn drop_shared_end(edit left: List<Char>, edit right: List<Char>) {
+  while not left.is_empty() and left.last() == right.last() {
+    _ = left.pop()
+    _ = right.pop()
+  }
+}
+
 pub fn is_name(text: Str) -> Bool {
   text.char_count() <= max_name_length and not key_of(text).is_empty()
 }

@@ -26,3 +26,8 @@ test "what isn't exactly one species is refused" {
     is none
   expect species_name(each("Tectona grandis L.f.", "Pinus nigra var. caramanica", "-- --")) is none
 }
+
+test "a name is near another that's one slip away" {
+  expect is_near("iroko", each("iroco", "irokko", "roko", "irok", "irkoo"))
+  expect not is_near("iroko", each("iroko", "iro", "oroki", ""))
+}

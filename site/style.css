@@ -112,3 +112,8 @@ tr:has(.fits-all) { --row-background: color-mix(in srgb, var(--success) 8%, var(
 .mark > p { white-space: pre-line }
 .mark .latin { font-size: 1.15rem }
 .offered > .is-marked { border-color: var(--warning) }
+
+@media print {
+  .screen-only, .usage > footer { display: none }
+  .verdict, .unknown, .mark, .evidence > div { break-inside: avoid }
+}

@@ -1,10 +1,12 @@
 // Checking a shipment's papers against the dictionary.
 import server/backend { User }
 import ../share/papers { Mention, Mentions }
+import ./dictionary
 import ./marks { mark_of, ShownMark }
 import ./matching { Finding }
 import ./showing { ShownUsage }
 import ./state { State }
+import ./suggestions
 import ./usage { Term, Usage }
 
 // What the dictionary says about one of the names.
@@ -12,6 +14,9 @@ pub data Reading {
   mention: Mention,
   species: List<Text>,
   evidence: List<ShownUsage>,  // the approved usages
+  waiting_count: Int,
+  known_regions: List<Text>,
+  near_names: List<Text>,  // if it's known nowhere
 }
 
 // `marks` covers every species behind any of the names, even one that the others rule out.
@@ -36,11 +41,17 @@ pub fn finding_for(db: State, mentions: [Mention]) -> Finding {
 fn reading_of(db: State, user: User, mention: Mention) -> Reading {
   term = Term(mention.name, mention.region)
   named = db.usages.all_with_key(it => it.name, term.name).to_list()
-  approved =
-    named.filter(((_, usage)) => usage.status is :approved(_) and usage.entry.term() == term)
+  usages = named.map(((_, usage)) => usage)
+  in_region = named
+    .filter(((_, usage)) => usage.entry.term() == term)
+    .map(((id, usage)) => ShownUsage(db, user, id, usage))
+  regions = usages.filter(usage => usage.status is :approved(_)).map(usage => usage.entry.region)
   Reading {
     mention,
-    species: matching.meaning(named.map(((_, usage)) => usage), term),
-    evidence: approved.map(((id, usage)) => ShownUsage(db, user, id, usage)),
+    species: matching.meaning(usages, term),
+    evidence: in_region.filter(usage => usage.status is :approved(_)),
+    waiting_count: in_region.count(usage => usage.status is :waiting),
+    known_regions: dictionary.one_spelling_each(regions),
+    near_names: if regions.is_empty() { suggestions.near_names(db, mention.name) } else { [] },
   }
 }

@@ -11,6 +11,7 @@ import ./reset
 import ./review
 import ./species
 import ./state { database }
+import ./suggestions
 import ./usages
 
 // To keep one user from filling the server, add `calls_per_tenant` (`stet doc OVERLOAD`).
@@ -30,6 +31,7 @@ pub fn add(edit router: backend.Router) {
   reset.add_routes(edit router)
   review.add_routes(edit router)
   species.add_routes(edit router)
+  suggestions.add_routes(edit router)
   usages.add_routes(edit router)
   backend.add_sign_out(edit router, database)
   router.background(() => account_mail.send_codes(database))

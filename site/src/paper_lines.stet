@@ -3,6 +3,7 @@
 import icons { Icon }
 import ../../share/limits { max_name_length, max_names }
 import ../../share/papers { Mention, Mentions, Paper, Words }
+import ./name_fields { NameField, RegionField }
 
 data Line { key id: Int, paper: Paper, name: Text = "", region: Text = "" }
 
@@ -70,8 +71,18 @@ view LineFields(edit line: Line, number: Int, on.remove) {
     <select aria-label="Paper {number}" value={edit @line.paper}>
       for paper in Paper.all { <option value={paper.name}>{paper.title()}</option> }
     </select>
-    <input aria-label="Name {number}" placeholder="Trade name" value={edit @line.name}/>
-    <input aria-label="Region {number}" placeholder="Region" value={edit @line.region}/>
+    <NameField
+      aria-label="Name {number}"
+      placeholder="Trade name"
+      text={@line.name}
+      on.enter={@line.name = value}
+    />
+    <RegionField
+      aria-label="Region {number}"
+      placeholder="Region"
+      text={@line.region}
+      on.enter={@line.region = value}
+    />
     <button class="icon ghost" aria-label="Remove line {number}" on.click={on.remove()}>
       <Icon name={icons.x}/>
     </button>

@@ -5,7 +5,7 @@ import extra/data_table
 import ../../src/checks { Reading, Report }
 import ../../src/marks { ShownMark }
 import ./species_parts { MarkIcon, MarkNotice, SpeciesLink }
-import ./unknown_names { UnknownNames }
+import ./unknown_names { UnknownNames, WaitingNote }
 import ./usage_card { signed }
 import ./verdict { Verdict }
 
@@ -115,6 +115,7 @@ view Evidence(readings: [Reading]) {
               if usage.status is :approved(by) { <small>{signed("Approved", by)}</small> }
             </p>
           }
+          <WaitingNote count={reading.waiting_count}/>
         </div>
       }
     </div>

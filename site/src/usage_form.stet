@@ -4,8 +4,10 @@ import router
 import widgets/combobox { MultiSelect, Option }
 import widgets/toasts
 import ../../share/spelling
+import ../../src/suggestions
 import ../../src/usages { Proposal }
-import ./layout { Field, Shell }
+import ./layout { Shell }
+import ./name_fields { NameField, RegionField }
 
 // A link can fill in the name and the region.
 view NewUsageScreen(name: Text = "", region: Text = "") at "/usages/new" in Shell {
@@ -58,8 +60,26 @@ view EditUsageScreen(id: Text) at "/usages/{id}/edit" in Shell {
 
 view UsageFields(edit draft: Draft<Proposal>) {
   <div class="pair">
-    <Field label="Trade name" value={edit @draft.name} required/>
-    <Field label="Region" value={edit @draft.region} required/>
+    <div class="field">
+      <label for="name">"Trade name"</label>
+      <NameField
+        id="name"
+        form-part={edit @draft.name}
+        text={@draft.name.text()}
+        on.enter={editing.enter(edit @draft.name, value)}
+        required
+      />
+    </div>
+    <div class="field">
+      <label for="region">"Region"</label>
+      <RegionField
+        id="region"
+        form-part={edit @draft.region}
+        text={@draft.region.text()}
+        on.enter={editing.enter(edit @draft.region, value)}
+        required
+      />
+    </div>
   </div>
   <SpeciesField species={edit @draft.species}/>
   <div class="field">
@@ -75,7 +95,8 @@ view UsageFields(edit draft: Draft<Proposal>) {
 }
 
 view SpeciesField(edit species: Draft<List<Text>>) {
-  live chosen = (@species.value() else []).map(name => Option { value: name, label: name })
+  var typed = ""
+  live found = Server.suggestions.species(@typed)
 
   <div class="field">
     <label for="species">"Species it covers"</label>
@@ -84,8 +105,9 @@ view SpeciesField(edit species: Draft<List<Text>>) {
       form-part={edit @species}
       allows_custom={true}
       no_options=""
-      options={[]}
-      chosen={@chosen}
+      options={@found.map(names => names.map(option_for))}
+      on.search={@typed = value}
+      chosen={(@species.value() else []).map(option_for)}
       on.change={@species.set(value.map(option => option.value))}
     >
       view chip(option) {
@@ -101,3 +123,5 @@ view SpeciesField(edit species: Draft<List<Text>>) {
     </small>
   </div>
 }
+
+fn option_for(name: Text) -> Option { Option { value: name, label: name } }

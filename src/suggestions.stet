@@ -1,0 +1,40 @@
+// What the fields offer as someone types, so that everyone keeps to the dictionary's spellings.
+import server/backend { User }
+import ../share/spelling { is_near, key_of }
+import ./dictionary { approved_entries, has_every_word, one_spelling_each }
+import ./state { State }
+
+const max_suggestions = 8
+
+export query names(_user: User, db: State, typed: Text) -> List<Text> {
+  best_matches(one_spelling_each(approved_entries(db).map(entry => entry.name)), typed)
+}
+
+// These aren't ranked by whether the name is known there. An auditor has to give the region that's
+// on the paper, and not the one that makes it fit.
+export query regions(_user: User, db: State, typed: Text) -> List<Text> {
+  best_matches(one_spelling_each(approved_entries(db).map(entry => entry.region)), typed)
+}
+
+export query species(_user: User, db: State, typed: Text) -> List<Text> {
+  known = approved_entries(db).flat_map(entry => entry.species) + db.marks.all().keys()
+  best_matches(one_spelling_each(known), typed)
+}
+
+// Those that begin with what was typed come first.
+fn best_matches(known: [Text], typed: Str) -> List<Text> {
+  search = key_of(typed)
+  var found = known.filter(name => has_every_word(name, search))
+  found.sort_by(name => not key_of(name).starts_with(search))
+  found.truncate(max_suggestions)
+  found
+}
+
+// The approved names that this one could be a misspelling of.
+pub fn near_names(db: State, name: Str) -> List<Text> {
+  key = key_of(name)
+  var found = one_spelling_each(approved_entries(db).map(entry => entry.name))
+  found.retain(known => is_near(key_of(known), key))
+  found.truncate(max_suggestions)
+  found
+}

@@ -1,0 +1,52 @@
+import test_tabs { css, role }
+import server/scenarios
+import ./checks { offered, team, type_line }
+import ./main { play }
+
+with scenarios
+
+test "only approved spellings are suggested, once each, with those that begin alike first" {
+  play(() => {
+    people = team()
+    people.enter("Cedro", "Malawi", "Cedrela odorata")
+    ann = people.ann
+    expect ann.send(Server.suggestions.names("c")) == ["Caïlcédrat", "Acajou"]
+    expect ann.send(Server.suggestions.names("MAH")) == ["Mahogany"]
+    expect ann.send(Server.suggestions.regions("mal")) == ["Mali"]
+    expect ann.send(Server.suggestions.species("kh ensis"))
+      == ["Khaya ivorensis", "Khaya senegalensis"]
+  })
+}
+
+test "a suggestion that's picked is checked" with test_tabs {
+  play(() => {
+    tab = team().ann.open_tab("/")
+    tab.type("Name 1", "mah")
+    tab.click(role(:option, "Mahogany"))
+    tab.type("Region 1", "pe")
+    tab.click(role(:option, "Peru"))
+    expect offered(tab) == ["Swietenia macrophylla"]
+  })
+}
+
+test "an unknown name comes with leads, and a link to add its usage" with test_tabs {
+  play(() => {
+    people = team()
+    people.enter("Dubini", "Ghana", "Khaya ivorensis")
+    people.enter("Dubini", "Togo", "Khaya ivorensis")
+    tab = people.ann.open_tab("/")
+    type_line(tab, 1, "Mahogony", "Ghana")
+    type_line(tab, 2, "Mahogany", "Brazil")
+    type_line(tab, 3, "Dubini", "Ghana")
+    expect tab.texts(css(".unknown li p")) == [
+      "The dictionary has a similar name: Mahogany.",
+      "It's only known in Ghana and Peru.",
+      "1 usage is waiting for review, and isn't counted.",
+    ]
+
+    tab.click("Add a usage of Mahogany")
+    expect tab.value("Trade name") == "Mahogany" and tab.value("Region") == "Brazil"
+    tab.click("Check")
+    expect tab.value("Name 3") == "Dubini"
+  })
+}
