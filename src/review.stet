@@ -1,18 +1,57 @@
 // What a wood specialist decides about usages.
 import calls { Seen }
 import server/backend { Tx, User }
+import ../share/spelling { key_of }
 import ./access
+import ./dictionary
+import ./matching
 import ./showing { ShownUsage, Wording }
 import ./state { State }
-import ./usage { Objection, Reason, Stamp, Usage }
+import ./usage { Entry, Objection, Reason, Stamp, Usage }
 
 const queue_length = 60
 
+// What approving a usage would add to the dictionary. A region or a species that's new to it may be
+// a misspelling.
+pub data Effect {
+  is_first_in_region: Bool,
+  added_species: List<Text>,
+  is_new_region: Bool,
+  new_species: List<Text>,
+}
+
+pub data Queued { usage: ShownUsage, effect: Effect }
+
 // The usages that have waited longest, of those that this user may approve.
-export query queue(user: User, db: State) -> List<ShownUsage> {
+export query queue(user: User, db: State) -> List<Queued> {
   var oldest = access.reviewable_usages(db, user)
   oldest.truncate(queue_length)
-  oldest.map(((id, saved)) => ShownUsage(db, user, id, saved))
+  known = Known(db)
+  oldest.map(((id, saved)) => Queued {
+    usage: ShownUsage(db, user, id, saved),
+    effect: effect_of(db, known, saved.entry),
+  })
+}
+
+data Known { region_keys: Set<Text>, species: Set<Text> }
+
+fn Known.new(db: State) -> Known {
+  entries = dictionary.approved_entries(db)
+  Known {
+    region_keys: Set.of(entries.map(entry => key_of(entry.region))),
+    species: Set.of(entries.flat_map(entry => entry.species) + db.marks.all().keys()),
+  }
+}
+
+fn effect_of(db: State, known: Known, entry: Entry) -> Effect {
+  term = entry.term()
+  covered = matching.meaning(db.usages.all_with_key(it => it.name, term.name).values(), term)
+  Effect {
+    is_first_in_region: covered.is_empty(),
+    added_species: entry.species.filter(name => not covered.has(name)),
+    is_new_region: not known.region_keys.has(term.region),
+    new_species: entry.species.filter(name => not known.species.has(name)),
+  }
 }
 
 export query count(user: User, db: State) -> Int { access.reviewable_usages(db, user).size }

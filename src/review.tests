@@ -2,6 +2,7 @@ import tasks
 import test_tabs { css }
 import server/scenarios { TestClient, becomes_true }
 import ./account { joined, signed_in }
+import ./checks { team }
 import ./main { play }
 import ./people { invited }
 import ./usages { enter_teak, proposal }
@@ -108,5 +109,20 @@ test "of two specialists who decide at once, exactly one has her way" {
 
       expect statuses == if newest(ann).status is :approved(_) { [200, 403] } else { [403, 200] }
     })
+  })
+}
+
+test "the queue says what approving each usage would change" with test_tabs {
+  play(() => {
+    people = team()
+    people.enter("Mahogany", "GHANA", "Khaya ivorensis")
+    people.enter("Mahogany", "Ghana", "Khaya ivorensis, Khaya grandifoliola")
+    people.enter("Mahogany", "Gana", "Khaya ivorensis, Khaya ivorenis")
+    expect people.sam.open_tab("/review").texts(css(".effect p")) == [
+      "It confirms what the name already covers here.",
+      "It would widen the name here to Khaya grandifoliola.",
+      "It would be the name's first usage here, so checks would rule out any species that it omits.",
+      "New to the dictionary, so check the spelling: Gana, Khaya ivorenis.",
+    ]
   })
 }

@@ -100,7 +100,7 @@ test "an author corrects a returned usage, which waits again, and then withdraws
     tab.type("Source", "Permit 114")
     tab.click("Send for review")
     expect tab.texts(css(".usage .status")) == ["Waiting"]
-    expect sam.send(Server.review.queue()).map(shown => shown.entry.source) == ["Permit 114"]
+    expect sam.send(Server.review.queue()).map(it => it.usage.entry.source) == ["Permit 114"]
 
     seen = seen_newest(ann)
     tab.click("Withdraw Teak in Myanmar")

@@ -1,5 +1,5 @@
 // The usages that are waiting for this specialist.
-import ../../src/review
+import ../../src/review { Queued }
 import ./layout { Shell }
 import ./usage_card { UsageCard }
 
@@ -16,9 +16,34 @@ view ReviewScreen() at "/review" in Shell {
   </header>
   if @queue.is_empty() { <p class="empty">"Nothing is waiting for you."</p> }
   <div class="cards">
-    for usage in @queue { <UsageCard usage={usage}/> }
+    for queued in @queue key queued.usage.id {
+      <UsageCard usage={queued.usage}><EffectNote queued={queued}/></UsageCard>
+    }
   </div>
   if @total > @queue.size {
     <p class="muted">"{@total - @queue.size} more will follow these."</p>
   }
+}
+
+view EffectNote(queued: Queued) {
+  live effect = queued.effect
+  live new_region: List<Text> = if @effect.is_new_region { [queued.usage.entry.region] } else { [] }
+  live unfamiliar = @new_region + @effect.new_species
+
+  <div class="effect">
+    if @effect.is_first_in_region {
+      <p>
+        "It would be the name's first usage here, so checks would rule out any species that it omits."
+      </p>
+    } else if @effect.added_species.is_empty() {
+      <p>"It confirms what the name already covers here."</p>
+    } else {
+      <p>"It would widen the name here to " <i>{@effect.added_species.join(", ")}</i> "."</p>
+    }
+    if not @unfamiliar.is_empty() {
+      <p class="warning">
+        "New to the dictionary, so check the spelling: {@unfamiliar.join(", ")}."
+      </p>
+    }
+  </div>
 }

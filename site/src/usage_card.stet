@@ -4,7 +4,7 @@ import ../../src/showing { ShownStatus, ShownUsage, Signature }
 import ./species_parts { SpeciesList }
 import ./usage_buttons { UsageButtons }
 
-pub view UsageCard(usage: ShownUsage) {
+pub view UsageCard(usage: ShownUsage, children: view()) {
   live entry = usage.entry
 
   <article class="card usage" tabindex="-1">
@@ -19,6 +19,7 @@ pub view UsageCard(usage: ShownUsage) {
     <SpeciesList names={@entry.species}/>
     <p class="source">"Source: " <cite>{@entry.source}</cite></p>
     <Trail usage={usage}/>
+    children()
     if not usage.actions.is_empty() { <UsageButtons usage={usage}/> }
   </article>
 }
