@@ -2,7 +2,9 @@
 // queries and mutations get their rows from these functions, and don't test the user themselves.
 import calls
 import server/backend { Tx, User }
+import server/private_rows { Private }
 import ./roles { Role }
+import ./shipment { Shipment }
 import ./state { Mark, State }
 import ./usage { Status, Usage }
 
@@ -74,4 +76,32 @@ pub fn may_mark(caller: Caller) -> Bool { caller.is_specialist }
 pub fn mark_to_change(db: State, tx: Tx, species: Str) -> Mark? {
   if not may_mark(writer(tx)) { fail calls.forbidden("Only a wood specialist can do that.") }
   db.marks.get(species)
+}
+
+// ## Shipments
+
+// This is the only way to look inside a shipment, as main.stet claims.
+pub fn open_shipment(user: User, stored: Private<Shipment>) -> Shipment? {
+  claim (result is not none) == (stored.owner == user.id)
+
+  copy try stored.read(private_rows.read_as(user.id))
+}
+
+pub fn own_shipment(db: State, user: User, id: Str) -> Shipment {
+  if db.shipments.get((user.id, id)) is some(stored)
+      and open_shipment(user, stored) is some(saved) {
+    return saved
+  }
+
+  fail calls.not_found("You have no such shipment. It may have been deleted.")
+}
+
+// The newest comes first.
+pub fn own_shipments(db: State, user: User) -> List<(Text, Shipment)> {
+  var found = List<(Text, Shipment)>()
+  for row in db.shipments.all().under(user.id).reversed() {
+    if open_shipment(user, row.value()) is some(saved) { found.push((row.key().1, saved)) }
+  }
+
+  found
 }

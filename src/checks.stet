@@ -23,6 +23,10 @@ pub data Reading {
 pub data Report { finding: Finding, readings: List<Reading>, marks: List<ShownMark> }
 
 export query run(user: User, db: State, mentions: Mentions) -> Report {
+  report_on(db, user, mentions)
+}
+
+pub fn report_on(db: State, user: User, mentions: [Mention]) -> Report {
   readings = mentions.map(mention => reading_of(db, user, mention))
   named_species = matching.distinct(readings.flat_map(reading => reading.species))
   Report {

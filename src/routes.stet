@@ -9,6 +9,7 @@ import ./marks
 import ./people
 import ./reset
 import ./review
+import ./shipments
 import ./species
 import ./state { database }
 import ./suggestions
@@ -30,6 +31,7 @@ pub fn add(edit router: backend.Router) {
   people.add_routes(edit router)
   reset.add_routes(edit router)
   review.add_routes(edit router)
+  shipments.add_routes(edit router)
   species.add_routes(edit router)
   suggestions.add_routes(edit router)
   usages.add_routes(edit router)

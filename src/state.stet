@@ -1,9 +1,11 @@
 // What the server saves, and the rules that it follows. Rows are held in memory, and each change is
 // synced to a log on disk before the reply is sent.
 import server/members
+import server/private_rows { Private }
 import server/saved_state
 import server/store
 import ./roles { Role }
+import ./shipment { Shipment }
 import ./usage { Reason, Stamp, Usage }
 import ./usage_rules
 
@@ -32,11 +34,15 @@ pub data Caution { concern: Concern, advice: Reason }
 
 pub data Mark { caution: Caution, stamp: Stamp }
 
+// Everyone who is signed in may see all but the shipments.
 pub type State {
   // By user id. Show these to others, and not email addresses.
   pub names: store.Table<Text, UserName> = store.Table(),
   pub usages: store.Table<Text, Usage, store.InMemory, UsageIndexes> = store.Table(),  // by id
   pub marks: store.Table<Text, Mark> = store.Table(),                                  // by species
+
+  // By their owner and their id.
+  pub shipments: store.Table<(Text, Text), Private<Shipment>> = store.Table(),
 }
 
 pub State is store.Tables
@@ -62,7 +68,7 @@ pub State is saved_state.Stored {
   // This runs after every change, whichever mutation, job or sign-up made it. If a rule is broken,
   // nothing is saved.
   fn rules(before: State, after: State, edit tx: saved_state.Tx) {
-    State { names, usages, marks } = after
+    State { names, usages, marks, shipments } = after
 
     only_own_name = names.all_changes(before.names, (member_id, _, _) => member_id == tx.user_id)
     tx.guard_rule(
@@ -96,5 +102,12 @@ pub State is saved_state.Stored {
     kept_only_specialists_mark =
       tx.keeps_rule("only a specialist marks a species", only_specialists_mark)
     proved require kept_only_specialists_mark
+
+    only_own_shipments = shipments.all_changes(before.shipments, (key, _, new_row) => {
+      key.0 == tx.user_id and (new_row is none or new_row?.owner == tx.user_id)
+    })
+
+    kept_only_own_shipments = tx.keeps_rule("only its owner changes a shipment", only_own_shipments)
+    proved require kept_only_own_shipments
   }
 }

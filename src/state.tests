@@ -1,5 +1,7 @@
 // These tests break each rule in `State.rules` on purpose. The mutations never do, so nothing else
 // would notice if a rule were weakened or removed.
+import ./matching
+import ./shipment { Conclusion, Details, Record }
 import ./usage { Entry, Objection, Stamp, Status }
 
 fn stamp(user_id: Str) -> Stamp { Stamp { user_id, at: Moment.epoch() } }
@@ -88,4 +90,25 @@ test "only a specialist marks a species, or removes its mark" {
     == (user_id == "sam")
   expect is_allowed(user_id, before, after => after.marks.remove("Dalbergia nigra"))
     == (user_id == "sam")
+}
+
+fn shipment_of(owner_id: Str) -> Private<Shipment> {
+  conclusion = Conclusion { finding: matching.find([], []), marked: [] }
+  details = Details { reference: "Lot 7", note: "" }
+  Private(owner_id, Shipment {
+    details,
+    mentions: [],
+    latest: Record { at: Moment.epoch(), conclusion },
+  })
+}
+
+test "only its owner adds or removes a shipment, and she can't give it away" {
+  var before = State {}
+  before.shipments.put(("ann", "1"), shipment_of("ann"))
+  user_id = each("ann", "sam", "admin")
+  is_owner = user_id == "ann"
+  expect is_allowed(user_id, before, it => it.shipments.put(("ann", "2"), shipment_of("ann")))
+    == is_owner
+  expect is_allowed(user_id, before, it => it.shipments.remove(("ann", "1"))) == is_owner
+  expect not is_allowed(user_id, before, it => it.shipments.put(("ann", "1"), shipment_of("sam")))
 }
