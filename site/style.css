@@ -114,6 +114,10 @@ tr:has(.fits-all) { --row-background: color-mix(in srgb, var(--success) 8%, var(
 .mark .latin { font-size: 1.15rem }
 .offered > .is-marked { border-color: var(--warning) }
 
+/* Shipments */
+.note { white-space: pre-line; overflow-wrap: anywhere }
+.records > li { align-items: baseline }
+
 @media print {
   .screen-only, .usage > footer { display: none }
   .verdict, .unknown, .mark, .evidence > div { break-inside: avoid }

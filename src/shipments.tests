@@ -1,7 +1,9 @@
+import test_tabs { css }
 import server/scenarios { TestClient, kill, start }
 import ./account { joined }
-import ./checks { team }
+import ./checks { offered, team, type_line }
 import ./main { play }
+import ./marks { ask_for_permit }
 import ./people { invited }
 
 with scenarios
@@ -53,5 +55,63 @@ test "a result is recorded only as it was seen, and only once, and lasts through
 test "a shipment needs a name from its papers" {
   play(() => {
     expect joined("ann").send(Server.shipments.add([], lot_7)) fails e and e.kind is :invalid
+  })
+}
+
+test "a check is saved, renamed, copied to a new check and deleted" with test_tabs {
+  play(() => {
+    tab = team().ann.open_tab("/")
+    expect tab.is_disabled("Save as a shipment")
+    type_line(tab, 2, "Mahogany", "Peru")
+    tab.click("Save as a shipment")
+    tab.type("Reference", "Lot 7")
+    tab.click("Save")
+    expect tab.texts(css("h1")) == ["Lot 7"] and offered(tab) == ["Swietenia macrophylla"]
+    expect tab.count(css(".changed")) == 0
+
+    tab.click("More")
+    tab.click("Edit the reference or note")
+    tab.type("Reference", "Lot 8")
+    tab.click("Save")
+    tab.click("More")
+    tab.click("Start a check from these names")
+    expect tab.value("Paper 1") == "permit" and tab.value("Region 1") == "Peru"
+
+    tab.click("Shipments")
+    expect tab.texts(css("tbody .status")) == ["1 species fits"]
+    tab.click("Lot 8")
+    tab.click("More")
+    tab.click("Delete")
+    tab.click("Delete it")
+    expect tab.has_text(css("main"), "You haven't saved a check yet.")
+  })
+}
+
+test "a shipment is flagged when a mark or a usage changes its result" with test_tabs {
+  play(() => {
+    people = team()
+    _ = save_lot_7(people.ann)
+    people.sam.send(Server.marks.add("Swietenia macrophylla", ask_for_permit))
+    people.enter("Dubini", "Ghana", "Khaya anthotheca")
+    tab = people.ann.open_tab("/shipments")
+    expect tab.texts(css("tbody .status")) == ["3 species fit, 1 name unknown"]
+    expect tab.count(css("tbody .badge")) == 0
+
+    people.sam.send(Server.marks.add("Khaya ivorensis", ask_for_permit))
+    tab.reload()
+    expect tab.texts(css("tbody .badge")) == ["Extra checks", "Changed"]
+
+    people.approve("Dubini", "Ghana", "Khaya ivorensis")
+    tab.click("Lot 7")
+    tab.click("Record today's result")
+    expect tab.count(css(".changed")) == 0
+    expect tab.texts(css(".records h3"))
+      == ["1 species fits both names", "3 species fit the one recognized name"]
+    expect tab.texts(css(".records p")) == [
+      "Khaya ivorensis",
+      "Extra checks: Khaya ivorensis",
+      "Khaya anthotheca, Khaya ivorensis, Khaya senegalensis",
+      "Unknown: “Dubini” (permit, Ghana)",
+    ]
   })
 }

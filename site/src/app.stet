@@ -10,6 +10,8 @@ import ./my_usages_screen
 import ./people_screen
 import ./reset_screens
 import ./review_screen
+import ./shipment_list_screen
+import ./shipment_screen
 import ./sign_in { SignInForm }
 import ./species_screens
 import ./usage_form

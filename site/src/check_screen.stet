@@ -5,20 +5,30 @@ import ../../src/checks
 import ./layout { Shell }
 import ./paper_lines { PaperLines }
 import ./report { ReportView }
+import ./shipment_forms { SaveDialog }
 
 view CheckScreen() at "/" in Shell {
+  live mentions: Mentions = paper_lines.mentions else []
+  var is_saving = false
+
   <title>"Check papers"</title>
   <header>
     <hgroup>
       <h1>"Check a shipment's papers"</h1>
       <p>"Copy each name for the wood, with the region where that name was given."</p>
     </hgroup>
+    <button class="primary" disabled={@mentions.is_empty()} on.click={@is_saving = true}>
+      "Save as a shipment"
+    </button>
   </header>
   <PaperLines/>
-  if paper_lines.mentions is some(mentions) and not mentions.is_empty() {
-    <LiveReport mentions={mentions}/>
-  } else {
+  if @mentions.is_empty() {
     <p class="empty">"The species that fit every name will appear here as you type."</p>
+  } else {
+    <LiveReport mentions={@mentions}/>
+  }
+  if @is_saving {
+    <SaveDialog mentions={@mentions} on.close={@is_saving = false}/>
   }
 }
 

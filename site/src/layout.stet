@@ -39,6 +39,9 @@ pub view Shell(children: view()) in Layout {
       <a class="brand" href="/"><Rings/><span>"One Timber," <br/> "Many Names"</span></a>
       <nav>
         <a href="/" aria-current={current("")}><Icon name={icons.file_search}/>"Check"</a>
+        <a href="/shipments" aria-current={current("shipments")}>
+          <Icon name={icons.container}/>"Shipments"
+        </a>
         <a href="/names" aria-current={current("names")}><Icon name={icons.book_open}/>"Names"</a>
         <a href="/species" aria-current={current("species")}><Icon name={icons.trees}/>"Species"</a>
         <a href="/usages" aria-current={current("usages")}>

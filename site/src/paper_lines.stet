@@ -35,6 +35,13 @@ fn to_mentions(typed: [Line]) -> Mentions? {
 
 pub fn clear() { @lines = usual_lines }
 
+pub fn start_from(saved: [Mention]) {
+  @lines = []
+  for mention in saved {
+    add_line(mention.paper, name: mention.name, region: mention.region)
+  }
+}
+
 fn add_line(paper: Paper, name: Str = "", region: Str = "") {
   @last_id += 1
   @lines.push(Line { id: @last_id, paper, name, region })

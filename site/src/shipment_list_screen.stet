@@ -1,0 +1,81 @@
+// The checks that this person has saved, each with the result that it has today.
+import fields
+import locale
+import extra/data_table { DataTable }
+import ../../src/shipments { Listed }
+import ./layout { Shell }
+import ./verdict { Outcome, outcome_of }
+
+data ShipmentRow {
+  id: Text,
+  reference: Text,
+  names: Text,
+  outcome: Outcome,
+  summary: Text,
+  needs_checks: Bool,
+  has_changed: Bool,
+  recorded_at: Moment,
+}
+
+ShipmentRow is fields.Fields
+
+fn ShipmentRow.new(listed: Listed) -> ShipmentRow {
+  finding = listed.today.finding
+  outcome = outcome_of(finding)
+  fit = finding.offered.size.with_noun("species fits", "species fit")
+  ShipmentRow {
+    id: listed.id,
+    reference: listed.reference,
+    names: listed.mentions.map(mention => mention.name).join(", "),
+    outcome,
+    summary: match outcome {
+      :fits => fit
+      :fits_in_part => "{fit}, {finding.unknown.size.with_noun("name", "names")} unknown"
+      :clashes => "Names clash"
+      :unrecognized => "No name recognized"
+    },
+    needs_checks: not listed.today.marked.is_empty(),
+    has_changed: listed.has_changed,
+    recorded_at: listed.recorded_at,
+  }
+}
+
+view ShipmentListScreen() at "/shipments" in Shell {
+  live saved = await Server.shipments.list()
+  live columns = [
+    data_table.column("reference", "Reference"),
+    data_table.column("names", "Names on the papers", cell_class: "wrap"),
+    data_table.column("summary", "Result today"),
+    data_table.column("recorded_at", "Recorded"),
+  ]
+  live table = data_table.table(@saved.map(listed => ShipmentRow(listed)), row => row.id, @columns)
+
+  <title>"Shipments"</title>
+  <header>
+    <hgroup>
+      <h1>"Shipments"</h1><p>"The checks that you've saved. Nobody else can see them."</p>
+    </hgroup>
+    <a class="button primary" href="/">"Check papers"</a>
+  </header>
+  <DataTable
+    table={@table}
+    label="Saved checks"
+    empty="You haven't saved a check yet."
+    cell={ShipmentCell}
+  />
+}
+
+view ShipmentCell(row: ShipmentRow, field: Text) {
+  match field {
+    "reference" => <a class="row-link" href="/shipments/{row.id}">{row.reference}</a>
+    "names" => "{row.names}"
+    "summary" => {
+      <div class="row">
+        <span class="status {row.outcome.tone}">{row.summary}</span>
+        if row.needs_checks { <span class="badge warning">"Extra checks"</span> }
+        if row.has_changed { <span class="badge danger">"Changed"</span> }
+      </div>
+    }
+    else => "{locale.moment_date(row.recorded_at)}"
+  }
+}
