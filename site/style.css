@@ -17,7 +17,11 @@
 .account { height: auto; padding-block: .375rem; text-align: start }
 .account small { display: block; color: var(--muted-foreground); font-weight: 400 }
 h1 { font-size: 1.85rem }
+h2 { font: 600 1.25rem/1.25 var(--font-heading) }
 h1, h2, h3 { overflow-wrap: anywhere }
+
+/* These space their parts with a gap. */
+:is(.usage, .mark, .report, .doorway > aside, .changed) :is(p, h2, h3, header) { margin: 0 }
 
 /* Signing in */
 .doorway { display: grid; min-height: 100dvh; grid-template-columns: 5fr 6fr }
@@ -42,6 +46,7 @@ fieldset[name=code] { display: contents }
 .measure { max-width: 42rem }
 .pair { display: grid; gap: 1rem; grid-template-columns: repeat(auto-fit, minmax(14rem, 1fr)) }
 .field { display: grid; gap: .375rem; align-content: start }
+.pair input { width: 100% }
 .field > small { color: var(--muted-foreground) }
 
 /* Usages and species */
@@ -68,6 +73,9 @@ fieldset[name=code] { display: contents }
 .line > * { min-width: 0 }
 .line :is(input, select) { width: 100% }
 .line.headings { color: var(--muted-foreground); font-size: .8125rem; font-weight: 500 }
+.how-to { display: grid; gap: 1.5rem; grid-template-columns: repeat(auto-fit, minmax(14rem, 1fr)); margin-top: 2rem }
+.how-to > div { padding-top: .75rem; border-top: 2px solid var(--heartwood) }
+.how-to p { margin-top: .35rem; color: var(--muted-foreground) }
 
 @media (width < 40rem) {
   .line { grid-template-columns: 1fr 1fr; padding-bottom: .75rem; border-bottom: 1px solid var(--border) }
@@ -77,7 +85,7 @@ fieldset[name=code] { display: contents }
 
 /* The result of a check */
 .report, .report > section { display: grid; grid-template-columns: minmax(0, 1fr) }
-.report { gap: 1.75rem; overflow-wrap: anywhere }
+.report { gap: 1.75rem; margin-top: 1.25rem; overflow-wrap: anywhere }
 .report > section { gap: .75rem }
 .report[aria-busy=true] { opacity: .4; transition: opacity .2s .3s }
 .verdict { --tone: var(--warning); display: flex; flex-wrap: wrap; gap: 1.5rem; padding: 1.5rem; border-inline-start: 5px solid var(--tone); border-radius: var(--radius); background: color-mix(in srgb, var(--tone) 8%, var(--background)) }
@@ -92,7 +100,7 @@ fieldset[name=code] { display: contents }
 .clashes { display: grid; gap: .5rem; margin: 0; padding: 0; list-style: none }
 .unknown { padding: 1.25rem 1.5rem .5rem; border: 1.5px dashed var(--warning); border-radius: var(--radius) }
 .unknown li p { color: var(--muted-foreground) }
-.fit { display: inline-flex; gap: .35rem; align-items: center }
+.fit { display: inline-flex; vertical-align: middle; gap: .35rem; align-items: center }
 .comparison th { white-space: normal; overflow-wrap: normal }
 tr:has(.fits-all) { --row-background: color-mix(in srgb, var(--success) 8%, var(--background)) }
 .evidence { display: grid; gap: 1.25rem; grid-template-columns: repeat(auto-fill, minmax(min(17rem, 100%), 1fr)) }
@@ -102,7 +110,7 @@ tr:has(.fits-all) { --row-background: color-mix(in srgb, var(--success) 8%, var(
 /* The dictionary */
 .senses { display: grid; gap: 0 }
 .senses > div { display: grid; gap: .5rem 1rem; grid-template-columns: minmax(6rem, 1fr) 4fr; align-items: baseline; padding-block: .75rem; border-bottom: 1px solid var(--border); overflow-wrap: anywhere }
-.senses dt { color: var(--heartwood); font-weight: 600 }
+.senses dt { font-size: 1rem; color: var(--heartwood); font-weight: 600 }
 .senses dd { margin: 0 }
 .senses dt .muted { font-weight: 400 }
 
@@ -116,6 +124,7 @@ tr:has(.fits-all) { --row-background: color-mix(in srgb, var(--success) 8%, var(
 
 /* Shipments */
 .note { white-space: pre-line; overflow-wrap: anywhere }
+.changed { width: 100%; align-items: center }
 .records > li { align-items: baseline }
 
 @media print {

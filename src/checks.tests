@@ -119,6 +119,21 @@ test "a usage narrows an open check only while it's approved" with test_tabs {
   })
 }
 
+test "a result that's behind the typing is shown as busy, and an overlong name stops the check"
+    with test_tabs {
+  play(() => {
+    tab = team().ann.open_tab("/")
+    type_line(tab, 1, "Mahogany", "Ghana")
+    tab.set_network(:offline)
+    tab.type("Region 1", "Peru")
+    expect tab.attribute(css(".report"), "aria-busy") == "true"
+    tab.set_network(:ok)
+    expect becomes_true(1m, () => offered(tab) == ["Swietenia macrophylla"])
+    tab.type("Name 2", "a".repeat(81))
+    expect verdict(tab) == "" and tab.is_visible("A name or a region can have up to 80 characters.")
+  })
+}
+
 test "a visitor can't run a check" {
   play(() => {
     expect anonymous().send(Server.checks.run([])) fails e and e.kind is :signed_out

@@ -120,7 +120,7 @@ test "the queue says what approving each usage would change" with test_tabs {
     people.enter("Mahogany", "Gana", "Khaya ivorensis, Khaya ivorenis")
     expect people.sam.open_tab("/review").texts(css(".effect p")) == [
       "It confirms what the name already covers here.",
-      "It would widen the name here to Khaya grandifoliola.",
+      "It would widen the name here, to cover Khaya grandifoliola too.",
       "It would be the name's first usage here, so checks would rule out any species that it omits.",
       "New to the dictionary, so check the spelling: Gana, Khaya ivorenis.",
     ]

@@ -23,7 +23,7 @@ view CheckScreen() at "/" in Shell {
   </header>
   <PaperLines/>
   if @mentions.is_empty() {
-    <p class="empty">"The species that fit every name will appear here as you type."</p>
+    <HowItWorks/>
   } else {
     <LiveReport mentions={@mentions}/>
   }
@@ -37,4 +37,21 @@ view LiveReport(mentions: Mentions) {
   live kept = calls.keep_previous(@latest)
 
   if @kept.value is some(shown) { <ReportView report={shown} aria-busy={@kept.is_stale}/> }
+}
+
+view HowItWorks() {
+  <div class="how-to">
+    <div>
+      <h2>"Copy the names"</h2>
+      <p>"As you type, you'll see the species that fit them all, or the names that can't describe the same wood."</p>
+    </div>
+    <div>
+      <h2>"Mind the region"</h2>
+      <p>"One name can mean different trees in different places. " <a href="/names">"Browse the dictionary"</a> " to see how."</p>
+    </div>
+    <div>
+      <h2>"Fill the gaps"</h2>
+      <p>"If you meet a name that's unknown, " <a href="/usages/new">"add its usage"</a> ". It counts once a wood specialist approves it."</p>
+    </div>
+  </div>
 }

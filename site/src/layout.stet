@@ -53,6 +53,9 @@ pub view Shell(children: view()) in Layout {
             if @to_review > 0 { <span class="badge primary">{@to_review}</span> }
           </a>
         }
+        if @me.role is :admin {
+          <a href="/people" aria-current={current("people")}><Icon name={icons.users}/>"People"</a>
+        }
       </nav>
       <div class="row"><AccountMenu me={@me}/></div>
     </header>
@@ -71,7 +74,6 @@ view AccountMenu(me: Me) {
       <span class="wide-only">{me.name}<small>{me.role.name}</small></span>
     }
     <menus.MenuLink href="/account">"Your account"</menus.MenuLink>
-    if me.role is :admin { <menus.MenuLink href="/people">"People"</menus.MenuLink> }
     <menus.MenuItem on.click={Server.sign_out("/")}>"Sign out"</menus.MenuItem>
   </menus.Menu>
 }

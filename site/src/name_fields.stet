@@ -19,14 +19,17 @@ pub view RegionField(text: Str, on.enter: Text, ...SuggestingField) {
 view SuggestingField(text: Str, found: List<Text>?, on.enter: Text, ...input) {
   live kept = calls.keep_previous(found)
 
-  <Combobox
-    text={text}
-    options={@kept.value else []}
-    no_options=""
-    on.input={on.enter(value)}
-    on.pick={on.enter(value)}
-    ...
-  >
-    view row(option) { {option} }
-  </Combobox>
+  // A Combobox is several elements, which have to share one cell of a grid.
+  <div>
+    <Combobox
+      text={text}
+      options={@kept.value else []}
+      no_options=""
+      on.input={on.enter(value)}
+      on.pick={on.enter(value)}
+      ...
+    >
+      view row(option) { {option} }
+    </Combobox>
+  </div>
 }
