@@ -134,6 +134,21 @@ test "a result that's behind the typing is shown as busy, and an overlong name s
   })
 }
 
+test "the diagram counts each species once, in its own zone" with test_tabs {
+  play(() => {
+    tab = team().ann.open_tab("/")
+    type_line(tab, 1, "Mahogany", "Ghana")
+    type_line(tab, 2, "Acajou", "Nowhere")
+    type_line(tab, 3, "Mahogany", "Peru")
+    expect tab.texts(css(".overlap text")) == ["Invoice", "Label", "3", "1", "0"]
+    tab.type("Region 2", "Côte d'Ivoire")
+    expect tab.texts(css(".overlap .count")) == ["1", "1", "1", "2", "0", "0", "0"]
+    tab.type("Region 3", "Ghana")
+    expect tab.texts(css(".overlap .count")) == ["0", "1", "0", "0", "1", "0", "2"]
+    expect verdict(tab) == "2 species fit all 3 names"
+  })
+}
+
 test "a visitor can't run a check" {
   play(() => {
     expect anonymous().send(Server.checks.run([])) fails e and e.kind is :signed_out

@@ -4,6 +4,7 @@ import icons { Icon }
 import extra/data_table
 import ../../src/checks { Reading, Report }
 import ../../src/marks { ShownMark }
+import ./overlap { Overlap }
 import ./species_parts { MarkIcon, MarkNotice, SpeciesLink }
 import ./unknown_names { UnknownNames, WaitingNote }
 import ./usage_card { signed }
@@ -15,7 +16,7 @@ pub view ReportView(report: Report, ...div) {
   live other_marks = report.marks.filter(mark => not report.finding.offered.has(mark.species))
 
   <div class="report" ...>
-    <Verdict report={report}/>
+    <Verdict report={report}><Overlap readings={@recognized}/></Verdict>
     if not report.finding.unknown.is_empty() {
       <UnknownNames readings={report.finding.unknown.map(at => report.readings[at])}/>
     }

@@ -31,7 +31,7 @@ pub fn headline(finding: Finding, name_count: Int) -> Text {
   }
 }
 
-pub view Verdict(report: Report) {
+pub view Verdict(report: Report, children: view()) {
   live finding = report.finding
   live mentions = report.readings.map(reading => reading.mention)
   live outcome = outcome_of(@finding)
@@ -61,6 +61,7 @@ pub view Verdict(report: Report) {
         :fits | :fits_in_part => <Offered report={report}/>
       }
     </div>
+    children()
   </div>
 }
 
