@@ -64,7 +64,7 @@ fieldset[name=code] { display: contents }
 .source cite { color: var(--foreground); font-style: normal; white-space: pre-line }
 .trail { color: var(--muted-foreground); font-size: .8125rem }
 .usage > footer { display: flex; flex-wrap: wrap; gap: .5rem; margin-top: auto }
-.trail blockquote { margin: .5rem 0 0; color: var(--foreground); font-size: var(--font-size); white-space: pre-line }
+.trail blockquote { padding-inline-start: .75rem; border-inline-start: 2px solid var(--heartwood); margin: .5rem 0 0; color: var(--foreground); font-size: var(--font-size); white-space: pre-line }
 .effect { display: grid; gap: .25rem; padding-top: .75rem; border-top: 1px solid var(--border) }
 
 /* The papers */

@@ -40,6 +40,15 @@ test "a specialist works through the queue, oldest first, and the author sees wh
     expect mine.texts(css(".usage .status")) == ["Returned", "Approved"]
     expect mine.texts(css(".usage blockquote")) == ["Which permit?"]
     expect mine.is_visible("Approved by sam on Mar 1, 2027")
+
+    _ = enter_teak(ann)
+    _ = enter_teak(ann)
+    mine.reload()
+    expect mine.texts(css(".usage .status")) == ["Returned", "Waiting", "Waiting", "Approved"]
+    expect mine.texts(css("[role=tab]"))
+      == ["All (4)", "Returned (1)", "Waiting (2)", "Approved (1)"]
+    mine.click("Returned (1)")
+    expect mine.texts(css(".usage h3")) == ["Iroko in Ghana"]
   })
 }
 
