@@ -44,6 +44,7 @@ test "a check asks for extra checks on what it offers, and tells of other marked
     type_line(tab, 2, "Acajou", "Côte d'Ivoire")
     expect offered(tab) == ["Khaya anthotheca", "Khaya ivorensis"]
     expect tab.texts(css(".offered .is-marked .latin")) == ["Khaya ivorensis"]
+    expect tab.is_visible("1 species needs extra checks.")
     expect tab.texts(css(".extra-checks .mark > p")) == ["Ask for the export permit."]
     expect tab.texts(css(".other-marks .mark > p")) == ["Take a sample."]
     expect tab.count(css("tbody .mark-icon")) == 2 and tab.count(css(".verdict-success")) == 0

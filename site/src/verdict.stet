@@ -70,6 +70,8 @@ pub fn is_marked(report: Report, species: Str) -> Bool {
 }
 
 view Offered(report: Report) {
+  live marked_count = report.finding.offered.count(name => is_marked(report, name))
+
   <ul class="offered">
     for name in report.finding.offered {
       <li class.is-marked={is_marked(report, name)}>
@@ -78,6 +80,9 @@ view Offered(report: Report) {
       </li>
     }
   </ul>
+  if @marked_count > 0 {
+    <p class="warning"><b>"{@marked_count.with_noun("species needs", "species need")} extra checks."</b></p>
+  }
 }
 
 pub view Clashes(finding: Finding, mentions: [Mention]) {
