@@ -1,9 +1,18 @@
+import calls { ExportCall }
 import server/access_test { Customer }
-import server/scenarios { anonymous }
+import server/scenarios { TestClient, anonymous }
 import server/two_worlds
+import ../share/papers { Mention }
 import ./account { joined, signed_in }
+import ./checks { Team }
 import ./main { play }
+import ./marks { ask_for_permit }
 import ./people { invited }
+import ./review { seen_newest, specialist }
+import ./shipment { Details }
+import ./shipments
+import ./species
+import ./usages { enter_teak }
 
 // This fails if a user can see or change what's another's, or use what's only for admins. It finds
 // each export by itself, so only those that are meant to be shared are listed.
@@ -12,6 +21,8 @@ test "each route keeps users apart" with scenarios {
   access_test.run(play, set_up_users, [
     :shared("/_calls/account/join"),
     :shared("/_calls/reset/*"),
+    :shared("/_calls/checks/* /_calls/dictionary/* /_calls/species/* /_calls/suggestions/*"),
+    :shared("/_calls/marks/* /_calls/review/*"),
   ])
 }
 
@@ -23,11 +34,65 @@ test "only an admin can tell what someone's email address is" with scenarios {
     (admin, (bo, _)) = (signed_in("admin"), invited("bo"))
     _ = worlds.secretly_either(
       owner: admin,
-      outsiders: [bo, anonymous()],
+      outsiders: [copy bo, anonymous()],
       () => admin.post_call(Server.people.invite("Ann", "ann@example.com", :auditor)),
       () => admin.post_call(Server.people.invite("Ann", "amy@example.com", :auditor)),
     )
+    use_dictionary(bo)
   })
+}
+
+fn shipment_of(words: Str) -> ExportCall<Text> {
+  mention = Mention { paper: :invoice, name: words, region: words }
+  Server.shipments.add([mention], Details { reference: words, note: words })
+}
+
+test "not even a specialist or an admin can tell what's in someone's shipment" with scenarios {
+  set_time_limit(5m)
+  two_worlds.run(play, worlds => {
+    (ann, sam, admin) = (joined("ann"), specialist("sam"), signed_in("admin"))
+    _ = worlds.secretly_either(
+      owner: ann,
+      outsiders: [copy sam, copy admin],
+      () => ann.post_call(shipment_of("teak")),
+      () => ann.post_call(shipment_of("sipo")),
+    )
+    use_dictionary(sam)
+    use_dictionary(admin)
+  })
+}
+
+// These are the calls that two_worlds can't make up for itself.
+fn use_dictionary(outsider: TestClient) {
+  _ = enter_teak(outsider)
+  _ = outsider.post_call(Server.marks.add("Tectona grandis", ask_for_permit))
+  _ = outsider.post_call(Server.species.page("Tectona grandis"))
+  _ = outsider.post_call(Server.checks.run([
+    Mention { paper: :invoice, name: "teak", region: "teak" },
+  ]))
+}
+
+// What an auditor may use comes after `except`, so that a route that's added later is refused too.
+const only_for_specialists = """
+  /_calls/review/* /_calls/marks/* except /_calls/review/queue /_calls/review/count
+  /_calls/marks/marked_species /_calls/marks/may_mark
+  """
+
+// Leaves a usage in each status, a mark and a shipment.
+fn do_some_work(team: Team, name: Str) {
+  species_name = "Khaya {name}"
+  team.approve("{name} wood", "Ghana", species_name)
+  team.approve("old {name} wood", "Ghana", species_name)
+  team.sam.send(Server.review.retire(seen_newest(team.ann), "Outdated"))
+  team.enter("odd {name} wood", "Ghana", species_name)
+  team.sam.send(Server.review.send_back(seen_newest(team.ann), "Unsourced"))
+  team.enter("wrong {name} wood", "Ghana", species_name)
+  team.ann.send(Server.usages.withdraw(seen_newest(team.ann)))
+  team.enter("new {name} wood", "Ghana", species_name)
+  team.sam.send(Server.marks.add(species_name, ask_for_permit))
+  _ = team.ann.send(Server.species.page(species_name))
+  _ = team.ann.send(shipment_of("{name} cargo"))
+  _ = team.sam.send(shipment_of("{name} sample"))
 }
 
 // This is called for each of two users, on one server. If the test can't make an export work, it
@@ -36,11 +101,13 @@ fn set_up_users(name: Str) -> Customer {
   (user, signed_out, admin) = (joined(name), joined("old-{name}"), signed_in("admin"))
   expect signed_out.post("/_calls/sign_out", "").status() == 204
   (leaver, leaver_id) = invited("left-{name}", :admin)
+  expert = specialist("expert-{name}")
+  do_some_work(Team { ann: user, sam: expert }, name)
   Customer {
-    people: [user],
+    people: [expert, copy user],
     staff: [copy admin],
     staff_only: ["/_calls/people/*"],
-    refused: [(signed_out, "/_calls/account/me")],
+    refused: [(signed_out, "/_calls/account/me"), (user, only_for_specialists)],
     leavers: [(leaver, admin.new_call(Server.people.set_disabled(leaver_id, true)))],
   }
 }
