@@ -1,0 +1,113 @@
+#!/usr/bin/env python3
+"""Fills the built server with a large dictionary, and runs the largest check that it allows."""
+import contextlib
+import http.client
+import json
+import os
+import re
+import subprocess
+import tempfile
+import time
+import uuid
+from concurrent.futures import ThreadPoolExecutor
+from pathlib import Path
+
+USAGE_COUNT = 5000
+MAX_NAMES, MAX_SPECIES = 12, 300
+PASSWORD = "a-long-password"
+ADDRESS = f"127.0.0.1:{os.environ['PORT']}"
+
+
+class Client:
+    cookie = ""
+
+    def call(self, route, **arguments):
+        headers = {
+            "content-type": "application/json",
+            "origin": f"http://{ADDRESS}",
+            "cookie": self.cookie,
+            "idempotency-key": str(uuid.uuid4()),
+        }
+        with contextlib.closing(http.client.HTTPConnection(ADDRESS, timeout=30)) as link:
+            link.request("POST", f"/_calls/{route}", json.dumps(arguments), headers)
+            reply = link.getresponse()
+            body = reply.read()
+        assert reply.status in (200, 204), (route, reply.status, body)
+        self.cookie = reply.getheader("set-cookie", self.cookie).split(";")[0]
+        return json.loads(body) if body else None
+
+    def timed(self, route, **arguments):
+        start = time.monotonic()
+        result = self.call(route, **arguments)
+        print(f"{route}: {(time.monotonic() - start) * 1000:.0f} ms")
+        return result
+
+
+def wait_for(pattern, log):
+    for _ in range(300):
+        if found := re.search(pattern, log.read_text()):
+            return found
+        time.sleep(0.1)
+    raise AssertionError(f"the server never logged {pattern}:\n{log.read_text()}")
+
+
+@contextlib.contextmanager
+def running_server():
+    with tempfile.TemporaryDirectory() as folder, open(f"{folder}/log", "w") as output:
+        settings = dict(os.environ, DATA=f"{folder}/data", SMTP="log")
+        settings.update(ADMIN_EMAIL="admin@example.com", ADMIN_PASSWORD=PASSWORD)
+        server = subprocess.Popen([os.environ["PROGRAM"]], env=settings, stdout=output, stderr=output)
+        try:
+            wait_for("ready", Path(output.name))
+            yield Path(output.name)
+        finally:
+            server.terminate()
+            server.wait()
+
+
+def sign_in_team(log):
+    author, specialist = Client(), Client()
+    author.call("account/sign_in", email="admin@example.com", password=PASSWORD)
+    author.call("people/invite", name="Sam", email="sam@example.com", role="specialist")
+    specialist.call("reset/set_password", code=wait_for(r"/reset#([\w.-]+)", log)[1], password=PASSWORD)
+    specialist.call("account/sign_in", email="sam@example.com", password=PASSWORD)
+    return author, specialist
+
+
+def species(first, count):
+    letters = str.maketrans("0123456789", "abcdefghij")
+    return [f"Shorea {number:05}".translate(letters) for number in range(first, first + count)]
+
+
+def main(author, specialist):
+    def approve(name, region, covered):
+        entry = {"name": name, "region": region, "species": covered, "source": "A permit"}
+        usage_id = author.call("usages/add", proposal=entry)
+        specialist.call("review/approve", seen={"id": usage_id, "entry": entry})
+
+    def approve_ordinary(number):
+        approve(f"Bois {number // 2}", f"Région {number % 90}", species(number // 3, 4))
+
+    with ThreadPoolExecutor(8) as pool:
+        list(pool.map(approve_ordinary, range(USAGE_COUNT)))
+
+    # Each name is as long as it may be, and loses one species of those that the one before it has.
+    # This character grows more than any other when a name is normalized.
+    names = [f"{number:02}" + "ﷺ" * 78 for number in range(MAX_NAMES)]
+    for number, name in enumerate(names):
+        approve(name, "Sabah", species(number, MAX_SPECIES))
+    mentions = [{"paper": "invoice", "name": name, "region": "Sabah"} for name in names]
+    finding = author.timed("checks/run", mentions=mentions)["finding"]
+    assert finding["offered"] == species(MAX_NAMES - 1, MAX_SPECIES - MAX_NAMES + 1)
+
+    misspelled = [{"paper": "label", "name": f"Boiss {n}", "region": "Sabah"} for n in range(MAX_NAMES)]
+    assert author.timed("checks/run", mentions=misspelled)["finding"]["unknown"] == list(range(MAX_NAMES))
+
+    query = {"search": "shorea", "filter": "", "sort": "", "page": 1, "page_size": 25}
+    assert author.timed("dictionary/list", query=query)["total"] == USAGE_COUNT + MAX_NAMES
+    assert author.timed("species/list", query=query)["total"] == (USAGE_COUNT - 1) // 3 + 4
+    assert author.timed("suggestions/names", typed="bois 2499") == ["Bois 2499"]
+
+
+with running_server() as log:
+    main(*sign_in_team(log))
