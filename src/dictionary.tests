@@ -53,3 +53,14 @@ test "an empty dictionary says how to begin" with test_tabs {
     expect tab.has_text(css(".empty"), "no approved usage")
   })
 }
+
+test "a name with a slash or a question mark in it has a page too" with test_tabs {
+  play(() => {
+    people = team()
+    people.approve("Sapele/Sapelli? #1 100%", "Congo", "Entandrophragma cylindricum")
+    tab = people.ann.open_tab("/names")
+    tab.click("Sapele/Sapelli? #1 100%")
+    tab.reload()
+    expect tab.texts(css(".senses dt")) == ["Congo"]
+  })
+}

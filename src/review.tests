@@ -1,6 +1,6 @@
 import tasks
 import test_tabs { css }
-import server/scenarios { TestClient, becomes_true }
+import server/scenarios { TestClient }
 import ./account { joined, signed_in }
 import ./checks { team }
 import ./main { play }

@@ -1,5 +1,5 @@
 import test_tabs { BrowserTab, css }
-import server/scenarios { TestClient, anonymous, kill, start, wait }
+import server/scenarios { TestClient, anonymous, becomes_true, kill, start, wait }
 import ./account { joined }
 import ./main { play }
 import ./review { newest, seen_newest, specialist }
@@ -119,6 +119,20 @@ test "a usage that was reworded after the specialist read it isn't approved" {
     move_teak_to_laos(ann, id)
     expect sam.send(Server.review.approve(seen)) fails e and e.code == "changed_elsewhere"
     expect newest(ann).status is :waiting
+  })
+}
+
+test "Approve is refused once if the words changed under the specialist's eyes" with test_tabs {
+  play(() => {
+    ann = joined("ann")
+    id = enter_teak(ann)
+    tab = specialist("sam").open_tab("/review")
+    move_teak_to_laos(ann, id)
+    expect becomes_true(15s, () => tab.is_visible("Approve Teak in Laos"))
+    tab.click("Approve Teak in Laos")
+    expect tab.has_text(css("body"), "has changed since") and newest(ann).status is :waiting
+    tab.click("Approve Teak in Laos")
+    expect newest(ann).status is :approved(_)
   })
 }
 
