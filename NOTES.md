@@ -5,11 +5,13 @@
 - **What if no name is recognized?** Every species would then "fit every recognized name". The app offers none.
 - **Does a region include the places within it?** No. A usage from "West Africa" says nothing about "Ghana". A name that's only approved elsewhere is unknown, and the app says where it's known.
 - **May an unapproved usage widen a result?** The spec only says that it can't narrow one. Here it does neither.
+- **Is a scientific name on a paper recognized by itself?** No. Like any other name it needs an approved usage in its region, since old and disputed scientific names are used in trade too.
+- **Should accents tell names apart?** Here they don't, since papers often drop them. So two Vietnamese names that differ only in a tone mark are one name, which covers the species of both.
 - **Who approves a lone specialist's usages?** Nobody, until there's a second specialist. An admin isn't one.
 
 ## Rules that must always hold
 Who may see and do what:
-- A visitor sees only the sign-in form. Accounts are by an admin's invitation, so that a specialist can't make a second account to get around the rule on approval.
+- A visitor sees only the sign-in form. Accounts are by an admin's invitation, so that a specialist can't make a second account to get around the rule on approval. Admins are trusted to give each person just one.
 - Everyone who is signed in can read the dictionary, enter usages, check papers and save shipments.
 - Only a wood specialist approves, returns or retires a usage, or marks a species for extra checks.
 - Only an admin invites people, gives roles, disables accounts or sees email addresses.
@@ -29,5 +31,11 @@ A check:
 - Two names are said to clash if, and only if, both are recognized and they share no species.
 
 ## Other rules that a user would notice
-- Names and regions are compared without regard to case, accents or punctuation, since papers often drop those. "IPE" is "Ipê", and "dark-red meranti" is "Dark Red Meranti".
+- Names and regions are compared without regard to case, accents or punctuation. "IPE" is "Ipê", and "dark-red meranti" is "Dark Red Meranti".
 - A species is a genus and an epithet, such as Khaya ivorensis. "Khaya spp." and varieties are refused, since they would seem to clash with the species that they cover.
+- Botanical synonyms are different species. To move to a new name, enter the usages again and retire the old ones.
+- A check takes up to 12 names, and a usage up to 300 species. A line with no name is ignored, and a name with no region is unknown.
+- Everyone can read a usage on its name's page, whatever its status. Only approved ones are listed in the dictionary, or suggested.
+- Rewording a usage gives it today's date, puts it at the back of the queue, and drops the reason that it was returned for.
+- A species can be marked before any usage names it. A check shows the marks of the species that it offers, and separately those of species that only some of its names cover.
+- A saved shipment's names can't be edited, but a new check can start from them. It's flagged as changed when its species, clashes or unknown names differ from the last recorded result, or when an offered species gains or loses a mark.
