@@ -43,15 +43,25 @@ view HowItWorks() {
   <div class="how-to">
     <div>
       <h2>"Copy the names"</h2>
-      <p>"As you type, you'll see the species that fit them all, or the names that can't describe the same wood."</p>
+      <p>
+        "As you type, you'll see the species that fit them all, or the names that can't describe the same wood."
+      </p>
     </div>
     <div>
       <h2>"Mind the region"</h2>
-      <p>"One name can mean different trees in different places. " <a href="/names">"Browse the dictionary"</a> " to see how."</p>
+      <p>
+        "One name can mean different trees in different places. "
+        <a href="/names">"Browse the dictionary"</a>
+        " to see how."
+      </p>
     </div>
     <div>
       <h2>"Fill the gaps"</h2>
-      <p>"If you meet a name that's unknown, " <a href="/usages/new">"add its usage"</a> ". It counts once a wood specialist approves it."</p>
+      <p>
+        "If you meet a name that's unknown, "
+        <a href="/usages/new">"add its usage"</a>
+        ". It counts once a wood specialist approves it."
+      </p>
     </div>
   </div>
 }

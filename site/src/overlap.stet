@@ -52,16 +52,25 @@ pub view Overlap(readings: [Reading]) {
 }
 
 view Venn(diagram: Diagram, readings: [Reading]) {
-  <svg class="overlap" viewBox="0 0 {width} {diagram.height}" role="img" aria-label="How many species the names share">
+  <svg
+    class="overlap"
+    viewBox="0 0 {width} {diagram.height}"
+    role="img"
+    aria-label="How many species the names share"
+  >
     for i, log in diagram.logs key i {
       <g class="log-{i + 1}">
         <circle class="bark" cx={log.center.x} cy={log.center.y} r={radius}/>
-        for ring in growth_rings { <circle class="ring" cx={log.center.x} cy={log.center.y} r={ring}/> }
+        for ring in growth_rings {
+          <circle class="ring" cx={log.center.x} cy={log.center.y} r={ring}/>
+        }
         <text x={log.label.x} y={log.label.y}>{readings[i].mention.paper.title()}</text>
       </g>
     }
     for i, zone in diagram.zones key i {
-      <text class="count" class.shared={not zone.inside.has(false)} x={zone.at.x} y={zone.at.y}>{count_in(zone, readings)}</text>
+      <text class="count" class.shared={not zone.inside.has(false)} x={zone.at.x} y={zone.at.y}>
+        {count_in(zone, readings)}
+      </text>
     }
   </svg>
 }

@@ -38,7 +38,9 @@ view EffectNote(queued: Queued) {
     } else if @effect.added_species.is_empty() {
       <p>"It confirms what the name already covers here."</p>
     } else {
-      <p>"It would widen the name here, to cover " <i>{@effect.added_species.join(", ")}</i> " too."</p>
+      <p>
+        "It would widen the name here, to cover " <i>{@effect.added_species.join(", ")}</i> " too."
+      </p>
     }
     if not @unfamiliar.is_empty() {
       <p class="warning">

@@ -71,7 +71,9 @@ view ShipmentCell(row: ShipmentRow, field: Text) {
     "names" => "{row.names}"
     "summary" => {
       <div class="row">
-        <span class="status {if row.needs_checks { "warning" } else { row.outcome.tone }}">{row.summary}</span>
+        <span class="status {if row.needs_checks { "warning" } else { row.outcome.tone }}">
+          {row.summary}
+        </span>
         if row.needs_checks { <span class="badge warning">"Extra checks"</span> }
         if row.has_changed { <span class="badge danger">"Changed"</span> }
       </div>

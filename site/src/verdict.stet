@@ -81,7 +81,9 @@ view Offered(report: Report) {
     }
   </ul>
   if @marked_count > 0 {
-    <p class="warning"><b>"{@marked_count.with_noun("species needs", "species need")} extra checks."</b></p>
+    <p class="warning">
+      <b>"{@marked_count.with_noun("species needs", "species need")} extra checks."</b>
+    </p>
   }
 }
 
