@@ -47,18 +47,18 @@ fn add_line(paper: Paper, name: Str = "", region: Str = "") {
   @lines.push(Line { id: @last_id, paper, name, region })
 }
 
+fn update(id: Int, change: fn(edit Line)) {
+  for edit line in @lines {
+    if line.id == id { change(edit line) }
+  }
+}
+
 pub view PaperLines() {
   <div class="card papers">
     <div class="line headings" aria-hidden="true">
       <span>"Paper"</span><span>"Name, as it's written"</span><span>"Region"</span>
     </div>
-    for i, line in @lines {
-      <LineFields
-        line={edit @lines[i]}
-        number={i + 1}
-        on.remove={@lines.retain(other => other.id != line.id)}
-      />
-    }
+    for i, line in @lines { <LineFields line={line} number={i + 1}/> }
     if @mentions is none {
       <p class="danger" role="alert">
         "A name or a region can have up to {max_name_length} characters."
@@ -73,24 +73,32 @@ pub view PaperLines() {
   </div>
 }
 
-view LineFields(edit line: Line, number: Int, on.remove) {
+view LineFields(line: Line, number: Int) {
   <div class="line">
-    <select aria-label="Paper {number}" value={edit @line.paper}>
+    <select
+      aria-label="Paper {number}"
+      value={line.paper}
+      on.change={update(line.id, it => { it.paper = value })}
+    >
       for paper in Paper.all { <option value={paper.name}>{paper.title()}</option> }
     </select>
     <NameField
       aria-label="Name {number}"
       placeholder="Trade name"
-      text={@line.name}
-      on.enter={@line.name = value}
+      text={line.name}
+      on.enter={update(line.id, it => { it.name = value })}
     />
     <RegionField
       aria-label="Region {number}"
       placeholder="Region"
-      text={@line.region}
-      on.enter={@line.region = value}
+      text={line.region}
+      on.enter={update(line.id, it => { it.region = value })}
     />
-    <button class="icon ghost" aria-label="Remove line {number}" on.click={on.remove()}>
+    <button
+      class="icon ghost"
+      aria-label="Remove line {number}"
+      on.click={@lines.retain(other => other.id != line.id)}
+    >
       <Icon name={icons.x}/>
     </button>
   </div>
