@@ -58,7 +58,10 @@ pub view PaperLines() {
     <div class="line headings" aria-hidden="true">
       <span>"Paper"</span><span>"Name, as it's written"</span><span>"Region"</span>
     </div>
-    for i, line in @lines { <LineFields line={line} number={i + 1}/> }
+    for i, line in @lines {
+      // allow(old-index): the number only labels the fields, and the handlers go by the id.
+      <LineFields line={line} number={i + 1}/>
+    }
     if @mentions is none {
       <p class="danger" role="alert">
         "A name or a region can have up to {max_name_length} characters."
