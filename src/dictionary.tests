@@ -42,6 +42,8 @@ test "a name's page has its meaning in each region, and retiring a usage there c
     tab.click("Retire it")
     expect tab.texts(css(".senses dt")) == ["Ghana"]
     expect tab.texts(css(".usage .status")) == ["Approved", "Approved", "Retired"]
+    tab.click("Names")
+    expect tab.texts(css("tbody .region")) == ["Côte d'Ivoire", "Mali", "Ghana"]
   })
 }
 

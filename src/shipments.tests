@@ -115,3 +115,16 @@ test "a shipment is flagged when a mark or a usage changes its result" with test
     ]
   })
 }
+
+test "the list tells a clash from names that aren't recognized, newest first" with test_tabs {
+  play(() => {
+    ann = team().ann
+    for regions in [["Ghana", "Peru"], ["Togo", "Chad"]] {
+      mentions = regions.map(region => Mention { paper: :label, name: "Mahogany", region })
+      _ = ann.send(Server.shipments.add(mentions, lot_7))
+    }
+
+    expect ann.open_tab("/shipments").texts(css("tbody .status"))
+      == ["No name recognized", "Names clash"]
+  })
+}
