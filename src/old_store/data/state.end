@@ -1,0 +1,2 @@
+
+2746553704 19737 33 2 4961

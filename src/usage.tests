@@ -1,0 +1,148 @@
+// Two spellings of a Term are the same wherever names or regions are compared.
+import test_tabs { css }
+import extra/data_table { Query }
+import server/scenarios { TestClient, anonymous, checkpoint }
+import ../share/papers { Mention }
+import ./account { joined, mailed_code, signed_in }
+import ./checks { Report, Team, offered, type_line, verdict }
+import ./dictionary
+import ./main { play }
+import ./matching { Finding }
+import ./reset
+import ./review { specialist }
+import ./suggestions
+
+with scenarios
+
+fn punctuated_team() -> Team {
+  made = Team { ann: joined("ann"), sam: specialist("sam") }
+  made.approve("White oak", "USA", "Quercus alba")
+  made.approve("Bur oak", "USA", "Quercus macrocarpa")
+  made.approve("Mongolian oak", "Russia", "Quercus mongolica")
+  made.approve("N'Gollon", "Cameroon", "Khaya ivorensis")
+  made.approve("Acajou", "Côte d'Ivoire", "Khaya anthotheca, Khaya ivorensis")
+  made.approve("S-P-F", "Canada", "Picea glauca, Pinus contorta")
+  made.approve("Teak", "Viet Nam", "Tectona grandis")
+  made.approve("ʻŌhiʻa", "Hawaiʻi", "Metrosideros polymorpha")
+  made
+}
+
+// Each line is a name and its region.
+fn report(auditor: TestClient, lines: [(Str, Str)]) -> Report {
+  mentions = lines.map(((name, region)) => Mention { paper: :invoice, name, region })
+  auditor.send(Server.checks.run(mentions))
+}
+
+fn names_found(auditor: TestClient, search: Str) -> List<Text> {
+  auditor.send(Server.dictionary.list(Query { search })).rows.map(sense => sense.name)
+}
+
+const nothing = Finding { offered: [], unknown: [], clashes: [], clashing_group: [] }
+
+test "the stops in U.S.A. don't hide a clash" with test_tabs {
+  play(() => {
+    tab = punctuated_team().ann.open_tab("/")
+    type_line(tab, 1, "White oak", "U.S.A.")
+    type_line(tab, 2, "Mongolian oak", "Russia")
+    expect verdict(tab) == "These papers can't describe the same wood"
+    expect offered(tab).is_empty() and tab.count(css(".unknown")) == 0
+  })
+}
+
+test "usages in U.S.A. and in USA add up to one meaning, in one region" {
+  play(() => {
+    people = punctuated_team()
+    people.approve("White oak", "U.S.A.", "Quercus macrocarpa")
+    expect report(people.ann, [("White oak", "USA"), ("Bur oak", "USA")]).finding
+      == Finding { ..nothing, offered: ["Quercus macrocarpa"] }
+
+    in_usa = people.ann.send(Server.dictionary.list(Query {}.with_filter_value("region", "U.S.A.")))
+    expect in_usa.rows.map(it => "{it.name}: {it.species.join(", ")} ({it.source_count})")
+      == ["Bur oak: Quercus macrocarpa (1)", "White oak: Quercus alba, Quercus macrocarpa (2)"]
+    expect names_found(people.ann, "white") == ["White oak"]
+    expect people.ann.send(Server.dictionary.regions())
+      == ["Cameroon", "Canada", "Côte d'Ivoire", "Hawaiʻi", "Russia", "USA", "Viet Nam"]
+  })
+}
+
+test "a name is recognized with or without its spaces, apostrophes, hyphens and ™" {
+  play(() => {
+    ann = punctuated_team().ann
+    expect report(ann, [("NGOLLON", "Cameroon"), ("Acajou", "COTE DIVOIRE")]).finding
+      == Finding { ..nothing, offered: ["Khaya ivorensis"] }
+    for name in ["SPF", "S. P. F."] {
+      expect report(ann, [(name, "Canada")]).finding.offered == ["Picea glauca", "Pinus contorta"]
+    }
+
+    expect report(ann, [("Teak™", "Vietnam")]).finding.offered == ["Tectona grandis"]
+    expect report(ann, [("Ohia", "Hawaii")]).finding.offered == ["Metrosideros polymorpha"]
+    expect ann.send(Server.dictionary.name_page("spf")).senses.map(it => it.name) == ["S-P-F"]
+  })
+}
+
+test "other letters or digits, or another order, make another name" {
+  play(() => {
+    lines: [(Str, Str)] = [
+      ("White oak", "U.S."), ("Oak, white", "USA"), ("SPF 2", "Canada"), ("...", "USA"),
+    ]
+    expect report(punctuated_team().ann, lines).finding
+      == Finding { ..nothing, unknown: [0, 1, 2, 3] }
+  })
+}
+
+test "a waiting usage in another spelling isn't taken for a new name or region" with test_tabs {
+  play(() => {
+    people = punctuated_team()
+    people.enter("White-oak", "U.S.A.", "Quercus bicolor")
+    expect people.sam.open_tab("/review").texts(css(".effect p")) == [
+      "It would widen the name here, to cover Quercus bicolor too.",
+      "New to the dictionary, so check the spelling: Quercus bicolor.",
+    ]
+
+    checked = report(people.ann, [("White oak", "USA")])
+    expect checked.finding.offered == ["Quercus alba"] and checked.readings[0].waiting_count == 1
+  })
+}
+
+test "searches and suggestions find any spelling, with its words in any order" {
+  play(() => {
+    ann = punctuated_team().ann
+    expect names_found(ann, "oak white") == ["White oak"]
+    expect names_found(ann, "ngollon") == ["N'Gollon"]
+    expect ann.send(Server.suggestions.names("spf")) == ["S-P-F"]
+  })
+}
+
+// The server wrote this store when it still told "U.S.A." from "USA". It has the usages of
+// `punctuated_team`, and also "™" in USA and "Teak" in "™", all approved by Sam. The admin saved
+// Lot 7, with White oak (U.S.A.) and Mongolian oak (Russia).
+const old_store = embed "old_store/"
+
+// A scene can't check a password that the built server hashed, so this sets it again.
+fn old_admin() -> TestClient {
+  since = checkpoint()
+  anonymous().send(Server.reset.send_link("admin@example.com"))
+  anonymous().send(Server.reset.set_password(mailed_code("admin", since), "a-password"))
+  signed_in("admin")
+}
+
+test "an old shipment whose names now clash is flagged, and keeps its recorded result"
+    with test_tabs {
+  play(files: old_store, () => {
+    tab = old_admin().open_tab("/shipments")
+    expect tab.texts(css("tbody .row-link")) == ["Lot 7"]
+    expect tab.texts(css("tbody .badge")) == ["Changed"]
+    tab.click("Lot 7")
+    expect verdict(tab) == "These papers can't describe the same wood"
+    expect tab.count(css(".changed")) == 1
+    expect tab.texts(css(".records p"))
+      == ["Quercus mongolica", "Unknown: “White oak” (invoice, U.S.A.)"]
+  })
+}
+
+test "an old usage is found by any spelling, and keeps its words" {
+  play(files: old_store, () => {
+    evidence = report(old_admin(), [("Ohia", "Hawaii")]).readings[0].evidence
+    expect evidence.map(it => "{it.entry.name} in {it.entry.region}") == ["ʻŌhiʻa in Hawaiʻi"]
+  })
+}
