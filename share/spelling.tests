@@ -5,6 +5,66 @@ test "case, accents, punctuation and what a PDF adds make no difference to a nam
   expect key_of("Douglas ﬁr") == "douglas fir"
 }
 
+// Unicode has these apostrophes as symbols or as letters, and not as punctuation.
+const apostrophes = "`´\u{1fbd}\u{1fbf}\u{1ffe}\u{ff40}\u{2b9}\u{2ba}ʻʼʽʾʿ\u{2c8}\u{2ca}\u{2cb}"
+  + "\u{2ee}\u{374}\u{559}\u{7f4}\u{7f5}\u{a78b}\u{a78c}"
+
+test "no space, punctuation mark, apostrophe, ™ or ® counts, wherever it stands" {
+  var signs = "{apostrophes}™®".chars.list()
+  for code in 0..0x11_0000 {
+    sign = Char.of(code) else continue
+    if sign.is_space() or unicode.category(sign).label.starts_with("P") { signs.push(sign) }
+  }
+
+  // In the last three, two characters make one letter.
+  for name in ["Ip2", "红木", "и\u{306}", "ｶﾞ", "\u{1112}\u{1161}"] {
+    for at in 0..=name.size {
+      if not name.is_boundary(at) { continue }
+      for sign in signs {
+        expect key_of("{name[..at]}{sign}{name[at..]}") == key_of(name)
+      }
+    }
+  }
+}
+
+// A drawn name. It has so few letters to choose from that two often have the same ones.
+table Letter | text: Str {
+  latin      | "a"
+  digit      | "2"
+  cyrillic   | "я"
+  han        | "木"
+}
+
+table Gap    | text: Str {
+  closed     | ""
+  space      | " "
+  stop       | ". "
+  dash       | "–"
+  apostrophe | "’"
+  okina      | "ʻ"
+  trade_mark | "™"
+  registered | "®"
+}
+
+pub data Written { opening: Gap, first: (Letter, Gap), second: (Letter, Gap)? }
+
+pub fn Written.text(self) -> Text {
+  rest = @second.map(((letter, gap)) => "{letter.text}{gap.text}") else ""
+  "{@opening.text}{@first.0.text}{@first.1.text}{rest}"
+}
+
+pub fn Written.letters(self) -> Text {
+  "{@first.0.text}{@second.map(((letter, _)) => letter.text) else ""}"
+}
+
+test "two names are the same exactly when they have the same letters and digits in order" (
+  one: Written,
+  other: Written,
+) {
+  expect key_of(one.text()) == key_of(one.letters())
+  expect (key_of(one.text()) == key_of(other.text())) == (one.letters() == other.letters())
+}
+
 test "names in other scripts are kept apart" {
   expect key_of("红木") != key_of("花梨") and key_of("พะยูง") != key_of("พะยุง")
 }

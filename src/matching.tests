@@ -1,3 +1,4 @@
+import ../share/spelling { Written }
 import ./usage { Entry, Objection, Stamp, Status }
 
 const stamp = Stamp { user_id: "sam", at: Moment.epoch() }
@@ -65,4 +66,19 @@ test "taking out the unapproved usages, or reordering them all, changes nothing"
   terms = names.map(name => Term("{name}", "Ghana"))
   expect find(usages, terms) == find(usages.filter(it => it.status is :approved(_)), terms)
   expect find(usages, terms) == find(usages.reversed(), terms)
+}
+
+test "taking the spaces and punctuation out of all usages and papers changes nothing" (
+  drawn: List<(Written, Written, Few)>,
+  others: List<(Written, Written)>,
+) {
+  written = drawn.map(((name, region, kind)) => used(name.text(), "{kind}", region: region.text()))
+  bare =
+    drawn.map(((name, region, kind)) => used(name.letters(), "{kind}", region: region.letters()))
+
+  papers = drawn.map(((name, region, _)) => (name, region)) + others
+  written_terms = papers.map(((name, region)) => Term(name.text(), region.text()))
+  bare_terms = papers.map(((name, region)) => Term(name.letters(), region.letters()))
+  expect find(written, bare_terms) == find(bare, bare_terms)
+  expect find(bare, written_terms) == find(bare, bare_terms)
 }

@@ -3,6 +3,7 @@ import test_tabs { css }
 import extra/data_table { Query }
 import server/scenarios { TestClient, anonymous, checkpoint }
 import ../share/papers { Mention }
+import ../share/spelling { Written }
 import ./account { joined, mailed_code, signed_in }
 import ./checks { Report, Team, offered, type_line, verdict }
 import ./dictionary
@@ -10,6 +11,7 @@ import ./main { play }
 import ./matching { Finding }
 import ./reset
 import ./review { specialist }
+import ./species
 import ./suggestions
 
 with scenarios
@@ -110,6 +112,29 @@ test "searches and suggestions find any spelling, with its words in any order" {
     expect names_found(ann, "oak white") == ["White oak"]
     expect names_found(ann, "ngollon") == ["N'Gollon"]
     expect ann.send(Server.suggestions.names("spf")) == ["S-P-F"]
+  })
+}
+
+test "every query takes a name or a region for its bare letters" (name: Written, region: Written) {
+  play(() => {
+    people = Team { ann: joined("ann"), sam: specialist("sam") }
+    ann = people.ann
+    people.approve(name.text(), region.text(), "Pinus mugo")
+    expect report(ann, [(name.letters(), region.letters())]).finding.offered == ["Pinus mugo"]
+    expect names_found(ann, "{region.letters()} {name.letters()}") == [name.text()]
+    expect ann.send(Server.species.list(Query { search: name.letters() })).total == 1
+    expect ann.send(Server.suggestions.names(name.letters())) == [name.text()]
+    expect ann.send(Server.suggestions.regions(region.letters())) == [region.text()]
+
+    people.enter(name.letters(), region.letters(), "Pinus mugo")
+    effect = people.sam.send(Server.review.queue())[0].effect
+    expect not effect.is_first_in_region and not effect.is_new_region
+
+    people.approve(name.letters(), region.letters(), "Pinus mugo")
+    expect names_found(ann, name.text()) == [name.text()]
+    expect ann.send(Server.dictionary.regions()) == [region.text()]
+    expect ann.send(Server.dictionary.name_page(name.letters())).usages.size == 3
+    expect ann.send(Server.species.list(Query {})).rows[0].trade_names == [name.text()]
   })
 }
 
