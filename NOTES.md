@@ -23,6 +23,11 @@ The dictionary:
 - A specialist approves exactly the words that she was shown.
 - Only its author can reword or withdraw a usage, and only until it's approved. After that it can be retired, but never changed or removed.
 
+Names and regions:
+- Two names, or two regions, are the same when they have the same letters and digits in the same order, apart from case and accents. Spaces, punctuation, apostrophes of any shape, ™ and ® never count. That goes wherever they're compared, and for usages that are already saved.
+- Adding or removing spaces or punctuation, on a paper or in a usage, never changes a check's result.
+- Names or regions with different letters or digits stay apart, in any script.
+
 A check:
 - A name is recognized if it has an approved usage in its stated region. It then covers the species of all such usages.
 - A species is offered if, and only if, some name is recognized and the species fits every recognized name.
@@ -31,7 +36,10 @@ A check:
 - Two names are said to clash if, and only if, both are recognized and they share no species.
 
 ## Other rules that a user would notice
-- Names and regions are compared without regard to case, accents or punctuation. "IPE" is "Ipê", and "dark-red meranti" is "Dark Red Meranti".
+- Apostrophes include the ʻokina, the saltillo, and the ʾ, ʿ and ʹ of transliterations. ℠ is ignored as ™ is, and so are symbols such as & and +. One that's a form of letters counts as those, so "№ 1" is "No. 1".
+- A usage keeps the words that it was entered with. Lists show the spelling of the oldest approved one, and sort by letters and digits alone.
+- A new usage's name and region each need a letter or a digit. An old one with just "™" for either is kept, but no paper matches it.
+- A search or a suggestion has to match every word that's typed, in any order. Spaces and punctuation separate the words, but initials with no spaces, such as "U.S.A.", are one word.
 - A species is a genus and an epithet, such as Khaya ivorensis. "Khaya spp." and varieties are refused, since they would seem to clash with the species that they cover.
 - Botanical synonyms are different species. To move to a new name, enter the usages again and retire the old ones.
 - A check takes up to 12 names, and a usage up to 300 species. A line with no name is ignored, and a name with no region is unknown.

@@ -6,6 +6,8 @@ A forest auditors' dictionary of trade names. Type the names and regions from an
 - **Wood specialists** also approve, return and retire usages, and mark species for extra checks.
 - **Admins** invite people and give roles. They can demote or disable each other.
 
+Names and regions are compared by their letters and digits alone, without case or accents, so "U.S.A." is "USA" and "Viet Nam" is "Vietnam". The limit is that spacing can't tell two names apart: "Red wood" is "Redwood", and covers the species of both.
+
 ## Starting it
 It needs Stet, and Node 22.15 or later. One test script needs Python 3.
 

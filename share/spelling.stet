@@ -3,17 +3,50 @@ import text_search
 import unicode
 import ./limits { max_name_length, max_remark_length }
 
-// Trade names and regions are compared by this key, which ignores case, accents and punctuation.
-// NFKC turns the ligatures and full-width letters that are copied from a PDF into plain ones.
+// Trade names and regions are compared by this key, which is their letters and digits in order,
+// without case or accents. NFKC turns the ligatures and full-width letters that are copied from a
+// PDF into plain ones. What doesn't count is dropped before that, so that it can't affect it, and
+// again after, since it makes "(1)" of "⑴".
 pub fn key_of(name: Str) -> Text {
-  var visible = ""
-  for character in unicode.nfkc(name).chars {
-    if not unicode.is_default_ignorable(character) { visible.push_char(character) }
+  text_search.fold(what_counts(unicode.nfkc(what_counts(name))))
+}
+
+fn what_counts(text: Str) -> Text {
+  var kept = ""
+  for character in text.chars {
+    if counts(character) { kept.push_char(character) }
   }
 
-  folded = text_search.fold(visible)
-  words = unicode.split_where(folded, character => not unicode.is_word_char(character))
-  words.filter(word => not word.is_empty()).join(" ")
+  kept
+}
+
+// Letters and digits count, with their marks, such as the vowel signs of Thai.
+fn counts(character: Char) -> Bool {
+  if character <= '\u{7f}' { return character is 'a'..='z' | 'A'..='Z' | '0'..='9' }
+  if only_seems_a_letter(character) or unicode.is_default_ignorable(character) { return false }
+
+  // A symbol may be a form of one of those, as the radical ⽊ is of 木.
+  unicode.is_word_char(character)
+    or text_search.fold(unicode.nfkc("{character}")).chars.any(unicode.is_word_char)
+}
+
+table only_seems_a_letter(character: Char) -> Bool {
+  // Apostrophes that Unicode has as letters, such as Hawaiian's ʻokina and the saltillo.
+  '\u{2b9}'..='\u{2bf}' or '\u{2c8}' or '\u{2ca}' or '\u{2cb}' or '\u{2ee}' => true
+  '\u{374}' or '\u{559}' or '\u{7f4}' or '\u{7f5}' or '\u{a78b}' or '\u{a78c}' => true
+
+  // ™, ℠ and their French and Spanish forms, which NFKC would spell out.
+  '™' or '℠' or '\u{1f16a}'..='\u{1f16c}' => true
+  else                                    => false
+}
+
+// The keys of a search's words. Initials are one word, so that "U.S.A." doesn't find Russia.
+pub fn search_words(typed: Str) -> List<Text> {
+  unicode.words(typed).flat_map(word => {
+    parts = unicode.split_where(word, it => not counts(it)).map(key_of)
+    keys = if parts.all(part => part.char_count() <= 1) { [key_of(word)] } else { parts }
+    keys.filter(key => not key.is_empty())
+  })
 }
 
 // Whether two keys differ by one slip: a letter that's added, left out or wrong, or two swapped.
@@ -34,12 +67,18 @@ fn drop_shared_end(edit left: List<Char>, edit right: List<Char>) {
 }
 
 pub fn is_name(text: Str) -> Bool {
-  text.char_count() <= max_name_length and not key_of(text).is_empty()
+  text.char_count() <= max_name_length and says_something(text)
 }
 
 // A source or a reason has to say something, which spaces and invisible characters don't.
 pub fn is_remark(text: Str) -> Bool {
-  text.char_count() <= max_remark_length and not key_of(text).is_empty()
+  text.char_count() <= max_remark_length and says_something(text)
+}
+
+// Saved text has to go on passing this. So it doesn't go by `key_of`, and takes a lone "™".
+fn says_something(text: Str) -> Bool {
+  folded = text_search.fold(unicode.nfkc(text))
+  folded.chars.any(it => unicode.is_word_char(it) and not unicode.is_default_ignorable(it))
 }
 
 // These stand where an epithet would, but name no one species.

@@ -1,8 +1,9 @@
 test "case, accents, punctuation and what a PDF adds make no difference to a name" {
   expect key_of(each("Ipê", " IPE ", "ipe\u{302}", "Ｉｐｅ", "I\u{ad}pe", "“Ipe”.")) == "ipe"
-  expect key_of("Dark-Red\u{a0} Meranti") == "dark red meranti"
+  expect key_of("Dark-Red\u{a0} Meranti") == "darkredmeranti"
   expect key_of("Côte d’Ivoire") == key_of("Cote d'Ivoire")
-  expect key_of("Douglas ﬁr") == "douglas fir"
+  expect key_of("Douglas ﬁr") == "douglasfir"
+  expect key_of("红\u{2f4a}") == "红木" and key_of("Teak℠ № ⑴") == "teakno1"
 }
 
 // Unicode has these apostrophes as symbols or as letters, and not as punctuation.
@@ -67,6 +68,7 @@ test "two names are the same exactly when they have the same letters and digits 
 
 test "names in other scripts are kept apart" {
   expect key_of("红木") != key_of("花梨") and key_of("พะยูง") != key_of("พะยุง")
+  expect key_of("チーク") != key_of("チク") and key_of(each("ブナ", "フ゛ナ")) != key_of("フナ")
 }
 
 test "a name has a word in it, and up to 80 characters" {

@@ -2,7 +2,7 @@
 import fields
 import extra/data_table { Query, ServerPage }
 import server/backend { User }
-import ../share/spelling { key_of }
+import ../share/spelling { key_of, search_words }
 import ./matching
 import ./showing { ShownUsage }
 import ./state { State }
@@ -38,10 +38,12 @@ pub fn one_spelling_each(names: [Text]) -> List<Text> {
   by_key.keys().sorted().map(key => by_key[key])
 }
 
-pub fn has_every_word(text: Str, search_key: Str) -> Bool {
-  if search_key.is_empty() { return true }
-  key = key_of(text)
-  search_key.split(' ').all(word => key.contains(word))
+// A word may span the spaces in a name or a region, but not those in a species, and it can't run
+// from one of them into the next.
+pub fn has_every_word(words: [Text], names: [Text] = [], species: [Text] = []) -> Bool {
+  if words.is_empty() { return true }
+  searched = "{names.map(key_of).join(" ")} {species.join(" ").lower_ascii()}"
+  words.all(word => searched.contains(word))
 }
 
 export query regions(_user: User, db: State) -> List<Text> {
@@ -49,11 +51,11 @@ export query regions(_user: User, db: State) -> List<Text> {
 }
 
 export query list(_user: User, db: State, query: Query) -> ServerPage<Sense> {
-  (search, chosen) = (key_of(query.search), query.filter_values("region").map(key_of))
+  (words, chosen) = (search_words(query.search), query.filter_values("region").map(key_of))
   var found = senses_of(approved_entries(db))
   found.retain(sense => chosen.is_empty() or chosen.has(key_of(sense.region)))
   found.retain(
-    sense => has_every_word("{sense.name} {sense.region} {sense.species.join(" ")}", search)
+    sense => has_every_word(words, names: [sense.name, sense.region], species: sense.species)
   )
 
   order = query.order("name")

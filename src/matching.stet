@@ -23,6 +23,11 @@ pub fn find(usages: [Usage], terms: [Term]) -> Finding {
     result.unknown.has(at) == (0 <= at < terms.size and not is_recognized(usages, terms[at]))
   }
 
+  // A paper that gives no name, or no region, never rules a species out.
+  claim every at in 0..terms.size {
+    if terms[at].name.is_empty() or terms[at].region.is_empty() { result.unknown.has(at) }
+  }
+
   claim every pair: Pair {
     result.clashes.has(pair)
       == (0 <= pair.first < pair.second < terms.size
@@ -73,6 +78,7 @@ pub fn meaning(usages: [Usage], term: Term) -> List<Text> {
   claim every species: Text { result.has(species) == covers(usages, term, species) }
   claim result.is_empty() == not is_recognized(usages, term)
 
+  if term.is_blank() { return [] }
   approved = usages.filter(usage => usage.status is :approved(_) and usage.entry.term() == term)
   covered = distinct(approved.flat_map(usage => usage.entry.species))
   prove approved.is_empty() == not is_recognized(usages, term)

@@ -1,12 +1,15 @@
 // What the brief's words mean. matching.stet is proved against these, and none of them ever runs.
 import ./usage { Term, Usage }
 
+spec fn is_stated(term: Term) -> Bool { not term.name.is_empty() and not term.region.is_empty() }
+
 pub spec fn is_recognized(usages: [Usage], term: Term) -> Bool {
-  any usage in usages { usage.status is :approved(_) and usage.entry.term() == term }
+  is_stated(term)
+    and any usage in usages { usage.status is :approved(_) and usage.entry.term() == term }
 }
 
 pub spec fn covers(usages: [Usage], term: Term, species: Text) -> Bool {
-  any usage in usages {
+  is_stated(term) and any usage in usages {
     usage.status is :approved(_) and usage.entry.term() == term and usage.entry.species.has(species)
   }
 }

@@ -2,7 +2,7 @@
 import fields
 import extra/data_table { Query, ServerPage }
 import server/backend { User }
-import ../share/spelling { key_of }
+import ../share/spelling { search_words }
 import ./dictionary { Sense }
 import ./marks { ShownMark }
 import ./state { Concern, State }
@@ -27,12 +27,12 @@ fn all_rows(db: State) -> List<SpeciesRow> {
 }
 
 export query list(_user: User, db: State, query: Query) -> ServerPage<SpeciesRow> {
-  (search, chosen) = (key_of(query.search), query.filter_values("concern"))
+  (words, chosen) = (search_words(query.search), query.filter_values("concern"))
   var found = all_rows(db)
   found.retain(
     row => chosen.is_empty() or (row.concern is some(concern) and chosen.has(concern.name))
   )
-  found.retain(row => dictionary.has_every_word("{row.name} {row.trade_names.join(" ")}", search))
+  found.retain(row => dictionary.has_every_word(words, names: row.trade_names, species: [row.name]))
   if query.order("name").is_descending { found.reverse() }
   query.page_of(found)
 }

@@ -1,30 +1,36 @@
 // What the fields offer as someone types, so that everyone keeps to the dictionary's spellings.
 import server/backend { User }
-import ../share/spelling { is_near, key_of }
+import ../share/spelling { is_near, key_of, search_words }
 import ./dictionary { approved_entries, has_every_word, one_spelling_each }
+import ./matching
 import ./state { State }
 
 const max_suggestions = 8
 
 export query names(_user: User, db: State, typed: Text) -> List<Text> {
-  best_matches(one_spelling_each(approved_entries(db).map(entry => entry.name)), typed)
+  best_names(approved_entries(db).map(entry => entry.name), typed)
 }
 
 // These aren't ranked by whether the name is known there. An auditor has to give the region that's
 // on the paper, and not the one that makes it fit.
 export query regions(_user: User, db: State, typed: Text) -> List<Text> {
-  best_matches(one_spelling_each(approved_entries(db).map(entry => entry.region)), typed)
+  best_names(approved_entries(db).map(entry => entry.region), typed)
 }
 
 export query species(_user: User, db: State, typed: Text) -> List<Text> {
   known = approved_entries(db).flat_map(entry => entry.species) + db.marks.all().keys()
-  best_matches(one_spelling_each(known), typed)
+  words = search_words(typed)
+  best_of(matching.distinct(known).filter(name => has_every_word(words, species: [name])), typed)
+}
+
+fn best_names(known: [Text], typed: Str) -> List<Text> {
+  words = search_words(typed)
+  best_of(one_spelling_each(known).filter(name => has_every_word(words, names: [name])), typed)
 }
 
 // Those that begin with what was typed come first.
-fn best_matches(known: [Text], typed: Str) -> List<Text> {
+fn best_of(take found: List<Text>, typed: Str) -> List<Text> {
   search = key_of(typed)
-  var found = known.filter(name => has_every_word(name, search))
   found.sort_by(name => not key_of(name).starts_with(search))
   found.truncate(max_suggestions)
   found

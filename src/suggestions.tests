@@ -50,3 +50,13 @@ test "an unknown name comes with leads, and a link to add its usage" with test_t
     expect tab.value("Name 3") == "Dubini"
   })
 }
+
+test "species that differ only by a hyphen or a cross are each suggested" {
+  play(() => {
+    people = team()
+    people.approve("Oak", "Iran", "Quercus castanei-folia, Quercus castaneifolia")
+    people.approve("Oak", "Iraq", "Quercus x castaneifolia")
+    expect people.ann.send(Server.suggestions.species("castanei"))
+      == ["Quercus castanei-folia", "Quercus castaneifolia", "Quercus × castaneifolia"]
+  })
+}

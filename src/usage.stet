@@ -43,4 +43,8 @@ pub fn Term.new(name: Str, region: Str) -> Term {
   Term { name: key_of(name), region: key_of(region) }
 }
 
+// A blank term means nothing. No usage can be given one, but an old one may have just "™" for its
+// name or its region.
+pub fn Term.is_blank(self) -> Bool { @name.is_empty() or @region.is_empty() }
+
 pub fn Entry.term(self) -> Term { Term(@name, @region) }

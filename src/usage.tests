@@ -112,6 +112,21 @@ test "searches and suggestions find any spelling, with its words in any order" {
     expect names_found(ann, "oak white") == ["White oak"]
     expect names_found(ann, "ngollon") == ["N'Gollon"]
     expect ann.send(Server.suggestions.names("spf")) == ["S-P-F"]
+    expect ann.send(Server.suggestions.names("oak,white")) == ["White oak"]
+    expect ann.send(Server.suggestions.regions("nam viet")) == ["Viet Nam"]
+    expect names_found(ann, "vietnam Teak™") == ["Teak"]
+    expect names_found(ann, "U.S.A.") == ["Bur oak", "White oak"]
+  })
+}
+
+test "a search's word doesn't run from a name to its region, or from a genus to its epithet" {
+  play(() => {
+    ann = punctuated_team().ann
+    for search in ["oakusa", "usaquercus", "sal"] { expect names_found(ann, search).is_empty() }
+    expect ann.send(Server.suggestions.species("sal")).is_empty()
+    for search in ["acajoungollon", "sal"] {
+      expect ann.send(Server.species.list(Query { search })).total == 0
+    }
   })
 }
 
@@ -121,20 +136,20 @@ test "every query takes a name or a region for its bare letters" (name: Written,
     ann = people.ann
     people.approve(name.text(), region.text(), "Pinus mugo")
     expect report(ann, [(name.letters(), region.letters())]).finding.offered == ["Pinus mugo"]
-    expect names_found(ann, "{region.letters()} {name.letters()}") == [name.text()]
+    expect names_found(ann, "{region.letters()} {name.letters()}") == [name.text().trim()]
     expect ann.send(Server.species.list(Query { search: name.letters() })).total == 1
-    expect ann.send(Server.suggestions.names(name.letters())) == [name.text()]
-    expect ann.send(Server.suggestions.regions(region.letters())) == [region.text()]
+    expect ann.send(Server.suggestions.names(name.letters())) == [name.text().trim()]
+    expect ann.send(Server.suggestions.regions(region.letters())) == [region.text().trim()]
 
     people.enter(name.letters(), region.letters(), "Pinus mugo")
     effect = people.sam.send(Server.review.queue())[0].effect
     expect not effect.is_first_in_region and not effect.is_new_region
 
     people.approve(name.letters(), region.letters(), "Pinus mugo")
-    expect names_found(ann, name.text()) == [name.text()]
-    expect ann.send(Server.dictionary.regions()) == [region.text()]
+    expect names_found(ann, name.text()) == [name.text().trim()]
+    expect ann.send(Server.dictionary.regions()) == [region.text().trim()]
     expect ann.send(Server.dictionary.name_page(name.letters())).usages.size == 3
-    expect ann.send(Server.species.list(Query {})).rows[0].trade_names == [name.text()]
+    expect ann.send(Server.species.list(Query {})).rows[0].trade_names == [name.text().trim()]
   })
 }
 
@@ -169,5 +184,14 @@ test "an old usage is found by any spelling, and keeps its words" {
   play(files: old_store, () => {
     evidence = report(old_admin(), [("Ohia", "Hawaii")]).readings[0].evidence
     expect evidence.map(it => "{it.entry.name} in {it.entry.region}") == ["ʻŌhiʻa in Hawaiʻi"]
+  })
+}
+
+test "an old usage with just ™ for its name or region doesn't stand for a blank one" {
+  play(files: old_store, () => {
+    admin = old_admin()
+    lines: [(Str, Str)] = [("...", "USA"), ("™", "USA"), ("Teak", ""), ("Teak", "™")]
+    expect report(admin, lines).finding == Finding { ..nothing, unknown: [0, 1, 2, 3] }
+    expect admin.send(Server.dictionary.name_page("™")).usages.map(it => it.entry.name) == ["™"]
   })
 }

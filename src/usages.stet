@@ -7,7 +7,7 @@ import ../share/spelling
 import ./access
 import ./showing { ShownUsage, Wording }
 import ./state { State }
-import ./usage { Entry, Region, Source, SpeciesList, Stamp, TradeName, Usage }
+import ./usage { Entry, Region, Source, SpeciesList, Stamp, Term, TradeName, Usage }
 
 // An entry as it was typed, before its species have been checked.
 pub data Proposal { name: TradeName, region: Region, species: List<Text>, source: Source }
@@ -46,6 +46,15 @@ export mutation withdraw(edit db: State, edit tx: Tx, seen: Seen<Wording>) {
 }
 
 fn read_entry(proposal: Proposal) -> Entry {
+  term = Term(proposal.name, proposal.region)
+  if term.name.is_empty() {
+    fail calls.invalid("Use a letter or a digit.", field: "name")
+  }
+
+  if term.region.is_empty() {
+    fail calls.invalid("Use a letter or a digit.", field: "region")
+  }
+
   var distinct = List<Text>()
   for name in Set.of(proposal.species.map(read_species)) { distinct.push(name) }
   species = SpeciesList.of(distinct.sorted())

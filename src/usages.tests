@@ -39,6 +39,19 @@ test "an auditor enters a usage, and its species are tidied" with test_tabs {
   })
 }
 
+test "a name or a region that's just ™ is refused" with test_tabs {
+  play(() => {
+    (ann, field) = (joined("ann"), each("Trade name", "Region"))
+    tab = ann.open_tab("/usages/new")
+    fill_in(tab, ["Khaya ivorensis"])
+    tab.type(field, "™")
+    tab.click("Send for review")
+    expect tab.is_visible("Use a letter or a digit.")
+    expect tab.attribute(field, "aria-invalid") == "true"
+    expect ann.send(Server.usages.mine()).is_empty()
+  })
+}
+
 test "a usage with no species, or a whole genus, is refused and stays in the form" with test_tabs {
   play(() => {
     tab = joined("ann").open_tab("/usages/new")
