@@ -1,5 +1,5 @@
-import test_tabs { css }
-import server/scenarios { TestClient, kill, start }
+import test_tabs { BrowserTab, css }
+import server/scenarios { TestClient, kill, start, wait }
 import ./account { joined }
 import ./checks { offered, team, type_line }
 import ./main { play }
@@ -127,4 +127,26 @@ test "the list tells a clash from names that aren't recognized, newest first" wi
     expect ann.open_tab("/shipments").texts(css("tbody .status"))
       == ["No name recognized", "Names clash"]
   })
+}
+
+test "the list's search finds a name in any spelling, along with a reference" with test_tabs {
+  play(() => {
+    ann = joined("ann")
+    for (reference, name) in [("North", "N'Gollon"), ("South", "NGOLLON"), ("West", "Teak")] {
+      mentions: Mentions = [Mention { paper: :label, name, region: "Cameroon" }]
+      _ = ann.send(Server.shipments.add(mentions, Details { reference, note: "" }))
+    }
+
+    tab = ann.open_tab("/shipments")
+    expect found_by(tab, "ngollon") == ["South", "North"]
+    expect found_by(tab, "N’Gollon™") == ["South", "North"]
+    expect found_by(tab, "ngollon north") == ["North"]
+    expect found_by(tab, "") == ["West", "South", "North"]
+  })
+}
+
+fn found_by(tab: BrowserTab, search: Str) -> List<Text> {
+  tab.type(css("input[type=search]"), search)
+  wait(1s)
+  tab.texts(css("tbody .row-link"))
 }
