@@ -49,6 +49,14 @@ pub fn search_words(typed: Str) -> List<Text> {
   })
 }
 
+// A word may span the spaces in a name or a region, but not those in a species, and it can't run
+// from one of them into the next.
+pub fn has_every_word(words: [Text], names: [Text] = [], species: [Text] = []) -> Bool {
+  if words.is_empty() { return true }
+  searched = "{names.map(key_of).join(" ")} {species.join(" ").lower_ascii()}"
+  words.all(word => searched.contains(word))
+}
+
 // Whether two keys differ by one slip: a letter that's added, left out or wrong, or two swapped.
 pub fn is_near(one: Str, other: Str) -> Bool {
   var left = one.chars.list(), right = other.chars.list()

@@ -2,7 +2,7 @@
 import fields
 import extra/data_table { Query, ServerPage }
 import server/backend { User }
-import ../share/spelling { key_of, search_words }
+import ../share/spelling { has_every_word, key_of, search_words }
 import ./matching
 import ./showing { ShownUsage }
 import ./state { State }
@@ -36,14 +36,6 @@ pub fn one_spelling_each(names: [Text]) -> List<Text> {
   var by_key = Map<Text, Text>()
   for name in Set.of(names) { _ = by_key.get_or_insert(key_of(name), name) }
   by_key.keys().sorted().map(key => by_key[key])
-}
-
-// A word may span the spaces in a name or a region, but not those in a species, and it can't run
-// from one of them into the next.
-pub fn has_every_word(words: [Text], names: [Text] = [], species: [Text] = []) -> Bool {
-  if words.is_empty() { return true }
-  searched = "{names.map(key_of).join(" ")} {species.join(" ").lower_ascii()}"
-  words.all(word => searched.contains(word))
 }
 
 export query regions(_user: User, db: State) -> List<Text> {

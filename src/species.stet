@@ -2,7 +2,7 @@
 import fields
 import extra/data_table { Query, ServerPage }
 import server/backend { User }
-import ../share/spelling { search_words }
+import ../share/spelling { has_every_word, search_words }
 import ./dictionary { Sense }
 import ./marks { ShownMark }
 import ./state { Concern, State }
@@ -32,7 +32,7 @@ export query list(_user: User, db: State, query: Query) -> ServerPage<SpeciesRow
   found.retain(
     row => chosen.is_empty() or (row.concern is some(concern) and chosen.has(concern.name))
   )
-  found.retain(row => dictionary.has_every_word(words, names: row.trade_names, species: [row.name]))
+  found.retain(row => has_every_word(words, names: row.trade_names, species: [row.name]))
   if query.order("name").is_descending { found.reverse() }
   query.page_of(found)
 }

@@ -1,7 +1,7 @@
 // What the fields offer as someone types, so that everyone keeps to the dictionary's spellings.
 import server/backend { User }
-import ../share/spelling { is_near, key_of, search_words }
-import ./dictionary { approved_entries, has_every_word, one_spelling_each }
+import ../share/spelling { has_every_word, is_near, key_of, search_words }
+import ./dictionary { approved_entries, one_spelling_each }
 import ./matching
 import ./state { State }
 

@@ -1,7 +1,8 @@
 // The checks that this person has saved, each with the result that it has today.
 import fields
 import locale
-import extra/data_table { DataTable }
+import extra/data_table { DataTable, Query }
+import ../../share/spelling { has_every_word, search_words }
 import ../../src/shipments { Listed }
 import ./layout { Shell }
 import ./verdict { Outcome, outcome_of }
@@ -10,6 +11,10 @@ data ShipmentRow {
   id: Text,
   reference: Text,
   names: Text,
+
+  // The search's words that are in the names, in any spelling. The table only finds a word as it's
+  // typed, so it looks here too.
+  matched_words: Text,
   outcome: Outcome,
   summary: Text,
   needs_checks: Bool,
@@ -19,14 +24,17 @@ data ShipmentRow {
 
 ShipmentRow is fields.Fields
 
-fn ShipmentRow.new(listed: Listed) -> ShipmentRow {
+fn ShipmentRow.new(listed: Listed, query: Query) -> ShipmentRow {
+  names = listed.mentions.map(mention => mention.name)
+  matched = query.search_words().filter(word => has_every_word(search_words(word), names: names))
   finding = listed.today.finding
   outcome = outcome_of(finding)
   fit = finding.offered.size.with_noun("species fits", "species fit")
   ShipmentRow {
     id: listed.id,
     reference: listed.reference,
-    names: listed.mentions.map(mention => mention.name).join(", "),
+    names: names.join(", "),
+    matched_words: matched.join(" "),
     outcome,
     summary: match outcome {
       :fits => fit
@@ -41,14 +49,23 @@ fn ShipmentRow.new(listed: Listed) -> ShipmentRow {
 }
 
 view ShipmentListScreen() at "/shipments" in Shell {
+  var query = Query {}
   live saved = await Server.shipments.list()
   live columns = [
     data_table.column("reference", "Reference"),
-    data_table.column("names", "Names on the papers", cell_class: "wrap"),
+    data_table.column("names", "Names on the papers", cell_class: "wrap", also_shows: [
+      "matched_words",
+    ]),
     data_table.column("summary", "Result today"),
     data_table.column("recorded_at", "Recorded"),
   ]
-  live table = data_table.table(@saved.map(listed => ShipmentRow(listed)), row => row.id, @columns)
+  live table = data_table.table(
+    @saved.map(listed => ShipmentRow(listed, @query)),
+    row => row.id,
+    @columns,
+    @query,
+    on.query: @query = value,
+  )
 
   <title>"Shipments"</title>
   <header>
