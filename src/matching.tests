@@ -55,6 +55,11 @@ test "three names can clash when no two do, and a fourth isn't blamed" {
   expect in_ghana(usages, ["X", "W", "Y", "Z"]) == Finding { ..nothing, clashing_group: [0, 2, 3] }
 }
 
+test "grades 1 and 2 of a timber stay apart when they're in Ethiopic digits" {
+  usages = [used("ዋንዛ ፩", "a"), used("ዋንዛ ፪", "b")]
+  expect in_ghana(usages, ["ዋንዛ ፩", "ዋንዛ"]) == Finding { ..nothing, offered: ["a"], unknown: [1] }
+}
+
 type Few = Int where 0 <= it <= 3
 data Drawn { name: Few, first: Few, second: Few, status: Few }
 
