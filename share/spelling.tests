@@ -71,6 +71,18 @@ test "names in other scripts are kept apart" {
   expect key_of("チーク") != key_of("チク") and key_of(each("ブナ", "フ゛ナ")) != key_of("フナ")
 }
 
+test "no letter or numeral of any script loses more than its case and accents" {
+  for code in 0..0x11_0000 {
+    character = Char.of(code) else continue
+    if unicode.category(character).label[0] is not 'L' | 'N' { continue }
+
+    // Leave out what's invisible, an apostrophe, or just a form of other characters.
+    text = "{character}"
+    if unicode.is_default_ignorable(character) or apostrophes.contains(text) { continue }
+    if unicode.nfkc(text) == text { expect key_of(text) == text_search.fold(text) }
+  }
+}
+
 test "a name has a word in it, and up to 80 characters" {
   expect is_name(each("Teak", "红木")) and is_name("é".repeat(80))
   expect not is_name(each("", " ", "?!", "\u{200b}")) and not is_name("a".repeat(81))
