@@ -24,10 +24,11 @@ fn what_counts(text: Str) -> Text {
 fn counts(character: Char) -> Bool {
   if character <= '\u{7f}' { return character is 'a'..='z' | 'A'..='Z' | '0'..='9' }
   if only_seems_a_letter(character) or unicode.is_default_ignorable(character) { return false }
+  if unicode.is_word_char(character) { return true }
+  if unicode.category(character) is :other_number { return true }  // such as Ethiopic's digits
 
   // A symbol may be a form of one of those, as the radical ⽊ is of 木.
-  unicode.is_word_char(character)
-    or text_search.fold(unicode.nfkc("{character}")).chars.any(unicode.is_word_char)
+  text_search.fold(unicode.nfkc("{character}")).chars.any(unicode.is_word_char)
 }
 
 table only_seems_a_letter(character: Char) -> Bool {
