@@ -22,10 +22,13 @@ Sign in at http://127.0.0.1:8081, and invite a specialist under People. The mail
 ## What's proved
 For any usages and names that `find` in src/matching.stet is given:
 - A species is offered exactly when some name is recognized, and it fits every recognized name in its region.
-- The names that are listed as unknown are exactly those with no approved usage in their region.
+- The names that are listed as unknown are exactly those with no approved usage in their region, or with no letter or digit in the name or the region.
 - Two names are said to clash exactly when both are recognized and they share no species.
 - If names are recognized and nothing is offered, it gives a pair or a group of them that shares no species.
 - Adding or removing unapproved usages never changes which species are offered.
+
+For any name or region, in share/spelling.stet:
+- Adding or removing characters that don't count, however many and wherever they stand, leaves it the same name or region.
 
 For every mutation, in src/state.stet:
 - No account approves a usage that it entered.
@@ -35,7 +38,9 @@ For every mutation, in src/state.stet:
 Also, a saved shipment can only be opened by one function, which opens it only for its owner.
 
 ## What's only tested
-- Which spellings count as the same name, region or species. The proofs take that as given.
+- Which characters count, and so that different letters and digits stay apart. That's tried on the spaces, punctuation, letters and numerals of all of Unicode, and on a list of apostrophes.
+- That case and accents are ignored, how a species is written, and what searches and suggestions find.
+- That an earlier version's data opens, and follows today's rules. src/old_store has a sample.
 - Fetching a name's usages for `find`, adding the marks to its answer, and that a clashing group has no name to spare.
 - That what's allowed really gets saved, and that a decision is refused if its words have changed since they were shown.
 - That visitors are refused, and that no reply gives away a shipment's contents or an email address.

@@ -11,7 +11,24 @@ pub fn key_of(name: Str) -> Text {
   text_search.fold(what_counts(unicode.nfkc(what_counts(name))))
 }
 
+// Whatever doesn't count can be put anywhere in a name, or taken out, and its key stays the same.
+pub proof fn spacing_never_counts(before: Str, gap: Str, after: Str, spaced: Str, joined: Str) {
+  require gap.chars.list().all(character => not counts(character))
+  require spaced == before + gap + after and joined == before + after
+  claim key_of(spaced) == key_of(joined)
+
+  utf8_chars_join(before, gap)
+  utf8_chars_join(before + gap, after)
+  utf8_chars_join(before, after)
+  prove what_counts(spaced).chars.list() == what_counts(joined).chars.list()
+  unicode.utf8_round_trips_text(what_counts(spaced))
+  unicode.utf8_round_trips_text(what_counts(joined))
+  prove what_counts(spaced) == what_counts(joined)
+}
+
 fn what_counts(text: Str) -> Text {
+  claim result.chars.list() == text.chars.list().filter(counts)
+
   var kept = ""
   for character in text.chars {
     if counts(character) { kept.push_char(character) }

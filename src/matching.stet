@@ -81,6 +81,10 @@ pub fn meaning(usages: [Usage], term: Term) -> List<Text> {
   if term.is_blank() { return [] }
   approved = usages.filter(usage => usage.status is :approved(_) and usage.entry.term() == term)
   covered = distinct(approved.flat_map(usage => usage.entry.species))
+  prove every species: Text {
+    covered.has(species) == any usage in approved { usage.entry.species.has(species) }
+  }
+
   prove approved.is_empty() == not is_recognized(usages, term)
   prove if not approved.is_empty() { covered.has(approved[0].entry.species[0]) }
   covered
