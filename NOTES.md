@@ -1,14 +1,5 @@
 # Notes
 
-## Open questions about the spec
-- **What if no two names clash, but three do?** Each pair can share a species while all of them share none. The app then offers nothing, and names a group that can't be the same wood.
-- **What if no name is recognized?** Every species would then "fit every recognized name". The app offers none.
-- **Does a region include the places within it?** No. A usage from "West Africa" says nothing about "Ghana". A name that's only approved elsewhere is unknown, and the app says where it's known.
-- **May an unapproved usage widen a result?** The spec only says that it can't narrow one. Here it does neither.
-- **Is a scientific name on a paper recognized by itself?** No. Like any other name it needs an approved usage in its region, since old and disputed scientific names are used in trade too.
-- **Should accents tell names apart?** Here they don't, since papers often drop them. So two Vietnamese names that differ only in a tone mark are one name, which covers the species of both.
-- **Who approves a lone specialist's usages?** Nobody, until there's a second specialist. An admin isn't one.
-
 ## Rules that must always hold
 Who may see and do what:
 - A visitor sees only the sign-in form. Accounts are by an admin's invitation, so that a specialist can't make a second account to get around the rule on approval. Admins are trusted to give each person just one.
@@ -19,7 +10,7 @@ Who may see and do what:
 
 The dictionary:
 - Every usage has a name, a region, at least one species and a source, and is in the name of whoever entered it.
-- Nobody approves a usage that she entered herself.
+- Nobody approves a usage that she entered herself. A lone specialist's usages wait until there's a second specialist, and an admin isn't one.
 - A specialist approves exactly the words that she was shown.
 - Only its author can reword or withdraw a usage, and only until it's approved. After that it can be retired, but never changed or removed.
 
@@ -27,13 +18,17 @@ Names and regions:
 - Two names, or two regions, are the same when they have the same letters and digits in the same order, apart from case and accents. Spaces, punctuation, apostrophes of any shape, ™ and ® never count. That goes wherever they're compared, and for usages that are already saved.
 - Adding or removing spaces or punctuation, on a paper or in a usage, never changes a check's result.
 - Names or regions with different letters or digits stay apart, in any script.
+- Accents don't tell names apart, since papers often drop them. So two Vietnamese names that differ only in a tone mark are one name, which covers the species of both.
+- A region doesn't include the places within it. A usage from "West Africa" says nothing about "Ghana". A name that's only approved elsewhere is unknown, and the app says where it's known.
+- A scientific name on a paper needs an approved usage in its region, like any other name, since old and disputed ones are used in trade too.
 
 A check:
 - A name is recognized if it has an approved usage in its stated region. It then covers the species of all such usages.
-- A species is offered if, and only if, some name is recognized and the species fits every recognized name.
+- A species is offered if, and only if, some name is recognized and the species fits every recognized name. So if no name is recognized, none is offered.
 - Unknown names are always reported separately, and never rule a species out.
-- A usage that's waiting, returned or retired makes no difference to the result.
+- A usage that's waiting, returned or retired neither narrows nor widens the result.
 - Two names are said to clash if, and only if, both are recognized and they share no species.
+- If each two names share a species but all of them share none, nothing is offered, and the app names a group that can't be the same wood.
 
 ## Other rules that a user would notice
 - Apostrophes include the ʻokina, the saltillo, and the ʾ, ʿ and ʹ of transliterations. ℠ is ignored as ™ is, and so are symbols such as & and +. One that's a form of letters counts as those, so "№ 1" is "No. 1".
