@@ -105,3 +105,7 @@ test "a name is near another that's one slip away" {
   expect is_near("iroko", each("iroco", "irokko", "roko", "irok", "irkoo"))
   expect not is_near("iroko", each("iroko", "iro", "oroki", ""))
 }
+
+test "a search looks for each word once, however often it's typed" {
+  expect search_words("oak, white OAK U.S.A. usa") == ["oak", "white", "usa"]
+}
