@@ -58,13 +58,18 @@ table only_seems_a_letter(character: Char) -> Bool {
   else                                    => false
 }
 
-// The keys of a search's words. Initials are one word, so that "U.S.A." doesn't find Russia.
+// The distinct keys of a search's words. Initials are one word, so "U.S.A." doesn't find Russia.
 pub fn search_words(typed: Str) -> List<Text> {
-  unicode.words(typed).flat_map(word => {
+  var found = List<Text>(), seen = Set<Text>()
+  for word in unicode.words(typed) {
     parts = unicode.split_where(word, it => not counts(it)).map(key_of)
     keys = if parts.all(part => part.char_count() <= 1) { [key_of(word)] } else { parts }
-    keys.filter(key => not key.is_empty())
-  })
+    for key in keys {
+      if not key.is_empty() and seen.add(key) { found.push(key) }
+    }
+  }
+
+  found
 }
 
 // A word may span the spaces in a name or a region, but not those in a species, and it can't run
