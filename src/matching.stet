@@ -49,6 +49,17 @@ pub fn find(usages: [Usage], terms: [Term]) -> Finding {
     }
   }
 
+  // No innocent paper is blamed: without any one of the group's names, the rest share a species.
+  claim every spared in result.clashing_group {
+    any species: Text {
+      every at in result.clashing_group {
+        at == spared or (0 <= at < terms.size and covers(usages, terms[at], species))
+      }
+    }
+  }
+
+  claim result.clashing_group.is_empty() or result.clashes.is_empty()
+
   meanings = terms.map(term => meaning(usages, term))
   recognized = positions(meanings, is_recognized: true)
   offered = shared_species(meanings, recognized)
@@ -159,19 +170,41 @@ fn clashing_pairs(meanings: [Meaning]) -> List<Pair> {
   pairs
 }
 
+spec fn agree_without(meanings: [Meaning], group: [Int], spared: Int) -> Bool {
+  any species: Text {
+    every at in group {
+      at == spared or (0 <= at < meanings.size and meanings[at].has(species))
+    }
+  }
+}
+
 // Leaves out each name that the rest would clash without, so that no innocent paper is blamed.
 fn pare_down(meanings: [Meaning], names: [Int]) -> List<Int> {
   require names.all(at => 0 <= at < meanings.size)
   proved require shared_species(meanings, names).is_empty()
   claim result.all(at => names.has(at)) and result.is_empty() == names.is_empty()
   claim shared_species(meanings, result).is_empty()
+  claim every at in result { agree_without(meanings, result, at) }
 
   var group: List<Int> = names
-  for candidate in names {
+  for done, candidate in names {
     invariant group.all(at => names.has(at)) and group.is_empty() == names.is_empty()
     invariant shared_species(meanings, group).is_empty()
+    invariant every at in names[..done] {
+      if group.has(at) { agree_without(meanings, group, at) }
+    }
 
     rest = group.filter(at => at != candidate)
+    spec shared = shared_species(meanings, rest)
+    prove if not shared.is_empty() {
+      every at in rest { meanings[at].has(shared[0]) }
+    }
+
+    prove if rest.is_empty() or not shared.is_empty() { agree_without(meanings, group, candidate) }
+    prove every at in names {
+      if agree_without(meanings, group, at) { agree_without(meanings, rest, at) }
+    }
+
     if not rest.is_empty() and shared_species(meanings, rest).is_empty() { group = rest }
   }
 
