@@ -1,6 +1,6 @@
 // Works out which species could lie behind all the names on a shipment's papers. It takes plain
 // values, and refers to each name by its position. matching_spec.stet has the claims' vocabulary.
-import ./matching_spec { clash, covers, fits, is_recognized }
+import ./matching_spec { clash, covers, fits, is_alphabetical, is_recognized }
 import ./usage { Term, Usage }
 
 pub data Pair { first: Int, second: Int }
@@ -85,7 +85,32 @@ pub proof fn unapproved_usages_never_narrow(
   claim find(before, terms).offered.has(species) == find(after, terms).offered.has(species)
 }
 
+// Nor does anything else in a finding change, down to which names are in the clashing group.
+pub proof fn unapproved_usages_change_nothing(before: [Usage], after: [Usage], terms: [Term]) {
+  require every usage in before { usage.status is not :approved(_) or after.has(usage) }
+  require every usage in after { usage.status is not :approved(_) or before.has(usage) }
+  claim find(before, terms) == find(after, terms)
+
+  only_meanings_matter(before, after, terms)
+}
+
+// A finding depends on what each name covers, and not on which usages say so, or in what order.
+pub proof fn only_meanings_matter(before: [Usage], after: [Usage], terms: [Term]) {
+  require every term in terms {
+    every species: Text {
+      covers(before, term, species) == covers(after, term, species)
+    }
+  }
+
+  claim find(before, terms) == find(after, terms)
+
+  prove every term in terms { meaning(before, term) == meaning(after, term) } by {
+    same_members_sorted(meaning(before, term), meaning(after, term), (a, b) => a < b)
+  }
+}
+
 pub fn meaning(usages: [Usage], term: Term) -> List<Text> {
+  claim is_alphabetical(result)
   claim every species: Text { result.has(species) == covers(usages, term, species) }
   claim result.is_empty() == not is_recognized(usages, term)
 
@@ -101,8 +126,8 @@ pub fn meaning(usages: [Usage], term: Term) -> List<Text> {
   covered
 }
 
-// In alphabetical order.
 pub fn distinct(names: [Text]) -> List<Text> {
+  claim is_alphabetical(result)
   claim every name: Text { result.has(name) == names.has(name) }
 
   var found = List<Text>()

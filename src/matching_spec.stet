@@ -28,3 +28,6 @@ pub spec fn clash(usages: [Usage], one: Term, other: Term) -> Bool {
       not (covers(usages, one, species) and covers(usages, other, species))
     })
 }
+
+// With no repeats, so two such lists are equal if they have the same names.
+pub spec fn is_alphabetical(names: [Text]) -> Bool { names.strictly_sorted((a, b) => a < b) }
