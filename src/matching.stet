@@ -105,8 +105,15 @@ pub proof fn only_meanings_matter(before: [Usage], after: [Usage], terms: [Term]
   claim find(before, terms) == find(after, terms)
 
   prove every term in terms { meaning(before, term) == meaning(after, term) } by {
-    same_members_sorted(meaning(before, term), meaning(after, term), (a, b) => a < b)
+    same_meaning(before, after, term)
   }
+}
+
+pub proof fn same_meaning(before: [Usage], after: [Usage], term: Term) {
+  require every species: Text { covers(before, term, species) == covers(after, term, species) }
+  claim meaning(before, term) == meaning(after, term)
+
+  same_members_sorted(meaning(before, term), meaning(after, term), (a, b) => a < b)
 }
 
 pub fn meaning(usages: [Usage], term: Term) -> List<Text> {

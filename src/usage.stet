@@ -47,4 +47,9 @@ pub fn Term.new(name: Str, region: Str) -> Term {
 // name or its region.
 pub fn Term.is_blank(self) -> Bool { @name.is_empty() or @region.is_empty() }
 
-pub fn Entry.term(self) -> Term { Term(@name, @region) }
+pub fn Entry.term(self) -> Term {
+  // matching_spec.stet calls this too, so a slip here would otherwise be in both.
+  claim result.name == key_of(@name) and result.region == key_of(@region)
+
+  Term(@name, @region)
+}
