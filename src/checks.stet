@@ -1,10 +1,11 @@
 // Checking a shipment's papers against the dictionary.
 import server/backend { User }
 import ../share/papers { Mention, Mentions }
-import ./checks_spec { all_usages, full_finding, full_meaning }
+import ./checks_spec { all_usages, is_full_finding, may_mean, term_of }
 import ./dictionary
 import ./marks { mark_of, ShownMark }
 import ./matching { Finding }
+import ./matching_spec { covers, fits, is_about, is_alphabetical, is_recognized }
 import ./showing { ShownUsage }
 import ./state { State }
 import ./suggestions
@@ -30,68 +31,138 @@ export query run(user: User, db: State, mentions: Mentions) -> Report {
 }
 
 pub fn report_on(db: State, user: User, mentions: [Mention]) -> Report {
-  claim result.finding == full_finding(db, mentions)
+  claim result.finding == finding_for(db, mentions)
 
   // The page looks up each of the finding's positions in the readings.
-  claim result.readings.size == mentions.size and every at, mention in mentions {
-    result.readings[at].mention == mention
-      and result.readings[at].species == full_meaning(db, mention)
+  claim result.readings.size == mentions.size
+    and every at, mention in mentions { is_reading_of(result.readings[at], db, mention) }
+
+  // A species that needs extra checks is never offered without its mark.
+  claim every species in result.finding.offered {
+    if db.marks.has(species) {
+      any shown in result.marks { shown.species == species }
+    }
   }
 
-  readings = mentions.map(mention => reading_of(db, user, mention))
-  named_species = matching.distinct(readings.flat_map(reading => reading.species))
-  Report {
-    finding: finding_for(db, mentions),
-    readings,
-    marks: named_species.filter_map(species => mark_of(db, species)),
+  // The marks are those of the species that some name covers, in the specialist's words.
+  claim every species: Text {
+    (any shown in result.marks { shown.species == species })
+      == (db.marks.has(species) and any reading in result.readings { reading.species.has(species) })
   }
+
+  claim every shown in result.marks { db.marks.row(shown.species)?.caution == shown.caution }
+
+  readings = mentions.map(mention => reading_of(db, user, mention))
+  finding = finding_for(db, mentions)
+  prove every species in finding.offered {
+    any at in 0..mentions.size { readings[at].species.has(species) }
+  }
+
+  Report { finding, readings, marks: marks_behind(db, readings) }
+}
+
+fn marks_behind(db: State, readings: [Reading]) -> List<ShownMark> {
+  claim every reading in readings {
+    every species in reading.species {
+      if db.marks.has(species) {
+        any shown in result { shown.species == species }
+      }
+    }
+  }
+
+  named_species = matching.distinct(readings.flat_map(reading => reading.species))
+  named_species.filter_map(species => mark_of(db, species))
 }
 
 pub fn finding_for(db: State, mentions: [Mention]) -> Finding {
-  claim result == full_finding(db, mentions)
+  claim is_full_finding(result, db, mentions)
+  claim every species: Text {
+    result.offered.has(species) == fits(all_usages(db), mentions.map(term_of), species)
+  }
+
+  claim every at, mention in mentions {
+    result.unknown.has(at) == not is_recognized(all_usages(db), term_of(mention))
+  }
+
+  claim every species in result.offered {
+    any at in 0..mentions.size { may_mean(db, mentions[at], species) }
+  }
 
   terms = mentions.map(mention => Term(mention.name, mention.region))
-  usages = terms.flat_map(term => usages_named(db, term.name)).map(((_, usage)) => usage)
-  prove every usage in usages { all_usages(db).has(usage) }
-  prove every term in terms {
-    every usage in all_usages(db) {
-      if usage.entry.term() == term { usages.has(usage) }
-    }
+  prove every at, mention in mentions { identical(terms[at], term_of(mention)) }
+  usages = usages_for(db, terms)
+  finding = matching.find(usages, terms)
+  prove if all_usages(db).size <= Size.max_items() {
+    if matching.find(all_usages(db), terms) returns full { finding == full }
+  } by {
+    matching.only_meanings_matter(usages, all_usages(db), terms)
   }
 
-  proof matching.only_meanings_matter(usages, all_usages(db), terms)
-  matching.find(usages, terms)
+  prove every species in finding.offered {
+    any at in 0..mentions.size { covers(usages, terms[at], species) }
+  }
+
+  finding
 }
 
-// Each comes with its id. The index misses none of them.
-fn usages_named(db: State, key: Text) -> List<(Text, Usage)> {
-  claim every (_, usage) in result { all_usages(db).has(usage) }
-  claim every usage in all_usages(db) {
-    if usage.entry.term().name == key {
-      any (_, found) in result { found == usage }
+fn usages_for(db: State, terms: [Term]) -> List<Usage> {
+  claim every term in terms {
+    every species: Text {
+      covers(result, term, species) == covers(all_usages(db), term, species)
     }
   }
 
-  named = db.usages.all_with_key(it => it.name, key).to_list()
-  spec indexed = db.usages.rows_with(it => it.name, key)
+  claim every term in terms {
+    is_recognized(result, term) == is_recognized(all_usages(db), term)
+  }
+
+  usages = terms.flat_map(term => usages_named(db, term))
+  prove every usage in usages { all_usages(db).has(usage) }
+  prove every term in terms {
+    every usage in usages_named(db, term) { usages.has(usage) }
+  }
+
+  prove every term in terms {
+    every usage in all_usages(db) {
+      if is_about(usage, term) { usages.has(usage) }
+    }
+  }
+
+  usages
+}
+
+// The index misses none of a name's usages.
+fn usages_named(db: State, term: Term) -> List<Usage> {
+  claim every usage in result { all_usages(db).has(usage) }
+  claim every usage in all_usages(db) {
+    if is_about(usage, term) { result.has(usage) }
+  }
+
+  named = db.usages.all_with_key(it => it.name, term.name).values()
+  spec indexed = db.usages.rows_with(it => it.name, term.name)
   prove every (id, usage) in db.usages.entries() {
-    if usage.entry.term().name == key { indexed.has(id) }
+    if is_about(usage, term) { indexed.has(id) }
   }
 
   prove every (id, usage) in db.usages.entries() {
-    if indexed.has(id) { named.has((id, usage)) }
+    if indexed.has(id) { named.has(usage) }
   }
 
   named
 }
 
+spec fn is_reading_of(reading: Reading, db: State, mention: Mention) -> Bool {
+  reading.mention == mention and is_alphabetical(reading.species) and every species: Text {
+    reading.species.has(species) == may_mean(db, mention, species)
+  }
+}
+
 fn reading_of(db: State, user: User, mention: Mention) -> Reading {
-  claim result.mention == mention and result.species == full_meaning(db, mention)
+  claim is_reading_of(result, db, mention)
 
   term = Term(mention.name, mention.region)
-  named = usages_named(db, term.name)
-  usages = named.map(((_, usage)) => usage)
-  proof matching.same_meaning(usages, all_usages(db), term)
+  usages = usages_for(db, [term])
+  named = db.usages.all_with_key(it => it.name, term.name).to_list()
   in_region = named
     .filter(((_, usage)) => usage.entry.term() == term)
     .map(((id, usage)) => ShownUsage(db, user, id, usage))

@@ -3,20 +3,22 @@
 import ../share/papers { Mention }
 import ../share/spelling { key_of }
 import ./matching { Finding }
+import ./matching_spec { covers }
 import ./state { State }
 import ./usage { Term, Usage }
 
-pub fn all_usages(db: State) -> List<Usage> { db.usages.all().values() }
+pub spec fn all_usages(db: State) -> [Usage] { db.usages.entries().map(((_, usage)) => usage) }
 
-pub fn term_of(mention: Mention) -> Term {
+pub spec fn term_of(mention: Mention) -> Term {
   Term { name: key_of(mention.name), region: key_of(mention.region) }
 }
 
-// The finding from the whole dictionary, with no index to leave a usage out.
-pub fn full_finding(db: State, mentions: [Mention]) -> Finding {
-  matching.find(all_usages(db), mentions.map(term_of))
+pub spec fn may_mean(db: State, mention: Mention, species: Text) -> Bool {
+  covers(all_usages(db), term_of(mention), species)
 }
 
-pub fn full_meaning(db: State, mention: Mention) -> List<Text> {
-  matching.meaning(all_usages(db), term_of(mention))
+// It's what `find` makes of the whole dictionary, unless that would overflow a list (2^48 items).
+pub spec fn is_full_finding(finding: Finding, db: State, mentions: [Mention]) -> Bool {
+  if all_usages(db).size > Size.max_items() { return true }
+  if matching.find(all_usages(db), mentions.map(term_of)) returns full { finding == full }
 }

@@ -109,7 +109,7 @@ pub proof fn only_meanings_matter(before: [Usage], after: [Usage], terms: [Term]
   }
 }
 
-pub proof fn same_meaning(before: [Usage], after: [Usage], term: Term) {
+proof fn same_meaning(before: [Usage], after: [Usage], term: Term) {
   require every species: Text { covers(before, term, species) == covers(after, term, species) }
   claim meaning(before, term) == meaning(after, term)
 

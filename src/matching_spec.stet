@@ -3,14 +3,19 @@ import ./usage { Term, Usage }
 
 spec fn is_stated(term: Term) -> Bool { not term.name.is_empty() and not term.region.is_empty() }
 
+// With `returns`, no claim has to suppose that a key can be worked out for every saved usage.
+pub spec fn is_about(usage: Usage, term: Term) -> Bool {
+  usage.entry.term() returns _ and usage.entry.term() == term
+}
+
 pub spec fn is_recognized(usages: [Usage], term: Term) -> Bool {
   is_stated(term)
-    and any usage in usages { usage.status is :approved(_) and usage.entry.term() == term }
+    and any usage in usages { usage.status is :approved(_) and is_about(usage, term) }
 }
 
 pub spec fn covers(usages: [Usage], term: Term, species: Text) -> Bool {
   is_stated(term) and any usage in usages {
-    usage.status is :approved(_) and usage.entry.term() == term and usage.entry.species.has(species)
+    usage.status is :approved(_) and is_about(usage, term) and usage.entry.species.has(species)
   }
 }
 
