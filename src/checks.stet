@@ -75,7 +75,7 @@ fn marks_behind(db: State, readings: [Reading]) -> List<ShownMark> {
 }
 
 pub fn finding_for(db: State, mentions: [Mention]) -> Finding {
-  claim is_full_finding(result, db, mentions)
+  claim is_full_finding(result, db, mentions) and result.is_in_order()
   claim every species: Text {
     result.offered.has(species) == fits(all_usages(db), mentions.map(term_of), species)
   }

@@ -14,6 +14,39 @@ pub data Finding {
   clashing_group: List<Int>,
 }
 
+// Findings are compared by `==`, so one mustn't be able to say the same thing in two ways.
+pub spec fn Finding.is_in_order(self) -> Bool {
+  is_alphabetical(@offered)
+    and is_ascending(@unknown)
+    and @clashes.strictly_sorted(comes_before)
+    and is_ascending(@clashing_group)
+}
+
+spec fn is_ascending(numbers: [Int]) -> Bool { numbers.strictly_sorted((a, b) => a < b) }
+
+spec fn comes_before(one: Pair, other: Pair) -> Bool {
+  one.first < other.first or (one.first == other.first and one.second < other.second)
+}
+
+pub spec fn Finding.says_the_same_as(self, other: Finding) -> Bool {
+  (every species: Text { @offered.has(species) == other.offered.has(species) })
+    and (every at: Int { @unknown.has(at) == other.unknown.has(at) })
+    and (every pair: Pair { @clashes.has(pair) == other.clashes.has(pair) })
+    and (every at: Int { @clashing_group.has(at) == other.clashing_group.has(at) })
+}
+
+pub proof fn findings_have_one_form(one: Finding, other: Finding) {
+  require one.is_in_order() and other.is_in_order()
+  claim (one == other) == one.says_the_same_as(other)
+
+  if one.says_the_same_as(other) {
+    same_members_sorted(one.offered, other.offered, (a, b) => a < b)
+    same_members_sorted(one.unknown, other.unknown, (a, b) => a < b)
+    same_members_sorted(one.clashes, other.clashes, comes_before)
+    same_members_sorted(one.clashing_group, other.clashing_group, (a, b) => a < b)
+  }
+}
+
 // The species that a name covers. There are none if it's unknown.
 type Meaning = List<Text>
 
@@ -59,6 +92,7 @@ pub fn find(usages: [Usage], terms: [Term]) -> Finding {
   }
 
   claim result.clashing_group.is_empty() or result.clashes.is_empty()
+  claim result.is_in_order()
 
   meanings = terms.map(term => meaning(usages, term))
   recognized = positions(meanings, is_recognized: true)
@@ -110,7 +144,10 @@ pub proof fn only_meanings_matter(before: [Usage], after: [Usage], terms: [Term]
 }
 
 proof fn same_meaning(before: [Usage], after: [Usage], term: Term) {
-  require every species: Text { covers(before, term, species) == covers(after, term, species) }
+  require every species: Text {
+    covers(before, term, species) == covers(after, term, species)
+  }
+
   claim meaning(before, term) == meaning(after, term)
 
   same_members_sorted(meaning(before, term), meaning(after, term), (a, b) => a < b)
@@ -146,6 +183,7 @@ pub fn distinct(names: [Text]) -> List<Text> {
 }
 
 fn positions(meanings: [Meaning], is_recognized: Bool) -> List<Int> {
+  claim is_ascending(result)
   claim every at: Int {
     result.has(at) == (0 <= at < meanings.size and meanings[at].is_empty() != is_recognized)
   }
@@ -166,6 +204,8 @@ fn shared_species(meanings: [Meaning], group: [Int]) -> List<Text> {
       == (not group.is_empty() and every at in group { meanings[at].has(species) })
   }
 
+  claim if every species in meanings { is_alphabetical(species) } { is_alphabetical(result) }
+
   first = group.first() else return []
   meanings[first].filter(species => group.all(at => meanings[at].has(species)))
 }
@@ -180,15 +220,18 @@ spec fn is_clash(meanings: [Meaning], pair: Pair) -> Bool {
 }
 
 fn clashing_pairs(meanings: [Meaning]) -> List<Pair> {
+  claim result.strictly_sorted(comes_before)
   claim every pair: Pair { result.has(pair) == is_clash(meanings, pair) }
 
   var pairs = List<Pair>()
   for first in 0..meanings.size {
+    invariant pairs.strictly_sorted(comes_before)
     invariant every pair: Pair {
       pairs.has(pair) == (is_clash(meanings, pair) and pair.first < first)
     }
 
     for second in first + 1..meanings.size {
+      invariant pairs.strictly_sorted(comes_before)
       invariant every pair: Pair {
         pairs.has(pair)
           == (is_clash(meanings, pair)
@@ -216,12 +259,14 @@ fn pare_down(meanings: [Meaning], names: [Int]) -> List<Int> {
   proved require shared_species(meanings, names).is_empty()
   claim result.all(at => names.has(at)) and result.is_empty() == names.is_empty()
   claim shared_species(meanings, result).is_empty()
+  claim if is_ascending(names) { is_ascending(result) }
   claim every at in result { agree_without(meanings, result, at) }
 
   var group: List<Int> = names
   for done, candidate in names {
     invariant group.all(at => names.has(at)) and group.is_empty() == names.is_empty()
     invariant shared_species(meanings, group).is_empty()
+    invariant if is_ascending(names) { is_ascending(group) }
     invariant every at in names[..done] {
       if group.has(at) { agree_without(meanings, group, at) }
     }
