@@ -87,6 +87,12 @@ pub fn open_shipment(user: User, stored: Private<Shipment>) -> Shipment? {
   copy try stored.read(private_rows.read_as(user.id))
 }
 
+// For claims, which never run.
+pub spec fn shipment_at(db: State, owner_id: Text, id: Text) -> Shipment? {
+  row = try db.shipments.row((owner_id, id))
+  copy try row.read(private_rows.read_as(owner_id))
+}
+
 pub fn own_shipment(db: State, user: User, id: Str) -> Shipment {
   if db.shipments.get((user.id, id)) is some(stored)
       and open_shipment(user, stored) is some(saved) {
@@ -98,10 +104,19 @@ pub fn own_shipment(db: State, user: User, id: Str) -> Shipment {
 
 // The newest comes first.
 pub fn own_shipments(db: State, user: User) -> List<(Text, Shipment)> {
-  var found = List<(Text, Shipment)>()
-  for row in db.shipments.all().under(user.id).reversed() {
-    if open_shipment(user, row.value()) is some(saved) { found.push((row.key().1, saved)) }
+  claim every (id, saved) in result { shipment_at(db, user.id, id) == saved }
+  claim every id: Text {
+    if shipment_at(db, user.id, id) is some(saved) { result.has((id, saved)) }
   }
 
-  found
+  rows = db.shipments.all().under(user.id).reversed().to_list()
+  prove every (key, _) in rows { key.0 == user.id }
+  prove every (key, stored) in rows { identical(db.shipments.row(key), some(stored)) }
+  prove every (key, stored) in rows { identical(db.shipments.row((user.id, key.1)), some(stored)) }
+  prove every (key, stored) in rows { open_shipment(user, stored) == shipment_at(db, user.id, key.1) }
+  prove every id: Text {
+    if db.shipments.row((user.id, id)) is not none { any row in rows { row.0.1 == id } }
+  }
+
+  rows.filter_map(((key, stored)) => open_shipment(user, stored).map(saved => (key.1, saved)))
 }

@@ -4,8 +4,10 @@ import calls { Edit, Seen }
 import server/backend { Tx, User }
 import server/private_rows { Private }
 import ../share/papers { Mention, Mentions }
-import ./access
+import ./access { shipment_at }
 import ./checks { Report }
+import ./matching
+import ./matching_spec { is_alphabetical }
 import ./shipment { Conclusion, Details, Record, Shipment }
 import ./state { State }
 
@@ -25,9 +27,24 @@ pub data ShipmentPage {
   earlier: List<Record>,
   report: Report,
   today: Conclusion,
+  has_changed: Bool,
 }
 
 export query list(user: User, db: State) -> List<Listed> {
+  claim succeeds and every listed in result {
+    shipment_at(db, user.id, listed.id) is some(saved)
+      and listed.today == conclude(db, saved.mentions)
+      and listed.has_changed == is_flagged(db, saved)
+  }
+
+  claim if succeeds {
+    every id: Text {
+      if shipment_at(db, user.id, id) is not none {
+        any listed in result { listed.id == id }
+      }
+    }
+  }
+
   access.own_shipments(db, user).map(((id, saved)) => {
     today = conclude(db, saved.mentions)
     Listed {
@@ -42,18 +59,34 @@ export query list(user: User, db: State) -> List<Listed> {
 }
 
 export query page(user: User, db: State, id: Text) -> ShipmentPage {
+  claim succeeds == (shipment_at(db, user.id, id) is not none)
+  claim if succeeds and shipment_at(db, user.id, id) is some(own) {
+    result.has_changed == is_flagged(db, own)
+      and result.today == conclude(db, own.mentions)
+      and result.report == checks.report_on(db, user, own.mentions)
+  }
+
   saved = access.own_shipment(db, user, id)
+  today = conclude(db, saved.mentions)
   ShipmentPage {
     details: saved.details,
     mentions: saved.mentions,
     latest: saved.latest,
     earlier: saved.earlier,
     report: checks.report_on(db, user, saved.mentions),
-    today: conclude(db, saved.mentions),
+    has_changed: today != saved.latest.conclusion,
+    today,
   }
 }
 
 export mutation add(edit db: State, edit tx: Tx, mentions: Mentions, details: Details) -> Text {
+  claim succeeds == not mentions.is_empty()
+  claim if succeeds {
+    shipment_at(db, tx.user_id, result) is some(saved)
+      and saved.mentions == mentions
+      and saved.latest.conclusion == conclude(old db, mentions)
+  }
+
   if mentions.is_empty() {
     fail calls.invalid("Enter at least one name from the papers.")
   }
@@ -71,6 +104,11 @@ export mutation describe(
   id: Text,
   change: Edit<Details>,
 ) -> Details {
+  // Editing a note neither clears a flag nor raises one.
+  claim if succeeds and user.id == tx.user_id and shipment_at(old db, user.id, id) is some(was) {
+    shipment_at(db, user.id, id) == Shipment { ..was, details: result }
+  }
+
   saved = access.own_shipment(db, user, id)
   details = change.over(saved.details)
   save(edit db, tx, id, Shipment { ..saved, details })
@@ -84,6 +122,16 @@ export mutation record_today(
   id: Text,
   seen: Seen<Conclusion>,
 ) {
+  // A flag is only cleared by recording the result that its owner saw, which is today's.
+  claim if succeeds and user.id == tx.user_id and shipment_at(old db, user.id, id) is some(was) {
+    shipment_at(db, user.id, id) is some(now)
+      and now.mentions == was.mentions
+      and now.latest.conclusion == seen.value
+      and not is_flagged(old db, now)
+      and now.earlier
+        == if is_flagged(old db, was) { was.earlier + [was.latest] } else { was.earlier }
+  }
+
   var saved = access.own_shipment(db, user, id)
   today = conclude(db, saved.mentions)
   seen.check_unchanged(today)
@@ -99,10 +147,37 @@ export mutation delete(user: User, edit db: State, edit tx: Tx, id: Text, seen: 
 }
 
 fn conclude(db: State, mentions: [Mention]) -> Conclusion {
+  claim result.finding == checks.finding_for(db, mentions)
+  claim every species: Text {
+    result.marked.has(species) == (result.finding.offered.has(species) and db.marks.has(species))
+  }
+
+  claim result.finding.is_in_order() and is_alphabetical(result.marked)
+
   finding = checks.finding_for(db, mentions)
   Conclusion { marked: finding.offered.filter(species => db.marks.has(species)), finding }
 }
 
 fn save(edit db: State, tx: Tx, id: Str, take saved: Shipment) {
   db.shipments.put((tx.user_id, id), Private(tx.user_id, saved))
+}
+
+spec fn is_flagged(db: State, saved: Shipment) -> Bool {
+  saved.latest.conclusion != conclude(db, saved.mentions)
+}
+
+// Whatever has happened to the dictionary since a result was recorded.
+pub proof fn flagged_exactly_when_changed(then: State, now: State, saved: Shipment) {
+  require saved.latest.conclusion == conclude(then, saved.mentions)
+
+  spec recorded = checks.finding_for(then, saved.mentions)
+  claim is_flagged(now, saved)
+    == (not recorded.says_the_same_as(checks.finding_for(now, saved.mentions))
+      or any species in recorded.offered { then.marks.has(species) != now.marks.has(species) })
+
+  (was, today) = (conclude(then, saved.mentions), conclude(now, saved.mentions))
+  matching.findings_have_one_form(was.finding, today.finding)
+  if every species: Text { was.marked.has(species) == today.marked.has(species) } {
+    same_members_sorted(was.marked, today.marked, (a, b) => a < b)
+  }
 }

@@ -26,7 +26,7 @@ view ShipmentScreen(id: Text) at "/shipments/{id}" in Shell {
     <ShipmentButtons id={id} saved={@saved}/>
   </header>
   if not @saved.details.note.is_blank() { <p class="note">{@saved.details.note}</p> }
-  if @saved.today != @saved.latest.conclusion {
+  if @saved.has_changed {
     <ChangeNotice id={id} today={@saved.today} since={@saved.latest.at}/>
   }
   <ReportView report={@saved.report}/>
