@@ -135,6 +135,29 @@ test "a usage that was reworded after the specialist read it isn't approved" {
   })
 }
 
+test "no decision is taken on words that have changed at all, even to another spelling" {
+  play(() => {
+    (ann, sam) = (joined("ann"), specialist("sam"))
+    teak = proposal("Teak", "Myanmar", "Tectona grandis")
+    rewordings = [
+      Proposal { ..teak, name: "TEAK" },
+      Proposal { ..teak, region: "Myan-mar" },
+      Proposal { ..teak, species: ["Tectona grandis", "Tectona hamiltoniana"] },
+      Proposal { ..teak, source: "A permit." },
+    ]
+
+    for reworded in rewordings {
+      id = enter_teak(ann)
+      seen = seen_newest(ann)
+      _ = ann.send(Server.usages.reword(id, Edit.of(teak, reworded)))
+      expect sam.send(Server.review.approve(seen)) fails e and e.code == "changed_elsewhere"
+      expect sam.send(Server.review.send_back(seen, "No")) fails e and e.code == "changed_elsewhere"
+      expect ann.send(Server.usages.withdraw(seen)) fails e and e.code == "changed_elsewhere"
+      expect newest(ann).status is :waiting
+    }
+  })
+}
+
 test "Approve is refused once if the words changed under the specialist's eyes" with test_tabs {
   play(() => {
     ann = joined("ann")
