@@ -97,6 +97,11 @@ fn drop_shared_end(edit left: List<Char>, edit right: List<Char>) {
   }
 }
 
+// A key may be just marks, such as a Thai vowel sign, which only mean something on a letter.
+pub fn has_letter_or_digit(name: Str) -> Bool {
+  key_of(name).chars.any(it => unicode.category(it).label[0] is 'L' | 'N')
+}
+
 pub fn is_name(text: Str) -> Bool {
   text.char_count() <= max_name_length and says_something(text)
 }

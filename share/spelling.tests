@@ -79,13 +79,22 @@ test "no letter or numeral of any script loses more than its case and accents" {
     // Leave out what's invisible, an apostrophe, or just a form of other characters.
     text = "{character}"
     if unicode.is_default_ignorable(character) or apostrophes.contains(text) { continue }
-    if unicode.nfkc(text) == text { expect key_of(text) == text_search.fold(text) }
+    if unicode.nfkc(text) != text { continue }
+    expect key_of(text) == text_search.fold(text)
+
+    // Unicode has Arabic's tatweel as a letter, but it only stretches a word.
+    expect has_letter_or_digit(text) == (character != '\u{640}')
   }
 }
 
 test "a name has a word in it, and up to 80 characters" {
   expect is_name(each("Teak", "红木")) and is_name("é".repeat(80))
   expect not is_name(each("", " ", "?!", "\u{200b}")) and not is_name("a".repeat(81))
+}
+
+test "one letter or digit is enough, among any marks and signs" {
+  expect has_letter_or_digit(each("™a", "2®", "สัก", "№", "\u{2f4a}"))
+  expect not has_letter_or_digit(each("", "™", "ʾ", "\u{e31}", "゛", "™\u{e31}"))
 }
 
 test "a species has one spelling" {

@@ -3,11 +3,11 @@ import calls { Edit, Seen }
 import unicode
 import server/backend { Tx, User }
 import ../share/limits { max_species }
-import ../share/spelling
+import ../share/spelling { has_letter_or_digit }
 import ./access
 import ./showing { ShownUsage, Wording }
 import ./state { State }
-import ./usage { Entry, Region, Source, SpeciesList, Stamp, Term, TradeName, Usage }
+import ./usage { Entry, Region, Source, SpeciesList, Stamp, TradeName, Usage }
 
 // An entry as it was typed, before its species have been checked.
 pub data Proposal { name: TradeName, region: Region, species: List<Text>, source: Source }
@@ -46,26 +46,21 @@ export mutation withdraw(edit db: State, edit tx: Tx, seen: Seen<Wording>) {
 }
 
 fn read_entry(proposal: Proposal) -> Entry {
-  term = Term(proposal.name, proposal.region)
-  if term.name.is_empty() {
+  (name, region) = (unicode.trim(proposal.name), unicode.trim(proposal.region))
+  if not has_letter_or_digit(name) {
     fail calls.invalid("Use a letter or a digit.", field: "name")
   }
 
-  if term.region.is_empty() {
+  if not has_letter_or_digit(region) {
     fail calls.invalid("Use a letter or a digit.", field: "region")
   }
 
   var distinct = List<Text>()
-  for name in Set.of(proposal.species.map(read_species)) { distinct.push(name) }
+  for latin in Set.of(proposal.species.map(read_species)) { distinct.push(latin) }
   species = SpeciesList.of(distinct.sorted())
     else fail calls.invalid("List from 1 to {max_species} species.", field: "species")
 
-  Entry {
-    name: unicode.trim(proposal.name),
-    region: unicode.trim(proposal.region),
-    species,
-    source: unicode.trim(proposal.source),
-  }
+  Entry { name, region, species, source: unicode.trim(proposal.source) }
 }
 
 pub fn read_species(typed: Str) -> Text {

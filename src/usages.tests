@@ -52,6 +52,22 @@ test "a name or a region that's just ™ is refused" with test_tabs {
   })
 }
 
+test "no usage is added or reworded with no letter or digit in its name or its region" {
+  play(() => {
+    (ann, teak) = (joined("ann"), proposal("Teak", "Myanmar", "Tectona grandis"))
+    id = enter_teak(ann)
+
+    // The last two are a Thai vowel sign and a Japanese voicing mark, which need a letter to go on.
+    for blank in ["™", " ℠ ", "ʾ", "\u{e31}", "゛"] {
+      for bad in [Proposal { ..teak, name: blank }, Proposal { ..teak, region: blank }] {
+        expect ann.send(Server.usages.add(bad)) fails e and e.message == "Use a letter or a digit."
+        expect ann.send(Server.usages.reword(id, Edit.of(teak, bad))) fails e
+          and e.message == "Use a letter or a digit."
+      }
+    }
+  })
+}
+
 test "a usage with no species, or a whole genus, is refused and stays in the form" with test_tabs {
   play(() => {
     tab = joined("ann").open_tab("/usages/new")
