@@ -98,6 +98,11 @@ pub State is saved_state.Stored {
     )
     proved require kept_follows_review
 
+    // An old usage may have just "™" for either, so this can't be a type's rule or an invariant.
+    is_named = usages.all_new_values(before.usages, usage => usage.entry, usage_rules.is_named)
+    kept_is_named = tx.keeps_rule("a new or reworded usage has a name and a region", is_named)
+    proved require kept_is_named
+
     only_specialists_mark = marks.all_changes(before.marks, (_, _, _) => is_specialist)
     kept_only_specialists_mark =
       tx.keeps_rule("only a specialist marks a species", only_specialists_mark)

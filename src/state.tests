@@ -48,6 +48,28 @@ test "a new usage waits, in the name of whoever entered it" {
   expect not may_change("ann", none, teak("ann", :approved(stamp("sam"))))
 }
 
+fn blank_usage(field: Str) -> Usage {
+  var usage = teak("ann")
+  if field == "name" { usage.entry.name = "™" } else { usage.entry.region = "™" }
+  usage
+}
+
+test "a usage can't be given a blank name or region, or be reworded around one" {
+  blank = blank_usage(each("name", "region"))
+  expect not may_change("ann", none, blank) and not may_change("ann", teak("ann"), blank)
+  with_new_source = Usage { ..blank, entry: Entry { ..blank.entry, source: "A label" } }
+  expect not may_change("ann", blank, with_new_source)
+  expect not may_change("ann", none, teak("ann", region: "\u{e31}"))
+}
+
+test "an old usage with a blank name or region can still be mended, withdrawn or decided on" {
+  blank = blank_usage(each("name", "region"))
+  approved = Usage { ..blank, status: :approved(stamp("sam")) }
+  retired = Usage { ..blank, status: :retired(stamp("sam"), objection("sam")) }
+  expect may_change("ann", blank, teak("ann")) and may_change("ann", blank, none)
+  expect may_change("sam", blank, approved) and may_change("sam", approved, retired)
+}
+
 test "only a specialist approves a usage, in her own name, and never one that she entered" {
   expect may_change("sam", teak("sue"), teak("sue", :approved(stamp("sam"))))
   expect not may_change("sam", teak("sam"), teak("sam", :approved(stamp(each("sam", "sue")))))

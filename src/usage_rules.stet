@@ -1,5 +1,11 @@
 // How a saved usage may change. `State.rules` holds every mutation to this.
-import ./usage { Usage }
+import ../share/spelling { has_letter_or_digit }
+import ./usage { Entry, Usage }
+
+// The last part follows from the others, but is stated so that a slip in them can't undo it.
+pub fn is_named(entry: Entry) -> Bool {
+  has_letter_or_digit(entry.name) and has_letter_or_digit(entry.region) and not entry.term().is_blank()
+}
 
 // A usage is none before it's added, and after it's removed.
 pub fn is_allowed(before: Usage?, after: Usage?, user_id: Str, is_specialist: Bool) -> Bool {

@@ -8,6 +8,7 @@ import ./access
 import ./showing { ShownUsage, Wording }
 import ./state { State }
 import ./usage { Entry, Region, Source, SpeciesList, Stamp, TradeName, Usage }
+import ./usage_rules
 
 // An entry as it was typed, before its species have been checked.
 pub data Proposal { name: TradeName, region: Region, species: List<Text>, source: Source }
@@ -46,6 +47,8 @@ export mutation withdraw(edit db: State, edit tx: Tx, seen: Seen<Wording>) {
 }
 
 fn read_entry(proposal: Proposal) -> Entry {
+  claim if succeeds { usage_rules.is_named(result) }
+
   (name, region) = (unicode.trim(proposal.name), unicode.trim(proposal.region))
   if not has_letter_or_digit(name) {
     fail calls.invalid("Use a letter or a digit.", field: "name")
