@@ -102,21 +102,39 @@ pub fn own_shipment(db: State, user: User, id: Str) -> Shipment {
   fail calls.not_found("You have no such shipment. It may have been deleted.")
 }
 
-// The newest comes first.
+pub spec fn is_newer(one: (Text, Shipment), other: (Text, Shipment)) -> Bool { other.0 < one.0 }
+
 pub fn own_shipments(db: State, user: User) -> List<(Text, Shipment)> {
+  claim result.strictly_sorted(is_newer)
   claim every (id, saved) in result { shipment_at(db, user.id, id) == saved }
   claim every id: Text {
     if shipment_at(db, user.id, id) is some(saved) { result.has((id, saved)) }
   }
 
-  rows = db.shipments.all().under(user.id).reversed().to_list()
+  rows = db.shipments.all().under(user.id).to_list()
+  prove every (key, _) in rows { key.0 == user.id }
+  prove every j in 0..rows.size {
+    every i in 0..j { rows[i].0 < rows[j].0 }
+  }
+
+  prove every j in 0..rows.size {
+    every i in 0..j { rows[i].0.1 < rows[j].0.1 }
+  }
+
   prove every (key, _) in rows { key.0 == user.id }
   prove every (key, stored) in rows { identical(db.shipments.row(key), some(stored)) }
   prove every (key, stored) in rows { identical(db.shipments.row((user.id, key.1)), some(stored)) }
-  prove every (key, stored) in rows { open_shipment(user, stored) == shipment_at(db, user.id, key.1) }
-  prove every id: Text {
-    if db.shipments.row((user.id, id)) is not none { any row in rows { row.0.1 == id } }
+  prove every (key, stored) in rows {
+    open_shipment(user, stored) == shipment_at(db, user.id, key.1)
   }
 
-  rows.filter_map(((key, stored)) => open_shipment(user, stored).map(saved => (key.1, saved)))
+  prove every id: Text {
+    if db.shipments.row((user.id, id)) is not none {
+      any row in rows { row.0.1 == id }
+    }
+  }
+
+  rows
+    .filter_map(((key, stored)) => open_shipment(user, stored).map(saved => (key.1, saved)))
+    .reversed()
 }
