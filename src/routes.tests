@@ -1,0 +1,451 @@
+// Several people do drawn work at the same time, and the server is set beside a plain model of
+// NOTES.md's rules. The model calls none of the server's code.
+import calls { Edit, Seen }
+import tasks
+import server/scenarios { Reply, TestClient, kill, start }
+import ../share/papers { Mention }
+import ./account { signed_in }
+import ./main { play }
+import ./matching { Finding, Pair }
+import ./people { invited }
+import ./roles { Role }
+import ./shipment { Conclusion, Details }
+import ./showing { Wording }
+import ./state { Caution }
+import ./usage { Entry }
+import ./usages { Proposal }
+
+// ## What's drawn
+// There are so few of each thing that steps often meet on the same one.
+
+type Person = ann | sam | sue | admin
+
+// A name in a region, each with two spellings.
+table Trade   | wood: Str | region: Str | odd_wood: Str | odd_region: Str {
+  oak_in_usa  | "Red oak" | "USA"       | "RED-OAK™"    | "U.S.A."
+  oak_in_peru | "Red oak" | "Peru"      | "redoak"      | "Perú"
+  ipe_in_peru | "Ipe"     | "Peru"      | "Ipê"         | "PERU"
+}
+
+table Tree | latin: Str {
+  alba     | "Quercus alba"
+  nigra    | "Quercus nigra"
+  rubra    | "Quercus rubra"
+}
+
+data Line { trade: Trade, is_odd: Bool }
+data Words { line: Line, trees: (Tree, Tree) }
+type Papers = List<Line> where 1 <= it.size <= 3
+
+// Which of the model's usages or shipments is meant.
+type Pick = Int where 0 <= it <= 3
+
+type Action =
+  | enter(Words)
+  | reword(Pick, Words)
+  | withdraw(Pick)
+  | approve(Pick)
+  | send_back(Pick)
+  | retire(Pick)
+  | mark(Tree)
+  | unmark(Tree)
+  | save(Papers)
+  | record(Pick)
+  | delete(Pick)
+  | set_role_of_sue(is_specialist: Bool)
+
+data Step { who: Person, action: Action }
+
+// A round's steps are taken at once, each from what its person saw before the round.
+type Round = List<Step> where 1 <= it.size <= 3
+type Rounds = List<Round> where it.size <= 10
+
+fn Line.mention(self) -> Mention {
+  if @is_odd {
+    return Mention { paper: :label, name: @trade.odd_wood, region: @trade.odd_region }
+  }
+
+  Mention { paper: :invoice, name: @trade.wood, region: @trade.region }
+}
+
+fn Words.has(self, tree: Tree) -> Bool { tree == @trees.0 or tree == @trees.1 }
+
+fn Words.entry(self) -> Entry {
+  (mention, species) = (@line.mention(), latin(Tree.all.filter(tree => @has(tree))))
+  Entry { name: mention.name, region: mention.region, species, source: "A permit" }
+}
+
+fn Words.proposal(self) -> Proposal {
+  Entry { name, region, species, source } = @entry()
+  Proposal { name, region, species, source }
+}
+
+fn latin(trees: [Tree]) -> List<Text> { trees.map(tree => Text(tree.latin)) }
+
+// ## The model
+
+type Stage = waiting | approved | returned | retired | withdrawn
+
+data ModelUsage { id: Text, author: Person, words: Words, stage: Stage = :waiting }
+
+data ModelShipment {
+  id: Text,
+  owner: Person?,  // none once it's deleted
+  papers: Papers,
+  records: List<Conclusion>,
+}
+
+data Model {
+  is_sue_specialist: Bool = true,
+  usages: List<ModelUsage> = [],
+  marked: List<Tree> = [],
+  shipments: List<ModelShipment> = [],
+}
+
+fn Model.is_specialist(self, who: Person) -> Bool {
+  who is :sam or (who is :sue and @is_sue_specialist)
+}
+
+fn Model.meaning(self, line: Line) -> List<Tree> {
+  approved = @usages.filter(it => it.stage is :approved and it.words.line.trade == line.trade)
+  Tree.all.filter(tree => approved.any(it => it.words.has(tree)))
+}
+
+fn Model.conclude(self, papers: Papers) -> Conclusion {
+  meanings = papers.map(line => @meaning(line))
+  known = meanings.filter(trees => not trees.is_empty())
+  offered = Tree.all.filter(tree => not known.is_empty() and known.all(trees => trees.has(tree)))
+  var unknown = List<Int>(), clashes = List<Pair>()
+  for first, one in meanings {
+    if one.is_empty() { unknown.push(first) }
+    for second, other in meanings {
+      if second <= first or one.is_empty() or other.is_empty() { continue }
+      if not one.any(tree => other.has(tree)) { clashes.push(Pair { first, second }) }
+    }
+  }
+
+  // It takes three names to clash with no pair, and these papers have no more.
+  is_group = not known.is_empty() and offered.is_empty() and clashes.is_empty()
+  clashing_group: List<Int> = if is_group { [0, 1, 2] } else { [] }
+  Conclusion {
+    finding: Finding { offered: latin(offered), unknown, clashes, clashing_group },
+    marked: latin(offered.filter(tree => @marked.has(tree))),
+  }
+}
+
+// A pick counts back from the newest.
+fn position(pick: Pick, size: Int) -> Int { size - 1 - pick % size }
+
+// Returns whether the step is allowed. `shown` is the model as it was before the round.
+fn Model.apply(edit self, shown: Model, step: Step, new_id: Str) -> Bool {
+  who = step.who
+  match step.action {
+    :enter(words) => @usages.push(ModelUsage { id: new_id, author: who, words })
+    :reword(pick, _) | :withdraw(pick) | :approve(pick) | :send_back(pick) | :retire(pick) => {
+      at = position(pick, shown.usages.size)
+      if @usages[at].words.entry() != shown.usages[at].words.entry() { return false }
+      is_author = @usages[at].author == who
+      @usages[at].stage =
+        next_stage(step.action, @usages[at].stage, is_author, @is_specialist(who)) else return false
+      if step.action is :reword(_, words) { @usages[at].words = words }
+    }
+    :mark(tree) => {
+      if not @is_specialist(who) or @marked.has(tree) { return false }
+      @marked.push(tree)
+    }
+    :unmark(tree) => {
+      if not @is_specialist(who) { return false }
+      @marked.retain(other => other != tree)
+    }
+    :save(papers) => @shipments.push(ModelShipment {
+      id: new_id,
+      owner: who,
+      papers,
+      records: [@conclude(papers)],
+    })
+    :record(pick) => {
+      at = position(pick, shown.shipments.size)
+      today = @conclude(@shipments[at].papers)
+      edit saved = @shipments[at]
+      if saved.owner != who or today != shown.conclude(saved.papers) { return false }
+      if saved.records.last() != today { saved.records.push(today) }
+    }
+    :delete(pick) => {
+      edit saved = @shipments[position(pick, shown.shipments.size)]
+      if saved.owner != who { return false }
+      saved.owner = none
+    }
+    :set_role_of_sue(is_specialist) => {
+      if who is not :admin { return false }
+      @is_sue_specialist = is_specialist
+    }
+  }
+
+  true
+}
+
+table next_stage(action: Action, stage: Stage, is_author: Bool, is_specialist: Bool) -> Stage? {
+  :reword(_, _) | :waiting or :returned | true  | _    => :waiting
+  :withdraw(_)  | :waiting or :returned | true  | _    => :withdrawn
+  :approve(_)   | :waiting              | false | true => :approved
+  :send_back(_) | :waiting              | false | true => :returned
+  :retire(_)    | :approved             | _     | true => :retired
+  _             | _                     | _     | _    => none
+}
+
+// What one person can see of the usages, the shipments and the marks.
+data Sight {
+  usages: List<(Text, Entry, Stage)>,
+  queue: List<Text>,
+  shipments: List<ShipmentSight>,
+  may_mark: Bool,
+  marked: List<Text>,
+}
+
+data ShipmentSight {
+  id: Text,
+  today: Conclusion,
+  has_changed: Bool,
+  records: List<Conclusion>,
+  marks: List<Text>,
+}
+
+fn Model.sight(self, who: Person) -> Sight {
+  own = @usages.filter(it => it.author == who and it.stage is not :withdrawn).reversed()
+  queued = @usages.filter(it => @is_specialist(who) and it.author != who and it.stage is :waiting)
+  marked = Tree.all.filter(tree => @marked.has(tree))
+  Sight {
+    usages: own.map(it => (it.id, it.words.entry(), it.stage)),
+    queue: queued.map(it => it.id).sorted(),
+    shipments: @shipments.filter(it => it.owner == who).reversed().map(it => ShipmentSight {
+      id: it.id,
+      today: @conclude(it.papers),
+      has_changed: it.records.last() != @conclude(it.papers),
+      records: it.records,
+      marks: latin(marked.filter(tree => it.papers.any(line => @meaning(line).has(tree)))),
+    }),
+    may_mark: @is_specialist(who),
+    marked: latin(marked),
+  }
+}
+
+// ## The server
+
+data Office { clients: List<TestClient>, id_of_sue: Text }
+
+fn Office.new() -> Office {
+  ((ann, _), (sam, _)) = (invited("ann"), invited("sam", :specialist))
+  (sue, id_of_sue) = invited("sue", :specialist)
+  Office { clients: [ann, sam, sue, signed_in("admin")], id_of_sue }
+}
+
+const caution = Caution { concern: :cites, advice: "Ask for the permit." }
+const lot_7 = Details { reference: "Lot 7", note: "" }
+
+fn Model.usage(self, pick: Pick) -> read ModelUsage { @usages[position(pick, @usages.size)] }
+
+fn Model.seen(self, pick: Pick) -> Seen<Wording> {
+  Seen.of(Wording { id: @usage(pick).id, entry: @usage(pick).words.entry() })
+}
+
+fn Model.shipment(self, pick: Pick) -> read ModelShipment {
+  @shipments[position(pick, @shipments.size)]
+}
+
+fn Office.post(self, shown: Model, step: Step) -> Reply {
+  client = @clients[Int(step.who)]
+  match step.action {
+    :enter(words) => client.post_call(Server.usages.add(words.proposal()))
+    :reword(pick, words) => {
+      change = Edit.of(shown.usage(pick).words.proposal(), words.proposal())
+      client.post_call(Server.usages.reword(shown.usage(pick).id, change))
+    }
+    :withdraw(pick) => client.post_call(Server.usages.withdraw(shown.seen(pick)))
+    :approve(pick) => client.post_call(Server.review.approve(shown.seen(pick)))
+    :send_back(pick) => client.post_call(Server.review.send_back(shown.seen(pick), "Unsourced"))
+    :retire(pick) => client.post_call(Server.review.retire(shown.seen(pick), "Outdated"))
+    :mark(tree) => client.post_call(Server.marks.add(tree.latin, caution))
+    :unmark(tree) => client.post_call(Server.marks.remove(tree.latin, Seen.of(caution)))
+    :save(papers) => client.post_call(Server.shipments.add(papers.map(it => it.mention()), lot_7))
+    :record(pick) => {
+      today = Seen.of(shown.conclude(shown.shipment(pick).papers))
+      client.post_call(Server.shipments.record_today(shown.shipment(pick).id, today))
+    }
+    :delete(pick) =>
+      client.post_call(Server.shipments.delete(shown.shipment(pick).id, Seen.of(lot_7)))
+    :set_role_of_sue(is_specialist) => {
+      role: Role = if is_specialist { :specialist } else { :auditor }
+      client.post_call(Server.people.set_role(@id_of_sue, role))
+    }
+  }
+}
+
+fn sight_of(client: TestClient) -> Sight {
+  Sight {
+    usages: client.send(Server.usages.mine()).map(it => (it.id, it.entry, stage_of(it.status))),
+    queue: client.send(Server.review.queue()).map(it => it.usage.id).sorted(),
+    shipments: client.send(Server.shipments.list()).map(listed => shipment_sight(client, listed)),
+    may_mark: client.send(Server.marks.may_mark()),
+    marked: client.send(Server.marks.marked_species()),
+  }
+}
+
+fn shipment_sight(client: TestClient, listed: shipments.Listed) -> ShipmentSight {
+  page = client.send(Server.shipments.page(listed.id))
+  expect page.today == listed.today and page.has_changed == listed.has_changed
+  expect page.report.finding == listed.today.finding
+  expect page.report == client.send(Server.checks.run(listed.mentions))
+  ShipmentSight {
+    id: listed.id,
+    today: listed.today,
+    has_changed: listed.has_changed,
+    records: (page.earlier + [page.latest]).map(record => record.conclusion),
+    marks: page.report.marks.map(mark => mark.species),
+  }
+}
+
+table stage_of(status: showing.ShownStatus) -> Stage {
+  :waiting          => :waiting
+  :approved(_)      => :approved
+  :returned(_, _)   => :returned
+  :retired(_, _, _) => :retired
+}
+
+// ## The two side by side
+
+const orders = [[0, 1, 2], [0, 2, 1], [1, 0, 2], [1, 2, 0], [2, 0, 1], [2, 1, 0]]
+
+// Some order of the steps has to explain which were accepted, and all that everyone then sees.
+fn Office.play_round(self, edit model: Model, round: [Step]) {
+  shown = copy model
+  replies = tasks.map_index(round.size, at => @post(shown, round[at]))
+  expect replies.all(reply => reply.status() is 200 | 400 | 403 | 404 | 409)
+  actual = (replies.map(reply => reply.status() == 200), @clients.map(sight_of))
+  tries = orders.map(order => {
+    var tried = copy shown, accepted = List.filled(round.size, false)
+    var was_specialist = false
+    for at in order.filter(at => at < round.size) {
+      // A change is refused if its sender is demoted while it's under way.
+      was_specialist = was_specialist or tried.is_sue_specialist
+      is_demoted = round[at].who is :sue and was_specialist and not tried.is_sue_specialist
+      if is_demoted and replies[at].contains("right_ended") { continue }
+      accepted[at] = tried.apply(shown, round[at], replies[at].body.replace(`"`, ""))
+    }
+
+    ((accepted, Person.all.map(who => tried.sight(who))), tried)
+  })
+
+  (expected, explained) = tries.first_where(it => it.0 == actual) else tries[0]
+  expect actual == expected
+  model = explained
+}
+
+fn Office.play_step(self, edit model: Model, who: Person, action: Action) {
+  @play_round(edit model, [Step { who, action }])
+}
+
+const every_trade: Papers = Trade.all.map(trade => Line { trade, is_odd: false })
+
+// Ann's shipment rests on three usages, and the last of them is still waiting.
+fn Office.start_work(self, meanings: [(Tree, Tree); 3]) -> Model {
+  var model = Model {}
+  for at, who in [Person.ann, :admin, :sue] {
+    @play_step(edit model, who, :enter(Words { line: every_trade[at], trees: meanings[at] }))
+    if who is not :sue { @play_step(edit model, :sam, :approve(0)) }
+  }
+
+  @play_step(edit model, :ann, :save(every_trade))
+  model
+}
+
+test "drawn work by several people at once agrees with the model, and outlasts a crash" (
+  meanings: [(Tree, Tree); 3],
+  rounds: Rounds,
+) with scenarios {
+  set_time_limit(5m)
+  play(() => {
+    office = Office()
+    var model = office.start_work(meanings)
+    for round in rounds { office.play_round(edit model, round) }
+    kill()
+    start([])
+    expect office.clients.map(sight_of) == Person.all.map(who => model.sight(who))
+  })
+}
+
+// The rest of these tests take the paths that drawn work seldom does.
+
+const oak = Words { line: every_trade[0], trees: (:alba, :rubra) }
+
+const usage_actions: List<Action> = [
+  :reword(0, Words { ..oak, trees: (:alba, :nigra) }),
+  :withdraw(0),
+  :approve(0),
+  :send_back(0),
+  :retire(0),
+]
+
+fn Office.add_usage(self, edit model: Model, author: Person, stage: Stage) {
+  @play_step(edit model, author, :enter(oak))
+  if stage is :approved | :retired { @play_step(edit model, :sam, :approve(0)) }
+  if stage is :retired { @play_step(edit model, :sam, :retire(0)) }
+  if stage is :returned { @play_step(edit model, :sam, :send_back(0)) }
+  if stage is :withdrawn { @play_step(edit model, author, :withdraw(0)) }
+  expect model.usage(0).stage == stage
+}
+
+test "all that anyone can try on a usage, at any stage, agrees with the model" with scenarios {
+  set_time_limit(5m)
+  play(() => {
+    (office, author, stage) = (Office(), each(Person.ann, :sue), each(Stage.all))
+    var model = Model {}
+    for who in Person.all {
+      for action in usage_actions {
+        office.add_usage(edit model, author, stage)
+        office.play_step(edit model, who, action)
+      }
+    }
+  })
+}
+
+test "any two changes to a usage at once agree with the model" with scenarios {
+  set_time_limit(5m)
+  play(() => {
+    (office, stage) = (Office(), each(Stage.waiting, :approved, :returned))
+    steps = usage_actions.map(action => Step {
+      who: if action is :reword(_, _) | :withdraw(_) { :ann } else { :sam },
+      action,
+    })
+
+    var model = Model {}
+    for first in steps {
+      for second in steps {
+        office.add_usage(edit model, :ann, stage)
+        office.play_round(edit model, [first, second])
+      }
+    }
+  })
+}
+
+test "a shipment is flagged when a third name comes to clash with the other two together"
+    with scenarios {
+  play(() => {
+    office = Office()
+    var model = office.start_work([(:alba, :nigra), (:nigra, :rubra), (:rubra, :alba)])
+    office.play_step(edit model, :sam, :approve(0))
+    lot = copy model.sight(:ann).shipments[0]
+    expect lot.has_changed and lot.today.finding.clashing_group == [0, 1, 2]
+  })
+}
+
+test "a specialist who is demoted as she works either has her way or changes nothing"
+    with scenarios {
+  play(() => {
+    office = Office()
+    var model = Model {}
+    office.add_usage(edit model, :ann, :waiting)
+    demotion = Step { who: :admin, action: :set_role_of_sue(false) }
+    work = Step { who: :sue, action: each(:approve(0), :enter(oak)) }
+    office.play_round(edit model, each([demotion, work], [work, demotion]))
+  })
+}
