@@ -78,6 +78,10 @@ const only_for_specialists = """
   /_calls/marks/marked_species /_calls/marks/may_mark
   """
 
+const not_for_visitors = """
+  /_calls/* except /_calls/account/join /_calls/account/sign_in /_calls/reset/* /_calls/sign_out
+  """
+
 // Leaves a usage in each status, a mark and a shipment.
 fn do_some_work(team: Team, name: Str) {
   species_name = "Khaya {name}"
@@ -107,7 +111,11 @@ fn set_up_users(name: Str) -> Customer {
     people: [expert, copy user],
     staff: [copy admin],
     staff_only: ["/_calls/people/*"],
-    refused: [(signed_out, "/_calls/account/me"), (user, only_for_specialists)],
+    refused: [
+      (signed_out, "/_calls/account/me"),
+      (anonymous(), not_for_visitors),
+      (user, only_for_specialists),
+    ],
     leavers: [(leaver, admin.new_call(Server.people.set_disabled(leaver_id, true)))],
   }
 }
