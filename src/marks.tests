@@ -1,4 +1,4 @@
-import test_tabs { css }
+import test_tabs { BrowserTab, css }
 import server/scenarios
 import ./checks { offered, team, type_line }
 import ./main { play }
@@ -26,6 +26,7 @@ test "a specialist marks a species, edits the mark and removes it" with test_tab
     tab.type("What should an auditor check?", "Take a sample.")
     tab.click("Save the mark")
     expect tab.texts(css(".mark > p")) == ["Take a sample."]
+    expect tab.is_visible("Marked by sam on Mar 1, 2027")
     tab.click("Remove the mark")
     tab.click("Remove it")
     expect tab.count(css(".mark")) == 0
@@ -51,6 +52,42 @@ test "a check asks for extra checks on what it offers, and tells of other marked
 
     tab.visit("/names/acajou")
     expect tab.count(css(".senses .mark-icon")) == 1
+  })
+}
+
+fn expect_marks(tab: BrowserTab, marked: [Text]) {
+  expect tab.texts(css(".offered .is-marked .latin")) == marked
+  expect tab.count(css(".offered .is-marked .mark-icon")) == marked.size
+  expect tab.count(css(".offered .mark-icon")) == marked.size
+  expect tab.texts(css(".extra-checks .latin")) == marked
+  expect tab.texts(css(".extra-checks .mark > p")) == marked.map(name => "Sample {name}.")
+  expect tab.count(css(".verdict-success")) == if marked.is_empty() { 1 } else { 0 }
+}
+
+test "whichever offered species are marked, a check and its shipment show just those"
+    with test_tabs {
+  play(() => {
+    people = team()
+    khayas: List<Text> = ["Khaya anthotheca", "Khaya ivorensis", "Khaya senegalensis"]
+    var marked = List<Text>()
+    for name in khayas {
+      if each(false, true) { continue }
+      people.sam.send(Server.marks.add(name, Caution { concern: :cites, advice: "Sample {name}." }))
+      marked.push(name)
+    }
+
+    tab = people.ann.open_tab("/")
+    type_line(tab, 1, "Mahogany", "Ghana")
+    expect offered(tab) == khayas
+    expect_marks(tab, marked)
+
+    tab.click("Save as a shipment")
+    tab.type("Reference", "Lot 7")
+    tab.click("Save")
+    expect tab.texts(css("h1")) == ["Lot 7"]
+    expect_marks(tab, marked)
+    tab.click("Shipments")
+    expect tab.is_visible("Extra checks") == not marked.is_empty()
   })
 }
 

@@ -52,6 +52,22 @@ test "a specialist works through the queue, oldest first, and the author sees wh
   })
 }
 
+test "a specialist is shown every word of the longest usage, and approves just those"
+    with test_tabs {
+  play(() => {
+    (ann, name, region, source) = (joined("ann"), "n".repeat(80), "r".repeat(80), "s".repeat(500))
+    species = List.filled_by(300, i => "Shorea z{Char(u8(97 + i / 26))}{Char(u8(97 + i % 26))}")
+    _ = ann.send(Server.usages.add(proposal(name, region, species.join(","), source: source)))
+    tab = specialist("sam").open_tab("/review")
+    expect tab.texts(css(".usage h3")) == ["{name} in {region}"]
+    expect tab.texts(css(".usage .latin")) == species
+    expect tab.texts(css(".usage cite")) == [source]
+    tab.click("Approve {name} in {region}")
+    expect newest(ann).status is :approved(_)
+    expect newest(ann).entry == Entry { name, region, species, source }
+  })
+}
+
 test "a specialist's own usage is left for another specialist" {
   play(() => {
     (sam, sue) = (specialist("sam"), specialist("sue"))

@@ -5,6 +5,7 @@ import ./checks { offered, team, type_line }
 import ./main { play }
 import ./marks { ask_for_permit }
 import ./people { invited }
+import ./state { Caution }
 
 with scenarios
 
@@ -113,6 +114,31 @@ test "a shipment is flagged when a mark or a usage changes its result" with test
       "Khaya anthotheca, Khaya ivorensis, Khaya senegalensis",
       "Unknown: “Dubini” (permit, Ghana)",
     ]
+  })
+}
+
+fn is_shown_as_changed(tab: BrowserTab) -> Bool {
+  tab.visit("/shipments")
+  is_in_list = tab.is_visible("Changed")
+  tab.click("Lot 7")
+  expect (tab.count(css(".changed")) == 1) == is_in_list
+  is_in_list
+}
+
+test "both screens flag a mark that's lost, but not one that's reworded or put back"
+    with test_tabs {
+  play(() => {
+    (people, name) = (team(), "Khaya ivorensis")
+    people.sam.send(Server.marks.add(name, ask_for_permit))
+    _ = save_lot_7(people.ann)
+    tab = people.ann.open_tab("/")
+    ask_twice = Caution { ..ask_for_permit, advice: "Ask twice." }
+    _ = people.sam.send(Server.marks.reword(name, Edit.of(ask_for_permit, ask_twice)))
+    expect not is_shown_as_changed(tab)
+    people.sam.send(Server.marks.remove(name, Seen.of(ask_twice)))
+    expect is_shown_as_changed(tab)
+    people.sam.send(Server.marks.add(name, ask_for_permit))
+    expect not is_shown_as_changed(tab)
   })
 }
 
