@@ -135,6 +135,16 @@ test "a result that's behind the typing is shown as busy, and an overlong name s
   })
 }
 
+test "a check has room for 12 names, and the last of them counts" with test_tabs {
+  play(() => {
+    tab = team().ann.open_tab("/")
+    for _ in 3..12 { tab.click("Add a name") }
+    expect tab.is_disabled("Add a name")
+    type_line(tab, 12, "Mahogany", "Peru")
+    expect offered(tab) == ["Swietenia macrophylla"]
+  })
+}
+
 test "the diagram counts each species once, in its own zone" with test_tabs {
   play(() => {
     tab = team().ann.open_tab("/")

@@ -9,8 +9,7 @@ pub spec fn is_about(usage: Usage, term: Term) -> Bool {
 }
 
 pub spec fn is_recognized(usages: [Usage], term: Term) -> Bool {
-  is_stated(term)
-    and any usage in usages { usage.status is :approved(_) and is_about(usage, term) }
+  is_stated(term) and any usage in usages { usage.status is :approved(_) and is_about(usage, term) }
 }
 
 pub spec fn covers(usages: [Usage], term: Term, species: Text) -> Bool {

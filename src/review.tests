@@ -5,7 +5,7 @@ import ./account { joined, signed_in }
 import ./checks { team }
 import ./main { play }
 import ./people { invited }
-import ./usages { enter_teak, proposal }
+import ./usages { enter_teak, many_species, proposal }
 
 with scenarios
 
@@ -56,7 +56,7 @@ test "a specialist is shown every word of the longest usage, and approves just t
     with test_tabs {
   play(() => {
     (ann, name, region, source) = (joined("ann"), "n".repeat(80), "r".repeat(80), "s".repeat(500))
-    species = List.filled_by(300, i => "Shorea z{Char(u8(97 + i / 26))}{Char(u8(97 + i % 26))}")
+    species = many_species(300)
     _ = ann.send(Server.usages.add(proposal(name, region, species.join(","), source: source)))
     tab = specialist("sam").open_tab("/review")
     expect tab.texts(css(".usage h3")) == ["{name} in {region}"]

@@ -4,7 +4,9 @@ import ./usage { Entry, Usage }
 
 // The last part follows from the others, but is stated so that a slip in them can't undo it.
 pub fn is_named(entry: Entry) -> Bool {
-  has_letter_or_digit(entry.name) and has_letter_or_digit(entry.region) and not entry.term().is_blank()
+  has_letter_or_digit(entry.name)
+    and has_letter_or_digit(entry.region)
+    and not entry.term().is_blank()
 }
 
 // A usage is none before it's added, and after it's removed.

@@ -81,6 +81,19 @@ test "a usage with no species, or a whole genus, is refused and stays in the for
   })
 }
 
+// They're in alphabetical order.
+pub fn many_species(count: Int) -> List<Text> {
+  List.filled_by(count, i => "Shorea z{Char(u8(97 + i / 26))}{Char(u8(97 + i % 26))}")
+}
+
+test "a usage with 301 species is refused" {
+  play(() => {
+    too_many = proposal("Meranti", "Sabah", many_species(301).join(","))
+    expect joined("ann").send(Server.usages.add(too_many)) fails e
+      and e.message == "List from 1 to 300 species."
+  })
+}
+
 test "a usage needs a source that can be read" {
   expect Source.of(each("", "\u{a0}", "\u{200b}", "-")) is none
 }
@@ -137,6 +150,18 @@ test "an author corrects a returned usage, which waits again, and then withdraws
     expect tab.count(css(".usage")) == 0
     expect sam.send(Server.review.approve(seen)) fails e
       and e.message == "That usage has been withdrawn."
+  })
+}
+
+test "a reworded usage gets today's date, and goes to the back of the queue" {
+  play(() => {
+    (ann, sam) = (joined("ann"), specialist("sam"))
+    (first, second) = (enter_teak(ann), enter_teak(ann))
+    wait(1m)
+    move_teak_to_laos(ann, first)
+    queue = sam.send(Server.review.queue()).map(it => it.usage)
+    expect queue.map(it => it.id) == [second, first]
+    expect queue[1].author.at - queue[0].author.at >= 1m
   })
 }
 
