@@ -70,6 +70,12 @@ fn marks_behind(db: State, readings: [Reading]) -> List<ShownMark> {
     }
   }
 
+  claim every shown in result {
+    db.marks.has(shown.species)
+      and db.marks.row(shown.species)?.caution == shown.caution
+      and any reading in readings { reading.species.has(shown.species) }
+  }
+
   named_species = matching.distinct(readings.flat_map(reading => reading.species))
   named_species.filter_map(species => mark_of(db, species))
 }

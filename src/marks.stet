@@ -10,6 +10,11 @@ import ./usages { read_species }
 pub data ShownMark { key species: Text, caution: Caution, by: Signature }
 
 pub fn mark_of(db: State, species: Str) -> ShownMark? {
+  claim (result is not none) == db.marks.has(species)
+  claim if result is some(shown) {
+    shown.species == species and db.marks.row(shown.species)?.caution == shown.caution
+  }
+
   mark = try db.marks.get(species)
   ShownMark { species, caution: mark.caution, by: Signature(db, mark.stamp) }
 }

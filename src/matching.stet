@@ -1,6 +1,8 @@
 // Works out which species could lie behind all the names on a shipment's papers. It takes plain
 // values, and refers to each name by its position. matching_spec.stet has the claims' vocabulary.
-import ./matching_spec { clash, covers, fits, is_alphabetical, is_recognized }
+import ./matching_spec {
+  clash, covers, fits, is_alphabetical, is_recognized, one_alphabetical_order,
+}
 import ./usage { Term, Usage }
 
 pub data Pair { first: Int, second: Int }
@@ -40,7 +42,7 @@ pub proof fn findings_have_one_form(one: Finding, other: Finding) {
   claim (one == other) == one.says_the_same_as(other)
 
   if one.says_the_same_as(other) {
-    same_members_sorted(one.offered, other.offered, (a, b) => a < b)
+    one_alphabetical_order(one.offered, other.offered)
     same_members_sorted(one.unknown, other.unknown, (a, b) => a < b)
     same_members_sorted(one.clashes, other.clashes, comes_before)
     same_members_sorted(one.clashing_group, other.clashing_group, (a, b) => a < b)
@@ -49,6 +51,14 @@ pub proof fn findings_have_one_form(one: Finding, other: Finding) {
 
 // The species that a name covers. There are none if it's unknown.
 type Meaning = List<Text>
+
+spec fn are_meanings(meanings: [Meaning], usages: [Usage], terms: [Term]) -> Bool {
+  meanings.size == terms.size and every at in 0..terms.size {
+    meanings[at].is_empty() != is_recognized(usages, terms[at]) and every species: Text {
+      meanings[at].has(species) == covers(usages, terms[at], species)
+    }
+  }
+}
 
 pub fn find(usages: [Usage], terms: [Term]) -> Finding {
   claim every species: Text { result.offered.has(species) == fits(usages, terms, species) }
@@ -95,9 +105,18 @@ pub fn find(usages: [Usage], terms: [Term]) -> Finding {
   claim result.is_in_order()
 
   meanings = terms.map(term => meaning(usages, term))
+  prove are_meanings(meanings, usages, terms)
   recognized = positions(meanings, is_recognized: true)
   offered = shared_species(meanings, recognized)
   clashes = clashing_pairs(meanings)
+  prove every pair: Pair {
+    is_clash(meanings, pair)
+      == (0 <= pair.first < pair.second < terms.size
+        and clash(usages, terms[pair.first], terms[pair.second]))
+  } by {
+    disjoint_meanings_clash(usages, terms, meanings, pair)
+  }
+
   is_unexplained = offered.is_empty() and clashes.is_empty()
   Finding {
     offered,
@@ -150,7 +169,7 @@ proof fn same_meaning(before: [Usage], after: [Usage], term: Term) {
 
   claim meaning(before, term) == meaning(after, term)
 
-  same_members_sorted(meaning(before, term), meaning(after, term), (a, b) => a < b)
+  one_alphabetical_order(meaning(before, term), meaning(after, term))
 }
 
 pub fn meaning(usages: [Usage], term: Term) -> List<Text> {
@@ -212,6 +231,24 @@ fn shared_species(meanings: [Meaning], group: [Int]) -> List<Text> {
 
 fn are_disjoint(one: Meaning, other: Meaning) -> Bool {
   not one.is_empty() and not other.is_empty() and not one.any(species => other.has(species))
+}
+
+proof fn disjoint_meanings_clash(usages: [Usage], terms: [Term], meanings: [Meaning], pair: Pair) {
+  require are_meanings(meanings, usages, terms)
+  claim is_clash(meanings, pair)
+    == (0 <= pair.first < pair.second < terms.size
+      and clash(usages, terms[pair.first], terms[pair.second]))
+
+  if 0 <= pair.first < pair.second < terms.size {
+    (one, other) = (meanings[pair.first], meanings[pair.second])
+    prove every species: Text {
+      one.has(species) == covers(usages, terms[pair.first], species)
+    }
+
+    prove every species: Text {
+      other.has(species) == covers(usages, terms[pair.second], species)
+    }
+  }
 }
 
 spec fn is_clash(meanings: [Meaning], pair: Pair) -> Bool {

@@ -9,10 +9,14 @@ pub spec fn is_about(usage: Usage, term: Term) -> Bool {
 }
 
 pub spec fn is_recognized(usages: [Usage], term: Term) -> Bool {
+  opaque
+
   is_stated(term) and any usage in usages { usage.status is :approved(_) and is_about(usage, term) }
 }
 
 pub spec fn covers(usages: [Usage], term: Term, species: Text) -> Bool {
+  opaque
+
   is_stated(term) and any usage in usages {
     usage.status is :approved(_) and is_about(usage, term) and usage.entry.species.has(species)
   }
@@ -34,4 +38,14 @@ pub spec fn clash(usages: [Usage], one: Term, other: Term) -> Bool {
 }
 
 // With no repeats, so two such lists are equal if they have the same names.
-pub spec fn is_alphabetical(names: [Text]) -> Bool { names.strictly_sorted((a, b) => a < b) }
+pub spec fn is_alphabetical(names: [Text]) -> Bool { names.strictly_sorted(is_earlier) }
+
+spec fn is_earlier(one: Text, other: Text) -> Bool { one < other }
+
+pub proof fn one_alphabetical_order(one: [Text], other: [Text]) {
+  require is_alphabetical(one) and is_alphabetical(other)
+  require every name: Text { one.has(name) == other.has(name) }
+  claim one == other
+
+  same_members_sorted(one, other, is_earlier)
+}

@@ -7,7 +7,7 @@ import ../share/papers { Mention, Mentions }
 import ./access { shipment_at }
 import ./checks { Report }
 import ./matching
-import ./matching_spec { is_alphabetical }
+import ./matching_spec { is_alphabetical, one_alphabetical_order }
 import ./shipment { Conclusion, Details, Record, Shipment }
 import ./state { State }
 
@@ -178,6 +178,6 @@ pub proof fn flagged_exactly_when_changed(then: State, now: State, saved: Shipme
   (was, today) = (conclude(then, saved.mentions), conclude(now, saved.mentions))
   matching.findings_have_one_form(was.finding, today.finding)
   if every species: Text { was.marked.has(species) == today.marked.has(species) } {
-    same_members_sorted(was.marked, today.marked, (a, b) => a < b)
+    one_alphabetical_order(was.marked, today.marked)
   }
 }
