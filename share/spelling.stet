@@ -21,9 +21,6 @@ pub proof fn spacing_never_counts(before: Str, gap: Str, after: Str, spaced: Str
   utf8_chars_join(before + gap, after)
   utf8_chars_join(before, after)
   prove what_counts(spaced).chars.list() == what_counts(joined).chars.list()
-  unicode.utf8_round_trips_text(what_counts(spaced))
-  unicode.utf8_round_trips_text(what_counts(joined))
-  prove what_counts(spaced) == what_counts(joined)
 }
 
 fn what_counts(text: Str) -> Text {

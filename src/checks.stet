@@ -95,7 +95,6 @@ pub fn finding_for(db: State, mentions: [Mention]) -> Finding {
   }
 
   terms = mentions.map(mention => Term(mention.name, mention.region))
-  prove every at, mention in mentions { identical(terms[at], term_of(mention)) }
   usages = usages_for(db, terms)
   finding = matching.find(usages, terms)
   prove if all_usages(db).size <= Size.max_items() {

@@ -136,6 +136,8 @@ pub proof fn unapproved_usages_never_narrow(
   require every usage in before { usage.status is not :approved(_) or after.has(usage) }
   require every usage in after { usage.status is not :approved(_) or before.has(usage) }
   claim find(before, terms).offered.has(species) == find(after, terms).offered.has(species)
+
+  unapproved_usages_change_nothing(before, after, terms)
 }
 
 // Nor does anything else in a finding change, down to which names are in the clashing group.
@@ -194,7 +196,14 @@ pub fn distinct(names: [Text]) -> List<Text> {
   claim every name: Text { result.has(name) == names.has(name) }
 
   var found = List<Text>()
-  for name in names.sorted() {
+  sorted = names.sorted()
+  for at, name in sorted {
+    // All that's been found comes before the rest, so only the last of it can come again.
+    invariant is_alphabetical(found)
+    invariant every kept in found {
+      every later in at..sorted.size { kept <= sorted[later] }
+    }
+
     if found.last() != name { found.push(name) }
   }
 
@@ -238,17 +247,6 @@ proof fn disjoint_meanings_clash(usages: [Usage], terms: [Term], meanings: [Mean
   claim is_clash(meanings, pair)
     == (0 <= pair.first < pair.second < terms.size
       and clash(usages, terms[pair.first], terms[pair.second]))
-
-  if 0 <= pair.first < pair.second < terms.size {
-    (one, other) = (meanings[pair.first], meanings[pair.second])
-    prove every species: Text {
-      one.has(species) == covers(usages, terms[pair.first], species)
-    }
-
-    prove every species: Text {
-      other.has(species) == covers(usages, terms[pair.second], species)
-    }
-  }
 }
 
 spec fn is_clash(meanings: [Meaning], pair: Pair) -> Bool {
@@ -262,13 +260,7 @@ fn clashing_pairs(meanings: [Meaning]) -> List<Pair> {
 
   var pairs = List<Pair>()
   for first in 0..meanings.size {
-    invariant pairs.strictly_sorted(comes_before)
-    invariant every pair: Pair {
-      pairs.has(pair) == (is_clash(meanings, pair) and pair.first < first)
-    }
-
     for second in first + 1..meanings.size {
-      invariant pairs.strictly_sorted(comes_before)
       invariant every pair: Pair {
         pairs.has(pair)
           == (is_clash(meanings, pair)
@@ -301,9 +293,7 @@ fn pare_down(meanings: [Meaning], names: [Int]) -> List<Int> {
 
   var group: List<Int> = names
   for done, candidate in names {
-    invariant group.all(at => names.has(at)) and group.is_empty() == names.is_empty()
     invariant shared_species(meanings, group).is_empty()
-    invariant if is_ascending(names) { is_ascending(group) }
     invariant every at in names[..done] {
       if group.has(at) { agree_without(meanings, group, at) }
     }
@@ -315,6 +305,8 @@ fn pare_down(meanings: [Meaning], names: [Int]) -> List<Int> {
     }
 
     prove if rest.is_empty() or not shared.is_empty() { agree_without(meanings, group, candidate) }
+
+    // One pass is enough, since a name that was needed is still needed once another has gone.
     prove every at in names {
       if agree_without(meanings, group, at) { agree_without(meanings, rest, at) }
     }

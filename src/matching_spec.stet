@@ -47,5 +47,6 @@ pub proof fn one_alphabetical_order(one: [Text], other: [Text]) {
   require every name: Text { one.has(name) == other.has(name) }
   claim one == other
 
+  // std has this for any order.
   same_members_sorted(one, other, is_earlier)
 }

@@ -81,8 +81,6 @@ pub fn no_list_tells(edit db: State, user: User, secret: Secret) -> ProofOnly<Bo
     identical(access.shipment_at(db, user.id, id), access.shipment_at(old db, user.id, id))
   }
 
-  prove every row in own_before { own_after.has(row) }
-  prove every row in own_after { own_before.has(row) }
   proof same_members_sorted(own_before, own_after, access.is_newer)
   proof_only(identical(before, after))
 }
