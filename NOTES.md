@@ -10,6 +10,7 @@ Who may see and do what:
 
 The dictionary:
 - Every usage has a name, a region, at least one species and a source, and is in the name of whoever entered it.
+- A new or reworded usage has a letter or a digit in its name, and in its region.
 - Nobody approves a usage that she entered herself. A lone specialist's usages wait until there's a second specialist, and an admin isn't one.
 - A specialist approves exactly the words that she was shown.
 - Only its author can reword or withdraw a usage, and only until it's approved. After that it can be retired, but never changed or removed.
@@ -28,12 +29,14 @@ A check:
 - Unknown names are always reported separately, and never rule a species out.
 - A usage that's waiting, returned or retired neither narrows nor widens the result.
 - Two names are said to clash if, and only if, both are recognized and they share no species.
-- If each two names share a species but all of them share none, nothing is offered, and the app names a group that can't be the same wood.
+- If each two names share a species but all of them share none, nothing is offered, and the app names a group that can't be the same wood. That group has no name to spare.
+- An offered species that's marked is always shown with its mark.
 
 ## Other rules that a user would notice
 - Apostrophes include the ʻokina, the saltillo, and the ʾ, ʿ and ʹ of transliterations. ℠ is ignored as ™ is, and so are symbols such as & and +. One that's a form of letters counts as those, so "№ 1" is "No. 1".
 - A usage keeps the words that it was entered with. Lists show the spelling of the oldest approved one, and sort by letters and digits alone.
-- A new usage's name and region each need a letter or a digit. An old one with just "™" for either is kept, but no paper matches it.
+- An old usage with just "™" for its name or region is kept, and can be decided on, but no paper matches it.
+- A mark by itself, such as a Thai vowel sign, isn't enough for a name or a region. Nor is a numeral such as Ethiopic's ፩, which isn't a decimal digit.
 - A search or a suggestion has to match every word that's typed, in any order. Spaces and punctuation separate the words, but initials with no spaces, such as "U.S.A.", are one word.
 - A species is a genus and an epithet, such as Khaya ivorensis. "Khaya spp." and varieties are refused, since they would seem to clash with the species that they cover.
 - Botanical synonyms are different species. To move to a new name, enter the usages again and retire the old ones.
@@ -42,3 +45,4 @@ A check:
 - Rewording a usage gives it today's date, puts it at the back of the queue, and drops the reason that it was returned for.
 - A species can be marked before any usage names it. A check shows the marks of the species that it offers, and separately those of species that only some of its names cover.
 - A saved shipment's names can't be edited, but a new check can start from them. It's flagged as changed when its species, clashes or unknown names differ from the last recorded result, or when an offered species gains or loses a mark.
+- If someone is demoted while a change of hers is under way, it may be refused, even if her new role allows it. Nothing is saved, and she can try again.

@@ -20,31 +20,53 @@ Sign in at http://127.0.0.1:8081, and invite a specialist under People. The mail
     stet accept                      # records the saved types, after they change
 
 ## What's proved
-For any usages and names that `find` in src/matching.stet is given:
+A check, for any dictionary and any papers (src/matching.stet and src/checks.stet):
+- It gives the result that the whole dictionary would. Looking up its names misses none of their usages.
 - A species is offered exactly when some name is recognized, and it fits every recognized name in its region.
-- The names that are listed as unknown are exactly those with no approved usage in their region, or with no letter or digit in the name or the region.
+- The names that are listed as unknown are exactly those with no approved usage in their region, or with no character that counts in the name or the region.
 - Two names are said to clash exactly when both are recognized and they share no species.
-- If names are recognized and nothing is offered, it gives a pair or a group of them that shares no species.
-- Adding or removing unapproved usages never changes which species are offered.
+- If names are recognized and nothing is offered, it gives a pair or else a group of them that shares no species. The group has no name to spare: without any one of them, the rest share a species.
+- Adding or removing unapproved usages never changes the offered species, the unknown names, the clashes or the group.
+- Every offered species that's marked comes with its mark. The marks are exactly those of the species that some name covers, each with the concern and advice that were saved.
 
-For any name or region, in share/spelling.stet:
-- Adding or removing characters that don't count, however many and wherever they stand, leaves it the same name or region.
+A shipment (src/shipments.stet and src/privacy.stet):
+- It's flagged, in the list and on its page, exactly when its species, unknown names, clashes or group differ from the recorded ones, or an offered species has gained or lost a mark.
+- Saving it records today's result, and is only refused if it has no names. Editing its reference or note changes nothing else in it. Recording saves just the result that its owner saw, only if that's still today's, and keeps the earlier ones.
+- Its owner's list has all of her shipments, and no others.
+- Adding, changing or deleting it makes no difference to what anyone else's queries answer, down to a count, an order or a refusal. Only one function can open it, and that opens it only for its owner.
 
-For every mutation, in src/state.stet:
+A decision (src/review.stet):
+- Approving or returning is accepted exactly when a specialist asks, and the usage is someone else's, is waiting, and has the very words that her page sent back. Retiring is accepted exactly when a specialist asks, and it's approved and has those words.
+- An approval puts her name under those words, and no decision touches another usage.
+
+Every mutation, including any that's added later (src/state.stet). These are also checked at each change:
 - No account approves a usage that it entered.
 - Only its author words or withdraws a usage, and only until it's approved. Only a specialist approves, returns or retires one, and that never changes its words.
+- No usage is added or reworded with a blank name or region.
 - Only a specialist changes a mark, and only its owner changes a shipment.
 
-Also, a saved shipment can only be opened by one function, which opens it only for its owner.
+Any name or region (share/spelling.stet):
+- Adding or removing characters that don't count, however many and wherever they stand, leaves it the same name or region.
+
+### Where the proofs stop
+- They cover what the server answers and saves, and nothing on the page. They say nothing of a call that panics, or of how long one takes.
+- They take Stet's word for its store, and for who is calling. Stet can refuse a call by itself, as when the disk is full or the caller has just been demoted.
+- Those about decisions and shipments cover today's exports. A new way to approve or to record would need its own claims, and a new query needs a case in src/privacy.stet. The admins' list of people isn't in that proof, since it doesn't take the State, so it's only tested to keep shipments secret.
+- That a flag means a real change is proved for results that this version recorded.
+
+## What's only checked at run time
+- Only an admin can set someone else's name.
+- A usage has a source and 1 to 300 species, and each text and check keeps to its length. Their types say so, and a request that doesn't fit is refused.
 
 ## What's only tested
-- Which characters count, and so that different letters and digits stay apart. That's tried on the spaces, punctuation, letters and numerals of all of Unicode, and on a list of apostrophes.
-- That case and accents are ignored, how a species is written, and what searches and suggestions find.
+- Which characters count, and which of those are letters or digits, and so that different names stay apart. That's tried on the spaces, punctuation, letters and numerals of all of Unicode, and on a list of apostrophes.
+- That case and accents are ignored, how a species is written, and what browsing, searches and suggestions find.
 - That an earlier version's data opens, and follows today's rules. src/old_store has a sample.
-- Fetching a name's usages for `find`, adding the marks to its answer, and that a clashing group has no name to spare.
-- That what's allowed really gets saved, and that a decision is refused if its words have changed since they were shown.
-- That visitors are refused, and that no reply gives away a shipment's contents or an email address.
-- Everything on the page, including the table and the diagram beside a result.
+- That a valid usage, rewording, withdrawal, mark or deletion is accepted and saved, that people who act at once get what they would in some order, and that it all outlasts a crash. src/routes.tests sets drawn work by four people beside a plain model.
+- The review queue, and the sources, counts and hints beside a result.
+- That visitors are refused and can't join, and that only an admin manages people.
+- That no reply gives away an email address, and no mutation's reply gives away a shipment's contents.
+- Everything on the page. That includes showing the marks and flags that it's sent, showing a specialist all the words that it sends back, and the table and the diagram beside a result.
 
 The largest dictionary that's tested has 5,000 usages. Browsing and suggestions read all of it each time.
 
