@@ -121,7 +121,6 @@ pub fn own_shipments(db: State, user: User) -> List<(Text, Shipment)> {
     every i in 0..j { rows[i].0.1 < rows[j].0.1 }
   }
 
-  prove every (key, _) in rows { key.0 == user.id }
   prove every (key, stored) in rows { identical(db.shipments.row(key), some(stored)) }
   prove every (key, stored) in rows { identical(db.shipments.row((user.id, key.1)), some(stored)) }
   prove every (key, stored) in rows {

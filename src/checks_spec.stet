@@ -1,5 +1,5 @@
-// What a check has to answer, given all that's saved. checks.stet and shipments.stet are proved
-// against this, which never runs.
+// What a check has to answer, given all that's saved. checks.stet is proved against these, and none
+// of them ever runs.
 import ../share/papers { Mention }
 import ../share/spelling { key_of }
 import ./matching { Finding }

@@ -9,12 +9,12 @@ import ./checks
 import ./dictionary
 import ./marks
 import ./review
-import ./species
-import ./suggestions
-import ./usages
 import ./shipment { Shipment }
 import ./shipments
+import ./species
 import ./state { State }
+import ./suggestions
+import ./usages
 
 // A shipment is added or replaced, or removed if `saved` is none.
 pub data Secret { owner_id: Text, id: Text, saved: Shipment? }
