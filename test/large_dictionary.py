@@ -14,6 +14,7 @@ from pathlib import Path
 
 USAGE_COUNT = 5000
 MAX_NAMES, MAX_SPECIES = 12, 300
+MAX_SECONDS = 5  # Over five times what the slowest call takes.
 PASSWORD = "a-long-password"
 ADDRESS = f"127.0.0.1:{os.environ['PORT']}"
 
@@ -39,7 +40,9 @@ class Client:
     def timed(self, route, **arguments):
         start = time.monotonic()
         result = self.call(route, **arguments)
-        print(f"{route}: {(time.monotonic() - start) * 1000:.0f} ms")
+        seconds = time.monotonic() - start
+        print(f"{route}: {seconds * 1000:.0f} ms")
+        assert seconds < MAX_SECONDS, f"{route} took {seconds:.0f} s"
         return result
 
 
@@ -107,6 +110,9 @@ def main(author, specialist):
     assert author.timed("dictionary/list", query=query)["total"] == USAGE_COUNT + MAX_NAMES
     assert author.timed("species/list", query=query)["total"] == (USAGE_COUNT - 1) // 3 + 4
     assert author.timed("suggestions/names", typed="bois 2499") == ["Bois 2499"]
+
+    regions = ",".join(f"region:r{number}" for number in range(130_000))
+    assert author.timed("dictionary/list", query={**query, "filter": regions})["total"] == 0
 
 
 with running_server() as log:
