@@ -14,6 +14,7 @@ from pathlib import Path
 
 USAGE_COUNT = 5000
 MAX_NAMES, MAX_SPECIES = 12, 300
+MAX_TEXT_BYTES = 1_900_000  # A request can have 2 MB.
 MAX_SECONDS = 5  # Over five times what the slowest call takes.
 PASSWORD = "a-long-password"
 ADDRESS = f"127.0.0.1:{os.environ['PORT']}"
@@ -29,8 +30,9 @@ class Client:
             "cookie": self.cookie,
             "idempotency-key": str(uuid.uuid4()),
         }
+        body = json.dumps(arguments, ensure_ascii=False).encode()
         with contextlib.closing(http.client.HTTPConnection(ADDRESS, timeout=30)) as link:
-            link.request("POST", f"/_calls/{route}", json.dumps(arguments), headers)
+            link.request("POST", f"/_calls/{route}", body, headers)
             reply = link.getresponse()
             body = reply.read()
         assert reply.status in (200, 204), (route, reply.status, body)
@@ -82,6 +84,28 @@ def species(first, count):
     return [f"Shorea {number:05}".translate(letters) for number in range(first, first + count)]
 
 
+def longest_texts(prefix=""):
+    """Many different items, one item many times, and one item that grows as it's normalized."""
+    for text in (
+        ",".join(f"{prefix}r{number}" for number in range(MAX_TEXT_BYTES // 6)),
+        f"{prefix}bois," * MAX_TEXT_BYTES,
+        prefix + "ﷺ" * MAX_TEXT_BYTES,
+    ):
+        yield text.encode()[:MAX_TEXT_BYTES].decode(errors="ignore")
+
+
+def try_longest_texts(client, query):
+    """No text that browsing takes may cost its length times the size of the dictionary."""
+    for route, column in (("dictionary/list", "region"), ("species/list", "concern")):
+        for part, prefix in (("search", ""), ("filter", f"{column}:"), ("sort", "")):
+            for text in longest_texts(prefix):
+                client.timed(route, query={**query, part: text})
+    for text in longest_texts():
+        client.timed("dictionary/name_page", name=text)
+        for field in ("names", "regions", "species"):
+            client.timed(f"suggestions/{field}", typed=text)
+
+
 def main(author, specialist):
     def approve(name, region, covered):
         entry = {"name": name, "region": region, "species": covered, "source": "A permit"}
@@ -110,6 +134,10 @@ def main(author, specialist):
     assert author.timed("dictionary/list", query=query)["total"] == USAGE_COUNT + MAX_NAMES
     assert author.timed("species/list", query=query)["total"] == (USAGE_COUNT - 1) // 3 + 4
     assert author.timed("suggestions/names", typed="bois 2499") == ["Bois 2499"]
+
+    for name in species(0, USAGE_COUNT // 3):
+        specialist.call("marks/add", species=name, caution={"concern": "cites", "advice": "Ask."})
+    try_longest_texts(author, query)
 
     regions = ",".join(f"region:r{number}" for number in range(130_000))
     assert author.timed("dictionary/list", query={**query, "filter": regions})["total"] == 0
