@@ -6,6 +6,7 @@ import ../share/spelling { has_every_word, key_of, search_words }
 import ./matching
 import ./showing { ShownUsage }
 import ./state { State }
+import ./table_queries { checked_values, first_order }
 import ./usage { Entry, Term }
 
 // What one name means in one region, from all its approved usages.
@@ -43,14 +44,15 @@ export query regions(_user: User, db: State) -> List<Text> {
 }
 
 export query list(_user: User, db: State, query: Query) -> ServerPage<Sense> {
-  (words, chosen) = (search_words(query.search), query.filter_values("region").map(key_of))
+  words = search_words(query.search)
+  chosen = Set.of(checked_values(query, "region").map(key_of))
   var found = senses_of(approved_entries(db))
   found.retain(sense => chosen.is_empty() or chosen.has(key_of(sense.region)))
   found.retain(
     sense => has_every_word(words, names: [sense.name, sense.region], species: sense.species)
   )
 
-  order = query.order("name")
+  order = first_order(query, "name")
   match order.field {
     "region" => found.sort_by(sense => key_of(sense.region))
     "sources" => found.sort_by(sense => sense.source_count)

@@ -47,6 +47,16 @@ test "a name's page has its meaning in each region, and retiring a usage there c
   })
 }
 
+test "a filter keeps each region that's checked, even one with a comma or a colon in it" {
+  play(() => {
+    (people, congo) = (team(), "Congo, Rep.: 100%")
+    people.approve("Sapelli", congo, "Entandrophragma cylindricum")
+    query = Query {}.with_filter("region", congo, true).with_filter("region", "Mali", true)
+    expect people.ann.send(Server.dictionary.list(query)).rows.map(sense => sense.name)
+      == ["Caïlcédrat", "Sapelli"]
+  })
+}
+
 test "an empty dictionary says how to begin" with test_tabs {
   play(() => {
     tab = joined("ann").open_tab("/names")

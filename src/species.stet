@@ -6,6 +6,7 @@ import ../share/spelling { has_every_word, search_words }
 import ./dictionary { Sense }
 import ./marks { ShownMark }
 import ./state { Concern, State }
+import ./table_queries { checked_values, first_order }
 import ./usages { read_species }
 
 pub data SpeciesRow { name: Text, trade_names: List<Text>, concern: Concern? }
@@ -27,13 +28,14 @@ fn all_rows(db: State) -> List<SpeciesRow> {
 }
 
 export query list(_user: User, db: State, query: Query) -> ServerPage<SpeciesRow> {
-  (words, chosen) = (search_words(query.search), query.filter_values("concern"))
+  words = search_words(query.search)
+  chosen = Set.of(checked_values(query, "concern"))
   var found = all_rows(db)
   found.retain(
     row => chosen.is_empty() or (row.concern is some(concern) and chosen.has(concern.name))
   )
   found.retain(row => has_every_word(words, names: row.trade_names, species: [row.name]))
-  if query.order("name").is_descending { found.reverse() }
+  if first_order(query, "name").is_descending { found.reverse() }
   query.page_of(found)
 }
 

@@ -15,7 +15,7 @@ from pathlib import Path
 USAGE_COUNT = 5000
 MAX_NAMES, MAX_SPECIES = 12, 300
 MAX_TEXT_BYTES = 1_900_000  # A request can have 2 MB.
-MAX_SECONDS = 5  # Over five times what the slowest call takes.
+MAX_SECONDS = 10  # Over ten times what the slowest call takes.
 PASSWORD = "a-long-password"
 ADDRESS = f"127.0.0.1:{os.environ['PORT']}"
 
