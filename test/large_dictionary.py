@@ -106,6 +106,23 @@ def try_longest_texts(client, query):
             client.timed(f"suggestions/{field}", typed=text)
 
 
+def try_many_waiting_usages(author, owner, approve):
+    """One person's unapproved usages mustn't keep another from her shipments."""
+    regions = ("Sabah", "Java", "Peru")
+    for region in regions:
+        approve("Meranti", region, species(0, 60))
+    mentions = [{"paper": "label", "name": "Meranti", "region": region} for region in regions]
+    waiting = {"name": "Meranti", "region": "Sabah", "species": species(0, MAX_SPECIES), "source": "Hearsay"}
+
+    def add_one_of_each(number):
+        author.call("usages/add", proposal=waiting)
+        owner.call("shipments/add", mentions=mentions, details={"reference": f"Lot {number}", "note": ""})
+
+    with ThreadPoolExecutor(8) as pool:
+        list(pool.map(add_one_of_each, range(1000)))
+    assert len(owner.timed("shipments/list")) == 1000
+
+
 def main(author, specialist):
     def approve(name, region, covered):
         entry = {"name": name, "region": region, "species": covered, "source": "A permit"}
@@ -141,6 +158,8 @@ def main(author, specialist):
 
     regions = ",".join(f"region:r{number}" for number in range(130_000))
     assert author.timed("dictionary/list", query={**query, "filter": regions})["total"] == 0
+
+    try_many_waiting_usages(author, specialist, approve)
 
 
 with running_server() as log:
