@@ -138,6 +138,8 @@ fn usages_for(db: State, terms: [Term]) -> List<Usage> {
 
 // The index misses none of a name's usages.
 fn usages_named(db: State, term: Term) -> List<Usage> {
+  // Anyone can pile up usages that don't count, and they mustn't add to the work of a result.
+  claim every usage in result { usage.status is :approved(_) and is_about(usage, term) }
   claim every usage in result { all_usages(db).has(usage) }
   claim every usage in all_usages(db) {
     if is_about(usage, term) { result.has(usage) }
