@@ -121,41 +121,45 @@ fn usages_for(db: State, terms: [Term]) -> List<Usage> {
     is_recognized(result, term) == is_recognized(all_usages(db), term)
   }
 
-  usages = terms.flat_map(term => usages_named(db, term))
+  usages = terms.flat_map(term => approved_usages(db, term))
   prove every usage in usages { all_usages(db).has(usage) }
   prove every term in terms {
-    every usage in usages_named(db, term) { usages.has(usage) }
+    every usage in approved_usages(db, term) { usages.has(usage) }
   }
 
   prove every term in terms {
     every usage in all_usages(db) {
-      if is_about(usage, term) { usages.has(usage) }
+      if counts_for(usage, term) { usages.has(usage) }
     }
   }
 
   usages
 }
 
-// The index misses none of a name's usages.
-fn usages_named(db: State, term: Term) -> List<Usage> {
-  // Anyone can pile up usages that don't count, and they mustn't add to the work of a result.
-  claim every usage in result { usage.status is :approved(_) and is_about(usage, term) }
-  claim every usage in result { all_usages(db).has(usage) }
+// The index misses none of the usages that count.
+pub fn approved_usages(db: State, term: Term) -> List<Usage> {
   claim every usage in all_usages(db) {
-    if is_about(usage, term) { result.has(usage) }
+    if counts_for(usage, term) { result.has(usage) }
   }
 
-  named = db.usages.all_with_key(it => it.name, term.name).values()
-  spec indexed = db.usages.rows_with(it => it.name, term.name)
+  // Anyone can pile up usages that don't count, and they mustn't add to the work of a result.
+  claim every usage in result { all_usages(db).has(usage) and counts_for(usage, term) }
+
+  found = db.usages.all_with_key(it => it.approved_term, (term.name, term.region)).values()
+  spec indexed = db.usages.rows_with(it => it.approved_term, (term.name, term.region))
   prove every (id, usage) in db.usages.entries() {
-    if is_about(usage, term) { indexed.has(id) }
+    if counts_for(usage, term) { indexed.has(id) }
   }
 
   prove every (id, usage) in db.usages.entries() {
-    if indexed.has(id) { named.has(usage) }
+    if indexed.has(id) { found.has(usage) }
   }
 
-  named
+  found
+}
+
+spec fn counts_for(usage: Usage, term: Term) -> Bool {
+  usage.status is :approved(_) and is_about(usage, term)
 }
 
 spec fn is_reading_of(reading: Reading, db: State, mention: Mention) -> Bool {
@@ -173,7 +177,9 @@ fn reading_of(db: State, user: User, mention: Mention) -> Reading {
   in_region = named
     .filter(((_, usage)) => usage.entry.term() == term)
     .map(((id, usage)) => ShownUsage(db, user, id, usage))
-  regions = usages.filter(usage => usage.status is :approved(_)).map(usage => usage.entry.region)
+  regions = named
+    .filter(((_, usage)) => usage.status is :approved(_))
+    .map(((_, usage)) => usage.entry.region)
   Reading {
     mention,
     species: matching.meaning(usages, term),

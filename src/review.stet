@@ -3,6 +3,7 @@ import calls { Seen }
 import server/backend { Tx, User }
 import ../share/spelling { key_of }
 import ./access
+import ./checks
 import ./dictionary
 import ./matching
 import ./roles { Role }
@@ -46,7 +47,7 @@ fn Known.new(db: State) -> Known {
 
 fn effect_of(db: State, known: Known, entry: Entry) -> Effect {
   term = entry.term()
-  covered = matching.meaning(db.usages.all_with_key(it => it.name, term.name).values(), term)
+  covered = matching.meaning(checks.approved_usages(db, term), term)
   Effect {
     is_first_in_region: covered.is_empty(),
     added_species: entry.species.filter(name => not covered.has(name)),

@@ -14,14 +14,17 @@ pub type UserName = Text
   where not it.is_blank() and it.char_count() <= 100, "Enter a name of up to 100 characters."
 
 pub data UsageIndexes {
-  name: store.Index<Text>,  // the trade name's key
+  name: store.Index<Text>,                   // the trade name's key
+  approved_term: store.Index<(Text, Text)>,  // the keys of the name and the region
   author: store.Index<Text>,
   waiting_since: store.Index<Moment>,
 }
 
 pub UsageIndexes is store.Indexes<Text, Usage> {
   fn add_keys(edit self, _id: Text, usage: Usage) {
-    @name.add(usage.entry.term().name)
+    term = usage.entry.term()
+    @name.add(term.name)
+    if usage.status is :approved(_) { @approved_term.add((term.name, term.region)) }
     @author.add(usage.author.user_id)
     if usage.status is :waiting { @waiting_since.add(usage.author.at) }
   }
