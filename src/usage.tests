@@ -8,7 +8,7 @@ import ./account { joined, mailed_code, signed_in }
 import ./checks { Report, Team, offered, type_line, verdict }
 import ./dictionary
 import ./main { play }
-import ./matching { Finding }
+import ./matching { Finding, Pair }
 import ./reset
 import ./review { specialist }
 import ./species
@@ -79,6 +79,19 @@ test "a name is recognized with or without its spaces, apostrophes, hyphens and 
     expect report(ann, [("Teak™", "Vietnam")]).finding.offered == ["Tectona grandis"]
     expect report(ann, [("Ohia", "Hawaii")]).finding.offered == ["Metrosideros polymorpha"]
     expect ann.send(Server.dictionary.name_page("spf")).senses.map(it => it.name) == ["S-P-F"]
+  })
+}
+
+test "a rare capital or accent doesn't hide a clash" {
+  play(() => {
+    people = punctuated_team()
+    people.approve("Nsɑ", "Cameroon", "Lophira alata")
+    people.approve("Listvennitsa", "Russia", "Larix sibirica")
+
+    // The first has Cameroon's Latin alpha, and the second the tie that libraries put over "ts".
+    line: (Str, Str) = each(("NSⱭ", "CAMEROON"), ("Listvennit\u{fe20}s\u{fe21}a", "Russia"))
+    expect report(people.ann, [line, ("Teak", "Vietnam")]).finding
+      == Finding { ..nothing, clashes: [Pair { first: 0, second: 1 }] }
   })
 }
 
