@@ -6,6 +6,32 @@ test "case, accents, punctuation and what a PDF adds make no difference to a nam
   expect key_of("红\u{2f4a}") == "红木" and key_of("Teak℠ № ⑴") == "teakno1"
 }
 
+test "every letter in Unicode has the same key as its capital and its small form" {
+  for code in 0..0x11_0000 {
+    letter = Char.of(code) else continue
+    if not unicode.is_letter(letter) { continue }
+    for form in [unicode.upper_char(letter), unicode.lower_char(letter)] {
+      if form != letter { expect key_of("{form}") == key_of("{letter}") }
+    }
+  }
+}
+
+// Unicode's blocks of combining diacritical marks, which belong to no one script.
+const accent_blocks = [
+  (0x300, 0x36f), (0x1ab0, 0x1aff), (0x1dc0, 0x1dff), (0x20d0, 0x20ff), (0xfe20, 0xfe2f),
+]
+
+test "no accent in Unicode counts, on any Latin letter" {
+  for (first, last) in accent_blocks {
+    for code in first..=last {
+      accent = Char.of(code) else continue
+      for letter in "abcdefghijklmnopqrstuvwxyz".chars {
+        expect key_of("{letter}{accent}s") == "{letter}s"
+      }
+    }
+  }
+}
+
 // Unicode has these apostrophes as symbols or as letters, and not as punctuation.
 const apostrophes = "`´\u{1fbd}\u{1fbf}\u{1ffe}\u{ff40}\u{2b9}\u{2ba}ʻʼʽʾʿ\u{2c8}\u{2ca}\u{2cb}"
   + "\u{2ee}\u{374}\u{559}\u{7f4}\u{7f5}\u{a78b}\u{a78c}"
