@@ -6,9 +6,9 @@ import ./limits { max_name_length, max_remark_length }
 // Trade names and regions are compared by this key, which is their letters and digits in order,
 // without case or accents. NFKC turns the ligatures and full-width letters that are copied from a
 // PDF into plain ones. What doesn't count is dropped before that, so that it can't affect it, and
-// again after, since it makes "(1)" of "⑴".
+// again after, since it makes "(1)" of "⑴". `text_search.fold` knows only the usual capitals.
 pub fn key_of(name: Str) -> Text {
-  text_search.fold(what_counts(unicode.nfkc(what_counts(name))))
+  text_search.fold(unicode.fold_simple(what_counts(unicode.nfkc(what_counts(name)))))
 }
 
 // Whatever doesn't count can be put anywhere in a name, or taken out, and its key stays the same.
@@ -38,11 +38,22 @@ fn what_counts(text: Str) -> Text {
 fn counts(character: Char) -> Bool {
   if character <= '\u{7f}' { return character is 'a'..='z' | 'A'..='Z' | '0'..='9' }
   if only_seems_a_letter(character) or unicode.is_default_ignorable(character) { return false }
+  if is_rare_accent(character) { return false }
   if unicode.is_word_char(character) { return true }
   if unicode.category(character) is :other_number { return true }  // such as Ethiopic's digits
 
   // A symbol may be a form of one of those, as the radical ⽊ is of 木.
   text_search.fold(unicode.nfkc("{character}")).chars.any(unicode.is_word_char)
+}
+
+// `text_search.fold` drops the other accents.
+table is_rare_accent(character: Char) -> Bool {
+  '\u{1ab0}'..='\u{1aff}' or '\u{1dc0}'..='\u{1dff}' => true
+  '\u{20d0}'..='\u{20ff}' or '\u{fe20}'..='\u{fe2f}' => true
+
+  // Greek's iota subscript, which `fold_simple` would make a letter.
+  '\u{345}' => true
+  else      => false
 }
 
 table only_seems_a_letter(character: Char) -> Bool {

@@ -106,7 +106,7 @@ test "no letter or numeral of any script loses more than its case and accents" {
     text = "{character}"
     if unicode.is_default_ignorable(character) or apostrophes.contains(text) { continue }
     if unicode.nfkc(text) != text { continue }
-    expect key_of(text) == text_search.fold(text)
+    expect key_of(text) == text_search.fold(unicode.fold_simple(text))
 
     // Unicode has Arabic's tatweel as a letter, but it only stretches a word.
     expect has_letter_or_digit(text) == (character != '\u{640}')
