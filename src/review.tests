@@ -1,6 +1,6 @@
 import tasks
 import test_tabs { css }
-import server/scenarios { TestClient }
+import server/scenarios { TestClient, becomes_true, wait }
 import ./account { joined, signed_in }
 import ./checks { team }
 import ./main { play }
@@ -134,6 +134,25 @@ test "of two specialists who decide at once, exactly one has her way" {
 
       expect statuses == if newest(ann).status is :approved(_) { [200, 403] } else { [403, 200] }
     })
+  })
+}
+
+test "a press that's aimed at one usage doesn't approve the next, which has just taken its place"
+    with test_tabs {
+  play(() => {
+    people = team()
+    people.enter("Teak", "Java", "Tectona grandis")
+    first = seen_newest(people.ann)
+    people.enter("Teak", "Laos", "Tectona grandis")
+    tab = people.sam.open_tab("/review")
+    wait(5s)
+    tab.point_at("Approve Teak in Java", 10.0, 10.0)
+    people.ann.send(Server.usages.withdraw(first))
+    expect becomes_true(15s, () => tab.count(css(".usage")) == 1)
+    tab.pointer_down()
+    tab.pointer_up()
+    expect tab.has_text(css("body"), "That changed just as you pressed it")
+    expect newest(people.ann).status is :waiting
   })
 }
 
