@@ -135,6 +135,24 @@ test "a result that's behind the typing is shown as busy, and an overlong name s
   })
 }
 
+test "a check's lines last through a reload" with test_tabs {
+  play(() => {
+    tab = team().ann.open_tab("/")
+    type_line(tab, 1, "Mahogany", "Ghana")
+    tab.click("Remove line 2")
+    tab.click("Add a name")
+    tab.type("Paper 3", "Certificate")
+    type_line(tab, 3, "Mahogany", "Peru")
+    tab.reload()
+    expect tab.texts(css(".clashes b"))
+      == ["“Mahogany” (invoice, Ghana)", "“Mahogany” (certificate, Peru)"]
+
+    tab.click("Add a name")
+    type_line(tab, 4, "Redwood", "Mali")
+    expect tab.value("Name 3") == "Mahogany" and tab.count(css(".unknown h3")) == 1
+  })
+}
+
 test "a check has room for 12 names, and the last of them counts" with test_tabs {
   play(() => {
     tab = team().ann.open_tab("/")

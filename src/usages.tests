@@ -39,6 +39,23 @@ test "an auditor enters a usage, and its species are tidied" with test_tabs {
   })
 }
 
+test "a usage that's half entered lasts through a reload, with its species" with test_tabs {
+  play(() => {
+    ann = joined("ann")
+    tab = ann.open_tab("/usages/new")
+    fill_in(tab, ["Khaya ivorensis", "Khaya anthotheca"])
+    tab.reload()
+    expect tab.texts(css("form .latin")) == ["Khaya ivorensis", "Khaya anthotheca"]
+    tab.click("Send for review")
+    expect newest(ann).entry == Entry {
+      name: "Acajou",
+      region: "Cameroon",
+      species: ["Khaya anthotheca", "Khaya ivorensis"],
+      source: "Permit 114",
+    }
+  })
+}
+
 test "a name or a region that's just ™ is refused" with test_tabs {
   play(() => {
     (ann, field) = (joined("ann"), each("Trade name", "Region"))
