@@ -2,9 +2,10 @@
 import test_tabs { BrowserTab }
 import server/scenarios { wait }
 import ../share/papers { Mention }
-import ./checks { Team, team, type_line }
+import ./checks { Team, offered, team, type_line }
 import ./main { play }
 import ./marks { ask_for_permit }
+import ./review { seen_newest }
 import ./shipment { Details }
 import ./shipments
 import ./usages { enter_teak }
@@ -99,5 +100,68 @@ test "a check from a shipment's names doesn't replace other names without asking
     tab.click(if is_willing { "Replace them" } else { "Cancel" })
     tab.click("Check")
     expect tab.value("Name 1") == if is_willing { "Iroko" } else { "Teak" }
+  })
+}
+
+test "a check works in a browser that can't store it" with test_tabs {
+  play(() => {
+    tab = team().ann.open_tab("/")
+    tab.set_storage_full(true)
+    type_line(tab, 1, "Mahogany", "Peru")
+    expect offered(tab) == ["Swietenia macrophylla"]
+  })
+}
+
+test "a usage that's cancelled or sent doesn't come back" with test_tabs {
+  play(() => {
+    tab = team().ann.open_tab("/usages/new?name=Sipo&region=Togo")
+    tab.type("Species it covers", "Entandrophragma utile")
+    tab.type("Source", "Permit 114")
+    tab.click(each("Cancel", "Send for review"))
+    tab.visit("/usages/new?name=Sipo&region=Togo")
+    expect not tab.screen().contains("Permit 114")
+  })
+}
+
+test "a usage that was left half entered doesn't take over a link for another name" with test_tabs {
+  play(() => {
+    tab = team().ann.open_tab("/")
+    type_line(tab, 1, "Dubini", "Ghana")
+    type_line(tab, 2, "Sipo", "Togo")
+    tab.click("Add a usage of Dubini")
+    tab.type("Source", "Permit 114")
+    tab.click("Check")
+    tab.click("Add a usage of Sipo")
+    expect tab.value("Trade name") == "Sipo" and tab.value("Source") == ""
+    tab.click("Continue here")
+    expect tab.value("Trade name") == "Dubini" and tab.value("Source") == "Permit 114"
+  })
+}
+
+test "a correction can still be read if its usage is approved first" with test_tabs {
+  play(() => {
+    people = team()
+    tab = people.ann.open_tab("/usages/{enter_teak(people.ann)}/edit")
+    tab.type("Source", "Permit 114")
+    people.sam.send(Server.review.approve(seen_newest(people.ann)))
+    wait(20s)
+    tab.reload()
+    expect tab.is_visible("That usage has already been approved.")
+    expect tab.screen().contains("Permit 114")
+  })
+}
+
+test "whoever signs in next doesn't see what was typed" with test_tabs {
+  play(() => {
+    (tab, fields) = each(Place.papers, :new_usage).open(team())
+    address = tab.address()
+    for field in fields { tab.type(field, "secret") }
+    tab.click("Account menu")
+    tab.click("Sign out")
+    tab.type("Email", "ann@example.com")
+    tab.type("Password", "a-password")
+    tab.click("Sign in")
+    tab.visit(address)
+    expect tab.value(fields[1]) == "" and not tab.screen().contains("secret")
   })
 }

@@ -1,11 +1,15 @@
 // The lines in which an auditor copies names from the papers. They last while she visits other
-// screens, as when she goes to add a usage.
+// screens, as when she goes to add a usage, and through a reload.
 import icons { Icon }
+import json { Json }
+import storage
 import ../../share/limits { max_name_length, max_names }
 import ../../share/papers { Mention, Mentions, Paper, Words }
 import ./name_fields { NameField, RegionField }
 
 data Line { key id: Int, paper: Paper, name: Text = "", region: Text = "" }
+
+Line is Json
 
 const usual_lines: List<Line> = [
   Line { id: 1, paper: :invoice },
@@ -13,8 +17,9 @@ const usual_lines: List<Line> = [
   Line { id: 3, paper: :label },
 ]
 
-var lines = usual_lines
-var last_id = usual_lines.size
+// Each tab has its own, and they go when she closes it or signs out.
+live kept = storage.slot("paper_lines", usual_lines, area: :session)
+live lines = @kept.value
 
 // The lines that have a name. It's none if one is too long, so that a check never leaves one out.
 pub live mentions = to_mentions(@lines)
@@ -33,24 +38,29 @@ fn to_mentions(typed: [Line]) -> Mentions? {
   Mentions.of(found)
 }
 
-pub fn clear() { @lines = usual_lines }
+pub fn clear() { @kept.set(usual_lines) }
 
 pub fn start_from(saved: [Mention]) {
-  @lines = []
-  for mention in saved {
-    add_line(mention.paper, name: mention.name, region: mention.region)
+  var started = List<Line>()
+  for id, mention in saved {
+    started.push(Line { id, paper: mention.paper, name: mention.name, region: mention.region })
   }
+
+  @kept.set(started)
 }
 
-fn add_line(paper: Paper, name: Str = "", region: Str = "") {
-  @last_id += 1
-  @lines.push(Line { id: @last_id, paper, name, region })
+fn add_line() {
+  @kept.change(all => all.push(Line { id: (all.last()?.id else 0) + 1, paper: :other }))
 }
 
-fn update(id: Int, change: fn(edit Line)) {
-  for edit line in @lines {
-    if line.id == id { change(edit line) }
-  }
+fn remove_line(id: Int) { @kept.change(all => all.retain(line => line.id != id)) }
+
+fn update(id: Int, change: pure fn(edit Line)) {
+  @kept.change(all => {
+    for edit line in all {
+      if line.id == id { change(edit line) }
+    }
+  })
 }
 
 pub view PaperLines() {
@@ -68,7 +78,7 @@ pub view PaperLines() {
       </p>
     }
     <div class="row">
-      <button disabled={@lines.size >= max_names} on.click={add_line(:other)}>
+      <button disabled={@lines.size >= max_names} on.click={add_line()}>
         <Icon name={icons.plus}/>"Add a name"
       </button>
       <button class="ghost" on.click={clear()}>"Clear"</button>
@@ -97,11 +107,7 @@ view LineFields(line: Line, number: Int) {
       text={line.region}
       on.enter={update(line.id, it => { it.region = value })}
     />
-    <button
-      class="icon ghost"
-      aria-label="Remove line {number}"
-      on.click={@lines.retain(other => other.id != line.id)}
-    >
+    <button class="icon ghost" aria-label="Remove line {number}" on.click={remove_line(line.id)}>
       <Icon name={icons.x}/>
     </button>
   </div>

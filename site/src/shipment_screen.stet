@@ -46,6 +46,11 @@ view ShipmentButtons(id: Str, saved: ShipmentPage) {
   var is_editing = false
 
   fn check_again() {
+    if paper_lines.mentions != [] and paper_lines.mentions != saved.mentions {
+      question = "Replace the names in the check that you haven't saved?"
+      if not await dialog.confirm(question, accept: "Replace them", is_destructive: true) { return }
+    }
+
     paper_lines.start_from(saved.mentions)
     router.push("/")
   }
@@ -63,7 +68,9 @@ view ShipmentButtons(id: Str, saved: ShipmentPage) {
     <menus.Menu aria-label="More" class="icon">
       view label() { <Icon name={icons.ellipsis}/> }
       <menus.MenuItem on.click={@is_editing = true}>"Edit the reference or note"</menus.MenuItem>
-      <menus.MenuItem on.click={check_again()}>"Start a check from these names"</menus.MenuItem>
+      <menus.MenuItem on.click={await check_again()}>
+        "Start a check from these names"
+      </menus.MenuItem>
       <menus.MenuItem on.click={await delete()}>"Delete"</menus.MenuItem>
     </menus.Menu>
   </div>

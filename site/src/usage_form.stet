@@ -1,4 +1,5 @@
 // Entering a usage, and correcting one.
+import drafts
 import editing { Draft }
 import router
 import widgets/combobox { MultiSelect, Option }
@@ -34,6 +35,7 @@ view NewUsageScreen(name: Text = "", region: Text = "") at "/usages/new" in Shel
       router.push("/usages")
     }
   >
+    <drafts.Autosave name="usage"/>
     <UsageFields draft={edit @draft}/>
   </form>
 }
@@ -54,6 +56,7 @@ view EditUsageScreen(id: Text) at "/usages/{id}/edit" in Shell {
       router.push("/usages")
     }
   >
+    <drafts.Autosave name="usage"/>
     <UsageFields draft={edit @draft}/>
   </form>
 }
@@ -90,7 +93,16 @@ view UsageFields(edit draft: Draft<Proposal>) {
   </div>
   <footer>
     <button class="primary">"Send for review"</button>
-    <button type="button" class="ghost" on.click={router.push("/usages")}>"Cancel"</button>
+    <button
+      type="button"
+      class="ghost"
+      on.click={
+        form.reset()
+        router.push("/usages")
+      }
+    >
+      "Cancel"
+    </button>
   </footer>
 }
 
