@@ -6,6 +6,7 @@ import ./main { play }
 import ./marks { ask_for_permit }
 import ./people { invited }
 import ./state { Caution }
+import ./usages { many_species }
 
 with scenarios
 
@@ -114,6 +115,21 @@ test "a shipment is flagged when a mark or a usage changes its result" with test
       "Khaya anthotheca, Khaya ivorensis, Khaya senegalensis",
       "Unknown: “Dubini” (permit, Ghana)",
     ]
+  })
+}
+
+test "a printed shipment has all of its table" with test_tabs {
+  play(() => {
+    (people, species) = (team(), many_species(300))
+    people.approve("Dubini", "Ghana", species.join(","))
+    tab = people.ann.open_tab("/shipments/{save_lot_7(people.ann)}")
+    tab.resize(760, 1000)
+    tab.set_printing(true)
+    expect tab.count(css("tbody .latin")) == 303
+
+    // No box that scrolls cuts it short.
+    last_row = tab.bounding_box(css("tbody .latin", text: species[299]))
+    expect last_row.y < tab.bounding_box(css(".evidence")).y
   })
 }
 
