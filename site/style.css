@@ -101,6 +101,7 @@ fieldset[name=code] { display: contents }
 .unknown { padding: 1.25rem 1.5rem .5rem; border: 1.5px dashed var(--warning); border-radius: var(--radius) }
 .unknown li p { color: var(--muted-foreground) }
 .fit { display: inline-flex; vertical-align: middle; gap: .35rem; align-items: center }
+@media screen { .comparison .pin-first { max-height: 80dvh } }
 .comparison th { white-space: normal; overflow-wrap: normal }
 tr:has(.fits-all) { --row-background: color-mix(in srgb, var(--success) 8%, var(--background)) }
 .evidence { display: grid; gap: 1.25rem; grid-template-columns: repeat(auto-fill, minmax(min(17rem, 100%), 1fr)) }

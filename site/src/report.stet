@@ -72,7 +72,8 @@ fn columns_for(readings: [Reading]) -> List<data_table.Column> {
 }
 
 view Comparison(readings: [Reading], marks: [ShownMark]) {
-  live table = data_table.table(candidates(readings), row => row.species, columns_for(readings))
+  // It has no pages, since a printed report would have just the first.
+  live table = data_table.table(candidates(readings), row => row.species, columns_for(readings), is_paged: false)
 
   <section class="comparison">
     <h2>"What each name covers"</h2>
@@ -91,7 +92,6 @@ view Comparison(readings: [Reading], marks: [ShownMark]) {
         }
       }
     </data_table.Table>
-    if @table.page_count > 1 { <data_table.Footer table={@table}/> }
   </section>
 }
 
