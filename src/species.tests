@@ -37,3 +37,16 @@ test "species are found by a trade name, or by their concern" {
     expect by_concern.rows.map(row => row.name) == ["Dalbergia nigra"]
   })
 }
+
+test "a hybrid is found with an x for its cross, as it was entered" {
+  play(() => {
+    (people, typed) = (team(), "Populus x canadensis")
+    people.approve("Poplar", "France", typed)
+    found = people.ann.send(Server.species.list(Query { search: typed }))
+    expect found.rows.map(row => row.name) == ["Populus × canadensis"]
+  })
+}
+
+test "a species that's too long once its ligatures are spelled out is refused" {
+  expect read_species("Khaya {"ﬁ".repeat(38)}") fails _
+}
