@@ -130,6 +130,19 @@ test "a species has one spelling" {
   expect species_name("Quercus castanei-folia") == "Quercus castanei-folia"
 }
 
+test "a species that's accepted can be typed again as it's shown, and found by either spelling" {
+  genus: Str = each("populus", "ＰＯＰＵＬＵＳ", "ﬁcus")
+  joint: Str = each(" ", "\u{a0}", " x ", " X ", "×", " ×", " × ")
+  epithet: Str = each("alba", "castanei-folia", "ﬂava")
+  for padding in 0..=80 {
+    typed = "{genus}{joint}{epithet}{"a".repeat(padding)}"
+    expect padding > 50 or species_name(typed) is not none
+    name = species_name(typed) else continue
+    expect species_name(name) == name
+    for search in [typed, name] { expect has_every_word(search_words(search), species: [name]) }
+  }
+}
+
 test "what isn't exactly one species is refused" {
   expect species_name(each("", "Khaya", "Khaya spp.", "Khaya spp", "K. ivorensis", "Khaya x"))
     is none
