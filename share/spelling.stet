@@ -81,10 +81,10 @@ pub fn search_words(typed: Str) -> List<Text> {
 }
 
 // A word may span the spaces in a name or a region, but not those in a species, and it can't run
-// from one of them into the next.
+// from one of them into the next. A hybrid's cross is found by an x.
 pub fn has_every_word(words: [Text], names: [Text] = [], species: [Text] = []) -> Bool {
   if words.is_empty() { return true }
-  searched = "{names.map(key_of).join(" ")} {species.join(" ").lower_ascii()}"
+  searched = "{names.map(key_of).join(" ")} {species.join(" ").lower_ascii().replace("×", "x")}"
   words.all(word => searched.contains(word))
 }
 
@@ -140,7 +140,10 @@ pub fn species_name(typed: Str) -> Text? {
   }
 
   if not is_latin(genus) or not is_latin(epithet) or placeholders.has(epithet) { return none }
-  "{genus[..1].upper_ascii()}{genus[1..]}{joint}{epithet}"
+  name = "{genus[..1].upper_ascii()}{genus[1..]}{joint}{epithet}"
+
+  // A ligature or a cross can make it longer than what was typed.
+  if name.char_count() <= max_name_length { name } else { none }
 }
 
 fn is_latin(word: Str) -> Bool {
