@@ -208,3 +208,11 @@ test "an old usage with just ™ for its name or region doesn't stand for a blan
     expect admin.send(Server.dictionary.name_page("™")).usages.map(it => it.entry.name) == ["™"]
   })
 }
+
+test "an old usage with just ™ for its name or region gives an unknown name no false lead" {
+  play(files: old_store, () => {
+    readings = report(old_admin(), [("...", "USA"), ("Teak", "")]).readings
+    expect readings.map(reading => reading.known_regions.join(", ")) == ["", "Viet Nam"]
+    expect readings.all(reading => reading.evidence.is_empty())
+  })
+}
