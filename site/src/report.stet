@@ -73,7 +73,12 @@ fn columns_for(readings: [Reading]) -> List<data_table.Column> {
 
 view Comparison(readings: [Reading], marks: [ShownMark]) {
   // It has no pages, since a printed report would have just the first.
-  live table = data_table.table(candidates(readings), row => row.species, columns_for(readings), is_paged: false)
+  live table = data_table.table(
+    candidates(readings),
+    row => row.species,
+    columns_for(readings),
+    is_paged: false,
+  )
 
   <section class="comparison">
     <h2>"What each name covers"</h2>
