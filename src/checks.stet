@@ -171,6 +171,12 @@ spec fn is_reading_of(reading: Reading, db: State, mention: Mention) -> Bool {
 fn reading_of(db: State, user: User, mention: Mention) -> Reading {
   claim is_reading_of(result, db, mention)
 
+  // A source that's cited, or a region that's pointed to, is one where the name is recognized.
+  claim result.evidence.is_empty() or is_recognized(all_usages(db), term_of(mention))
+  claim every region in result.known_regions {
+    is_recognized(all_usages(db), Term(mention.name, region))
+  }
+
   term = Term(mention.name, mention.region)
   usages = usages_for(db, [term])
   named = db.usages.all_with_key(it => it.name, term.name).to_list()
