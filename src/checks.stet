@@ -178,20 +178,36 @@ fn reading_of(db: State, user: User, mention: Mention) -> Reading {
   }
 
   term = Term(mention.name, mention.region)
-  usages = usages_for(db, [term])
-  named = db.usages.all_with_key(it => it.name, term.name).to_list()
-  in_region = named
-    .filter(((_, usage)) => usage.entry.term() == term)
-    .map(((id, usage)) => ShownUsage(db, user, id, usage))
-  regions = named
-    .filter(((_, usage)) => usage.status is :approved(_))
-    .map(((_, usage)) => usage.entry.region)
+  named = usages_named(db, term.name)
+  approved = named.filter(((_, usage)) => usage.status is :approved(_))
+  prove every (_, usage) in approved { is_recognized(all_usages(db), usage.entry.term()) }
+  cited = approved.filter(((_, usage)) => usage.entry.term() == term)
+  prove if not cited.is_empty() { is_recognized(all_usages(db), cited[0].1.entry.term()) }
+  regions = approved.map(((_, usage)) => usage.entry.region)
+  prove every region in regions { is_recognized(all_usages(db), Term(mention.name, region)) }
   Reading {
     mention,
-    species: matching.meaning(usages, term),
-    evidence: in_region.filter(usage => usage.status is :approved(_)),
-    waiting_count: in_region.count(usage => usage.status is :waiting),
+    species: matching.meaning(usages_for(db, [term]), term),
+    evidence: cited.map(((id, usage)) => ShownUsage(db, user, id, usage)),
+    waiting_count: named.count(
+      ((_, usage)) => usage.status is :waiting and usage.entry.term() == term
+    ),
     known_regions: dictionary.one_spelling_each(regions),
     near_names: if regions.is_empty() { suggestions.near_names(db, mention.name) } else { [] },
   }
+}
+
+// In any region, and with any status. It leaves out the old ones that no paper can match.
+fn usages_named(db: State, name_key: Text) -> List<(Text, Usage)> {
+  claim every (_, usage) in result {
+    all_usages(db).has(usage)
+      and usage.entry.term().name == name_key
+      and not usage.entry.term().is_blank()
+  }
+
+  indexed = db.usages.all_with_key(it => it.name, name_key).to_list()
+  prove every (id, usage) in indexed { db.usages.entries().has((id, usage)) }
+  prove every (_, usage) in indexed { all_usages(db).has(usage) }
+  prove every (_, usage) in indexed { usage.entry.term().name == name_key }
+  indexed.filter(((_, usage)) => not usage.entry.term().is_blank())
 }

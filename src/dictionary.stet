@@ -34,8 +34,15 @@ pub fn senses_of(entries: [Entry]) -> List<Sense> {
 
 // Keeps the first spelling of each name, and puts them in alphabetical order.
 pub fn one_spelling_each(names: [Text]) -> List<Text> {
+  claim every name in result { names.has(name) }
+
   var by_key = Map<Text, Text>()
-  for name in Set.of(names) { _ = by_key.get_or_insert(key_of(name), name) }
+  for name in Set.of(names) {
+    invariant every _, kept in by_key { names.has(kept) }
+
+    _ = by_key.get_or_insert(key_of(name), name)
+  }
+
   by_key.keys().sorted().map(key => by_key[key])
 }
 
