@@ -33,6 +33,9 @@ pub data ShipmentPage {
 export query list(user: User, db: State) -> List<Listed> {
   claim succeeds and every listed in result {
     shipment_at(db, user.id, listed.id) is some(saved)
+      and listed.reference == saved.details.reference
+      and listed.mentions == saved.mentions
+      and listed.recorded_at == saved.latest.at
       and listed.today == conclude(db, saved.mentions)
       and listed.has_changed == is_flagged(db, saved)
   }
@@ -64,6 +67,8 @@ export query page(user: User, db: State, id: Text) -> ShipmentPage {
     result.has_changed == is_flagged(db, own)
       and result.today == conclude(db, own.mentions)
       and result.report == checks.report_on(db, user, own.mentions)
+      and (result.details, result.mentions) == (own.details, own.mentions)
+      and (result.latest, result.earlier) == (own.latest, own.earlier)
   }
 
   saved = access.own_shipment(db, user, id)
@@ -83,8 +88,10 @@ export mutation add(edit db: State, edit tx: Tx, mentions: Mentions, details: De
   claim succeeds == not mentions.is_empty()
   claim if succeeds {
     shipment_at(db, tx.user_id, result) is some(saved)
-      and saved.mentions == mentions
-      and saved.latest.conclusion == conclude(old db, mentions)
+      and (saved.details, saved.mentions) == (details, mentions)
+      and saved.latest == Record { at: tx.now, conclusion: conclude(old db, mentions) }
+      and saved.earlier.is_empty()
+      and changes_only(old db, db, tx.user_id, result)
   }
 
   if mentions.is_empty() {
@@ -109,6 +116,8 @@ export mutation describe(
     shipment_at(db, user.id, id) == Shipment { ..was, details: result }
   }
 
+  claim if succeeds { changes_only(old db, db, tx.user_id, id) }
+
   saved = access.own_shipment(db, user, id)
   details = change.over(saved.details)
   save(edit db, tx, id, Shipment { ..saved, details })
@@ -125,12 +134,15 @@ export mutation record_today(
   // A flag is only cleared by recording the result that its owner saw, which is today's.
   claim if succeeds and user.id == tx.user_id and shipment_at(old db, user.id, id) is some(was) {
     shipment_at(db, user.id, id) is some(now)
-      and now.mentions == was.mentions
+      and (now.details, now.mentions) == (was.details, was.mentions)
+      and now.latest.at == if is_flagged(old db, was) { tx.now } else { was.latest.at }
       and now.latest.conclusion == seen.value
       and not is_flagged(old db, now)
       and now.earlier
         == if is_flagged(old db, was) { was.earlier + [was.latest] } else { was.earlier }
   }
+
+  claim if succeeds { changes_only(old db, db, tx.user_id, id) }
 
   var saved = access.own_shipment(db, user, id)
   today = conclude(db, saved.mentions)
@@ -142,6 +154,11 @@ export mutation record_today(
 }
 
 export mutation delete(user: User, edit db: State, edit tx: Tx, id: Text, seen: Seen<Details>) {
+  claim succeeds == (shipment_at(old db, user.id, id)?.details == seen.value)
+  claim if succeeds {
+    shipment_at(db, tx.user_id, id) is none and changes_only(old db, db, tx.user_id, id)
+  }
+
   seen.check_unchanged(access.own_shipment(db, user, id).details)
   db.shipments.remove((tx.user_id, id))
 }
@@ -160,6 +177,11 @@ fn conclude(db: State, mentions: [Mention]) -> Conclusion {
 
 fn save(edit db: State, tx: Tx, id: Str, take saved: Shipment) {
   db.shipments.put((tx.user_id, id), Private(tx.user_id, saved))
+}
+
+// `State.rules` protects other people's shipments, but not the rest of her own.
+spec fn changes_only(before: State, after: State, owner_id: Text, id: Text) -> Bool {
+  after.shipments.differs_only_at(before.shipments, (owner_id, id))
 }
 
 spec fn is_flagged(db: State, saved: Shipment) -> Bool {

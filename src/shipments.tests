@@ -67,6 +67,7 @@ test "a check is saved, renamed, copied to a new check and deleted" with test_ta
     type_line(tab, 2, "Mahogany", "Peru")
     tab.click("Save as a shipment")
     tab.type("Reference", "Lot 7")
+    tab.type("Note", "The seal was broken.")
     tab.click("Save")
     expect tab.texts(css("h1")) == ["Lot 7"] and offered(tab) == ["Swietenia macrophylla"]
     expect tab.count(css(".changed")) == 0
@@ -75,6 +76,7 @@ test "a check is saved, renamed, copied to a new check and deleted" with test_ta
     tab.click("Edit the reference or note")
     tab.type("Reference", "Lot 8")
     tab.click("Save")
+    expect tab.texts(css(".note")) == ["The seal was broken."]
     tab.click("More")
     tab.click("Start a check from these names")
     expect tab.value("Paper 1") == "permit" and tab.value("Region 1") == "Peru"
