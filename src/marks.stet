@@ -1,6 +1,7 @@
 // Marking the species that need extra checks.
 import calls { Edit, Seen }
 import server/backend { Tx, User }
+import ../share/spelling
 import ./access
 import ./showing { Signature }
 import ./state { Caution, Mark, State }
@@ -25,6 +26,13 @@ export query may_mark(user: User) -> Bool { access.may_mark(access.reader(user))
 
 // A species can be marked before any usage names it.
 export mutation add(edit db: State, edit tx: Tx, species: Text, caution: Caution) {
+  claim if succeeds {
+    spelling.species_name(species) is some(marked)
+      and db.marks.row(marked)?.caution == caution
+      and not old db.marks.has(marked)
+      and db.marks.differs_only_at(old db.marks, marked)
+  }
+
   name = read_species(species)
   if access.mark_to_change(db, tx, name) is not none {
     fail calls.invalid("{name} is already marked. You can edit that mark on its page.")
@@ -39,6 +47,10 @@ export mutation reword(
   species: Text,
   change: Edit<Caution>,
 ) -> Caution {
+  claim if succeeds {
+    db.marks.row(species)?.caution == result and db.marks.differs_only_at(old db.marks, species)
+  }
+
   saved =
     access.mark_to_change(db, tx, species) else fail calls.not_found("That mark has been removed.")
   caution = change.over(saved.caution)
@@ -47,6 +59,13 @@ export mutation reword(
 }
 
 export mutation remove(edit db: State, edit tx: Tx, species: Text, seen: Seen<Caution>) {
+  // No other species loses its mark, and this one only if it reads as it did on her screen.
+  claim if succeeds {
+    not db.marks.has(species)
+      and db.marks.differs_only_at(old db.marks, species)
+      and (not old db.marks.has(species) or (old db.marks).row(species)?.caution == seen.value)
+  }
+
   saved = access.mark_to_change(db, tx, species) else return
   seen.check_unchanged(saved.caution)
   db.marks.remove(species)

@@ -106,9 +106,12 @@ pub State is saved_state.Stored {
     kept_is_named = tx.keeps_rule("a new or reworded usage has a name and a region", is_named)
     proved require kept_is_named
 
-    only_specialists_mark = marks.all_changes(before.marks, (_, _, _) => is_specialist)
+    only_specialists_mark = marks.all_changes(before.marks, (_, _, new_mark) => {
+      is_specialist and (new_mark is none or new_mark?.stamp.user_id == tx.user_id)
+    })
+
     kept_only_specialists_mark =
-      tx.keeps_rule("only a specialist marks a species", only_specialists_mark)
+      tx.keeps_rule("only a specialist marks a species, in her own name", only_specialists_mark)
     proved require kept_only_specialists_mark
 
     only_own_shipments = shipments.all_changes(before.shipments, (key, _, new_row) => {

@@ -114,6 +114,11 @@ test "only a specialist marks a species, or removes its mark" {
     == (user_id == "sam")
 }
 
+test "a specialist can't put another's name under a mark" {
+  mark = Mark { caution: Caution { concern: :cites, advice: "Ask" }, stamp: stamp("sue") }
+  expect not is_allowed("sam", State {}, after => after.marks.put("Toona ciliata", mark))
+}
+
 fn shipment_of(owner_id: Str) -> Private<Shipment> {
   conclusion = Conclusion { finding: matching.find([], []), marked: [] }
   details = Details { reference: "Lot 7", note: "" }
