@@ -1,6 +1,6 @@
 import test_tabs { BrowserTab, css }
 import server/scenarios { TestClient, kill, start, wait }
-import ./account { joined }
+import ./account { joined, signed_in }
 import ./checks { offered, team, type_line }
 import ./main { play }
 import ./marks { ask_for_permit }
@@ -31,6 +31,16 @@ test "nobody else can see, change or delete a shipment, whatever her role" {
     expect bo.send(Server.shipments.record_today(id, today)) fails e and e.kind is :not_found
     expect bo.send(Server.shipments.delete(id, Seen.of(lot_7))) fails e and e.kind is :not_found
     expect ann.send(Server.shipments.list()).size == 1
+  })
+}
+
+// This is the one query that privacy.stet doesn't cover.
+test "the admins' list of people doesn't tell whether someone has shipments" {
+  play(() => {
+    (ann, admin) = (joined("ann"), signed_in("admin"))
+    without = admin.post_call(Server.people.list()).body
+    _ = save_lot_7(ann)
+    expect admin.post_call(Server.people.list()).body == without
   })
 }
 
