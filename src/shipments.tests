@@ -145,6 +145,15 @@ test "a printed shipment has all of its table" with test_tabs {
   })
 }
 
+test "on a phone, a shipment that's gone says so without scrolling" with test_tabs {
+  play(() => {
+    tab = joined("ann").open_tab("/shipments/gone")
+    tab.resize(360, 480)
+    message = tab.bounding_box(css("h1"))
+    expect message.y + message.height < 400.0 and not tab.is_visible(css(".doorway > aside"))
+  })
+}
+
 fn is_shown_as_changed(tab: BrowserTab) -> Bool {
   tab.visit("/shipments")
   is_in_list = tab.is_visible("Changed")
