@@ -42,6 +42,10 @@ fieldset[name=code] { display: contents }
   .doorway .rings { width: 3.5rem; height: 3.5rem }
 }
 
+/* A refusal is drawn inside the frame when someone is signed in. */
+.shell .doorway { display: block; min-height: 0 }
+.shell .doorway > aside { display: none }
+
 /* Forms */
 .measure { max-width: 42rem }
 .pair { display: grid; gap: 1rem; grid-template-columns: repeat(auto-fit, minmax(14rem, 1fr)) }
