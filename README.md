@@ -28,22 +28,27 @@ A check, for any dictionary and any papers (src/matching.stet and src/checks.ste
 - If names are recognized and nothing is offered, it gives a pair or else a group of them that shares no species. The group has no name to spare: without any one of them, the rest share a species.
 - Adding or removing unapproved usages never changes the offered species, the unknown names, the clashes or the group.
 - Every offered species that's marked comes with its mark. The marks are exactly those of the species that some name covers, each with the concern and advice that were saved.
+- A name only has sources if it's recognized, and is only said to be known in regions where it would be. That none is left out is only tested.
 
 A shipment (src/shipments.stet and src/privacy.stet):
 - It's flagged, in the list and on its page, exactly when its species, unknown names, clashes or group differ from the recorded ones, or an offered species has gained or lost a mark.
-- Saving it records today's result, and is only refused if it has no names. Editing its reference or note changes nothing else in it. Recording saves just the result that its owner saw, only if that's still today's, and keeps the earlier ones.
-- Its owner's list has all of her shipments, and no others.
+- Saving it keeps its names, reference and note, records today's result, and is only refused if it has no names. Editing its reference or note changes nothing else in it. Recording saves just the result that its owner saw, only if that's still today's, and keeps the earlier ones and the rest of the shipment.
+- Deleting it is accepted exactly when its owner asks, and its reference and note are those that she saw. Each of these changes touches just one shipment.
+- Its owner's list has all of her shipments, and no others. Its page is sent its names, reference, note and results as they were saved.
 - Adding, changing or deleting it makes no difference to what anyone else's queries answer, down to a count, an order or a refusal. Only one function can open it, and that opens it only for its owner.
 
 A decision (src/review.stet):
 - Approving or returning is accepted exactly when a specialist asks, and the usage is someone else's, is waiting, and has the very words that her page sent back. Retiring is accepted exactly when a specialist asks, and it's approved and has those words.
 - An approval puts her name under those words, and no decision touches another usage.
 
+A mark (src/marks.stet):
+- Adding, editing or removing one touches no other. Adding never replaces one, and one is only removed if it reads as it did on the specialist's screen.
+
 Every mutation, including any that's added later (src/state.stet). These are also checked at each change:
 - No account approves a usage that it entered.
 - Only its author words or withdraws a usage, and only until it's approved. Only a specialist approves, returns or retires one, and that never changes its words.
 - No usage is added or reworded with a blank name or region.
-- Only a specialist changes a mark, and only its owner changes a shipment.
+- Only a specialist changes a mark, in her own name, and only its owner changes a shipment.
 
 Any name or region (share/spelling.stet):
 - Adding or removing characters that don't count, however many and wherever they stand, leaves it the same name or region.
@@ -51,24 +56,25 @@ Any name or region (share/spelling.stet):
 ### Where the proofs stop
 - They cover what the server answers and saves, and nothing on the page. They say nothing of a call that panics, or of how long one takes.
 - They take Stet's word for its store, and for who is calling. Stet can refuse a call by itself, as when the disk is full or the caller has just been demoted.
-- Those about decisions and shipments cover today's exports. A new way to approve or to record would need its own claims, and a new query needs a case in src/privacy.stet. The admins' list of people isn't in that proof, since it doesn't take the State, so it's only tested to keep shipments secret.
+- Those about decisions, marks and shipments cover today's exports. A new way to approve or to record would need its own claims, and a new query needs a case in src/privacy.stet. The admins' list of people isn't in that proof, since it doesn't take the State, so it's only tested to keep shipments secret.
 - That a flag means a real change is proved for results that this version recorded.
 
 ## What's only checked at run time
 - Only an admin can set someone else's name.
-- A usage has a source and 1 to 300 species, and each text and check keeps to its length. Their types say so, and a request that doesn't fit is refused.
+- A usage has a source and 1 to 300 species, and each name, remark and check keeps to its length. Their types say so, and a request that doesn't fit is refused.
 
 ## What's only tested
 - Which characters count, and which of those are letters or digits, and so that different names stay apart. That's tried on the spaces, punctuation, letters and numerals of all of Unicode, and on a list of apostrophes.
-- That case and accents are ignored, how a species is written, and what browsing, searches and suggestions find.
+- That case and accents are ignored, which is tried on all of Unicode's case pairs and combining accents.
+- How a species is written and how long it may be, and what browsing, searches and suggestions find.
 - That an earlier version's data opens, and follows today's rules. src/old_store has a sample.
-- That a valid usage, rewording, withdrawal, mark or deletion is accepted and saved, that people who act at once get what they would in some order, and that it all outlasts a crash. src/routes.tests sets drawn work by four people beside a plain model.
-- The review queue, and the sources, counts and hints beside a result.
+- That a valid usage, rewording or withdrawal is accepted and saved as it was typed, that a valid mark, edit or recording is accepted, that people who act at once get what they would in some order, and that it all outlasts a crash. src/routes.tests sets drawn work by four people beside a plain model.
+- The review queue, and the counts and similar names beside a result.
 - That visitors are refused and can't join, and that only an admin manages people.
 - That no reply gives away an email address, and no mutation's reply gives away a shipment's contents.
-- Everything on the page. That includes showing the marks and flags that it's sent, showing a specialist all the words that it sends back, and the table and the diagram beside a result.
+- Everything on the page. That includes showing the marks and flags that it's sent, showing a specialist all the words that it sends back, the table and the diagram beside a result, printing, and keeping what's typed through a reload.
 
-The largest dictionary that's tested has 5,000 usages. Browsing and suggestions read all of it each time.
+The largest dictionary that's tested has 5,000 approved usages and 1,000 waiting, with 1,000 shipments. Browsing, suggestions and the hints for an unknown name read all of it each time.
 
 ## Reading the code
 NOTES.md has the rules in a user's words. Start with src/usage.stet and src/matching.stet, then src/state.stet for what's saved and src/access.stet for who may do what. The screens are in site/src/, and share/ has what both sides use.
