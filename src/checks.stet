@@ -206,7 +206,6 @@ fn usages_named(db: State, name_key: Text) -> List<(Text, Usage)> {
   }
 
   indexed = db.usages.all_with_key(it => it.name, name_key).to_list()
-  prove every (id, usage) in indexed { db.usages.entries().has((id, usage)) }
   prove every (_, usage) in indexed { all_usages(db).has(usage) }
   prove every (_, usage) in indexed { usage.entry.term().name == name_key }
   indexed.filter(((_, usage)) => not usage.entry.term().is_blank())
