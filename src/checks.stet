@@ -1,6 +1,7 @@
 // Checking a shipment's papers against the dictionary.
 import server/backend { User }
 import ../share/papers { Mention, Mentions }
+import ../share/spelling { key_of }
 import ./checks_spec { all_usages, is_full_finding, may_mean, term_of }
 import ./dictionary
 import ./marks { mark_of, ShownMark }
@@ -36,6 +37,8 @@ pub fn report_on(db: State, user: User, mentions: [Mention]) -> Report {
   // The page looks up each of the finding's positions in the readings.
   claim result.readings.size == mentions.size
     and every at, mention in mentions { is_reading_of(result.readings[at], db, mention) }
+
+  claim every at, mention in mentions { has_no_false_lead(result.readings[at], db, mention) }
 
   // A species that needs extra checks is never offered without its mark.
   claim every species in result.finding.offered {
@@ -168,14 +171,16 @@ spec fn is_reading_of(reading: Reading, db: State, mention: Mention) -> Bool {
   }
 }
 
-fn reading_of(db: State, user: User, mention: Mention) -> Reading {
-  claim is_reading_of(result, db, mention)
+// Sources are only cited, and regions only pointed to, where the name is recognized.
+spec fn has_no_false_lead(reading: Reading, db: State, mention: Mention) -> Bool {
+  (reading.evidence.is_empty() or is_recognized(all_usages(db), term_of(mention)))
+    and every region in reading.known_regions {
+      is_recognized(all_usages(db), Term { name: key_of(mention.name), region: key_of(region) })
+    }
+}
 
-  // A source that's cited, or a region that's pointed to, is one where the name is recognized.
-  claim result.evidence.is_empty() or is_recognized(all_usages(db), term_of(mention))
-  claim every region in result.known_regions {
-    is_recognized(all_usages(db), Term(mention.name, region))
-  }
+fn reading_of(db: State, user: User, mention: Mention) -> Reading {
+  claim is_reading_of(result, db, mention) and has_no_false_lead(result, db, mention)
 
   term = Term(mention.name, mention.region)
   named = usages_named(db, term.name)
