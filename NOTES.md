@@ -1,19 +1,13 @@
 # Notes
 
 ## Open questions about the spec
-Each is a harm that today's rules and claims allow.
-- **Should an admin be able to approve her own usages?** She can, by inviting a second address of hers as a specialist. Admins are trusted not to. The alternative is that a second admin confirms each new specialist.
-- **Should a graver mark flag a shipment?** One that was recorded while its species was "Easily mistaken" isn't flagged when that becomes "Logging or export ban", though its page shows the new mark. The alternative is to record each mark's concern too.
-- **May one specialist narrow a result alone?** She can retire any usage, even her own, and so rule out a marked species. She can also remove a mark, which leaves no record in the app. The alternative is a second specialist for both, and a history of marks.
-- **Are ɛ, ɔ and ŋ letters of their own?** They and some others, such as ɣ, ʃ and Ukrainian's ґ, are taken for e, o, n and so on, as accents are. So "Ɔdum" is "Odum", but two Twi names that differ only in ɔ and o are one name. The alternative keeps them apart, and then doesn't recognize the plain spelling.
-- **Should one account have a quota?** None has. Anyone who is signed in can enter usages until the server's memory is full, and thousands of large ones slow down browsing and their name's checks. An admin can disable her, but only she can withdraw them.
-- **Can a numeral such as Ethiopic's ፩ be a whole name?** It's refused, though it counts within a name. Allowing it changes a saved type, so an older version couldn't open such data.
+None.
 
 ## Rules that must always hold
 Who may see and do what:
-- A visitor sees only the sign-in form. Accounts are by an admin's invitation, so that a specialist can't make a second account to get around the rule on approval. Admins are trusted to give each person just one.
+- A visitor sees only the sign-in form. Accounts are by an admin's invitation, so that a specialist can't make a second account to get around the rule on approval. Admins are trusted to give each person just one, themselves included.
 - Everyone who is signed in can read the dictionary, enter usages, check papers and save shipments.
-- Only a wood specialist approves, returns or retires a usage, or marks a species for extra checks.
+- Only a wood specialist approves, returns or retires a usage, or adds, edits or removes a species' mark for extra checks.
 - Only an admin invites people, gives roles, disables accounts or sees email addresses.
 - Only the person who saved a shipment can see, change or delete it.
 
@@ -27,7 +21,7 @@ The dictionary:
 Names and regions:
 - Two names, or two regions, are the same when they have the same letters and digits in the same order, apart from case and accents. Spaces, punctuation, apostrophes of any shape, ™ and ® never count. That goes wherever they're compared, and for usages that are already saved.
 - Adding or removing spaces or punctuation, on a paper or in a usage, never changes a check's result.
-- Names or regions with different letters or digits stay apart, in any script.
+- Names or regions with different letters or digits stay apart, in any script. But ɛ, ɔ, ŋ and the like are taken for e, o and n, since papers write them both ways. So "Ɔdum" is "Odum".
 - Accents don't tell names apart, since papers often drop them. So two Vietnamese names that differ only in a tone mark are one name, which covers the species of both.
 - A region doesn't include the places within it. A usage from "West Africa" says nothing about "Ghana". A name that's only approved elsewhere is unknown, and the app says where it's known.
 - A scientific name on a paper needs an approved usage in its region, like any other name, since old and disputed ones are used in trade too.
@@ -41,12 +35,16 @@ A check:
 - If each two names share a species but all of them share none, nothing is offered, and the app names a group that can't be the same wood. That group has no name to spare.
 - An offered species that's marked is always shown with its mark.
 
+Marks and shipments:
+- A shipment is flagged whenever a species that it offers has a different concern from the one that's recorded for it.
+- No mark is added, changed or removed without an entry in its history, in the name of the specialist who did it. No entry is ever changed or removed.
+
 ## Other rules that a user would notice
 - Apostrophes include the ʻokina, the saltillo, and the ʾ, ʿ and ʹ of transliterations. ℠ is ignored as ™ is, and so are symbols such as & and +. One that's a form of letters counts as those, so "№ 1" is "No. 1".
 - Accents include the optional vowel marks of Arabic and Hebrew. Cyrillic's й is a letter of its own.
 - A usage keeps the words that it was entered with. Lists show the spelling of the oldest approved one, and sort by letters and digits alone.
 - An old usage with just "™" for its name or region is kept, and can be decided on, but no paper matches it.
-- A mark by itself, such as a Thai vowel sign, isn't enough for a name or a region. Nor is a numeral such as Ethiopic's ፩, which isn't a decimal digit.
+- A mark by itself, such as a Thai vowel sign, isn't enough for a name or a region. Nor is a numeral such as Ethiopic's ፩, which isn't a decimal digit, though it counts within a name.
 - A search or a suggestion has to match every word that's typed, in any order. Spaces and punctuation separate the words, but initials with no spaces, such as "U.S.A.", are one word.
 - A species is a genus and an epithet, such as Khaya ivorensis, of up to 80 characters. A hybrid's × can be typed, and searched for, as x. "Khaya spp." and varieties are refused, since they would seem to clash with the species that they cover.
 - Botanical synonyms are different species. To move to a new name, enter the usages again and retire the old ones.
@@ -56,5 +54,13 @@ A check:
 - Everyone can read a usage on its name's page, whatever its status. Only approved ones are listed in the dictionary, or suggested.
 - Rewording a usage gives it today's date, puts it at the back of the queue, and drops the reason that it was returned for.
 - A species can be marked before any usage names it. A check shows the marks of the species that it offers, and separately those of species that only some of its names cover.
-- A saved shipment's names can't be edited, but a new check can start from them. It's flagged as changed when its species, clashes or unknown names differ from the last recorded result, or when an offered species gains or loses a mark.
-- If someone is demoted while a change of hers is under way, it may be refused, even if her new role allows it. Nothing is saved, and she can try again.
+- One specialist alone may retire a usage, even her own, or remove a mark. Each needs a reason of up to 500 characters.
+- A species' page has the history of its mark, newest first, for everyone who is signed in. Each adding, edit and removal is one entry, with who did it and when. An adding or an edit gives the concern and advice as saved, and a removal gives its reason and the concern that was removed. A change that's refused or changes nothing makes no entry.
+- The history outlasts the mark, even for a species that no usage names, and goes on if the species is marked again. A removed mark never shows in a check or in the list of species.
+- A mark that was saved before there were histories starts its own with one entry: the words, specialist and date that it had then.
+- A saved shipment's names can't be edited, but a new check can start from them.
+- A recorded result keeps the concern of each offered species that's marked, and shows it on screen and in print. Recording today's result is refused if it has changed since she saw it, even in just a concern.
+- A shipment is flagged as changed when its species, clashes or unknown names differ from the last recorded result, or when an offered species has gained or lost a mark, or has another concern. Concerns aren't ranked, so any change counts, and changing it back clears the flag. A mark on a species that isn't offered flags nothing.
+- A result that was recorded before concerns were kept has none, and none is made up for it. While it's a shipment's latest, an offered species' mark that was last added or edited later than it flags the shipment, even if only the advice changed. Recording today's result clears that.
+- Accounts have no quota. Anyone who is signed in can enter usages until the server's memory is full, and thousands of large ones slow down browsing. An admin can disable her, but only she can withdraw them.
+- If someone is demoted while a change of hers is under way, it may be refused, even if her new role allows it. Nothing is saved or retried, and she can try again.
