@@ -1,0 +1,132 @@
+// A recorded result keeps the concerns that its owner saw, and its shipment is flagged by them.
+import calls { Edit, Seen }
+import test_tabs { BrowserTab, css }
+import server/scenarios { TestClient }
+import ../share/papers { Mention }
+import ./account { joined }
+import ./checks { Team }
+import ./main { play }
+import ./marks
+import ./review { specialist }
+import ./shipments
+import ./species
+import ./state { Caution, Concern }
+
+with scenarios, test_tabs
+
+pub const kosso = "Pterocarpus erinaceus"
+pub const blackwood = "Dalbergia melanoxylon"
+pub const easily_mistaken = Caution { concern: :lookalike, advice: "Check the end grain" }
+
+pub const kosso_papers: Mentions = [
+  Mention { paper: :invoice, name: "Kosso", region: "Ghana" },
+  Mention { paper: :permit, name: "Rosewood", region: "Ghana" },
+]
+
+// Ann is an auditor, and Sam and Tia are specialists.
+pub data KossoTeam { ann: TestClient, sam: TestClient, tia: TestClient }
+
+// Sam has marked kosso as easily mistaken, and Ann has then saved GH-1, which offers it alone.
+pub fn kosso_team() -> KossoTeam {
+  (ann, sam, tia) = (joined("ann"), specialist("sam"), specialist("tia"))
+  people = Team { ann, sam }
+  people.approve("Kosso", "Ghana", kosso)
+  people.approve("Rosewood", "Ghana", "{blackwood}, {kosso}")
+  sam.send(Server.marks.add(kosso, easily_mistaken))
+  _ = ann.send(Server.shipments.add(kosso_papers, Details { reference: "GH-1", note: "" }))
+  KossoTeam { ann, sam, tia }
+}
+
+// What isn't given stays as it is.
+pub fn edit_mark(expert: TestClient, name: Str, concern: Concern? = none, advice: Str? = none) {
+  was = expert.send(Server.species.page(name)).mark?.caution else panic("it isn't marked")
+  now = Caution { concern: concern else was.concern, advice: advice else was.advice }
+  _ = expert.send(Server.marks.reword(name, Edit.of(was, now)))
+}
+
+// Leaves the tab on the shipment's page, which has to agree with the list.
+pub fn is_flagged(tab: BrowserTab, reference: Str = "GH-1") -> Bool {
+  tab.visit("/shipments")
+  row = tab.texts(css("tbody tr")).first_where(it => it.contains(reference)) else panic("no row")
+  tab.click(reference)
+  expect tab.is_visible(css(".changed")) == row.contains("Changed")
+  row.contains("Changed")
+}
+
+// The newest comes first.
+fn recorded_checks(tab: BrowserTab) -> List<Text> {
+  tab.texts(css(".records p")).filter(line => line.starts_with("Extra checks"))
+}
+
+test "a new export ban flags a shipment, and each recorded result says which concern was seen" {
+  play(() => {
+    people = kosso_team()
+    tab = people.ann.open_tab("/")
+    expect not is_flagged(tab)
+    edit_mark(people.tia, kosso, concern: :restricted)
+    expect is_flagged(tab)
+    expect recorded_checks(tab) == ["Extra checks: {kosso} (Easily mistaken)"]
+
+    tab.click("Record today's result")
+    expect not is_flagged(tab)
+    tab.set_printing(each(false, true))
+    expect recorded_checks(tab) == [
+      "Extra checks: {kosso} (Logging or export ban)",
+      "Extra checks: {kosso} (Easily mistaken)",
+    ]
+  })
+}
+
+test "a mark that's removed and added again with another concern flags a shipment" {
+  play(() => {
+    people = kosso_team()
+    people.tia.send(Server.marks.remove(kosso, Seen.of(easily_mistaken)))
+    people.tia.send(Server.marks.add(kosso, Caution { ..easily_mistaken, concern: :restricted }))
+    expect is_flagged(people.ann.open_tab("/"))
+  })
+}
+
+test "any other concern flags a shipment, and changing it back clears the flag" {
+  play(() => {
+    people = kosso_team()
+    tab = people.ann.open_tab("/")
+    for concern in Concern.all.filter(it => it is not :lookalike) {
+      edit_mark(people.tia, kosso, concern: concern)
+      expect is_flagged(tab)
+    }
+
+    edit_mark(people.tia, kosso, concern: :lookalike)
+    expect not is_flagged(tab)
+  })
+}
+
+test "new advice flags nothing, and nor does a mark on a species that isn't offered" {
+  play(() => {
+    people = kosso_team()
+    (tab, tia) = (people.ann.open_tab("/"), people.tia)
+    edit_mark(tia, kosso, advice: "Take a sample")
+    expect not is_flagged(tab)
+    edit_mark(tia, kosso)
+    expect not is_flagged(tab)
+    tia.send(Server.marks.add(blackwood, Caution { concern: :threatened, advice: "Ask" }))
+    expect not is_flagged(tab)
+    edit_mark(tia, blackwood, concern: :cites)
+    expect not is_flagged(tab)
+  })
+}
+
+test "a result isn't recorded if a concern has changed since she saw it" {
+  play(() => {
+    people = kosso_team()
+    (ann, id) = (people.ann, copy people.ann.send(Server.shipments.list())[0].id)
+    edit_mark(people.tia, kosso, concern: :threatened)
+    seen = Seen.of(ann.send(Server.shipments.page(id)).today)
+    edit_mark(people.tia, kosso, concern: :restricted)
+    expect ann.send(Server.shipments.record_today(id, seen)) fails e
+      and e.code == "changed_elsewhere"
+
+    tab = ann.open_tab("/")
+    expect is_flagged(tab)
+    expect recorded_checks(tab) == ["Extra checks: {kosso} (Easily mistaken)"]
+  })
+}
