@@ -9,7 +9,7 @@ import ./checks { Report }
 import ./matching
 import ./matching_spec { is_alphabetical, one_alphabetical_order }
 import ./shipment { Conclusion, Details, Record, Shipment }
-import ./state { State }
+import ./state { Concern, State }
 
 pub data Listed {
   key id: Text,
@@ -188,6 +188,9 @@ spec fn is_flagged(db: State, saved: Shipment) -> Bool {
   saved.latest.conclusion != conclude(db, saved.mentions)
 }
 
+// It's none if the species isn't marked.
+spec fn concern_of(db: State, species: Text) -> Concern? { db.marks.row(species)?.caution.concern }
+
 // Whatever has happened to the dictionary since a result was recorded.
 pub proof fn flagged_exactly_when_changed(then: State, now: State, saved: Shipment) {
   require saved.latest.conclusion == conclude(then, saved.mentions)
@@ -195,7 +198,7 @@ pub proof fn flagged_exactly_when_changed(then: State, now: State, saved: Shipme
   spec recorded = checks.finding_for(then, saved.mentions)
   claim is_flagged(now, saved)
     == (not recorded.says_the_same_as(checks.finding_for(now, saved.mentions))
-      or any species in recorded.offered { then.marks.has(species) != now.marks.has(species) })
+      or any species in recorded.offered { concern_of(then, species) != concern_of(now, species) })
 
   (was, today) = (conclude(then, saved.mentions), conclude(now, saved.mentions))
   matching.findings_have_one_form(was.finding, today.finding)
