@@ -3,9 +3,10 @@
 import calls
 import server/backend { Tx, User }
 import server/private_rows { Private }
+import ./mark { Mark }
 import ./roles { Role }
 import ./shipment { Shipment }
-import ./state { Mark, State }
+import ./state { State }
 import ./usage { Status, Usage }
 
 // Whoever is asking.

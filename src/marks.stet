@@ -3,8 +3,9 @@ import calls { Edit, Seen }
 import server/backend { Tx, User }
 import ../share/spelling
 import ./access
+import ./mark { Caution, Mark }
 import ./showing { Signature }
-import ./state { Caution, Mark, State }
+import ./state { State }
 import ./usage { Stamp }
 import ./usages { read_species }
 

@@ -6,12 +6,12 @@ import server/scenarios { Reply, TestClient, kill, start }
 import ../share/papers { Mention }
 import ./account { signed_in }
 import ./main { play }
+import ./mark { Caution }
 import ./matching { Finding, Pair }
 import ./people { invited }
 import ./roles { Role }
-import ./shipment { Conclusion, Details }
+import ./shipment { Conclusion, Details, Marked }
 import ./showing { Wording }
-import ./state { Caution }
 import ./usage { Entry }
 import ./usages { Proposal }
 
@@ -129,7 +129,9 @@ fn Model.conclude(self, papers: Papers) -> Conclusion {
   clashing_group: List<Int> = if is_group { [0, 1, 2] } else { [] }
   Conclusion {
     finding: Finding { offered: latin(offered), unknown, clashes, clashing_group },
-    marked: latin(offered.filter(tree => @marked.has(tree))),
+    marked: offered
+      .filter(tree => @marked.has(tree))
+      .map(tree => Marked { species: tree.latin, concern: :cites }),
   }
 }
 

@@ -1,16 +1,16 @@
 // A recorded result keeps the concerns that its owner saw, and its shipment is flagged by them.
 import calls { Edit, Seen }
 import test_tabs { BrowserTab, css }
-import server/scenarios { TestClient }
+import server/scenarios { TestClient, kill, start }
 import ../share/papers { Mention }
-import ./account { joined }
+import ./account { joined, old_account }
 import ./checks { Team }
 import ./main { play }
+import ./mark { Caution, Concern }
 import ./marks
 import ./review { specialist }
 import ./shipments
 import ./species
-import ./state { Caution, Concern }
 
 with scenarios, test_tabs
 
@@ -128,5 +128,61 @@ test "a result isn't recorded if a concern has changed since she saw it" {
     tab = ann.open_tab("/")
     expect is_flagged(tab)
     expect recorded_checks(tab) == ["Extra checks: {kosso} (Easily mistaken)"]
+  })
+}
+
+// The server wrote these stores on 2027-01-08, before it kept concerns or histories. The first is
+// as `kosso_team` leaves it. In the second, Tia has gone on to change the concern to a ban, and Ann
+// has then saved GH-2 with the same names.
+pub const old_mark_store = embed "old_mark_store/"
+pub const old_ban_store = embed "old_ban_store/"
+
+test "an old result has no concern, and any later edit flags it until today's is recorded" {
+  play(files: old_mark_store, () => {
+    (tab, tia) = (old_account("ann").open_tab("/"), old_account("tia"))
+    expect not is_flagged(tab) and recorded_checks(tab) == ["Extra checks: {kosso}"]
+    edit_mark(tia, kosso)
+    tia.send(Server.marks.add(blackwood, easily_mistaken))
+    expect not is_flagged(tab)
+    edit_mark(tia, kosso, advice: "Take a sample")
+    expect is_flagged(tab)
+
+    tab.click("Record today's result")
+    kill()
+    start([])
+    expect not is_flagged(tab)
+    expect recorded_checks(tab)
+      == ["Extra checks: {kosso} (Easily mistaken)", "Extra checks: {kosso}"]
+    edit_mark(tia, kosso, advice: "Take two")
+    expect not is_flagged(tab)
+  })
+}
+
+test "the upgrade flags a result that's older than its mark, and not one that's newer" {
+  play(files: old_ban_store, () => {
+    tab = old_account("ann").open_tab("/")
+    expect is_flagged(tab, "GH-1") and not is_flagged(tab, "GH-2")
+  })
+}
+
+test "editing an old shipment's note neither gives it a concern nor changes its flag" {
+  play(files: old_ban_store, () => {
+    ann = old_account("ann")
+    before = ann.send(Server.shipments.list())
+    for listed in before {
+      was = Details { reference: listed.reference, note: "" }
+      _ = ann.send(Server.shipments.describe(listed.id, Edit.of(was, Details {
+        ..was,
+        note: "Wet",
+      })))
+    }
+
+    kill()
+    start([])
+    expect ann.send(Server.shipments.list()) == before
+    expect before.all(listed => {
+      ann.send(Server.shipments.page(listed.id)).latest.conclusion.marked
+        == [Marked { species: kosso, concern: none }]
+    })
   })
 }

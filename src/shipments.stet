@@ -6,10 +6,11 @@ import server/private_rows { Private }
 import ../share/papers { Mention, Mentions }
 import ./access { shipment_at }
 import ./checks { Report }
+import ./mark { Concern }
 import ./matching
 import ./matching_spec { is_alphabetical, one_alphabetical_order }
-import ./shipment { Conclusion, Details, Record, Shipment }
-import ./state { Concern, State }
+import ./shipment { Conclusion, Details, Marked, Record, Shipment }
+import ./state { State }
 
 pub data Listed {
   key id: Text,
@@ -55,7 +56,7 @@ export query list(user: User, db: State) -> List<Listed> {
       reference: saved.details.reference,
       mentions: saved.mentions,
       recorded_at: saved.latest.at,
-      has_changed: today != saved.latest.conclusion,
+      has_changed: has_changed(db, saved.latest, today),
       today,
     }
   })
@@ -79,7 +80,7 @@ export query page(user: User, db: State, id: Text) -> ShipmentPage {
     latest: saved.latest,
     earlier: saved.earlier,
     report: checks.report_on(db, user, saved.mentions),
-    has_changed: today != saved.latest.conclusion,
+    has_changed: has_changed(db, saved.latest, today),
     today,
   }
 }
@@ -135,11 +136,14 @@ export mutation record_today(
   claim if succeeds and user.id == tx.user_id and shipment_at(old db, user.id, id) is some(was) {
     shipment_at(db, user.id, id) is some(now)
       and (now.details, now.mentions) == (was.details, was.mentions)
-      and now.latest.at == if is_flagged(old db, was) { tx.now } else { was.latest.at }
       and now.latest.conclusion == seen.value
+      and seen.value == conclude(old db, was.mentions)
       and not is_flagged(old db, now)
-      and now.earlier
-        == if is_flagged(old db, was) { was.earlier + [was.latest] } else { was.earlier }
+      and if was.latest.conclusion == seen.value {
+        now == was
+      } else {
+        now.latest.at == tx.now and now.earlier == was.earlier + [was.latest]
+      }
   }
 
   claim if succeeds { changes_only(old db, db, tx.user_id, id) }
@@ -166,13 +170,42 @@ export mutation delete(user: User, edit db: State, edit tx: Tx, id: Text, seen: 
 fn conclude(db: State, mentions: [Mention]) -> Conclusion {
   claim result.finding == checks.finding_for(db, mentions)
   claim every species: Text {
-    result.marked.has(species) == (result.finding.offered.has(species) and db.marks.has(species))
+    result.marked_species().has(species)
+      == (result.finding.offered.has(species) and db.marks.has(species))
   }
 
-  claim result.finding.is_in_order() and is_alphabetical(result.marked)
+  claim every it in result.marked {
+    it.concern is not none and it.concern == concern_of(db, it.species)
+  }
+
+  claim result.finding.is_in_order() and is_alphabetical(result.marked_species())
 
   finding = checks.finding_for(db, mentions)
-  Conclusion { marked: finding.offered.filter(species => db.marks.has(species)), finding }
+  marked = finding.offered
+    .filter(species => db.marks.has(species))
+    .map(species => Marked { species, concern: db.marks.get(species)?.caution.concern })
+
+  Conclusion { finding, marked }
+}
+
+fn has_changed(db: State, recorded: Record, today: Conclusion) -> Bool {
+  // Whatever was recorded, she is never left to rely on a concern that's no longer the species'.
+  claim result or every it in recorded.conclusion.marked {
+    it.concern is none or it.concern == concern_of(db, it.species)
+  }
+
+  was = recorded.conclusion
+  if was.finding != today.finding or was.marked_species() != today.marked_species() { return true }
+  was.marked.any(it => {
+    mark = db.marks.get(it.species) else return true
+
+    // An old result doesn't say which concern she saw, so any later edit may have changed it.
+    if it.concern is some(seen) {
+      mark.caution.concern != seen
+    } else {
+      mark.stamp.at > recorded.at
+    }
+  })
 }
 
 fn save(edit db: State, tx: Tx, id: Str, take saved: Shipment) {
@@ -185,7 +218,7 @@ spec fn changes_only(before: State, after: State, owner_id: Text, id: Text) -> B
 }
 
 spec fn is_flagged(db: State, saved: Shipment) -> Bool {
-  saved.latest.conclusion != conclude(db, saved.mentions)
+  has_changed(db, saved.latest, conclude(db, saved.mentions))
 }
 
 // It's none if the species isn't marked.
@@ -200,9 +233,42 @@ pub proof fn flagged_exactly_when_changed(then: State, now: State, saved: Shipme
     == (not recorded.says_the_same_as(checks.finding_for(now, saved.mentions))
       or any species in recorded.offered { concern_of(then, species) != concern_of(now, species) })
 
-  (was, today) = (conclude(then, saved.mentions), conclude(now, saved.mentions))
-  matching.findings_have_one_form(was.finding, today.finding)
-  if every species: Text { was.marked.has(species) == today.marked.has(species) } {
-    one_alphabetical_order(was.marked, today.marked)
+  (was, today) = (saved.latest.conclusion, conclude(now, saved.mentions))
+  conclusions_have_one_form(was, today)
+  prove every it in was.marked { recorded.offered.has(it.species) }
+  prove (any it in was.marked { it.concern != concern_of(now, it.species) })
+    == any species in was.marked_species() { concern_of(then, species) != concern_of(now, species) }
+}
+
+// The same, for a result that was recorded before concerns were kept.
+pub proof fn old_result_is_flagged_by_date(then: State, now: State, saved: Shipment) {
+  require saved.latest.conclusion.finding == checks.finding_for(then, saved.mentions)
+  require saved.latest.conclusion.marked_species()
+    == conclude(then, saved.mentions).marked_species()
+  require every it in saved.latest.conclusion.marked { it.concern is none }
+
+  spec recorded = checks.finding_for(then, saved.mentions)
+  claim is_flagged(now, saved)
+    == (not recorded.says_the_same_as(checks.finding_for(now, saved.mentions))
+      or any species in recorded.offered {
+        then.marks.has(species) != now.marks.has(species)
+          or (now.marks.row(species) is some(mark) and mark.stamp.at > saved.latest.at)
+      })
+
+  conclusions_have_one_form(saved.latest.conclusion, conclude(now, saved.mentions))
+}
+
+proof fn conclusions_have_one_form(one: Conclusion, other: Conclusion) {
+  require one.finding.is_in_order() and is_alphabetical(one.marked_species())
+  require other.finding.is_in_order() and is_alphabetical(other.marked_species())
+  claim (one.finding == other.finding) == one.finding.says_the_same_as(other.finding)
+  claim one.marked_species() == other.marked_species() or any species: Text {
+    one.marked_species().has(species) != other.marked_species().has(species)
+  }
+
+  matching.findings_have_one_form(one.finding, other.finding)
+  (ones, others) = (one.marked_species(), other.marked_species())
+  if every species: Text { ones.has(species) == others.has(species) } {
+    one_alphabetical_order(ones, others)
   }
 }

@@ -3,9 +3,9 @@ import server/scenarios { TestClient, kill, start, wait }
 import ./account { joined, signed_in }
 import ./checks { offered, team, type_line }
 import ./main { play }
+import ./mark { Caution }
 import ./marks { ask_for_permit }
 import ./people { invited }
-import ./state { Caution }
 import ./usages { many_species }
 
 with scenarios
@@ -123,7 +123,7 @@ test "a shipment is flagged when a mark or a usage changes its result" with test
       == ["1 species fits both names", "3 species fit the one recognized name"]
     expect tab.texts(css(".records p")) == [
       "Khaya ivorensis",
-      "Extra checks: Khaya ivorensis",
+      "Extra checks: Khaya ivorensis (CITES-listed)",
       "Khaya anthotheca, Khaya ivorensis, Khaya senegalensis",
       "Unknown: “Dubini” (permit, Ghana)",
     ]

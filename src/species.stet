@@ -4,8 +4,9 @@ import extra/data_table { Query, ServerPage }
 import server/backend { User }
 import ../share/spelling { has_every_word, search_words }
 import ./dictionary { Sense }
+import ./mark { Concern }
 import ./marks { ShownMark }
-import ./state { Concern, State }
+import ./state { State }
 import ./table_queries { checked_values, first_order }
 import ./usages { read_species }
 

@@ -4,9 +4,10 @@ import server/members
 import server/private_rows { Private }
 import server/saved_state
 import server/store
+import ./mark { Mark }
 import ./roles { Role }
 import ./shipment { Shipment }
-import ./usage { Reason, Stamp, Usage }
+import ./usage { Usage }
 import ./usage_rules
 
 // A form shows the message that follows each `where`.
@@ -29,13 +30,6 @@ pub UsageIndexes is store.Indexes<Text, Usage> {
     if usage.status is :waiting { @waiting_since.add(usage.author.at) }
   }
 }
-
-pub type Concern = cites | threatened | restricted | lookalike | other
-
-// Why a species needs extra checks, and what they are.
-pub data Caution { concern: Concern, advice: Reason }
-
-pub data Mark { caution: Caution, stamp: Stamp }
 
 // Everyone who is signed in may see all but the shipments.
 pub type State {

@@ -1,5 +1,6 @@
 // These tests break each rule in `State.rules` on purpose. The mutations never do, so nothing else
 // would notice if a rule were weakened or removed.
+import ./mark { Caution }
 import ./matching
 import ./shipment { Conclusion, Details, Record }
 import ./usage { Entry, Objection, Stamp, Status }

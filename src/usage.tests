@@ -1,15 +1,14 @@
 // Two spellings of a Term are the same wherever names or regions are compared.
 import test_tabs { css }
 import extra/data_table { Query }
-import server/scenarios { TestClient, anonymous, checkpoint }
+import server/scenarios { TestClient }
 import ../share/papers { Mention }
 import ../share/spelling { Written }
-import ./account { joined, mailed_code, signed_in }
+import ./account { joined, old_account }
 import ./checks { Report, Team, offered, type_line, verdict }
 import ./dictionary
 import ./main { play }
 import ./matching { Finding, Pair }
-import ./reset
 import ./review { specialist }
 import ./species
 import ./suggestions
@@ -171,18 +170,10 @@ test "every query takes a name or a region for its bare letters" (name: Written,
 // Lot 7, with White oak (U.S.A.) and Mongolian oak (Russia).
 const old_store = embed "old_store/"
 
-// A scene can't check a password that the built server hashed, so this sets it again.
-fn old_admin() -> TestClient {
-  since = checkpoint()
-  anonymous().send(Server.reset.send_link("admin@example.com"))
-  anonymous().send(Server.reset.set_password(mailed_code("admin", since), "a-password"))
-  signed_in("admin")
-}
-
 test "an old shipment whose names now clash is flagged, and keeps its recorded result"
     with test_tabs {
   play(files: old_store, () => {
-    tab = old_admin().open_tab("/shipments")
+    tab = old_account("admin").open_tab("/shipments")
     expect tab.texts(css("tbody .row-link")) == ["Lot 7"]
     expect tab.texts(css("tbody .badge")) == ["Changed"]
     tab.click("Lot 7")
@@ -195,14 +186,14 @@ test "an old shipment whose names now clash is flagged, and keeps its recorded r
 
 test "an old usage is found by any spelling, and keeps its words" {
   play(files: old_store, () => {
-    evidence = report(old_admin(), [("Ohia", "Hawaii")]).readings[0].evidence
+    evidence = report(old_account("admin"), [("Ohia", "Hawaii")]).readings[0].evidence
     expect evidence.map(it => "{it.entry.name} in {it.entry.region}") == ["ʻŌhiʻa in Hawaiʻi"]
   })
 }
 
 test "an old usage with just ™ for its name or region doesn't stand for a blank one" {
   play(files: old_store, () => {
-    admin = old_admin()
+    admin = old_account("admin")
     lines: [(Str, Str)] = [("...", "USA"), ("™", "USA"), ("Teak", ""), ("Teak", "™")]
     expect report(admin, lines).finding == Finding { ..nothing, unknown: [0, 1, 2, 3] }
     expect admin.send(Server.dictionary.name_page("™")).usages.map(it => it.entry.name) == ["™"]
@@ -211,7 +202,7 @@ test "an old usage with just ™ for its name or region doesn't stand for a blan
 
 test "an old usage with just ™ for its name or region gives an unknown name no false lead" {
   play(files: old_store, () => {
-    readings = report(old_admin(), [("...", "USA"), ("Teak", "")]).readings
+    readings = report(old_account("admin"), [("...", "USA"), ("Teak", "")]).readings
     expect readings.map(reading => reading.known_regions.join(", ")) == ["", "Viet Nam"]
     expect readings.all(reading => reading.evidence.is_empty())
   })

@@ -3,8 +3,8 @@ import calls
 import editing { Draft }
 import icons { Icon }
 import widgets/dialog
+import ../../src/mark { Caution, Concern }
 import ../../src/marks { ShownMark }
-import ../../src/state { Caution, Concern }
 import ./layout { Field }
 import ./species_parts { concern_title }
 

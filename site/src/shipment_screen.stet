@@ -12,6 +12,7 @@ import ./layout { Shell }
 import ./paper_lines
 import ./report { ReportView }
 import ./shipment_forms { DetailsDialog }
+import ./species_parts { concern_title }
 import ./verdict { Clashes, headline, outcome_of }
 
 view ShipmentScreen(id: Text) at "/shipments/{id}" in Shell {
@@ -105,7 +106,16 @@ view RecordItem(record: Record, mentions: [Mention]) {
       <h3>{headline(@finding, mentions.size)}</h3>
       if outcome_of(@finding) is :clashes { <Clashes finding={@finding} mentions={mentions}/> }
       if not @finding.offered.is_empty() { <p><i>{@finding.offered.join(", ")}</i></p> }
-      if not @marked.is_empty() { <p>"Extra checks: " <i>{@marked.join(", ")}</i></p> }
+      if not @marked.is_empty() {
+        <p>
+          "Extra checks: "
+          for i, it in @marked key i {
+            if i > 0 { ", " }
+            <i>{it.species}</i>
+            if it.concern is some(concern) { " ({concern_title(concern)})" }
+          }
+        </p>
+      }
       for at in @finding.unknown { <p>"Unknown: {mentions[at].caption()}"</p> }
     </div>
     <span class="muted">{locale.date_time(record.at)}</span>

@@ -1,7 +1,7 @@
 // How a species and its mark are shown on any screen.
 import icons { Icon }
+import ../../src/mark { Concern }
 import ../../src/marks { ShownMark }
-import ../../src/state { Concern }
 import ./usage_card { signed }
 
 pub table concern_title(concern: Concern) -> Str {

@@ -1,8 +1,8 @@
 // The list of species, and each one's own page.
 import extra/data_table { Column, DataTable, FilterOption, Query }
 import ../../src/dictionary { Sense }
+import ../../src/mark { Concern }
 import ../../src/species { SpeciesRow }
-import ../../src/state { Concern }
 import ./layout { Shell }
 import ./mark_forms { AddMarkButton, MarkButtons }
 import ./species_parts { concern_title, ConcernBadge, MarkNotice, SpeciesList }

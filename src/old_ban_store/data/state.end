@@ -1,0 +1,2 @@
+
+712300135 17616 30 2 4997
