@@ -6,7 +6,7 @@ import server/scenarios { Reply, TestClient, kill, start }
 import ../share/papers { Mention }
 import ./account { signed_in }
 import ./main { play }
-import ./mark { Caution }
+import ./mark { Caution, Concern }
 import ./matching { Finding, Pair }
 import ./people { invited }
 import ./roles { Role }
@@ -33,6 +33,13 @@ table Tree | latin: Str {
   rubra    | "Quercus rubra"
 }
 
+// A mark's words. The last two differ only in their advice.
+table Alert | concern: Concern | advice: Str {
+  mistaken  | :lookalike       | "Take a sample."
+  banned    | :restricted      | "Take a sample."
+  seized    | :restricted      | "Hold the lot."
+}
+
 data Line { trade: Trade, is_odd: Bool }
 data Words { line: Line, trees: (Tree, Tree) }
 type Papers = List<Line> where 1 <= it.size <= 3
@@ -47,7 +54,8 @@ type Action =
   | approve(Pick)
   | send_back(Pick)
   | retire(Pick)
-  | mark(Tree)
+  | mark(Tree, Alert)
+  | edit_mark(Tree, Alert)
   | unmark(Tree)
   | save(Papers)
   | record(Pick)
@@ -80,6 +88,8 @@ fn Words.proposal(self) -> Proposal {
   Proposal { name, region, species, source }
 }
 
+fn Alert.caution(self) -> Caution { Caution { concern: @concern, advice: @advice } }
+
 fn latin(trees: [Tree]) -> List<Text> { trees.map(tree => Text(tree.latin)) }
 
 // ## The model
@@ -98,7 +108,7 @@ data ModelShipment {
 data Model {
   is_sue_specialist: Bool = true,
   usages: List<ModelUsage> = [],
-  marked: List<Tree> = [],
+  marked: Map<Tree, Alert> = Map(),
   shipments: List<ModelShipment> = [],
 }
 
@@ -131,9 +141,12 @@ fn Model.conclude(self, papers: Papers) -> Conclusion {
     finding: Finding { offered: latin(offered), unknown, clashes, clashing_group },
     marked: offered
       .filter(tree => @marked.has(tree))
-      .map(tree => Marked { species: tree.latin, concern: :cites }),
+      .map(tree => Marked { species: tree.latin, concern: @marked[tree].concern }),
   }
 }
+
+// What a specialist's page would send back. If there's no mark, that page is out of date.
+fn Model.alert(self, tree: Tree) -> Alert { @marked.get(tree) else :mistaken }
 
 // A pick counts back from the newest.
 fn position(pick: Pick, size: Int) -> Int { size - 1 - pick % size }
@@ -151,13 +164,19 @@ fn Model.apply(edit self, shown: Model, step: Step, new_id: Str) -> Bool {
         next_stage(step.action, @usages[at].stage, is_author, @is_specialist(who)) else return false
       if step.action is :reword(_, words) { @usages[at].words = words }
     }
-    :mark(tree) => {
+    :mark(tree, alert) => {
       if not @is_specialist(who) or @marked.has(tree) { return false }
-      @marked.push(tree)
+      @marked[tree] = alert
+    }
+    :edit_mark(tree, alert) => {
+      if not @is_specialist(who) or @marked.get(tree) != shown.alert(tree) { return false }
+      @marked[tree] = alert
     }
     :unmark(tree) => {
       if not @is_specialist(who) { return false }
-      @marked.retain(other => other != tree)
+      was = @marked.get(tree) else return true
+      if was != shown.alert(tree) { return false }
+      _ = @marked.swap_remove(tree)
     }
     :save(papers) => @shipments.push(ModelShipment {
       id: new_id,
@@ -241,7 +260,6 @@ fn Office.new() -> Office {
   Office { clients: [ann, sam, sue, signed_in("admin")], id_of_sue }
 }
 
-const caution = Caution { concern: :cites, advice: "Ask for the permit." }
 const lot_7 = Details { reference: "Lot 7", note: "" }
 
 fn Model.usage(self, pick: Pick) -> read ModelUsage { @usages[position(pick, @usages.size)] }
@@ -266,8 +284,13 @@ fn Office.post(self, shown: Model, step: Step) -> Reply {
     :approve(pick) => client.post_call(Server.review.approve(shown.seen(pick)))
     :send_back(pick) => client.post_call(Server.review.send_back(shown.seen(pick), "Unsourced"))
     :retire(pick) => client.post_call(Server.review.retire(shown.seen(pick), "Outdated"))
-    :mark(tree) => client.post_call(Server.marks.add(tree.latin, caution))
-    :unmark(tree) => client.post_call(Server.marks.remove(tree.latin, Seen.of(caution)))
+    :mark(tree, alert) => client.post_call(Server.marks.add(tree.latin, alert.caution()))
+    :edit_mark(tree, alert) => {
+      change = Edit.of(shown.alert(tree).caution(), alert.caution())
+      client.post_call(Server.marks.reword(tree.latin, change))
+    }
+    :unmark(tree) =>
+      client.post_call(Server.marks.remove(tree.latin, Seen.of(shown.alert(tree).caution())))
     :save(papers) => client.post_call(Server.shipments.add(papers.map(it => it.mention()), lot_7))
     :record(pick) => {
       today = Seen.of(shown.conclude(shown.shipment(pick).papers))
@@ -425,6 +448,28 @@ test "any two changes to a usage at once agree with the model" with scenarios {
         office.add_usage(edit model, :ann, stage)
         office.play_round(edit model, [first, second])
       }
+    }
+  })
+}
+
+test "any two changes to an offered species' mark at once, beside a recording, agree with the model"
+    with scenarios {
+  set_time_limit(5m)
+  play(() => {
+    office = Office()
+    var model = office.start_work([(:alba, :nigra), (:alba, :rubra), (:alba, :alba)])
+    actions = Alert.all.map(alert => Action.edit_mark(:alba, alert))
+      + [Action.mark(:alba, :banned), :unmark(:alba)]
+    first = each(actions)
+    for second in actions {
+      office.play_step(edit model, :sam, :unmark(:alba))
+      office.play_step(edit model, :ann, :record(0))
+      office.play_step(edit model, :sam, :mark(:alba, :banned))
+      office.play_round(edit model, [
+        Step { who: :sam, action: first },
+        Step { who: :sue, action: second },
+        Step { who: :ann, action: :record(0) },
+      ])
     }
   })
 }
