@@ -7,3 +7,11 @@ pub type Concern = cites | threatened | restricted | lookalike | other
 pub data Caution { concern: Concern, advice: Reason }
 
 pub data Mark { caution: Caution, stamp: Stamp }
+
+pub type MarkChange = saved(Caution) | removed(concern: Concern, reason: Reason)
+
+// One adding, edit or removal, in the history of a species' mark.
+pub data MarkEntry { change: MarkChange, stamp: Stamp }
+
+// While a mark stands, it's the newest entry in its own history.
+pub fn Mark.entry(self) -> MarkEntry { MarkEntry { change: :saved(@caution), stamp: @stamp } }

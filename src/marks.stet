@@ -3,10 +3,10 @@ import calls { Edit, Seen }
 import server/backend { Tx, User }
 import ../share/spelling
 import ./access
-import ./mark { Caution, Mark }
+import ./mark { Caution, Mark, MarkChange, MarkEntry }
 import ./showing { Signature }
 import ./state { State }
-import ./usage { Stamp }
+import ./usage { Reason, Stamp }
 import ./usages { read_species }
 
 pub data ShownMark { key species: Text, caution: Caution, by: Signature }
@@ -19,6 +19,16 @@ pub fn mark_of(db: State, species: Str) -> ShownMark? {
 
   mark = try db.marks.get(species)
   ShownMark { species, caution: mark.caution, by: Signature(db, mark.stamp) }
+}
+
+pub data ShownEntry { change: MarkChange, by: Signature }
+
+// The newest comes first.
+pub fn history_of(db: State, species: Str) -> List<ShownEntry> {
+  var entries = db.past_marks.all().under(species).values()
+  if db.marks.get(species) is some(mark) { entries.push(mark.entry()) }
+  entries.reversed()
+    .map(entry => ShownEntry { change: entry.change, by: Signature(db, entry.stamp) })
 }
 
 export query marked_species(_user: User, db: State) -> List<Text> { db.marks.all().keys() }
@@ -55,11 +65,19 @@ export mutation reword(
   saved =
     access.mark_to_change(db, tx, species) else fail calls.not_found("That mark has been removed.")
   caution = change.over(saved.caution)
-  if caution != saved.caution { save(edit db, tx, species, caution) }
+  if caution == saved.caution { return caution }
+  add_to_past(edit db, species, saved.entry())
+  save(edit db, tx, species, caution)
   caution
 }
 
-export mutation remove(edit db: State, edit tx: Tx, species: Text, seen: Seen<Caution>) {
+export mutation remove(
+  edit db: State,
+  edit tx: Tx,
+  species: Text,
+  seen: Seen<Caution>,
+  reason: Reason,
+) {
   // No other species loses its mark, and this one only if it reads as it did on her screen.
   claim if succeeds {
     not db.marks.has(species)
@@ -69,9 +87,19 @@ export mutation remove(edit db: State, edit tx: Tx, species: Text, seen: Seen<Ca
 
   saved = access.mark_to_change(db, tx, species) else return
   seen.check_unchanged(saved.caution)
+  add_to_past(edit db, species, saved.entry())
+  add_to_past(edit db, species, MarkEntry {
+    change: :removed(saved.caution.concern, reason),
+    stamp: Stamp { user_id: tx.user_id, at: tx.now },
+  })
+
   db.marks.remove(species)
 }
 
 fn save(edit db: State, tx: Tx, species: Str, caution: Caution) {
   db.marks.put(species, Mark { caution, stamp: Stamp { user_id: tx.user_id, at: tx.now } })
+}
+
+fn add_to_past(edit db: State, species: Str, entry: MarkEntry) {
+  db.past_marks.insert((species, db.past_marks.count_under(species)), entry)
 }

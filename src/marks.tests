@@ -28,6 +28,7 @@ test "a specialist marks a species, edits the mark and removes it" with test_tab
     expect tab.texts(css(".mark > p")) == ["Take a sample."]
     expect tab.is_visible("Marked by sam on Mar 1, 2027")
     tab.click("Remove the mark")
+    tab.type("Reason", "Entered by mistake")
     tab.click("Remove it")
     expect tab.count(css(".mark")) == 0
   })
@@ -99,8 +100,9 @@ test "neither an auditor nor an admin can touch a mark" {
     expect bo.send(Server.marks.add("Toona ciliata", take_a_sample)) fails e
       and e.kind is :forbidden
     expect bo.send(Server.marks.reword("Dalbergia nigra", change)) fails e and e.kind is :forbidden
-    expect bo.send(Server.marks.remove("Dalbergia nigra", Seen.of(ask_for_permit))) fails e
-      and e.kind is :forbidden
+    expect bo.send(
+      Server.marks.remove("Dalbergia nigra", Seen.of(ask_for_permit), "Lifted")
+    ) fails e and e.kind is :forbidden
   })
 }
 
@@ -113,8 +115,9 @@ test "a specialist whose screen is behind doesn't undo another's mark" {
     _ = sam.send(Server.marks.reword(name, Edit.of(ask_for_permit, take_a_sample)))
     late_edit = Edit.of(ask_for_permit, Caution { ..ask_for_permit, advice: "Ask twice." })
     expect sue.send(Server.marks.reword(name, late_edit)) fails _
-    expect sue.send(Server.marks.remove(name, Seen.of(ask_for_permit))) fails e
+    expect sue.send(Server.marks.remove(name, Seen.of(ask_for_permit), "Lifted")) fails e
       and e.code == "changed_elsewhere"
     expect sue.send(Server.species.page(name)).mark?.caution == take_a_sample
+    expect sue.send(Server.species.page(name)).history.size == 2
   })
 }

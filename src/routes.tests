@@ -289,8 +289,9 @@ fn Office.post(self, shown: Model, step: Step) -> Reply {
       change = Edit.of(shown.alert(tree).caution(), alert.caution())
       client.post_call(Server.marks.reword(tree.latin, change))
     }
-    :unmark(tree) =>
-      client.post_call(Server.marks.remove(tree.latin, Seen.of(shown.alert(tree).caution())))
+    :unmark(tree) => client.post_call(
+      Server.marks.remove(tree.latin, Seen.of(shown.alert(tree).caution()), "Lifted")
+    )
     :save(papers) => client.post_call(Server.shipments.add(papers.map(it => it.mention()), lot_7))
     :record(pick) => {
       today = Seen.of(shown.conclude(shown.shipment(pick).papers))

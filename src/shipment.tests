@@ -80,7 +80,7 @@ test "a new export ban flags a shipment, and each recorded result says which con
 test "a mark that's removed and added again with another concern flags a shipment" {
   play(() => {
     people = kosso_team()
-    people.tia.send(Server.marks.remove(kosso, Seen.of(easily_mistaken)))
+    people.tia.send(Server.marks.remove(kosso, Seen.of(easily_mistaken), "Outdated"))
     people.tia.send(Server.marks.add(kosso, Caution { ..easily_mistaken, concern: :restricted }))
     expect is_flagged(people.ann.open_tab("/"))
   })

@@ -172,7 +172,7 @@ test "both screens flag a mark that's lost, but not one that's reworded or put b
     ask_twice = Caution { ..ask_for_permit, advice: "Ask twice." }
     _ = people.sam.send(Server.marks.reword(name, Edit.of(ask_for_permit, ask_twice)))
     expect not is_shown_as_changed(tab)
-    people.sam.send(Server.marks.remove(name, Seen.of(ask_twice)))
+    people.sam.send(Server.marks.remove(name, Seen.of(ask_twice), "Lifted"))
     expect is_shown_as_changed(tab)
     people.sam.send(Server.marks.add(name, ask_for_permit))
     expect not is_shown_as_changed(tab)

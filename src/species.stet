@@ -5,7 +5,7 @@ import server/backend { User }
 import ../share/spelling { has_every_word, search_words }
 import ./dictionary { Sense }
 import ./mark { Concern }
-import ./marks { ShownMark }
+import ./marks { ShownEntry, ShownMark }
 import ./state { State }
 import ./table_queries { checked_values, first_order }
 import ./usages { read_species }
@@ -40,7 +40,12 @@ export query list(_user: User, db: State, query: Query) -> ServerPage<SpeciesRow
   query.page_of(found)
 }
 
-pub data SpeciesPage { name: Text, mark: ShownMark?, senses: List<Sense> }
+pub data SpeciesPage {
+  name: Text,
+  mark: ShownMark?,
+  history: List<ShownEntry>,
+  senses: List<Sense>,
+}
 
 export query page(_user: User, db: State, species: Text) -> SpeciesPage {
   name = read_species(species)
@@ -48,6 +53,7 @@ export query page(_user: User, db: State, species: Text) -> SpeciesPage {
   SpeciesPage {
     name,
     mark: marks.mark_of(db, name),
+    history: marks.history_of(db, name),
     senses: senses.filter(sense => sense.species.has(name)),
   }
 }

@@ -4,7 +4,7 @@ import server/members
 import server/private_rows { Private }
 import server/saved_state
 import server/store
-import ./mark { Mark }
+import ./mark { Mark, MarkEntry }
 import ./roles { Role }
 import ./shipment { Shipment }
 import ./usage { Usage }
@@ -38,6 +38,10 @@ pub type State {
   pub usages: store.Table<Text, Usage, store.InMemory, UsageIndexes> = store.Table(),  // by id
   pub marks: store.Table<Text, Mark> = store.Table(),                                  // by species
 
+  // Each species' history of marks, apart from the one that stands. The keys are the species and a
+  // number, which counts up from 0.
+  pub past_marks: store.Table<(Text, Int), MarkEntry> = store.Table(),
+
   // By their owner and their id.
   pub shipments: store.Table<(Text, Text), Private<Shipment>> = store.Table(),
 }
@@ -65,7 +69,7 @@ pub State is saved_state.Stored {
   // This runs after every change, whichever mutation, job or sign-up made it. If a rule is broken,
   // nothing is saved.
   fn rules(before: State, after: State, edit tx: saved_state.Tx) {
-    State { names, usages, marks, shipments } = after
+    State { names, usages, marks, past_marks: _, shipments } = after
 
     only_own_name = names.all_changes(before.names, (member_id, _, _) => member_id == tx.user_id)
     tx.guard_rule(

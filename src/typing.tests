@@ -21,6 +21,7 @@ type Place =
   | reason
   | new_mark
   | old_mark
+  | removal
 
 fn open_lot_7(people: Team) -> BrowserTab {
   mention = Mention { paper: :label, name: "Iroko", region: "Ghana" }
@@ -71,6 +72,12 @@ fn Place.open(self, people: Team) -> (BrowserTab, List<Text>) {
       tab.visit("/species/Khaya%20ivorensis")
       tab.click("Edit the mark")
       ["What should an auditor check?"]
+    }
+    :removal => {
+      people.sam.send(Server.marks.add("Khaya ivorensis", ask_for_permit))
+      tab.visit("/species/Khaya%20ivorensis")
+      tab.click("Remove the mark")
+      ["Reason"]
     }
   }
 

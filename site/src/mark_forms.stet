@@ -6,6 +6,7 @@ import widgets/dialog
 import ../../src/mark { Caution, Concern }
 import ../../src/marks { ShownMark }
 import ./layout { Field }
+import ./reason_dialog { ReasonDialog }
 import ./species_parts { concern_title }
 
 pub view AddMarkButton(species: Str = "") {
@@ -40,20 +41,27 @@ view AddMarkDialog(species: Str, on.close) {
 pub view MarkButtons(mark: ShownMark) {
   live decision = calls.deciding_on(mark.caution)
   var is_editing = false
-
-  fn remove() {
-    question = "Stop asking for extra checks on {mark.species}?"
-    if await dialog.confirm(question, accept: "Remove it", is_destructive: true) {
-      await Server.marks.remove(mark.species, @decision.seen)
-    }
-  }
+  var is_removing = false
 
   <div class="row">
     <button class="small" on.click={@is_editing = true}>"Edit the mark"</button>
-    <button class="small ghost" on.click={await remove()}>"Remove the mark"</button>
+    <button class="small ghost" on.click={@is_removing = true}>"Remove the mark"</button>
   </div>
   if @is_editing {
     <EditMarkDialog mark={mark} on.close={@is_editing = false}/>
+  }
+  if @is_removing {
+    <ReasonDialog
+      label="Remove this mark?"
+      verb="Remove"
+      title="the mark on {mark.species}"
+      effect="Checks will stop showing it, but it will stay in this species' history."
+      on.close={@is_removing = false}
+      on.give={
+        await Server.marks.remove(mark.species, @decision.seen, value)
+        @is_removing = false
+      }
+    />
   }
 }
 

@@ -5,8 +5,8 @@ import icons { Icon }
 import widgets/dialog
 import ../../src/review
 import ../../src/showing { ShownUsage, Wording }
-import ../../src/usage { Reason }
 import ../../src/usages
+import ./reason_dialog { ReasonDialog }
 
 table Objection | verb: Str | effect: Str {
   send_back     | "Return"  | "Its author can correct it and send it again."
@@ -53,8 +53,10 @@ pub view UsageButtons(usage: ShownUsage) {
   </footer>
   if @objection is some(objection) {
     <ReasonDialog
-      objection={objection}
+      label="{objection.verb} this usage?"
+      verb={objection.verb}
       title={@title}
+      effect={objection.effect}
       on.close={@objection = none}
       on.give={
         match objection {
@@ -65,19 +67,4 @@ pub view UsageButtons(usage: ShownUsage) {
       }
     />
   }
-}
-
-view ReasonDialog(objection: Objection, title: Str, on.give: Reason, on.close) {
-  fn give(reason: Reason) { await on.give(reason) }
-
-  <dialog.Dialog aria-label="{objection.verb} this usage?" on.close={on.close()}>
-    <form on.submit={await give(form)}>
-      <hgroup><h2>"{objection.verb} {title}?"</h2><p>{objection.effect}</p></hgroup>
-      <div><label>"Reason" <textarea name="reason" required autofocus></textarea></label></div>
-      <footer>
-        <button class="danger">"{objection.verb} it"</button>
-        <button type="button" on.click={on.close()}>"Cancel"</button>
-      </footer>
-    </form>
-  </dialog.Dialog>
 }
