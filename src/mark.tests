@@ -1,11 +1,17 @@
 // Each species has a history of its mark.
 import calls { Seen }
 import json
+import test_tabs { BrowserTab, css }
 import extra/data_table { Query }
-import server/scenarios { TestClient, kill, start }
+import server/scenarios { TestClient, kill, move_clock, start, wait }
+import ./account { old_account }
+import ./checks { offered, type_line }
 import ./main { play }
 import ./marks
-import ./shipment { blackwood, easily_mistaken, edit_mark, kosso, kosso_team }
+import ./shipment {
+  blackwood, easily_mistaken, edit_mark, is_flagged, kosso, kosso_team, old_ban_store,
+  old_mark_store,
+}
 import ./species
 
 with scenarios
@@ -80,5 +86,114 @@ test "a species whose name begins with another's has a history of its own" {
     people.tia.send(Server.marks.add(shorter, easily_mistaken))
     edit_mark(people.tia, shorter, concern: :cites)
     expect history(people.ann, shorter).size == 2 and history(people.ann, kosso).size == 2
+  })
+}
+
+// Each entry's heading, words and date.
+fn shown_history(tab: BrowserTab) -> List<Text> {
+  tab.visit("/species/Pterocarpus%20erinaceus")
+  tab.texts(css(".history :is(h3, p, .muted)")).map(text => text.replace("\u{202f}", " "))
+}
+
+fn remove_by_form(tab: BrowserTab, reason: Str) {
+  tab.click("Remove the mark")
+  tab.type("Reason", reason)
+  tab.click("Remove it")
+}
+
+test "an auditor whose shipment is flagged can read who lifted its mark, and why" with test_tabs {
+  play(() => {
+    people = kosso_team()
+    move_clock(1h)
+    office = people.tia.open_tab("/species/Pterocarpus%20erinaceus")
+    remove_by_form(office, "x".repeat(501))
+    expect office.is_visible("Give a reason, in up to 500 characters.")
+    office.type("Reason", "Told apart by the new key")
+    office.click("Remove it")
+    expect office.count(css(".mark, dialog[open]")) == 0
+
+    tab = people.ann.open_tab("/")
+    type_line(tab, 1, "Kosso", "Ghana")
+    expect offered(tab) == [kosso] and tab.count(css(".mark, .mark-icon")) == 0
+    expect is_flagged(tab)
+    expect shown_history(tab) == [
+      "Removed by tia: Easily mistaken",
+      "Reason: Told apart by the new key",
+      "Mar 1, 2027, 10:00 AM",
+      "Marked by sam: Easily mistaken",
+      "Check the end grain",
+      "Mar 1, 2027, 9:00 AM",
+    ]
+
+    people.sam.send(Server.marks.add(kosso, Caution { concern: :restricted, advice: "Hold it" }))
+    expect is_flagged(tab)
+    expect shown_history(tab).size == 9
+    expect tab.texts(css(".history h3"))[0] == "Marked by sam: Logging or export ban"
+  })
+}
+
+test "a concern that's changed and changed back leaves two edits" with test_tabs {
+  play(() => {
+    people = kosso_team()
+    edit_mark(people.tia, kosso, concern: :threatened)
+    edit_mark(people.tia, kosso, concern: :lookalike)
+    tab = people.ann.open_tab("/species/Pterocarpus%20erinaceus")
+    expect tab.texts(css(".history h3")) == [
+      "Edited by tia: Easily mistaken",
+      "Edited by tia: Threatened",
+      "Marked by sam: Easily mistaken",
+    ]
+
+    tab.click(blackwood)
+    expect tab.is_visible("No mark is on record for this species.")
+  })
+}
+
+test "a removal's reason isn't offered again for the next one" with test_tabs {
+  play(() => {
+    people = kosso_team()
+    tab = people.tia.open_tab("/species/Pterocarpus%20erinaceus")
+    remove_by_form(tab, "Entered by mistake")
+    people.sam.send(Server.marks.add(kosso, easily_mistaken))
+    wait(20s)
+    if each(false, true) { tab.reload() }
+    tab.click("Remove the mark")
+    expect tab.value("Reason") == "" and tab.screen().split_text("Entered by mistake").size == 2
+  })
+}
+
+test "a mark that becomes a ban while she types her reason isn't removed unread" with test_tabs {
+  play(() => {
+    people = kosso_team()
+    tab = people.tia.open_tab("/species/Pterocarpus%20erinaceus")
+    tab.click("Remove the mark")
+    tab.type("Reason", "Told apart by the new key")
+    edit_mark(people.sam, kosso, concern: :restricted)
+    wait(each(0s, 20s))
+    tab.click("Remove it")
+    expect history(people.ann, kosso).map(it => it.0) == ["sam", "sam"]
+    expect tab.value("Reason") == "Told apart by the new key"
+  })
+}
+
+test "an old mark starts its history, with its specialist, words and date" with test_tabs {
+  play(files: old_mark_store, () => {
+    expect shown_history(old_account("ann").open_tab("/"))
+      == ["Marked by sam: Easily mistaken", "Check the end grain", "Jan 8, 2027, 12:33 PM"]
+  })
+}
+
+test "an old mark's entry stays under its removal" with test_tabs {
+  play(files: old_ban_store, () => {
+    tab = old_account("tia").open_tab("/")
+    first: List<Text> = [
+      "Marked by tia: Logging or export ban",
+      "Check the end grain",
+      "Jan 8, 2027, 12:33 PM",
+    ]
+    expect shown_history(tab) == first
+    remove_by_form(tab, "Lifted")
+    expect shown_history(tab)
+      == ["Removed by tia: Logging or export ban", "Reason: Lifted", "Mar 1, 2027, 9:00 AM"] + first
   })
 }

@@ -112,6 +112,7 @@ test "new advice flags nothing, and nor does a mark on a species that isn't offe
     expect not is_flagged(tab)
     edit_mark(tia, blackwood, concern: :cites)
     expect not is_flagged(tab)
+    for name in [kosso, blackwood] { expect tia.send(Server.species.page(name)).history.size == 2 }
   })
 }
 

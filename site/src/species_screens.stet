@@ -5,6 +5,7 @@ import ../../src/mark { Concern }
 import ../../src/species { SpeciesRow }
 import ./layout { Shell }
 import ./mark_forms { AddMarkButton, MarkButtons }
+import ./mark_history { MarkHistory }
 import ./species_parts { concern_title, ConcernBadge, MarkNotice, SpeciesList }
 import ../../src/marks
 
@@ -94,6 +95,7 @@ view SpeciesScreen(name: Text) at "/species/{name}" in Shell {
       <SharedName sense={sense} own={@found.name}/>
     }
   </dl>
+  <MarkHistory entries={@found.history}/>
 }
 
 view SharedName(sense: Sense, own: Str) {
