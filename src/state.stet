@@ -69,7 +69,7 @@ pub State is saved_state.Stored {
   // This runs after every change, whichever mutation, job or sign-up made it. If a rule is broken,
   // nothing is saved.
   fn rules(before: State, after: State, edit tx: saved_state.Tx) {
-    State { names, usages, marks, past_marks: _, shipments } = after
+    State { names, usages, marks, past_marks, shipments } = after
 
     only_own_name = names.all_changes(before.names, (member_id, _, _) => member_id == tx.user_id)
     tx.guard_rule(
@@ -112,6 +112,35 @@ pub State is saved_state.Stored {
       tx.keeps_rule("only a specialist marks a species, in her own name", only_specialists_mark)
     proved require kept_only_specialists_mark
 
+    // A new mark is its own entry, so it's the one that goes that has to be kept.
+    keeps_old_marks = marks.all_changes(before.marks, (species, old_mark, new_mark) => {
+      was = old_mark else return true
+      next = before.past_marks.count_under(species)
+      past_marks.get((species, next)) == was.entry()
+        and (new_mark is not none
+          or is_removal(past_marks.get((species, next + 1)), was, tx.user_id))
+    })
+
+    kept_keeps_old_marks =
+      tx.keeps_rule("a mark that's edited or removed stays in its history", keeps_old_marks)
+    proved require kept_keeps_old_marks
+
+    past_is_fixed = past_marks.all_old_rows(before.past_marks, _ => false)
+    kept_past_is_fixed = tx.keeps_rule("no entry in a history is changed or removed", past_is_fixed)
+    proved require kept_past_is_fixed
+
+    no_other_entries = past_marks.all_changes(before.past_marks, (key, _, _) => {
+      (species, number) = key
+      next = before.past_marks.count_under(species)
+      before.marks.has(species)
+        and marks.get(species) != before.marks.get(species)
+        and (number == next or (number == next + 1 and not marks.has(species)))
+    })
+
+    kept_no_other_entries =
+      tx.keeps_rule("a history only grows by a change to its mark", no_other_entries)
+    proved require kept_no_other_entries
+
     only_own_shipments = shipments.all_changes(before.shipments, (key, _, new_row) => {
       key.0 == tx.user_id and (new_row is none or new_row?.owner == tx.user_id)
     })
@@ -119,4 +148,11 @@ pub State is saved_state.Stored {
     kept_only_own_shipments = tx.keeps_rule("only its owner changes a shipment", only_own_shipments)
     proved require kept_only_own_shipments
   }
+}
+
+fn is_removal(entry: MarkEntry?, removed: Mark, user_id: Str) -> Bool {
+  entry is some(given)
+    and given.change is :removed(concern, _)
+    and concern == removed.caution.concern
+    and given.stamp.user_id == user_id
 }

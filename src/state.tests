@@ -1,6 +1,6 @@
 // These tests break each rule in `State.rules` on purpose. The mutations never do, so nothing else
 // would notice if a rule were weakened or removed.
-import ./mark { Caution }
+import ./mark { Caution, Concern }
 import ./matching
 import ./shipment { Conclusion, Details, Record }
 import ./usage { Entry, Objection, Stamp, Status }
@@ -104,15 +104,67 @@ test "only its author rewords or removes a usage, and only before it's approved"
   expect not may_change(each("ann", "sam"), closed, reworded_or_removed)
 }
 
+fn mark_by(user_id: Str) -> Mark {
+  Mark { caution: Caution { concern: :cites, advice: "Ask" }, stamp: stamp(user_id) }
+}
+
+fn removal_by(user_id: Str, concern: Concern = :cites) -> MarkEntry {
+  MarkEntry { change: :removed(concern, "Lifted"), stamp: stamp(user_id) }
+}
+
+const nigra = "Dalbergia nigra"
+
+// Sam's mark has been replaced by Sue's.
+fn marked_twice() -> State {
+  var state = State {}
+  state.past_marks.put((nigra, 0), mark_by("sam").entry())
+  state.marks.put(nigra, mark_by("sue"))
+  state
+}
+
+// Replaces Sue's mark, or removes it, and adds these entries to the past.
+fn may_change_mark(user_id: Str, to: Mark?, entries: [MarkEntry]) -> Bool {
+  is_allowed(user_id, marked_twice(), after => {
+    if to is some(mark) { after.marks.put(nigra, mark) } else { after.marks.remove(nigra) }
+    for at, entry in entries { after.past_marks.put((nigra, 1 + at), entry) }
+  })
+}
+
 test "only a specialist marks a species, or removes its mark" {
   user_id = each("sam", "ann", "admin")
-  mark = Mark { caution: Caution { concern: :cites, advice: "Ask" }, stamp: stamp(user_id) }
-  var before = State {}
-  before.marks.put("Dalbergia nigra", mark)
-  expect is_allowed(user_id, before, after => after.marks.put("Toona ciliata", mark))
+  expect is_allowed(
+    user_id,
+    marked_twice(),
+    after => after.marks.put("Toona ciliata", mark_by(user_id)),
+  ) == (user_id == "sam")
+  expect may_change_mark(user_id, none, [mark_by("sue").entry(), removal_by(user_id)])
     == (user_id == "sam")
-  expect is_allowed(user_id, before, after => after.marks.remove("Dalbergia nigra"))
-    == (user_id == "sam")
+}
+
+test "an edit leaves the old mark in the history, and nothing else" {
+  (was, now) = (mark_by("sue").entry(), mark_by("sam"))
+  expect may_change_mark("sam", now, [was])
+  expect not may_change_mark("sam", now, []) and not may_change_mark("sam", now, [now.entry()])
+  expect not may_change_mark("sam", now, [was, removal_by("sam")])
+}
+
+test "a removal leaves the old mark in the history, and then who removed which concern" {
+  (was, removal) = (mark_by("sue").entry(), removal_by("sam"))
+  expect not may_change_mark("sam", none, [])
+    and not may_change_mark("sam", none, [each(was, removal)])
+  wrong = each(removal_by("sue"), removal_by("sam", :other), mark_by("sam").entry())
+  expect not may_change_mark("sam", none, [was, wrong])
+  expect not may_change_mark("sam", none, [was, removal, removal])
+}
+
+test "no entry is made up, changed or removed" {
+  key: (Text, Int) = each((nigra, 0), (nigra, 1), ("Toona ciliata", 0))
+  expect not is_allowed(
+    "sam",
+    marked_twice(),
+    after => after.past_marks.put(key, removal_by("sam")),
+  )
+  expect not is_allowed("sam", marked_twice(), after => after.past_marks.remove((nigra, 0)))
 }
 
 test "a specialist can't put another's name under a mark" {
