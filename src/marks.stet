@@ -23,12 +23,23 @@ pub fn mark_of(db: State, species: Str) -> ShownMark? {
 
 pub data ShownEntry { change: MarkChange, by: Signature }
 
+fn ShownEntry.new(db: State, entry: MarkEntry) -> ShownEntry {
+  ShownEntry { change: entry.change, by: Signature(db, entry.stamp) }
+}
+
 // The newest comes first.
 pub fn history_of(db: State, species: Str) -> List<ShownEntry> {
+  claim if db.marks.row(species) is some(mark) { result.first() == ShownEntry(db, mark.entry()) }
+  claim every number: Int {
+    if db.past_marks.row((species, number)) is some(entry) { result.has(ShownEntry(db, entry)) }
+  }
+
+  claim result.size
+    == db.past_marks.count_under(species) + if db.marks.has(species) { 1 } else { 0 }
+
   var entries = db.past_marks.all().under(species).values()
   if db.marks.get(species) is some(mark) { entries.push(mark.entry()) }
-  entries.reversed()
-    .map(entry => ShownEntry { change: entry.change, by: Signature(db, entry.stamp) })
+  entries.reversed().map(entry => ShownEntry(db, entry))
 }
 
 export query marked_species(_user: User, db: State) -> List<Text> { db.marks.all().keys() }
@@ -39,7 +50,7 @@ export query may_mark(user: User) -> Bool { access.may_mark(access.reader(user))
 export mutation add(edit db: State, edit tx: Tx, species: Text, caution: Caution) {
   claim if succeeds {
     spelling.species_name(species) is some(marked)
-      and db.marks.row(marked)?.caution == caution
+      and db.marks.row(marked) == Mark { caution, stamp: Stamp { user_id: tx.user_id, at: tx.now } }
       and not old db.marks.has(marked)
       and db.marks.differs_only_at(old db.marks, marked)
   }
@@ -60,6 +71,12 @@ export mutation reword(
 ) -> Caution {
   claim if succeeds {
     db.marks.row(species)?.caution == result and db.marks.differs_only_at(old db.marks, species)
+  }
+
+  // An edit that changes nothing makes no entry, and doesn't flag an old result.
+  claim if succeeds and (old db.marks).row(species) is some(was) {
+    db.marks.row(species)?.stamp
+      == if result == was.caution { was.stamp } else { Stamp { user_id: tx.user_id, at: tx.now } }
   }
 
   saved =
@@ -83,6 +100,13 @@ export mutation remove(
     not db.marks.has(species)
       and db.marks.differs_only_at(old db.marks, species)
       and (not old db.marks.has(species) or (old db.marks).row(species)?.caution == seen.value)
+  }
+
+  claim if succeeds and old db.marks.has(species) {
+    db.past_marks.row((species, old db.past_marks.count_under(species) + 1)) == MarkEntry {
+      change: :removed(seen.value.concern, reason),
+      stamp: Stamp { user_id: tx.user_id, at: tx.now },
+    }
   }
 
   saved = access.mark_to_change(db, tx, species) else return

@@ -48,6 +48,8 @@ pub data SpeciesPage {
 }
 
 export query page(_user: User, db: State, species: Text) -> SpeciesPage {
+  claim if succeeds { result.history == marks.history_of(db, result.name) }
+
   name = read_species(species)
   senses = dictionary.senses_of(dictionary.approved_entries(db))
   SpeciesPage {

@@ -7,7 +7,9 @@ import ./species_parts { concern_title }
 pub view MarkHistory(entries: [ShownEntry]) {
   <section>
     <h2>"History of its mark"</h2>
-    if entries.is_empty() { <p class="empty">"No mark is on record for this species."</p> }
+    if entries.is_empty() {
+      <p class="empty">"No mark is on record for this species."</p>
+    }
     <ul class="list records history">
       for i, entry in entries key entries.size - i {
         is_edit = entries.get(i + 1)?.change is some(:saved(_))
