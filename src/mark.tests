@@ -16,7 +16,7 @@ import ./species
 
 with scenarios
 
-fn history(reader: TestClient, name: Str) -> List<(Text, MarkChange)> {
+pub fn history(reader: TestClient, name: Str) -> List<(Text, MarkChange)> {
   reader.send(Server.species.page(name)).history.map(entry => (entry.by.name, entry.change))
 }
 

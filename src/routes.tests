@@ -6,7 +6,7 @@ import server/scenarios { Reply, TestClient, kill, start }
 import ../share/papers { Mention }
 import ./account { signed_in }
 import ./main { play }
-import ./mark { Caution, Concern }
+import ./mark { Caution, Concern, MarkChange, history }
 import ./matching { Finding, Pair }
 import ./people { invited }
 import ./roles { Role }
@@ -109,6 +109,7 @@ data Model {
   is_sue_specialist: Bool = true,
   usages: List<ModelUsage> = [],
   marked: Map<Tree, Alert> = Map(),
+  history: List<(Tree, Person, MarkChange)> = [],  // oldest first
   shipments: List<ModelShipment> = [],
 }
 
@@ -166,16 +167,19 @@ fn Model.apply(edit self, shown: Model, step: Step, new_id: Str) -> Bool {
     }
     :mark(tree, alert) => {
       if not @is_specialist(who) or @marked.has(tree) { return false }
+      @history.push((tree, who, :saved(alert.caution())))
       @marked[tree] = alert
     }
     :edit_mark(tree, alert) => {
       if not @is_specialist(who) or @marked.get(tree) != shown.alert(tree) { return false }
+      if @marked[tree] != alert { @history.push((tree, who, :saved(alert.caution()))) }
       @marked[tree] = alert
     }
     :unmark(tree) => {
       if not @is_specialist(who) { return false }
       was = @marked.get(tree) else return true
       if was != shown.alert(tree) { return false }
+      @history.push((tree, who, :removed(was.concern, "Lifted")))
       _ = @marked.swap_remove(tree)
     }
     :save(papers) => @shipments.push(ModelShipment {
@@ -221,6 +225,7 @@ data Sight {
   shipments: List<ShipmentSight>,
   may_mark: Bool,
   marked: List<Text>,
+  histories: List<List<(Text, MarkChange)>>,  // each tree's, with people's names
 }
 
 data ShipmentSight {
@@ -247,6 +252,9 @@ fn Model.sight(self, who: Person) -> Sight {
     }),
     may_mark: @is_specialist(who),
     marked: latin(marked),
+    histories: Tree.all.map(
+      tree => @history.filter(it => it.0 == tree).reversed().map(it => (Text(it.1.name), it.2))
+    ),
   }
 }
 
@@ -313,6 +321,7 @@ fn sight_of(client: TestClient) -> Sight {
     shipments: client.send(Server.shipments.list()).map(listed => shipment_sight(client, listed)),
     may_mark: client.send(Server.marks.may_mark()),
     marked: client.send(Server.marks.marked_species()),
+    histories: Tree.all.map(tree => history(client, tree.latin)),
   }
 }
 
