@@ -13,9 +13,11 @@ from concurrent.futures import ThreadPoolExecutor
 from pathlib import Path
 
 USAGE_COUNT = 5000
+HISTORY_LENGTH = 3000
 MAX_NAMES, MAX_SPECIES = 12, 300
 MAX_TEXT_BYTES = 1_900_000  # A request can have 2 MB.
 MAX_SECONDS = 10  # Over ten times what the slowest call takes.
+CAUTION = {"concern": "cites", "advice": "Ask."}
 PASSWORD = "a-long-password"
 ADDRESS = f"127.0.0.1:{os.environ['PORT']}"
 
@@ -120,7 +122,23 @@ def try_many_waiting_usages(author, owner, approve):
 
     with ThreadPoolExecutor(8) as pool:
         list(pool.map(add_one_of_each, range(1000)))
-    assert len(owner.timed("shipments/list")) == 1000
+    assert [lot["has_changed"] for lot in owner.timed("shipments/list")] == [False] * 1000
+
+    # Each of them offers this species last.
+    change = {"was": CAUTION, "now": {**CAUTION, "concern": "restricted"}}
+    owner.call("marks/reword", species=species(59, 1)[0], change=change)
+    assert [lot["has_changed"] for lot in owner.timed("shipments/list")] == [True] * 1000
+
+
+def try_long_history(specialist, reader):
+    """A history has no limit, and its page is sent all of it."""
+    name, longest = "Dalbergia nigra", "𠀀" * 500
+    listed, banned = ({"concern": concern, "advice": longest} for concern in ("cites", "restricted"))
+    for _ in range(HISTORY_LENGTH // 3):
+        specialist.call("marks/add", species=name, caution=listed)
+        specialist.call("marks/reword", species=name, change={"was": listed, "now": banned})
+        specialist.call("marks/remove", species=name, seen=banned, reason=longest)
+    assert len(reader.timed("species/page", species=name)["history"]) == HISTORY_LENGTH
 
 
 def main(author, specialist):
@@ -153,13 +171,14 @@ def main(author, specialist):
     assert author.timed("suggestions/names", typed="bois 2499") == ["Bois 2499"]
 
     for name in species(0, USAGE_COUNT // 3):
-        specialist.call("marks/add", species=name, caution={"concern": "cites", "advice": "Ask."})
+        specialist.call("marks/add", species=name, caution=CAUTION)
     try_longest_texts(author, query)
 
     regions = ",".join(f"region:r{number}" for number in range(130_000))
     assert author.timed("dictionary/list", query={**query, "filter": regions})["total"] == 0
 
     try_many_waiting_usages(author, specialist, approve)
+    try_long_history(specialist, author)
 
 
 with running_server() as log:
