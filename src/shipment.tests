@@ -100,6 +100,21 @@ test "any other concern flags a shipment, and changing it back clears the flag" 
   })
 }
 
+test "each species keeps its own concern, so two that swap theirs flag a shipment" {
+  play(() => {
+    people = kosso_team()
+    people.sam.send(Server.marks.add(blackwood, Caution { ..easily_mistaken, concern: :cites }))
+    details = Details { reference: "GH-2", note: "" }
+    _ = people.ann.send(Server.shipments.add([kosso_papers[1]], details))
+    edit_mark(people.tia, kosso, concern: :cites)
+    edit_mark(people.tia, blackwood, concern: :lookalike)
+    tab = people.ann.open_tab("/")
+    expect is_flagged(tab, "GH-2")
+    expect recorded_checks(tab)
+      == ["Extra checks: {blackwood} (CITES-listed), {kosso} (Easily mistaken)"]
+  })
+}
+
 test "new advice flags nothing, and nor does a mark on a species that isn't offered" {
   play(() => {
     people = kosso_team()
