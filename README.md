@@ -32,7 +32,7 @@ A check, for any dictionary and any papers (src/matching.stet and src/checks.ste
 
 A shipment (src/shipments.stet and src/privacy.stet):
 - It's flagged, in the list and on its page, exactly when its species, unknown names, clashes or group differ from the recorded ones, or an offered species has gained or lost a mark, or has another concern.
-- If its latest result was recorded before concerns were kept, the last of those reasons is replaced by this one: an offered species' mark was last added or edited later than that result.
+- If its latest result was recorded before concerns were kept, there's no concern to compare. In place of that, it's flagged when an offered species' mark was last added or edited later than that result.
 - Today's result has every offered species that's marked, with its concern, and no others.
 - Saving it keeps its names, reference and note, records today's result, and is only refused if it has no names. Editing its reference or note changes nothing else in it. Recording saves just the result that its owner saw, only if that's still today's, and keeps the earlier ones and the rest of the shipment.
 - Deleting it is accepted exactly when its owner asks, and its reference and note are those that she saw. Each of these changes touches just one shipment.

@@ -14,4 +14,9 @@ pub type MarkChange = saved(Caution) | removed(concern: Concern, reason: Reason)
 pub data MarkEntry { change: MarkChange, stamp: Stamp }
 
 // While a mark stands, it's the newest entry in its own history.
-pub fn Mark.entry(self) -> MarkEntry { MarkEntry { change: :saved(@caution), stamp: @stamp } }
+pub fn Mark.entry(self) -> MarkEntry {
+  // `State.rules` calls this too, so a slip here would otherwise be in both.
+  claim result.change == :saved(@caution) and result.stamp == @stamp
+
+  MarkEntry { change: :saved(@caution), stamp: @stamp }
+}

@@ -24,6 +24,8 @@ pub fn mark_of(db: State, species: Str) -> ShownMark? {
 pub data ShownEntry { change: MarkChange, by: Signature }
 
 fn ShownEntry.new(db: State, entry: MarkEntry) -> ShownEntry {
+  claim result.change == entry.change and result.by.at == entry.stamp.at
+
   ShownEntry { change: entry.change, by: Signature(db, entry.stamp) }
 }
 

@@ -255,7 +255,15 @@ pub proof fn old_result_is_flagged_by_date(then: State, now: State, saved: Shipm
           or (now.marks.row(species) is some(mark) and mark.stamp.at > saved.latest.at)
       })
 
-  conclusions_have_one_form(saved.latest.conclusion, conclude(now, saved.mentions))
+  (was, today) = (saved.latest.conclusion, conclude(now, saved.mentions))
+  conclusions_have_one_form(was, today)
+  prove every species: Text {
+    was.marked_species().has(species) == (recorded.offered.has(species) and then.marks.has(species))
+  }
+
+  prove every it in was.marked {
+    recorded.offered.has(it.species) and then.marks.has(it.species)
+  }
 }
 
 proof fn conclusions_have_one_form(one: Conclusion, other: Conclusion) {
