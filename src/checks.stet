@@ -2,19 +2,24 @@
 import server/backend { User }
 import ../share/papers { Mention, Mentions }
 import ../share/spelling { key_of }
+import ./botany { Botany, genus_keys }
 import ./checks_spec { all_usages, is_full_finding, may_mean, term_of }
 import ./dictionary
 import ./marks { mark_of, ShownMark }
 import ./matching { Finding }
-import ./matching_spec { covers, fits, is_about, is_alphabetical, is_recognized }
+import ./matching_spec { covers, fits, has_usage, is_about, is_alphabetical, is_recognized, lists }
 import ./showing { ShownUsage }
 import ./state { State }
 import ./suggestions
 import ./usage { Term, Usage }
 
+// What a name was read as.
+pub type NameKind = trade_name | species | genus | unknown
+
 // What the dictionary says about one of the names.
 pub data Reading {
   mention: Mention,
+  kind: NameKind,
   species: List<Text>,
   evidence: List<ShownUsage>,  // the approved usages
   waiting_count: Int,
@@ -32,11 +37,12 @@ export query run(user: User, db: State, mentions: Mentions) -> Report {
 }
 
 pub fn report_on(db: State, user: User, mentions: [Mention]) -> Report {
-  claim result.finding == finding_for(db, mentions)
+  claim result.finding == finding_for(db, botany_for(db, mentions), mentions)
 
   // The page looks up each of the finding's positions in the readings.
-  claim result.readings.size == mentions.size
-    and every at, mention in mentions { is_reading_of(result.readings[at], db, mention) }
+  claim result.readings.size == mentions.size and every at, mention in mentions {
+    is_reading_of(result.readings[at], db, botany_for(db, mentions), mention)
+  }
 
   claim every at, mention in mentions { has_no_false_lead(result.readings[at], db, mention) }
 
@@ -55,8 +61,9 @@ pub fn report_on(db: State, user: User, mentions: [Mention]) -> Report {
 
   claim every shown in result.marks { db.marks.row(shown.species)?.caution == shown.caution }
 
-  readings = mentions.map(mention => reading_of(db, user, mention))
-  finding = finding_for(db, mentions)
+  botany = botany_for(db, mentions)
+  readings = mentions.map(mention => reading_of(db, botany, user, mention))
+  finding = finding_for(db, botany, mentions)
   prove every species in finding.offered {
     any at in 0..mentions.size { readings[at].species.has(species) }
   }
@@ -83,31 +90,41 @@ fn marks_behind(db: State, readings: [Reading]) -> List<ShownMark> {
   named_species.filter_map(species => mark_of(db, species))
 }
 
-pub fn finding_for(db: State, mentions: [Mention]) -> Finding {
-  claim is_full_finding(result, db, mentions) and result.is_in_order()
+// It takes the whole dictionary to list the known names, so that's only done if they're needed.
+pub fn botany_for(db: State, mentions: [Mention]) -> Botany {
+  is_needed = not mentions.all(mention => is_trade_name(db, Term(mention.name, mention.region)))
+  Botany(if is_needed { dictionary.known_names(db) } else { [] })
+}
+
+fn is_trade_name(db: State, term: Term) -> Bool {
+  not term.is_blank() and db.usages.count_by(it => it.approved_term, (term.name, term.region)) > 0
+}
+
+pub fn finding_for(db: State, botany: Botany, mentions: [Mention]) -> Finding {
+  claim is_full_finding(result, db, botany, mentions) and result.is_in_order()
   claim every species: Text {
-    result.offered.has(species) == fits(all_usages(db), mentions.map(term_of), species)
+    result.offered.has(species) == fits(all_usages(db), botany, mentions.map(term_of), species)
   }
 
   claim every at, mention in mentions {
-    result.unknown.has(at) == not is_recognized(all_usages(db), term_of(mention))
+    result.unknown.has(at) == not is_recognized(all_usages(db), botany, term_of(mention))
   }
 
   claim every species in result.offered {
-    any at in 0..mentions.size { may_mean(db, mentions[at], species) }
+    any at in 0..mentions.size { may_mean(db, botany, mentions[at], species) }
   }
 
   terms = mentions.map(mention => Term(mention.name, mention.region))
   usages = usages_for(db, terms)
-  finding = matching.find(usages, terms)
+  finding = matching.find(usages, botany, terms)
   prove if all_usages(db).size <= Size.max_items() {
-    if matching.find(all_usages(db), terms) returns full { finding == full }
+    if matching.find(all_usages(db), botany, terms) returns full { finding == full }
   } by {
-    matching.only_meanings_matter(usages, all_usages(db), terms)
+    matching.only_meanings_matter(usages, all_usages(db), botany, terms)
   }
 
   prove every species in finding.offered {
-    any at in 0..mentions.size { covers(usages, terms[at], species) }
+    any at in 0..mentions.size { covers(usages, botany, terms[at], species) }
   }
 
   finding
@@ -116,13 +133,11 @@ pub fn finding_for(db: State, mentions: [Mention]) -> Finding {
 fn usages_for(db: State, terms: [Term]) -> List<Usage> {
   claim every term in terms {
     every species: Text {
-      covers(result, term, species) == covers(all_usages(db), term, species)
+      lists(result, term, species) == lists(all_usages(db), term, species)
     }
   }
 
-  claim every term in terms {
-    is_recognized(result, term) == is_recognized(all_usages(db), term)
-  }
+  claim every term in terms { has_usage(result, term) == has_usage(all_usages(db), term) }
 
   usages = terms.flat_map(term => approved_usages(db, term))
   prove every usage in usages { all_usages(db).has(usage) }
@@ -165,41 +180,54 @@ spec fn counts_for(usage: Usage, term: Term) -> Bool {
   usage.status is :approved(_) and is_about(usage, term)
 }
 
-spec fn is_reading_of(reading: Reading, db: State, mention: Mention) -> Bool {
+spec fn is_reading_of(reading: Reading, db: State, botany: Botany, mention: Mention) -> Bool {
   reading.mention == mention and is_alphabetical(reading.species) and every species: Text {
-    reading.species.has(species) == may_mean(db, mention, species)
+    reading.species.has(species) == may_mean(db, botany, mention, species)
   }
 }
 
-// Sources are only cited, and regions only pointed to, where the name is recognized.
+// Sources are only cited, and regions only pointed to, where the name has an approved usage.
 spec fn has_no_false_lead(reading: Reading, db: State, mention: Mention) -> Bool {
-  (reading.evidence.is_empty() or is_recognized(all_usages(db), term_of(mention)))
+  (reading.evidence.is_empty() or has_usage(all_usages(db), term_of(mention)))
     and every region in reading.known_regions {
-      is_recognized(all_usages(db), Term { name: key_of(mention.name), region: key_of(region) })
+      has_usage(all_usages(db), Term { name: key_of(mention.name), region: key_of(region) })
     }
 }
 
-fn reading_of(db: State, user: User, mention: Mention) -> Reading {
-  claim is_reading_of(result, db, mention) and has_no_false_lead(result, db, mention)
+fn reading_of(db: State, botany: Botany, user: User, mention: Mention) -> Reading {
+  claim is_reading_of(result, db, botany, mention) and has_no_false_lead(result, db, mention)
 
   term = Term(mention.name, mention.region)
   named = usages_named(db, term.name)
   approved = named.filter(((_, usage)) => usage.status is :approved(_))
-  prove every (_, usage) in approved { is_recognized(all_usages(db), usage.entry.term()) }
+  prove every (_, usage) in approved { has_usage(all_usages(db), usage.entry.term()) }
   cited = approved.filter(((_, usage)) => usage.entry.term() == term)
-  prove if not cited.is_empty() { is_recognized(all_usages(db), cited[0].1.entry.term()) }
+  prove if not cited.is_empty() { has_usage(all_usages(db), cited[0].1.entry.term()) }
   regions = approved.map(((_, usage)) => usage.entry.region)
-  prove every region in regions { is_recognized(all_usages(db), Term(mention.name, region)) }
+  prove every region in regions { has_usage(all_usages(db), Term(mention.name, region)) }
+  kind = kind_of(db, botany, term)
   Reading {
     mention,
-    species: matching.meaning(usages_for(db, [term]), term),
+    kind,
+    species: matching.meaning(usages_for(db, [term]), botany, term),
     evidence: cited.map(((id, usage)) => ShownUsage(db, user, id, usage)),
     waiting_count: named.count(
       ((_, usage)) => usage.status is :waiting and usage.entry.term() == term
     ),
     known_regions: dictionary.one_spelling_each(regions),
-    near_names: if regions.is_empty() { suggestions.near_names(db, mention.name) } else { [] },
+    near_names: if kind is :unknown and regions.is_empty() {
+      suggestions.near_names(db, mention.name)
+    } else {
+      []
+    },
   }
+}
+
+fn kind_of(db: State, botany: Botany, term: Term) -> NameKind {
+  if is_trade_name(db, term) { return :trade_name }
+  matched = botany.matches(term.name)
+  if matched.is_empty() { return :unknown }
+  if matched.any(name => genus_keys(name).has(term.name)) { :genus } else { :species }
 }
 
 // In any region, and with any status. It leaves out the old ones that no paper can match.

@@ -1,7 +1,8 @@
 // Works out which species could lie behind all the names on a shipment's papers. It takes plain
 // values, and refers to each name by its position. matching_spec.stet has the claims' vocabulary.
+import ./botany { Botany }
 import ./matching_spec {
-  clash, covers, fits, is_alphabetical, is_recognized, one_alphabetical_order,
+  clash, covers, fits, has_usage, is_alphabetical, is_recognized, lists, one_alphabetical_order,
 }
 import ./usage { Term, Usage }
 
@@ -52,43 +53,50 @@ pub proof fn findings_have_one_form(one: Finding, other: Finding) {
 // The species that a name covers. There are none if it's unknown.
 type Meaning = List<Text>
 
-spec fn are_meanings(meanings: [Meaning], usages: [Usage], terms: [Term]) -> Bool {
+spec fn are_meanings(meanings: [Meaning], usages: [Usage], botany: Botany, terms: [Term]) -> Bool {
   meanings.size == terms.size and every at in 0..terms.size {
-    meanings[at].is_empty() != is_recognized(usages, terms[at]) and every species: Text {
-      meanings[at].has(species) == covers(usages, terms[at], species)
+    meanings[at].is_empty() != is_recognized(usages, botany, terms[at]) and every species: Text {
+      meanings[at].has(species) == covers(usages, botany, terms[at], species)
     }
   }
 }
 
-pub fn find(usages: [Usage], terms: [Term]) -> Finding {
-  claim every species: Text { result.offered.has(species) == fits(usages, terms, species) }
-  claim every at: Int {
-    result.unknown.has(at) == (0 <= at < terms.size and not is_recognized(usages, terms[at]))
+pub fn find(usages: [Usage], botany: Botany, terms: [Term]) -> Finding {
+  claim every species: Text {
+    result.offered.has(species) == fits(usages, botany, terms, species)
   }
 
-  // A paper that gives no name, or no region, never rules a species out.
-  claim every at in 0..terms.size {
-    if terms[at].name.is_empty() or terms[at].region.is_empty() { result.unknown.has(at) }
+  claim every at: Int {
+    result.unknown.has(at)
+      == (0 <= at < terms.size and not is_recognized(usages, botany, terms[at]))
+  }
+
+  // A paper that gives no name never rules a species out. Nor does a trade name with no region.
+  claim every at, term in terms {
+    if term.name.is_empty() or (term.region.is_empty() and botany.matches(term.name).is_empty()) {
+      result.unknown.has(at)
+    }
   }
 
   claim every pair: Pair {
     result.clashes.has(pair)
       == (0 <= pair.first < pair.second < terms.size
-        and clash(usages, terms[pair.first], terms[pair.second]))
+        and clash(usages, botany, terms[pair.first], terms[pair.second]))
   }
 
   // Nobody is told that the papers disagree without being told which, or about names that agree.
-  claim if result.offered.is_empty() and (any term in terms { is_recognized(usages, term) }) {
+  claim if result.offered.is_empty()
+      and (any term in terms { is_recognized(usages, botany, term) }) {
     not result.clashes.is_empty() or not result.clashing_group.is_empty()
   }
 
   claim every at in result.clashing_group {
-    0 <= at < terms.size and is_recognized(usages, terms[at])
+    0 <= at < terms.size and is_recognized(usages, botany, terms[at])
   }
 
   claim every species: Text {
     result.clashing_group.is_empty() or any at in result.clashing_group {
-      0 <= at < terms.size and not covers(usages, terms[at], species)
+      0 <= at < terms.size and not covers(usages, botany, terms[at], species)
     }
   }
 
@@ -96,7 +104,7 @@ pub fn find(usages: [Usage], terms: [Term]) -> Finding {
   claim every spared in result.clashing_group {
     any species: Text {
       every at in result.clashing_group {
-        at == spared or (0 <= at < terms.size and covers(usages, terms[at], species))
+        at == spared or (0 <= at < terms.size and covers(usages, botany, terms[at], species))
       }
     }
   }
@@ -104,17 +112,17 @@ pub fn find(usages: [Usage], terms: [Term]) -> Finding {
   claim result.clashing_group.is_empty() or result.clashes.is_empty()
   claim result.is_in_order()
 
-  meanings = terms.map(term => meaning(usages, term))
-  prove are_meanings(meanings, usages, terms)
+  meanings = terms.map(term => meaning(usages, botany, term))
+  prove are_meanings(meanings, usages, botany, terms)
   recognized = positions(meanings, is_recognized: true)
   offered = shared_species(meanings, recognized)
   clashes = clashing_pairs(meanings)
   prove every pair: Pair {
     is_clash(meanings, pair)
       == (0 <= pair.first < pair.second < terms.size
-        and clash(usages, terms[pair.first], terms[pair.second]))
+        and clash(usages, botany, terms[pair.first], terms[pair.second]))
   } by {
-    disjoint_meanings_clash(usages, terms, meanings, pair)
+    disjoint_meanings_clash(usages, botany, terms, meanings, pair)
   }
 
   is_unexplained = offered.is_empty() and clashes.is_empty()
@@ -130,65 +138,83 @@ pub fn find(usages: [Usage], terms: [Term]) -> Finding {
 pub proof fn unapproved_usages_never_narrow(
   before: [Usage],
   after: [Usage],
+  botany: Botany,
   terms: [Term],
   species: Text,
 ) {
   require every usage in before { usage.status is not :approved(_) or after.has(usage) }
   require every usage in after { usage.status is not :approved(_) or before.has(usage) }
-  claim find(before, terms).offered.has(species) == find(after, terms).offered.has(species)
+  claim find(before, botany, terms).offered.has(species)
+    == find(after, botany, terms).offered.has(species)
 
-  unapproved_usages_change_nothing(before, after, terms)
+  unapproved_usages_change_nothing(before, after, botany, terms)
 }
 
 // Nor does anything else in a finding change, down to which names are in the clashing group.
-pub proof fn unapproved_usages_change_nothing(before: [Usage], after: [Usage], terms: [Term]) {
+pub proof fn unapproved_usages_change_nothing(
+  before: [Usage],
+  after: [Usage],
+  botany: Botany,
+  terms: [Term],
+) {
   require every usage in before { usage.status is not :approved(_) or after.has(usage) }
   require every usage in after { usage.status is not :approved(_) or before.has(usage) }
-  claim find(before, terms) == find(after, terms)
+  claim find(before, botany, terms) == find(after, botany, terms)
 
-  only_meanings_matter(before, after, terms)
+  only_meanings_matter(before, after, botany, terms)
 }
 
 // A finding depends on what each name covers, and not on which usages say so, or in what order.
-pub proof fn only_meanings_matter(before: [Usage], after: [Usage], terms: [Term]) {
+pub proof fn only_meanings_matter(before: [Usage], after: [Usage], botany: Botany, terms: [Term]) {
   require every term in terms {
     every species: Text {
-      covers(before, term, species) == covers(after, term, species)
+      covers(before, botany, term, species) == covers(after, botany, term, species)
     }
   }
 
-  claim find(before, terms) == find(after, terms)
+  claim find(before, botany, terms) == find(after, botany, terms)
 
-  prove every term in terms { meaning(before, term) == meaning(after, term) } by {
-    same_meaning(before, after, term)
+  prove every term in terms {
+    meaning(before, botany, term) == meaning(after, botany, term)
+  } by {
+    same_meaning(before, after, botany, term)
   }
 }
 
-proof fn same_meaning(before: [Usage], after: [Usage], term: Term) {
+proof fn same_meaning(before: [Usage], after: [Usage], botany: Botany, term: Term) {
   require every species: Text {
-    covers(before, term, species) == covers(after, term, species)
+    covers(before, botany, term, species) == covers(after, botany, term, species)
   }
 
-  claim meaning(before, term) == meaning(after, term)
+  claim meaning(before, botany, term) == meaning(after, botany, term)
 
-  one_alphabetical_order(meaning(before, term), meaning(after, term))
+  one_alphabetical_order(meaning(before, botany, term), meaning(after, botany, term))
 }
 
-pub fn meaning(usages: [Usage], term: Term) -> List<Text> {
+pub fn meaning(usages: [Usage], botany: Botany, term: Term) -> List<Text> {
   claim is_alphabetical(result)
-  claim every species: Text { result.has(species) == covers(usages, term, species) }
-  claim result.is_empty() == not is_recognized(usages, term)
+  claim every species: Text { result.has(species) == covers(usages, botany, term, species) }
+  claim result.is_empty() == not is_recognized(usages, botany, term)
+
+  listed = listed_names(usages, term)
+  distinct(if listed.is_empty() { botany.matches(term.name) } else { listed })
+}
+
+// The species names in the term's approved usages, as they're written there.
+pub fn listed_names(usages: [Usage], term: Term) -> List<Text> {
+  claim every name: Text { result.has(name) == lists(usages, term, name) }
+  claim result.is_empty() == not has_usage(usages, term)
 
   if term.is_blank() { return [] }
   approved = usages.filter(usage => usage.status is :approved(_) and usage.entry.term() == term)
-  covered = distinct(approved.flat_map(usage => usage.entry.species))
-  prove every species: Text {
-    covered.has(species) == any usage in approved { usage.entry.species.has(species) }
+  listed = approved.flat_map(usage => usage.entry.species)
+  prove every name: Text {
+    listed.has(name) == any usage in approved { usage.entry.species.has(name) }
   }
 
-  prove approved.is_empty() == not is_recognized(usages, term)
-  prove if not approved.is_empty() { covered.has(approved[0].entry.species[0]) }
-  covered
+  prove approved.is_empty() == not has_usage(usages, term)
+  prove if not approved.is_empty() { listed.has(approved[0].entry.species[0]) }
+  listed
 }
 
 pub fn distinct(names: [Text]) -> List<Text> {
@@ -242,11 +268,17 @@ fn are_disjoint(one: Meaning, other: Meaning) -> Bool {
   not one.is_empty() and not other.is_empty() and not one.any(species => other.has(species))
 }
 
-proof fn disjoint_meanings_clash(usages: [Usage], terms: [Term], meanings: [Meaning], pair: Pair) {
-  require are_meanings(meanings, usages, terms)
+proof fn disjoint_meanings_clash(
+  usages: [Usage],
+  botany: Botany,
+  terms: [Term],
+  meanings: [Meaning],
+  pair: Pair,
+) {
+  require are_meanings(meanings, usages, botany, terms)
   claim is_clash(meanings, pair)
     == (0 <= pair.first < pair.second < terms.size
-      and clash(usages, terms[pair.first], terms[pair.second]))
+      and clash(usages, botany, terms[pair.first], terms[pair.second]))
 }
 
 spec fn is_clash(meanings: [Meaning], pair: Pair) -> Bool {

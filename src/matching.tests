@@ -22,8 +22,10 @@ fn used(
   Usage { entry, author: Stamp { ..stamp, user_id: "ann" }, status }
 }
 
+const no_botany = Botany([])
+
 fn in_ghana(usages: [Usage], names: [Str]) -> Finding {
-  find(usages, names.map(name => Term(name, "Ghana")))
+  find(usages, no_botany, names.map(name => Term(name, "Ghana")))
 }
 
 const nothing = Finding { offered: [], unknown: [], clashes: [], clashing_group: [] }
@@ -69,8 +71,9 @@ test "taking out the unapproved usages, or reordering them all, changes nothing"
 ) {
   usages = drawn.map(it => used("{it.name}", "{it.first}{it.second}", status: statuses[it.status]))
   terms = names.map(name => Term("{name}", "Ghana"))
-  expect find(usages, terms) == find(usages.filter(it => it.status is :approved(_)), terms)
-  expect find(usages, terms) == find(usages.reversed(), terms)
+  expect find(usages, no_botany, terms)
+    == find(usages.filter(it => it.status is :approved(_)), no_botany, terms)
+  expect find(usages, no_botany, terms) == find(usages.reversed(), no_botany, terms)
 }
 
 test "taking the spaces and punctuation out of all usages and papers changes nothing" (
@@ -84,6 +87,6 @@ test "taking the spaces and punctuation out of all usages and papers changes not
   papers = drawn.map(((name, region, _)) => (name, region)) + others
   written_terms = papers.map(((name, region)) => Term(name.text(), region.text()))
   bare_terms = papers.map(((name, region)) => Term(name.letters(), region.letters()))
-  expect find(written, bare_terms) == find(bare, bare_terms)
-  expect find(bare, written_terms) == find(bare, bare_terms)
+  expect find(written, no_botany, bare_terms) == find(bare, no_botany, bare_terms)
+  expect find(bare, no_botany, written_terms) == find(bare, no_botany, bare_terms)
 }

@@ -1,4 +1,5 @@
 // What the brief's words mean. matching.stet is proved against these, and none of them ever runs.
+import ./botany { Botany }
 import ./usage { Term, Usage }
 
 spec fn is_stated(term: Term) -> Bool { not term.name.is_empty() and not term.region.is_empty() }
@@ -8,32 +9,49 @@ pub spec fn is_about(usage: Usage, term: Term) -> Bool {
   usage.entry.term() returns _ and usage.entry.term() == term
 }
 
-pub spec fn is_recognized(usages: [Usage], term: Term) -> Bool {
+pub spec fn has_usage(usages: [Usage], term: Term) -> Bool {
   opaque
 
   is_stated(term) and any usage in usages { usage.status is :approved(_) and is_about(usage, term) }
 }
 
-pub spec fn covers(usages: [Usage], term: Term, species: Text) -> Bool {
+// Whether one of the term's approved usages gives this species name.
+pub spec fn lists(usages: [Usage], term: Term, name: Text) -> Bool {
   opaque
 
   is_stated(term) and any usage in usages {
-    usage.status is :approved(_) and is_about(usage, term) and usage.entry.species.has(species)
+    usage.status is :approved(_) and is_about(usage, term) and usage.entry.species.has(name)
   }
 }
 
-pub spec fn fits(usages: [Usage], terms: [Term], species: Text) -> Bool {
-  (any term in terms { is_recognized(usages, term) })
+pub spec fn is_recognized(usages: [Usage], botany: Botany, term: Term) -> Bool {
+  opaque
+
+  has_usage(usages, term) or not botany.matches(term.name).is_empty()
+}
+
+pub spec fn covers(usages: [Usage], botany: Botany, term: Term, species: Text) -> Bool {
+  opaque
+
+  if has_usage(usages, term) {
+    lists(usages, term, species)
+  } else {
+    botany.matches(term.name).has(species)
+  }
+}
+
+pub spec fn fits(usages: [Usage], botany: Botany, terms: [Term], species: Text) -> Bool {
+  (any term in terms { is_recognized(usages, botany, term) })
     and (every term in terms {
-      if is_recognized(usages, term) { covers(usages, term, species) }
+      if is_recognized(usages, botany, term) { covers(usages, botany, term, species) }
     })
 }
 
-pub spec fn clash(usages: [Usage], one: Term, other: Term) -> Bool {
-  is_recognized(usages, one)
-    and is_recognized(usages, other)
+pub spec fn clash(usages: [Usage], botany: Botany, one: Term, other: Term) -> Bool {
+  is_recognized(usages, botany, one)
+    and is_recognized(usages, botany, other)
     and (every species: Text {
-      not (covers(usages, one, species) and covers(usages, other, species))
+      not (covers(usages, botany, one, species) and covers(usages, botany, other, species))
     })
 }
 

@@ -33,6 +33,7 @@ pub type Question =
   | species_list(Query)
   | species_page(Text)
   | suggested_names(Text)
+  | suggested_paper_names(Text)
   | suggested_regions(Text)
   | suggested_species(Text)
   | own_usages
@@ -60,6 +61,8 @@ pub fn no_reply_tells(
     :species_list(query) => hides(edit db, secret, it => species.list(user, it, query))
     :species_page(name) => hides(edit db, secret, it => species.page(user, it, name))
     :suggested_names(typed) => hides(edit db, secret, it => suggestions.names(user, it, typed))
+    :suggested_paper_names(typed) =>
+      hides(edit db, secret, it => suggestions.paper_names(user, it, typed))
     :suggested_regions(typed) => hides(edit db, secret, it => suggestions.regions(user, it, typed))
     :suggested_species(typed) => hides(edit db, secret, it => suggestions.species(user, it, typed))
     :own_usages => hides(edit db, secret, it => usages.mine(user, it))

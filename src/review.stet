@@ -41,13 +41,13 @@ fn Known.new(db: State) -> Known {
   entries = dictionary.approved_entries(db)
   Known {
     region_keys: Set.of(entries.map(entry => key_of(entry.region))),
-    species: Set.of(entries.flat_map(entry => entry.species) + db.marks.all().keys()),
+    species: Set.of(dictionary.known_names(db)),
   }
 }
 
 fn effect_of(db: State, known: Known, entry: Entry) -> Effect {
   term = entry.term()
-  covered = matching.meaning(checks.approved_usages(db, term), term)
+  covered = matching.listed_names(checks.approved_usages(db, term), term)
   Effect {
     is_first_in_region: covered.is_empty(),
     added_species: entry.species.filter(name => not covered.has(name)),

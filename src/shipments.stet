@@ -5,9 +5,10 @@ import server/backend { Tx, User }
 import server/private_rows { Private }
 import ../share/papers { Mention, Mentions }
 import ./access { shipment_at }
-import ./checks { Report }
+import ./botany { Botany }
+import ./checks { Report, botany_for }
 import ./mark { Concern }
-import ./matching
+import ./matching { Finding }
 import ./matching_spec { is_alphabetical, one_alphabetical_order }
 import ./shipment { Conclusion, Details, Marked, Record, Shipment }
 import ./state { State }
@@ -49,8 +50,10 @@ export query list(user: User, db: State) -> List<Listed> {
     }
   }
 
-  access.own_shipments(db, user).map(((id, saved)) => {
-    today = conclude(db, saved.mentions)
+  own = access.own_shipments(db, user)
+  botany = botany_for(db, own.flat_map(((_, saved)) => saved.mentions))
+  own.map(((id, saved)) => {
+    today = conclude_with(db, botany, saved.mentions)
     Listed {
       id,
       reference: saved.details.reference,
@@ -168,7 +171,11 @@ export mutation delete(user: User, edit db: State, edit tx: Tx, id: Text, seen: 
 }
 
 fn conclude(db: State, mentions: [Mention]) -> Conclusion {
-  claim result.finding == checks.finding_for(db, mentions)
+  conclude_with(db, botany_for(db, mentions), mentions)
+}
+
+fn conclude_with(db: State, botany: Botany, mentions: [Mention]) -> Conclusion {
+  claim result.finding == checks.finding_for(db, botany, mentions)
   claim every species: Text {
     result.marked_species().has(species)
       == (result.finding.offered.has(species) and db.marks.has(species))
@@ -180,7 +187,7 @@ fn conclude(db: State, mentions: [Mention]) -> Conclusion {
 
   claim result.finding.is_in_order() and is_alphabetical(result.marked_species())
 
-  finding = checks.finding_for(db, mentions)
+  finding = checks.finding_for(db, botany, mentions)
   marked = finding.offered
     .filter(species => db.marks.has(species))
     .map(species => Marked { species, concern: db.marks.get(species)?.caution.concern })
@@ -217,6 +224,10 @@ spec fn changes_only(before: State, after: State, owner_id: Text, id: Text) -> B
   after.shipments.differs_only_at(before.shipments, (owner_id, id))
 }
 
+spec fn finding_in(db: State, saved: Shipment) -> Finding {
+  checks.finding_for(db, botany_for(db, saved.mentions), saved.mentions)
+}
+
 spec fn is_flagged(db: State, saved: Shipment) -> Bool {
   has_changed(db, saved.latest, conclude(db, saved.mentions))
 }
@@ -228,9 +239,9 @@ spec fn concern_of(db: State, species: Text) -> Concern? { db.marks.row(species)
 pub proof fn flagged_exactly_when_changed(then: State, now: State, saved: Shipment) {
   require saved.latest.conclusion == conclude(then, saved.mentions)
 
-  spec recorded = checks.finding_for(then, saved.mentions)
+  spec recorded = finding_in(then, saved)
   claim is_flagged(now, saved)
-    == (not recorded.says_the_same_as(checks.finding_for(now, saved.mentions))
+    == (not recorded.says_the_same_as(finding_in(now, saved))
       or any species in recorded.offered { concern_of(then, species) != concern_of(now, species) })
 
   (was, today) = (saved.latest.conclusion, conclude(now, saved.mentions))
@@ -242,18 +253,17 @@ pub proof fn flagged_exactly_when_changed(then: State, now: State, saved: Shipme
 
 // The same, for a result that was recorded before concerns were kept.
 pub proof fn old_result_is_flagged_by_date(then: State, now: State, saved: Shipment) {
-  require saved.latest.conclusion.finding == checks.finding_for(then, saved.mentions)
+  require saved.latest.conclusion.finding == finding_in(then, saved)
   require saved.latest.conclusion.marked_species()
     == conclude(then, saved.mentions).marked_species()
   require every it in saved.latest.conclusion.marked { it.concern is none }
 
-  spec recorded = checks.finding_for(then, saved.mentions)
+  spec recorded = finding_in(then, saved)
   claim is_flagged(now, saved)
-    == (not recorded.says_the_same_as(checks.finding_for(now, saved.mentions))
-      or any species in recorded.offered {
-        then.marks.has(species) != now.marks.has(species)
-          or (now.marks.row(species) is some(mark) and mark.stamp.at > saved.latest.at)
-      })
+    == (not recorded.says_the_same_as(finding_in(now, saved)) or any species in recorded.offered {
+      then.marks.has(species) != now.marks.has(species)
+        or (now.marks.row(species) is some(mark) and mark.stamp.at > saved.latest.at)
+    })
 
   (was, today) = (saved.latest.conclusion, conclude(now, saved.mentions))
   conclusions_have_one_form(was, today)

@@ -17,6 +17,7 @@ pub type UserName = Text
 pub data UsageIndexes {
   name: store.Index<Text>,                   // the trade name's key
   approved_term: store.Index<(Text, Text)>,  // the keys of the name and the region
+  is_approved: store.Index<Bool>,
   author: store.Index<Text>,
   waiting_since: store.Index<Moment>,
 }
@@ -26,6 +27,7 @@ pub UsageIndexes is store.Indexes<Text, Usage> {
     term = usage.entry.term()
     @name.add(term.name)
     if usage.status is :approved(_) { @approved_term.add((term.name, term.region)) }
+    @is_approved.add(usage.status is :approved(_))
     @author.add(usage.author.user_id)
     if usage.status is :waiting { @waiting_since.add(usage.author.at) }
   }

@@ -1,7 +1,7 @@
 // These tests break each rule in `State.rules` on purpose. The mutations never do, so nothing else
 // would notice if a rule were weakened or removed.
 import ./mark { Caution, Concern }
-import ./matching
+import ./matching { Finding }
 import ./shipment { Conclusion, Details, Record }
 import ./usage { Entry, Objection, Stamp, Status }
 
@@ -173,7 +173,11 @@ test "a specialist can't put another's name under a mark" {
 }
 
 fn shipment_of(owner_id: Str) -> Private<Shipment> {
-  conclusion = Conclusion { finding: matching.find([], []), marked: [] }
+  conclusion = Conclusion {
+    finding: Finding { offered: [], unknown: [], clashes: [], clashing_group: [] },
+    marked: [],
+  }
+
   details = Details { reference: "Lot 7", note: "" }
   Private(owner_id, Shipment {
     details,

@@ -1,8 +1,7 @@
 // What the fields offer as someone types, so that everyone keeps to the dictionary's spellings.
 import server/backend { User }
 import ../share/spelling { has_every_word, is_near, key_of, search_words }
-import ./dictionary { approved_entries, one_spelling_each }
-import ./matching
+import ./dictionary { approved_entries, known_names, one_spelling_each }
 import ./state { State }
 
 const max_suggestions = 8
@@ -11,16 +10,24 @@ export query names(_user: User, db: State, typed: Text) -> List<Text> {
   best_names(approved_entries(db).map(entry => entry.name), typed)
 }
 
+// A paper may give a trade name or a botanical one.
+export query paper_names(_user: User, db: State, typed: Text) -> List<Text> {
+  trade_names = best_names(approved_entries(db).map(entry => entry.name), typed)
+  keys = trade_names.map(key_of)
+  best_of(trade_names + best_species(db, typed).filter(name => not keys.has(key_of(name))), typed)
+}
+
 // These aren't ranked by whether the name is known there. An auditor has to give the region that's
 // on the paper, and not the one that makes it fit.
 export query regions(_user: User, db: State, typed: Text) -> List<Text> {
   best_names(approved_entries(db).map(entry => entry.region), typed)
 }
 
-export query species(_user: User, db: State, typed: Text) -> List<Text> {
-  known = approved_entries(db).flat_map(entry => entry.species) + db.marks.all().keys()
+export query species(_user: User, db: State, typed: Text) -> List<Text> { best_species(db, typed) }
+
+fn best_species(db: State, typed: Str) -> List<Text> {
   words = search_words(typed)
-  best_of(matching.distinct(known).filter(name => has_every_word(words, species: [name])), typed)
+  best_of(known_names(db).filter(name => has_every_word(words, species: [name])), typed)
 }
 
 fn best_names(known: [Text], typed: Str) -> List<Text> {

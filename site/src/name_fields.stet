@@ -9,6 +9,12 @@ pub view NameField(text: Str, on.enter: Text, ...SuggestingField) {
   <SuggestingField text={text} found={@found} on.enter={on.enter(value)} .../>
 }
 
+pub view PaperNameField(text: Str, on.enter: Text, ...SuggestingField) {
+  live found = Server.suggestions.paper_names(text)
+
+  <SuggestingField text={text} found={@found} on.enter={on.enter(value)} .../>
+}
+
 pub view RegionField(text: Str, on.enter: Text, ...SuggestingField) {
   live found = Server.suggestions.regions(text)
 

@@ -5,7 +5,7 @@ import json { Json }
 import storage
 import ../../share/limits { max_name_length, max_names }
 import ../../share/papers { Mention, Mentions, Paper, Words }
-import ./name_fields { NameField, RegionField }
+import ./name_fields { PaperNameField, RegionField }
 
 data Line { key id: Int, paper: Paper, name: Text = "", region: Text = "" }
 
@@ -95,9 +95,9 @@ view LineFields(line: Line, number: Int) {
     >
       for paper in Paper.all { <option value={paper.name}>{paper.title()}</option> }
     </select>
-    <NameField
+    <PaperNameField
       aria-label="Name {number}"
-      placeholder="Trade name"
+      placeholder="Trade or botanical name"
       text={line.name}
       on.enter={update(line.id, it => { it.name = value })}
     />

@@ -12,6 +12,8 @@ import ./verdict { Verdict }
 
 pub view ReportView(report: Report, ...div) {
   live recognized = report.readings.filter(reading => not reading.species.is_empty())
+  live botanical = report.readings.filter(reading => reading.kind is :species | :genus)
+  live trade_names = report.readings.filter(reading => reading.kind is :trade_name)
   live offered_marks = report.marks.filter(mark => report.finding.offered.has(mark.species))
   live other_marks = report.marks.filter(mark => not report.finding.offered.has(mark.species))
 
@@ -21,6 +23,7 @@ pub view ReportView(report: Report, ...div) {
       <UnknownNames readings={report.finding.unknown.map(at => report.readings[at])}/>
     }
     <Marks title="Extra checks needed" marks={@offered_marks} class="extra-checks"/>
+    if not @botanical.is_empty() { <BotanicalNames readings={@botanical}/> }
     if @recognized.size > 1 {
       <Comparison readings={@recognized} marks={report.marks}/>
     }
@@ -29,7 +32,7 @@ pub view ReportView(report: Report, ...div) {
       marks={@other_marks}
       class="other-marks"
     />
-    if not @recognized.is_empty() { <Evidence readings={@recognized}/> }
+    if not @trade_names.is_empty() { <Evidence readings={@trade_names}/> }
   </div>
 }
 
@@ -42,6 +45,29 @@ view Marks(title: Str, marks: [ShownMark], ...section) {
       </div>
     </section>
   }
+}
+
+view BotanicalNames(readings: [Reading]) {
+  <section class="botanical">
+    <h2>"Read as botanical names"</h2>
+    <ul class="list">
+      for i, reading in readings key i {
+        <li>
+          <div>
+            <h3>{reading.mention.caption()}</h3>
+            if reading.kind is :genus {
+              <p>
+                "A genus covers only the species that the dictionary knows, and it knows {reading.species.size} of this one."
+              </p>
+            } else {
+              <p>"It covers " <i>{reading.species.join(", ")}</i> "."</p>
+            }
+            <WaitingNote count={reading.waiting_count}/>
+          </div>
+        </li>
+      }
+    </ul>
+  </section>
 }
 
 data Candidate { species: Text, misses: Int }

@@ -20,7 +20,7 @@ view UnknownName(reading: Reading) {
   <li>
     <div>
       <h3>{@mention.caption()}</h3>
-      if @mention.region.is_blank() { <p>"A name can only be looked up in a region."</p> }
+      if @mention.region.is_blank() { <p>"A trade name can only be looked up in a region."</p> }
       if not reading.known_regions.is_empty() {
         <p>
           "It's only known in "

@@ -56,7 +56,7 @@ pub view Verdict(report: Report, children: view()) {
       match @outcome {
         :clashes => <Clashes finding={@finding} mentions={@mentions}/>
         :unrecognized => <p>
-          "No species can be offered until a name has an approved usage in its region."
+          "No species can be offered until a name has an approved usage in its region, or is a known botanical name."
         </p>
         :fits | :fits_in_part => <Offered report={report}/>
       }

@@ -1,0 +1,2 @@
+
+1861886997 20599 35 2 5211
