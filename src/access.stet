@@ -7,7 +7,7 @@ import ./mark { Mark }
 import ./roles { Role }
 import ./shipment { Shipment }
 import ./state { State }
-import ./usage { Status, Usage }
+import ./usage { Status, Submission, Usage }
 
 // Whoever is asking.
 pub type Caller { id: Text, is_specialist: Bool }
@@ -25,36 +25,66 @@ pub fn writer(tx: Tx) -> Caller {
 
 pub type UsageAction = reword | withdraw | approve | send_back | retire
 
+pub type Refusal =
+  | not_author
+  | not_specialist
+  | own_work
+  | retired
+  | not_approved
+  | approved
+  | returned
+
 // Returns why the caller may not do this, or none if she may. The page offers just what this
 // allows.
-pub fn usage_refusal(caller: Caller, saved: Usage, action: UsageAction) -> Str? {
+pub fn refusal<E>(caller: Caller, saved: Submission<E>, action: UsageAction) -> Refusal? {
   is_author = saved.author.user_id == caller.id
   if refusal_by_role(action, caller.is_specialist, is_author) is some(reason) { return reason }
   refusal_by_status(action, saved.status)
 }
 
-table refusal_by_role(action: UsageAction, is_specialist: Bool, is_author: Bool) -> Str? {
+table refusal_by_role(action: UsageAction, is_specialist: Bool, is_author: Bool) -> Refusal? {
   :reword or :withdraw   | _     | true  => none
-  :reword or :withdraw   | _     | false => "Only the person who entered a usage can change it."
-  _                      | false | _     => "Only a wood specialist can do that."
-  :approve or :send_back | true  | true  => "You entered this usage, so another specialist has to review it."
+  :reword or :withdraw   | _     | false => :not_author
+  _                      | false | _     => :not_specialist
+  :approve or :send_back | true  | true  => :own_work
   _                      | true  | _     => none
 }
 
-table refusal_by_status(action: UsageAction, status: Status) -> Str? {
-  _                      | :retired(_, _) => "That usage has been retired."
+table refusal_by_status(action: UsageAction, status: Status) -> Refusal? {
+  _                      | :retired(_, _) => :retired
   :retire                | :approved(_)   => none
-  :retire                | _              => "That usage isn't approved, so it can't be retired."
-  _                      | :approved(_)   => "That usage has already been approved."
-  :approve or :send_back | :returned(_)   => "That usage has been returned to its author."
+  :retire                | _              => :not_approved
+  _                      | :approved(_)   => :approved
+  :approve or :send_back | :returned(_)   => :returned
   _                      | _              => none
 }
 
-// Returns the usage if the caller may do `action` to it. Otherwise the page shows why she may not.
-pub fn usage_to(db: State, caller: Caller, action: UsageAction, id: Str) -> Usage {
-  saved = db.usages.get(id) else fail calls.not_found("That usage has been withdrawn.")
-  if usage_refusal(caller, saved, action) is some(reason) { fail calls.forbidden(reason) }
+fn Refusal.message(self, noun: Str) -> Text {
+  match self {
+    :not_author => "Only the person who entered a {noun} can change it."
+    :not_specialist => "Only a wood specialist can do that."
+    :own_work => "You entered this {noun}, so another specialist has to review it."
+    :retired => "That {noun} has been retired."
+    :not_approved => "That {noun} isn't approved, so it can't be retired."
+    :approved => "That {noun} has already been approved."
+    :returned => "That {noun} has been returned to its author."
+  }
+}
+
+// Returns the row if the caller may do `action` to it. Otherwise the page shows why she may not.
+fn allowed<E>(
+  take row: Submission<E>?,
+  caller: Caller,
+  action: UsageAction,
+  noun: Str,
+) -> Submission<E> {
+  saved = take row else fail calls.not_found("That {noun} has been withdrawn.")
+  if refusal(caller, saved, action) is some(reason) { fail calls.forbidden(reason.message(noun)) }
   saved
+}
+
+pub fn usage_to(db: State, caller: Caller, action: UsageAction, id: Str) -> Usage {
+  allowed(db.usages.get(id), caller, action, "usage")
 }
 
 // The newest comes first.
@@ -66,7 +96,7 @@ pub fn own_usages(db: State, user: User) -> List<(Text, Usage)> {
 pub fn reviewable_usages(db: State, user: User) -> List<(Text, Usage)> {
   caller = reader(user)
   waiting = db.usages.all_by(it => it.waiting_since).to_list()
-  waiting.filter(((_, saved)) => usage_refusal(caller, saved, :approve) is none)
+  waiting.filter(((_, saved)) => refusal(caller, saved, :approve) is none)
 }
 
 // ## Marks

@@ -8,7 +8,7 @@ import ./dictionary
 import ./marks { mark_of, ShownMark }
 import ./matching { Finding }
 import ./matching_spec { covers, fits, has_usage, is_about, is_alphabetical, is_recognized, lists }
-import ./showing { ShownUsage }
+import ./showing { Shown, ShownUsage }
 import ./state { State }
 import ./suggestions
 import ./usage { Term, Usage }
@@ -210,7 +210,7 @@ fn reading_of(db: State, botany: Botany, user: User, mention: Mention) -> Readin
     mention,
     kind,
     species: matching.meaning(usages_for(db, [term]), botany, term),
-    evidence: cited.map(((id, usage)) => ShownUsage(db, user, id, usage)),
+    evidence: cited.map(((id, usage)) => Shown(db, user, id, usage)),
     waiting_count: named.count(
       ((_, usage)) => usage.status is :waiting and usage.entry.term() == term
     ),

@@ -4,7 +4,7 @@ import extra/data_table { Query, ServerPage }
 import server/backend { User }
 import ../share/spelling { has_every_word, key_of, search_words }
 import ./matching
-import ./showing { ShownUsage }
+import ./showing { Shown, ShownUsage }
 import ./state { State }
 import ./table_queries { checked_values, first_order }
 import ./usage { Entry, Term }
@@ -81,7 +81,7 @@ pub data NamePage { senses: List<Sense>, usages: List<ShownUsage> }
 
 export query name_page(user: User, db: State, name: Text) -> NamePage {
   named = db.usages.all_with_key(it => it.name, key_of(name)).to_list()
-  usages = named.map(((id, usage)) => ShownUsage(db, user, id, usage))
+  usages = named.map(((id, usage)) => Shown(db, user, id, usage))
   approved = usages.filter(usage => usage.status is :approved(_))
   NamePage {
     senses: senses_of(approved.map(usage => usage.entry)),

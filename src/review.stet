@@ -7,7 +7,7 @@ import ./checks
 import ./dictionary
 import ./matching
 import ./roles { Role }
-import ./showing { ShownUsage, Wording }
+import ./showing { Shown, ShownUsage, Wording }
 import ./state { State }
 import ./usage { Entry, Objection, Reason, Stamp, Usage }
 
@@ -30,7 +30,7 @@ export query queue(user: User, db: State) -> List<Queued> {
   oldest.truncate(queue_length)
   known = Known(db)
   oldest.map(((id, saved)) => Queued {
-    usage: ShownUsage(db, user, id, saved),
+    usage: Shown(db, user, id, saved),
     effect: effect_of(db, known, saved.entry),
   })
 }

@@ -4,7 +4,7 @@ import server/backend { Tx, User }
 import ./access { UsageAction }
 import ./account
 import ./state { State }
-import ./usage { Entry, Stamp, Usage }
+import ./usage { Entry, Stamp, Submission, Usage }
 
 pub data Signature { name: Text, at: Moment }
 
@@ -19,19 +19,23 @@ pub type ShownStatus =
   | retired(approval: Signature, by: Signature, reason: Text)
 
 // The words that someone was shown. A decision sends this back, and is refused if they've changed.
-pub data Wording { id: Text, entry: Entry }
+pub data WordsOf<E> { id: Text, entry: E }
 
-pub data ShownUsage {
+pub type Wording = WordsOf<Entry>
+
+pub data Shown<E> {
   key id: Text,
-  entry: Entry,
+  entry: E,
   author: Signature,
   status: ShownStatus,
   actions: List<UsageAction>,  // what this user may do to it
 }
 
-pub fn ShownUsage.new(db: State, user: User, id: Str, saved: Usage) -> ShownUsage {
+pub type ShownUsage = Shown<Entry>
+
+pub fn Shown.new<E: Copy>(db: State, user: User, id: Str, saved: Submission<E>) -> Shown<E> {
   caller = access.reader(user)
-  ShownUsage {
+  Shown {
     id,
     entry: saved.entry,
     author: Signature(db, saved.author),
@@ -42,7 +46,7 @@ pub fn ShownUsage.new(db: State, user: User, id: Str, saved: Usage) -> ShownUsag
       :retired(approval, objection) =>
         :retired(Signature(db, approval), Signature(db, objection.stamp), objection.reason)
     },
-    actions: UsageAction.all.filter(action => access.usage_refusal(caller, saved, action) is none),
+    actions: UsageAction.all.filter(action => access.refusal(caller, saved, action) is none),
   }
 }
 

@@ -26,10 +26,13 @@ pub type Status =
   | returned(Objection)
   | retired(approval: Stamp, objection: Objection)
 
-pub data Usage { entry: Entry, author: Stamp, status: Status = :waiting }
+// Something that's entered for a specialist to review.
+pub data Submission<E> { entry: E, author: Stamp, status: Status = :waiting }
 
-// A usage keeps its approval when it's retired.
-pub fn Usage.approver_id(self) -> Text? {
+pub type Usage = Submission<Entry>
+
+// It keeps its approval when it's retired.
+pub fn Submission.approver_id(self) -> Text? {
   match @status {
     :approved(stamp) | :retired(stamp, _) => stamp.user_id
     :waiting | :returned(_) => none

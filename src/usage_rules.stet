@@ -1,6 +1,6 @@
 // How a saved usage may change. `State.rules` holds every mutation to this.
 import ../share/spelling { has_letter_or_digit }
-import ./usage { Entry, Usage }
+import ./usage { Entry, Submission }
 
 // The last part follows from the others, but is stated so that a slip in them can't undo it.
 pub fn is_named(entry: Entry) -> Bool {
@@ -10,13 +10,18 @@ pub fn is_named(entry: Entry) -> Bool {
 }
 
 // A usage is none before it's added, and after it's removed.
-pub fn is_allowed(before: Usage?, after: Usage?, user_id: Str, is_specialist: Bool) -> Bool {
+pub fn is_allowed<E: Equal>(
+  before: Submission<E>?,
+  after: Submission<E>?,
+  user_id: Str,
+  is_specialist: Bool,
+) -> Bool {
   if is_authors_change(before, after, user_id) { return true }
   is_specialist and before is some(was) and after is some(now) and is_decision(was, now, user_id)
 }
 
 // An author adds, rewords or withdraws what has never been approved. What she leaves is waiting.
-fn is_authors_change(before: Usage?, after: Usage?, user_id: Str) -> Bool {
+fn is_authors_change<E>(before: Submission<E>?, after: Submission<E>?, user_id: Str) -> Bool {
   if before is some(was) and (was.author.user_id != user_id or was.approver_id() is not none) {
     return false
   }
@@ -26,7 +31,7 @@ fn is_authors_change(before: Usage?, after: Usage?, user_id: Str) -> Bool {
 }
 
 // A decision changes only the status, and is signed by whoever made it.
-fn is_decision(before: Usage, after: Usage, user_id: Str) -> Bool {
+fn is_decision<E: Equal>(before: Submission<E>, after: Submission<E>, user_id: Str) -> Bool {
   if after.entry != before.entry or after.author != before.author { return false }
   match (before.status, after.status) {
     (:waiting, :approved(stamp)) => stamp.user_id == user_id and before.author.user_id != user_id

@@ -5,7 +5,7 @@ import server/backend { Tx, User }
 import ../share/limits { max_species }
 import ../share/spelling { has_letter_or_digit }
 import ./access
-import ./showing { ShownUsage, Wording }
+import ./showing { Shown, ShownUsage, Wording }
 import ./state { State }
 import ./usage { Entry, Region, Source, SpeciesList, Stamp, TradeName, Usage }
 import ./usage_rules
@@ -18,7 +18,7 @@ fn Proposal.new(entry: Entry) -> Proposal {
 }
 
 export query mine(user: User, db: State) -> List<ShownUsage> {
-  access.own_usages(db, user).map(((id, saved)) => ShownUsage(db, user, id, saved))
+  access.own_usages(db, user).map(((id, saved)) => Shown(db, user, id, saved))
 }
 
 export mutation add(edit db: State, edit tx: Tx, proposal: Proposal) -> Text {
