@@ -7,6 +7,7 @@ import ./mark { Mark }
 import ./roles { Role }
 import ./shipment { Shipment }
 import ./state { State }
+import ./synonym { Synonym }
 import ./usage { Status, Submission, Usage }
 
 // Whoever is asking.
@@ -21,7 +22,7 @@ pub fn writer(tx: Tx) -> Caller {
   Caller { id: tx.user_id, is_specialist: tx.role == Role.specialist.rank() }
 }
 
-// ## Usages
+// ## Usages and synonyms
 
 pub type UsageAction = reword | withdraw | approve | send_back | retire
 
@@ -87,9 +88,17 @@ pub fn usage_to(db: State, caller: Caller, action: UsageAction, id: Str) -> Usag
   allowed(db.usages.get(id), caller, action, "usage")
 }
 
+pub fn synonym_to(db: State, caller: Caller, action: UsageAction, id: Str) -> Synonym {
+  allowed(db.synonyms.get(id), caller, action, "synonym")
+}
+
 // The newest comes first.
 pub fn own_usages(db: State, user: User) -> List<(Text, Usage)> {
   db.usages.all_with_key(it => it.author, user.id).reversed().to_list()
+}
+
+pub fn own_synonyms(db: State, user: User) -> List<(Text, Synonym)> {
+  db.synonyms.all_with_key(it => it.author, user.id).reversed().to_list()
 }
 
 // The oldest comes first.

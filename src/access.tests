@@ -12,6 +12,7 @@ import ./review { seen_newest, specialist }
 import ./shipment { Details }
 import ./shipments
 import ./species
+import ./synonyms { enter_synonym }
 import ./usages { enter_teak }
 
 // This fails if a user can see or change what's another's, or use what's only for admins. It finds
@@ -65,6 +66,7 @@ test "not even a specialist or an admin can tell what's in someone's shipment" w
 // These are the calls that two_worlds can't make up for itself.
 fn use_dictionary(outsider: TestClient) {
   _ = enter_teak(outsider)
+  _ = enter_synonym(outsider, "Tectona theka", "Tectona grandis")
   _ = outsider.post_call(Server.marks.add("Tectona grandis", ask_for_permit))
   _ = outsider.post_call(Server.species.page("Tectona grandis"))
   _ = outsider.post_call(Server.checks.run([
@@ -82,7 +84,7 @@ const not_for_visitors = """
   /_calls/* except /_calls/account/join /_calls/account/sign_in /_calls/reset/* /_calls/sign_out
   """
 
-// Leaves a usage in each status, a mark and a shipment.
+// Leaves a usage in each status, a synonym, a mark and a shipment.
 fn do_some_work(team: Team, name: Str) {
   species_name = "Khaya {name}"
   team.approve("{name} wood", "Ghana", species_name)
@@ -93,6 +95,8 @@ fn do_some_work(team: Team, name: Str) {
   team.enter("wrong {name} wood", "Ghana", species_name)
   team.ann.send(Server.usages.withdraw(seen_newest(team.ann)))
   team.enter("new {name} wood", "Ghana", species_name)
+  team.ann.send(Server.synonyms.withdraw(enter_synonym(team.ann, "Wrong {name}", species_name)))
+  _ = enter_synonym(team.ann, "New {name}", species_name, source: "{name}'s flora")
   team.sam.send(Server.marks.add(species_name, ask_for_permit))
   _ = team.ann.send(Server.species.page(species_name))
   _ = team.ann.send(shipment_of("{name} cargo"))

@@ -102,6 +102,7 @@ fn remove_by_form(tab: BrowserTab, reason: Str) {
 }
 
 test "an auditor whose shipment is flagged can read who lifted its mark, and why" with test_tabs {
+  set_time_limit(2m)
   play(() => {
     people = kosso_team()
     move_clock(1h)

@@ -14,6 +14,7 @@ import ./shipments
 import ./species
 import ./state { State }
 import ./suggestions
+import ./synonyms
 import ./usages
 
 // A shipment is added or replaced, or removed if `saved` is none.
@@ -38,6 +39,8 @@ pub type Question =
   | suggested_species(Text)
   | own_usages
   | wording(Text)
+  | own_synonyms
+  | synonym_wording(Text)
 
 pub fn no_reply_tells(
   edit db: State,
@@ -67,6 +70,8 @@ pub fn no_reply_tells(
     :suggested_species(typed) => hides(edit db, secret, it => suggestions.species(user, it, typed))
     :own_usages => hides(edit db, secret, it => usages.mine(user, it))
     :wording(id) => hides(edit db, secret, it => usages.wording(user, it, id))
+    :own_synonyms => hides(edit db, secret, it => synonyms.mine(user, it))
+    :synonym_wording(id) => hides(edit db, secret, it => synonyms.wording(user, it, id))
   }
 }
 

@@ -13,6 +13,7 @@ import ./shipments
 import ./species
 import ./state { database }
 import ./suggestions
+import ./synonyms
 import ./usages
 
 // To keep one user from filling the server, add `calls_per_tenant` (`stet doc OVERLOAD`).
@@ -34,6 +35,7 @@ pub fn add(edit router: backend.Router) {
   shipments.add_routes(edit router)
   species.add_routes(edit router)
   suggestions.add_routes(edit router)
+  synonyms.add_routes(edit router)
   usages.add_routes(edit router)
   backend.add_sign_out(edit router, database)
   router.background(() => account_mail.send_codes(database))

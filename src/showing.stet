@@ -1,9 +1,10 @@
-// A usage as the page gets it, with people's names in place of their ids.
+// A usage or a synonym as the page gets it, with people's names in place of their ids.
 import calls { Seen }
 import server/backend { Tx, User }
 import ./access { UsageAction }
 import ./account
 import ./state { State }
+import ./synonym { Renaming, Synonym }
 import ./usage { Entry, Stamp, Submission, Usage }
 
 pub data Signature { name: Text, at: Moment }
@@ -22,6 +23,7 @@ pub type ShownStatus =
 pub data WordsOf<E> { id: Text, entry: E }
 
 pub type Wording = WordsOf<Entry>
+pub type SynonymWording = WordsOf<Renaming>
 
 pub data Shown<E> {
   key id: Text,
@@ -32,6 +34,7 @@ pub data Shown<E> {
 }
 
 pub type ShownUsage = Shown<Entry>
+pub type ShownSynonym = Shown<Renaming>
 
 pub fn Shown.new<E: Copy>(db: State, user: User, id: Str, saved: Submission<E>) -> Shown<E> {
   caller = access.reader(user)
@@ -56,5 +59,17 @@ pub fn as_seen(db: State, tx: Tx, action: UsageAction, seen: Seen<Wording>) -> U
   id = seen.value.id
   saved = access.usage_to(db, access.writer(tx), action, id)
   seen.check_unchanged(Wording { id, entry: saved.entry })
+  saved
+}
+
+pub fn synonym_as_seen(
+  db: State,
+  tx: Tx,
+  action: UsageAction,
+  seen: Seen<SynonymWording>,
+) -> Synonym {
+  id = seen.value.id
+  saved = access.synonym_to(db, access.writer(tx), action, id)
+  seen.check_unchanged(SynonymWording { id, entry: saved.entry })
   saved
 }

@@ -7,6 +7,7 @@ import server/store
 import ./mark { Mark, MarkEntry }
 import ./roles { Role }
 import ./shipment { Shipment }
+import ./synonym { Synonym }
 import ./usage { Usage }
 import ./usage_rules
 
@@ -33,12 +34,21 @@ pub UsageIndexes is store.Indexes<Text, Usage> {
   }
 }
 
+pub data SynonymIndexes { author: store.Index<Text> }
+
+pub SynonymIndexes is store.Indexes<Text, Synonym> {
+  fn add_keys(edit self, _id: Text, synonym: Synonym) { @author.add(synonym.author.user_id) }
+}
+
 // Everyone who is signed in may see all but the shipments.
 pub type State {
   // By user id. Show these to others, and not email addresses.
   pub names: store.Table<Text, UserName> = store.Table(),
   pub usages: store.Table<Text, Usage, store.InMemory, UsageIndexes> = store.Table(),  // by id
   pub marks: store.Table<Text, Mark> = store.Table(),                                  // by species
+
+  // By id.
+  pub synonyms: store.Table<Text, Synonym, store.InMemory, SynonymIndexes> = store.Table(),
 
   // Each species' history of marks, apart from the one that stands. The keys are the species and a
   // number, which counts up from 0.
@@ -71,7 +81,7 @@ pub State is saved_state.Stored {
   // This runs after every change, whichever mutation, job or sign-up made it. If a rule is broken,
   // nothing is saved.
   fn rules(before: State, after: State, edit tx: saved_state.Tx) {
-    State { names, usages, marks, past_marks, shipments } = after
+    State { names, usages, marks, synonyms, past_marks, shipments } = after
 
     only_own_name = names.all_changes(before.names, (member_id, _, _) => member_id == tx.user_id)
     tx.guard_rule(
@@ -105,6 +115,28 @@ pub State is saved_state.Stored {
     is_named = usages.all_new_values(before.usages, usage => usage.entry, usage_rules.is_named)
     kept_is_named = tx.keeps_rule("a new or reworded usage has a name and a region", is_named)
     proved require kept_is_named
+
+    no_own_synonym = synonyms.all_new_values(
+      before.synonyms,
+      synonym => (synonym.approver_id(), synonym.author.user_id),
+      ((approver_id, author_id)) => approver_id != author_id,
+    )
+    kept_no_own_synonym =
+      tx.keeps_rule("nobody approves a synonym that she entered", no_own_synonym)
+    proved require kept_no_own_synonym
+
+    synonyms_follow_review = synonyms.all_changes(
+      before.synonyms,
+      (_, old_synonym, new_synonym) => {
+        usage_rules.is_allowed(old_synonym, new_synonym, tx.user_id, is_specialist)
+      },
+    )
+
+    kept_synonyms_follow_review = tx.keeps_rule(
+      "only its author words a synonym, and only a specialist decides on it",
+      synonyms_follow_review,
+    )
+    proved require kept_synonyms_follow_review
 
     only_specialists_mark = marks.all_changes(before.marks, (_, _, new_mark) => {
       is_specialist and (new_mark is none or new_mark?.stamp.user_id == tx.user_id)

@@ -3,6 +3,7 @@
 import ./mark { Caution, Concern }
 import ./matching { Finding }
 import ./shipment { Conclusion, Details, Record }
+import ./synonym { Renaming }
 import ./usage { Entry, Objection, Stamp, Status }
 
 fn stamp(user_id: Str) -> Stamp { Stamp { user_id, at: Moment.epoch() } }
@@ -102,6 +103,44 @@ test "only its author rewords or removes a usage, and only before it's approved"
   expect may_change("ann", open, reworded_or_removed)
   expect not may_change(each("bo", "sam", "admin"), open, reworded_or_removed)
   expect not may_change(each("ann", "sam"), closed, reworded_or_removed)
+}
+
+fn renamed(
+  author_id: Str,
+  status: Status = :waiting,
+  new_name: Str = "Khaya anthotheca",
+) -> Synonym {
+  entry = Renaming { old_name: "Khaya nyasica", new_name, source: "A flora" }
+  Synonym { entry, author: stamp(author_id), status }
+}
+
+fn may_change_synonym(user_id: Str, from: Synonym?, to: Synonym?) -> Bool {
+  var before = State {}
+  if from is some(synonym) { before.synonyms.put("1", synonym) }
+  is_allowed(user_id, before, after => {
+    if to is some(synonym) { after.synonyms.put("1", synonym) } else { after.synonyms.remove("1") }
+  })
+}
+
+test "only another specialist approves a synonym, and only its author changes it until then" {
+  (user_id, other_name) = (each("ann", "sam", "sue", "admin"), "Khaya ivorensis")
+  (waiting, approved) = (renamed("sue"), renamed("sue", :approved(stamp(user_id))))
+  expect may_change_synonym(user_id, none, waiting) == (user_id == "sue")
+  expect may_change_synonym(user_id, waiting, approved) == (user_id == "sam")
+  expect not may_change_synonym(user_id, none, approved)
+  expect not may_change_synonym(
+    user_id,
+    waiting,
+    renamed("sue", approved.status, new_name: other_name),
+  )
+
+  reworded_or_removed: Synonym? = each(renamed("sue", new_name: other_name), none)
+  expect may_change_synonym(user_id, waiting, reworded_or_removed) == (user_id == "sue")
+  expect not may_change_synonym(
+    user_id,
+    renamed("sue", :approved(stamp("sam"))),
+    reworded_or_removed,
+  )
 }
 
 fn mark_by(user_id: Str) -> Mark {

@@ -8,6 +8,7 @@ import ./marks { ask_for_permit }
 import ./review { seen_newest }
 import ./shipment { Details }
 import ./shipments
+import ./synonyms { renaming }
 import ./usages { enter_teak }
 
 with scenarios
@@ -16,6 +17,8 @@ type Place =
   | papers
   | new_usage
   | old_usage
+  | new_synonym
+  | old_synonym
   | new_shipment
   | old_shipment
   | reason
@@ -33,6 +36,7 @@ fn open_lot_7(people: Team) -> BrowserTab {
 fn Place.open(self, people: Team) -> (BrowserTab, List<Text>) {
   tab = open_lot_7(people)
   usage_fields: List<Text> = ["Trade name", "Region", "Species it covers", "Source"]
+  synonym_fields: List<Text> = ["Old name", "Name that replaces it", "Source"]
   fields: List<Text> = match self {
     :papers => {
       tab.click("Check")
@@ -45,6 +49,15 @@ fn Place.open(self, people: Team) -> (BrowserTab, List<Text>) {
     :old_usage => {
       tab.visit("/usages/{enter_teak(people.sam)}/edit")
       usage_fields
+    }
+    :new_synonym => {
+      tab.visit("/usages/synonyms/new?old_name=Khaya%20nyasica")
+      synonym_fields
+    }
+    :old_synonym => {
+      id = people.sam.send(Server.synonyms.add(renaming("Khaya nyasica", "Khaya anthotheca")))
+      tab.visit("/usages/synonyms/{id}/edit")
+      synonym_fields
     }
     :new_shipment => {
       tab.click("Check")
@@ -160,7 +173,7 @@ test "a correction can still be read if its usage is approved first" with test_t
 
 test "whoever signs in next doesn't see what was typed" with test_tabs {
   play(() => {
-    (tab, fields) = each(Place.papers, :new_usage).open(team())
+    (tab, fields) = each(Place.papers, :new_usage, :new_synonym).open(team())
     address = tab.address()
     for field in fields { tab.type(field, "secret") }
     tab.click("Account menu")

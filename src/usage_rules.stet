@@ -1,4 +1,4 @@
-// How a saved usage may change. `State.rules` holds every mutation to this.
+// How a saved usage or synonym may change. `State.rules` holds every mutation to this.
 import ../share/spelling { has_letter_or_digit }
 import ./usage { Entry, Submission }
 
@@ -9,7 +9,7 @@ pub fn is_named(entry: Entry) -> Bool {
     and not entry.term().is_blank()
 }
 
-// A usage is none before it's added, and after it's removed.
+// A row is none before it's added, and after it's removed.
 pub fn is_allowed<E: Equal>(
   before: Submission<E>?,
   after: Submission<E>?,

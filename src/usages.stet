@@ -59,17 +59,15 @@ fn read_entry(proposal: Proposal) -> Entry {
   }
 
   var distinct = List<Text>()
-  for latin in Set.of(proposal.species.map(read_species)) { distinct.push(latin) }
+  for latin in Set.of(proposal.species.map(typed => read_species(typed))) { distinct.push(latin) }
   species = SpeciesList.of(distinct.sorted())
     else fail calls.invalid("List from 1 to {max_species} species.", field: "species")
 
   Entry { name, region, species, source: unicode.trim(proposal.source) }
 }
 
-pub fn read_species(typed: Str) -> Text {
+pub fn read_species(typed: Str, field: Str = "species") -> Text {
   advice = "Give a genus and an epithet, as in Khaya ivorensis."
-  spelling.species_name(typed) else fail calls.invalid(
-    "“{typed.first_bytes(100)}” isn't one species. {advice}",
-    field: "species",
-  )
+  spelling.species_name(typed)
+    else fail calls.invalid("“{typed.first_bytes(100)}” isn't one species. {advice}", field: field)
 }

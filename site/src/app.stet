@@ -14,6 +14,7 @@ import ./shipment_list_screen
 import ./shipment_screen
 import ./sign_in { SignInForm }
 import ./species_screens
+import ./synonym_form
 import ./usage_form
 
 // The page's settings, which an ordinary app leaves as they are.

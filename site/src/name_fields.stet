@@ -15,6 +15,12 @@ pub view PaperNameField(text: Str, on.enter: Text, ...SuggestingField) {
   <SuggestingField text={text} found={@found} on.enter={on.enter(value)} .../>
 }
 
+pub view SpeciesNameField(text: Str, on.enter: Text, ...SuggestingField) {
+  live found = Server.suggestions.species(text)
+
+  <SuggestingField text={text} found={@found} on.enter={on.enter(value)} .../>
+}
+
 pub view RegionField(text: Str, on.enter: Text, ...SuggestingField) {
   live found = Server.suggestions.regions(text)
 

@@ -1,10 +1,12 @@
-// What this person may do to a usage. Each call sends the words that she saw, so that the server
-// can refuse it if they've changed.
-import calls
+// What this person may do to a usage or a synonym. Each call sends the words that she saw, so that
+// the server can refuse it if they've changed.
+import calls { Seen }
 import icons { Icon }
 import widgets/dialog
 import ../../src/review
-import ../../src/showing { ShownUsage, Wording }
+import ../../src/showing { Shown, ShownSynonym, ShownUsage, WordsOf }
+import ../../src/synonyms
+import ../../src/usage { Reason }
 import ../../src/usages
 import ./reason_dialog { ReasonDialog }
 
@@ -13,55 +15,98 @@ table Objection | verb: Str | effect: Str {
   retire        | "Retire"  | "It will stop counting in checks, for good, but stay on record."
 }
 
+type Choice = withdraw | approve | send_back(Reason) | retire(Reason)
+
 pub view UsageButtons(usage: ShownUsage) {
-  live decision = calls.deciding_on(Wording { id: usage.id, entry: usage.entry })
   live title = "{usage.entry.name} in {usage.entry.region}"
+
+  <Buttons
+    shown={usage}
+    noun="usage"
+    title={@title}
+    on.choose={
+      (choice, seen) = value
+      match choice {
+        :withdraw => await Server.usages.withdraw(seen)
+        :approve => await Server.review.approve(seen)
+        :send_back(reason) => await Server.review.send_back(seen, reason)
+        :retire(reason) => await Server.review.retire(seen, reason)
+      }
+    }
+  >
+    <a class="button small" href="/usages/{usage.id}/edit" aria-label="Edit {@title}">"Edit"</a>
+  </Buttons>
+}
+
+pub view SynonymButtons(synonym: ShownSynonym) {
+  live title = "{synonym.entry.old_name} → {synonym.entry.new_name}"
+
+  <Buttons
+    shown={synonym}
+    noun="synonym"
+    title={@title}
+    on.choose={
+      (choice, seen) = value
+      if choice is :withdraw { await Server.synonyms.withdraw(seen) }
+    }
+  >
+    <a class="button small" href="/usages/synonyms/{synonym.id}/edit" aria-label="Edit {@title}">
+      "Edit"
+    </a>
+  </Buttons>
+}
+
+// `children` is the link for editing it.
+view Buttons<E: Owned + Copy + Equal>(
+  shown: Shown<E>,
+  noun: Str,
+  title: Str,
+  children: view(),
+  on.choose: (Choice, Seen<WordsOf<E>>),
+) {
+  live decision = calls.deciding_on(WordsOf { id: shown.id, entry: shown.entry })
   var objection: Objection? = none
 
+  fn choose(choice: Choice) { await on.choose((choice, @decision.seen)) }
+
   fn withdraw() {
-    if await dialog.confirm("Withdraw {@title}?", accept: "Withdraw it", is_destructive: true) {
-      await Server.usages.withdraw(@decision.seen)
+    if await dialog.confirm("Withdraw {title}?", accept: "Withdraw it", is_destructive: true) {
+      await choose(:withdraw)
     }
   }
 
   <footer>
-    if usage.actions.has(:reword) {
-      <a class="button small" href="/usages/{usage.id}/edit" aria-label="Edit {@title}">"Edit"</a>
-    }
-    if usage.actions.has(:withdraw) {
-      <button class="small ghost" aria-label="Withdraw {@title}" on.click={await withdraw()}>
+    if shown.actions.has(:reword) { children() }
+    if shown.actions.has(:withdraw) {
+      <button class="small ghost" aria-label="Withdraw {title}" on.click={await withdraw()}>
         "Withdraw"
       </button>
     }
-    if usage.actions.has(:approve) {
-      <button
-        class="primary"
-        aria-label="Approve {@title}"
-        on.click={await Server.review.approve(@decision.seen)}
-      >
+    if shown.actions.has(:approve) {
+      <button class="primary" aria-label="Approve {title}" on.click={await choose(:approve)}>
         <Icon name={icons.check}/>"Approve"
       </button>
     }
-    if usage.actions.has(:send_back) {
-      <button aria-label="Return {@title}" on.click={@objection = :send_back}>"Return…"</button>
+    if shown.actions.has(:send_back) {
+      <button aria-label="Return {title}" on.click={@objection = :send_back}>"Return…"</button>
     }
-    if usage.actions.has(:retire) {
-      <button class="small" aria-label="Retire {@title}" on.click={@objection = :retire}>
+    if shown.actions.has(:retire) {
+      <button class="small" aria-label="Retire {title}" on.click={@objection = :retire}>
         "Retire…"
       </button>
     }
   </footer>
   if @objection is some(objection) {
     <ReasonDialog
-      label="{objection.verb} this usage?"
+      label="{objection.verb} this {noun}?"
       verb={objection.verb}
-      title={@title}
+      title={title}
       effect={objection.effect}
       on.close={@objection = none}
       on.give={
         match objection {
-          :send_back => await Server.review.send_back(@decision.seen, value)
-          :retire => await Server.review.retire(@decision.seen, value)
+          :send_back => await choose(:send_back(value))
+          :retire => await choose(:retire(value))
         }
         if @objection == objection { @objection = none }
       }

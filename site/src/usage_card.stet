@@ -1,8 +1,8 @@
-// One usage, with its source and who has had a hand in it.
+// One usage or synonym, with its source and who has had a hand in it.
 import locale
-import ../../src/showing { ShownStatus, ShownUsage, Signature }
-import ./species_parts { SpeciesList }
-import ./usage_buttons { UsageButtons }
+import ../../src/showing { ShownStatus, ShownSynonym, ShownUsage, Signature }
+import ./species_parts { SpeciesLink, SpeciesList }
+import ./usage_buttons { SynonymButtons, UsageButtons }
 
 pub view UsageCard(usage: ShownUsage, children: view()) {
   live entry = usage.entry
@@ -18,9 +18,25 @@ pub view UsageCard(usage: ShownUsage, children: view()) {
     </header>
     <SpeciesList names={@entry.species}/>
     <p class="source">"Source: " <cite>{@entry.source}</cite></p>
-    <Trail usage={usage}/>
+    <Trail author={usage.author} status={usage.status}/>
     children()
     if not usage.actions.is_empty() { <UsageButtons usage={usage}/> }
+  </article>
+}
+
+pub view SynonymCard(synonym: ShownSynonym, children: view()) {
+  live entry = synonym.entry
+
+  <article class="card usage" tabindex="-1">
+    <header>
+      <h3><SpeciesLink name={@entry.old_name}/>" → "<SpeciesLink name={@entry.new_name}/></h3>
+      <StatusLabel status={synonym.status}/>
+    </header>
+    <p>"A synonym, in which the second name replaces the first."</p>
+    <p class="source">"Source: " <cite>{@entry.source}</cite></p>
+    <Trail author={synonym.author} status={synonym.status}/>
+    children()
+    if not synonym.actions.is_empty() { <SynonymButtons synonym={synonym}/> }
   </article>
 }
 
@@ -33,10 +49,10 @@ view StatusLabel(status: ShownStatus) {
   }
 }
 
-view Trail(usage: ShownUsage) {
+view Trail(author: Signature, status: ShownStatus) {
   <div class="trail">
-    <p>{signed("Entered", usage.author)}</p>
-    match usage.status {
+    <p>{signed("Entered", author)}</p>
+    match status {
       :waiting => {}
       :approved(by) => <p>{signed("Approved", by)}</p>
       :returned(by, reason) => {

@@ -6,6 +6,7 @@ import widgets/combobox { MultiSelect, Option }
 import widgets/toasts
 import ../../share/spelling
 import ../../src/suggestions
+import ../../src/usage { Source }
 import ../../src/usages { Proposal }
 import ./layout { Shell }
 import ./name_fields { NameField, RegionField }
@@ -85,8 +86,13 @@ view UsageFields(edit draft: Draft<Proposal>) {
     </div>
   </div>
   <SpeciesField species={edit @draft.species}/>
+  <SourceAndButtons source={edit @draft.source}/>
+}
+
+// A synonym's form ends with these too.
+pub view SourceAndButtons(edit source: Draft<Source>) {
   <div class="field">
-    <label>"Source" <textarea value={edit @draft.source} required></textarea></label>
+    <label>"Source" <textarea value={edit @source} required></textarea></label>
     <small>
       "A document, a book, a web address or a person, precise enough for a specialist to check."
     </small>

@@ -1,0 +1,61 @@
+// What an author does with her synonyms.
+import calls { Edit, Seen }
+import unicode
+import server/backend { Tx, User }
+import ./access
+import ./showing { Shown, ShownSynonym, SynonymWording }
+import ./state { State }
+import ./synonym { Renaming, Synonym }
+import ./usage { Source, Stamp }
+import ./usages { read_species }
+
+// A renaming as it was typed, before its names have been checked.
+pub data SynonymProposal { old_name: Text, new_name: Text, source: Source }
+
+fn SynonymProposal.new(entry: Renaming) -> SynonymProposal {
+  SynonymProposal { old_name: entry.old_name, new_name: entry.new_name, source: entry.source }
+}
+
+export query mine(user: User, db: State) -> List<ShownSynonym> {
+  access.own_synonyms(db, user).map(((id, saved)) => Shown(db, user, id, saved))
+}
+
+export mutation add(edit db: State, edit tx: Tx, proposal: SynonymProposal) -> Text {
+  entry = read_renaming(proposal)
+  id = tx.new_id()
+  db.synonyms.insert(id, Synonym { entry, author: Stamp { user_id: tx.user_id, at: tx.now } })
+  id
+}
+
+// What the author's form starts from.
+export query wording(user: User, db: State, id: Text) -> SynonymProposal {
+  SynonymProposal(access.synonym_to(db, access.reader(user), :reword, id).entry)
+}
+
+// A synonym that was returned goes back to the specialists, even if its words are the same.
+export mutation reword(
+  edit db: State,
+  edit tx: Tx,
+  id: Text,
+  change: Edit<SynonymProposal>,
+) -> SynonymProposal {
+  saved = access.synonym_to(db, access.writer(tx), :reword, id)
+  entry = read_renaming(change.over(SynonymProposal(saved.entry)))
+  db.synonyms.put(id, Synonym { entry, author: Stamp { user_id: tx.user_id, at: tx.now } })
+  SynonymProposal(entry)
+}
+
+export mutation withdraw(edit db: State, edit tx: Tx, seen: Seen<SynonymWording>) {
+  _ = showing.synonym_as_seen(db, tx, :withdraw, seen)
+  db.synonyms.remove(seen.value.id)
+}
+
+fn read_renaming(proposal: SynonymProposal) -> Renaming {
+  old_name = read_species(proposal.old_name, field: "old_name")
+  new_name = read_species(proposal.new_name, field: "new_name")
+  if old_name == new_name {
+    fail calls.invalid("The two names must differ.", field: "new_name")
+  }
+
+  Renaming { old_name, new_name, source: unicode.trim(proposal.source) }
+}
