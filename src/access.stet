@@ -108,6 +108,12 @@ pub fn reviewable_usages(db: State, user: User) -> List<(Text, Usage)> {
   waiting.filter(((_, saved)) => refusal(caller, saved, :approve) is none)
 }
 
+pub fn reviewable_synonyms(db: State, user: User) -> List<(Text, Synonym)> {
+  caller = reader(user)
+  waiting = db.synonyms.all_by(it => it.waiting_since).to_list()
+  waiting.filter(((_, saved)) => refusal(caller, saved, :approve) is none)
+}
+
 // ## Marks
 
 pub fn may_mark(caller: Caller) -> Bool { caller.is_specialist }

@@ -84,7 +84,7 @@ const not_for_visitors = """
   /_calls/* except /_calls/account/join /_calls/account/sign_in /_calls/reset/* /_calls/sign_out
   """
 
-// Leaves a usage in each status, a synonym, a mark and a shipment.
+// Leaves usages and synonyms in each status, a mark and a shipment.
 fn do_some_work(team: Team, name: Str) {
   species_name = "Khaya {name}"
   team.approve("{name} wood", "Ghana", species_name)
@@ -96,6 +96,11 @@ fn do_some_work(team: Team, name: Str) {
   team.ann.send(Server.usages.withdraw(seen_newest(team.ann)))
   team.enter("new {name} wood", "Ghana", species_name)
   team.ann.send(Server.synonyms.withdraw(enter_synonym(team.ann, "Wrong {name}", species_name)))
+  old_name = enter_synonym(team.ann, "Old {name}", species_name)
+  team.sam.send(Server.review.approve_synonym(old_name))
+  team.sam.send(Server.review.retire_synonym(old_name, "Outdated"))
+  odd_name = enter_synonym(team.ann, "Odd {name}", species_name)
+  team.sam.send(Server.review.send_back_synonym(odd_name, "Unsourced"))
   _ = enter_synonym(team.ann, "New {name}", species_name, source: "{name}'s flora")
   team.sam.send(Server.marks.add(species_name, ask_for_permit))
   _ = team.ann.send(Server.species.page(species_name))

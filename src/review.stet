@@ -1,15 +1,17 @@
-// What a wood specialist decides about usages.
+// What a wood specialist decides about usages and synonyms.
 import calls { Seen }
 import server/backend { Tx, User }
 import ../share/spelling { key_of }
 import ./access
 import ./checks
 import ./dictionary
+import ./lineage { Lineage, Obstacle }
 import ./matching
 import ./roles { Role }
-import ./showing { Shown, ShownUsage, Wording }
+import ./showing { Shown, ShownSynonym, ShownUsage, SynonymWording, Wording, WordsOf }
 import ./state { State }
-import ./usage { Entry, Objection, Reason, Stamp, Usage }
+import ./synonym { Renaming, Synonym }
+import ./usage { Entry, Objection, Reason, Stamp, Submission, Usage }
 
 const queue_length = 60
 
@@ -22,26 +24,43 @@ pub data Effect {
   new_species: List<Text>,
 }
 
-pub data Queued { usage: ShownUsage, effect: Effect }
+// What approving a synonym would do, unless it would be refused as things stand.
+pub data SynonymEffect { refusal: Text?, accepted_name: Text, new_species: List<Text> }
 
-// The usages that have waited longest, of those that this user may approve.
+pub type Waiting = usage(ShownUsage, Effect) | synonym(ShownSynonym, SynonymEffect)
+
+pub data Queued { key id: Text, since: Moment, item: Waiting }
+
+// The usages and synonyms that have waited longest, of those that this user may approve.
 export query queue(user: User, db: State) -> List<Queued> {
-  var oldest = access.reviewable_usages(db, user)
-  oldest.truncate(queue_length)
+  var usages = access.reviewable_usages(db, user), synonyms = access.reviewable_synonyms(db, user)
+  usages.truncate(queue_length)
+  synonyms.truncate(queue_length)
   known = Known(db)
-  oldest.map(((id, saved)) => Queued {
-    usage: Shown(db, user, id, saved),
-    effect: effect_of(db, known, saved.entry),
-  })
+  var oldest = List<Queued>()
+  for (id, saved) in usages {
+    item = Waiting.usage(Shown(db, user, id, saved), effect_of(db, known, saved.entry))
+    oldest.push(Queued { id, since: saved.author.at, item })
+  }
+
+  for (id, saved) in synonyms {
+    item = Waiting.synonym(Shown(db, user, id, saved), synonym_effect_of(known, saved.entry))
+    oldest.push(Queued { id, since: saved.author.at, item })
+  }
+
+  oldest.sort_by(queued => (queued.since, queued.id[..]))
+  oldest.truncate(queue_length)
+  oldest
 }
 
-data Known { region_keys: Set<Text>, species: Set<Text> }
+data Known { region_keys: Set<Text>, species: Set<Text>, lineage: Lineage }
 
 fn Known.new(db: State) -> Known {
   entries = dictionary.approved_entries(db)
   Known {
     region_keys: Set.of(entries.map(entry => key_of(entry.region))),
     species: Set.of(dictionary.known_names(db)),
+    lineage: db.lineage(),
   }
 }
 
@@ -56,26 +75,43 @@ fn effect_of(db: State, known: Known, entry: Entry) -> Effect {
   }
 }
 
-export query count(user: User, db: State) -> Int { access.reviewable_usages(db, user).size }
+fn synonym_effect_of(known: Known, entry: Renaming) -> SynonymEffect {
+  SynonymEffect {
+    refusal: known.lineage.obstacle_to(entry).map(obstacle => explain(obstacle, entry)),
+    accepted_name: known.lineage.accepted(entry.new_name),
+    new_species: [entry.old_name, entry.new_name].filter(name => not known.species.has(name)),
+  }
+}
+
+fn explain(obstacle: Obstacle, entry: Renaming) -> Text {
+  match obstacle {
+    :already_replaced => "{entry.old_name} already has an approved replacement."
+    :makes_loop => "It would make a loop, since {entry.new_name} already leads to {entry.old_name}."
+  }
+}
+
+export query count(user: User, db: State) -> Int {
+  access.reviewable_usages(db, user).size + access.reviewable_synonyms(db, user).size
+}
 
 // These say who may decide without calling access.stet, so that a slip there isn't in both.
-spec fn may_review(db: State, tx: Tx, shown: Wording) -> Bool {
+spec fn may_review<E: Equal>(row: Submission<E>?, tx: Tx, shown: WordsOf<E>) -> Bool {
   tx.role == Role.specialist.rank()
-    and db.usages.row(shown.id) is some(saved)
+    and row is some(saved)
     and saved.entry == shown.entry
     and saved.status is :waiting
     and saved.author.user_id != tx.user_id
 }
 
-spec fn may_retire(db: State, tx: Tx, shown: Wording) -> Bool {
+spec fn may_retire<E: Equal>(row: Submission<E>?, tx: Tx, shown: WordsOf<E>) -> Bool {
   tx.role == Role.specialist.rank()
-    and db.usages.row(shown.id) is some(saved)
+    and row is some(saved)
     and saved.entry == shown.entry
     and saved.status is :approved(_)
 }
 
 export mutation approve(edit db: State, edit tx: Tx, seen: Seen<Wording>) {
-  claim succeeds == may_review(old db, old tx, seen.value)
+  claim succeeds == may_review((old db.usages).row(seen.value.id), old tx, seen.value)
 
   // Her name goes under the words that she was shown, and under no others.
   claim if succeeds {
@@ -91,7 +127,7 @@ export mutation approve(edit db: State, edit tx: Tx, seen: Seen<Wording>) {
 }
 
 export mutation send_back(edit db: State, edit tx: Tx, seen: Seen<Wording>, reason: Reason) {
-  claim succeeds == may_review(old db, old tx, seen.value)
+  claim succeeds == may_review((old db.usages).row(seen.value.id), old tx, seen.value)
   claim if succeeds {
     db.usages.differs_only_at(old db.usages, seen.value.id)
       and db.usages.row(seen.value.id)?.status is some(:returned(given))
@@ -103,7 +139,7 @@ export mutation send_back(edit db: State, edit tx: Tx, seen: Seen<Wording>, reas
 }
 
 export mutation retire(edit db: State, edit tx: Tx, seen: Seen<Wording>, reason: Reason) {
-  claim succeeds == may_retire(old db, old tx, seen.value)
+  claim succeeds == may_retire((old db.usages).row(seen.value.id), old tx, seen.value)
   claim if succeeds {
     db.usages.differs_only_at(old db.usages, seen.value.id)
       and db.usages.row(seen.value.id)?.status is some(:retired(_, given))
@@ -113,6 +149,64 @@ export mutation retire(edit db: State, edit tx: Tx, seen: Seen<Wording>, reason:
   saved = showing.as_seen(db, tx, :retire, seen)
   :approved(approval) = saved.status else panic("only an approved usage may be retired")
   db.usages.put(seen.value.id, Usage { ..saved, status: :retired(approval, objection(tx, reason)) })
+}
+
+export mutation approve_synonym(edit db: State, edit tx: Tx, seen: Seen<SynonymWording>) {
+  claim succeeds
+    == (may_review((old db.synonyms).row(seen.value.id), old tx, seen.value)
+      and (old db).lineage().obstacle_to(seen.value.entry) is none)
+  claim if succeeds {
+    db.synonyms.differs_only_at(old db.synonyms, seen.value.id)
+      and db.synonyms.row(seen.value.id) is some(now)
+      and now.entry == seen.value.entry
+      and now.status == :approved(Stamp { user_id: tx.user_id, at: tx.now })
+  }
+
+  saved = showing.synonym_as_seen(db, tx, :approve, seen)
+  if db.lineage().obstacle_to(saved.entry) is some(obstacle) {
+    fail calls.invalid(explain(obstacle, saved.entry))
+  }
+
+  approval = Stamp { user_id: tx.user_id, at: tx.now }
+  db.synonyms.put(seen.value.id, Synonym { ..saved, status: :approved(approval) })
+}
+
+export mutation send_back_synonym(
+  edit db: State,
+  edit tx: Tx,
+  seen: Seen<SynonymWording>,
+  reason: Reason,
+) {
+  claim succeeds == may_review((old db.synonyms).row(seen.value.id), old tx, seen.value)
+  claim if succeeds {
+    db.synonyms.differs_only_at(old db.synonyms, seen.value.id)
+      and db.synonyms.row(seen.value.id)?.status is some(:returned(given))
+      and given.reason == reason
+  }
+
+  saved = showing.synonym_as_seen(db, tx, :send_back, seen)
+  db.synonyms.put(seen.value.id, Synonym { ..saved, status: :returned(objection(tx, reason)) })
+}
+
+export mutation retire_synonym(
+  edit db: State,
+  edit tx: Tx,
+  seen: Seen<SynonymWording>,
+  reason: Reason,
+) {
+  claim succeeds == may_retire((old db.synonyms).row(seen.value.id), old tx, seen.value)
+  claim if succeeds {
+    db.synonyms.differs_only_at(old db.synonyms, seen.value.id)
+      and db.synonyms.row(seen.value.id)?.status is some(:retired(_, given))
+      and given.reason == reason
+  }
+
+  saved = showing.synonym_as_seen(db, tx, :retire, seen)
+  :approved(approval) = saved.status else panic("only an approved synonym may be retired")
+  db.synonyms.put(seen.value.id, Synonym {
+    ..saved,
+    status: :retired(approval, objection(tx, reason)),
+  })
 }
 
 fn objection(tx: Tx, reason: Reason) -> Objection {

@@ -19,6 +19,14 @@ pub fn seen_newest(author: TestClient) -> Seen<Wording> {
   Seen.of(Wording { id: shown.id, entry: shown.entry })
 }
 
+// The queue, when it has no synonyms.
+pub fn queued_usages(expert: TestClient) -> List<(ShownUsage, Effect)> {
+  expert.send(Server.review.queue()).map(queued => {
+    :usage(usage, effect) = queued.item else panic("a synonym is waiting")
+    (usage, effect)
+  })
+}
+
 test "a specialist works through the queue, oldest first, and the author sees what she decided"
     with test_tabs {
   play(() => {

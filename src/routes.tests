@@ -317,7 +317,7 @@ fn Office.post(self, shown: Model, step: Step) -> Reply {
 fn sight_of(client: TestClient) -> Sight {
   Sight {
     usages: client.send(Server.usages.mine()).map(it => (it.id, it.entry, stage_of(it.status))),
-    queue: client.send(Server.review.queue()).map(it => it.usage.id).sorted(),
+    queue: client.send(Server.review.queue()).map(it => it.id).sorted(),
     shipments: client.send(Server.shipments.list()).map(listed => shipment_sight(client, listed)),
     may_mark: client.send(Server.marks.may_mark()),
     marked: client.send(Server.marks.marked_species()),

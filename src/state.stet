@@ -4,10 +4,11 @@ import server/members
 import server/private_rows { Private }
 import server/saved_state
 import server/store
+import ./lineage { Lineage }
 import ./mark { Mark, MarkEntry }
 import ./roles { Role }
 import ./shipment { Shipment }
-import ./synonym { Synonym }
+import ./synonym { Renaming, Synonym }
 import ./usage { Usage }
 import ./usage_rules
 
@@ -34,10 +35,21 @@ pub UsageIndexes is store.Indexes<Text, Usage> {
   }
 }
 
-pub data SynonymIndexes { author: store.Index<Text> }
+pub data SynonymIndexes {
+  is_approved: store.Index<Bool>,
+  species_name: store.Index<Text>,  // both of its names
+  author: store.Index<Text>,
+  waiting_since: store.Index<Moment>,
+}
 
 pub SynonymIndexes is store.Indexes<Text, Synonym> {
-  fn add_keys(edit self, _id: Text, synonym: Synonym) { @author.add(synonym.author.user_id) }
+  fn add_keys(edit self, _id: Text, synonym: Synonym) {
+    @is_approved.add(synonym.status is :approved(_))
+    @species_name.add(synonym.entry.old_name)
+    @species_name.add(synonym.entry.new_name)
+    @author.add(synonym.author.user_id)
+    if synonym.status is :waiting { @waiting_since.add(synonym.author.at) }
+  }
 }
 
 // Everyone who is signed in may see all but the shipments.
@@ -59,6 +71,14 @@ pub type State {
 }
 
 pub State is store.Tables
+
+pub fn State.approved_renamings(self) -> List<Renaming> {
+  @synonyms.all_with_key(it => it.is_approved, true).values().map(synonym => synonym.entry)
+}
+
+pub fn State.lineage(self) -> Lineage {
+  Lineage.of(@approved_renamings()) else panic("`State.invariants` rules out a fork or a loop")
+}
 
 pub const database = saved_state.Database<State>.new()
 
@@ -181,6 +201,18 @@ pub State is saved_state.Stored {
 
     kept_only_own_shipments = tx.keeps_rule("only its owner changes a shipment", only_own_shipments)
     proved require kept_only_own_shipments
+  }
+
+  // This runs after every change too, and on all the rows when a new release starts.
+  fn invariants(before: State, after: State, edit checks: saved_state.Checks) {
+    approves_none = after.synonyms.all_changes(before.synonyms, (_, _, new_synonym) => {
+      new_synonym?.status is not some(:approved(_))
+    })
+
+    checks.guard_rule(
+      "every species name leads to exactly one accepted name",
+      approves_none or Lineage.of(after.approved_renamings()) is not none,
+    )
   }
 }
 

@@ -143,6 +143,20 @@ test "only another specialist approves a synonym, and only its author changes it
   )
 }
 
+test "no name is given a second replacement, or led round in a loop" {
+  var before = State {}
+  before.synonyms.put("1", renamed("ann", :approved(stamp("sam"))))
+  (old_name, new_name, is_sound) = each(
+    ("Khaya nyasica", "Khaya ivorensis", false),
+    ("Khaya anthotheca", "Khaya nyasica", false),
+    ("Khaya anthotheca", "Khaya ivorensis", true),
+  )
+  waiting = Synonym { ..renamed("ann"), entry: Renaming { old_name, new_name, source: "A flora" } }
+  before.synonyms.put("2", waiting)
+  approved = Synonym { ..waiting, status: :approved(stamp("sam")) }
+  expect is_allowed("sam", before, after => after.synonyms.put("2", approved)) == is_sound
+}
+
 fn mark_by(user_id: Str) -> Mark {
   Mark { caution: Caution { concern: :cites, advice: "Ask" }, stamp: stamp(user_id) }
 }

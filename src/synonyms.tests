@@ -1,7 +1,9 @@
+import tasks
 import test_tabs { css }
-import server/scenarios { TestClient, anonymous, kill, start }
+import server/scenarios { TestClient, anonymous, kill, start, wait }
 import ./account { joined }
-import ./botany { ivorensis, serratifolius, tabebuia }
+import ./botany { impetiginosus, ivorensis, permit_team, serratifolius, tabebuia }
+import ./checks { Team }
 import ./main { play }
 import ./review { specialist }
 import ./usages { enter_teak }
@@ -22,6 +24,20 @@ pub fn enter_synonym(
   id = author.send(Server.synonyms.add(renaming(old_name, new_name, source: source)))
   Seen.of(SynonymWording { id, entry: Renaming { old_name, new_name, source } })
 }
+
+// Ann enters it, and Sam approves it.
+pub fn rename(
+  people: Team,
+  old_name: Str,
+  new_name: Str,
+  source: Str = "A flora",
+) -> Seen<SynonymWording> {
+  seen = enter_synonym(people.ann, old_name, new_name, source: source)
+  people.sam.send(Server.review.approve_synonym(seen))
+  seen
+}
+
+pub const tecoma = "Tecoma serratifolia"
 
 test "a synonym is entered, listed among its author's usages, corrected and withdrawn"
     with test_tabs {
@@ -85,5 +101,109 @@ test "nobody else lists or changes a synonym, and a visitor can't add one" {
     expect sam.send(Server.synonyms.reword(seen.value.id, Edit.of(words, words))) fails e
       and e.message == refusal
     expect anonymous().send(Server.synonyms.add(words)) fails e and e.kind is :signed_out
+  })
+}
+
+test "synonyms wait in the same queue as usages, and are approved, returned and retired alike"
+    with test_tabs {
+  play(() => {
+    (people, ipe, older) = (permit_team(), "{tabebuia} → {serratifolius}", "{tecoma} → {tabebuia}")
+    _ = enter_synonym(people.ann, tabebuia, serratifolius)
+    wait(1s)
+    _ = enter_teak(people.ann)
+    wait(1s)
+    _ = enter_synonym(people.ann, tecoma, tabebuia)
+    tab = people.sam.open_tab("/review")
+    expect tab.texts(css(".usage h3")) == [ipe, "Teak in Myanmar", older]
+    expect tab.texts(css("nav .badge")) == ["3"]
+    tab.click("Approve {ipe}")
+    expect tab.texts(css(".effect p"))[2..] == [
+      "Checks would count them as one species, {serratifolius}.",
+      "New to the dictionary, so check the spelling: {tecoma}.",
+    ]
+
+    tab.click("Return {older}")
+    tab.type("Reason", "Which flora?")
+    tab.click("Return it")
+    mine = people.ann.open_tab("/usages")
+    expect mine.texts(css(".usage .status"))[..3] == ["Returned", "Waiting", "Approved"]
+    expect mine.texts(css(".usage blockquote")) == ["Which flora?"]
+    expect not mine.is_visible("Edit {ipe}")
+    mine.click("Edit {older}")
+    mine.click("Send for review")
+    tab.reload()
+    expect tab.texts(css(".usage h3")) == ["Teak in Myanmar", older]
+  })
+}
+
+test "neither its author nor an auditor approves a synonym, and nobody does once it's reworded" {
+  play(() => {
+    (ann, sam, tia) = (joined("ann"), specialist("sam"), specialist("tia"))
+    seen = enter_synonym(sam, tabebuia, serratifolius)
+    expect sam.send(Server.review.queue()).is_empty() and sam.send(Server.review.count()) == 0
+    expect sam.send(Server.review.approve_synonym(seen)) fails e
+      and e.message == "You entered this synonym, so another specialist has to review it."
+    expect ann.send(Server.review.approve_synonym(seen)) fails e and e.kind is :forbidden
+    change = Edit.of(renaming(tabebuia, serratifolius), renaming(tabebuia, impetiginosus))
+    _ = sam.send(Server.synonyms.reword(seen.value.id, change))
+    expect tia.send(Server.review.approve_synonym(seen)) fails e and e.code == "changed_elsewhere"
+  })
+}
+
+test "a second replacement or a loop is refused with the reason, and waits until it can be approved"
+    with test_tabs {
+  play(() => {
+    people = permit_team()
+    ipe = rename(people, tabebuia, serratifolius)
+    _ = rename(people, tecoma, tabebuia)
+    (old_name, new_name, reason) = each(
+      (
+        serratifolius,
+        tabebuia,
+        "It would make a loop, since {tabebuia} already leads to {serratifolius}.",
+      ),
+      (
+        serratifolius,
+        tecoma,
+        "It would make a loop, since {tecoma} already leads to {serratifolius}.",
+      ),
+      (tabebuia, impetiginosus, "{tabebuia} already has an approved replacement."),
+      (tabebuia, serratifolius, "{tabebuia} already has an approved replacement."),
+    )
+    seen = enter_synonym(people.ann, old_name, new_name)
+    tab = people.sam.open_tab("/review")
+    expect tab.texts(css(".effect p")) == ["It can't be approved as things stand. {reason}"]
+    tab.click("Approve {old_name} → {new_name}")
+    expect tab.is_visible(reason) and tab.texts(css(".usage .status")) == ["Waiting"]
+    people.sam.send(Server.review.retire_synonym(ipe, "Misread"))
+    people.sam.send(Server.review.approve_synonym(seen))
+  })
+}
+
+test "of two approvals at once that would fork or loop, exactly one is accepted" {
+  play(() => {
+    ann = joined("ann")
+    experts = [specialist("sam"), specialist("tia")]
+    (old_name, new_name) = each((tabebuia, impetiginosus), (serratifolius, tabebuia))
+    rivals = [enter_synonym(ann, tabebuia, serratifolius), enter_synonym(ann, old_name, new_name)]
+    statuses = tasks.map_index(
+      2,
+      i => experts[i].post_call(Server.review.approve_synonym(rivals[i])).status(),
+    )
+    expect statuses.sorted() == [200, 400]
+  })
+}
+
+test "the queue has the 60 oldest, of whichever kind" {
+  play(() => {
+    (ann, sam) = (joined("ann"), specialist("sam"))
+    var ids = List<Text>()
+    for _ in 0..35 {
+      ids.push(enter_teak(ann))
+      ids.push(enter_synonym(ann, tabebuia, serratifolius).value.id)
+    }
+
+    expect sam.send(Server.review.queue()).map(it => it.id) == ids[..60]
+    expect sam.send(Server.review.count()) == 70
   })
 }

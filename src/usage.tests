@@ -154,7 +154,7 @@ test "every query takes a name or a region for its bare letters" (name: Written,
     expect ann.send(Server.suggestions.regions(region.letters())) == [region.text().trim()]
 
     people.enter(name.letters(), region.letters(), "Pinus mugo")
-    effect = people.sam.send(Server.review.queue())[0].effect
+    effect = review.queued_usages(people.sam)[0].1
     expect not effect.is_first_in_region and not effect.is_new_region
 
     people.approve(name.letters(), region.letters(), "Pinus mugo")

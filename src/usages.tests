@@ -2,7 +2,7 @@ import test_tabs { BrowserTab, css }
 import server/scenarios { TestClient, anonymous, becomes_true, kill, start, wait }
 import ./account { joined }
 import ./main { play }
-import ./review { newest, seen_newest, specialist }
+import ./review { newest, queued_usages, seen_newest, specialist }
 
 with scenarios
 
@@ -159,7 +159,7 @@ test "an author corrects a returned usage, which waits again, and then withdraws
     tab.type("Source", "Permit 114")
     tab.click("Send for review")
     expect tab.texts(css(".usage .status")) == ["Waiting"]
-    expect sam.send(Server.review.queue()).map(it => it.usage.entry.source) == ["Permit 114"]
+    expect queued_usages(sam).map(it => it.0.entry.source) == ["Permit 114"]
 
     seen = seen_newest(ann)
     tab.click("Withdraw Teak in Myanmar")
@@ -176,7 +176,7 @@ test "a reworded usage gets today's date, and goes to the back of the queue" {
     (first, second) = (enter_teak(ann), enter_teak(ann))
     wait(1m)
     move_teak_to_laos(ann, first)
-    queue = sam.send(Server.review.queue()).map(it => it.usage)
+    queue = queued_usages(sam).map(it => it.0)
     expect queue.map(it => it.id) == [second, first]
     expect queue[1].author.at - queue[0].author.at >= 1m
   })

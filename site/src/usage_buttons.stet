@@ -47,7 +47,12 @@ pub view SynonymButtons(synonym: ShownSynonym) {
     title={@title}
     on.choose={
       (choice, seen) = value
-      if choice is :withdraw { await Server.synonyms.withdraw(seen) }
+      match choice {
+        :withdraw => await Server.synonyms.withdraw(seen)
+        :approve => await Server.review.approve_synonym(seen)
+        :send_back(reason) => await Server.review.send_back_synonym(seen, reason)
+        :retire(reason) => await Server.review.retire_synonym(seen, reason)
+      }
     }
   >
     <a class="button small" href="/usages/synonyms/{synonym.id}/edit" aria-label="Edit {@title}">

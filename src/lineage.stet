@@ -1,0 +1,40 @@
+// Which species names the approved synonyms join, and which of each species' names is accepted.
+import ./synonym { Renaming }
+
+pub data Lineage {
+  accepted_names: Map<Text, Text>,  // by old name
+}
+
+// Returns none if a name has two replacements, or if they make a loop.
+pub fn Lineage.of(renamings: [Renaming]) -> Lineage? {
+  var replacements = Map<Text, Text>()
+  for renaming in renamings {
+    if replacements.has(renaming.old_name) { return none }
+    replacements[renaming.old_name] = renaming.new_name
+  }
+
+  var accepted_names = Map<Text, Text>()
+  for renaming in renamings {
+    accepted_names[renaming.old_name] = try end_of_chain(replacements, renaming.old_name)
+  }
+
+  Lineage { accepted_names }
+}
+
+// A chain that's longer than all the replacements has a loop in it.
+fn end_of_chain(replacements: Map<Text, Text>, name: Str) -> Text? {
+  var current: Text = name
+  for _ in 0..=replacements.size { current = replacements.get(current) else return current }
+
+  none
+}
+
+pub fn Lineage.accepted(self, name: Str) -> Text { @accepted_names.get(name) else name }
+
+// Why one more renaming can't be approved.
+pub type Obstacle = already_replaced | makes_loop
+
+pub fn Lineage.obstacle_to(self, renaming: Renaming) -> Obstacle? {
+  if @accepted_names.has(renaming.old_name) { return :already_replaced }
+  if @accepted(renaming.new_name) == renaming.old_name { :makes_loop } else { none }
+}
