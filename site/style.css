@@ -101,6 +101,7 @@ fieldset[name=code] { display: contents }
 .offered { display: flex; flex-wrap: wrap; gap: .5rem; margin: 0; padding: 0; list-style: none }
 .offered > li { padding: .5rem .85rem; border: 1px solid var(--border); border-radius: var(--radius); background: var(--card) }
 .offered .latin { font-size: 1.15rem }
+.old-name { display: block; margin-top: .25rem }
 .clashes { display: grid; gap: .5rem; margin: 0; padding: 0; list-style: none }
 .unknown { padding: 1.25rem 1.5rem .5rem; border: 1.5px dashed var(--warning); border-radius: var(--radius) }
 .unknown li p { color: var(--muted-foreground) }
@@ -124,7 +125,7 @@ tr:has(.fits-all) { --row-background: color-mix(in srgb, var(--success) 8%, var(
 .mark-icon svg { fill: currentColor }
 .mark { display: grid; gap: .5rem; align-content: start; padding: 1rem 1.25rem; border: 1px solid color-mix(in srgb, var(--warning) 45%, transparent); border-radius: var(--radius); overflow-wrap: anywhere }
 .mark > p { white-space: pre-line }
-.mark .latin { font-size: 1.15rem }
+.mark > .row .latin { font-size: 1.15rem }
 .offered > .is-marked { border-color: var(--warning) }
 
 /* Shipments */

@@ -1,23 +1,20 @@
-// Reading a name on a paper as a botanical one.
+// What a check needs to know of species' names: which a paper may give, and which are one species.
 import ../share/spelling { key_of }
+import ./groups { Groups }
+import ./lineage { Lineage }
 
 // It's worked out once for a request, however many checks that has.
-pub data Botany { names_by_key: Map<Text, List<Text>> }
+pub data Botany { known_names: Groups, lineage: Lineage }
 
-pub fn Botany.new(known_names: [Text]) -> Botany {
-  var names_by_key = Map<Text, List<Text>>()
-  for name in known_names {
-    for key in species_keys(name) + genus_keys(name) {
-      names_by_key.get_or_insert(key, []).push(name)
-    }
-  }
-
-  Botany { names_by_key }
+pub fn Botany.new(known_names: [Text], take lineage: Lineage) -> Botany {
+  keyed =
+    known_names.flat_map(name => (species_keys(name) + genus_keys(name)).map(key => (key, name)))
+  Botany { known_names: Groups(keyed), lineage }
 }
 
 // The known species names that a paper's name may stand for, given its key.
 pub fn Botany.matches(self, key: Str) -> List<Text> {
-  if not key.is_empty() and @names_by_key.get(key) is some(names) { names } else { [] }
+  if key.is_empty() { [] } else { @known_names.under(key) }
 }
 
 // A hybrid's cross doesn't count, but an x that's typed for it does.

@@ -5,12 +5,14 @@ import ../share/spelling { key_of }
 import ./botany { Botany, genus_keys }
 import ./checks_spec { all_usages, is_full_finding, may_mean, term_of }
 import ./dictionary
+import ./lineage { Lineage }
 import ./marks { mark_of, ShownMark }
 import ./matching { Finding }
 import ./matching_spec { covers, fits, has_usage, is_about, is_alphabetical, is_recognized, lists }
 import ./showing { Shown, ShownUsage }
 import ./state { State }
 import ./suggestions
+import ./synonym { Renaming }
 import ./usage { Term, Usage }
 
 // What a name was read as.
@@ -27,8 +29,15 @@ pub data Reading {
   near_names: List<Text>,  // if it's known nowhere
 }
 
-// `marks` covers every species behind any of the names, even one that the others rule out.
-pub data Report { finding: Finding, readings: List<Reading>, marks: List<ShownMark> }
+// One of a species' old names, with the synonym that replaces it.
+pub data OldName { accepted_name: Text, renaming: Renaming }
+
+pub data Report {
+  finding: Finding,
+  readings: List<Reading>,
+  marks: List<ShownMark>,  // of every species behind any name, even one that the others rule out
+  old_names: List<OldName>,  // of the offered species
+}
 
 export query run(user: User, db: State, mentions: Mentions) -> Report {
   claim succeeds and result == report_on(db, user, mentions)
@@ -68,10 +77,17 @@ pub fn report_on(db: State, user: User, mentions: [Mention]) -> Report {
     any at in 0..mentions.size { readings[at].species.has(species) }
   }
 
-  Report { finding, readings, marks: marks_behind(db, readings) }
+  Report { readings, marks: marks_behind(db, botany.lineage, readings), old_names: old_names_of(db, botany.lineage, finding.offered), finding }
 }
 
-fn marks_behind(db: State, readings: [Reading]) -> List<ShownMark> {
+fn old_names_of(db: State, lineage: Lineage, species: [Text]) -> List<OldName> {
+  wanted = Set.of(species)
+  db.approved_renamings()
+    .map(renaming => OldName { accepted_name: lineage.accepted(renaming.old_name), renaming })
+    .filter(it => wanted.has(it.accepted_name))
+}
+
+fn marks_behind(db: State, lineage: Lineage, readings: [Reading]) -> List<ShownMark> {
   claim every reading in readings {
     every species in reading.species {
       if db.marks.has(species) {
@@ -87,13 +103,14 @@ fn marks_behind(db: State, readings: [Reading]) -> List<ShownMark> {
   }
 
   named_species = matching.distinct(readings.flat_map(reading => reading.species))
-  named_species.filter_map(species => mark_of(db, species))
+  names = named_species.flat_map(species => lineage.names_of(species))
+  names.filter_map(name => mark_of(db, lineage, name))
 }
 
 // It takes the whole dictionary to list the known names, so that's only done if they're needed.
 pub fn botany_for(db: State, mentions: [Mention]) -> Botany {
   is_needed = not mentions.all(mention => is_trade_name(db, Term(mention.name, mention.region)))
-  Botany(if is_needed { dictionary.known_names(db) } else { [] })
+  Botany(if is_needed { dictionary.known_names(db) } else { [] }, db.lineage())
 }
 
 fn is_trade_name(db: State, term: Term) -> Bool {

@@ -1,8 +1,11 @@
 // Which species names the approved synonyms join, and which of each species' names is accepted.
+import ./groups { Groups }
+import ./matching
 import ./synonym { Renaming }
 
-pub data Lineage {
+pub type Lineage {
   accepted_names: Map<Text, Text>,  // by old name
+  old_names: Groups,                // by accepted name
 }
 
 // Returns none if a name has two replacements, or if they make a loop.
@@ -18,7 +21,10 @@ pub fn Lineage.of(renamings: [Renaming]) -> Lineage? {
     accepted_names[renaming.old_name] = try end_of_chain(replacements, renaming.old_name)
   }
 
-  Lineage { accepted_names }
+  Lineage {
+    old_names: Groups(accepted_names.map((name, accepted) => (accepted, name))),
+    accepted_names,
+  }
 }
 
 // A chain that's longer than all the replacements has a loop in it.
@@ -30,6 +36,12 @@ fn end_of_chain(replacements: Map<Text, Text>, name: Str) -> Text? {
 }
 
 pub fn Lineage.accepted(self, name: Str) -> Text { @accepted_names.get(name) else name }
+
+// All the names of this name's species, in alphabetical order.
+pub fn Lineage.names_of(self, name: Str) -> List<Text> {
+  accepted = @accepted(name)
+  matching.distinct(@old_names.under(accepted) + [accepted])
+}
 
 // Why one more renaming can't be approved.
 pub type Obstacle = already_replaced | makes_loop

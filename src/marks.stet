@@ -3,22 +3,31 @@ import calls { Edit, Seen }
 import server/backend { Tx, User }
 import ../share/spelling
 import ./access
+import ./lineage { Lineage }
 import ./mark { Caution, Mark, MarkChange, MarkEntry }
 import ./showing { Signature }
 import ./state { State }
 import ./usage { Reason, Stamp }
 import ./usages { read_species }
 
-pub data ShownMark { key species: Text, caution: Caution, by: Signature }
+// `species` is the name that the mark is on, which may be an old one.
+pub data ShownMark { key species: Text, accepted_name: Text, caution: Caution, by: Signature }
 
-pub fn mark_of(db: State, species: Str) -> ShownMark? {
+pub fn mark_of(db: State, lineage: Lineage, species: Str) -> ShownMark? {
   claim (result is not none) == db.marks.has(species)
   claim if result is some(shown) {
-    shown.species == species and db.marks.row(shown.species)?.caution == shown.caution
+    shown.species == species
+      and shown.accepted_name == lineage.accepted(species)
+      and db.marks.row(shown.species)?.caution == shown.caution
   }
 
   mark = try db.marks.get(species)
-  ShownMark { species, caution: mark.caution, by: Signature(db, mark.stamp) }
+  ShownMark {
+    species,
+    accepted_name: lineage.accepted(species),
+    caution: mark.caution,
+    by: Signature(db, mark.stamp),
+  }
 }
 
 pub data ShownEntry { change: MarkChange, by: Signature }

@@ -197,7 +197,8 @@ pub fn meaning(usages: [Usage], botany: Botany, term: Term) -> List<Text> {
   claim result.is_empty() == not is_recognized(usages, botany, term)
 
   listed = listed_names(usages, term)
-  distinct(if listed.is_empty() { botany.matches(term.name) } else { listed })
+  given = if listed.is_empty() { botany.matches(term.name) } else { listed }
+  distinct(given.map(name => botany.lineage.accepted(name)))
 }
 
 // The species names in the term's approved usages, as they're written there.

@@ -1,4 +1,5 @@
 import ../share/spelling { Written }
+import ./lineage { Lineage }
 import ./usage { Entry, Objection, Stamp, Status }
 
 const stamp = Stamp { user_id: "sam", at: Moment.epoch() }
@@ -22,7 +23,7 @@ fn used(
   Usage { entry, author: Stamp { ..stamp, user_id: "ann" }, status }
 }
 
-const no_botany = Botany([])
+const no_botany = Botany([], Lineage.of([]) else panic("no synonyms make no loop"))
 
 fn in_ghana(usages: [Usage], names: [Str]) -> Finding {
   find(usages, no_botany, names.map(name => Term(name, "Ghana")))

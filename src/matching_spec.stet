@@ -30,14 +30,16 @@ pub spec fn is_recognized(usages: [Usage], botany: Botany, term: Term) -> Bool {
   has_usage(usages, term) or not botany.matches(term.name).is_empty()
 }
 
+// A term with no usage is read as a botanical name.
+pub spec fn gives(usages: [Usage], botany: Botany, term: Term, name: Text) -> Bool {
+  if has_usage(usages, term) { lists(usages, term, name) } else { botany.matches(term.name).has(name) }
+}
+
+// A species goes by its accepted name.
 pub spec fn covers(usages: [Usage], botany: Botany, term: Term, species: Text) -> Bool {
   opaque
 
-  if has_usage(usages, term) {
-    lists(usages, term, species)
-  } else {
-    botany.matches(term.name).has(species)
-  }
+  any name: Text { gives(usages, botany, term, name) and botany.lineage.accepted(name) == species }
 }
 
 pub spec fn fits(usages: [Usage], botany: Botany, terms: [Term], species: Text) -> Bool {

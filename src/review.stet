@@ -67,9 +67,11 @@ fn Known.new(db: State) -> Known {
 fn effect_of(db: State, known: Known, entry: Entry) -> Effect {
   term = entry.term()
   covered = matching.listed_names(checks.approved_usages(db, term), term)
+    .map(name => known.lineage.accepted(name))
   Effect {
     is_first_in_region: covered.is_empty(),
-    added_species: entry.species.filter(name => not covered.has(name)),
+    added_species: matching.distinct(entry.species.map(name => known.lineage.accepted(name)))
+      .filter(name => not covered.has(name)),
     is_new_region: not known.region_keys.has(term.region),
     new_species: entry.species.filter(name => not known.species.has(name)),
   }

@@ -54,7 +54,7 @@ export query page(_user: User, db: State, species: Text) -> SpeciesPage {
   senses = dictionary.senses_of(dictionary.approved_entries(db))
   SpeciesPage {
     name,
-    mark: marks.mark_of(db, name),
+    mark: marks.mark_of(db, db.lineage(), name),
     history: marks.history_of(db, name),
     senses: senses.filter(sense => sense.species.has(name)),
   }

@@ -5,7 +5,7 @@ import extra/data_table
 import ../../src/checks { Reading, Report }
 import ../../src/marks { ShownMark }
 import ./overlap { Overlap }
-import ./species_parts { MarkIcon, MarkNotice, SpeciesLink }
+import ./species_parts { marked_names_of, MarkIcons, MarkNotice, SpeciesLink }
 import ./unknown_names { UnknownNames, WaitingNote }
 import ./usage_card { signed }
 import ./verdict { Verdict }
@@ -14,8 +14,8 @@ pub view ReportView(report: Report, ...div) {
   live recognized = report.readings.filter(reading => not reading.species.is_empty())
   live botanical = report.readings.filter(reading => reading.kind is :species | :genus)
   live trade_names = report.readings.filter(reading => reading.kind is :trade_name)
-  live offered_marks = report.marks.filter(mark => report.finding.offered.has(mark.species))
-  live other_marks = report.marks.filter(mark => not report.finding.offered.has(mark.species))
+  live offered_marks = report.marks.filter(mark => report.finding.offered.has(mark.accepted_name))
+  live other_marks = report.marks.filter(mark => not report.finding.offered.has(mark.accepted_name))
 
   <div class="report" ...>
     <Verdict report={report}><Overlap readings={@recognized}/></Verdict>
@@ -114,11 +114,8 @@ view Comparison(readings: [Reading], marks: [ShownMark]) {
           <Fit is_covered={reading.species.has(candidate.species)}/>
         } else {
           <span class.fits-all={candidate.misses == 0}>
-            <SpeciesLink name={candidate.species}/> if marks.any(
-              mark => mark.species == candidate.species
-            ) {
-              <MarkIcon/>
-            }
+            <SpeciesLink name={candidate.species}/>
+            <MarkIcons marked_names={marked_names_of(marks, candidate.species)}/>
           </span>
         }
       }

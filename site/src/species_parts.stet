@@ -14,10 +14,18 @@ pub table concern_title(concern: Concern) -> Str {
 
 pub view SpeciesLink(name: Str) { <a class="latin" href="/species/{name}">{name}</a> }
 
-pub view MarkIcon() {
-  <span class="mark-icon" role="img" aria-label="Needs extra checks" data-tip="Needs extra checks">
-    <Icon name={icons.flag}/>
-  </span>
+// One for each of a species' names that's marked.
+pub view MarkIcons(marked_names: [Text]) {
+  for name in marked_names {
+    label = "Needs extra checks, as {name}"
+    <span class="mark-icon" role="img" aria-label={label} data-tip={label}>
+      <Icon name={icons.flag}/>
+    </span>
+  }
+}
+
+pub fn marked_names_of(marks: [ShownMark], species: Str) -> List<Text> {
+  marks.filter(mark => mark.accepted_name == species).map(mark => mark.species)
 }
 
 pub view ConcernBadge(concern: Concern) {
@@ -31,7 +39,7 @@ pub view SpeciesList(names: [Text]) {
     for name in names {
       <li>
         <SpeciesLink name={name}/>
-        if @marked is some(marked) and marked.has(name) { <MarkIcon/> }
+        if @marked is some(marked) and marked.has(name) { <MarkIcons marked_names={[name]}/> }
       </li>
     }
   </ul>
@@ -42,6 +50,9 @@ pub view MarkNotice(mark: ShownMark, children: view()) {
     <div class="row">
       <SpeciesLink name={mark.species}/><ConcernBadge concern={mark.caution.concern}/>
     </div>
+    if mark.species != mark.accepted_name {
+      <small class="marked-as">"An old name of " <SpeciesLink name={mark.accepted_name}/></small>
+    }
     <p>{mark.caution.advice}</p>
     <small class="muted">{signed("Marked", mark.by)}</small>
     children()

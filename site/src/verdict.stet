@@ -3,7 +3,7 @@ import icons { Icon }
 import ../../share/papers { Mention }
 import ../../src/checks { Report }
 import ../../src/matching { Finding }
-import ./species_parts { MarkIcon, SpeciesLink }
+import ./species_parts { marked_names_of, MarkIcons, SpeciesLink }
 
 pub table Outcome | tone: Literal {
   fits            | "success"
@@ -66,7 +66,7 @@ pub view Verdict(report: Report, children: view()) {
 }
 
 pub fn is_marked(report: Report, species: Str) -> Bool {
-  report.marks.any(mark => mark.species == species)
+  report.marks.any(mark => mark.accepted_name == species)
 }
 
 view Offered(report: Report) {
@@ -76,7 +76,12 @@ view Offered(report: Report) {
     for name in report.finding.offered {
       <li class.is-marked={is_marked(report, name)}>
         <SpeciesLink name={name}/>
-        if is_marked(report, name) { <MarkIcon/> }
+        <MarkIcons marked_names={marked_names_of(report.marks, name)}/>
+        for it in report.old_names if it.accepted_name == name key it.renaming.old_name {
+          <small class="old-name source">
+            "Formerly " <a href="/species/{it.renaming.old_name}"><i>{it.renaming.old_name}</i></a> ". Source: " <cite>{it.renaming.source}</cite>
+          </small>
+        }
       </li>
     }
   </ul>
