@@ -32,12 +32,12 @@ pub fn permit_team() -> Team {
   made
 }
 
-pub fn papers(lines: [(Str, Str)]) -> Mentions {
+pub fn on_permit(lines: [(Str, Str)]) -> Mentions {
   lines.map(((name, region)) => Mention { paper: :permit, name, region })
 }
 
 pub fn finding(client: TestClient, lines: [(Str, Str)]) -> Finding {
-  client.send(Server.checks.run(papers(lines))).finding
+  client.send(Server.checks.run(on_permit(lines))).finding
 }
 
 pub fn offering(species: [Str], unknown: [Int] = []) -> Finding {
@@ -76,7 +76,7 @@ test "a genus with spp. or sp. covers its known species" {
 test "a mark makes a species known while it stands, and a waiting usage doesn't" {
   play(() => {
     (people, nigra) = (permit_team(), "Dalbergia nigra")
-    lines = papers([(each(nigra, "Dalbergia spp."), "Brazil")])
+    lines = on_permit([(each(nigra, "Dalbergia spp."), "Brazil")])
     people.enter("Rosewood", "Brazil", nigra)
     expect people.ann.send(Server.checks.run(lines)).finding == offering([], unknown: [0])
     people.sam.send(Server.marks.add(nigra, ask_for_permit))

@@ -11,9 +11,15 @@ pub type Note = Text where it.char_count() <= 2_000, "Keep the note to 2,000 cha
 
 pub data Details { reference: Reference, note: Note }
 
-// An offered species that needs extra checks. It has no concern in a result that was recorded
-// before those were kept.
-pub data Marked { species: Text, concern: Concern? }
+// One of an offered species' marks.
+pub data Marked {
+  species: Text,
+  concern: Concern?,       // none in a result that was recorded before those were kept
+  old_name: Text? = none,  // if the mark isn't on the accepted name
+}
+
+// The name that the mark is on.
+pub fn Marked.name(self) -> Text { @old_name else @species }
 
 pub data Conclusion { finding: Finding, marked: List<Marked> }
 
@@ -30,7 +36,19 @@ data ConclusionV1 { finding: Finding, marked: List<Text> }
 
 pub ConclusionV1 is store.Row
 
-pub fn Conclusion.marked_species(self) -> List<Text> { @marked.map(it => it.species) }
+// Each mark's species, and the name that it's on.
+pub fn Conclusion.marked_names(self) -> List<(Text, Text)> {
+  @marked.map(it => (it.species, it.name()))
+}
+
+// Results are compared by `==`, so one mustn't be able to say the same thing in two ways.
+pub spec fn Conclusion.is_in_order(self) -> Bool {
+  @finding.is_in_order() and @marked_names().strictly_sorted(comes_before)
+}
+
+pub spec fn comes_before(one: (Text, Text), other: (Text, Text)) -> Bool {
+  one.0 < other.0 or (one.0 == other.0 and one.1 < other.1)
+}
 
 pub data Record { at: Moment, conclusion: Conclusion }
 

@@ -4,13 +4,16 @@ import test_tabs { BrowserTab, css }
 import server/scenarios { TestClient, kill, start }
 import ../share/papers { Mention }
 import ./account { joined, old_account }
-import ./checks { Team }
+import ./botany { impetiginosus, old_permit_store, on_permit, permit_team, serratifolius, tabebuia }
+import ./checks { Team, offered }
+import ./lineage { listed, threatened }
 import ./main { play }
-import ./mark { Caution, Concern }
+import ./mark { Caution, Concern, history }
 import ./marks
 import ./review { specialist }
 import ./shipments
 import ./species
+import ./synonyms { rename, tecoma }
 
 with scenarios, test_tabs
 
@@ -185,20 +188,91 @@ test "editing an old shipment's note neither gives it a concern nor changes its 
   play(files: old_ban_store, () => {
     ann = old_account("ann")
     before = ann.send(Server.shipments.list())
-    for listed in before {
-      was = Details { reference: listed.reference, note: "" }
-      _ = ann.send(Server.shipments.describe(listed.id, Edit.of(was, Details {
-        ..was,
-        note: "Wet",
-      })))
+    for lot in before {
+      was = Details { reference: lot.reference, note: "" }
+      _ = ann.send(Server.shipments.describe(lot.id, Edit.of(was, Details { ..was, note: "Wet" })))
     }
 
     kill()
     start([])
     expect ann.send(Server.shipments.list()) == before
-    expect before.all(listed => {
-      ann.send(Server.shipments.page(listed.id)).latest.conclusion.marked
+    expect before.all(lot => {
+      ann.send(Server.shipments.page(lot.id)).latest.conclusion.marked
         == [Marked { species: kosso, concern: none }]
     })
+  })
+}
+
+// Ann saves BR-1, with Ipê (Brazil).
+fn save_ipe(people: Team) -> BrowserTab {
+  details = Details { reference: "BR-1", note: "" }
+  people.ann.open_tab(
+    "/shipments/{people.ann.send(Server.shipments.add(on_permit([("Ipê", "Brazil")]), details))}"
+  )
+}
+
+test "a mark that comes with an old name flags a shipment, and each mark's concern is recorded" {
+  play(() => {
+    (people, tia) = (permit_team(), specialist("tia"))
+    people.sam.send(Server.marks.add(tabebuia, listed))
+    people.sam.send(Server.marks.add(serratifolius, threatened))
+    tab = save_ipe(people)
+    expect offered(tab) == [impetiginosus, serratifolius]
+    expect tab.texts(css(".mark .badge")) == ["Threatened"]
+    _ = rename(people, tabebuia, serratifolius)
+    expect is_flagged(tab, "BR-1") and offered(tab) == [impetiginosus, serratifolius]
+    expect tab.texts(css(".extra-checks .badge")) == ["Threatened", "CITES-listed"]
+    tab.click("Record today's result")
+    expect not is_flagged(tab, "BR-1")
+
+    edit_mark(tia, tabebuia, concern: :restricted)
+    kill()
+    start([])
+    expect is_flagged(tab, "BR-1")
+    expect history(tia, tabebuia).size == 2 and history(tia, serratifolius).size == 1
+    expect recorded_checks(tab) == [
+      "Extra checks: {serratifolius} (Threatened), {tabebuia} as an old name of {serratifolius} (CITES-listed)",
+      "Extra checks: {serratifolius} (Threatened)",
+    ]
+  })
+}
+
+test "an old name that comes or goes flags a shipment only if it's marked" {
+  play(() => {
+    (people, is_marked) = (permit_team(), each(false, true))
+    if is_marked { people.sam.send(Server.marks.add(tabebuia, listed)) }
+    tab = save_ipe(people)
+    ipe = rename(people, tabebuia, serratifolius)
+    expect is_flagged(tab, "BR-1") == is_marked
+    if is_marked { tab.click("Record today's result") }
+    people.sam.send(Server.review.retire_synonym(ipe, "Disputed"))
+    expect is_flagged(tab, "BR-1") == is_marked
+  })
+}
+
+test "a marked old name that moves from one offered species to another flags a shipment" {
+  play(() => {
+    people = permit_team()
+    people.sam.send(Server.marks.add(tecoma, listed))
+    mistake = rename(people, tecoma, impetiginosus)
+    tab = save_ipe(people)
+    people.sam.send(Server.review.retire_synonym(mistake, "Misread"))
+    _ = rename(people, tecoma, serratifolius)
+    expect is_flagged(tab, "BR-1")
+  })
+}
+
+test "another accepted name flags an old shipment, whose recorded result keeps the old one" {
+  play(files: old_permit_store, () => {
+    people = Team { ann: old_account("ann"), sam: old_account("sam") }
+    _ = rename(people, tabebuia, serratifolius)
+    if each(false, true) {
+      kill()
+      start([])
+    }
+
+    tab = people.ann.open_tab("/")
+    expect is_flagged(tab, "GH-1") and not is_flagged(tab, "BR-1") and is_flagged(tab, "PE-1")
+    expect offered(tab) == [serratifolius] and tab.texts(css(".records p")) == [tabebuia]
   })
 }

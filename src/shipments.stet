@@ -7,9 +7,9 @@ import ../share/papers { Mention, Mentions }
 import ./access { shipment_at }
 import ./botany { Botany }
 import ./checks { Report, botany_for }
+import ./lineage { Lineage }
 import ./mark { Concern }
 import ./matching { Finding }
-import ./matching_spec { is_alphabetical, one_alphabetical_order }
 import ./shipment { Conclusion, Details, Marked, Record, Shipment }
 import ./state { State }
 
@@ -176,35 +176,35 @@ fn conclude(db: State, mentions: [Mention]) -> Conclusion {
 
 fn conclude_with(db: State, botany: Botany, mentions: [Mention]) -> Conclusion {
   claim result.finding == checks.finding_for(db, botany, mentions)
-  claim every species: Text {
-    result.marked_species().has(species)
-      == (result.finding.offered.has(species) and db.marks.has(species))
-  }
-
-  claim every it in result.marked {
-    it.concern is not none and it.concern == concern_of(db, it.species)
-  }
-
-  claim result.finding.is_in_order() and is_alphabetical(result.marked_species())
+  claim is_conclusion_of(result, db, botany.lineage)
 
   finding = checks.finding_for(db, botany, mentions)
-  marked = finding.offered
-    .filter(species => db.marks.has(species))
-    .map(species => Marked { species, concern: db.marks.get(species)?.caution.concern })
+  Conclusion { marked: marks_on(db, botany.lineage, finding.offered), finding }
+}
 
-  Conclusion { finding, marked }
+fn marks_on(db: State, lineage: Lineage, offered: [Text]) -> List<Marked> {
+  var marked = List<Marked>()
+  for species in offered {
+    for name in lineage.names_of(species) {
+      mark = db.marks.get(name) else continue
+      old_name: Text? = if name == species { none } else { name }
+      marked.push(Marked { species, concern: mark.caution.concern, old_name })
+    }
+  }
+
+  marked
 }
 
 fn has_changed(db: State, recorded: Record, today: Conclusion) -> Bool {
   // Whatever was recorded, she is never left to rely on a concern that's no longer the species'.
   claim result or every it in recorded.conclusion.marked {
-    it.concern is none or it.concern == concern_of(db, it.species)
+    it.concern is none or it.concern == concern_of(db, it.name())
   }
 
   was = recorded.conclusion
-  if was.finding != today.finding or was.marked_species() != today.marked_species() { return true }
+  if was.finding != today.finding or was.marked_names() != today.marked_names() { return true }
   was.marked.any(it => {
-    mark = db.marks.get(it.species) else return true
+    mark = db.marks.get(it.name()) else return true
 
     // An old result doesn't say which concern she saw, so any later edit may have changed it.
     if it.concern is some(seen) {
@@ -232,8 +232,31 @@ spec fn is_flagged(db: State, saved: Shipment) -> Bool {
   has_changed(db, saved.latest, conclude(db, saved.mentions))
 }
 
-// It's none if the species isn't marked.
-spec fn concern_of(db: State, species: Text) -> Concern? { db.marks.row(species)?.caution.concern }
+// It's none if the name isn't marked.
+spec fn concern_of(db: State, name: Text) -> Concern? { db.marks.row(name)?.caution.concern }
+
+// The concern of the species' mark on that name. It's none too if the name isn't one of its own.
+spec fn concern_on(db: State, species: Text, name: Text) -> Concern? {
+  if db.lineage().accepted(name) == species { concern_of(db, name) } else { none }
+}
+
+// It has every mark on any name of an offered species, with its concern, and no others.
+spec fn is_conclusion_of(conclusion: Conclusion, db: State, lineage: Lineage) -> Bool {
+  conclusion.is_in_order()
+    and (every species: Text {
+      every name: Text {
+        conclusion.marked_names().has((species, name))
+          == (conclusion.finding.offered.has(species)
+            and lineage.accepted(name) == species
+            and db.marks.has(name))
+      }
+    })
+    and every it in conclusion.marked {
+      it.concern is not none
+        and it.concern == concern_of(db, it.name())
+        and it.old_name != it.species
+    }
+}
 
 // Whatever has happened to the dictionary since a result was recorded.
 pub proof fn flagged_exactly_when_changed(then: State, now: State, saved: Shipment) {
@@ -241,52 +264,47 @@ pub proof fn flagged_exactly_when_changed(then: State, now: State, saved: Shipme
 
   spec recorded = finding_in(then, saved)
   claim is_flagged(now, saved)
-    == (not recorded.says_the_same_as(finding_in(now, saved))
-      or any species in recorded.offered { concern_of(then, species) != concern_of(now, species) })
+    == (not recorded.says_the_same_as(finding_in(now, saved)) or any species in recorded.offered {
+      any name: Text {
+        concern_on(then, species, name) != concern_on(now, species, name)
+      }
+    })
 
   (was, today) = (saved.latest.conclusion, conclude(now, saved.mentions))
   conclusions_have_one_form(was, today)
-  prove every it in was.marked { recorded.offered.has(it.species) }
-  prove (any it in was.marked { it.concern != concern_of(now, it.species) })
-    == any species in was.marked_species() { concern_of(then, species) != concern_of(now, species) }
 }
 
 // The same, for a result that was recorded before concerns were kept.
 pub proof fn old_result_is_flagged_by_date(then: State, now: State, saved: Shipment) {
   require saved.latest.conclusion.finding == finding_in(then, saved)
-  require saved.latest.conclusion.marked_species()
-    == conclude(then, saved.mentions).marked_species()
+  require saved.latest.conclusion.marked_names() == conclude(then, saved.mentions).marked_names()
   require every it in saved.latest.conclusion.marked { it.concern is none }
 
   spec recorded = finding_in(then, saved)
   claim is_flagged(now, saved)
     == (not recorded.says_the_same_as(finding_in(now, saved)) or any species in recorded.offered {
-      then.marks.has(species) != now.marks.has(species)
-        or (now.marks.row(species) is some(mark) and mark.stamp.at > saved.latest.at)
+      any name: Text {
+        (concern_on(then, species, name) is none) != (concern_on(now, species, name) is none)
+          or (concern_on(now, species, name) is not none
+            and now.marks.row(name) is some(mark)
+            and mark.stamp.at > saved.latest.at)
+      }
     })
 
   (was, today) = (saved.latest.conclusion, conclude(now, saved.mentions))
   conclusions_have_one_form(was, today)
-  prove every species: Text {
-    was.marked_species().has(species) == (recorded.offered.has(species) and then.marks.has(species))
-  }
-
-  prove every it in was.marked {
-    recorded.offered.has(it.species) and then.marks.has(it.species)
-  }
 }
 
 proof fn conclusions_have_one_form(one: Conclusion, other: Conclusion) {
-  require one.finding.is_in_order() and is_alphabetical(one.marked_species())
-  require other.finding.is_in_order() and is_alphabetical(other.marked_species())
+  require one.is_in_order() and other.is_in_order()
   claim (one.finding == other.finding) == one.finding.says_the_same_as(other.finding)
-  claim one.marked_species() == other.marked_species() or any species: Text {
-    one.marked_species().has(species) != other.marked_species().has(species)
+  claim one.marked_names() == other.marked_names() or any mark: (Text, Text) {
+    one.marked_names().has(mark) != other.marked_names().has(mark)
   }
 
   matching.findings_have_one_form(one.finding, other.finding)
-  (ones, others) = (one.marked_species(), other.marked_species())
-  if every species: Text { ones.has(species) == others.has(species) } {
-    one_alphabetical_order(ones, others)
+  (ones, others) = (one.marked_names(), other.marked_names())
+  if every mark: (Text, Text) { ones.has(mark) == others.has(mark) } {
+    same_members_sorted(ones, others, shipment.comes_before)
   }
 }

@@ -111,7 +111,8 @@ view RecordItem(record: Record, mentions: [Mention]) {
           "Extra checks: "
           for i, it in @marked key i {
             if i > 0 { ", " }
-            <i>{it.species}</i>
+            <i>{it.old_name else it.species}</i>
+            if it.old_name is not none { " as an old name of " <i>{it.species}</i> }
             if it.concern is some(concern) { " ({concern_title(concern)})" }
           }
         </p>
