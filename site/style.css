@@ -126,6 +126,7 @@ tr:has(.fits-all) { --row-background: color-mix(in srgb, var(--success) 8%, var(
 .mark { display: grid; gap: .5rem; align-content: start; padding: 1rem 1.25rem; border: 1px solid color-mix(in srgb, var(--warning) 45%, transparent); border-radius: var(--radius); overflow-wrap: anywhere }
 .mark > p { white-space: pre-line }
 .mark > .row .latin { font-size: 1.15rem }
+.listed-mark + .listed-mark { margin-top: .25rem }
 .offered > .is-marked { border-color: var(--warning) }
 
 /* Shipments */

@@ -35,7 +35,7 @@ pub data OldName { accepted_name: Text, renaming: Renaming }
 pub data Report {
   finding: Finding,
   readings: List<Reading>,
-  marks: List<ShownMark>,  // of every species behind any name, even one that the others rule out
+  marks: List<ShownMark>,    // of every species behind any name, even one that the others rule out
   old_names: List<OldName>,  // of the offered species
 }
 
@@ -77,7 +77,12 @@ pub fn report_on(db: State, user: User, mentions: [Mention]) -> Report {
     any at in 0..mentions.size { readings[at].species.has(species) }
   }
 
-  Report { readings, marks: marks_behind(db, botany.lineage, readings), old_names: old_names_of(db, botany.lineage, finding.offered), finding }
+  Report {
+    readings,
+    marks: marks_behind(db, botany.lineage, readings),
+    old_names: old_names_of(db, botany.lineage, finding.offered),
+    finding,
+  }
 }
 
 fn old_names_of(db: State, lineage: Lineage, species: [Text]) -> List<OldName> {

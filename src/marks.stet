@@ -5,6 +5,7 @@ import ../share/spelling
 import ./access
 import ./lineage { Lineage }
 import ./mark { Caution, Mark, MarkChange, MarkEntry }
+import ./matching
 import ./showing { Signature }
 import ./state { State }
 import ./usage { Reason, Stamp }
@@ -53,7 +54,15 @@ pub fn history_of(db: State, species: Str) -> List<ShownEntry> {
   entries.reversed().map(entry => ShownEntry(db, entry))
 }
 
-export query marked_species(_user: User, db: State) -> List<Text> { db.marks.all().keys() }
+pub data MarkedSpecies { names: List<Text>, marked_names: List<Text> }
+
+export query marked_species(_user: User, db: State) -> List<MarkedSpecies> {
+  lineage = db.lineage()
+  matching.distinct(db.marks.all().keys().map(name => lineage.accepted(name))).map(species => {
+    names = lineage.names_of(species)
+    MarkedSpecies { marked_names: names.filter(name => db.marks.has(name)), names }
+  })
+}
 
 export query may_mark(user: User) -> Bool { access.may_mark(access.reader(user)) }
 

@@ -32,14 +32,20 @@ pub spec fn is_recognized(usages: [Usage], botany: Botany, term: Term) -> Bool {
 
 // A term with no usage is read as a botanical name.
 pub spec fn gives(usages: [Usage], botany: Botany, term: Term, name: Text) -> Bool {
-  if has_usage(usages, term) { lists(usages, term, name) } else { botany.matches(term.name).has(name) }
+  if has_usage(usages, term) {
+    lists(usages, term, name)
+  } else {
+    botany.matches(term.name).has(name)
+  }
 }
 
 // A species goes by its accepted name.
 pub spec fn covers(usages: [Usage], botany: Botany, term: Term, species: Text) -> Bool {
   opaque
 
-  any name: Text { gives(usages, botany, term, name) and botany.lineage.accepted(name) == species }
+  any name: Text {
+    gives(usages, botany, term, name) and botany.lineage.accepted(name) == species
+  }
 }
 
 pub spec fn fits(usages: [Usage], botany: Botany, terms: [Term], species: Text) -> Bool {

@@ -320,7 +320,7 @@ fn sight_of(client: TestClient) -> Sight {
     queue: client.send(Server.review.queue()).map(it => it.id).sorted(),
     shipments: client.send(Server.shipments.list()).map(listed => shipment_sight(client, listed)),
     may_mark: client.send(Server.marks.may_mark()),
-    marked: client.send(Server.marks.marked_species()),
+    marked: client.send(Server.marks.marked_species()).flat_map(it => it.marked_names),
     histories: Tree.all.map(tree => history(client, tree.latin)),
   }
 }

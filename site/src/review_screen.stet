@@ -36,6 +36,7 @@ view ReviewScreen() at "/review" in Shell {
 
 view EffectNote(effect: Effect, region: Text) {
   live new_region: List<Text> = if effect.is_new_region { [region] } else { [] }
+  live unfamiliar = @new_region + effect.new_species
 
   <div class="effect">
     if effect.is_first_in_region {
@@ -49,7 +50,7 @@ view EffectNote(effect: Effect, region: Text) {
         "It would widen the name here, to cover " <i>{effect.added_species.join(", ")}</i> " too."
       </p>
     }
-    <SpellingWarning unfamiliar={@new_region + effect.new_species}/>
+    <SpellingWarning unfamiliar={@unfamiliar}/>
   </div>
 }
 

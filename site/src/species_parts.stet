@@ -39,7 +39,9 @@ pub view SpeciesList(names: [Text]) {
     for name in names {
       <li>
         <SpeciesLink name={name}/>
-        if @marked is some(marked) and marked.has(name) { <MarkIcons marked_names={[name]}/> }
+        if @marked is some(marked) and marked.first_where(it => it.names.has(name)) is some(found) {
+          <MarkIcons marked_names={found.marked_names}/>
+        }
       </li>
     }
   </ul>

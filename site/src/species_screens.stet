@@ -1,12 +1,14 @@
 // The list of species, and each one's own page.
+import icons { Icon }
 import extra/data_table { Column, DataTable, FilterOption, Query }
 import ../../src/dictionary { Sense }
 import ../../src/mark { Concern }
-import ../../src/species { SpeciesRow }
+import ../../src/species { SpeciesPage, SpeciesRow }
 import ./layout { Shell }
 import ./mark_forms { AddMarkButton, MarkButtons }
 import ./mark_history { MarkHistory }
-import ./species_parts { concern_title, ConcernBadge, MarkNotice, SpeciesList }
+import ./species_parts { concern_title, ConcernBadge, MarkNotice, SpeciesLink, SpeciesList }
+import ./usage_card { SynonymCard }
 import ../../src/marks
 
 fn columns() -> List<Column> {
@@ -61,16 +63,26 @@ view SpeciesListScreen(
   <DataTable
     table={@table}
     label="Species"
-    empty="A species is listed once it's marked, or is in an approved usage."
+    empty="A species is listed once it's marked, or is in an approved usage or synonym."
     cell={SpeciesCell}
   />
 }
 
 view SpeciesCell(row: SpeciesRow, field: Text) {
   match field {
-    "name" => <a class="row-link latin" href="/species/{row.name}">{row.name}</a>
+    "name" => {
+      <a class="row-link latin" href="/species/{row.name}">{row.name}</a>
+      if not row.old_names.is_empty() {
+        <small class="old-name muted">"Formerly " <i>{row.old_names.join(", ")}</i></small>
+      }
+    }
     "trade_names" => <span class="sold-as">{row.trade_names.join(", ")}</span>
-    else => if row.concern is some(concern) { <ConcernBadge concern={concern}/> }
+    else => for mark in row.marks {
+      <div class="listed-mark">
+        <ConcernBadge concern={mark.concern}/>
+        if not row.old_names.is_empty() { <small class="muted">" as " <i>{mark.name}</i></small> }
+      </div>
+    }
   }
 }
 
@@ -80,26 +92,55 @@ view SpeciesScreen(name: Text) at "/species/{name}" in Shell {
 
   <title>{@found.name}</title>
   <header>
-    <hgroup><h1><i>{@found.name}</i></h1><p>"Species"</p></hgroup>
-    if @may_mark and @found.mark is none { <AddMarkButton species={@found.name}/> }
+    <hgroup>
+      <h1><i>{@found.name}</i></h1>
+      if @found.name == @found.accepted_name {
+        <p>"Species"</p>
+      } else {
+        <p>"An old name of " <SpeciesLink name={@found.accepted_name}/></p>
+      }
+    </hgroup>
+    <div class="row">
+      <a class="button" href="/usages/synonyms/new?old_name={@found.name}">
+        <Icon name={icons.plus}/>"Add a synonym"
+      </a>
+      if @may_mark and @found.mark is none { <AddMarkButton species={@found.name}/> }
+    </div>
   </header>
   if @found.mark is some(mark) {
     <MarkNotice mark={mark}>
       if @may_mark { <MarkButtons mark={mark}/> }
     </MarkNotice>
   }
+  for mark in @found.other_marks { <MarkNotice mark={mark}/> }
+  <Synonyms found={@found}/>
   <h2>"Its names, and what else they cover"</h2>
   if @found.senses.is_empty() { <p class="empty">"No approved usage names this species."</p> }
   <dl class="senses">
     for sense in @found.senses key (sense.name, sense.region) {
-      <SharedName sense={sense} own={@found.name}/>
+      <SharedName sense={sense} own={@found.other_names + [@found.name]}/>
     }
   </dl>
   <MarkHistory entries={@found.history}/>
 }
 
-view SharedName(sense: Sense, own: Str) {
-  live others = sense.species.filter(name => name != own)
+view Synonyms(found: SpeciesPage) {
+  if not found.other_names.is_empty() {
+    <h2>"Its other botanical names"</h2>
+    <ul class="species-list other-names">
+      for name in found.other_names { <li><SpeciesLink name={name}/></li> }
+    </ul>
+  }
+  if not found.synonyms.is_empty() {
+    <h2>"Synonyms on record"</h2>
+    <div class="cards">
+      for synonym in found.synonyms { <SynonymCard synonym={synonym}/> }
+    </div>
+  }
+}
+
+view SharedName(sense: Sense, own: [Text]) {
+  live others = sense.species.filter(name => not own.has(name))
 
   <div>
     <dt>

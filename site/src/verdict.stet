@@ -79,7 +79,10 @@ view Offered(report: Report) {
         <MarkIcons marked_names={marked_names_of(report.marks, name)}/>
         for it in report.old_names if it.accepted_name == name key it.renaming.old_name {
           <small class="old-name source">
-            "Formerly " <a href="/species/{it.renaming.old_name}"><i>{it.renaming.old_name}</i></a> ". Source: " <cite>{it.renaming.source}</cite>
+            "Formerly "
+            <a href="/species/{it.renaming.old_name}"><i>{it.renaming.old_name}</i></a>
+            ". Source: "
+            <cite>{it.renaming.source}</cite>
           </small>
         }
       </li>
