@@ -2,6 +2,7 @@
 // NOTES.md's rules. The model calls none of the server's code.
 import calls { Edit, Seen }
 import tasks
+import extra/data_table { Query }
 import server/scenarios { Reply, TestClient, kill, start }
 import ../share/papers { Mention }
 import ./account { signed_in }
@@ -11,7 +12,9 @@ import ./matching { Finding, Pair }
 import ./people { invited }
 import ./roles { Role }
 import ./shipment { Conclusion, Details, Marked }
-import ./showing { Wording }
+import ./showing { SynonymWording, Wording }
+import ./synonym { Renaming }
+import ./synonyms { SynonymProposal }
 import ./usage { Entry }
 import ./usages { Proposal }
 
@@ -21,13 +24,16 @@ import ./usages { Proposal }
 type Person = ann | sam | sue | admin
 
 // A name in a region, each with two spellings.
-table Trade   | wood: Str | region: Str | odd_wood: Str | odd_region: Str {
-  oak_in_usa  | "Red oak" | "USA"       | "RED-OAK™"    | "U.S.A."
-  oak_in_peru | "Red oak" | "Peru"      | "redoak"      | "Perú"
-  ipe_in_peru | "Ipe"     | "Peru"      | "Ipê"         | "PERU"
+table Trade   | wood: Str      | region: Str | odd_wood: Str  | odd_region: Str {
+  oak_in_usa  | "Red oak"      | "USA"       | "RED-OAK™"     | "U.S.A."
+  oak_in_peru | "Red oak"      | "Peru"      | "redoak"       | "Perú"
+  ipe_in_peru | "Ipe"          | "Peru"      | "Ipê"          | "PERU"
+  alba_in_usa | "Quercus alba" | "USA"       | "QUERCUS-ALBA" | "U.S.A."
+  oaks_in_usa | "Quercus spp." | "USA"       | "quercus SPP"  | "usa"
 }
 
 table Tree | latin: Str {
+  densa    | "Pasania densa"
   alba     | "Quercus alba"
   nigra    | "Quercus nigra"
   rubra    | "Quercus rubra"
@@ -44,11 +50,12 @@ data Line { trade: Trade, is_odd: Bool }
 data Words { line: Line, trees: (Tree, Tree) }
 type Papers = List<Line> where 1 <= it.size <= 3
 
-// Which of the model's usages or shipments is meant.
+// Which of the model's usages and synonyms, or of its shipments, is meant.
 type Pick = Int where 0 <= it <= 3
 
 type Action =
   | enter(Words)
+  | enter_synonym(Words)  // The first of its trees is the old name.
   | reword(Pick, Words)
   | withdraw(Pick)
   | approve(Pick)
@@ -88,6 +95,14 @@ fn Words.proposal(self) -> Proposal {
   Proposal { name, region, species, source }
 }
 
+fn Words.synonym_proposal(self) -> SynonymProposal {
+  SynonymProposal { old_name: @trees.0.latin, new_name: @trees.1.latin, source: "A flora" }
+}
+
+fn Words.renaming(self) -> Renaming {
+  Renaming { old_name: @trees.0.latin, new_name: @trees.1.latin, source: "A flora" }
+}
+
 fn Alert.caution(self) -> Caution { Caution { concern: @concern, advice: @advice } }
 
 fn latin(trees: [Tree]) -> List<Text> { trees.map(tree => Text(tree.latin)) }
@@ -96,7 +111,21 @@ fn latin(trees: [Tree]) -> List<Text> { trees.map(tree => Text(tree.latin)) }
 
 type Stage = waiting | approved | returned | retired | withdrawn
 
-data ModelUsage { id: Text, author: Person, words: Words, stage: Stage = :waiting }
+data ModelUsage {
+  id: Text,
+  author: Person,
+  words: Words,
+  is_synonym: Bool = false,
+  stage: Stage = :waiting,
+}
+
+fn ModelUsage.reads_as(self, other: ModelUsage) -> Bool {
+  if @is_synonym {
+    @words.trees == other.words.trees
+  } else {
+    @words.entry() == other.words.entry()
+  }
+}
 
 data ModelShipment {
   id: Text,
@@ -117,9 +146,45 @@ fn Model.is_specialist(self, who: Person) -> Bool {
   who is :sam or (who is :sue and @is_sue_specialist)
 }
 
+fn Model.replacement(self, tree: Tree) -> Tree? {
+  @usages.first_where(
+    it => it.is_synonym and it.stage is :approved and it.words.trees.0 == tree
+  )?.words.trees.1
+}
+
+fn Model.accepted(self, tree: Tree) -> Tree {
+  if @replacement(tree) is some(newer) { @accepted(newer) } else { tree }
+}
+
+fn Model.as_species(self, names: [Tree]) -> List<Tree> {
+  Tree.all.filter(tree => names.any(name => @accepted(name) == tree))
+}
+
+fn Model.known(self) -> List<Tree> {
+  Tree.all.filter(
+    tree => @marked.has(tree) or @usages.any(it => it.stage is :approved and it.words.has(tree))
+  )
+}
+
+fn Model.marked_names(self, species: Tree) -> List<Tree> {
+  Tree.all.filter(name => @marked.has(name) and @accepted(name) == species)
+}
+
+table is_botanical_name(trade: Trade, tree: Tree) -> Bool {
+  :alba_in_usa | :alba                     => true
+  :oaks_in_usa | :alba or :nigra or :rubra => true
+  _            | _                         => false
+}
+
 fn Model.meaning(self, line: Line) -> List<Tree> {
-  approved = @usages.filter(it => it.stage is :approved and it.words.line.trade == line.trade)
-  Tree.all.filter(tree => approved.any(it => it.words.has(tree)))
+  approved = @usages.filter(
+    it => not it.is_synonym and it.stage is :approved and it.words.line.trade == line.trade
+  )
+  if approved.is_empty() {
+    return @as_species(@known().filter(tree => is_botanical_name(line.trade, tree)))
+  }
+
+  @as_species(Tree.all.filter(tree => approved.any(it => it.words.has(tree))))
 }
 
 fn Model.conclude(self, papers: Papers) -> Conclusion {
@@ -140,9 +205,11 @@ fn Model.conclude(self, papers: Papers) -> Conclusion {
   clashing_group: List<Int> = if is_group { [0, 1, 2] } else { [] }
   Conclusion {
     finding: Finding { offered: latin(offered), unknown, clashes, clashing_group },
-    marked: offered
-      .filter(tree => @marked.has(tree))
-      .map(tree => Marked { species: tree.latin, concern: @marked[tree].concern }),
+    marked: offered.flat_map(tree => @marked_names(tree).map(name => Marked {
+      species: tree.latin,
+      concern: @marked[name].concern,
+      old_name: if name == tree { none } else { name.latin },
+    })),
   }
 }
 
@@ -157,9 +224,20 @@ fn Model.apply(edit self, shown: Model, step: Step, new_id: Str) -> Bool {
   who = step.who
   match step.action {
     :enter(words) => @usages.push(ModelUsage { id: new_id, author: who, words })
+    :enter_synonym(words) => {
+      if words.trees.0 == words.trees.1 { return false }
+      @usages.push(ModelUsage { id: new_id, author: who, words, is_synonym: true })
+    }
     :reword(pick, _) | :withdraw(pick) | :approve(pick) | :send_back(pick) | :retire(pick) => {
       at = position(pick, shown.usages.size)
-      if @usages[at].words.entry() != shown.usages[at].words.entry() { return false }
+      if not @usages[at].reads_as(shown.usages[at]) { return false }
+      if @usages[at].is_synonym {
+        (old_name, new_name) = @usages[at].words.trees
+        is_fork_or_loop = @replacement(old_name) is not none or @accepted(new_name) == old_name
+        if step.action is :approve(_) and is_fork_or_loop { return false }
+        if step.action is :reword(_, words) and words.trees.0 == words.trees.1 { return false }
+      }
+
       is_author = @usages[at].author == who
       @usages[at].stage =
         next_stage(step.action, @usages[at].stage, is_author, @is_specialist(who)) else return false
@@ -221,10 +299,12 @@ table next_stage(action: Action, stage: Stage, is_author: Bool, is_specialist: B
 // What one person can see of the usages, the shipments and the marks.
 data Sight {
   usages: List<(Text, Entry, Stage)>,
+  synonyms: List<(Text, Renaming, Stage)>,
   queue: List<Text>,
   shipments: List<ShipmentSight>,
   may_mark: Bool,
-  marked: List<Text>,
+  species: List<Text>,
+  marked: List<List<Text>>,                   // each marked species' marked names
   histories: List<List<(Text, MarkChange)>>,  // each tree's, with people's names
 }
 
@@ -239,19 +319,25 @@ data ShipmentSight {
 fn Model.sight(self, who: Person) -> Sight {
   own = @usages.filter(it => it.author == who and it.stage is not :withdrawn).reversed()
   queued = @usages.filter(it => @is_specialist(who) and it.author != who and it.stage is :waiting)
-  marked = Tree.all.filter(tree => @marked.has(tree))
+  marked = Tree.all.filter(tree => not @marked_names(tree).is_empty())
   Sight {
-    usages: own.map(it => (it.id, it.words.entry(), it.stage)),
+    usages: own.filter(it => not it.is_synonym).map(it => (it.id, it.words.entry(), it.stage)),
+    synonyms: own.filter(it => it.is_synonym).map(it => (it.id, it.words.renaming(), it.stage)),
     queue: queued.map(it => it.id).sorted(),
     shipments: @shipments.filter(it => it.owner == who).reversed().map(it => ShipmentSight {
       id: it.id,
       today: @conclude(it.papers),
       has_changed: it.records.last() != @conclude(it.papers),
       records: it.records,
-      marks: latin(marked.filter(tree => it.papers.any(line => @meaning(line).has(tree)))),
+      marks: latin(
+        marked
+          .filter(tree => it.papers.any(line => @meaning(line).has(tree)))
+          .flat_map(tree => @marked_names(tree))
+      ),
     }),
     may_mark: @is_specialist(who),
-    marked: latin(marked),
+    species: latin(@as_species(@known())),
+    marked: marked.map(tree => latin(@marked_names(tree))),
     histories: Tree.all.map(
       tree => @history.filter(it => it.0 == tree).reversed().map(it => (Text(it.1.name), it.2))
     ),
@@ -280,9 +366,33 @@ fn Model.shipment(self, pick: Pick) -> read ModelShipment {
   @shipments[position(pick, @shipments.size)]
 }
 
+// Returns none if the action doesn't pick a synonym.
+fn post_about_synonym(client: TestClient, shown: Model, action: Action) -> Reply? {
+  pick = match action {
+    :reword(it, _) | :withdraw(it) | :approve(it) | :send_back(it) | :retire(it) => it
+    else => return none
+  }
+
+  picked = shown.usage(pick)
+  if not picked.is_synonym { return none }
+  seen = Seen.of(SynonymWording { id: picked.id, entry: picked.words.renaming() })
+  match action {
+    :reword(_, words) => {
+      change = Edit.of(picked.words.synonym_proposal(), words.synonym_proposal())
+      client.post_call(Server.synonyms.reword(picked.id, change))
+    }
+    :withdraw(_) => client.post_call(Server.synonyms.withdraw(seen))
+    :approve(_) => client.post_call(Server.review.approve_synonym(seen))
+    :send_back(_) => client.post_call(Server.review.send_back_synonym(seen, "Unsourced"))
+    else => client.post_call(Server.review.retire_synonym(seen, "Outdated"))
+  }
+}
+
 fn Office.post(self, shown: Model, step: Step) -> Reply {
   client = @clients[Int(step.who)]
+  if post_about_synonym(client, shown, step.action) is some(reply) { return reply }
   match step.action {
+    :enter_synonym(words) => client.post_call(Server.synonyms.add(words.synonym_proposal()))
     :enter(words) => client.post_call(Server.usages.add(words.proposal()))
     :reword(pick, words) => {
       change = Edit.of(shown.usage(pick).words.proposal(), words.proposal())
@@ -317,10 +427,12 @@ fn Office.post(self, shown: Model, step: Step) -> Reply {
 fn sight_of(client: TestClient) -> Sight {
   Sight {
     usages: client.send(Server.usages.mine()).map(it => (it.id, it.entry, stage_of(it.status))),
+    synonyms: client.send(Server.synonyms.mine()).map(it => (it.id, it.entry, stage_of(it.status))),
     queue: client.send(Server.review.queue()).map(it => it.id).sorted(),
     shipments: client.send(Server.shipments.list()).map(listed => shipment_sight(client, listed)),
     may_mark: client.send(Server.marks.may_mark()),
-    marked: client.send(Server.marks.marked_species()).flat_map(it => it.marked_names),
+    species: client.send(Server.species.list(Query {})).rows.map(row => row.name),
+    marked: client.send(Server.marks.marked_species()).map(it => it.marked_names),
     histories: Tree.all.map(tree => history(client, tree.latin)),
   }
 }
@@ -379,7 +491,7 @@ fn Office.play_step(self, edit model: Model, who: Person, action: Action) {
   @play_round(edit model, [Step { who, action }])
 }
 
-const every_trade: Papers = Trade.all.map(trade => Line { trade, is_odd: false })
+const every_trade: Papers = Trade.all[..3].map(trade => Line { trade, is_odd: false })
 
 // Ann's shipment rests on three usages, and the last of them is still waiting.
 fn Office.start_work(self, meanings: [(Tree, Tree); 3]) -> Model {
@@ -410,6 +522,30 @@ test "drawn work by several people at once agrees with the model, and outlasts a
 
 // The rest of these tests take the paths that drawn work seldom does.
 
+test "drawn synonyms that are decided on two at a time, among marks and shipments, agree with the model" (
+  meanings: [(Tree, Tree); 3],
+  lines: [Line; 2],
+  changes: [(Words, Words, Tree, Alert, Pick); 3],
+) with scenarios {
+  set_time_limit(5m)
+  play(() => {
+    office = Office()
+    var model = office.start_work(meanings)
+    for line in lines { office.play_step(edit model, :ann, :save([line])) }
+    for (first, second, tree, alert, pick) in changes {
+      for words in [first, second] { office.play_step(edit model, :ann, :enter_synonym(words)) }
+      office.play_step(edit model, :sam, :mark(tree, alert))
+      office.play_round(edit model, [
+        Step { who: :sam, action: :approve(0) },
+        Step { who: :sue, action: :approve(1) },
+        Step { who: :ann, action: :record(pick) },
+      ])
+      office.play_step(edit model, :ann, :record(pick))
+      office.play_step(edit model, :sam, :retire(pick))
+    }
+  })
+}
+
 const oak = Words { line: every_trade[0], trees: (:alba, :rubra) }
 
 const usage_actions: List<Action> = [
@@ -420,8 +556,19 @@ const usage_actions: List<Action> = [
   :retire(0),
 ]
 
-fn Office.add_usage(self, edit model: Model, author: Person, stage: Stage) {
-  @play_step(edit model, author, :enter(oak))
+fn Office.add_usage(
+  self,
+  edit model: Model,
+  author: Person,
+  stage: Stage,
+  is_synonym: Bool = false,
+) {
+  // An earlier one that still stands would keep this from being approved.
+  if is_synonym and model.replacement(:alba) is not none {
+    @play_step(edit model, :sam, :retire(0))
+  }
+
+  @play_step(edit model, author, if is_synonym { :enter_synonym(oak) } else { :enter(oak) })
   if stage is :approved | :retired { @play_step(edit model, :sam, :approve(0)) }
   if stage is :retired { @play_step(edit model, :sam, :retire(0)) }
   if stage is :returned { @play_step(edit model, :sam, :send_back(0)) }
@@ -429,24 +576,27 @@ fn Office.add_usage(self, edit model: Model, author: Person, stage: Stage) {
   expect model.usage(0).stage == stage
 }
 
-test "all that anyone can try on a usage, at any stage, agrees with the model" with scenarios {
+test "all that anyone can try on a usage or a synonym, at any stage, agrees with the model"
+    with scenarios {
   set_time_limit(5m)
   play(() => {
     (office, author, stage) = (Office(), each(Person.ann, :sue), each(Stage.all))
+    is_synonym = each(false, true)
     var model = Model {}
     for who in Person.all {
       for action in usage_actions {
-        office.add_usage(edit model, author, stage)
+        office.add_usage(edit model, author, stage, is_synonym: is_synonym)
         office.play_step(edit model, who, action)
       }
     }
   })
 }
 
-test "any two changes to a usage at once agree with the model" with scenarios {
+test "any two changes to a usage or a synonym at once agree with the model" with scenarios {
   set_time_limit(5m)
   play(() => {
     (office, stage) = (Office(), each(Stage.waiting, :approved, :returned))
+    is_synonym = each(false, true)
     steps = usage_actions.map(action => Step {
       who: if action is :reword(_, _) | :withdraw(_) { :ann } else { :sam },
       action,
@@ -455,7 +605,7 @@ test "any two changes to a usage at once agree with the model" with scenarios {
     var model = Model {}
     for first in steps {
       for second in steps {
-        office.add_usage(edit model, :ann, stage)
+        office.add_usage(edit model, :ann, stage, is_synonym: is_synonym)
         office.play_round(edit model, [first, second])
       }
     }
