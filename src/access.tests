@@ -99,9 +99,9 @@ fn do_some_work(team: Team, name: Str) {
   old_name = enter_synonym(team.ann, "Old {name}", species_name)
   team.sam.send(Server.review.approve_synonym(old_name))
   team.sam.send(Server.review.retire_synonym(old_name, "Outdated"))
-  odd_name = enter_synonym(team.ann, "Odd {name}", species_name)
+  odd_name = enter_synonym(team.ann, "Odd {name}", "Even {name}", source: "{name} hearsay")
   team.sam.send(Server.review.send_back_synonym(odd_name, "Unsourced"))
-  _ = enter_synonym(team.ann, "New {name}", species_name, source: "{name}'s flora")
+  _ = enter_synonym(team.ann, "New {name}", species_name, source: "{name} flora")
   team.sam.send(Server.marks.add(species_name, ask_for_permit))
   _ = team.ann.send(Server.species.page(species_name))
   _ = team.ann.send(shipment_of("{name} cargo"))

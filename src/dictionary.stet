@@ -19,13 +19,19 @@ pub fn approved_entries(db: State) -> List<Entry> {
   db.usages.all().values().filter(usage => usage.status is :approved(_)).map(usage => usage.entry)
 }
 
-// Each species name that's in an approved usage or synonym, or is marked, in alphabetical order.
+// Once each, the species names that are in an approved usage or synonym, or are marked.
 pub fn known_names(db: State) -> List<Text> {
   // Anyone can pile up usages that aren't approved, and they mustn't add to the work of a result.
   approved = db.usages.all_with_key(it => it.is_approved, true).values()
-  used = approved.flat_map(usage => usage.entry.species)
   renamed = db.approved_renamings().flat_map(renaming => [renaming.old_name, renaming.new_name])
-  matching.distinct(used + renamed + db.marks.all().keys())
+  var names = List<Text>()
+  for name in Set.of(
+    approved.flat_map(usage => usage.entry.species) + renamed + db.marks.all().keys()
+  ) {
+    names.push(name)
+  }
+
+  names
 }
 
 // A sense is spelled as its first entry is.

@@ -40,7 +40,8 @@ pub fn Lineage.accepted(self, name: Str) -> Text { @accepted_names.get(name) els
 // All the names of this name's species, in alphabetical order.
 pub fn Lineage.names_of(self, name: Str) -> List<Text> {
   accepted = @accepted(name)
-  matching.distinct(@old_names.under(accepted) + [accepted])
+  old_names = @old_names.under(accepted)
+  if old_names.is_empty() { [accepted] } else { matching.distinct(old_names + [accepted]) }
 }
 
 // Why one more renaming can't be approved.

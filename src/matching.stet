@@ -262,7 +262,15 @@ fn shared_species(meanings: [Meaning], group: [Int]) -> List<Text> {
   claim if every species in meanings { is_alphabetical(species) } { is_alphabetical(result) }
 
   first = group.first() else return []
-  meanings[first].filter(species => group.all(at => meanings[at].has(species)))
+
+  // A genus may cover a thousand species, so it isn't searched for each of another name's.
+  var shared: List<Text> = meanings[first]
+  for at in group[1..] {
+    covered = Set.of(meanings[at])
+    shared.retain(species => covered.has(species))
+  }
+
+  shared
 }
 
 fn are_disjoint(one: Meaning, other: Meaning) -> Bool {

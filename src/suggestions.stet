@@ -27,7 +27,7 @@ export query species(_user: User, db: State, typed: Text) -> List<Text> { best_s
 
 fn best_species(db: State, typed: Str) -> List<Text> {
   words = search_words(typed)
-  best_of(known_names(db).filter(name => has_every_word(words, species: [name])), typed)
+  best_of(known_names(db).sorted().filter(name => has_every_word(words, species: [name])), typed)
 }
 
 fn best_names(known: [Text], typed: Str) -> List<Text> {

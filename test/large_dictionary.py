@@ -13,7 +13,9 @@ from concurrent.futures import ThreadPoolExecutor
 from pathlib import Path
 
 USAGE_COUNT = 5000
+SPECIES_COUNT = (USAGE_COUNT - 1) // 3 + 4
 HISTORY_LENGTH = 3000
+CHAIN_LENGTH = 500
 MAX_NAMES, MAX_SPECIES = 12, 300
 MAX_TEXT_BYTES = 1_900_000  # A request can have 2 MB.
 MAX_SECONDS = 10  # Over ten times what the slowest call takes.
@@ -104,7 +106,7 @@ def try_longest_texts(client, query):
                 client.timed(route, query={**query, part: text})
     for text in longest_texts():
         client.timed("dictionary/name_page", name=text)
-        for field in ("names", "regions", "species"):
+        for field in ("names", "paper_names", "regions", "species"):
             client.timed(f"suggestions/{field}", typed=text)
 
 
@@ -141,6 +143,40 @@ def try_long_history(specialist, reader):
     assert len(reader.timed("species/page", species=name)["history"]) == HISTORY_LENGTH
 
 
+def try_botanical_names(auditor):
+    """The whole dictionary is one genus, and each of many shipments may name it."""
+    everything = species(0, SPECIES_COUNT)
+    genus = {"paper": "permit", "name": "Shorea spp.", "region": ""}
+    assert auditor.timed("checks/run", mentions=[genus] * MAX_NAMES)["finding"]["offered"] == everything
+
+    def save(number):
+        mentions = [genus, {"paper": "label", "name": everything[number], "region": "Sabah"}]
+        auditor.call("shipments/add", mentions=mentions, details={"reference": f"Lot {number}", "note": ""})
+
+    with ThreadPoolExecutor(8) as pool:
+        list(pool.map(save, range(1000)))
+    assert [lot["has_changed"] for lot in auditor.timed("shipments/list")] == [False] * 1000
+
+
+def try_long_chain(author, specialist, query):
+    """A chain of synonyms has no limit, and each of these names is marked."""
+    names = species(1000 - CHAIN_LENGTH, CHAIN_LENGTH + 1)
+    for old_name, new_name in zip(names, names[1:]):
+        entry = {"old_name": old_name, "new_name": new_name, "source": "𠀀" * 500}
+        seen = {"id": author.call("synonyms/add", proposal=entry), "entry": entry}
+        specialist.call("review/approve_synonym", seen=seen)
+    report = author.timed("checks/run", mentions=[{"paper": "permit", "name": names[0], "region": ""}])
+    assert report["finding"]["offered"] == names[-1:] and len(report["old_names"]) == CHAIN_LENGTH
+    assert [mark["species"] for mark in report["marks"]] == names
+    assert author.timed("species/page", species=names[0])["other_names"] == names[1:]
+    assert author.timed("species/list", query=query)["total"] == SPECIES_COUNT - CHAIN_LENGTH
+    assert len(author.timed("synonyms/mine")) == CHAIN_LENGTH
+    assert len(specialist.timed("review/queue")) == 60
+    author.timed("marks/marked_species")
+    flagged = [lot for lot in author.timed("shipments/list") if lot["has_changed"]]
+    assert len(flagged) == CHAIN_LENGTH
+
+
 def main(author, specialist):
     def approve(name, region, covered):
         entry = {"name": name, "region": region, "species": covered, "source": "A permit"}
@@ -167,7 +203,7 @@ def main(author, specialist):
 
     query = {"search": "shorea", "filter": "", "sort": "", "page": 1, "page_size": 25}
     assert author.timed("dictionary/list", query=query)["total"] == USAGE_COUNT + MAX_NAMES
-    assert author.timed("species/list", query=query)["total"] == (USAGE_COUNT - 1) // 3 + 4
+    assert author.timed("species/list", query=query)["total"] == SPECIES_COUNT
     assert author.timed("suggestions/names", typed="bois 2499") == ["Bois 2499"]
 
     for name in species(0, USAGE_COUNT // 3):
@@ -179,6 +215,8 @@ def main(author, specialist):
 
     try_many_waiting_usages(author, specialist, approve)
     try_long_history(specialist, author)
+    try_botanical_names(author)
+    try_long_chain(author, specialist, query)
 
 
 with running_server() as log:
