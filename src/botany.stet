@@ -7,9 +7,20 @@ import ./lineage { Lineage }
 pub data Botany { known_names: Groups, lineage: Lineage }
 
 pub fn Botany.new(known_names: [Text], take lineage: Lineage) -> Botany {
-  keyed =
-    known_names.flat_map(name => (species_keys(name) + genus_keys(name)).map(key => (key, name)))
+  claim identical(result.lineage, lineage)
+  claim every key: Text {
+    every name: Text {
+      result.matches(key).has(name) == (known_names.has(name) and has_key(name, key))
+    }
+  }
+
+  keyed = known_names.flat_map(name => keys_of(name).map(key => (key, name)))
   Botany { known_names: Groups(keyed), lineage }
+}
+
+// With `returns`, no claim has to suppose that keys can be worked out for every name.
+pub spec fn has_key(name: Text, key: Text) -> Bool {
+  not key.is_empty() and keys_of(name) returns _ and keys_of(name).has(key)
 }
 
 // The known species names that a paper's name may stand for, given its key.
@@ -18,8 +29,11 @@ pub fn Botany.matches(self, key: Str) -> List<Text> {
 }
 
 // A hybrid's cross doesn't count, but an x that's typed for it does.
-fn species_keys(name: Str) -> List<Text> {
-  if name.contains("×") { [key_of(name), key_of(name.replace("×", "x"))] } else { [key_of(name)] }
+fn keys_of(name: Str) -> List<Text> {
+  var keys = genus_keys(name)
+  keys.push(key_of(name))
+  if name.contains("×") { keys.push(key_of(name.replace("×", "x"))) }
+  keys
 }
 
 pub fn genus_keys(name: Str) -> List<Text> {

@@ -3,12 +3,14 @@ import server/backend { User }
 import ../share/papers { Mention, Mentions }
 import ../share/spelling { key_of }
 import ./botany { Botany, genus_keys }
-import ./checks_spec { all_usages, is_full_finding, may_mean, term_of }
+import ./checks_spec {
+  all_usages, is_full_finding, is_name_of, is_understood, may_give, may_mean, suits, term_of,
+}
 import ./dictionary
 import ./lineage { Lineage }
-import ./marks { mark_of, ShownMark }
-import ./matching { Finding }
-import ./matching_spec { covers, fits, has_usage, is_about, is_alphabetical, is_recognized, lists }
+import ./marks { ShownMark }
+import ./matching { Finding, Pair }
+import ./matching_spec { covers, gives, has_usage, is_about, is_alphabetical, is_recognized, lists }
 import ./showing { Shown, ShownUsage }
 import ./state { State }
 import ./suggestions
@@ -49,23 +51,34 @@ pub fn report_on(db: State, user: User, mentions: [Mention]) -> Report {
   claim result.finding == finding_for(db, botany_for(db, mentions), mentions)
 
   // The page looks up each of the finding's positions in the readings.
-  claim result.readings.size == mentions.size and every at, mention in mentions {
-    is_reading_of(result.readings[at], db, botany_for(db, mentions), mention)
-  }
+  claim result.readings.size == mentions.size
+    and every at, mention in mentions { is_reading_of(result.readings[at], db, mention) }
 
   claim every at, mention in mentions { has_no_false_lead(result.readings[at], db, mention) }
 
-  // A species that needs extra checks is never offered without its mark.
+  // A species is never offered without every mark on any of its names.
   claim every species in result.finding.offered {
-    if db.marks.has(species) {
-      any shown in result.marks { shown.species == species }
+    every name: Text {
+      if db.marks.has(name) and is_name_of(db, name, species) {
+        any shown in result.marks { shown.species == name and shown.accepted_name == species }
+      }
     }
   }
 
   // The marks are those of the species that some name covers, in the specialist's words.
-  claim every species: Text {
-    (any shown in result.marks { shown.species == species })
-      == (db.marks.has(species) and any reading in result.readings { reading.species.has(species) })
+  claim every name: Text {
+    (any shown in result.marks { shown.species == name })
+      == (db.marks.has(name) and any reading in result.readings {
+        any species in reading.species { is_name_of(db, name, species) }
+      })
+  }
+
+  // An offered species comes with each of its old names, and the source of that.
+  claim every species in result.finding.offered {
+    every renaming in db.all_renamings() {
+      result.old_names.has(OldName { accepted_name: species, renaming })
+        == is_name_of(db, renaming.old_name, species)
+    }
   }
 
   claim every shown in result.marks { db.marks.row(shown.species)?.caution == shown.caution }
@@ -73,6 +86,16 @@ pub fn report_on(db: State, user: User, mentions: [Mention]) -> Report {
   botany = botany_for(db, mentions)
   readings = mentions.map(mention => reading_of(db, botany, user, mention))
   finding = finding_for(db, botany, mentions)
+  prove every at in 0..mentions.size {
+    every species in readings[at].species { may_mean(db, mentions[at], species) }
+  }
+
+  prove every at in 0..mentions.size {
+    every species in readings[at].species { botany.lineage.accepted(species) == species }
+  } by {
+    means_accepted_names(db, botany.lineage, mentions[at], species)
+  }
+
   prove every species in finding.offered {
     any at in 0..mentions.size { readings[at].species.has(species) }
   }
@@ -86,6 +109,17 @@ pub fn report_on(db: State, user: User, mentions: [Mention]) -> Report {
 }
 
 fn old_names_of(db: State, lineage: Lineage, species: [Text]) -> List<OldName> {
+  claim every it in db.all_renamings() {
+    if species.has(lineage.accepted(it.old_name)) {
+      result.has(OldName { accepted_name: lineage.accepted(it.old_name), renaming: it })
+    }
+  }
+
+  claim every it in result {
+    db.all_renamings().has(it.renaming)
+      and it.accepted_name == lineage.accepted(it.renaming.old_name)
+  }
+
   wanted = Set.of(species)
   db.approved_renamings()
     .map(renaming => OldName { accepted_name: lineage.accepted(renaming.old_name), renaming })
@@ -93,63 +127,159 @@ fn old_names_of(db: State, lineage: Lineage, species: [Text]) -> List<OldName> {
 }
 
 fn marks_behind(db: State, lineage: Lineage, readings: [Reading]) -> List<ShownMark> {
-  claim every reading in readings {
-    every species in reading.species {
-      if db.marks.has(species) {
-        any shown in result { shown.species == species }
-      }
-    }
+  proved require every reading in readings {
+    every species in reading.species { lineage.accepted(species) == species }
+  }
+
+  claim every name: Text {
+    (any shown in result { shown.species == name })
+      == (db.marks.has(name)
+        and any reading in readings { reading.species.has(lineage.accepted(name)) })
   }
 
   claim every shown in result {
-    db.marks.has(shown.species)
-      and db.marks.row(shown.species)?.caution == shown.caution
-      and any reading in readings { reading.species.has(shown.species) }
+    db.marks.row(shown.species)?.caution == shown.caution
+      and shown.accepted_name == lineage.accepted(shown.species)
   }
 
   named_species = matching.distinct(readings.flat_map(reading => reading.species))
-  names = named_species.flat_map(species => lineage.names_of(species))
-  names.filter_map(name => mark_of(db, lineage, name))
+  prove every species: Text {
+    named_species.has(species) == any reading in readings { reading.species.has(species) }
+  }
+
+  marks.marks_of(db, lineage, lineage.names_of_each(named_species))
 }
 
 // It takes the whole dictionary to list the known names, so that's only done if they're needed.
 pub fn botany_for(db: State, mentions: [Mention]) -> Botany {
+  claim result.lineage.follows(db.all_renamings())
+    and every mention in mentions { suits(result, db, mention) }
+
   is_needed = not mentions.all(mention => is_trade_name(db, Term(mention.name, mention.region)))
   Botany(if is_needed { dictionary.known_names(db) } else { [] }, db.lineage())
 }
 
 fn is_trade_name(db: State, term: Term) -> Bool {
-  not term.is_blank() and db.usages.count_by(it => it.approved_term, (term.name, term.region)) > 0
+  claim result == has_usage(all_usages(db), term)
+
+  usages = approved_usages(db, term)
+  prove if not usages.is_empty() { counts_for(usages[0], term) }
+  not term.is_blank() and not usages.is_empty()
 }
 
 pub fn finding_for(db: State, botany: Botany, mentions: [Mention]) -> Finding {
+  proved require every mention in mentions { suits(botany, db, mention) }
   claim is_full_finding(result, db, botany, mentions) and result.is_in_order()
   claim every species: Text {
-    result.offered.has(species) == fits(all_usages(db), botany, mentions.map(term_of), species)
+    result.offered.has(species)
+      == ((any mention in mentions { is_understood(db, mention) }) and every mention in mentions {
+        if is_understood(db, mention) { may_mean(db, mention, species) }
+      })
   }
 
-  claim every at, mention in mentions {
-    result.unknown.has(at) == not is_recognized(all_usages(db), botany, term_of(mention))
+  claim every at, mention in mentions { result.unknown.has(at) == not is_understood(db, mention) }
+  claim every pair: Pair {
+    result.clashes.has(pair)
+      == (0 <= pair.first < pair.second < mentions.size
+        and is_understood(db, mentions[pair.first])
+        and is_understood(db, mentions[pair.second])
+        and every species: Text {
+          not (may_mean(db, mentions[pair.first], species)
+            and may_mean(db, mentions[pair.second], species))
+        })
   }
 
   claim every species in result.offered {
-    any at in 0..mentions.size { may_mean(db, botany, mentions[at], species) }
+    any at in 0..mentions.size { may_mean(db, mentions[at], species) }
   }
 
   terms = mentions.map(mention => Term(mention.name, mention.region))
   usages = usages_for(db, terms)
+  prove every at, mention in mentions { reads_right(db, botany, usages, mention, terms[at]) } by {
+    reads_as_the_whole(db, botany, usages, mention)
+  }
+
   finding = matching.find(usages, botany, terms)
   prove if all_usages(db).size <= Size.max_items() {
     if matching.find(all_usages(db), botany, terms) returns full { finding == full }
   } by {
-    matching.only_meanings_matter(usages, all_usages(db), botany, terms)
-  }
-
-  prove every species in finding.offered {
-    any at in 0..mentions.size { covers(usages, botany, terms[at], species) }
+    matching.only_meanings_matter(usages, botany, all_usages(db), botany, terms)
   }
 
   finding
+}
+
+spec fn reads_right(
+  db: State,
+  botany: Botany,
+  usages: [Usage],
+  mention: Mention,
+  term: Term,
+) -> Bool {
+  is_recognized(usages, botany, term) == is_understood(db, mention) and every species: Text {
+    covers(usages, botany, term, species) == may_mean(db, mention, species)
+  }
+}
+
+// What's been looked up for a paper's name says all that the whole dictionary does.
+proof fn reads_as_the_whole(db: State, botany: Botany, usages: [Usage], mention: Mention) {
+  spec term = term_of(mention)
+
+  require suits(botany, db, mention)
+  require has_usage(usages, term) == has_usage(all_usages(db), term)
+  require every name: Text {
+    lists(usages, term, name) == lists(all_usages(db), term, name)
+  }
+
+  claim reads_right(db, botany, usages, mention, term)
+
+  prove every name: Text {
+    gives(usages, botany, term, name) == may_give(db, term, name)
+  }
+
+  prove every species: Text {
+    covers(usages, botany, term, species) == may_mean(db, mention, species)
+  }
+
+  matching_spec.recognized_names_cover(usages, botany, term)
+}
+
+pub proof fn means_accepted_names(db: State, lineage: Lineage, mention: Mention, species: Text) {
+  require lineage.follows(db.all_renamings()) and may_mean(db, mention, species)
+  claim lineage.accepted(species) == species
+}
+
+// Two dictionaries give the same finding if each of its names means the same in both.
+pub proof fn same_finding(
+  then: State,
+  old_botany: Botany,
+  now: State,
+  botany: Botany,
+  mentions: [Mention],
+) {
+  require every mention in mentions {
+    suits(old_botany, then, mention) and suits(botany, now, mention)
+  }
+
+  require every mention in mentions {
+    every species: Text {
+      may_mean(then, mention, species) == may_mean(now, mention, species)
+    }
+  }
+
+  claim finding_for(then, old_botany, mentions) == finding_for(now, botany, mentions)
+
+  terms = mentions.map(mention => Term(mention.name, mention.region))
+  (before, after) = (usages_for(then, terms), usages_for(now, terms))
+  prove every at, mention in mentions {
+    reads_right(then, old_botany, before, mention, terms[at])
+      and reads_right(now, botany, after, mention, terms[at])
+  } by {
+    reads_as_the_whole(then, old_botany, before, mention)
+    reads_as_the_whole(now, botany, after, mention)
+  }
+
+  matching.only_meanings_matter(before, old_botany, after, botany, terms)
 }
 
 fn usages_for(db: State, terms: [Term]) -> List<Usage> {
@@ -202,10 +332,14 @@ spec fn counts_for(usage: Usage, term: Term) -> Bool {
   usage.status is :approved(_) and is_about(usage, term)
 }
 
-spec fn is_reading_of(reading: Reading, db: State, botany: Botany, mention: Mention) -> Bool {
-  reading.mention == mention and is_alphabetical(reading.species) and every species: Text {
-    reading.species.has(species) == may_mean(db, botany, mention, species)
-  }
+spec fn is_reading_of(reading: Reading, db: State, mention: Mention) -> Bool {
+  reading.mention == mention
+    and (reading.kind is :trade_name) == has_usage(all_usages(db), term_of(mention))
+    and (reading.kind is :unknown) == reading.species.is_empty()
+    and is_alphabetical(reading.species)
+    and every species: Text {
+      reading.species.has(species) == may_mean(db, mention, species)
+    }
 }
 
 // Sources are only cited, and regions only pointed to, where the name has an approved usage.
@@ -217,7 +351,8 @@ spec fn has_no_false_lead(reading: Reading, db: State, mention: Mention) -> Bool
 }
 
 fn reading_of(db: State, botany: Botany, user: User, mention: Mention) -> Reading {
-  claim is_reading_of(result, db, botany, mention) and has_no_false_lead(result, db, mention)
+  proved require suits(botany, db, mention)
+  claim is_reading_of(result, db, mention) and has_no_false_lead(result, db, mention)
 
   term = Term(mention.name, mention.region)
   named = usages_named(db, term.name)
@@ -227,6 +362,7 @@ fn reading_of(db: State, botany: Botany, user: User, mention: Mention) -> Readin
   prove if not cited.is_empty() { has_usage(all_usages(db), cited[0].1.entry.term()) }
   regions = approved.map(((_, usage)) => usage.entry.region)
   prove every region in regions { has_usage(all_usages(db), Term(mention.name, region)) }
+  proof reads_as_the_whole(db, botany, usages_for(db, [term]), mention)
   kind = kind_of(db, botany, term)
   Reading {
     mention,

@@ -2,9 +2,10 @@
 // of them ever runs.
 import ../share/papers { Mention }
 import ../share/spelling { key_of }
-import ./botany { Botany }
+import ./botany { Botany, has_key }
+import ./lineage_spec { leads_to }
 import ./matching { Finding }
-import ./matching_spec { covers }
+import ./matching_spec { has_usage, lists }
 import ./state { State }
 import ./usage { Term, Usage }
 
@@ -14,8 +15,51 @@ pub spec fn term_of(mention: Mention) -> Term {
   Term { name: key_of(mention.name), region: key_of(mention.region) }
 }
 
-pub spec fn may_mean(db: State, botany: Botany, mention: Mention, species: Text) -> Bool {
-  covers(all_usages(db), botany, term_of(mention), species)
+pub spec fn is_known(db: State, name: Text) -> Bool {
+  opaque
+
+  db.marks.has(name)
+    or (any usage in all_usages(db) {
+      usage.status is :approved(_) and usage.entry.species.has(name)
+    })
+    or (any it in db.all_renamings() { it.old_name == name or it.new_name == name })
+}
+
+// A species goes by its accepted name.
+pub spec fn is_name_of(db: State, name: Text, species: Text) -> Bool {
+  leads_to(db.all_renamings(), name, species)
+}
+
+// A paper's name is read by its usages, or else as a botanical name.
+pub spec fn may_give(db: State, term: Term, name: Text) -> Bool {
+  if has_usage(all_usages(db), term) {
+    lists(all_usages(db), term, name)
+  } else {
+    is_known(db, name) and has_key(name, term.name)
+  }
+}
+
+pub spec fn may_mean(db: State, mention: Mention, species: Text) -> Bool {
+  opaque
+
+  any name: Text {
+    may_give(db, term_of(mention), name) and is_name_of(db, name, species)
+  }
+}
+
+pub spec fn is_understood(db: State, mention: Mention) -> Bool {
+  any species: Text { may_mean(db, mention, species) }
+}
+
+// It has all the approved synonyms, and whichever known names this paper needs.
+pub spec fn suits(botany: Botany, db: State, mention: Mention) -> Bool {
+  opaque
+
+  botany.lineage.follows(db.all_renamings())
+    and (has_usage(all_usages(db), term_of(mention)) or every name: Text {
+      botany.matches(term_of(mention).name).has(name)
+        == (is_known(db, name) and has_key(name, term_of(mention).name))
+    })
 }
 
 // It's what `find` makes of the whole dictionary, unless that would overflow a list (2^48 items).

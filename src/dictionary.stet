@@ -3,6 +3,7 @@ import fields
 import extra/data_table { Query, ServerPage }
 import server/backend { User }
 import ../share/spelling { has_every_word, key_of, search_words }
+import ./checks_spec { all_usages, is_known }
 import ./matching
 import ./showing { Shown, ShownUsage }
 import ./state { State }
@@ -21,17 +22,43 @@ pub fn approved_entries(db: State) -> List<Entry> {
 
 // Once each, the species names that are in an approved usage or synonym, or are marked.
 pub fn known_names(db: State) -> List<Text> {
+  claim every name: Text { result.has(name) == is_known(db, name) }
+
   // Anyone can pile up usages that aren't approved, and they mustn't add to the work of a result.
   approved = db.usages.all_with_key(it => it.is_approved, true).values()
-  renamed = db.approved_renamings().flat_map(renaming => [renaming.old_name, renaming.new_name])
-  var names = List<Text>()
-  for name in Set.of(
-    approved.flat_map(usage => usage.entry.species) + renamed + db.marks.all().keys()
-  ) {
-    names.push(name)
+  spec indexed = db.usages.rows_with(it => it.is_approved, true)
+  prove every (id, usage) in db.usages.entries() {
+    indexed.has(id) == (usage.status is :approved(_))
   }
 
-  names
+  prove every (id, usage) in db.usages.entries() {
+    if indexed.has(id) { approved.has(usage) }
+  }
+
+  prove every usage in approved { all_usages(db).has(usage) and usage.status is :approved(_) }
+  used = approved.flat_map(usage => usage.entry.species)
+  prove every name: Text {
+    used.has(name) == any usage in all_usages(db) {
+      usage.status is :approved(_) and usage.entry.species.has(name)
+    }
+  }
+
+  renamings = db.approved_renamings()
+  renamed = renamings.map(it => it.old_name) + renamings.map(it => it.new_name)
+  prove every name: Text {
+    renamed.has(name) == any it in db.all_renamings() { it.old_name == name or it.new_name == name }
+  }
+
+  once_each(used + renamed + db.marks.all().keys())
+}
+
+// This is quicker than sorting them, since most come many times.
+fn once_each(names: [Text]) -> List<Text> {
+  claim every name: Text { result.has(name) == names.has(name) }
+
+  var found = List<Text>()
+  for name in Set.of(names) { found.push(name) }
+  found
 }
 
 // A sense is spelled as its first entry is.

@@ -13,6 +13,7 @@ import server/http
 import server/private_rows
 import server/saved_state
 import ./access
+import ./harms  // so that its proofs are checked
 import ./people
 import ./privacy  // so that its proofs are checked
 import ./routes

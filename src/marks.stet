@@ -31,6 +31,19 @@ pub fn mark_of(db: State, lineage: Lineage, species: Str) -> ShownMark? {
   }
 }
 
+pub fn marks_of(db: State, lineage: Lineage, names: [Text]) -> List<ShownMark> {
+  claim every name: Text {
+    (any shown in result { shown.species == name }) == (names.has(name) and db.marks.has(name))
+  }
+
+  claim every shown in result {
+    db.marks.row(shown.species)?.caution == shown.caution
+      and shown.accepted_name == lineage.accepted(shown.species)
+  }
+
+  names.filter_map(name => mark_of(db, lineage, name))
+}
+
 pub data ShownEntry { change: MarkChange, by: Signature }
 
 fn ShownEntry.new(db: State, entry: MarkEntry) -> ShownEntry {

@@ -161,34 +161,30 @@ pub proof fn unapproved_usages_change_nothing(
   require every usage in after { usage.status is not :approved(_) or before.has(usage) }
   claim find(before, botany, terms) == find(after, botany, terms)
 
-  only_meanings_matter(before, after, botany, terms)
+  only_meanings_matter(before, botany, after, botany, terms)
 }
 
-// A finding depends on what each name covers, and not on which usages say so, or in what order.
-pub proof fn only_meanings_matter(before: [Usage], after: [Usage], botany: Botany, terms: [Term]) {
+// A finding depends on what each name covers, and not on what says so, or in what order.
+pub proof fn only_meanings_matter(
+  before: [Usage],
+  old_botany: Botany,
+  after: [Usage],
+  botany: Botany,
+  terms: [Term],
+) {
   require every term in terms {
     every species: Text {
-      covers(before, botany, term, species) == covers(after, botany, term, species)
+      covers(before, old_botany, term, species) == covers(after, botany, term, species)
     }
   }
 
-  claim find(before, botany, terms) == find(after, botany, terms)
+  claim find(before, old_botany, terms) == find(after, botany, terms)
 
   prove every term in terms {
-    meaning(before, botany, term) == meaning(after, botany, term)
+    meaning(before, old_botany, term) == meaning(after, botany, term)
   } by {
-    same_meaning(before, after, botany, term)
+    one_alphabetical_order(meaning(before, old_botany, term), meaning(after, botany, term))
   }
-}
-
-proof fn same_meaning(before: [Usage], after: [Usage], botany: Botany, term: Term) {
-  require every species: Text {
-    covers(before, botany, term, species) == covers(after, botany, term, species)
-  }
-
-  claim meaning(before, botany, term) == meaning(after, botany, term)
-
-  one_alphabetical_order(meaning(before, botany, term), meaning(after, botany, term))
 }
 
 pub fn meaning(usages: [Usage], botany: Botany, term: Term) -> List<Text> {

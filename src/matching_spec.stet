@@ -48,6 +48,27 @@ pub spec fn covers(usages: [Usage], botany: Botany, term: Term, species: Text) -
   }
 }
 
+pub proof fn recognized_names_cover(usages: [Usage], botany: Botany, term: Term) {
+  claim is_recognized(usages, botany, term)
+    == any species: Text { covers(usages, botany, term, species) }
+
+  prove every name: Text {
+    if gives(usages, botany, term, name) {
+      covers(usages, botany, term, botany.lineage.accepted(name))
+    }
+  }
+
+  prove every usage in usages {
+    if is_stated(term) and usage.status is :approved(_) and is_about(usage, term) {
+      gives(usages, botany, term, usage.entry.species[0])
+    }
+  }
+
+  prove if not has_usage(usages, term) and botany.matches(term.name).first() is some(name) {
+    gives(usages, botany, term, name)
+  }
+}
+
 pub spec fn fits(usages: [Usage], botany: Botany, terms: [Term], species: Text) -> Bool {
   (any term in terms { is_recognized(usages, botany, term) })
     and (every term in terms {

@@ -6,6 +6,7 @@ import ./access
 import ./checks
 import ./dictionary
 import ./lineage { Lineage, Obstacle }
+import ./lineage_spec { adding_stays_sound, ends_of_a_chain, is_sound, may_add, stays_sound }
 import ./matching
 import ./roles { Role }
 import ./showing { Shown, ShownSynonym, ShownUsage, SynonymWording, Wording, WordsOf }
@@ -156,7 +157,9 @@ export mutation retire(edit db: State, edit tx: Tx, seen: Seen<Wording>, reason:
 export mutation approve_synonym(edit db: State, edit tx: Tx, seen: Seen<SynonymWording>) {
   claim succeeds
     == (may_review((old db.synonyms).row(seen.value.id), old tx, seen.value)
-      and (old db).lineage().obstacle_to(seen.value.entry) is none)
+      and may_add((old db).all_renamings(), seen.value.entry))
+
+  claim if succeeds and is_sound((old db).all_renamings()) { is_sound(db.all_renamings()) }
   claim if succeeds {
     db.synonyms.differs_only_at(old db.synonyms, seen.value.id)
       and db.synonyms.row(seen.value.id) is some(now)
@@ -165,12 +168,21 @@ export mutation approve_synonym(edit db: State, edit tx: Tx, seen: Seen<SynonymW
   }
 
   saved = showing.synonym_as_seen(db, tx, :approve, seen)
-  if db.lineage().obstacle_to(saved.entry) is some(obstacle) {
+  lineage = db.lineage()
+  proof ends_of_a_chain(
+    db.all_renamings(),
+    saved.entry.old_name,
+    lineage.accepted(saved.entry.old_name),
+  )
+  if lineage.obstacle_to(saved.entry) is some(obstacle) {
     fail calls.invalid(explain(obstacle, saved.entry))
   }
 
   approval = Stamp { user_id: tx.user_id, at: tx.now }
   db.synonyms.put(seen.value.id, Synonym { ..saved, status: :approved(approval) })
+  proof if is_sound((old db).all_renamings()) {
+    adding_stays_sound((old db).all_renamings(), db.all_renamings(), seen.value.entry)
+  }
 }
 
 export mutation send_back_synonym(
@@ -197,6 +209,7 @@ export mutation retire_synonym(
   reason: Reason,
 ) {
   claim succeeds == may_retire((old db.synonyms).row(seen.value.id), old tx, seen.value)
+  claim if succeeds and is_sound((old db).all_renamings()) { is_sound(db.all_renamings()) }
   claim if succeeds {
     db.synonyms.differs_only_at(old db.synonyms, seen.value.id)
       and db.synonyms.row(seen.value.id)?.status is some(:retired(_, given))
@@ -209,6 +222,11 @@ export mutation retire_synonym(
     ..saved,
     status: :retired(approval, objection(tx, reason)),
   })
+
+  prove every it in db.all_renamings() { (old db).all_renamings().has(it) }
+  proof if is_sound((old db).all_renamings()) {
+    stays_sound((old db).all_renamings(), db.all_renamings())
+  }
 }
 
 fn objection(tx: Tx, reason: Reason) -> Objection {

@@ -38,6 +38,9 @@ pub ConclusionV1 is store.Row
 
 // Each mark's species, and the name that it's on.
 pub fn Conclusion.marked_names(self) -> List<(Text, Text)> {
+  claim result.size == @marked.size
+  claim every at, it in @marked { result[at] == (it.species, it.old_name else it.species) }
+
   @marked.map(it => (it.species, it.name()))
 }
 

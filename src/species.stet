@@ -80,7 +80,7 @@ export query page(user: User, db: State, species: Text) -> SpeciesPage {
     accepted_name,
     other_names,
     mark: marks.mark_of(db, lineage, name),
-    other_marks: other_names.filter_map(other => marks.mark_of(db, lineage, other)),
+    other_marks: marks.marks_of(db, lineage, other_names),
     history: marks.history_of(db, name),
     senses: senses.filter(sense => sense.species.any(it => lineage.accepted(it) == accepted_name)),
     synonyms: synonyms.map(((id, saved)) => Shown(db, user, id, saved)),

@@ -5,6 +5,7 @@ import server/private_rows { Private }
 import server/saved_state
 import server/store
 import ./lineage { Lineage }
+import ./lineage_spec { are_the_same, order_is_ignored }
 import ./mark { Mark, MarkEntry }
 import ./roles { Role }
 import ./shipment { Shipment }
@@ -72,12 +73,41 @@ pub type State {
 
 pub State is store.Tables
 
+// For claims, which don't go by an index.
+pub spec fn State.all_renamings(self) -> [Renaming] {
+  opaque
+
+  claim every it: Renaming {
+    result.has(it) == any id: Text {
+      @synonyms.row(id) is some(saved) and saved.status is :approved(_) and saved.entry == it
+    }
+  }
+
+  @synonyms.entries().filter(((_, it)) => it.status is :approved(_)).map(((_, it)) => it.entry)
+}
+
 pub fn State.approved_renamings(self) -> List<Renaming> {
-  @synonyms.all_with_key(it => it.is_approved, true).values().map(synonym => synonym.entry)
+  claim are_the_same(result, @all_renamings())
+
+  approved = @synonyms.all_with_key(it => it.is_approved, true).values()
+  spec indexed = @synonyms.rows_with(it => it.is_approved, true)
+  prove every (id, synonym) in @synonyms.entries() {
+    indexed.has(id) == (synonym.status is :approved(_))
+  }
+
+  prove every (id, synonym) in @synonyms.entries() {
+    if indexed.has(id) { approved.has(synonym) }
+  }
+
+  approved.map(synonym => synonym.entry)
 }
 
 pub fn State.lineage(self) -> Lineage {
-  Lineage.of(@approved_renamings()) else panic("`State.invariants` rules out a fork or a loop")
+  claim result.follows(@all_renamings())
+
+  renamings = @approved_renamings()
+  proof order_is_ignored(renamings, @all_renamings())
+  Lineage.of(renamings) else panic("`State.invariants` rules out a fork or a loop")
 }
 
 pub const database = saved_state.Database<State>.new()
