@@ -96,10 +96,6 @@ pub fn report_on(db: State, user: User, mentions: [Mention]) -> Report {
     means_accepted_names(db, botany.lineage, mentions[at], species)
   }
 
-  prove every species in finding.offered {
-    any at in 0..mentions.size { readings[at].species.has(species) }
-  }
-
   Report {
     readings,
     marks: marks_behind(db, botany.lineage, readings),
@@ -143,9 +139,6 @@ fn marks_behind(db: State, lineage: Lineage, readings: [Reading]) -> List<ShownM
   }
 
   named_species = matching.distinct(readings.flat_map(reading => reading.species))
-  prove every species: Text {
-    named_species.has(species) == any reading in readings { reading.species.has(species) }
-  }
 
   marks.marks_of(db, lineage, lineage.names_of_each(named_species))
 }
@@ -162,9 +155,7 @@ pub fn botany_for(db: State, mentions: [Mention]) -> Botany {
 fn is_trade_name(db: State, term: Term) -> Bool {
   claim result == has_usage(all_usages(db), term)
 
-  usages = approved_usages(db, term)
-  prove if not usages.is_empty() { counts_for(usages[0], term) }
-  not term.is_blank() and not usages.is_empty()
+  not term.is_blank() and not approved_usages(db, term).is_empty()
 }
 
 pub fn finding_for(db: State, botany: Botany, mentions: [Mention]) -> Finding {
@@ -232,10 +223,6 @@ proof fn reads_as_the_whole(db: State, botany: Botany, usages: [Usage], mention:
   }
 
   claim reads_right(db, botany, usages, mention, term)
-
-  prove every name: Text {
-    gives(usages, botany, term, name) == may_give(db, term, name)
-  }
 
   prove every species: Text {
     covers(usages, botany, term, species) == may_mean(db, mention, species)

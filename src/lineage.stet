@@ -95,7 +95,6 @@ fn end_of_chain(
       if leads_to(renamings, current, end) { leads_to(renamings, name, end) }
     }
 
-    proof if is_accepted(renamings, current) { leads_to_itself(renamings, current) }
     prove every first in renamings {
       every end: Text {
         if leads_to(renamings, first.new_name, end) { leads_to(renamings, first.old_name, end) }
@@ -127,11 +126,7 @@ pub fn Lineage.names_of_each(self, species: [Text]) -> List<Text> {
   claim every name: Text { result.has(name) == species.has(@accepted(name)) }
 
   var names = List<Text>()
-  for at, it in species {
-    invariant every name: Text { names.has(name) == species[..at].has(@accepted(name)) }
-
-    names.append(@names_of(it))
-  }
+  for it in species { names.append(@names_of(it)) }
 
   names
 }

@@ -41,7 +41,7 @@ pub spec fn is_sound(renamings: [Renaming]) -> Bool {
 }
 
 // ## What follows from them
-// Each is shown by induction on a chain's steps.
+// Most are shown by induction on a chain's steps, in a lemma whose name ends with "in".
 
 proof fn has_steps(renamings: [Renaming], name: Text, end: Text, steps: Steps) {
   require leads_in(renamings, name, end, steps.count)
@@ -151,6 +151,7 @@ proof fn still_leads_in(before: [Renaming], after: [Renaming], name: Text, end: 
   require leads_in(before, name, end, steps)
   claim leads_to(after, name, end)
 
+  // The chain is rebuilt from its end, a step at a time.
   if steps <= 0 {
     leads_to_itself(after, name)
   } else if before.first_where(

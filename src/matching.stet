@@ -121,8 +121,6 @@ pub fn find(usages: [Usage], botany: Botany, terms: [Term]) -> Finding {
     is_clash(meanings, pair)
       == (0 <= pair.first < pair.second < terms.size
         and clash(usages, botany, terms[pair.first], terms[pair.second]))
-  } by {
-    disjoint_meanings_clash(usages, botany, terms, meanings, pair)
   }
 
   is_unexplained = offered.is_empty() and clashes.is_empty()
@@ -209,8 +207,6 @@ pub fn listed_names(usages: [Usage], term: Term) -> List<Text> {
     listed.has(name) == any usage in approved { usage.entry.species.has(name) }
   }
 
-  prove approved.is_empty() == not has_usage(usages, term)
-  prove if not approved.is_empty() { listed.has(approved[0].entry.species[0]) }
   listed
 }
 
@@ -271,19 +267,6 @@ fn shared_species(meanings: [Meaning], group: [Int]) -> List<Text> {
 
 fn are_disjoint(one: Meaning, other: Meaning) -> Bool {
   not one.is_empty() and not other.is_empty() and not one.any(species => other.has(species))
-}
-
-proof fn disjoint_meanings_clash(
-  usages: [Usage],
-  botany: Botany,
-  terms: [Term],
-  meanings: [Meaning],
-  pair: Pair,
-) {
-  require are_meanings(meanings, usages, botany, terms)
-  claim is_clash(meanings, pair)
-    == (0 <= pair.first < pair.second < terms.size
-      and clash(usages, botany, terms[pair.first], terms[pair.second]))
 }
 
 spec fn is_clash(meanings: [Meaning], pair: Pair) -> Bool {

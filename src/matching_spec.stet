@@ -63,10 +63,6 @@ pub proof fn recognized_names_cover(usages: [Usage], botany: Botany, term: Term)
       gives(usages, botany, term, usage.entry.species[0])
     }
   }
-
-  prove if not has_usage(usages, term) and botany.matches(term.name).first() is some(name) {
-    gives(usages, botany, term, name)
-  }
 }
 
 pub spec fn fits(usages: [Usage], botany: Botany, terms: [Term], species: Text) -> Bool {

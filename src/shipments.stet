@@ -237,7 +237,6 @@ fn marks_on(db: State, lineage: Lineage, offered: [Text]) -> List<Marked> {
 
   var marked = List<Marked>()
   for done, species in offered {
-    invariant marked.strictly_sorted(is_before)
     invariant every it: Marked {
       marked.has(it) == (offered[..done].has(it.species) and is_mark_of(it, db, lineage))
     }
@@ -274,7 +273,6 @@ proof fn has_each_mark(conclusion: Conclusion, db: State, lineage: Lineage) {
   claim is_conclusion_of(conclusion, db)
 
   prove conclusion.is_in_order()
-  prove every it in conclusion.marked { conclusion.marked_names().has((it.species, it.name())) }
   prove every species in offered {
     every name: Text {
       if is_name_of(db, name, species) and db.marks.has(name) {
@@ -384,11 +382,6 @@ proof fn one_conclusion_each(db: State, one: Conclusion, other: Conclusion) {
   claim if one.finding == other.finding { one == other }
 
   conclusions_have_one_form(one, other)
-  if one.finding == other.finding {
-    prove one.marked_names() == other.marked_names()
-    prove every at in 0..one.marked.size { one.marked_names()[at] == other.marked_names()[at] }
-    prove every at in 0..one.marked.size { one.marked[at] == other.marked[at] }
-  }
 }
 
 // Whatever has happened to the dictionary since a result was recorded.
@@ -455,15 +448,6 @@ proof fn flagged_by_concerns(then: State, now: State, recorded: Record, today: C
   conclusions_have_one_form(was, today)
   lists_each_mark(was, then)
   lists_each_mark(today, now)
-  prove every it in was.marked {
-    was.finding.offered.has(it.species) and it.concern == concern_on(then, it.species, it.name())
-  }
-
-  prove if was.marked_names() == today.marked_names() {
-    every it in was.marked {
-      concern_on(now, it.species, it.name()) == concern_of(now, it.name())
-    }
-  }
 }
 
 proof fn flagged_by_date(
@@ -487,10 +471,6 @@ proof fn flagged_by_date(
   conclusions_have_one_form(full, today)
   lists_each_mark(full, then)
   lists_each_mark(today, now)
-  prove every it in was.marked { was.marked_names().has((it.species, it.name())) }
-  prove every it in was.marked {
-    was.finding.offered.has(it.species) and concern_on(then, it.species, it.name()) is not none
-  }
 
   prove if was.marked_names() == today.marked_names() {
     every it in was.marked {

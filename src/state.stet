@@ -95,10 +95,6 @@ pub fn State.approved_renamings(self) -> List<Renaming> {
     indexed.has(id) == (synonym.status is :approved(_))
   }
 
-  prove every (id, synonym) in @synonyms.entries() {
-    if indexed.has(id) { approved.has(synonym) }
-  }
-
   approved.map(synonym => synonym.entry)
 }
 
