@@ -102,6 +102,7 @@ fn do_some_work(team: Team, name: Str) {
   odd_name = enter_synonym(team.ann, "Odd {name}", "Even {name}", source: "{name} hearsay")
   team.sam.send(Server.review.send_back_synonym(odd_name, "Unsourced"))
   _ = enter_synonym(team.ann, "New {name}", species_name, source: "{name} flora")
+  _ = enter_synonym(team.sam, "Rare {name}", "Common {name}", source: "{name} herbarium")
   team.sam.send(Server.marks.add(species_name, ask_for_permit))
   _ = team.ann.send(Server.species.page(species_name))
   _ = team.ann.send(shipment_of("{name} cargo"))

@@ -101,7 +101,8 @@ test "each name's page has the species' other names and marks, and its own synon
     expect tab.texts(css(".usage .status")) == ["Approved", "Approved", "Waiting"]
     expect tab.texts(css(".senses :is(dt, dd)"))
       == ["Ipê in Brazil", impetiginosus, "Tahuarí in Peru", "Only this species"]
-    expect tab.count(css(".history li")) == 0 and not tab.is_visible("Edit the mark")
+    expect tab.is_visible("No mark is on record for this name.")
+      and not tab.is_visible("Edit the mark")
 
     tab.click("Mark for extra checks")
     tab.type("Concern", "CITES-listed")

@@ -4,11 +4,13 @@ import ../../src/marks { ShownEntry }
 import ./species_parts { concern_title }
 
 // The newest entry comes first.
-pub view MarkHistory(entries: [ShownEntry]) {
+pub view MarkHistory(entries: [ShownEntry], has_other_names: Bool) {
   <section>
     <h2>"History of its mark"</h2>
     if entries.is_empty() {
-      <p class="empty">"No mark is on record for this species."</p>
+      <p class="empty">
+        "No mark is on record for this {if has_other_names { "name" } else { "species" }}."
+      </p>
     }
     <ul class="list records history">
       for i, entry in entries key entries.size - i {

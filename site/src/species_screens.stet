@@ -121,7 +121,7 @@ view SpeciesScreen(name: Text) at "/species/{name}" in Shell {
       <SharedName sense={sense} own={@found.other_names + [@found.name]}/>
     }
   </dl>
-  <MarkHistory entries={@found.history}/>
+  <MarkHistory entries={@found.history} has_other_names={not @found.other_names.is_empty()}/>
 }
 
 view Synonyms(found: SpeciesPage) {
