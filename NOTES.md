@@ -1,26 +1,29 @@
 # Notes
 
 ## Open questions about the spec
-None.
+- May a specialist reinstate a usage or a synonym that she entered herself? The ticket on reinstating makes no exception, but it says that what's reinstated is "approved again", and nobody approves what she entered. That rule is kept, so she's refused, even if she was the one who retired it. Any other specialist can do it.
+- What should reinstating a synonym do if its old name has since been given another replacement, or if it would now make a loop? The ticket doesn't say, and every name has to lead to one accepted name. So it's refused with the reason, until the synonym in its way is retired.
 
 ## Rules that must always hold
 Who may see and do what:
 - A visitor sees only the sign-in form. Accounts are by an admin's invitation, so that a specialist can't make a second account to get around the rule on approval. Admins are trusted to give each person just one, themselves included.
 - Everyone who is signed in can read the dictionary, enter usages and synonyms, check papers and save shipments.
-- Only a wood specialist approves, returns or retires a usage or a synonym, or adds, edits or removes a species' mark for extra checks.
+- Only a wood specialist approves, returns, retires or reinstates a usage or a synonym, or adds, edits or removes a species' mark for extra checks.
 - Only an admin invites people, gives roles, disables accounts or sees email addresses.
 - Only the person who saved a shipment can see, change or delete it.
 
 The dictionary:
 - Every usage has a name, a region, at least one species and a source, and is in the name of whoever entered it.
 - A new or reworded usage has a letter or a digit in its name, and in its region.
-- Nobody approves a usage that she entered herself. A lone specialist's usages wait until there's a second specialist, and an admin isn't one.
+- Nobody approves a usage that she entered herself, and so she can't reinstate it either. A lone specialist's usages wait until there's a second specialist, and an admin isn't one.
 - A specialist approves exactly the words that she was shown.
-- Only its author can reword or withdraw a usage, and only until it's approved. After that it can be retired, but never changed or removed.
+- Only its author can reword or withdraw a usage, and only until it's approved. After that it can be retired and reinstated, but never changed or removed.
+- Reinstating never changes the words or the author of a usage or a synonym.
+- Every retirement and reinstatement stays on record, in the name of the specialist who made it.
 
 Synonyms:
-- A synonym has an old species name, a different name that replaces it, and a source. It's reviewed by the same rules as a usage, so nobody approves one that she entered.
-- Every species name leads to exactly one accepted name, at the end of its chain of approved synonyms. So approval is refused if the old name already has an approved replacement, or if it would make a loop.
+- A synonym has an old species name, a different name that replaces it, and a source. It's reviewed by the same rules as a usage, so nobody approves or reinstates one that she entered.
+- Every species name leads to exactly one accepted name, at the end of its chain of approved synonyms. So approval or reinstatement is refused if the old name already has an approved replacement, or if it would make a loop.
 - Names that approved synonyms join are one species. It never matters to a result which of them a usage gives.
 - A synonym that isn't approved changes no result.
 
@@ -56,7 +59,7 @@ Marks and shipments:
 - A species is a genus and an epithet, such as Khaya ivorensis, of up to 80 characters. A hybrid's × can be typed, and searched for, as x. "Khaya spp." and varieties are refused, since they would seem to clash with the species that they cover.
 - A botanical name on a paper that matches several species covers them all. A cross doesn't count, so "Populus canadensis" matches the hybrid too, but "Populus x canadensis" matches only the hybrid. A genus by itself, such as "Khaya", is only a trade name.
 - A result says which lines were read as botanical names, and that a genus covers only the species that the dictionary knows. A paper's name field suggests known species names beside trade names. A usage's suggests only trade names.
-- Neither name in a synonym need be known. They're written as a usage's species are, and two that differ only by a hyphen or a cross are different names. A synonym whose approval is refused stays waiting.
+- Neither name in a synonym need be known. They're written as a usage's species are, and two that differ only by a hyphen or a cross are different names. A synonym whose approval is refused stays waiting, and one whose reinstatement is refused stays retired.
 - Synonyms are in the same queue as usages, and the same list of their author's. Retiring one parts its names again.
 - An offered species shows its old names, with the synonyms' sources, on screen and in print. A recorded result doesn't keep those.
 - The list of species has one row for each, under its accepted name, and finds it by any of its names or concerns. Each name has its own page, with links to the species' other names, the synonyms that name it in any status, and the species' trade names.
@@ -68,6 +71,8 @@ Marks and shipments:
 - Rewording a usage gives it today's date, puts it at the back of the queue, and drops the reason that it was returned for.
 - A species can be marked before any usage names it. A check shows the marks of the species that it offers, and separately those of species that only some of its names cover.
 - One specialist alone may retire a usage, even her own, or remove a mark. Each needs a reason of up to 500 characters.
+- One specialist alone may reinstate a usage or a synonym, with a reason of up to 500 characters, any number of times. It has to be retired at that moment, even if by a later retirement than her page showed. It skips the queue, and counts just as it did before. A refusal says why, and changes nothing.
+- A card shows who entered it and who first approved it, and then each retirement and reinstatement, oldest first, with who made it, when and why. A check's sources name only the first approval.
 - A species' page has the history of its mark, newest first, for everyone who is signed in. Each adding, edit and removal is one entry, with who did it and when. An adding or an edit gives the concern and advice as saved, and a removal gives its reason and the concern that was removed. A change that's refused or changes nothing makes no entry.
 - The history outlasts the mark, even for a species that no usage names, and goes on if the species is marked again. A removed mark never shows in a check or in the list of species.
 - A mark that was saved before there were histories starts its own with one entry: the words, specialist and date that it had then.
