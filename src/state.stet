@@ -10,7 +10,7 @@ import ./mark { Mark, MarkEntry }
 import ./roles { Role }
 import ./shipment { Shipment }
 import ./synonym { Renaming, Synonym }
-import ./usage { Usage }
+import ./usage { Reinstatement, Usage }
 import ./usage_rules
 
 // A form shows the message that follows each `where`.
@@ -62,6 +62,10 @@ pub type State {
 
   // By id.
   pub synonyms: store.Table<Text, Synonym, store.InMemory, SynonymIndexes> = store.Table(),
+
+  // The keys are a usage's or a synonym's id, which no other has, and a number that counts up from
+  // 0. They have no limit, so they're kept out of the rows that each check reads.
+  pub reinstatements: store.Table<(Text, Int), Reinstatement> = store.Table(),
 
   // Each species' history of marks, apart from the one that stands. The keys are the species and a
   // number, which counts up from 0.
@@ -127,7 +131,7 @@ pub State is saved_state.Stored {
   // This runs after every change, whichever mutation, job or sign-up made it. If a rule is broken,
   // nothing is saved.
   fn rules(before: State, after: State, edit tx: saved_state.Tx) {
-    State { names, usages, marks, synonyms, past_marks, shipments } = after
+    State { names, usages, marks, synonyms, reinstatements, past_marks, shipments } = after
 
     only_own_name = names.all_changes(before.names, (member_id, _, _) => member_id == tx.user_id)
     tx.guard_rule(
@@ -183,6 +187,48 @@ pub State is saved_state.Stored {
       synonyms_follow_review,
     )
     proved require kept_synonyms_follow_review
+
+    // The rules on own approvals above see only the first, which is the one that a row keeps.
+    no_own_reinstatement = usages.all_changes(before.usages, (_, was, now) => {
+      not usage_rules.is_own_approval(was, now, tx.user_id)
+    })
+      and synonyms.all_changes(before.synonyms, (_, was, now) => {
+        not usage_rules.is_own_approval(was, now, tx.user_id)
+      })
+
+    kept_no_own_reinstatement =
+      tx.keeps_rule("nobody reinstates what she entered", no_own_reinstatement)
+    proved require kept_no_own_reinstatement
+
+    keeps_retirements = usages.all_changes(before.usages, (id, was, now) => {
+      record = reinstatements.get((id, before.reinstatements.count_under(id)))
+      usage_rules.keeps_retirement(was, now, record, tx.user_id)
+    })
+      and synonyms.all_changes(before.synonyms, (id, was, now) => {
+        record = reinstatements.get((id, before.reinstatements.count_under(id)))
+        usage_rules.keeps_retirement(was, now, record, tx.user_id)
+      })
+
+    kept_keeps_retirements = tx.keeps_rule(
+      "a retirement that's undone stays on record, with who undid it",
+      keeps_retirements,
+    )
+    proved require kept_keeps_retirements
+
+    record_is_fixed = reinstatements.all_old_rows(before.reinstatements, _ => false)
+    kept_record_is_fixed = tx.keeps_rule("no reinstatement is changed or removed", record_is_fixed)
+    proved require kept_record_is_fixed
+
+    no_other_records = reinstatements.all_changes(before.reinstatements, (key, _, _) => {
+      (id, number) = key
+      number == before.reinstatements.count_under(id)
+        and (usage_rules.lost_retirement(before.usages.get(id), usages.get(id)) is not none
+          or usage_rules.lost_retirement(before.synonyms.get(id), synonyms.get(id)) is not none)
+    })
+
+    kept_no_other_records =
+      tx.keeps_rule("a reinstatement is only recorded as it's made", no_other_records)
+    proved require kept_no_other_records
 
     only_specialists_mark = marks.all_changes(before.marks, (_, _, new_mark) => {
       is_specialist and (new_mark is none or new_mark?.stamp.user_id == tx.user_id)

@@ -157,6 +157,78 @@ test "no name is given a second replacement, or led round in a loop" {
   expect is_allowed("sam", before, after => after.synonyms.put("2", approved)) == is_sound
 }
 
+fn reinstatement(user_id: Str, retired_by: Str = "sam") -> Reinstatement {
+  Reinstatement { retirement: objection(retired_by), stamp: stamp(user_id), reason: "Wrong card" }
+}
+
+const first_approval = Status.approved(stamp("sam"))
+
+// Sue entered usage 1 and synonym 2. Sam has reinstated each of them, and retired it again.
+fn retired_twice() -> State {
+  var state = State {}
+  retired = Status.retired(stamp("sam"), objection("sam"))
+  state.usages.put("1", teak("sue", retired))
+  state.synonyms.put("2", renamed("sue", retired))
+  for id in ["1", "2"] { state.reinstatements.put((id, 0), reinstatement("sam")) }
+  state
+}
+
+// Gives the usage or the synonym this status, and adds these records.
+fn may_reinstate(user_id: Str, id: Str, status: Status, records: [Reinstatement]) -> Bool {
+  is_allowed(user_id, retired_twice(), after => {
+    if id == "1" {
+      after.usages.put(id, teak("sue", status))
+    } else {
+      after.synonyms.put(id, renamed("sue", status))
+    }
+
+    for at, record in records { after.reinstatements.put((id, 1 + at), record) }
+  })
+}
+
+test "only a specialist reinstates, and never what she entered" {
+  user_id = each("sam", "sue", "ann", "admin")
+  expect may_reinstate(user_id, each("1", "2"), first_approval, [reinstatement(user_id)])
+    == (user_id == "sam")
+}
+
+test "a reinstatement keeps the first approval, the words and the author" {
+  record = reinstatement("sam")
+  status: Status = each(:approved(stamp("tia")), :waiting, :retired(stamp("sam"), objection("sue")))
+  expect not may_reinstate("sam", each("1", "2"), status, [record])
+  expect not is_allowed("sam", retired_twice(), after => {
+    changed = each(teak("sue", first_approval, region: "Laos"), teak("ann", first_approval))
+    after.usages.put("1", changed)
+    after.reinstatements.put(("1", 1), record)
+  })
+}
+
+test "a reinstatement is recorded once, in its maker's name, with the retirement that it undid" {
+  records: List<Reinstatement> = each(
+    [],
+    [reinstatement("sue")],
+    [reinstatement("sam", retired_by: "sue")],
+    [reinstatement("sam"), reinstatement("sam")],
+  )
+  expect not may_reinstate("sam", each("1", "2"), first_approval, records)
+}
+
+test "no reinstatement is made up, changed or removed" {
+  key: (Text, Int) = each(("1", 0), ("1", 1), ("2", 1), ("3", 0))
+  record = Reinstatement { ..reinstatement("sam"), reason: "Made up" }
+  expect not is_allowed("sam", retired_twice(), after => after.reinstatements.put(key, record))
+  expect not is_allowed("sam", retired_twice(), after => after.reinstatements.remove(("1", 0)))
+}
+
+test "a retired synonym isn't reinstated beside another replacement of its old name" {
+  var before = retired_twice()
+  before.synonyms.put("3", renamed("ann", first_approval, new_name: "Khaya ivorensis"))
+  expect not is_allowed("sam", before, after => {
+    after.synonyms.put("2", renamed("sue", first_approval))
+    after.reinstatements.put(("2", 1), reinstatement("sam"))
+  })
+}
+
 fn mark_by(user_id: Str) -> Mark {
   Mark { caution: Caution { concern: :cites, advice: "Ask" }, stamp: stamp(user_id) }
 }

@@ -26,6 +26,9 @@ pub type Status =
   | returned(Objection)
   | retired(approval: Stamp, objection: Objection)
 
+// It keeps the retirement that it undid, which the status no longer has.
+pub data Reinstatement { retirement: Objection, stamp: Stamp, reason: Reason }
+
 // Something that's entered for a specialist to review.
 pub data Submission<E> { entry: E, author: Stamp, status: Status = :waiting }
 
