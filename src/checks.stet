@@ -11,21 +11,29 @@ import ./lineage { Lineage }
 import ./marks { ShownMark }
 import ./matching { Finding, Pair }
 import ./matching_spec { covers, gives, has_usage, is_about, is_alphabetical, is_recognized, lists }
-import ./showing { Shown, ShownUsage }
+import ./showing { Signature }
 import ./state { State }
 import ./suggestions
 import ./synonym { Renaming }
-import ./usage { Term, Usage }
+import ./usage { Entry, Term, Usage }
 
 // What a name was read as.
 pub type NameKind = trade_name | species | genus | unknown
+
+// An approved usage, as a result cites it. The rest of its history is only on its card.
+pub data Citation { key id: Text, entry: Entry, approval: Signature }
+
+fn Citation.new(db: State, id: Str, usage: Usage) -> Citation {
+  :approved(stamp) = usage.status else panic("only an approved usage is cited")
+  Citation { id, entry: usage.entry, approval: Signature(db, stamp) }
+}
 
 // What the dictionary says about one of the names.
 pub data Reading {
   mention: Mention,
   kind: NameKind,
   species: List<Text>,
-  evidence: List<ShownUsage>,  // the approved usages
+  evidence: List<Citation>,
   waiting_count: Int,
   known_regions: List<Text>,
   near_names: List<Text>,  // if it's known nowhere
@@ -41,13 +49,13 @@ pub data Report {
   old_names: List<OldName>,  // of the offered species
 }
 
-export query run(user: User, db: State, mentions: Mentions) -> Report {
-  claim succeeds and result == report_on(db, user, mentions)
+export query run(_user: User, db: State, mentions: Mentions) -> Report {
+  claim succeeds and result == report_on(db, mentions)
 
-  report_on(db, user, mentions)
+  report_on(db, mentions)
 }
 
-pub fn report_on(db: State, user: User, mentions: [Mention]) -> Report {
+pub fn report_on(db: State, mentions: [Mention]) -> Report {
   claim result.finding == finding_for(db, botany_for(db, mentions), mentions)
 
   // The page looks up each of the finding's positions in the readings.
@@ -84,7 +92,7 @@ pub fn report_on(db: State, user: User, mentions: [Mention]) -> Report {
   claim every shown in result.marks { db.marks.row(shown.species)?.caution == shown.caution }
 
   botany = botany_for(db, mentions)
-  readings = mentions.map(mention => reading_of(db, botany, user, mention))
+  readings = mentions.map(mention => reading_of(db, botany, mention))
   finding = finding_for(db, botany, mentions)
   prove every at in 0..mentions.size {
     every species in readings[at].species { may_mean(db, mentions[at], species) }
@@ -337,7 +345,7 @@ spec fn has_no_false_lead(reading: Reading, db: State, mention: Mention) -> Bool
     }
 }
 
-fn reading_of(db: State, botany: Botany, user: User, mention: Mention) -> Reading {
+fn reading_of(db: State, botany: Botany, mention: Mention) -> Reading {
   proved require suits(botany, db, mention)
   claim is_reading_of(result, db, mention) and has_no_false_lead(result, db, mention)
 
@@ -355,7 +363,7 @@ fn reading_of(db: State, botany: Botany, user: User, mention: Mention) -> Readin
     mention,
     kind,
     species: matching.meaning(usages_for(db, [term]), botany, term),
-    evidence: cited.map(((id, usage)) => Shown(db, user, id, usage)),
+    evidence: cited.map(((id, usage)) => Citation(db, id, usage)),
     waiting_count: named.count(
       ((_, usage)) => usage.status is :waiting and usage.entry.term() == term
     ),

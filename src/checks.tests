@@ -51,6 +51,7 @@ test "each name narrows the species, and the table and the sources show why" wit
     expect tab.texts(css("tbody .fit")) == ["Yes", "Yes", "Yes", "Yes", "No", "Yes", "Yes", "No"]
     expect tab.texts(css(".fits-all .latin")) == ["Khaya anthotheca", "Khaya ivorensis"]
     expect tab.texts(css(".evidence cite")) == ["Export list", "Mill register", "A permit"]
+    expect tab.texts(css(".evidence small")) == List.filled(3, "Approved by sam on Mar 1, 2027")
     tab.click("Remove line 1")
     expect offered(tab) == ["Khaya anthotheca", "Khaya grandifoliola", "Khaya ivorensis"]
     tab.click("Clear")

@@ -99,7 +99,7 @@ export query page(user: User, db: State, id: Text) -> ShipmentPage {
   claim if succeeds and shipment_at(db, user.id, id) is some(own) {
     result.has_changed == has_changed(db, own.latest, result.today)
       and result.today == conclude(db, own.mentions)
-      and result.report == checks.report_on(db, user, own.mentions)
+      and result.report == checks.report_on(db, own.mentions)
       and (result.details, result.mentions) == (own.details, own.mentions)
       and (result.latest, result.earlier) == (own.latest, own.earlier)
   }
@@ -111,7 +111,7 @@ export query page(user: User, db: State, id: Text) -> ShipmentPage {
     mentions: saved.mentions,
     latest: saved.latest,
     earlier: saved.earlier,
-    report: checks.report_on(db, user, saved.mentions),
+    report: checks.report_on(db, saved.mentions),
     has_changed: has_changed(db, saved.latest, today),
     today,
   }

@@ -141,7 +141,7 @@ view Evidence(readings: [Reading]) {
           for usage in reading.evidence {
             <p class="source">
               <cite>{usage.entry.source}</cite>
-              if usage.status is :approved(by) { <small>{signed("Approved", by)}</small> }
+              <small>{signed("Approved", usage.approval)}</small>
             </p>
           }
           <WaitingNote count={reading.waiting_count}/>
