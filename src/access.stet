@@ -24,13 +24,15 @@ pub fn writer(tx: Tx) -> Caller {
 
 // ## Usages and synonyms
 
-pub type UsageAction = reword | withdraw | approve | send_back | retire
+pub type UsageAction = reword | withdraw | approve | send_back | retire | reinstate
 
 pub type Refusal =
   | not_author
   | not_specialist
   | own_work
+  | own_retired_work
   | retired
+  | not_retired
   | not_approved
   | approved
   | returned
@@ -48,10 +50,13 @@ table refusal_by_role(action: UsageAction, is_specialist: Bool, is_author: Bool)
   :reword or :withdraw   | _     | false => :not_author
   _                      | false | _     => :not_specialist
   :approve or :send_back | true  | true  => :own_work
+  :reinstate             | true  | true  => :own_retired_work
   _                      | true  | _     => none
 }
 
 table refusal_by_status(action: UsageAction, status: Status) -> Refusal? {
+  :reinstate             | :retired(_, _) => none
+  :reinstate             | _              => :not_retired
   _                      | :retired(_, _) => :retired
   :retire                | :approved(_)   => none
   :retire                | _              => :not_approved
@@ -65,7 +70,9 @@ fn Refusal.message(self, noun: Str) -> Text {
     :not_author => "Only the person who entered a {noun} can change it."
     :not_specialist => "Only a wood specialist can do that."
     :own_work => "You entered this {noun}, so another specialist has to review it."
+    :own_retired_work => "You entered this {noun}, so only another specialist can reinstate it."
     :retired => "That {noun} has been retired."
+    :not_retired => "That {noun} isn't retired, so it can't be reinstated."
     :not_approved => "That {noun} isn't approved, so it can't be retired."
     :approved => "That {noun} has already been approved."
     :returned => "That {noun} has been returned to its author."

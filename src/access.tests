@@ -89,6 +89,8 @@ fn do_some_work(team: Team, name: Str) {
   species_name = "Khaya {name}"
   team.approve("{name} wood", "Ghana", species_name)
   team.approve("old {name} wood", "Ghana", species_name)
+  team.sam.send(Server.review.retire(seen_newest(team.ann), "Misread"))
+  team.sam.send(Server.review.reinstate(seen_newest(team.ann), "Wrong card"))
   team.sam.send(Server.review.retire(seen_newest(team.ann), "Outdated"))
   team.enter("odd {name} wood", "Ghana", species_name)
   team.sam.send(Server.review.send_back(seen_newest(team.ann), "Unsourced"))
@@ -98,6 +100,8 @@ fn do_some_work(team: Team, name: Str) {
   team.ann.send(Server.synonyms.withdraw(enter_synonym(team.ann, "Wrong {name}", species_name)))
   old_name = enter_synonym(team.ann, "Old {name}", species_name)
   team.sam.send(Server.review.approve_synonym(old_name))
+  team.sam.send(Server.review.retire_synonym(old_name, "Misread"))
+  team.sam.send(Server.review.reinstate_synonym(old_name, "Wrong card"))
   team.sam.send(Server.review.retire_synonym(old_name, "Outdated"))
   odd_name = enter_synonym(team.ann, "Odd {name}", "Even {name}", source: "{name} hearsay")
   team.sam.send(Server.review.send_back_synonym(odd_name, "Unsourced"))

@@ -12,7 +12,7 @@ import ./roles { Role }
 import ./showing { Shown, ShownSynonym, ShownUsage, SynonymWording, Wording, WordsOf }
 import ./state { State }
 import ./synonym { Renaming, Synonym }
-import ./usage { Entry, Objection, Reason, Stamp, Submission, Usage }
+import ./usage { Entry, Objection, Reason, Reinstatement, Stamp, Submission, Usage }
 
 const queue_length = 60
 
@@ -113,6 +113,32 @@ spec fn may_retire<E: Equal>(row: Submission<E>?, tx: Tx, shown: WordsOf<E>) -> 
     and saved.status is :approved(_)
 }
 
+spec fn may_reinstate<E: Equal>(row: Submission<E>?, tx: Tx, shown: WordsOf<E>) -> Bool {
+  tx.role == Role.specialist.rank()
+    and row is some(saved)
+    and saved.entry == shown.entry
+    and saved.status is :retired(_, _)
+    and saved.author.user_id != tx.user_id
+}
+
+// The row is as it was before it was retired, and the record has that retirement and her reason.
+spec fn is_reinstated<E: Equal>(
+  before: Submission<E>?,
+  after: Submission<E>?,
+  record: Reinstatement?,
+  tx: Tx,
+  reason: Reason,
+) -> Bool {
+  before is some(was)
+    and was.status is :retired(approval, retirement)
+    and after is some(now)
+    and now.entry == was.entry
+    and now.author == was.author
+    and now.status == :approved(approval)
+    and record
+      == Reinstatement { retirement, stamp: Stamp { user_id: tx.user_id, at: tx.now }, reason }
+}
+
 export mutation approve(edit db: State, edit tx: Tx, seen: Seen<Wording>) {
   claim succeeds == may_review((old db.usages).row(seen.value.id), old tx, seen.value)
 
@@ -154,6 +180,26 @@ export mutation retire(edit db: State, edit tx: Tx, seen: Seen<Wording>, reason:
   db.usages.put(seen.value.id, Usage { ..saved, status: :retired(approval, objection(tx, reason)) })
 }
 
+export mutation reinstate(edit db: State, edit tx: Tx, seen: Seen<Wording>, reason: Reason) {
+  spec id = seen.value.id
+  claim succeeds == may_reinstate((old db.usages).row(id), old tx, seen.value)
+  claim if succeeds {
+    db.usages.differs_only_at(old db.usages, id)
+      and is_reinstated(
+        (old db.usages).row(id),
+        db.usages.row(id),
+        db.reinstatements.row((id, old db.reinstatements.count_under(id))),
+        tx,
+        reason,
+      )
+  }
+
+  saved = showing.as_seen(db, tx, :reinstate, seen)
+  :retired(approval, retirement) = saved.status else panic("only a retired usage may be reinstated")
+  record_reinstatement(edit db, tx, seen.value.id, retirement, reason)
+  db.usages.put(seen.value.id, Usage { ..saved, status: :approved(approval) })
+}
+
 export mutation approve_synonym(edit db: State, edit tx: Tx, seen: Seen<SynonymWording>) {
   claim succeeds
     == (may_review((old db.synonyms).row(seen.value.id), old tx, seen.value)
@@ -168,16 +214,7 @@ export mutation approve_synonym(edit db: State, edit tx: Tx, seen: Seen<SynonymW
   }
 
   saved = showing.synonym_as_seen(db, tx, :approve, seen)
-  lineage = db.lineage()
-  proof ends_of_a_chain(
-    db.all_renamings(),
-    saved.entry.old_name,
-    lineage.accepted(saved.entry.old_name),
-  )
-  if lineage.obstacle_to(saved.entry) is some(obstacle) {
-    fail calls.invalid(explain(obstacle, saved.entry))
-  }
-
+  refuse_fork_or_loop(db, saved.entry)
   approval = Stamp { user_id: tx.user_id, at: tx.now }
   db.synonyms.put(seen.value.id, Synonym { ..saved, status: :approved(approval) })
   proof if is_sound((old db).all_renamings()) {
@@ -227,6 +264,58 @@ export mutation retire_synonym(
   proof if is_sound((old db).all_renamings()) {
     stays_sound((old db).all_renamings(), db.all_renamings())
   }
+}
+
+// Others may have been approved while it was retired, so it may no longer fit among them.
+export mutation reinstate_synonym(
+  edit db: State,
+  edit tx: Tx,
+  seen: Seen<SynonymWording>,
+  reason: Reason,
+) {
+  spec id = seen.value.id
+  claim succeeds
+    == (may_reinstate((old db.synonyms).row(id), old tx, seen.value)
+      and may_add((old db).all_renamings(), seen.value.entry))
+
+  claim if succeeds and is_sound((old db).all_renamings()) { is_sound(db.all_renamings()) }
+  claim if succeeds {
+    db.synonyms.differs_only_at(old db.synonyms, id)
+      and is_reinstated(
+        (old db.synonyms).row(id),
+        db.synonyms.row(id),
+        db.reinstatements.row((id, old db.reinstatements.count_under(id))),
+        tx,
+        reason,
+      )
+  }
+
+  saved = showing.synonym_as_seen(db, tx, :reinstate, seen)
+  :retired(approval, retirement) =
+    saved.status else panic("only a retired synonym may be reinstated")
+  refuse_fork_or_loop(db, saved.entry)
+  record_reinstatement(edit db, tx, seen.value.id, retirement, reason)
+  db.synonyms.put(seen.value.id, Synonym { ..saved, status: :approved(approval) })
+  proof if is_sound((old db).all_renamings()) {
+    adding_stays_sound((old db).all_renamings(), db.all_renamings(), seen.value.entry)
+  }
+}
+
+fn refuse_fork_or_loop(db: State, added: Renaming) {
+  claim succeeds == may_add(db.all_renamings(), added)
+
+  lineage = db.lineage()
+  proof ends_of_a_chain(db.all_renamings(), added.old_name, lineage.accepted(added.old_name))
+  if lineage.obstacle_to(added) is some(obstacle) { fail calls.invalid(explain(obstacle, added)) }
+}
+
+fn record_reinstatement(edit db: State, tx: Tx, id: Str, retirement: Objection, reason: Reason) {
+  stamp = Stamp { user_id: tx.user_id, at: tx.now }
+  db.reinstatements.insert((id, db.reinstatements.count_under(id)), Reinstatement {
+    retirement,
+    stamp,
+    reason,
+  })
 }
 
 fn objection(tx: Tx, reason: Reason) -> Objection {

@@ -111,7 +111,7 @@ test "neither an auditor nor an admin decides on a usage" {
   })
 }
 
-test "only an approved usage is retired, and then it stays so" {
+test "only an approved usage is retired, and approving it again doesn't bring it back" {
   play(() => {
     (ann, sam) = (joined("ann"), specialist("sam"))
     _ = enter_teak(ann)

@@ -5,7 +5,7 @@ import ./access { UsageAction }
 import ./account
 import ./state { State }
 import ./synonym { Renaming, Synonym }
-import ./usage { Entry, Stamp, Submission, Usage }
+import ./usage { Entry, Reinstatement, Stamp, Submission, Usage }
 
 pub data Signature { name: Text, at: Moment }
 
@@ -19,6 +19,22 @@ pub type ShownStatus =
   | returned(by: Signature, reason: Text)
   | retired(approval: Signature, by: Signature, reason: Text)
 
+pub data ShownReinstatement {
+  retired_by: Signature,
+  retired_for: Text,
+  by: Signature,
+  reason: Text,
+}
+
+fn ShownReinstatement.new(db: State, saved: Reinstatement) -> ShownReinstatement {
+  ShownReinstatement {
+    retired_by: Signature(db, saved.retirement.stamp),
+    retired_for: saved.retirement.reason,
+    by: Signature(db, saved.stamp),
+    reason: saved.reason,
+  }
+}
+
 // The words that someone was shown. A decision sends this back, and is refused if they've changed.
 pub data WordsOf<E> { id: Text, entry: E }
 
@@ -30,7 +46,8 @@ pub data Shown<E> {
   entry: E,
   author: Signature,
   status: ShownStatus,
-  actions: List<UsageAction>,  // what this user may do to it
+  reinstatements: List<ShownReinstatement>,  // oldest first
+  actions: List<UsageAction>,                // what this user may do to it
 }
 
 pub type ShownUsage = Shown<Entry>
@@ -49,6 +66,10 @@ pub fn Shown.new<E: Copy>(db: State, user: User, id: Str, saved: Submission<E>) 
       :retired(approval, objection) =>
         :retired(Signature(db, approval), Signature(db, objection.stamp), objection.reason)
     },
+    reinstatements: db.reinstatements.all()
+      .under(id)
+      .values()
+      .map(it => ShownReinstatement(db, it)),
     actions: UsageAction.all.filter(action => access.refusal(caller, saved, action) is none),
   }
 }
