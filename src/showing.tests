@@ -1,13 +1,21 @@
 // What was retired can be reinstated, and its card shows each time that either was done.
 import tasks
+import test_tabs { BrowserTab, css }
 import extra/data_table { Query }
-import server/scenarios { TestClient }
+import server/scenarios { TestClient, becomes_true, wait }
 import ./account { joined, signed_in }
-import ./botany { anthotheca, finding, impetiginosus, ivorensis, offering, serratifolius, tabebuia }
-import ./checks { Team }
+import ./botany {
+  anthotheca, finding, impetiginosus, ivorensis, offering, serratifolius, tabebuia, on_permit,
+  two_clash,
+}
+import ./checks { Team, offered, type_line }
 import ./dictionary
+import ./lineage { listed }
 import ./main { play }
+import ./marks
 import ./review { newest, seen_newest, specialist }
+import ./shipment { Details, is_flagged }
+import ./shipments
 import ./species
 import ./suggestions
 import ./synonyms { enter_synonym, rename, tecoma }
@@ -33,6 +41,52 @@ fn card(client: TestClient, name: Str) -> ShownUsage {
 fn seen_card(client: TestClient, name: Str) -> Seen<Wording> {
   shown = card(client, name)
   Seen.of(Wording { id: shown.id, entry: shown.entry })
+}
+
+fn decide(tab: BrowserTab, verb: Str, title: Str, reason: Str) {
+  tab.click("{verb} {title}")
+  tab.type("Reason", reason)
+  tab.click("{verb} it")
+}
+
+fn trail(tab: BrowserTab) -> List<Text> { tab.texts(css(".usage :is(.status, .trail > *)")) }
+
+const sapele_and_mahogany: [(Str, Str)] = [("Sapele", "Ghana"), ("Mahogany", "Ghana")]
+
+test "a reinstated usage counts at once, and its card says who did what, when and why"
+    with test_tabs {
+  play(() => {
+    (people, tia) = (four_usages(), specialist("tia"))
+    expect finding(tia, sapele_and_mahogany) == two_clash
+    wait(24h)
+    tab = people.sam.open_tab("/names/Sapele")
+    expect not tab.is_visible("Reinstate Sapele in Ghana")
+    tab.click("Retire Sapele in Ghana")
+    expect not tab.screen().contains("for good")
+    tab.type("Reason", "Doubtful source")
+    tab.click("Retire it")
+    tab.close()
+    expect finding(tia, sapele_and_mahogany) == offering([anthotheca, ivorensis], unknown: [0])
+
+    wait(24h)
+    tias = tia.open_tab("/names/Sapele")
+    decide(tias, "Reinstate", "Sapele in Ghana", "The source is sound")
+    expect finding(tia, sapele_and_mahogany) == two_clash
+    for expert in [copy people.sam, copy tia] {
+      expect expert.send(Server.review.queue()).is_empty()
+    }
+
+    expect trail(tias) == [
+      "Approved",
+      "Entered by ann on Mar 1, 2027",
+      "Approved by sam on Mar 1, 2027",
+      "Retired by sam on Mar 2, 2027",
+      "Doubtful source",
+      "Reinstated by tia on Mar 3, 2027",
+      "The source is sound",
+    ]
+    expect trail(people.ann.open_tab("/names/Sapele")) == trail(tias)
+  })
 }
 
 test "a reinstated usage is back in checks, the list of species and the suggestions" {
@@ -65,7 +119,7 @@ test "a reinstated usage is still its name's oldest, so lists go back to its spe
   })
 }
 
-test "neither an auditor nor an admin reinstates a usage or a synonym" {
+test "neither an auditor nor an admin reinstates a usage or a synonym" with test_tabs {
   play(() => {
     people = four_usages()
     (sapele, ipe) = (seen_card(people.sam, "Sapele"), rename(people, tabebuia, serratifolius))
@@ -73,12 +127,42 @@ test "neither an auditor nor an admin reinstates a usage or a synonym" {
     people.sam.send(Server.review.retire_synonym(ipe, "Disputed"))
     (before, refusal) = (card(people.sam, "Sapele"), "Only a wood specialist can do that.")
     for other in [joined("bo"), signed_in("admin"), copy people.ann] {
+      for address in ["/names/Sapele", "/species/Tabebuia%20serratifolia"] {
+        tab = other.open_tab(address)
+        expect trail(tab)[0] == "Retired" and tab.count(css(".usage button")) == 0
+      }
+
       expect other.send(Server.review.reinstate(sapele, "Sound")) fails e and e.message == refusal
       expect other.send(Server.review.reinstate_synonym(ipe, "Sound")) fails e
         and e.message == refusal
     }
 
     expect card(people.sam, "Sapele") == before
+  })
+}
+
+test "a reinstatement needs a reason of up to 500 characters, and a page that's behind is refused"
+    with test_tabs {
+  play(() => {
+    (sam, tia, longest) = (four_usages().sam, specialist("tia"), "é".repeat(500))
+    sam.send(Server.review.retire(seen_card(sam, "Sapele"), "Doubtful source"))
+    (sams, tias) = (sam.open_tab("/names/Sapele"), tia.open_tab("/names/Sapele"))
+    for tab in [copy sams, copy tias] { tab.click("Reinstate Sapele in Ghana") }
+    for reason in [" ", "{longest}é"] {
+      sams.type("Reason", reason)
+      sams.click("Reinstate it")
+      expect sams.is_visible("Give a reason, in up to 500 characters.")
+      expect card(sam, "Sapele").status is :retired(_, _, _)
+    }
+
+    tias.type("Reason", "The source is sound")
+    sams.type("Reason", longest)
+    sams.click("Reinstate it")
+    if each(false, true) { expect becomes_true(15s, () => trail(tias)[0] == "Approved") }
+    tias.click("Reinstate it")
+    expect tias.is_visible("That usage isn't retired, so it can't be reinstated.")
+    expect sams.texts(css(".usage blockquote")) == ["Doubtful source", longest]
+    expect card(tia, "Sapele").reinstatements.map(it => it.by.name) == ["sam"]
   })
 }
 
@@ -113,6 +197,39 @@ test "a specialist's own usage or synonym is left for another to reinstate, whoe
       and e.message == "You entered this synonym, so only another specialist can reinstate it."
     tia.send(Server.review.reinstate(teak, "Sound"))
     tia.send(Server.review.reinstate_synonym(ipe, "Sound"))
+  })
+}
+
+test "a reinstated synonym joins its names again, with its source and the old name's mark"
+    with test_tabs {
+  play(() => {
+    (people, title) = (four_usages(), "{tabebuia} → {serratifolius}")
+    people.sam.send(Server.marks.add(tabebuia, listed))
+    _ = rename(people, tabebuia, serratifolius, source: "Grose 2007")
+    tias = specialist("tia").open_tab("/species/Tabebuia%20serratifolia")
+    decide(tias, "Retire", title, "Disputed")
+    expect finding(people.ann, [("Ipê", "Brazil"), ("Tahuarí", "Peru")]) == two_clash
+    decide(tias, "Reinstate", title, "Settled")
+    decide(tias, "Retire", title, "Disputed again")
+    expect trail(tias) == [
+      "Retired",
+      "Entered by ann on Mar 1, 2027",
+      "Approved by sam on Mar 1, 2027",
+      "Retired by tia on Mar 1, 2027",
+      "Disputed",
+      "Reinstated by tia on Mar 1, 2027",
+      "Settled",
+      "Retired by tia on Mar 1, 2027",
+      "Disputed again",
+    ]
+
+    decide(tias, "Reinstate", title, "Settled again")
+    tab = people.ann.open_tab("/")
+    type_line(tab, 1, "Ipê", "Brazil")
+    type_line(tab, 2, "Tahuarí", "Peru")
+    expect offered(tab) == [serratifolius]
+    expect tab.texts(css(".old-name")) == ["Formerly {tabebuia}. Source: Grose 2007"]
+    expect tab.texts(css(".extra-checks .badge")) == ["CITES-listed"]
   })
 }
 
@@ -156,5 +273,26 @@ test "of a reinstatement and an approval at once that would fork or loop, exactl
     })
 
     expect statuses.sorted() == [200, 400]
+  })
+}
+
+test "reinstating clears a shipment's flag or raises it, and rewrites no recorded result"
+    with test_tabs {
+  play(() => {
+    (sam, tia, bo) = (four_usages().sam, specialist("tia"), joined("bo"))
+    (sapele, papers) = (seen_card(sam, "Sapele"), on_permit([("Sapele", "Ghana")]))
+    _ = bo.send(Server.shipments.add(papers, Details { reference: "GH-1", note: "" }))
+    second = bo.send(Server.shipments.add(papers, Details { reference: "GH-2", note: "" }))
+    sam.send(Server.review.retire(sapele, "Doubtful source"))
+    tab = bo.open_tab("/")
+    expect is_flagged(tab, "GH-1") and is_flagged(tab, "GH-2")
+    tab.click("Record today's result")
+    before = bo.send(Server.shipments.page(second))
+
+    tia.send(Server.review.reinstate(sapele, "The source is sound"))
+    expect not is_flagged(tab, "GH-1") and is_flagged(tab, "GH-2")
+    after = bo.send(Server.shipments.page(second))
+    expect after.latest.conclusion.finding == offering([], unknown: [0])
+    expect after.latest == before.latest and after.earlier == before.earlier
   })
 }

@@ -22,6 +22,7 @@ type Place =
   | new_shipment
   | old_shipment
   | reason
+  | reinstatement
   | new_mark
   | old_mark
   | removal
@@ -73,6 +74,12 @@ fn Place.open(self, people: Team) -> (BrowserTab, List<Text>) {
     :reason => {
       tab.visit("/names/Mahogany")
       tab.click("Retire Mahogany in Peru")
+      ["Reason"]
+    }
+    :reinstatement => {
+      people.sam.send(Server.review.retire(seen_newest(people.ann), "Misread"))
+      tab.visit("/names/Cailcedrat")
+      tab.click("Reinstate Caïlcédrat in Mali")
       ["Reason"]
     }
     :new_mark => {

@@ -39,7 +39,8 @@ fn is_decision<E: Equal>(before: Submission<E>, after: Submission<E>, user_id: S
     (:waiting, :returned(objection)) => objection.stamp.user_id == user_id
     (:approved(approval), :retired(kept, objection)) =>
       kept == approval and objection.stamp.user_id == user_id
-    (:retired(approval, _), :approved(kept)) => kept == approval and before.author.user_id != user_id
+    (:retired(approval, _), :approved(kept)) =>
+      kept == approval and before.author.user_id != user_id
     else => false
   }
 }

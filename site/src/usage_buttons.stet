@@ -10,12 +10,14 @@ import ../../src/usage { Reason }
 import ../../src/usages
 import ./reason_dialog { ReasonDialog }
 
-table Objection | verb: Str | effect: Str {
-  send_back     | "Return"  | "Its author can correct it and send it again."
-  retire        | "Retire"  | "It will stop counting in checks, for good, but stay on record."
+// The choices that need a reason.
+table Motion | verb: Str   | effect: Str {
+  send_back  | "Return"    | "Its author can correct it and send it again."
+  retire     | "Retire"    | "It will stop counting in checks, but stay on record. A specialist who didn't enter it can reinstate it."
+  reinstate  | "Reinstate" | "It will count in checks again at once. Its retirement will stay on record."
 }
 
-type Choice = withdraw | approve | send_back(Reason) | retire(Reason)
+type Choice = withdraw | approve | send_back(Reason) | retire(Reason) | reinstate(Reason)
 
 pub view UsageButtons(usage: ShownUsage) {
   live title = "{usage.entry.name} in {usage.entry.region}"
@@ -31,6 +33,7 @@ pub view UsageButtons(usage: ShownUsage) {
         :approve => await Server.review.approve(seen)
         :send_back(reason) => await Server.review.send_back(seen, reason)
         :retire(reason) => await Server.review.retire(seen, reason)
+        :reinstate(reason) => await Server.review.reinstate(seen, reason)
       }
     }
   >
@@ -52,6 +55,7 @@ pub view SynonymButtons(synonym: ShownSynonym) {
         :approve => await Server.review.approve_synonym(seen)
         :send_back(reason) => await Server.review.send_back_synonym(seen, reason)
         :retire(reason) => await Server.review.retire_synonym(seen, reason)
+        :reinstate(reason) => await Server.review.reinstate_synonym(seen, reason)
       }
     }
   >
@@ -70,7 +74,7 @@ view Buttons<E: Owned + Copy + Equal>(
   on.choose: (Choice, Seen<WordsOf<E>>),
 ) {
   live decision = calls.deciding_on(WordsOf { id: shown.id, entry: shown.entry })
-  var objection: Objection? = none
+  var motion: Motion? = none
 
   fn choose(choice: Choice) { await on.choose((choice, @decision.seen)) }
 
@@ -93,27 +97,34 @@ view Buttons<E: Owned + Copy + Equal>(
       </button>
     }
     if shown.actions.has(:send_back) {
-      <button aria-label="Return {title}" on.click={@objection = :send_back}>"Return…"</button>
+      <button aria-label="Return {title}" on.click={@motion = :send_back}>"Return…"</button>
     }
     if shown.actions.has(:retire) {
-      <button class="small" aria-label="Retire {title}" on.click={@objection = :retire}>
+      <button class="small" aria-label="Retire {title}" on.click={@motion = :retire}>
         "Retire…"
       </button>
     }
+    if shown.actions.has(:reinstate) {
+      <button class="small" aria-label="Reinstate {title}" on.click={@motion = :reinstate}>
+        "Reinstate…"
+      </button>
+    }
   </footer>
-  if @objection is some(objection) {
+  if @motion is some(motion) {
     <ReasonDialog
-      label="{objection.verb} this {noun}?"
-      verb={objection.verb}
+      label="{motion.verb} this {noun}?"
+      verb={motion.verb}
       title={title}
-      effect={objection.effect}
-      on.close={@objection = none}
+      effect={motion.effect}
+      is_destructive={motion is not :reinstate}
+      on.close={@motion = none}
       on.give={
-        match objection {
+        match motion {
           :send_back => await choose(:send_back(value))
           :retire => await choose(:retire(value))
+          :reinstate => await choose(:reinstate(value))
         }
-        if @objection == objection { @objection = none }
+        if @motion == motion { @motion = none }
       }
     />
   }

@@ -1,6 +1,6 @@
 // One usage or synonym, with its source and who has had a hand in it.
 import locale
-import ../../src/showing { ShownStatus, ShownSynonym, ShownUsage, Signature }
+import ../../src/showing { ShownReinstatement, ShownStatus, ShownSynonym, ShownUsage, Signature }
 import ./species_parts { SpeciesLink, SpeciesList }
 import ./usage_buttons { SynonymButtons, UsageButtons }
 
@@ -18,7 +18,7 @@ pub view UsageCard(usage: ShownUsage, children: view()) {
     </header>
     <SpeciesList names={@entry.species}/>
     <p class="source">"Source: " <cite>{@entry.source}</cite></p>
-    <Trail author={usage.author} status={usage.status}/>
+    <Trail author={usage.author} status={usage.status} reinstatements={usage.reinstatements}/>
     children()
     if not usage.actions.is_empty() { <UsageButtons usage={usage}/> }
   </article>
@@ -34,7 +34,7 @@ pub view SynonymCard(synonym: ShownSynonym, children: view()) {
     </header>
     <p>"A synonym, in which the second name replaces the first."</p>
     <p class="source">"Source: " <cite>{@entry.source}</cite></p>
-    <Trail author={synonym.author} status={synonym.status}/>
+    <Trail author={synonym.author} status={synonym.status} reinstatements={synonym.reinstatements}/>
     children()
     if not synonym.actions.is_empty() { <SynonymButtons synonym={synonym}/> }
   </article>
@@ -49,23 +49,28 @@ view StatusLabel(status: ShownStatus) {
   }
 }
 
-view Trail(author: Signature, status: ShownStatus) {
+// The oldest comes first.
+view Trail(author: Signature, status: ShownStatus, reinstatements: [ShownReinstatement]) {
   <div class="trail">
     <p>{signed("Entered", author)}</p>
+    if status is :approved(approval) | :retired(approval, _, _) {
+      <p>{signed("Approved", approval)}</p>
+    }
+    for i, reinstatement in reinstatements key i {
+      <Decision verb="Retired" by={reinstatement.retired_by} reason={reinstatement.retired_for}/>
+      <Decision verb="Reinstated" by={reinstatement.by} reason={reinstatement.reason}/>
+    }
     match status {
-      :waiting => {}
-      :approved(by) => <p>{signed("Approved", by)}</p>
-      :returned(by, reason) => {
-        <p>{signed("Returned", by)}</p>
-        <blockquote>{reason}</blockquote>
-      }
-      :retired(approval, by, reason) => {
-        <p>{signed("Approved", approval)}</p>
-        <p>{signed("Retired", by)}</p>
-        <blockquote>{reason}</blockquote>
-      }
+      :waiting | :approved(_) => {}
+      :returned(by, reason) => <Decision verb="Returned" by={by} reason={reason}/>
+      :retired(_, by, reason) => <Decision verb="Retired" by={by} reason={reason}/>
     }
   </div>
+}
+
+view Decision(verb: Str, by: Signature, reason: Str) {
+  <p>{signed(verb, by)}</p>
+  <blockquote>{reason}</blockquote>
 }
 
 pub fn signed(verb: Str, signature: Signature) -> Text {
