@@ -1,9 +1,10 @@
 // What was retired can be reinstated, and its card shows each time that either was done.
+import calls { Edit }
 import tasks
 import test_tabs { BrowserTab, css }
 import extra/data_table { Query }
-import server/scenarios { TestClient, becomes_true, wait }
-import ./account { joined, signed_in }
+import server/scenarios { TestClient, becomes_true, kill, start, wait }
+import ./account { joined, old_account, signed_in }
 import ./botany {
   anthotheca, finding, impetiginosus, ivorensis, offering, serratifolius, tabebuia, on_permit,
   two_clash,
@@ -19,7 +20,7 @@ import ./shipments
 import ./species
 import ./suggestions
 import ./synonyms { enter_synonym, rename, tecoma }
-import ./usages { enter_teak }
+import ./usages { enter_teak, proposal }
 
 with scenarios
 
@@ -294,5 +295,64 @@ test "reinstating clears a shipment's flag or raises it, and rewrites no recorde
     after = bo.send(Server.shipments.page(second))
     expect after.latest.conclusion.finding == offering([], unknown: [0])
     expect after.latest == before.latest and after.earlier == before.earlier
+  })
+}
+
+// The server wrote this store on 2027-01-08, before anything could be reinstated. It has
+// `four_usages`, and Sam has retired Sapele. Tia has retired Ann's synonym for Tabebuia
+// serratifolia.
+const old_retired_store = embed "old_retired_store/"
+
+test "a usage that was retired before the upgrade comes and goes, and its record outlasts a restart"
+    with test_tabs {
+  play(files: old_retired_store, () => {
+    (ann, sam, tia) = (old_account("ann"), old_account("sam"), old_account("tia"))
+    expect card(ann, "Sapele").status is :retired(_, _, "Doubtful source")
+    expect finding(ann, sapele_and_mahogany) == offering([anthotheca, ivorensis], unknown: [0])
+    sapele = seen_card(ann, "Sapele")
+    tia.send(Server.review.reinstate(sapele, "The source is sound"))
+    sam.send(Server.review.retire(sapele, "Still doubtful"))
+    tia.send(Server.review.reinstate(sapele, "Checked again"))
+    if each(false, true) {
+      kill()
+      start([])
+    }
+
+    expect trail(ann.open_tab("/names/Sapele")) == [
+      "Approved",
+      "Entered by ann on Jan 8, 2027",
+      "Approved by sam on Jan 8, 2027",
+      "Retired by sam on Jan 8, 2027",
+      "Doubtful source",
+      "Reinstated by tia on Mar 1, 2027",
+      "The source is sound",
+      "Retired by sam on Mar 1, 2027",
+      "Still doubtful",
+      "Reinstated by tia on Mar 1, 2027",
+      "Checked again",
+    ]
+    expect finding(ann, sapele_and_mahogany) == two_clash
+
+    words = proposal("Sapele", "Ghana", "Entandrophragma cylindricum")
+    change = Edit.of(words, proposal("Sapele", "Ghana", "Entandrophragma utile"))
+    refusal = "That usage has already been approved."
+    expect ann.send(Server.usages.reword(sapele.value.id, change)) fails e and e.message == refusal
+    expect ann.send(Server.usages.withdraw(sapele)) fails e and e.message == refusal
+  })
+}
+
+test "a synonym that was retired before the upgrade can be reinstated" with test_tabs {
+  play(files: old_retired_store, () => {
+    sam = old_account("sam")
+    expect finding(sam, [(tabebuia, "")]) == offering([tabebuia])
+    tab = sam.open_tab("/species/Tabebuia%20serratifolia")
+    decide(tab, "Reinstate", "{tabebuia} → {serratifolius}", "Settled")
+    expect trail(tab)[3..] == [
+      "Retired by tia on Jan 8, 2027",
+      "Disputed",
+      "Reinstated by sam on Mar 1, 2027",
+      "Settled",
+    ]
+    expect finding(sam, [(tabebuia, "")]) == offering([serratifolius])
   })
 }

@@ -1,0 +1,2 @@
+
+2098032490 20393 34 2 5466
