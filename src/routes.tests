@@ -61,6 +61,7 @@ type Action =
   | approve(Pick)
   | send_back(Pick)
   | retire(Pick)
+  | reinstate(Pick)
   | mark(Tree, Alert)
   | edit_mark(Tree, Alert)
   | unmark(Tree)
@@ -111,12 +112,16 @@ fn latin(trees: [Tree]) -> List<Text> { trees.map(tree => Text(tree.latin)) }
 
 type Stage = waiting | approved | returned | retired | withdrawn
 
+// Who retired or reinstated something, and why. The oldest comes first.
+type Trail = List<(Text, Text)>
+
 data ModelUsage {
   id: Text,
   author: Person,
   words: Words,
   is_synonym: Bool = false,
   stage: Stage = :waiting,
+  trail: Trail = [],
 }
 
 fn ModelUsage.reads_as(self, other: ModelUsage) -> Bool {
@@ -228,13 +233,18 @@ fn Model.apply(edit self, shown: Model, step: Step, new_id: Str) -> Bool {
       if words.trees.0 == words.trees.1 { return false }
       @usages.push(ModelUsage { id: new_id, author: who, words, is_synonym: true })
     }
-    :reword(pick, _) | :withdraw(pick) | :approve(pick) | :send_back(pick) | :retire(pick) => {
+    :reword(pick, _)
+        | :withdraw(pick)
+        | :approve(pick)
+        | :send_back(pick)
+        | :retire(pick)
+        | :reinstate(pick) => {
       at = position(pick, shown.usages.size)
       if not @usages[at].reads_as(shown.usages[at]) { return false }
       if @usages[at].is_synonym {
         (old_name, new_name) = @usages[at].words.trees
         is_fork_or_loop = @replacement(old_name) is not none or @accepted(new_name) == old_name
-        if step.action is :approve(_) and is_fork_or_loop { return false }
+        if step.action is :approve(_) | :reinstate(_) and is_fork_or_loop { return false }
         if step.action is :reword(_, words) and words.trees.0 == words.trees.1 { return false }
       }
 
@@ -242,6 +252,8 @@ fn Model.apply(edit self, shown: Model, step: Step, new_id: Str) -> Bool {
       @usages[at].stage =
         next_stage(step.action, @usages[at].stage, is_author, @is_specialist(who)) else return false
       if step.action is :reword(_, words) { @usages[at].words = words }
+      if step.action is :retire(_) { @usages[at].trail.push((who.name, "Outdated")) }
+      if step.action is :reinstate(_) { @usages[at].trail.push((who.name, "Sound")) }
     }
     :mark(tree, alert) => {
       if not @is_specialist(who) or @marked.has(tree) { return false }
@@ -293,13 +305,14 @@ table next_stage(action: Action, stage: Stage, is_author: Bool, is_specialist: B
   :approve(_)   | :waiting              | false | true => :approved
   :send_back(_) | :waiting              | false | true => :returned
   :retire(_)    | :approved             | _     | true => :retired
+  :reinstate(_) | :retired              | false | true => :approved
   _             | _                     | _     | _    => none
 }
 
 // What one person can see of the usages, the shipments and the marks.
 data Sight {
-  usages: List<(Text, Entry, Stage)>,
-  synonyms: List<(Text, Renaming, Stage)>,
+  usages: List<(Text, Entry, Stage, Trail)>,
+  synonyms: List<(Text, Renaming, Stage, Trail)>,
   queue: List<Text>,
   shipments: List<ShipmentSight>,
   may_mark: Bool,
@@ -321,8 +334,12 @@ fn Model.sight(self, who: Person) -> Sight {
   queued = @usages.filter(it => @is_specialist(who) and it.author != who and it.stage is :waiting)
   marked = Tree.all.filter(tree => not @marked_names(tree).is_empty())
   Sight {
-    usages: own.filter(it => not it.is_synonym).map(it => (it.id, it.words.entry(), it.stage)),
-    synonyms: own.filter(it => it.is_synonym).map(it => (it.id, it.words.renaming(), it.stage)),
+    usages: own
+      .filter(it => not it.is_synonym)
+      .map(it => (it.id, it.words.entry(), it.stage, it.trail)),
+    synonyms: own
+      .filter(it => it.is_synonym)
+      .map(it => (it.id, it.words.renaming(), it.stage, it.trail)),
     queue: queued.map(it => it.id).sorted(),
     shipments: @shipments.filter(it => it.owner == who).reversed().map(it => ShipmentSight {
       id: it.id,
@@ -369,7 +386,8 @@ fn Model.shipment(self, pick: Pick) -> read ModelShipment {
 // Returns none if the action doesn't pick a synonym.
 fn post_about_synonym(client: TestClient, shown: Model, action: Action) -> Reply? {
   pick = match action {
-    :reword(it, _) | :withdraw(it) | :approve(it) | :send_back(it) | :retire(it) => it
+    :reword(it, _) | :withdraw(it) | :approve(it) | :send_back(it) | :retire(it) | :reinstate(it) =>
+      it
     else => return none
   }
 
@@ -384,6 +402,7 @@ fn post_about_synonym(client: TestClient, shown: Model, action: Action) -> Reply
     :withdraw(_) => client.post_call(Server.synonyms.withdraw(seen))
     :approve(_) => client.post_call(Server.review.approve_synonym(seen))
     :send_back(_) => client.post_call(Server.review.send_back_synonym(seen, "Unsourced"))
+    :reinstate(_) => client.post_call(Server.review.reinstate_synonym(seen, "Sound"))
     else => client.post_call(Server.review.retire_synonym(seen, "Outdated"))
   }
 }
@@ -402,6 +421,7 @@ fn Office.post(self, shown: Model, step: Step) -> Reply {
     :approve(pick) => client.post_call(Server.review.approve(shown.seen(pick)))
     :send_back(pick) => client.post_call(Server.review.send_back(shown.seen(pick), "Unsourced"))
     :retire(pick) => client.post_call(Server.review.retire(shown.seen(pick), "Outdated"))
+    :reinstate(pick) => client.post_call(Server.review.reinstate(shown.seen(pick), "Sound"))
     :mark(tree, alert) => client.post_call(Server.marks.add(tree.latin, alert.caution()))
     :edit_mark(tree, alert) => {
       change = Edit.of(shown.alert(tree).caution(), alert.caution())
@@ -426,8 +446,8 @@ fn Office.post(self, shown: Model, step: Step) -> Reply {
 
 fn sight_of(client: TestClient) -> Sight {
   Sight {
-    usages: client.send(Server.usages.mine()).map(it => (it.id, it.entry, stage_of(it.status))),
-    synonyms: client.send(Server.synonyms.mine()).map(it => (it.id, it.entry, stage_of(it.status))),
+    usages: client.send(Server.usages.mine()).map(card_sight),
+    synonyms: client.send(Server.synonyms.mine()).map(card_sight),
     queue: client.send(Server.review.queue()).map(it => it.id).sorted(),
     shipments: client.send(Server.shipments.list()).map(listed => shipment_sight(client, listed)),
     may_mark: client.send(Server.marks.may_mark()),
@@ -435,6 +455,16 @@ fn sight_of(client: TestClient) -> Sight {
     marked: client.send(Server.marks.marked_species()).map(it => it.marked_names),
     histories: Tree.all.map(tree => history(client, tree.latin)),
   }
+}
+
+fn card_sight<E: Copy>(card: showing.Shown<E>) -> (Text, E, Stage, Trail) {
+  var trail: Trail = []
+  for it in card.reinstatements {
+    trail.extend([(it.retired_by.name, it.retired_for), (it.by.name, it.reason)])
+  }
+
+  if card.status is :retired(_, by, reason) { trail.push((by.name, reason)) }
+  (card.id, card.entry, stage_of(card.status), trail)
 }
 
 fn shipment_sight(client: TestClient, listed: shipments.Listed) -> ShipmentSight {
@@ -546,6 +576,28 @@ test "drawn synonyms that are decided on two at a time, among marks and shipment
   })
 }
 
+test "drawn usages and synonyms that are retired and reinstated at once agree with the model" (
+  meanings: [(Tree, Tree); 3],
+  changes: [(Words, Pick, Pick); 3],
+) with scenarios {
+  set_time_limit(5m)
+  play(() => {
+    office = Office()
+    var model = office.start_work(meanings)
+    for (words, one, other) in changes {
+      office.play_step(edit model, :ann, :enter_synonym(words))
+      office.play_step(edit model, :sue, :retire(one))
+      office.play_round(edit model, [
+        Step { who: :sam, action: :approve(0) },
+        Step { who: :sue, action: :reinstate(one) },
+        Step { who: :sam, action: :retire(other) },
+      ])
+      office.play_step(edit model, :ann, :record(0))
+      office.play_step(edit model, :sam, :reinstate(other))
+    }
+  })
+}
+
 const oak = Words { line: every_trade[0], trees: (:alba, :rubra) }
 
 const usage_actions: List<Action> = [
@@ -554,6 +606,7 @@ const usage_actions: List<Action> = [
   :approve(0),
   :send_back(0),
   :retire(0),
+  :reinstate(0),
 ]
 
 fn Office.add_usage(
@@ -595,7 +648,7 @@ test "all that anyone can try on a usage or a synonym, at any stage, agrees with
 test "any two changes to a usage or a synonym at once agree with the model" with scenarios {
   set_time_limit(5m)
   play(() => {
-    (office, stage) = (Office(), each(Stage.waiting, :approved, :returned))
+    (office, stage) = (Office(), each(Stage.waiting, :approved, :returned, :retired))
     is_synonym = each(false, true)
     steps = usage_actions.map(action => Step {
       who: if action is :reword(_, _) | :withdraw(_) { :ann } else { :sam },
