@@ -172,7 +172,7 @@ export mutation retire(edit db: State, edit tx: Tx, seen: Seen<Wording>, reason:
   claim if succeeds {
     db.usages.differs_only_at(old db.usages, seen.value.id)
       and db.usages.row(seen.value.id)?.status is some(:retired(_, given))
-      and given.reason == reason
+      and given == Objection { stamp: Stamp { user_id: tx.user_id, at: tx.now }, reason }
   }
 
   saved = showing.as_seen(db, tx, :retire, seen)
@@ -250,7 +250,7 @@ export mutation retire_synonym(
   claim if succeeds {
     db.synonyms.differs_only_at(old db.synonyms, seen.value.id)
       and db.synonyms.row(seen.value.id)?.status is some(:retired(_, given))
-      and given.reason == reason
+      and given == Objection { stamp: Stamp { user_id: tx.user_id, at: tx.now }, reason }
   }
 
   saved = showing.synonym_as_seen(db, tx, :retire, seen)

@@ -27,12 +27,27 @@ pub data ShownReinstatement {
 }
 
 fn ShownReinstatement.new(db: State, saved: Reinstatement) -> ShownReinstatement {
+  claim (result.retired_by.at, result.retired_for)
+    == (saved.retirement.stamp.at, saved.retirement.reason)
+  claim (result.by.at, result.reason) == (saved.stamp.at, saved.reason)
+
   ShownReinstatement {
     retired_by: Signature(db, saved.retirement.stamp),
     retired_for: saved.retirement.reason,
     by: Signature(db, saved.stamp),
     reason: saved.reason,
   }
+}
+
+fn reinstatements_of(db: State, id: Str) -> List<ShownReinstatement> {
+  claim result.size == db.reinstatements.count_under(id)
+  claim every number: Int {
+    if db.reinstatements.row((id, number)) is some(saved) {
+      result.has(ShownReinstatement(db, saved))
+    }
+  }
+
+  db.reinstatements.all().under(id).values().map(saved => ShownReinstatement(db, saved))
 }
 
 // The words that someone was shown. A decision sends this back, and is refused if they've changed.
@@ -54,6 +69,8 @@ pub type ShownUsage = Shown<Entry>
 pub type ShownSynonym = Shown<Renaming>
 
 pub fn Shown.new<E: Copy>(db: State, user: User, id: Str, saved: Submission<E>) -> Shown<E> {
+  claim result.reinstatements == reinstatements_of(db, id)
+
   caller = access.reader(user)
   Shown {
     id,
@@ -66,10 +83,7 @@ pub fn Shown.new<E: Copy>(db: State, user: User, id: Str, saved: Submission<E>) 
       :retired(approval, objection) =>
         :retired(Signature(db, approval), Signature(db, objection.stamp), objection.reason)
     },
-    reinstatements: db.reinstatements.all()
-      .under(id)
-      .values()
-      .map(it => ShownReinstatement(db, it)),
+    reinstatements: reinstatements_of(db, id),
     actions: UsageAction.all.filter(action => access.refusal(caller, saved, action) is none),
   }
 }
