@@ -69,7 +69,7 @@ fieldset[name=code] { display: contents }
 .trail { color: var(--muted-foreground); font-size: .8125rem }
 .usage > footer { display: flex; flex-wrap: wrap; gap: .5rem; margin-top: auto }
 .trail blockquote { padding-inline-start: .75rem; border-inline-start: 2px solid var(--heartwood); margin: .5rem 0 0; color: var(--foreground); font-size: var(--font-size); white-space: pre-line }
-.usage .trail blockquote + p { margin-top: .5rem }
+.usage .trail blockquote + p { margin-top: 1rem }
 .effect { display: grid; gap: .25rem; padding-top: .75rem; border-top: 1px solid var(--border) }
 
 /* The papers */
