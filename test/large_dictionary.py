@@ -219,5 +219,6 @@ def main(author, specialist):
     try_long_chain(author, specialist, query)
 
 
-with running_server() as log:
-    main(*sign_in_team(log))
+if __name__ == "__main__":
+    with running_server() as log:
+        main(*sign_in_team(log))
