@@ -3,6 +3,7 @@
 ## Open questions about the spec
 - May a specialist reinstate a usage or a synonym that she entered herself? The ticket on reinstating makes no exception, but it says that what's reinstated is "approved again", and nobody approves what she entered. That rule is kept, so she's refused, even if she was the one who retired it. Any other specialist can do it.
 - What should reinstating a synonym do if its old name has since been given another replacement, or if it would now make a loop? The ticket doesn't say, and every name has to lead to one accepted name. So it's refused with the reason, until the synonym in its way is retired.
+- Should specialists have a list of what's retired? The ticket leaves all else as it is, so there's none. If a name has no approved usage left, only its author's own list links to its page, and anyone else has to type its address, such as /names/Sapele. The same goes for a synonym whose names are no longer known.
 
 ## Rules that must always hold
 Who may see and do what:

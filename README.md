@@ -3,7 +3,7 @@
 A forest auditors' dictionary of trade names. Type the names and regions from an invoice, a permit and a label, and it shows which species fit them all, or which names can't describe the same wood.
 
 - **Auditors** enter the usages and botanical synonyms that they meet, each with a source. They can save a check as a shipment and print it, and it's flagged if the dictionary later gives a different result, or an offered species' marks or concerns change. The limit is that rewording only a mark's advice flags nothing.
-- **Wood specialists** also approve, return and retire usages and synonyms, and mark species for extra checks. A species' page has the history of its mark, with who added, edited or removed it, and why it was removed.
+- **Wood specialists** also approve, return, retire and reinstate usages and synonyms, and mark species for extra checks. Nobody approves or reinstates what she entered. A card lists each retirement and reinstatement, with who made it, when and why. A name with no approved usage isn't listed, so its retired cards are reached by its address, such as /names/Sapele. A species' page has the history of its mark, with who added, edited or removed it, and why it was removed.
 - **Admins** invite people and give roles. They can demote or disable each other.
 
 Names and regions are compared by their letters and digits alone, without case or accents, so "U.S.A." is "USA" and "Viet Nam" is "Vietnam". The limit is that spacing can't tell two names apart: "Red wood" is "Redwood", and covers the species of both.
@@ -11,7 +11,7 @@ Names and regions are compared by their letters and digits alone, without case o
 A paper may give a botanical name, such as "Khaya ivorensis" or "Khaya spp.", in any region or with none. It's read by its usages if it has an approved one in that region, and otherwise by the species that the dictionary knows. The limits are that a genus covers only those species, and that "K. ivorensis" and a name with its author, such as "Khaya ivorensis A.Chev.", stay unknown. Names that approved synonyms join are one species, which goes by the name at the end of their chain and has the marks of them all.
 
 ## Starting it
-It needs Stet, and Node 22.15 or later. One test script needs Python 3.
+It needs Stet, and Node 22.15 or later. Two test scripts need Python 3.
 
     ADMIN_EMAIL=you@example.com ADMIN_PASSWORD=a-long-password stet run --watch
 
@@ -47,8 +47,11 @@ A shipment (src/shipments.stet and src/privacy.stet):
 
 A decision on a usage or a synonym (src/review.stet):
 - Approving or returning is accepted exactly when a specialist asks, and it's someone else's, is waiting, and has the very words that her page sent back. To be approved, a synonym must also make no loop, and its old name must have no approved replacement. Retiring is accepted exactly when a specialist asks, and it's approved and has those words.
+- Reinstating is accepted exactly when a specialist asks, and it's someone else's, is retired and has those words. A synonym must also make no loop, and its old name must have no approved replacement.
 - An approval puts her name under those words, and no decision touches another of its kind.
-- If every species name led to exactly one accepted name, it still does after a synonym is approved or retired (src/lineage_spec.stet).
+- A retirement or a reinstatement is saved with its specialist, its time and her reason. What's reinstated is approved again, with the same words, author and first approval.
+- A card is sent each of its reinstatements, with the retirement that it undid, and no more (src/showing.stet). Their order, the names that stand for the specialists, and the retirement that still stands are only tested.
+- If every species name led to exactly one accepted name, it still does after a synonym is approved, retired or reinstated (src/lineage_spec.stet).
 
 A mark (src/marks.stet and src/species.stet):
 - Adding, editing or removing one touches no other. Adding never replaces one, and one is only removed if it reads as it did on the specialist's screen.
@@ -56,8 +59,9 @@ A mark (src/marks.stet and src/species.stet):
 - A species' page is sent every entry in its history, and no more. Their order, and the names that stand for the specialists, are only tested.
 
 Every mutation, including any that's added later (src/state.stet). These are also checked at each change:
-- No account approves a usage or a synonym that it entered.
-- Only its author words or withdraws either, and only until it's approved. Only a specialist approves, returns or retires one, and that never changes its words.
+- No account approves or reinstates a usage or a synonym that it entered.
+- Only its author words or withdraws either, and only until it's approved. Only a specialist approves, returns, retires or reinstates one, and that never changes its words or its author.
+- Every retirement and reinstatement stays on record, in the name of the specialist who made it. No such record is changed or removed, and none is added in any other way.
 - No usage is added or reworded with a blank name or region.
 - Only a specialist changes a mark, in her own name, and only its owner changes a shipment.
 - A mark that stands is the newest entry in its history. When it's edited or removed, that entry is kept, and a removal adds one in the name of whoever made it. No entry is changed or removed, and none is added in any other way.
@@ -73,27 +77,27 @@ Any name or region (share/spelling.stet):
 
 ## What's only checked at run time
 - Only an admin can set someone else's name.
-- The approved synonyms have no fork or loop, whichever mutation or release saved them. That's checked at each approval, when a new release starts, and whenever they're read.
+- The approved synonyms have no fork or loop, whichever mutation or release saved them. That's checked at each approval or reinstatement, when a new release starts, and whenever they're read.
 - A synonym has a source and two different names. Its type says so.
-- A usage has a source and 1 to 300 species, and each name, remark and check keeps to its length. A mark's removal has a reason. Their types say so, and a request that doesn't fit is refused.
+- A usage has a source and 1 to 300 species, and each name, remark and check keeps to its length. A retirement, a reinstatement and a mark's removal each have a reason. Their types say so, and a request that doesn't fit is refused.
 
 ## What's only tested
 - Which characters count, and which of those are letters or digits, and so that different names stay apart. That's tried on the spaces, punctuation, letters and numerals of all of Unicode, and on a list of apostrophes.
 - That case and accents are ignored, which is tried on all of Unicode's case pairs and combining accents.
 - How a species is written, in a usage or a synonym, and how long it may be. What browsing, searches and suggestions find, including the other names, marks and synonyms in the list of species and on a name's page.
-- That an earlier version's data opens, and follows today's rules, with no concern made up for an old result. The four src/old_*store folders have samples.
+- That an earlier version's data opens, and follows today's rules, with no concern made up for an old result. The five src/old_*store folders have samples.
 - That a valid usage, synonym, rewording or withdrawal is accepted and saved as it was typed, that a valid mark, edit, removal or recording is accepted, that people who act at once get what they would in some order, and that it all outlasts a crash. src/routes.tests sets drawn work by four people beside a plain model.
 - The review queue, and the counts and similar names beside a result.
 - That visitors are refused and can't join, and that only an admin manages people.
 - That no reply gives away an email address, and no mutation's reply gives away a shipment's contents.
-- Everything on the page. That includes showing the marks, old names, histories, recorded concerns and flags that it's sent, showing a specialist all the words that it sends back, the table and the diagram beside a result, printing, and keeping what's typed through a reload.
+- Everything on the page. That includes showing the marks, old names, histories, reinstatements, recorded concerns and flags that it's sent, showing a specialist all the words that it sends back, the table and the diagram beside a result, printing, and keeping what's typed through a reload.
 
-The largest dictionary that's tested has 5,000 approved usages and 1,000 waiting, with 1,000 shipments each for two people, a genus of 1,670 species, a chain of 500 synonyms and a history of 3,000 entries. A species' page gets its whole history at once. Browsing, suggestions and the hints for an unknown name read all of it each time, and so does a request with a name that has no usage. Every check reads all the approved synonyms.
+The largest dictionary that's tested has 5,000 approved usages and 1,000 waiting, with 1,000 shipments each for two people, a genus of 1,670 species, a chain of 500 synonyms and a history of 3,000 entries. A usage and a synonym are each tried with 1,000 reinstatements. A species' page gets its whole history at once, and so does a card. Browsing, suggestions and the hints for an unknown name read all of it each time, and so does a request with a name that has no usage. Every check reads all the approved synonyms.
 
 ## Reading the code
 NOTES.md has the rules in a user's words. Start with src/usage.stet and src/matching.stet, with src/botany.stet and src/lineage.stet for botanical names and synonyms. Then read src/state.stet for what's saved and src/access.stet for who may do what. The screens are in site/src/, and share/ has what both sides use.
 
-The page uses Stet's look, data table, combobox, dialog, menus, tabs, toasts, tooltips, avatar and icons. It leaves out relative_time, since a report has to show dates, and diff_view, since a result is a set of species and not a text. A mark's history is a plain list, as the recorded results are, since it's read in one order and has no columns. The Venn diagram is drawn by hand, as there's no part for charts.
+The page uses Stet's look, data table, combobox, dialog, menus, tabs, toasts, tooltips, avatar and icons. It leaves out relative_time, since a report has to show dates, and diff_view, since a result is a set of species and not a text. A mark's history and a card's are plain lists, as the recorded results are, since they're read in one order and have no columns. The Venn diagram is drawn by hand, as there's no part for charts.
 
 ## Putting it online
 Stet's pages are experimental, and `stet doc KNOWN.pages` lists their known bugs.
@@ -101,6 +105,6 @@ Stet's pages are experimental, and `stet doc KNOWN.pages` lists their known bugs
 For a hosting service, run `stet release --verify --target x86_64-linux-gnu` and then `stet deploy docker`, which adds a Dockerfile and out/backup. Ship everything in out/, and give it these settings. `stet doc DEPLOY BACKUPS` has the rest.
 - HOST=0.0.0.0 serves other machines, and PORT is 8080 by default. HOSTS lists the names that people call it by, separated by commas, such as notes.example.com or a router's nas.lan or nas.fritz.box. The server refuses any other, apart from an address or a local name such as localhost.
 - STET_BEHIND_PROXY=https says that a proxy in front of it handles TLS. With no proxy, as on a local network, set it to `none`. Passwords and cookies then travel unencrypted.
-- DATA is the folder that it saves in, which has to be on a disk that lasts. After the first start, set DATA_THERE=1, so that it won't start empty if that disk is missing. Back it up with `out/backup --from FOLDER --to NEW_FOLDER`, and never with cp. Take a backup before you upgrade from a version that had no synonyms, since going back to one needs it.
+- DATA is the folder that it saves in, which has to be on a disk that lasts. After the first start, set DATA_THERE=1, so that it won't start empty if that disk is missing. Back it up with `out/backup --from FOLDER --to NEW_FOLDER`, and never with cp. Take a backup before you upgrade from a version that had no synonyms or no reinstating, since going back to one needs it.
 - ADMIN_EMAIL and ADMIN_PASSWORD add an admin. Use an address that's yours, since its mail can reset the password. If no admin can sign in, a new address adds another.
 - SMTP is the mail relay's HOST:PORT, and SMTP_LOGIN is user:password@HOST if it needs a login. MAIL_FROM is the sender's address, and SITE_URL is where a mail's links lead.
