@@ -22,58 +22,69 @@ Sign in at http://127.0.0.1:8081, and invite a specialist under People. The mail
     stet accept                      # records the saved types, after they change
 
 ## What's proved
+A check's *result* is its offered species, its unknown names and the names that clash. A name is *recognized* if it isn't unknown. A mark's *concern* is its kind, such as CITES-listed.
+
 A check, for any dictionary and any papers (src/matching.stet, src/checks.stet and src/harms.stet):
-- It gives the result that the whole dictionary would. Looking up its names misses none of their usages, and no known species name or approved synonym.
-- A name with an approved usage in its region covers just its usages' species. Any other covers just the known species that it matches. Which spellings match a species or its genus is only tested.
-- Each species is counted once, under its accepted name. It makes no difference to the offered species, the unknown names, the clashes or the group which of its names a usage gives.
+- It takes account of the whole dictionary, and misses no approved usage, known species name or approved synonym.
+- A name with an approved usage in its region covers just its usages' species. Any other name covers just the known species that it matches.
+- Each species is counted once, under its accepted name. The result is the same whichever of its names a usage gives.
 - A species is offered exactly when some name is recognized, and it fits every recognized name.
-- The names that are listed as unknown are exactly those that have no approved usage in their region, and match no known species. A name with no character that counts is always unknown, and a region with none has no usages.
+- The names that are listed as unknown are exactly those that have no approved usage in their region, and match no known species. A blank name is always unknown, and a blank region has no usages.
 - Two names are said to clash exactly when both are recognized and they share no species.
-- If names are recognized and nothing is offered, it gives a pair or else a group of them that shares no species. The group has no name to spare: without any one of them, the rest share a species.
-- Adding or removing unapproved usages or synonyms never changes the offered species, the unknown names, the clashes or the group.
-- Every offered species comes with every mark on any of its names. The marks are exactly those of the species that some name covers, each with the name that it's on, and the concern and advice that were saved.
+- If names are recognized and nothing is offered, it names two that clash, or else a larger group that shares no species. The group has no name to spare: without any one of them, the rest share a species.
+- Adding or removing unapproved usages or synonyms never changes the result.
+- Every offered species comes with every mark on any of its names. A check has the marks of all the species that any paper's name covers, and no others. Each has the name that it's on, and the concern and advice that were saved.
 - Every offered species comes with the approved synonym of each of its old names, source included, and with no other species'.
 - A name is said to be read as a botanical one exactly when it's recognized without a usage. Telling a genus from a species is only tested.
-- A name only has sources if it has an approved usage in its region, and is only said to be known in regions where it has one. That none is left out is only tested.
+- Sources are only cited for a name that has an approved usage in its region. Which sources those are is only tested.
+- A name is only said to be known in regions where it has an approved usage. That none is left out is only tested.
 
 A shipment (src/shipments.stet and src/privacy.stet):
-- It's flagged, in the list and on its page, exactly when its species, unknown names, clashes or group differ from the recorded ones, or an offered species has gained or lost a mark on any of its names, or one of those has another concern. So another accepted name flags it, and an unmarked old name doesn't.
+- It's flagged, in the list and on its page, exactly when today's result differs from the recorded one, or an offered species' marks do. Its marks differ if any of its names has gained or lost one, or if one has another concern. So a new accepted name for an offered species flags it, but gaining or losing an unmarked old name doesn't.
 - If its latest result was recorded before concerns were kept, there's no concern to compare. In place of that, it's flagged when one of an offered species' marks was last added or edited later than that result.
-- Today's result has every mark on any name of an offered species, with its concern, and no others.
-- Saving it keeps its names, reference and note, records today's result, and is only refused if it has no names. Editing its reference or note changes nothing else in it. Recording saves just the result that its owner saw, only if that's still today's, and keeps the earlier ones and the rest of the shipment.
-- Deleting it is accepted exactly when its owner asks, and its reference and note are those that she saw. Each of these changes touches just one shipment.
+- What's recorded has every mark on any name of an offered species, with its concern, and no others.
+- Saving it keeps its names, reference and note, records today's result, and is only refused if it has no names.
+- Editing its reference or note changes nothing else in it.
+- A new result is only recorded if it's the one that its owner saw, and is still today's. The earlier ones and the rest of the shipment are kept.
+- Deleting it is accepted exactly when its owner asks, and its reference and note are those that she saw.
+- Each of these changes touches just one shipment. That a new one never replaces another of hers is only tested.
 - Its owner's list has all of her shipments, and no others. Its page is sent its names, reference, note and results as they were saved.
 - Adding, changing or deleting it makes no difference to what anyone else's queries answer, down to a count, an order or a refusal. Only one function can open it, and that opens it only for its owner.
 
 A decision on a usage or a synonym (src/review.stet):
 - Approving or returning is accepted exactly when a specialist asks, and it's someone else's, is waiting, and has the very words that her page sent back. To be approved, a synonym must also make no loop, and its old name must have no approved replacement. Retiring is accepted exactly when a specialist asks, and it's approved and has those words.
 - Reinstating is accepted exactly when a specialist asks, and it's someone else's, is retired and has those words. A synonym must also make no loop, and its old name must have no approved replacement.
-- An approval puts her name under those words, and no decision touches another of its kind.
+- An approval puts her name under those words, and a decision on one usage changes no other. The same goes for synonyms.
 - A retirement or a reinstatement is saved with its specialist, its time and her reason. What's reinstated is approved again, with the same words, author and first approval.
-- A card is sent each of its reinstatements, with the retirement that it undid, and no more (src/showing.stet). Their order, the names that stand for the specialists, and the retirement that still stands are only tested.
+- A card is sent all of its reinstatements and no others, each with the retirement that it undid (src/showing.stet). The rest of the card, including a retirement that still stands, is only tested. So is which cards a page gets.
 - If every species name led to exactly one accepted name, it still does after a synonym is approved, retired or reinstated (src/lineage_spec.stet).
 
 A mark (src/marks.stet and src/species.stet):
 - Adding, editing or removing one touches no other. Adding never replaces one, and one is only removed if it reads as it did on the specialist's screen.
-- Each of those is entered with its specialist and its time, and a removal with her reason and the concern that she saw. An edit that changes nothing makes no entry.
-- A species' page is sent every entry in its history, and no more. Their order, and the names that stand for the specialists, are only tested.
+- Each of those is entered in the mark's history, with its specialist and its time. A removal also has her reason and the concern that she saw. An edit that changes nothing makes no entry.
+- The page of a species' name is sent that name's whole history, and no more. An old name's history stays on its own page.
 
-Every mutation, including any that's added later (src/state.stet). These are also checked at each change:
+Every change to what's saved, even by code that's added later (src/state.stet). These are also checked as each change is made:
 - No account approves or reinstates a usage or a synonym that it entered.
-- Only its author words or withdraws either, and only until it's approved. Only a specialist approves, returns, retires or reinstates one, and that never changes its words or its author.
+- Only its author rewords or withdraws a usage or a synonym, and only until it's approved. Only a specialist approves, returns, retires or reinstates one, and that never changes its words or its author.
 - Every retirement and reinstatement stays on record, in the name of the specialist who made it. No such record is changed or removed, and none is added in any other way.
 - No usage is added or reworded with a blank name or region.
 - Only a specialist changes a mark, in her own name, and only its owner changes a shipment.
 - A mark that stands is the newest entry in its history. When it's edited or removed, that entry is kept, and a removal adds one in the name of whoever made it. No entry is changed or removed, and none is added in any other way.
 
-Any name or region (share/spelling.stet):
-- Adding or removing characters that don't count, however many and wherever they stand, leaves it the same name or region.
+Any trade name or region (share/spelling.stet):
+- Adding or removing characters that don't count leaves it the same name or region. That those include all spaces and punctuation is only tested.
 
 ### Where the proofs stop
-- They cover what the server answers and saves, and nothing on the page. They say nothing of a call that panics, or of how long one takes.
+- They cover what the server answers and saves, and nothing on the page, not even that it sends what was typed. They say nothing of a call that panics, or of how long one takes.
+- They don't say which spellings are the same name or region, apart from the rule just above, or which match a species or its genus. That's only tested.
+- They take each species as it's written in a usage, a synonym or a mark. So Populus × canadensis and Populus canadensis are two species, which clash and don't share a mark, until an approved synonym joins them. A hyphen parts two spellings in the same way.
+- They don't say that an edit to a mark, or to a shipment's reference or note, saves what was typed. That's only tested.
+- Who did what is proved by account. The names that are shown for those people, and the order of a card's or a history's entries, are only tested.
 - They take Stet's word for its store, and for who is calling. Stet can refuse a call by itself, as when the disk is full or the caller has just been demoted.
-- Those about decisions, marks and shipments cover today's exports. A new way to approve or to record would need its own claims, and a new query needs a case in src/privacy.stet. The admins' list of people isn't in that proof, since it doesn't take the State, so it's only tested to keep shipments secret.
-- That a flag means a real change is proved for results that were worked out as this version does, with or without their concerns. The rule for those without goes by the server's clock, so it can miss an edit that's made while that's set back.
+- Those about decisions, marks and shipments cover the calls that the server has today. A new way to approve or to record would need its own claims, and a new query needs a case in src/privacy.stet. That the admins' list of people tells nothing about shipments is only tested.
+- A flag is only proved to mean a change in the dictionary if the recorded result was worked out by today's rules. An upgrade that reads names differently can flag a shipment too.
+- A result that was recorded without concerns is flagged by the server's clock. So it can miss an edit that's made while the clock is set back.
 
 ## What's only checked at run time
 - Only an admin can set someone else's name.
