@@ -32,3 +32,27 @@ The owner has already answered the questions on an admin's second account, one s
 - **Repeats and races:** a retirement sent twice, 400 retirements and reinstatements from eight threads, and a reinstated synonym that would close a loop of three.
 - **Failures:** killing the server, including under an open check, a slow network, and a session that ends before someone else signs in. With its journal cut short, the server refuses to start and says why.
 - **Sizes:** out-of-range pages of each list, and a printed shipment with 12 names. With a genus of 1,700 species, 500 marks and a queue of 60 usages of 300 species, each screen that was timed drew in under two seconds.
+
+## 2027-01-08, a second review, at b737149
+This one looked where the first didn't, in Chromium and by calls to the built server. It found one minor bug, and no wrong result or lost data. No code has changed since the first review, so its two bugs and six questions are still open.
+
+### Bug
+**Removing a line from a check can raise a false warning of lost text.** It's minor, since the lines and the result are right.
+- Input: on the Check screen, click the first name field, type `Sapele`, press Tab, and type `Ghana`. Fill the second line in the same way, with `Mahogany` and `Peru`. Then click the first line's ×.
+- Right answer: the line goes, with no warning. She removed it herself, and nothing was waiting to be saved.
+- What it did: the line went, and a notice said "This page has changed, and your text may not have been saved. You had typed: “Ghana”". There was no notice if she had clicked into the region field, or if she removed the line straight after typing it.
+
+### For the owner to decide
+NOTES.md names each of these rules. Each was tried, and could hurt a user.
+- **Should a check show the mark of a species that a paper names outright, even when a usage reads that name otherwise?** Dalbergia nigra is marked CITES-listed, and a paper with "Dalbergia nigra" (Brazil) showed that. Then a usage of that name in Brazil was approved, for Dalbergia spruceana. The same paper now gets a green "1 species fits this name", with no word of the mark. The review queue didn't mention the mark either.
+- **Should marking a species that the dictionary doesn't know bring a warning?** Sam marked "Khaya ivoriensis", a slip for Khaya ivorensis. It was saved as a new species, and Mahogany (Ghana) stayed green with no extra checks. A usage or a synonym with that slip gets "check the spelling" and a second reader, but a mark gets neither.
+- **Should the reason for a return outlast sending the usage again?** Sam returned Ann's usage with "Source is forged", while she had its form open. The form didn't tell her, and she sent it again unchanged. Tia's queue showed no sign of the return, and she approved it. So nobody ever read his reason, and it's no longer on the card.
+
+### What else was tried
+- **Lost replies:** to a new shipment, a new usage and a retirement, followed by a second click, a reload, another shipment or someone else's reinstatement. Nothing was saved twice.
+- **Changes under an open dialog:** a mark that's edited, removed or added again, a usage that someone else decides on, and going back before confirming a deletion.
+- **Typing:** three half-entered usages at once, two tabs, "Continue here", a slow network or none, Japanese input, 300 and 301 pasted species, and a reason of 500 characters with line breaks. Enter in a check's region field keeps "Niger" when Nigeria is known.
+- **Names:** about 3,300 letters, marks and digits, to see which count as the same, each also in its decomposed forms.
+- **Accounts and mail:** inviting someone again, disabling her before she accepts, and old links and sessions after a new password. Also a relay that's down across a restart, or that refuses or stalls on one address among good ones. If the relay refuses an invitation, only the server's log says so.
+- **Saved data:** the built server opened all five old stores. A second server on the same folder refuses to start. Backups weren't tried.
+- **Sizes and print:** a list of 1,000 shipments that each offer a genus of about 1,670 species drew in 2 seconds. "My usages" has no pages, so it took 2 seconds with 1,000 usages, and 7 to 9 with 5,000. A PDF of 12 names, printed from dark mode, had every column.
