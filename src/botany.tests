@@ -32,6 +32,19 @@ pub fn permit_team() -> Team {
   made
 }
 
+pub const pseudostrobus = "Pinus pseudostrobus"
+pub const hybrid_poplar = "Populus × canadensis"
+pub const rosewood = "Dalbergia nigra"
+
+pub fn pine_team() -> Team {
+  made = Team { ann: joined("ann"), sam: specialist("sam") }
+  made.approve("Pino", "Mexico", pseudostrobus)
+  made.approve("Poplar", "France", hybrid_poplar)
+  made.approve("Mahogany", "Ghana", ivorensis)
+  for name in [hybrid_poplar, rosewood] { made.sam.send(Server.marks.add(name, ask_for_permit)) }
+  made
+}
+
 pub fn on_permit(lines: [(Str, Str)]) -> Mentions {
   lines.map(((name, region)) => Mention { paper: :permit, name, region })
 }
