@@ -3,8 +3,10 @@ import test_tabs { BrowserTab, css, role }
 import server/scenarios { becomes_true }
 import ./account { joined }
 import ./botany { finding, pine_team, pseudostrobus, two_clash }
+import ./checks { Team }
 import ./main { play }
-import ./review { newest, seen_newest }
+import ./review { newest, seen_newest, specialist }
+import ./usages { proposal }
 
 with scenarios
 
@@ -39,5 +41,106 @@ test "Enter adds the species that was typed, once, and a suggestion only after a
     expect newest(bo).entry.species == [strobus]
     people.sam.send(Server.review.approve(seen_newest(bo)))
     expect finding(bo, [("White pine", "Canada"), ("Pino", "Mexico")]) == two_clash
+  })
+}
+
+// A search for the shorter name in each genus finds the longer one too.
+table Tree | latin: Str              | sloppy: Str             | is_known: Bool {
+  grandis  | "Eucalyptus grandis"    | "eucalyptus GRANDIS"    | false
+  hybrid   | "Eucalyptus urograndis" | "Eucalyptus Urograndis" | true
+  long     | "Pinus pseudostrobus"   | " pinus  pseudostrobus" | true
+  short    | "Pinus strobus"         | "PINUS STROBUS "        | true
+}
+
+type Gesture =
+  | type_and_enter(Tree)
+  | type_sloppily(Tree)
+  | paste_and_enter(Tree)
+  | type_and_leave(Tree)
+  | click_suggestion(Tree)
+  | arrow_to_suggestion(Tree)
+  | enter_again(Tree)  // after a click on its chip
+  | enter_nothing
+
+type Gestures = List<Gesture> where it.size <= 6
+
+fn highlighted(tab: BrowserTab) -> Text {
+  id = tab.attribute(species_field, "aria-activedescendant") else return ""
+  tab.texts(css("[id='{id}']")).join("")
+}
+
+// Returns the species that she means to add, if there is one.
+fn Gesture.make(self, tab: BrowserTab) -> Tree? {
+  match self {
+    :type_and_enter(tree) | :type_sloppily(tree) => {
+      tab.type(species_field, if self is :type_sloppily(_) { tree.sloppy } else { tree.latin })
+      tab.press("enter")
+      tree
+    }
+    :paste_and_enter(tree) => {
+      tab.paste(species_field, tree.latin)
+      tab.press("enter")
+      tree
+    }
+    :type_and_leave(tree) => {
+      tab.type(species_field, tree.latin)
+      tab.press("tab")
+      tree
+    }
+    :click_suggestion(tree) | :arrow_to_suggestion(tree) => {
+      if not tree.is_known or listed(tab).has(tree.latin) { return none }
+      type_for_suggestion(tab, tree.latin.cut(' ').0, tree.latin)
+      if self is :click_suggestion(_) {
+        tab.click(role(:option, tree.latin))
+      } else {
+        for _ in 0..3 {
+          if highlighted(tab) != tree.latin { tab.press("down") }
+        }
+
+        tab.press("enter")
+      }
+
+      tree
+    }
+    :enter_again(tree) => {
+      if not listed(tab).has(tree.latin) { return none }
+      tab.click(css("form .latin", text: tree.latin))
+      tab.press("enter")
+      none
+    }
+    :enter_nothing => {
+      tab.click(species_field)
+      tab.press("enter")
+      none
+    }
+  }
+}
+
+test "however a usage's species are entered, it has just those that were typed or chosen" (
+  gestures: Gestures,
+  is_edit: Bool,
+) with test_tabs {
+  set_time_limit(5m)
+  play(() => {
+    people = Team { ann: joined("ann"), sam: specialist("sam") }
+    people.approve("Pino", "Peru", Tree.all.filter(it => it.is_known).map(it => it.latin).join(","))
+    var meant: List<Text> = ["Abies alba"]
+    tab = people.ann.open_tab("/usages/new?name=Pine&region=Chile")
+    if is_edit {
+      id = people.ann.send(Server.usages.add(proposal("Pine", "Chile", meant[0])))
+      tab.visit("/usages/{id}/edit")
+      tab.type("Source", "")  // so that Enter can't send it yet
+    } else {
+      tab.paste(species_field, "{meant[0]},")
+    }
+
+    for gesture in gestures {
+      if gesture.make(tab) is some(tree) and not meant.has(tree.latin) { meant.push(tree.latin) }
+      expect listed(tab).sorted() == meant.sorted()
+    }
+
+    tab.type("Source", "Permit 114")
+    tab.click("Send for review")
+    expect newest(people.ann).entry.species == meant.sorted()
   })
 }
