@@ -1,4 +1,5 @@
 // Entering a usage, and correcting one.
+import calls
 import drafts
 import editing { Draft }
 import router
@@ -115,6 +116,7 @@ pub view SourceAndButtons(edit source: Draft<Source>) {
 view SpeciesField(edit species: Draft<List<Text>>) {
   var typed = ""
   live found = Server.suggestions.species(@typed)
+  live kept = calls.keep_previous(@found)
 
   <div class="field">
     <label for="species">"Species it covers"</label>
@@ -123,11 +125,20 @@ view SpeciesField(edit species: Draft<List<Text>>) {
       form-part={edit @species}
       allows_custom={true}
       no_options=""
-      options={@found.map(names => names.map(option_for))}
+      options={options_for(@typed, @kept.value else [])}
       on.search={@typed = value}
       chosen={(@species.value() else []).map(option_for)}
-      on.change={@species.set(value.map(option => option.value))}
+      on.change={@species.set(names_in(value))}
     >
+      view row(option) {
+        if option.value != as_typed {
+          {option.label}
+        } else if option.label.is_blank() {
+          <span class="muted">"Type a species, or choose one"</span>
+        } else {
+          "Add “{option.label}”"
+        }
+      }
       view chip(option) {
         if spelling.species_name(option.value) is some(name) {
           <i class="latin">{name}</i>
@@ -143,3 +154,24 @@ view SpeciesField(edit species: Draft<List<Text>>) {
 }
 
 fn option_for(name: Text) -> Option { Option { value: name, label: name } }
+
+// The value of the option for what's typed. The text itself won't do, since a MultiSelect leaves out
+// an option whose value is already chosen.
+const as_typed = ""
+
+// Enter takes a MultiSelect's first option until an arrow is pressed, so that has to be what's typed.
+fn options_for(typed: Str, found: [Text]) -> List<Option> {
+  if found.is_empty() { return [] }
+  [Option { value: as_typed, label: typed.trim() }] + found.map(option_for)
+}
+
+// Each species is kept once, however it was typed.
+fn names_in(chosen: [Option]) -> List<Text> {
+  var seen = Set<Text>(), names = List<Text>()
+  for option in chosen {
+    name = option.label
+    if not name.is_blank() and seen.add(spelling.species_name(name) else name) { names.push(name) }
+  }
+
+  names
+}
