@@ -1,6 +1,6 @@
 // A usage is sent with exactly the species that its author typed or chose.
 import test_tabs { BrowserTab, css, role }
-import server/scenarios { becomes_true }
+import server/scenarios { becomes_true, wait }
 import ./account { joined }
 import ./botany { finding, pine_team, pseudostrobus, two_clash }
 import ./checks { Team }
@@ -142,5 +142,33 @@ test "however a usage's species are entered, it has just those that were typed o
     tab.type("Source", "Permit 114")
     tab.click("Send for review")
     expect newest(people.ann).entry.species == meant.sorted()
+  })
+}
+
+// The species is typed last, with no Enter.
+fn send_with(tab: BrowserTab, species: Str) {
+  tab.type(species_field, species)
+  wait(5s)
+  tab.click("Send for review")
+}
+
+test "the first click sends a usage with the species that's still in the field" with test_tabs {
+  play(() => {
+    bo = joined("bo")
+    tab = bo.open_tab("/usages/new?name=Sapin&region=France")
+    tab.type("Source", "Permit 114")
+    send_with(tab, "Abies alba")
+    expect bo.send(Server.usages.mine()).map(it => it.entry.species) == [["Abies alba"]]
+
+    tab.click("Edit Sapin in France")
+    send_with(tab, "Abies grandis")
+    expect newest(bo).entry.species == ["Abies alba", "Abies grandis"]
+
+    tab.click("Edit Sapin in France")
+    send_with(tab, "Abies spp.")
+    expect tab.has_text(css("form"), "“Abies spp.” isn't one species.")
+    expect tab.is_visible("Abies spp. (not one species)") and tab.value("Source") == "Permit 114"
+    expect listed(tab) == ["Abies alba", "Abies grandis"]
+    expect newest(bo).entry.species == ["Abies alba", "Abies grandis"]
   })
 }
