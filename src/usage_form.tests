@@ -6,7 +6,8 @@ import ./botany { finding, pine_team, pseudostrobus, two_clash }
 import ./checks { Team }
 import ./main { play }
 import ./review { newest, seen_newest, specialist }
-import ./usages { proposal }
+import ./usage { Entry }
+import ./usages { enter_teak, proposal }
 
 with scenarios
 
@@ -170,5 +171,35 @@ test "the first click sends a usage with the species that's still in the field" 
     expect tab.is_visible("Abies spp. (not one species)") and tab.value("Source") == "Permit 114"
     expect listed(tab) == ["Abies alba", "Abies grandis"]
     expect newest(bo).entry.species == ["Abies alba", "Abies grandis"]
+  })
+}
+
+test "a complete form is sent at the first try, whichever field is last and however slow its suggestions"
+    with test_tabs {
+  set_time_limit(2m)
+  play(() => {
+    bo = joined("bo")
+    tab = bo.open_tab("/usages/new")
+    if each(false, true) { tab.visit("/usages/{enter_teak(bo)}/edit") }
+    fields: [(Str, Str)] = [
+      ("Trade name", "Teck"),
+      ("Region", "Laos"),
+      (species_field, "Tectona grandis"),
+      ("Source", "Permit 114"),
+    ]
+
+    last = each(0..fields.size)
+    for at, (field, text) in fields {
+      if at != last { tab.type(field, text) }
+    }
+
+    (field, text) = fields[last]
+    if each(false, true) { tab.set_network(:late_reply(3s), only: text, optional: true) }
+    tab.type(field, text)
+    tab.click("Send for review")
+    wait(5s)
+    expect bo.send(Server.usages.mine()).map(it => it.entry) == [
+      Entry { name: "Teck", region: "Laos", species: ["Tectona grandis"], source: "Permit 114" },
+    ]
   })
 }
