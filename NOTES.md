@@ -58,7 +58,7 @@ Marks and shipments:
 - An old usage with just "™" for its name or region is kept, and can be decided on, but no paper matches it.
 - A mark by itself, such as a Thai vowel sign, isn't enough for a name or a region. Nor is a numeral such as Ethiopic's ፩, which isn't a decimal digit, though it counts within a name.
 - A search or a suggestion has to match every word that's typed, in any order. Spaces and punctuation separate the words, but initials with no spaces, such as "U.S.A.", are one word.
-- In a usage's form, Enter adds just the species that was typed or pasted, and once only, whatever its case or spacing. A suggestion is only taken by a click, or after an arrow key has moved to it.
+- In a usage's form, Enter adds just the species that was typed or pasted, and once only, whatever its case or spacing. A suggestion is only taken by a click, or after an arrow key has moved to it. A species that's still in the field is sent with the rest, at the first click.
 - A species is a genus and an epithet, such as Khaya ivorensis, of up to 80 characters. A hybrid's × can be typed, and searched for, as x. "Khaya spp." and varieties are refused, since they would seem to clash with the species that they cover.
 - A botanical name on a paper that matches several species covers them all. A cross doesn't count, so "Populus canadensis" matches the hybrid too, but "Populus x canadensis" matches only the hybrid. A genus by itself, such as "Khaya", is only a trade name.
 - A result says which lines were read as botanical names, and that a genus covers only the species that the dictionary knows. A paper's name field suggests known species names beside trade names. A usage's suggests only trade names.

@@ -1,16 +1,14 @@
 // Entering a usage, and correcting one.
-import calls
 import drafts
 import editing { Draft }
 import router
 import widgets/combobox { MultiSelect, Option }
 import widgets/toasts
 import ../../share/spelling
-import ../../src/suggestions
 import ../../src/usage { Source }
 import ../../src/usages { Proposal }
 import ./layout { Shell }
-import ./name_fields { NameField, RegionField }
+import ./name_fields { NameField, RegionField, suggested }
 
 // A link can fill in the name and the region.
 view NewUsageScreen(name: Text = "", region: Text = "") at "/usages/new" in Shell {
@@ -115,8 +113,7 @@ pub view SourceAndButtons(edit source: Draft<Source>) {
 
 view SpeciesField(edit species: Draft<List<Text>>) {
   var typed = ""
-  live found = Server.suggestions.species(@typed)
-  live kept = calls.keep_previous(@found)
+  live found = suggested(:species, @typed)
 
   <div class="field">
     <label for="species">"Species it covers"</label>
@@ -125,7 +122,7 @@ view SpeciesField(edit species: Draft<List<Text>>) {
       form-part={edit @species}
       allows_custom={true}
       no_options=""
-      options={options_for(@typed, @kept.value else [])}
+      options={options_for(@typed, @found.names)}
       on.search={@typed = value}
       chosen={(@species.value() else []).map(option_for)}
       on.change={@species.set(names_in(value))}
@@ -155,11 +152,12 @@ view SpeciesField(edit species: Draft<List<Text>>) {
 
 fn option_for(name: Text) -> Option { Option { value: name, label: name } }
 
-// The value of the option for what's typed. The text itself won't do, since a MultiSelect leaves out
-// an option whose value is already chosen.
+// The value of the option for what's typed. The text itself won't do, since a MultiSelect leaves
+// out an option whose value is already chosen.
 const as_typed = ""
 
-// Enter takes a MultiSelect's first option until an arrow is pressed, so that has to be what's typed.
+// Enter takes a MultiSelect's first option until an arrow is pressed, so that has to be what's
+// typed.
 fn options_for(typed: Str, found: [Text]) -> List<Option> {
   if found.is_empty() { return [] }
   [Option { value: as_typed, label: typed.trim() }] + found.map(option_for)
