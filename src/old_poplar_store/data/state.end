@@ -1,0 +1,2 @@
+
+1658860170 21794 38 2 5626
