@@ -146,6 +146,9 @@ pub fn species_name(typed: Str) -> Text? {
   if name.char_count() <= max_name_length { name } else { none }
 }
 
+// Two species names are spellings of one name if this is the same for both.
+pub fn bare_name(species: Str) -> Text { species.replace("-", "").replace("× ", "") }
+
 fn is_latin(word: Str) -> Bool {
   parts = word.split('-').list()
   word.size >= 2 and parts.all(part => not part.is_empty() and part.bytes.all(c => c is 'a'..='z'))

@@ -37,6 +37,13 @@ table Tree | latin: Str {
   alba     | "Quercus alba"
   nigra    | "Quercus nigra"
   rubra    | "Quercus rubra"
+  crossed  | "Quercus × alba"
+}
+
+table Tree.other_spelling(self) -> Tree? {
+  :alba    => :crossed
+  :crossed => :alba
+  else     => none
 }
 
 // A mark's words. The last two differ only in their advice.
@@ -171,13 +178,23 @@ fn Model.known(self) -> List<Tree> {
   )
 }
 
+fn Model.is_second_spelling(self, tree: Tree) -> Bool {
+  tree.other_spelling() is some(other) and @known().has(other) and not @known().has(tree)
+}
+
+fn Model.is_misspelled(self, words: Words, is_synonym: Bool) -> Bool {
+  (one, other) = words.trees
+  if one.other_spelling() != other { return @is_second_spelling(one) or @is_second_spelling(other) }
+  not is_synonym and not (@known().has(one) and @known().has(other))
+}
+
 fn Model.marked_names(self, species: Tree) -> List<Tree> {
   Tree.all.filter(name => @marked.has(name) and @accepted(name) == species)
 }
 
 table is_botanical_name(trade: Trade, tree: Tree) -> Bool {
-  :alba_in_usa | :alba                     => true
-  :oaks_in_usa | :alba or :nigra or :rubra => true
+  :alba_in_usa | :alba or :crossed => true
+  :oaks_in_usa | :alba or :nigra or :rubra or :crossed => true
   _            | _                         => false
 }
 
@@ -228,9 +245,12 @@ fn position(pick: Pick, size: Int) -> Int { size - 1 - pick % size }
 fn Model.apply(edit self, shown: Model, step: Step, new_id: Str) -> Bool {
   who = step.who
   match step.action {
-    :enter(words) => @usages.push(ModelUsage { id: new_id, author: who, words })
+    :enter(words) => {
+      if @is_misspelled(words, false) { return false }
+      @usages.push(ModelUsage { id: new_id, author: who, words })
+    }
     :enter_synonym(words) => {
-      if words.trees.0 == words.trees.1 { return false }
+      if words.trees.0 == words.trees.1 or @is_misspelled(words, true) { return false }
       @usages.push(ModelUsage { id: new_id, author: who, words, is_synonym: true })
     }
     :reword(pick, _)
@@ -248,6 +268,12 @@ fn Model.apply(edit self, shown: Model, step: Step, new_id: Str) -> Bool {
         if step.action is :reword(_, words) and words.trees.0 == words.trees.1 { return false }
       }
 
+      offered = if step.action is :reword(_, words) { words } else { @usages[at].words }
+      if step.action is :reword(_, _) | :approve(_) | :reinstate(_)
+          and @is_misspelled(offered, @usages[at].is_synonym) {
+        return false
+      }
+
       is_author = @usages[at].author == who
       @usages[at].stage =
         next_stage(step.action, @usages[at].stage, is_author, @is_specialist(who)) else return false
@@ -256,7 +282,7 @@ fn Model.apply(edit self, shown: Model, step: Step, new_id: Str) -> Bool {
       if step.action is :reinstate(_) { @usages[at].trail.push((who.name, "Sound")) }
     }
     :mark(tree, alert) => {
-      if not @is_specialist(who) or @marked.has(tree) { return false }
+      if not @is_specialist(who) or @marked.has(tree) or @is_second_spelling(tree) { return false }
       @history.push((tree, who, :saved(alert.caution())))
       @marked[tree] = alert
     }
@@ -523,11 +549,15 @@ fn Office.play_step(self, edit model: Model, who: Person, action: Action) {
 
 const every_trade: Papers = Trade.all[..3].map(trade => Line { trade, is_odd: false })
 
+// So that none of the first usages is refused.
+fn uncrossed(tree: Tree) -> Tree { if tree is :crossed { :alba } else { tree } }
+
 // Ann's shipment rests on three usages, and the last of them is still waiting.
 fn Office.start_work(self, meanings: [(Tree, Tree); 3]) -> Model {
   var model = Model {}
   for at, who in [Person.ann, :admin, :sue] {
-    @play_step(edit model, who, :enter(Words { line: every_trade[at], trees: meanings[at] }))
+    trees = (uncrossed(meanings[at].0), uncrossed(meanings[at].1))
+    @play_step(edit model, who, :enter(Words { line: every_trade[at], trees }))
     if who is not :sue { @play_step(edit model, :sam, :approve(0)) }
   }
 
@@ -594,6 +624,39 @@ test "drawn usages and synonyms that are retired and reinstated at once agree wi
       ])
       office.play_step(edit model, :ann, :record(0))
       office.play_step(edit model, :sam, :reinstate(other))
+    }
+  })
+}
+
+table Spelling | tree: Tree {
+  plain | :alba
+  hybrid | :crossed
+  unrelated | :rubra
+}
+
+test "drawn spellings of one name, which are approved, reinstated and marked at once, agree with the model" (
+  changes: [([(Spelling, Spelling, Bool); 2], Spelling, Pick); 3],
+) with scenarios {
+  set_time_limit(5m)
+  play(() => {
+    office = Office()
+    var model = office.start_work([(:nigra, :rubra); 3])
+    for (entries, marked, pick) in changes {
+      for (one, other, is_synonym) in entries {
+        words = Words { line: every_trade[0], trees: (one.tree, other.tree) }
+        office.play_step(edit model, :ann, if is_synonym { :enter_synonym(words) } else { :enter(words) })
+      }
+
+      office.play_round(edit model, [
+        Step { who: :sam, action: :approve(0) },
+        Step { who: :sue, action: :approve(1) },
+        Step { who: :sue, action: :mark(marked.tree, :banned) },
+      ])
+      office.play_round(edit model, [
+        Step { who: :sam, action: :retire(pick % 2) },
+        Step { who: :sue, action: :reinstate(pick) },
+        Step { who: :sam, action: :unmark(marked.tree) },
+      ])
     }
   })
 }

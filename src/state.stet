@@ -4,11 +4,13 @@ import server/members
 import server/private_rows { Private }
 import server/saved_state
 import server/store
+import ../share/spelling { bare_name }
 import ./lineage { Lineage }
 import ./lineage_spec { are_the_same, order_is_ignored }
 import ./mark { Mark, MarkEntry }
 import ./roles { Role }
 import ./shipment { Shipment }
+import ./spellings
 import ./synonym { Renaming, Synonym }
 import ./usage { Reinstatement, Usage }
 import ./usage_rules
@@ -21,24 +23,60 @@ pub data UsageIndexes {
   name: store.Index<Text>,                   // the trade name's key
   approved_term: store.Index<(Text, Text)>,  // the keys of the name and the region
   is_approved: store.Index<Bool>,
+  approved_species: store.Index<Text>,
+  approved_bare_name: store.Index<Text>,
   author: store.Index<Text>,
   waiting_since: store.Index<Moment>,
 }
 
 pub UsageIndexes is store.Indexes<Text, Usage> {
   fn add_keys(edit self, _id: Text, usage: Usage) {
+    // A proof only knows this much of these keys, since some are added in a loop.
+    spec counts = usage.status is :approved(_)
+    claim usage.entry.term() returns _
+    claim every key: Text {
+      @name.has(key) == (old @name.has(key) or key == usage.entry.term().name)
+    }
+
+    claim every key: (Text, Text) {
+      @approved_term.has(key)
+        == (old @approved_term.has(key)
+          or (counts and key == (usage.entry.term().name, usage.entry.term().region)))
+    }
+
+    claim every key: Bool {
+      @is_approved.has(key) == (old @is_approved.has(key) or key == counts)
+    }
+
+    claim every key: Text {
+      @approved_species.has(key)
+        == (old @approved_species.has(key) or (counts and usage.entry.species.has(key)))
+    }
+
+    claim every key: Text {
+      @approved_bare_name.has(key)
+        == (old @approved_bare_name.has(key)
+          or (counts and any name in usage.entry.species { bare_name(name) == key }))
+    }
+
     term = usage.entry.term()
     @name.add(term.name)
     if usage.status is :approved(_) { @approved_term.add((term.name, term.region)) }
     @is_approved.add(usage.status is :approved(_))
     @author.add(usage.author.user_id)
     if usage.status is :waiting { @waiting_since.add(usage.author.at) }
+    if usage.status is not :approved(_) { return }
+    for name in usage.entry.species {
+      @approved_species.add(name)
+      @approved_bare_name.add(bare_name(name))
+    }
   }
 }
 
 pub data SynonymIndexes {
   is_approved: store.Index<Bool>,
   species_name: store.Index<Text>,  // both of its names
+  approved_bare_name: store.Index<Text>,
   author: store.Index<Text>,
   waiting_since: store.Index<Moment>,
 }
@@ -50,7 +88,16 @@ pub SynonymIndexes is store.Indexes<Text, Synonym> {
     @species_name.add(synonym.entry.new_name)
     @author.add(synonym.author.user_id)
     if synonym.status is :waiting { @waiting_since.add(synonym.author.at) }
+    if synonym.status is not :approved(_) { return }
+    @approved_bare_name.add(bare_name(synonym.entry.old_name))
+    @approved_bare_name.add(bare_name(synonym.entry.new_name))
   }
+}
+
+pub data MarkIndexes { bare_name: store.Index<Text> }
+
+pub MarkIndexes is store.Indexes<Text, Mark> {
+  fn add_keys(edit self, species: Text, _mark: Mark) { @bare_name.add(bare_name(species)) }
 }
 
 // Everyone who is signed in may see all but the shipments.
@@ -58,7 +105,7 @@ pub type State {
   // By user id. Show these to others, and not email addresses.
   pub names: store.Table<Text, UserName> = store.Table(),
   pub usages: store.Table<Text, Usage, store.InMemory, UsageIndexes> = store.Table(),  // by id
-  pub marks: store.Table<Text, Mark> = store.Table(),                                  // by species
+  pub marks: store.Table<Text, Mark, store.InMemory, MarkIndexes> = store.Table(),     // by species
 
   // By id.
   pub synonyms: store.Table<Text, Synonym, store.InMemory, SynonymIndexes> = store.Table(),
@@ -267,6 +314,30 @@ pub State is saved_state.Stored {
       tx.keeps_rule("a history only grows by a change to its mark", no_other_entries)
     proved require kept_no_other_entries
 
+    // Old rows may have two spellings of a name, so this can't be an invariant.
+    no_second_spelling = usages.all_changes(before.usages, (_, _, new_usage) => {
+      usage = new_usage else return true
+      usage.status is not :approved(_)
+        or usage.entry.species.all(name => is_known_or_alone(before, after, name))
+    })
+      and marks.all_changes(before.marks, (name, _, new_mark) => {
+        new_mark is none or is_known_or_alone(before, after, name)
+      })
+      and synonyms.all_changes(before.synonyms, (_, _, new_synonym) => {
+        synonym = new_synonym else return true
+        Renaming { old_name, new_name, .. } = synonym.entry
+        synonym.status is not :approved(_)
+          or joins_spellings(before, old_name, new_name)
+          or (is_known_or_alone(before, after, old_name)
+            and is_known_or_alone(before, after, new_name))
+      })
+
+    kept_no_second_spelling = tx.keeps_rule(
+      "a second spelling only becomes known by a synonym that joins it to the first",
+      no_second_spelling,
+    )
+    proved require kept_no_second_spelling
+
     only_own_shipments = shipments.all_changes(before.shipments, (key, _, new_row) => {
       key.0 == tx.user_id and (new_row is none or new_row?.owner == tx.user_id)
     })
@@ -286,6 +357,17 @@ pub State is saved_state.Stored {
       approves_none or Lineage.of(after.approved_renamings()) is not none,
     )
   }
+}
+
+// Whether the name was known already, or is now the only spelling of itself that is.
+fn is_known_or_alone(before: State, after: State, name: Text) -> Bool {
+  spellings.knows(before, name) or spellings.known_spellings(after, name).all(it => it == name)
+}
+
+// If any spelling of these was known, one of them has to be.
+fn joins_spellings(before: State, one: Text, other: Text) -> Bool {
+  known = spellings.known_spellings(before, one)
+  bare_name(one) == bare_name(other) and (known.is_empty() or known.has(one) or known.has(other))
 }
 
 fn is_removal(entry: MarkEntry?, removed: Mark, user_id: Str) -> Bool {

@@ -297,6 +297,66 @@ test "a specialist can't put another's name under a mark" {
   expect not is_allowed("sam", State {}, after => after.marks.put("Toona ciliata", mark))
 }
 
+const poplars: List<Text> = ["Populus canadensis", "Populus × canadensis", "Populus cana-densis"]
+
+// The ways in which a name becomes known.
+type Way = usage | old_name | new_name | mark
+
+fn covering(species: List<Text>, status: Status) -> Usage {
+  Usage { ..teak("ann", status), entry: Entry { ..teak("ann").entry, species } }
+}
+
+fn replacing(old_name: Str, new_name: Str, status: Status) -> Synonym {
+  Synonym { ..renamed("ann", status), entry: Renaming { old_name, new_name, source: "A flora" } }
+}
+
+// A mark can't wait, so it's only made if `status` is an approval.
+fn Way.put(self, edit state: State, id: Str, name: Str, status: Status) {
+  match self {
+    :usage => state.usages.put(id, covering([name], status))
+    :old_name => state.synonyms.put(id, replacing(name, "Populus {id}", status))
+    :new_name => state.synonyms.put(id, replacing("Populus {id}", name, status))
+    :mark => if status is :approved(_) { state.marks.put(name, mark_by("sam")) }
+  }
+}
+
+test "a second spelling doesn't become known, in any way, while the first is" {
+  (first, second) = (each(Way.all), each(Way.all))
+  (name, other_name) = (each(poplars), each(poplars))
+  first_status: Status = each(first_approval, :waiting)
+  var before = State {}
+  first.put(edit before, "alba", name, first_status)
+  second.put(edit before, "nigra", other_name, :waiting)
+  is_fork = first is :old_name and second is :old_name
+  expect is_allowed(
+    "sam",
+    before,
+    after => second.put(edit after, "nigra", other_name, first_approval),
+  ) == (first_status is :waiting or (name == other_name and not is_fork))
+}
+
+test "no one change brings in two spellings of a new name" {
+  var before = State {}
+  before.usages.put("1", covering(poplars[..2], :waiting))
+  expect not is_allowed("sam", before, after => {
+    after.usages.put("1", covering(poplars[..2], first_approval))
+  })
+
+  expect not is_allowed("sam", before, after => {
+    for name in poplars { after.marks.put(name, mark_by("sam")) }
+  })
+}
+
+test "a synonym of two spellings is approved unless just a third is known" {
+  (known, old_name, new_name) = (each(poplars + [nigra]), poplars[0], poplars[1])
+  var before = State {}
+  before.marks.put(known, mark_by("sam"))
+  before.synonyms.put("1", replacing(old_name, new_name, :waiting))
+  expect is_allowed("sam", before, after => {
+    after.synonyms.put("1", replacing(old_name, new_name, first_approval))
+  }) == (known != poplars[2])
+}
+
 fn shipment_of(owner_id: Str) -> Private<Shipment> {
   conclusion = Conclusion {
     finding: Finding { offered: [], unknown: [], clashes: [], clashing_group: [] },

@@ -1,0 +1,94 @@
+// Species names that differ only by hyphens or a cross. These go by indexes, since every change to
+// the dictionary asks them.
+import ../share/spelling { bare_name }
+import ./checks_spec { all_usages, is_known }
+import ./matching
+import ./state { State }
+import ./synonym { Renaming }
+
+pub spec fn are_alike(one: Text, other: Text) -> Bool { bare_name(one) == bare_name(other) }
+
+// The name itself is among them, if it's known.
+pub fn known_spellings(db: State, name: Text) -> List<Text> {
+  claim every other: Text {
+    result.has(other) == (is_known(db, other) and are_alike(name, other))
+  }
+
+  bare = bare_name(name)
+  marked = db.marks.all_with_key(it => it.bare_name, bare).keys()
+  matching.distinct(in_usages(db, bare) + in_synonyms(db, bare) + marked)
+}
+
+fn in_usages(db: State, bare: Text) -> List<Text> {
+  claim every name: Text {
+    result.has(name)
+      == (bare_name(name) == bare and any usage in all_usages(db) {
+        usage.status is :approved(_) and usage.entry.species.has(name)
+      })
+  }
+
+  usages = db.usages.all_with_key(it => it.approved_bare_name, bare).values()
+  spec indexed = db.usages.rows_with(it => it.approved_bare_name, bare)
+  prove every (id, usage) in db.usages.entries() {
+    indexed.has(id)
+      == (usage.status is :approved(_) and any it in usage.entry.species { bare_name(it) == bare })
+  }
+
+  prove every (id, usage) in db.usages.entries() {
+    if indexed.has(id) { usages.has(usage) }
+  }
+
+  prove every usage in usages { all_usages(db).has(usage) and usage.status is :approved(_) }
+  prove every usage in all_usages(db) {
+    every name in usage.entry.species {
+      if usage.status is :approved(_) and bare_name(name) == bare { usages.has(usage) }
+    }
+  }
+
+  names = usages.flat_map(usage => usage.entry.species)
+  prove every name: Text {
+    names.has(name) == any usage in usages { usage.entry.species.has(name) }
+  }
+
+  names.filter(name => bare_name(name) == bare)
+}
+
+fn in_synonyms(db: State, bare: Text) -> List<Text> {
+  claim every name: Text {
+    result.has(name)
+      == (bare_name(name) == bare
+        and any it in db.all_renamings() { it.old_name == name or it.new_name == name })
+  }
+
+  synonyms = db.synonyms.all_with_key(it => it.approved_bare_name, bare).values()
+  spec indexed = db.synonyms.rows_with(it => it.approved_bare_name, bare)
+  prove every (id, it) in db.synonyms.entries() {
+    indexed.has(id)
+      == (it.status is :approved(_)
+        and (bare_name(it.entry.old_name) == bare or bare_name(it.entry.new_name) == bare))
+  }
+
+  prove every (id, synonym) in db.synonyms.entries() {
+    if indexed.has(id) { synonyms.has(synonym) }
+  }
+
+  prove every synonym in synonyms { db.all_renamings().has(synonym.entry) }
+  renamings = synonyms.map(it => it.entry)
+  prove every it in db.all_renamings() {
+    if bare_name(it.old_name) == bare or bare_name(it.new_name) == bare { renamings.has(it) }
+  }
+
+  names = renamings.map(it => it.old_name) + renamings.map(it => it.new_name)
+  prove every name: Text {
+    names.has(name) == any it in renamings { it.old_name == name or it.new_name == name }
+  }
+
+  names.filter(name => bare_name(name) == bare)
+}
+
+pub fn knows(db: State, name: Text) -> Bool {
+  claim result == is_known(db, name)
+
+  // Many usages may list it, and the first test reads none of them.
+  db.usages.count_by(it => it.approved_species, name) > 0 or known_spellings(db, name).has(name)
+}
