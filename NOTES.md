@@ -29,6 +29,11 @@ Synonyms:
 - Names that approved synonyms join are one species. It never matters to a result which of them a usage gives.
 - A synonym that isn't approved changes no result.
 
+Spellings of a species:
+- A species name is a second spelling if it isn't known, but differs from a known one only by hyphens or a cross.
+- No approval, reinstatement or mark makes a second spelling known, except by a synonym that joins it to the first.
+- No usage brings in two spellings of a new name at once.
+
 Names and regions:
 - Two names, or two regions, are the same when they have the same letters and digits in the same order, apart from case and accents. Spaces, punctuation, apostrophes of any shape, ™ and ® never count. That goes wherever they're compared, and for usages that are already saved.
 - Adding or removing spaces or punctuation, on a paper or in a usage, never changes a check's result.
@@ -62,7 +67,8 @@ Marks and shipments:
 - A species is a genus and an epithet, such as Khaya ivorensis, of up to 80 characters. A hybrid's × can be typed, and searched for, as x. "Khaya spp." and varieties are refused, since they would seem to clash with the species that they cover.
 - A botanical name on a paper that matches several species covers them all. A cross doesn't count, so "Populus canadensis" matches the hybrid too, but "Populus x canadensis" matches only the hybrid. A genus by itself, such as "Khaya", is only a trade name.
 - A result says which lines were read as botanical names, and that a genus covers only the species that the dictionary knows. A paper's name field suggests known species names beside trade names. A usage's suggests only trade names.
-- Neither name in a synonym need be known. They're written as a usage's species are, and two that differ only by a hyphen or a cross are different names. A synonym whose approval is refused stays waiting, and one whose reinstatement is refused stays retired.
+- Sending, rewording, approving or reinstating a usage or a synonym that has a second spelling is refused, and so is marking one. The refusal gives every known spelling. A synonym between a known spelling and a second one is allowed, either way round, and so is one between two spellings of a name that has no known spelling.
+- Neither name in a synonym need be known. They're written as a usage's species are, and two that differ only by a hyphen or a cross are different names. A usage or a synonym whose approval is refused stays waiting, and one whose reinstatement is refused stays retired.
 - Synonyms are in the same queue as usages, and the same list of their author's. Retiring one parts its names again.
 - An offered species shows its old names, with the synonyms' sources, on screen and in print. A recorded result doesn't keep those.
 - The list of species has one row for each, under its accepted name, and finds it by any of its names or concerns. Each name has its own page, with links to the species' other names, the synonyms that name it in any status, and the species' trade names.

@@ -10,6 +10,8 @@ Names and regions are compared by their letters and digits alone, without case o
 
 A paper may give a botanical name, such as "Khaya ivorensis" or "Khaya spp.", in any region or with none. It's read by its usages if it has an approved one in that region, and otherwise by the species that the dictionary knows. The limits are that a genus covers only those species, and that "K. ivorensis" and a name with its author, such as "Khaya ivorensis A.Chev.", stay unknown. Names that approved synonyms join are one species, which goes by the name at the end of their chain and has the marks of them all.
 
+A species name that isn't known, but differs from a known one only by hyphens or a cross, is a *second spelling*. It's refused with the known one, except in a synonym between the two, which is how a spelling is corrected. The limit is that two spellings that are both known can both be used, and are two species unless an approved synonym joins them. They may be from an earlier version, or their synonym may have been retired. Then they clash, and don't share a mark.
+
 ## Starting it
 It needs Stet, and Node 22.15 or later. Two test scripts need Python 3.
 
@@ -52,8 +54,9 @@ A shipment (src/shipments.stet and src/privacy.stet):
 - Adding, changing or deleting it makes no difference to what anyone else's queries answer, down to a count, an order or a refusal. Only one function can open it, and that opens it only for its owner.
 
 A decision on a usage or a synonym (src/review.stet):
-- Approving or returning is accepted exactly when a specialist asks, and it's someone else's, is waiting, and has the very words that her page sent back. To be approved, a synonym must also make no loop, and its old name must have no approved replacement. Retiring is accepted exactly when a specialist asks, and it's approved and has those words.
-- Reinstating is accepted exactly when a specialist asks, and it's someone else's, is retired and has those words. A synonym must also make no loop, and its old name must have no approved replacement.
+- Approving or returning is accepted exactly when a specialist asks, and it's someone else's, is waiting, and has the very words that her page sent back. To be approved, a synonym must also make no loop, and its old name must have no approved replacement. Either must also be well spelled, as below. Retiring is accepted exactly when a specialist asks, and it's approved and has those words.
+- Reinstating is accepted exactly when a specialist asks, and it's someone else's, is retired, has those words and is well spelled. A synonym must also make no loop, and its old name must have no approved replacement.
+- A usage is well spelled if it has no second spelling, and no two spellings of a new name. A synonym is if it has no second spelling, or its other name is a known spelling of that one. Neither is sent or reworded unless it's well spelled (src/spellings.stet).
 - An approval puts her name under those words, and a decision on one usage changes no other. The same goes for synonyms.
 - A retirement or a reinstatement is saved with its specialist, its time and her reason. What's reinstated is approved again, with the same words, author and first approval.
 - A card is sent all of its reinstatements and no others, each with the retirement that it undid (src/showing.stet). The rest of the card, including a retirement that still stands, is only tested. So is which cards a page gets.
@@ -69,6 +72,7 @@ Every change to what's saved, even by code that's added later (src/state.stet). 
 - Only its author rewords or withdraws a usage or a synonym, and only until it's approved. Only a specialist approves, returns, retires or reinstates one, and that never changes its words or its author.
 - Every retirement and reinstatement stays on record, in the name of the specialist who made it. No such record is changed or removed, and none is added in any other way.
 - No usage is added or reworded with a blank name or region.
+- A new species name never becomes known beside another spelling of it, unless a synonym joins it to one. If any spelling was known before, that has to be one of those.
 - Only a specialist changes a mark, in her own name, and only its owner changes a shipment.
 - A mark that stands is the newest entry in its history. When it's edited or removed, that entry is kept, and a removal adds one in the name of whoever made it. No entry is changed or removed, and none is added in any other way.
 
@@ -78,7 +82,7 @@ Any trade name or region (share/spelling.stet):
 ### Where the proofs stop
 - They cover what the server answers and saves, and nothing on the page, not even that it sends what was typed. They say nothing of a call that panics, or of how long one takes.
 - They don't say which spellings are the same name or region, apart from the rule just above, or which match a species or its genus. That's only tested.
-- They take each species as it's written in a usage, a synonym or a mark. So Populus × canadensis and Populus canadensis are two species, which clash and don't share a mark, until an approved synonym joins them. A hyphen parts two spellings in the same way.
+- Which species names count as spellings of one, and that a refusal gives the known spelling, are only tested. A check's proofs take each known name as it's written.
 - They don't say that an edit to a mark, or to a shipment's reference or note, saves what was typed. That's only tested.
 - Who did what is proved by account. The names that are shown for those people, and the order of a card's or a history's entries, are only tested.
 - They take Stet's word for its store, and for who is calling. Stet can refuse a call by itself, as when the disk is full or the caller has just been demoted.
@@ -96,7 +100,7 @@ Any trade name or region (share/spelling.stet):
 - Which characters count, and which of those are letters or digits, and so that different names stay apart. That's tried on the spaces, punctuation, letters and numerals of all of Unicode, and on a list of apostrophes.
 - That case and accents are ignored, which is tried on all of Unicode's case pairs and combining accents.
 - How a species is written, in a usage or a synonym, and how long it may be. What browsing, searches and suggestions find, including the other names, marks and synonyms in the list of species and on a name's page.
-- That an earlier version's data opens, and follows today's rules, with no concern made up for an old result. The five src/old_*store folders have samples.
+- That an earlier version's data opens, and follows today's rules, with no concern made up for an old result. The six src/old_*store folders have samples.
 - That a valid usage, synonym, rewording or withdrawal is accepted and saved as it was typed, that a valid mark, edit, removal or recording is accepted, that people who act at once get what they would in some order, and that it all outlasts a crash. src/routes.tests sets drawn work by four people beside a plain model.
 - The review queue, and the counts and similar names beside a result.
 - That visitors are refused and can't join, and that only an admin manages people.

@@ -149,6 +149,13 @@ test "what isn't exactly one species is refused" {
   expect species_name(each("Tectona grandis L.f.", "Pinus nigra var. caramanica", "-- --")) is none
 }
 
+test "two species names are spellings of one if just hyphens or a cross differ" {
+  expect bare_name(each("Pinus pseudostrobus", "Pinus pseudo-strobus", "Pi-nus × pseu-do-strobus"))
+    == "Pinus pseudostrobus"
+  expect bare_name(each("Pinus xstrobus", "Pinuss trobus", "Pinus-s trobus"))
+    != bare_name("Pinus × strobus")
+}
+
 test "a name is near another that's one slip away" {
   expect is_near("iroko", each("iroco", "irokko", "roko", "irok", "irkoo"))
   expect not is_near("iroko", each("iroko", "iro", "oroki", ""))

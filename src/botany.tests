@@ -10,6 +10,7 @@ import ./marks { ask_for_permit }
 import ./matching { Finding, Pair }
 import ./review { seen_newest, specialist }
 import ./shipment { is_flagged }
+import ./spellings { approve_apart }
 import ./suggestions
 import ./usages { proposal }
 
@@ -117,7 +118,7 @@ test "a hybrid's cross may be typed as x, and a name that matches several specie
   play(() => {
     (people, hybrid) = (permit_team(), "Quercus × castaneifolia")
     oaks: [Str] = ["Quercus castanei-folia", "Quercus castaneifolia", hybrid]
-    people.approve("Oak", "Iran", oaks.join(","))
+    approve_apart(people, "Oak", "Iran", oaks)
     expect finding(people.ann, [("quercus X castaneifolia", "")]) == offering([hybrid])
     for name in oaks + ["Quercus spp."] {
       expect finding(people.ann, [(name, "")]) == offering(oaks)

@@ -7,6 +7,7 @@ import ./lineage { Lineage }
 import ./mark { Caution, Mark, MarkChange, MarkEntry }
 import ./matching
 import ./showing { Signature }
+import ./spellings
 import ./state { State }
 import ./usage { Reason, Stamp }
 import ./usages { read_species }
@@ -91,6 +92,10 @@ export mutation add(edit db: State, edit tx: Tx, species: Text, caution: Caution
   name = read_species(species)
   if access.mark_to_change(db, tx, name) is not none {
     fail calls.invalid("{name} is already marked. You can edit that mark on its page.")
+  }
+
+  if spellings.refusal_of_name(db, name) is some(reason) {
+    fail calls.invalid(reason, field: "species")
   }
 
   save(edit db, tx, name, caution)

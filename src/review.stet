@@ -4,12 +4,14 @@ import server/backend { Tx, User }
 import ../share/spelling { key_of }
 import ./access
 import ./checks
+import ./checks_spec { is_known }
 import ./dictionary
 import ./lineage { Lineage, Obstacle }
 import ./lineage_spec { adding_stays_sound, ends_of_a_chain, is_sound, may_add, stays_sound }
 import ./matching
 import ./roles { Role }
 import ./showing { Shown, ShownSynonym, ShownUsage, SynonymWording, Wording, WordsOf }
+import ./spellings { may_join, may_list }
 import ./state { State }
 import ./synonym { Renaming, Synonym }
 import ./usage { Entry, Objection, Reason, Reinstatement, Stamp, Submission, Usage }
@@ -45,7 +47,7 @@ export query queue(user: User, db: State) -> List<Queued> {
   }
 
   for (id, saved) in synonyms {
-    item = Waiting.synonym(Shown(db, user, id, saved), synonym_effect_of(known, saved.entry))
+    item = Waiting.synonym(Shown(db, user, id, saved), synonym_effect_of(db, known, saved.entry))
     oldest.push(Queued { id, since: saved.author.at, item })
   }
 
@@ -78,9 +80,13 @@ fn effect_of(db: State, known: Known, entry: Entry) -> Effect {
   }
 }
 
-fn synonym_effect_of(known: Known, entry: Renaming) -> SynonymEffect {
+fn synonym_effect_of(db: State, known: Known, entry: Renaming) -> SynonymEffect {
   SynonymEffect {
-    refusal: known.lineage.obstacle_to(entry).map(obstacle => explain(obstacle, entry)),
+    refusal: if known.lineage.obstacle_to(entry) is some(obstacle) {
+      explain(obstacle, entry)
+    } else {
+      spellings.refusal_of_synonym(db, entry)?.0
+    },
     accepted_name: known.lineage.accepted(entry.new_name),
     new_species: [entry.old_name, entry.new_name].filter(name => not known.species.has(name)),
   }
@@ -139,8 +145,25 @@ spec fn is_reinstated<E: Equal>(
       == Reinstatement { retirement, stamp: Stamp { user_id: tx.user_id, at: tx.now }, reason }
 }
 
+spec fn makes_known(before: State, after: State, names: [Text]) -> Bool {
+  every name: Text {
+    is_known(after, name) == (is_known(before, name) or names.has(name))
+  }
+}
+
+proof fn adding_makes_known(before: State, after: State, added: Renaming) {
+  require identical(after.usages, before.usages) and identical(after.marks, before.marks)
+  require every it: Renaming {
+    after.all_renamings().has(it) == (before.all_renamings().has(it) or it == added)
+  }
+
+  claim makes_known(before, after, [added.old_name, added.new_name])
+}
+
 export mutation approve(edit db: State, edit tx: Tx, seen: Seen<Wording>) {
-  claim succeeds == may_review((old db.usages).row(seen.value.id), old tx, seen.value)
+  claim succeeds
+    == (may_review((old db.usages).row(seen.value.id), old tx, seen.value)
+      and may_list(old db, seen.value.entry.species))
 
   // Her name goes under the words that she was shown, and under no others.
   claim if succeeds {
@@ -150,7 +173,10 @@ export mutation approve(edit db: State, edit tx: Tx, seen: Seen<Wording>) {
       and now.status == :approved(Stamp { user_id: tx.user_id, at: tx.now })
   }
 
+  claim if succeeds { makes_known(old db, db, seen.value.entry.species) }
+
   saved = showing.as_seen(db, tx, :approve, seen)
+  refuse_misspelled_usage(db, saved.entry)
   approval = Stamp { user_id: tx.user_id, at: tx.now }
   db.usages.put(seen.value.id, Usage { ..saved, status: :approved(approval) })
 }
@@ -182,7 +208,9 @@ export mutation retire(edit db: State, edit tx: Tx, seen: Seen<Wording>, reason:
 
 export mutation reinstate(edit db: State, edit tx: Tx, seen: Seen<Wording>, reason: Reason) {
   spec id = seen.value.id
-  claim succeeds == may_reinstate((old db.usages).row(id), old tx, seen.value)
+  claim succeeds
+    == (may_reinstate((old db.usages).row(id), old tx, seen.value)
+      and may_list(old db, seen.value.entry.species))
   claim if succeeds {
     db.usages.differs_only_at(old db.usages, id)
       and is_reinstated(
@@ -194,8 +222,11 @@ export mutation reinstate(edit db: State, edit tx: Tx, seen: Seen<Wording>, reas
       )
   }
 
+  claim if succeeds { makes_known(old db, db, seen.value.entry.species) }
+
   saved = showing.as_seen(db, tx, :reinstate, seen)
   :retired(approval, retirement) = saved.status else panic("only a retired usage may be reinstated")
+  refuse_misspelled_usage(db, saved.entry)
   record_reinstatement(edit db, tx, seen.value.id, retirement, reason)
   db.usages.put(seen.value.id, Usage { ..saved, status: :approved(approval) })
 }
@@ -203,7 +234,8 @@ export mutation reinstate(edit db: State, edit tx: Tx, seen: Seen<Wording>, reas
 export mutation approve_synonym(edit db: State, edit tx: Tx, seen: Seen<SynonymWording>) {
   claim succeeds
     == (may_review((old db.synonyms).row(seen.value.id), old tx, seen.value)
-      and may_add((old db).all_renamings(), seen.value.entry))
+      and may_add((old db).all_renamings(), seen.value.entry)
+      and may_join(old db, seen.value.entry))
 
   claim if succeeds and is_sound((old db).all_renamings()) { is_sound(db.all_renamings()) }
   claim if succeeds {
@@ -213,10 +245,16 @@ export mutation approve_synonym(edit db: State, edit tx: Tx, seen: Seen<SynonymW
       and now.status == :approved(Stamp { user_id: tx.user_id, at: tx.now })
   }
 
+  claim if succeeds {
+    makes_known(old db, db, [seen.value.entry.old_name, seen.value.entry.new_name])
+  }
+
   saved = showing.synonym_as_seen(db, tx, :approve, seen)
   refuse_fork_or_loop(db, saved.entry)
+  refuse_misspelled_synonym(db, saved.entry)
   approval = Stamp { user_id: tx.user_id, at: tx.now }
   db.synonyms.put(seen.value.id, Synonym { ..saved, status: :approved(approval) })
+  proof adding_makes_known(old db, db, seen.value.entry)
   proof if is_sound((old db).all_renamings()) {
     adding_stays_sound((old db).all_renamings(), db.all_renamings(), seen.value.entry)
   }
@@ -276,7 +314,8 @@ export mutation reinstate_synonym(
   spec id = seen.value.id
   claim succeeds
     == (may_reinstate((old db.synonyms).row(id), old tx, seen.value)
-      and may_add((old db).all_renamings(), seen.value.entry))
+      and may_add((old db).all_renamings(), seen.value.entry)
+      and may_join(old db, seen.value.entry))
 
   claim if succeeds and is_sound((old db).all_renamings()) { is_sound(db.all_renamings()) }
   claim if succeeds {
@@ -290,12 +329,18 @@ export mutation reinstate_synonym(
       )
   }
 
+  claim if succeeds {
+    makes_known(old db, db, [seen.value.entry.old_name, seen.value.entry.new_name])
+  }
+
   saved = showing.synonym_as_seen(db, tx, :reinstate, seen)
   :retired(approval, retirement) =
     saved.status else panic("only a retired synonym may be reinstated")
   refuse_fork_or_loop(db, saved.entry)
+  refuse_misspelled_synonym(db, saved.entry)
   record_reinstatement(edit db, tx, seen.value.id, retirement, reason)
   db.synonyms.put(seen.value.id, Synonym { ..saved, status: :approved(approval) })
+  proof adding_makes_known(old db, db, seen.value.entry)
   proof if is_sound((old db).all_renamings()) {
     adding_stays_sound((old db).all_renamings(), db.all_renamings(), seen.value.entry)
   }
@@ -307,6 +352,15 @@ fn refuse_fork_or_loop(db: State, added: Renaming) {
   lineage = db.lineage()
   proof ends_of_a_chain(db.all_renamings(), added.old_name, lineage.accepted(added.old_name))
   if lineage.obstacle_to(added) is some(obstacle) { fail calls.invalid(explain(obstacle, added)) }
+}
+
+// A name that was new when it was sent may have become a second spelling since.
+fn refuse_misspelled_usage(db: State, entry: Entry) {
+  if spellings.refusal_of_usage(db, entry.species) is some(reason) { fail calls.invalid(reason) }
+}
+
+fn refuse_misspelled_synonym(db: State, entry: Renaming) {
+  if spellings.refusal_of_synonym(db, entry) is some((reason, _)) { fail calls.invalid(reason) }
 }
 
 fn record_reinstatement(edit db: State, tx: Tx, id: Str, retirement: Objection, reason: Reason) {

@@ -184,7 +184,10 @@ fn Model.is_second_spelling(self, tree: Tree) -> Bool {
 
 fn Model.is_misspelled(self, words: Words, is_synonym: Bool) -> Bool {
   (one, other) = words.trees
-  if one.other_spelling() != other { return @is_second_spelling(one) or @is_second_spelling(other) }
+  if one.other_spelling() != other {
+    return @is_second_spelling(one) or @is_second_spelling(other)
+  }
+
   not is_synonym and not (@known().has(one) and @known().has(other))
 }
 
@@ -193,9 +196,9 @@ fn Model.marked_names(self, species: Tree) -> List<Tree> {
 }
 
 table is_botanical_name(trade: Trade, tree: Tree) -> Bool {
-  :alba_in_usa | :alba or :crossed => true
+  :alba_in_usa | :alba or :crossed                     => true
   :oaks_in_usa | :alba or :nigra or :rubra or :crossed => true
-  _            | _                         => false
+  _            | _                                     => false
 }
 
 fn Model.meaning(self, line: Line) -> List<Tree> {
@@ -550,7 +553,9 @@ fn Office.play_step(self, edit model: Model, who: Person, action: Action) {
 const every_trade: Papers = Trade.all[..3].map(trade => Line { trade, is_odd: false })
 
 // So that none of the first usages is refused.
-fn uncrossed(tree: Tree) -> Tree { if tree is :crossed { :alba } else { tree } }
+fn uncrossed(tree: Tree) -> Tree {
+  if tree is :crossed { :alba } else { tree }
+}
 
 // Ann's shipment rests on three usages, and the last of them is still waiting.
 fn Office.start_work(self, meanings: [(Tree, Tree); 3]) -> Model {
@@ -629,9 +634,9 @@ test "drawn usages and synonyms that are retired and reinstated at once agree wi
 }
 
 table Spelling | tree: Tree {
-  plain | :alba
-  hybrid | :crossed
-  unrelated | :rubra
+  plain        | :alba
+  hybrid       | :crossed
+  unrelated    | :rubra
 }
 
 test "drawn spellings of one name, which are approved, reinstated and marked at once, agree with the model" (
@@ -644,7 +649,11 @@ test "drawn spellings of one name, which are approved, reinstated and marked at 
     for (entries, marked, pick) in changes {
       for (one, other, is_synonym) in entries {
         words = Words { line: every_trade[0], trees: (one.tree, other.tree) }
-        office.play_step(edit model, :ann, if is_synonym { :enter_synonym(words) } else { :enter(words) })
+        office.play_step(
+          edit model,
+          :ann,
+          if is_synonym { :enter_synonym(words) } else { :enter(words) },
+        )
       }
 
       office.play_round(edit model, [

@@ -13,6 +13,15 @@ import ./usages { proposal }
 
 with scenarios
 
+// Makes each of these spellings known, as a species of its own.
+pub fn approve_apart(people: Team, name: Str, region: Str, species: [Str]) {
+  joins = species[1..].map(other => rename(people, other, species[0]))
+  people.approve(name, region, species.join(","))
+  for seen in joins {
+    people.sam.send(Server.review.retire_synonym(seen, "They differ"))
+  }
+}
+
 const plain_poplar = "Populus canadensis"
 const hyphened_pine = "Pinus pseudo-strobus"
 const hyphened_fir = "Abies borisii-regis"

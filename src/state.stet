@@ -5,6 +5,7 @@ import server/private_rows { Private }
 import server/saved_state
 import server/store
 import ../share/spelling { bare_name }
+import ./checks_spec { is_known }
 import ./lineage { Lineage }
 import ./lineage_spec { are_the_same, order_is_ignored }
 import ./mark { Mark, MarkEntry }
@@ -366,7 +367,14 @@ fn is_known_or_alone(before: State, after: State, name: Text) -> Bool {
 
 // If any spelling of these was known, one of them has to be.
 fn joins_spellings(before: State, one: Text, other: Text) -> Bool {
+  claim result
+    == (bare_name(one) == bare_name(other)
+      and (is_known(before, one)
+        or is_known(before, other)
+        or not spellings.is_second_spelling(before, one)))
+
   known = spellings.known_spellings(before, one)
+  prove if not known.is_empty() { known.has(known[0]) }
   bare_name(one) == bare_name(other) and (known.is_empty() or known.has(one) or known.has(other))
 }
 

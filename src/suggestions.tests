@@ -2,6 +2,7 @@ import test_tabs { css, role }
 import server/scenarios
 import ./checks { offered, team, type_line }
 import ./main { play }
+import ./spellings { approve_apart }
 
 with scenarios
 
@@ -54,8 +55,8 @@ test "an unknown name comes with leads, and a link to add its usage" with test_t
 test "species that differ only by a hyphen or a cross are each suggested" {
   play(() => {
     people = team()
-    people.approve("Oak", "Iran", "Quercus castanei-folia, Quercus castaneifolia")
-    people.approve("Oak", "Iraq", "Quercus x castaneifolia")
+    oaks: [Str] = ["Quercus castanei-folia", "Quercus castaneifolia", "Quercus × castaneifolia"]
+    approve_apart(people, "Oak", "Iran", oaks)
     expect people.ann.send(Server.suggestions.species("castanei"))
       == ["Quercus castanei-folia", "Quercus castaneifolia", "Quercus × castaneifolia"]
   })

@@ -4,6 +4,7 @@ import unicode
 import server/backend { Tx, User }
 import ./access
 import ./showing { Shown, ShownSynonym, SynonymWording }
+import ./spellings
 import ./state { State }
 import ./synonym { Renaming, Synonym }
 import ./usage { Source, Stamp }
@@ -21,7 +22,7 @@ export query mine(user: User, db: State) -> List<ShownSynonym> {
 }
 
 export mutation add(edit db: State, edit tx: Tx, proposal: SynonymProposal) -> Text {
-  entry = read_renaming(proposal)
+  entry = read_renaming(db, proposal)
   id = tx.new_id()
   db.synonyms.insert(id, Synonym { entry, author: Stamp { user_id: tx.user_id, at: tx.now } })
   id
@@ -40,7 +41,7 @@ export mutation reword(
   change: Edit<SynonymProposal>,
 ) -> SynonymProposal {
   saved = access.synonym_to(db, access.writer(tx), :reword, id)
-  entry = read_renaming(change.over(SynonymProposal(saved.entry)))
+  entry = read_renaming(db, change.over(SynonymProposal(saved.entry)))
   db.synonyms.put(id, Synonym { entry, author: Stamp { user_id: tx.user_id, at: tx.now } })
   SynonymProposal(entry)
 }
@@ -50,12 +51,19 @@ export mutation withdraw(edit db: State, edit tx: Tx, seen: Seen<SynonymWording>
   db.synonyms.remove(seen.value.id)
 }
 
-fn read_renaming(proposal: SynonymProposal) -> Renaming {
+fn read_renaming(db: State, proposal: SynonymProposal) -> Renaming {
+  claim if succeeds { spellings.may_join(db, result) }
+
   old_name = read_species(proposal.old_name, field: "old_name")
   new_name = read_species(proposal.new_name, field: "new_name")
   if old_name == new_name {
     fail calls.invalid("The two names must differ.", field: "new_name")
   }
 
-  Renaming { old_name, new_name, source: unicode.trim(proposal.source) }
+  entry = Renaming { old_name, new_name, source: unicode.trim(proposal.source) }
+  if spellings.refusal_of_synonym(db, entry) is some((reason, field)) {
+    fail calls.invalid(reason, field: field)
+  }
+
+  entry
 }

@@ -6,6 +6,7 @@ import ../share/limits { max_species }
 import ../share/spelling { has_letter_or_digit }
 import ./access
 import ./showing { Shown, ShownUsage, Wording }
+import ./spellings
 import ./state { State }
 import ./usage { Entry, Region, Source, SpeciesList, Stamp, TradeName, Usage }
 import ./usage_rules
@@ -22,7 +23,7 @@ export query mine(user: User, db: State) -> List<ShownUsage> {
 }
 
 export mutation add(edit db: State, edit tx: Tx, proposal: Proposal) -> Text {
-  entry = read_entry(proposal)
+  entry = read_entry(db, proposal)
   id = tx.new_id()
   db.usages.insert(id, Usage { entry, author: Stamp { user_id: tx.user_id, at: tx.now } })
   id
@@ -36,7 +37,7 @@ export query wording(user: User, db: State, id: Text) -> Proposal {
 // A usage that was returned goes back to the specialists, even if its words are the same.
 export mutation reword(edit db: State, edit tx: Tx, id: Text, change: Edit<Proposal>) -> Proposal {
   saved = access.usage_to(db, access.writer(tx), :reword, id)
-  entry = read_entry(change.over(Proposal(saved.entry)))
+  entry = read_entry(db, change.over(Proposal(saved.entry)))
   db.usages.put(id, Usage { entry, author: Stamp { user_id: tx.user_id, at: tx.now } })
   Proposal(entry)
 }
@@ -46,8 +47,10 @@ export mutation withdraw(edit db: State, edit tx: Tx, seen: Seen<Wording>) {
   db.usages.remove(seen.value.id)
 }
 
-fn read_entry(proposal: Proposal) -> Entry {
-  claim if succeeds { usage_rules.is_named(result) }
+fn read_entry(db: State, proposal: Proposal) -> Entry {
+  claim if succeeds {
+    usage_rules.is_named(result) and spellings.may_list(db, result.species)
+  }
 
   (name, region) = (unicode.trim(proposal.name), unicode.trim(proposal.region))
   if not has_letter_or_digit(name) {
@@ -62,6 +65,10 @@ fn read_entry(proposal: Proposal) -> Entry {
   for latin in Set.of(proposal.species.map(typed => read_species(typed))) { distinct.push(latin) }
   species = SpeciesList.of(distinct.sorted())
     else fail calls.invalid("List from 1 to {max_species} species.", field: "species")
+
+  if spellings.refusal_of_usage(db, species) is some(reason) {
+    fail calls.invalid(reason, field: "species")
+  }
 
   Entry { name, region, species, source: unicode.trim(proposal.source) }
 }
