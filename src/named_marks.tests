@@ -1,0 +1,96 @@
+// A check always shows the marks of a species that a paper names.
+import calls { Edit }
+import test_tabs { BrowserTab, css }
+import server/scenarios
+import ./account { joined }
+import ./botany { pine_team, rosewood }
+import ./checks { offered, type_line, verdict }
+import ./main { play }
+import ./mark { Caution }
+import ./marks { ask_for_permit }
+import ./shipment { is_flagged }
+import ./synonyms { rename }
+
+with scenarios
+
+const spruceana = "Dalbergia spruceana"
+const old_rosewood = "Pterocarpus niger"
+
+fn is_green(tab: BrowserTab) -> Bool { tab.count(css(".verdict-success, .status.success")) > 0 }
+fn shown_marks(tab: BrowserTab) -> List<Text> { tab.texts(css(".mark > .row .latin")) }
+fn notes(tab: BrowserTab) -> List<Text> { tab.texts(css(".mark .read-otherwise")) }
+
+fn expect_rosewood_warning(tab: BrowserTab) {
+  expect verdict(tab) == "1 species fits this name" and offered(tab) == [spruceana]
+  expect not is_green(tab) and shown_marks(tab) == [rosewood]
+  expect tab.has_text(css(".mark"), "CITES-listed") and tab.is_visible(ask_for_permit.advice)
+  expect notes(tab) == [
+    "“dalbergia NIGRA” (invoice, Brazil) names this species, though a usage reads it otherwise.",
+  ]
+}
+
+test "a paper that names a marked species isn't green, though a usage reads it otherwise"
+    with test_tabs {
+  play(() => {
+    people = pine_team()
+    people.approve(rosewood, "Brazil", spruceana)
+    tab = joined("bo").open_tab("/")
+    type_line(tab, 1, "dalbergia NIGRA", "Brazil")
+    expect_rosewood_warning(tab)
+
+    tab.click("Save as a shipment")
+    tab.type("Reference", "BR-1")
+    tab.click("Save")
+    expect tab.texts(css("h1")) == ["BR-1"]
+    for is_printing in [true, false] {
+      tab.set_printing(is_printing)
+      expect_rosewood_warning(tab)
+    }
+
+    expect tab.texts(css(".records p")) == [spruceana]
+    tab.click("Shipments")
+    expect tab.texts(css("tbody .status")) == ["1 species fits"] and not is_green(tab)
+
+    ban = Caution { ..ask_for_permit, concern: :restricted }
+    _ = people.sam.send(Server.marks.reword(rosewood, Edit.of(ask_for_permit, ban)))
+    expect not is_flagged(tab, "BR-1") and tab.has_text(css(".mark"), "Logging or export ban")
+  })
+}
+
+test "a named species' mark is shown once, when the names clash and when it's offered"
+    with test_tabs {
+  play(() => {
+    people = pine_team()
+    people.approve(rosewood, "Brazil", spruceana)
+    tab = people.ann.open_tab("/")
+    type_line(tab, 1, rosewood, "Peru")
+    expect offered(tab) == [rosewood] and shown_marks(tab) == [rosewood] and notes(tab).is_empty()
+
+    type_line(tab, 1, rosewood, "Brazil")
+    for (name, region) in [("Mahogany", "Ghana"), (rosewood, "Peru")] {
+      type_line(tab, 2, name, region)
+      expect verdict(tab) == "These papers can't describe the same wood"
+      expect tab.count(css(".verdict-danger")) == 1
+      expect shown_marks(tab) == [rosewood] and notes(tab).size == 1
+    }
+
+    tab.click("Save as a shipment")
+    tab.type("Reference", "BR-2")
+    tab.click("Save")
+    tab.click("Shipments")
+    expect tab.texts(css("tbody .status.danger")) == ["Names clash"]
+  })
+}
+
+test "an old name names its species, and a genus names none" with test_tabs {
+  play(() => {
+    people = pine_team()
+    _ = rename(people, old_rosewood, rosewood)
+    for name in [old_rosewood, "Dalbergia spp."] { people.approve(name, "Brazil", spruceana) }
+    tab = people.ann.open_tab("/")
+    type_line(tab, 1, old_rosewood, "Brazil")
+    expect offered(tab) == [spruceana] and shown_marks(tab) == [rosewood] and not is_green(tab)
+    type_line(tab, 1, "Dalbergia spp.", "Brazil")
+    expect offered(tab) == [spruceana] and shown_marks(tab).is_empty() and is_green(tab)
+  })
+}
