@@ -1,5 +1,6 @@
-// Proves that a check's result doesn't depend on what it mustn't. Nothing calls this code.
+// Proves that a check doesn't depend on what it mustn't, or hide a mark. Nothing calls this code.
 import ../share/papers { Mention }
+import ../share/spelling { key_of }
 import ./botany { Botany }
 import ./checks { finding_for }
 import ./checks_spec { all_usages, is_known, is_name_of, may_give, may_mean, suits }
@@ -8,6 +9,20 @@ import ./lineage_spec { are_the_same, ends_of_a_chain, order_is_ignored }
 import ./matching_spec { has_usage, is_about, lists }
 import ./state { State }
 import ./usage { Term, Usage }
+
+// Whatever the usages say, and whatever else is on the papers.
+pub proof fn named_marks_are_shown(
+  db: State,
+  mentions: [Mention],
+  mention: Mention,
+  given: Text,
+  marked: Text,
+) {
+  require mentions.has(mention) and key_of(mention.name) == key_of(given)
+  require not key_of(given).is_empty()
+  require db.marks.has(marked) and are_one_species(db, given, marked)
+  claim any shown in checks.report_on(db, mentions).marks { shown.species == marked }
+}
 
 spec fn have_the_same_marked_names(then: State, now: State) -> Bool {
   every name: Text { then.marks.has(name) == now.marks.has(name) }

@@ -3,12 +3,14 @@ import calls { Edit }
 import test_tabs { BrowserTab, css }
 import server/scenarios
 import ./account { joined }
-import ./botany { pine_team, rosewood }
-import ./checks { offered, type_line, verdict }
+import ./botany { hybrid_poplar, on_permit, pine_team, rosewood }
+import ./checks { Team, offered, type_line, verdict }
 import ./main { play }
 import ./mark { Caution }
 import ./marks { ask_for_permit }
-import ./shipment { is_flagged }
+import ./review { specialist }
+import ./shipment { Details, is_flagged }
+import ./shipments
 import ./synonyms { rename }
 
 with scenarios
@@ -92,5 +94,32 @@ test "an old name names its species, and a genus names none" with test_tabs {
     expect offered(tab) == [spruceana] and shown_marks(tab) == [rosewood] and not is_green(tab)
     type_line(tab, 1, "Dalbergia spp.", "Brazil")
     expect offered(tab) == [spruceana] and shown_marks(tab).is_empty() and is_green(tab)
+  })
+}
+
+test "whichever of its names is given or marked, and whatever usages say, its marks are shown once"
+    with test_tabs {
+  set_time_limit(2m)
+  play(() => {
+    people = Team { ann: joined("ann"), sam: specialist("sam") }
+    (old_name, new_name) = ("Populus euramericana", hybrid_poplar)
+    _ = rename(people, old_name, new_name)
+    marked: List<Text> = each([old_name], [new_name], [old_name, new_name])
+    for name in marked { people.sam.send(Server.marks.add(name, ask_for_permit)) }
+    given: Str = each(old_name, "Populus x canadensis")
+    (read_as, note) = each(
+      ("Populus nigra", "though a usage reads it otherwise."),
+      ("Populus nigra, {old_name}", "though a usage reads it as other species too."),
+    )
+    people.approve(given, "Italy", read_as)
+    people.approve("Pioppo", "Italy", "Populus nigra")
+    lines =
+      on_permit(each([(given, "Italy"), (given, "Italy")], [("Pioppo", "Italy"), (given, "Italy")]))
+    id = people.ann.send(Server.shipments.add(lines, Details { reference: "IT-1", note: "" }))
+    tab = people.ann.open_tab("/shipments/{id}")
+    expect shown_marks(tab) == marked and not is_green(tab)
+    expect notes(tab) == marked.map(_ => "“{given}” (permit, Italy) names this species, {note}")
+    tab.click("Shipments")
+    expect tab.count(css("tbody .status.warning")) == 1
   })
 }

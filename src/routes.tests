@@ -201,6 +201,10 @@ table is_botanical_name(trade: Trade, tree: Tree) -> Bool {
   _            | _                                     => false
 }
 
+fn Model.names(self, line: Line, species: Tree) -> Bool {
+  line.trade is :alba_in_usa and @as_species([Tree.alba, :crossed]).has(species)
+}
+
 fn Model.meaning(self, line: Line) -> List<Tree> {
   approved = @usages.filter(
     it => not it.is_synonym and it.stage is :approved and it.words.line.trade == line.trade
@@ -377,7 +381,7 @@ fn Model.sight(self, who: Person) -> Sight {
       records: it.records,
       marks: latin(
         marked
-          .filter(tree => it.papers.any(line => @meaning(line).has(tree)))
+          .filter(tree => it.papers.any(line => @meaning(line).has(tree) or @names(line, tree)))
           .flat_map(tree => @marked_names(tree))
       ),
     }),
@@ -607,6 +611,26 @@ test "drawn synonyms that are decided on two at a time, among marks and shipment
       ])
       office.play_step(edit model, :ann, :record(pick))
       office.play_step(edit model, :sam, :retire(pick))
+    }
+  })
+}
+
+test "drawn usages, synonyms and marks of a species that a paper names agree with the model" (
+  meanings: [(Tree, Tree); 3],
+  reading: (Tree, Tree),
+  changes: [(Words, Tree); 3],
+) with scenarios {
+  set_time_limit(5m)
+  play(() => {
+    office = Office()
+    var model = office.start_work(meanings)
+    line = Line { trade: :alba_in_usa, is_odd: true }
+    office.play_step(edit model, :ann, :save([line]))
+    office.play_step(edit model, :ann, :enter(Words { line, trees: reading }))
+    for (words, tree) in changes {
+      office.play_step(edit model, :sam, :approve(0))
+      office.play_step(edit model, :sam, :mark(tree, :banned))
+      office.play_step(edit model, :ann, :enter_synonym(words))
     }
   })
 }
