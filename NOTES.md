@@ -51,6 +51,7 @@ A check:
 - Two names are said to clash if, and only if, both are recognized and they share no species.
 - If each two names share a species but all of them share none, nothing is offered, and the app names a group that can't be the same wood. That group has no name to spare.
 - An offered species is always shown with every mark on any of its names.
+- So is a species that a paper names, by any of its names, whatever the usages say. Each mark is shown once, and the result is then never green, on screen, in print or in the list of shipments. A genus names no species.
 
 Marks and shipments:
 - A shipment is flagged whenever a species that it offers has a mark with a different concern from the one that's recorded for it.
@@ -78,7 +79,8 @@ Marks and shipments:
 - A usage or a synonym that's half entered stays on the device, for that account alone and even after a sign-out, until it's sent, cancelled or discarded.
 - Everyone can read a usage on its name's page, whatever its status. Only approved ones are listed in the dictionary, or suggested.
 - Rewording a usage gives it today's date, puts it at the back of the queue, and drops the reason that it was returned for.
-- A species can be marked before any usage names it. A check shows the marks of the species that it offers, and separately those of species that only some of its names cover.
+- A species can be marked before any usage names it. A check shows the marks of the species that it offers, and separately those of species that only some of its names cover, and those of species that a paper names and none covers.
+- If a usage reads a marked species' name as other species, or as others too, a check says so beside each of its marks. A mark on a species that's named but isn't offered isn't recorded.
 - One specialist alone may retire a usage, even her own, or remove a mark. Each needs a reason of up to 500 characters.
 - One specialist alone may reinstate a usage or a synonym, with a reason of up to 500 characters, any number of times. It has to be retired at that moment, even if by a later retirement than her page showed. It skips the queue, and counts just as it did before. A refusal says why, and changes nothing.
 - A card shows who entered it and who first approved it, and then each retirement and reinstatement, oldest first, with who made it, when and why. A check's sources name only the first approval.

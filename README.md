@@ -8,7 +8,7 @@ A forest auditors' dictionary of trade names. Type the names and regions from an
 
 Names and regions are compared by their letters and digits alone, without case or accents, so "U.S.A." is "USA" and "Viet Nam" is "Vietnam". The limit is that spacing can't tell two names apart: "Red wood" is "Redwood", and covers the species of both.
 
-A paper may give a botanical name, such as "Khaya ivorensis" or "Khaya spp.", in any region or with none. It's read by its usages if it has an approved one in that region, and otherwise by the species that the dictionary knows. The limits are that a genus covers only those species, and that "K. ivorensis" and a name with its author, such as "Khaya ivorensis A.Chev.", stay unknown. Names that approved synonyms join are one species, which goes by the name at the end of their chain and has the marks of them all.
+A paper may give a botanical name, such as "Khaya ivorensis" or "Khaya spp.", in any region or with none. It's read by its usages if it has an approved one in that region, and otherwise by the species that the dictionary knows. The limits are that a genus covers only those species, and that "K. ivorensis" and a name with its author, such as "Khaya ivorensis A.Chev.", stay unknown. Names that approved synonyms join are one species, which goes by the name at the end of their chain and has the marks of them all. A check shows the marks of any species that a paper names, and isn't green, even if a usage reads that name as other species.
 
 A species name that isn't known, but differs from a known one only by hyphens or a cross, is a *second spelling*. It's refused with the known one, except in a synonym between the two, which is how a spelling is corrected. The limit is that two spellings that are both known can both be used, and are two species unless an approved synonym joins them. They may be from an earlier version, or their synonym may have been retired. Then they clash, and don't share a mark.
 
@@ -24,9 +24,9 @@ Sign in at http://127.0.0.1:8081, and invite a specialist under People. The mail
     stet accept                      # records the saved types, after they change
 
 ## What's proved
-A check's *result* is its offered species, its unknown names and the names that clash. A name is *recognized* if it isn't unknown. A mark's *concern* is its kind, such as CITES-listed.
+A check's *result* is its offered species, its unknown names and the names that clash. A name is *recognized* if it isn't unknown. A mark's *concern* is its kind, such as CITES-listed. A paper *names* a species if it gives any of its botanical names, and not just its genus.
 
-A check, for any dictionary and any papers (src/matching.stet, src/checks.stet and src/harms.stet):
+A check, for any dictionary and any papers (src/matching.stet, src/checks.stet, src/named_marks.stet and src/harms.stet):
 - It takes account of the whole dictionary, and misses no approved usage, known species name or approved synonym.
 - A name with an approved usage in its region covers just its usages' species. Any other name covers just the known species that it matches.
 - Each species is counted once, under its accepted name. The result is the same whichever of its names a usage gives.
@@ -35,7 +35,7 @@ A check, for any dictionary and any papers (src/matching.stet, src/checks.stet a
 - Two names are said to clash exactly when both are recognized and they share no species.
 - If names are recognized and nothing is offered, it names two that clash, or else a larger group that shares no species. The group has no name to spare: without any one of them, the rest share a species.
 - Adding or removing unapproved usages or synonyms never changes the result.
-- Every offered species comes with every mark on any of its names. A check has the marks of all the species that any paper's name covers, and no others. Each has the name that it's on, and the concern and advice that were saved.
+- Every offered species comes with every mark on any of its names. A check has the marks of all the species that any paper covers or names, and no others. No usage can hide the marks of a species that a paper names. That each comes just once is only tested. Each has the name that it's on, and the concern and advice that were saved.
 - Every offered species comes with the approved synonym of each of its old names, source included, and with no other species'.
 - A name is said to be read as a botanical one exactly when it's recognized without a usage. Telling a genus from a species is only tested.
 - Sources are only cited for a name that has an approved usage in its region. Which sources those are is only tested.
@@ -50,7 +50,7 @@ A shipment (src/shipments.stet and src/privacy.stet):
 - A new result is only recorded if it's the one that its owner saw, and is still today's. The earlier ones and the rest of the shipment are kept.
 - Deleting it is accepted exactly when its owner asks, and its reference and note are those that she saw.
 - Each of these changes touches just one shipment. That a new one never replaces another of hers is only tested.
-- Its owner's list has all of her shipments, and no others. Its page is sent its names, reference, note and results as they were saved.
+- Its owner's list has all of her shipments, and no others, and is told exactly which of them name a marked species. Its page is sent its names, reference, note and results as they were saved.
 - Adding, changing or deleting it makes no difference to what anyone else's queries answer, down to a count, an order or a refusal. Only one function can open it, and that opens it only for its owner.
 
 A decision on a usage or a synonym (src/review.stet):
@@ -105,7 +105,7 @@ Any trade name or region (share/spelling.stet):
 - The review queue, and the counts and similar names beside a result.
 - That visitors are refused and can't join, and that only an admin manages people.
 - That no reply gives away an email address, and no mutation's reply gives away a shipment's contents.
-- Everything on the page. That includes showing the marks, old names, histories, reinstatements, recorded concerns and flags that it's sent, showing a specialist all the words that it sends back, the table and the diagram beside a result, printing, and keeping what's typed through a reload.
+- Everything on the page. That includes showing the marks, old names, histories, reinstatements, recorded concerns and flags that it's sent, never being green when a marked species is offered or named, sending just the species that were typed or chosen, showing a specialist all the words that it sends back, the table and the diagram beside a result, printing, and keeping what's typed through a reload.
 
 The largest dictionary that's tested has 5,000 approved usages and 1,000 waiting, with 1,000 shipments each for two people, a genus of 1,670 species, a chain of 500 synonyms and a history of 3,000 entries. A usage and a synonym are each tried with 1,000 reinstatements. A species' page gets its whole history at once, and so does a card. Browsing, suggestions and the hints for an unknown name read all of it each time, and so does a request with a name that has no usage. Every check reads all the approved synonyms.
 

@@ -23,15 +23,23 @@ pub spec fn has_key(name: Text, key: Text) -> Bool {
   not key.is_empty() and keys_of(name) returns _ and keys_of(name).has(key)
 }
 
+// The same, without its genus.
+pub spec fn has_species_key(name: Text, key: Text) -> Bool {
+  not key.is_empty() and species_keys(name) returns _ and species_keys(name).has(key)
+}
+
 // The known species names that a paper's name may stand for, given its key.
 pub fn Botany.matches(self, key: Str) -> List<Text> {
   if key.is_empty() { [] } else { @known_names.under(key) }
 }
 
+fn keys_of(name: Str) -> List<Text> { genus_keys(name) + species_keys(name) }
+
 // A hybrid's cross doesn't count, but an x that's typed for it does.
-fn keys_of(name: Str) -> List<Text> {
-  var keys = genus_keys(name)
-  keys.push(key_of(name))
+pub fn species_keys(name: Str) -> List<Text> {
+  claim result.has(key_of(name))
+
+  var keys: List<Text> = [key_of(name)]
   if name.contains("×") { keys.push(key_of(name.replace("×", "x"))) }
   keys
 }

@@ -4,13 +4,15 @@ import ../share/papers { Mention, Mentions }
 import ../share/spelling { key_of }
 import ./botany { Botany, genus_keys }
 import ./checks_spec {
-  all_usages, is_full_finding, is_name_of, is_understood, may_give, may_mean, suits, term_of,
+  all_usages, is_full_finding, is_name_of, is_understood, may_give, may_mean, names_marked, suits,
+  term_of,
 }
 import ./dictionary
 import ./lineage { Lineage }
 import ./marks { ShownMark }
 import ./matching { Finding, Pair }
 import ./matching_spec { covers, gives, has_usage, is_about, is_alphabetical, is_recognized, lists }
+import ./named_marks
 import ./showing { Signature }
 import ./state { State }
 import ./suggestions
@@ -33,6 +35,7 @@ pub data Reading {
   mention: Mention,
   kind: NameKind,
   species: List<Text>,
+  named_marked: List<Text>,  // the marked species that it names, even if it doesn't cover them
   evidence: List<Citation>,
   waiting_count: Int,
   known_regions: List<Text>,
@@ -45,7 +48,7 @@ pub data OldName { accepted_name: Text, renaming: Renaming }
 pub data Report {
   finding: Finding,
   readings: List<Reading>,
-  marks: List<ShownMark>,    // of every species behind any name, even one that the others rule out
+  marks: List<ShownMark>,    // of every species that a paper covers or names, offered or not
   old_names: List<OldName>,  // of the offered species
 }
 
@@ -73,11 +76,14 @@ pub fn report_on(db: State, mentions: [Mention]) -> Report {
     }
   }
 
-  // The marks are those of the species that some name covers, in the specialist's words.
+  // The marks are those of the species that some name covers or names, in the specialist's words.
   claim every name: Text {
     (any shown in result.marks { shown.species == name })
       == (db.marks.has(name) and any reading in result.readings {
-        any species in reading.species { is_name_of(db, name, species) }
+        any species: Text {
+          (reading.species.has(species) or reading.named_marked.has(species))
+            and is_name_of(db, name, species)
+        }
       })
   }
 
@@ -132,13 +138,16 @@ fn old_names_of(db: State, lineage: Lineage, species: [Text]) -> List<OldName> {
 
 fn marks_behind(db: State, lineage: Lineage, readings: [Reading]) -> List<ShownMark> {
   proved require every reading in readings {
-    every species in reading.species { lineage.accepted(species) == species }
+    (every species in reading.species { lineage.accepted(species) == species })
+      and (every species in reading.named_marked { lineage.accepted(species) == species })
   }
 
   claim every name: Text {
     (any shown in result { shown.species == name })
-      == (db.marks.has(name)
-        and any reading in readings { reading.species.has(lineage.accepted(name)) })
+      == (db.marks.has(name) and any reading in readings {
+        reading.species.has(lineage.accepted(name))
+          or reading.named_marked.has(lineage.accepted(name))
+      })
   }
 
   claim every shown in result {
@@ -146,9 +155,8 @@ fn marks_behind(db: State, lineage: Lineage, readings: [Reading]) -> List<ShownM
       and shown.accepted_name == lineage.accepted(shown.species)
   }
 
-  named_species = matching.distinct(readings.flat_map(reading => reading.species))
-
-  marks.marks_of(db, lineage, lineage.names_of_each(named_species))
+  species = readings.flat_map(it => it.species) + readings.flat_map(it => it.named_marked)
+  marks.marks_of(db, lineage, lineage.names_of_each(matching.distinct(species)))
 }
 
 // It takes the whole dictionary to list the known names, so that's only done if they're needed.
@@ -334,6 +342,7 @@ spec fn is_reading_of(reading: Reading, db: State, mention: Mention) -> Bool {
     and is_alphabetical(reading.species)
     and every species: Text {
       reading.species.has(species) == may_mean(db, mention, species)
+        and reading.named_marked.has(species) == names_marked(db, mention, species)
     }
 }
 
@@ -363,6 +372,7 @@ fn reading_of(db: State, botany: Botany, mention: Mention) -> Reading {
     mention,
     kind,
     species: matching.meaning(usages_for(db, [term]), botany, term),
+    named_marked: named_marks.species_named(db, botany.lineage, mention),
     evidence: cited.map(((id, usage)) => Citation(db, id, usage)),
     waiting_count: named.count(
       ((_, usage)) => usage.status is :waiting and usage.entry.term() == term

@@ -2,7 +2,7 @@
 // of them ever runs.
 import ../share/papers { Mention }
 import ../share/spelling { key_of }
-import ./botany { Botany, has_key }
+import ./botany { Botany, has_key, has_species_key }
 import ./lineage_spec { leads_to }
 import ./matching { Finding }
 import ./matching_spec { has_usage, lists }
@@ -45,6 +45,15 @@ pub spec fn may_mean(db: State, mention: Mention, species: Text) -> Bool {
   any name: Text {
     may_give(db, term_of(mention), name) and is_name_of(db, name, species)
   }
+}
+
+// The paper gives one of this species' names, whatever its usages say, and the species is marked.
+pub spec fn names_marked(db: State, mention: Mention, species: Text) -> Bool {
+  opaque
+
+  (any name: Text {
+    has_species_key(name, term_of(mention).name) and is_name_of(db, name, species)
+  }) and (any name: Text { db.marks.has(name) and is_name_of(db, name, species) })
 }
 
 pub spec fn is_understood(db: State, mention: Mention) -> Bool {

@@ -360,6 +360,7 @@ data ShipmentSight {
   has_changed: Bool,
   records: List<Conclusion>,
   marks: List<Text>,
+  names_marked_species: Bool,
 }
 
 fn Model.sight(self, who: Person) -> Sight {
@@ -384,6 +385,7 @@ fn Model.sight(self, who: Person) -> Sight {
           .filter(tree => it.papers.any(line => @meaning(line).has(tree) or @names(line, tree)))
           .flat_map(tree => @marked_names(tree))
       ),
+      names_marked_species: marked.any(tree => it.papers.any(line => @names(line, tree))),
     }),
     may_mark: @is_specialist(who),
     species: latin(@as_species(@known())),
@@ -511,6 +513,7 @@ fn shipment_sight(client: TestClient, listed: shipments.Listed) -> ShipmentSight
     has_changed: listed.has_changed,
     records: (page.earlier + [page.latest]).map(record => record.conclusion),
     marks: page.report.marks.map(mark => mark.species),
+    names_marked_species: listed.names_marked_species,
   }
 }
 

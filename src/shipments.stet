@@ -7,11 +7,12 @@ import ../share/papers { Mention, Mentions }
 import ./access { shipment_at }
 import ./botany { Botany }
 import ./checks { Report, botany_for }
-import ./checks_spec { is_name_of, may_mean, suits }
+import ./checks_spec { is_name_of, may_mean, names_marked, suits }
 import ./lineage { Lineage }
 import ./mark { Concern }
 import ./matching
 import ./matching_spec { is_alphabetical }
+import ./named_marks
 import ./shipment { Conclusion, Details, Marked, Record, Shipment }
 import ./state { State }
 
@@ -22,6 +23,7 @@ pub data Listed {
   recorded_at: Moment,
   today: Conclusion,
   has_changed: Bool,
+  names_marked_species: Bool,  // even one that isn't offered, and so isn't in `today`
 }
 
 pub data ShipmentPage {
@@ -41,6 +43,7 @@ export query list(user: User, db: State) -> List<Listed> {
       and listed.mentions == saved.mentions
       and listed.recorded_at == saved.latest.at
       and listed.has_changed == has_changed(db, saved.latest, listed.today)
+      and listed.names_marked_species == any_names_marked(db, saved.mentions)
       and if conclude(db, saved.mentions) returns today { listed.today == today }
   }
 
@@ -82,6 +85,22 @@ fn Listed.new(db: State, botany: Botany, id: Text, saved: Shipment) -> Listed {
     recorded_at: saved.latest.at,
     has_changed: has_changed(db, saved.latest, today),
     today,
+    names_marked_species: names_any_marked(db, botany.lineage, saved.mentions),
+  }
+}
+
+fn names_any_marked(db: State, lineage: Lineage, mentions: [Mention]) -> Bool {
+  proved require lineage.follows(db.all_renamings())
+  claim result == any_names_marked(db, mentions)
+
+  mentions.any(mention => not named_marks.species_named(db, lineage, mention).is_empty())
+}
+
+spec fn any_names_marked(db: State, mentions: [Mention]) -> Bool {
+  opaque
+
+  any mention in mentions {
+    any species: Text { names_marked(db, mention, species) }
   }
 }
 
@@ -91,6 +110,7 @@ spec fn is_listing_of(listed: Listed, db: State, id: Text, saved: Shipment) -> B
     and listed.mentions == saved.mentions
     and listed.recorded_at == saved.latest.at
     and listed.has_changed == has_changed(db, saved.latest, listed.today)
+    and listed.names_marked_species == any_names_marked(db, saved.mentions)
     and if conclude(db, saved.mentions) returns today { listed.today == today }
 }
 

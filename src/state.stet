@@ -5,6 +5,7 @@ import server/private_rows { Private }
 import server/saved_state
 import server/store
 import ../share/spelling { bare_name }
+import ./botany { species_keys }
 import ./checks_spec { is_known }
 import ./lineage { Lineage }
 import ./lineage_spec { are_the_same, order_is_ignored }
@@ -78,6 +79,7 @@ pub data SynonymIndexes {
   is_approved: store.Index<Bool>,
   species_name: store.Index<Text>,  // both of its names
   approved_bare_name: store.Index<Text>,
+  approved_species_key: store.Index<Text>,  // as a paper may give either name
   author: store.Index<Text>,
   waiting_since: store.Index<Moment>,
 }
@@ -92,13 +94,27 @@ pub SynonymIndexes is store.Indexes<Text, Synonym> {
     if synonym.status is not :approved(_) { return }
     @approved_bare_name.add(bare_name(synonym.entry.old_name))
     @approved_bare_name.add(bare_name(synonym.entry.new_name))
+    add_species_keys(edit @approved_species_key, synonym.entry.old_name)
+    add_species_keys(edit @approved_species_key, synonym.entry.new_name)
   }
 }
 
-pub data MarkIndexes { bare_name: store.Index<Text> }
+pub data MarkIndexes { bare_name: store.Index<Text>, species_key: store.Index<Text> }
 
 pub MarkIndexes is store.Indexes<Text, Mark> {
-  fn add_keys(edit self, species: Text, _mark: Mark) { @bare_name.add(bare_name(species)) }
+  fn add_keys(edit self, species: Text, _mark: Mark) {
+    @bare_name.add(bare_name(species))
+    add_species_keys(edit @species_key, species)
+  }
+}
+
+fn add_species_keys(edit index: store.Index<Text>, name: Text) {
+  claim species_keys(name) returns _
+  claim every key: Text {
+    index.has(key) == (old index.has(key) or species_keys(name).has(key))
+  }
+
+  for key in species_keys(name) { index.add(key) }
 }
 
 // Everyone who is signed in may see all but the shipments.

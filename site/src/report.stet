@@ -15,14 +15,29 @@ pub view ReportView(report: Report, ...div) {
   live botanical = report.readings.filter(reading => reading.kind is :species | :genus)
   live trade_names = report.readings.filter(reading => reading.kind is :trade_name)
   live offered_marks = report.marks.filter(mark => report.finding.offered.has(mark.accepted_name))
-  live other_marks = report.marks.filter(mark => not report.finding.offered.has(mark.accepted_name))
+  live covered = Set.of(report.readings.flat_map(reading => reading.species))
+  live named_marks = report.marks.filter(mark => not @covered.has(mark.accepted_name))
+  live other_marks = report.marks.filter(
+    mark => @covered.has(mark.accepted_name) and not report.finding.offered.has(mark.accepted_name)
+  )
 
   <div class="report" ...>
     <Verdict report={report}><Overlap readings={@recognized}/></Verdict>
     if not report.finding.unknown.is_empty() {
       <UnknownNames readings={report.finding.unknown.map(at => report.readings[at])}/>
     }
-    <Marks title="Extra checks needed" marks={@offered_marks} class="extra-checks"/>
+    <Marks
+      title="Extra checks needed"
+      marks={@offered_marks}
+      readings={@trade_names}
+      class="extra-checks"
+    />
+    <Marks
+      title="Marked species that a paper names"
+      marks={@named_marks}
+      readings={@trade_names}
+      class="named-marks"
+    />
     if not @botanical.is_empty() { <BotanicalNames readings={@botanical}/> }
     if @recognized.size > 1 {
       <Comparison readings={@recognized} marks={report.marks}/>
@@ -30,21 +45,42 @@ pub view ReportView(report: Report, ...div) {
     <Marks
       title="Marked species that only some of the names cover"
       marks={@other_marks}
+      readings={@trade_names}
       class="other-marks"
     />
     if not @trade_names.is_empty() { <Evidence readings={@trade_names}/> }
   </div>
 }
 
-view Marks(title: Str, marks: [ShownMark], ...section) {
+// `readings` are the names that were read by their usages.
+view Marks(title: Str, marks: [ShownMark], readings: [Reading], ...section) {
   if not marks.is_empty() {
     <section ...>
       <h2>{title}</h2>
       <div class="cards">
-        for mark in marks { <MarkNotice mark={mark}/> }
+        for mark in marks {
+          <MarkNotice mark={mark}>
+            for note in notes_on(mark.accepted_name, readings) {
+              <p class="read-otherwise warning">{note}</p>
+            }
+          </MarkNotice>
+        }
       </div>
     </section>
   }
+}
+
+// One for each paper that names the species, and whose name a usage reads as others.
+fn notes_on(species: Text, readings: [Reading]) -> List<Text> {
+  var notes = List<Text>()
+  for reading in readings {
+    if not reading.named_marked.has(species) or reading.species == [species] { continue }
+    how = if reading.species.has(species) { "as other species too" } else { "otherwise" }
+    note = "{reading.mention.caption()} names this species, though a usage reads it {how}."
+    if not notes.has(note) { notes.push(note) }
+  }
+
+  notes
 }
 
 view BotanicalNames(readings: [Reading]) {

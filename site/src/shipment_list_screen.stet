@@ -5,7 +5,7 @@ import extra/data_table { DataTable, Query }
 import ../../share/spelling { has_every_word, search_words }
 import ../../src/shipments { Listed }
 import ./layout { Shell }
-import ./verdict { Outcome, outcome_of }
+import ./verdict { Outcome, outcome_of, tone_of }
 
 data ShipmentRow {
   id: Text,
@@ -18,6 +18,7 @@ data ShipmentRow {
   outcome: Outcome,
   summary: Text,
   needs_checks: Bool,
+  names_marked_species: Bool,
   has_changed: Bool,
   recorded_at: Moment,
 }
@@ -43,6 +44,7 @@ fn ShipmentRow.new(listed: Listed, query: Query) -> ShipmentRow {
       :unrecognized => "No name recognized"
     },
     needs_checks: not listed.today.marked.is_empty(),
+    names_marked_species: listed.names_marked_species,
     has_changed: listed.has_changed,
     recorded_at: listed.recorded_at,
   }
@@ -88,10 +90,14 @@ view ShipmentCell(row: ShipmentRow, field: Text) {
     "names" => "{row.names}"
     "summary" => {
       <div class="row">
-        <span class="status {if row.needs_checks { "warning" } else { row.outcome.tone }}">
+        <span class="status {tone_of(row.outcome, row.needs_checks or row.names_marked_species)}">
           {row.summary}
         </span>
-        if row.needs_checks { <span class="badge warning">"Extra checks"</span> }
+        if row.needs_checks {
+          <span class="badge warning">"Extra checks"</span>
+        } else if row.names_marked_species {
+          <span class="badge warning">"Names a marked species"</span>
+        }
         if row.has_changed { <span class="badge danger">"Changed"</span> }
       </div>
     }

@@ -12,6 +12,11 @@ pub table Outcome | tone: Literal {
   unrecognized    | "warning"
 }
 
+// Papers that offer or name a marked species mustn't look like an all-clear.
+pub fn tone_of(outcome: Outcome, has_marks: Bool) -> Literal {
+  if outcome is :fits and has_marks { "warning" } else { outcome.tone }
+}
+
 pub fn outcome_of(finding: Finding) -> Outcome {
   if not finding.clashes.is_empty() or not finding.clashing_group.is_empty() { return :clashes }
   if finding.offered.is_empty() { return :unrecognized }
@@ -35,13 +40,11 @@ pub view Verdict(report: Report, children: view()) {
   live finding = report.finding
   live mentions = report.readings.map(reading => reading.mention)
   live outcome = outcome_of(@finding)
-
-  // Papers that agree on a marked species mustn't look like an all-clear.
-  live tone: Literal = if @finding.offered.any(name => is_marked(report, name)) {
-    "warning"
-  } else {
-    @outcome.tone
-  }
+  live named = named_but_not_offered(report)
+  live tone = tone_of(
+    @outcome,
+    not @named.is_empty() or @finding.offered.any(name => is_marked(report, name)),
+  )
 
   <div class="verdict verdict-{@tone}">
     <div class="stack">
@@ -60,6 +63,17 @@ pub view Verdict(report: Report, children: view()) {
         </p>
         :fits | :fits_in_part => <Offered report={report}/>
       }
+      if not @named.is_empty() {
+        <p class="warning">
+          <b>
+            "The papers name "
+            <i>{@named.join(", ")}</i>
+            ", which "
+            {if @named.size == 1 { "is" } else { "are" }}
+            " marked for extra checks."
+          </b>
+        </p>
+      }
     </div>
     children()
   </div>
@@ -67,6 +81,15 @@ pub view Verdict(report: Report, children: view()) {
 
 pub fn is_marked(report: Report, species: Str) -> Bool {
   report.marks.any(mark => mark.accepted_name == species)
+}
+
+fn named_but_not_offered(report: Report) -> List<Text> {
+  var found = List<Text>()
+  for name in Set.of(report.readings.flat_map(reading => reading.named_marked)) {
+    if not report.finding.offered.has(name) { found.push(name) }
+  }
+
+  found
 }
 
 view Offered(report: Report) {
