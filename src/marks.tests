@@ -1,7 +1,10 @@
 import test_tabs { BrowserTab, css }
-import server/scenarios
+import extra/data_table { Query }
+import server/scenarios { TestClient, wait }
+import ./botany { ivorensis, pine_team }
 import ./checks { offered, team, type_line }
 import ./main { play }
+import ./mark { history }
 import ./people { invited }
 import ./review { specialist }
 import ./species
@@ -119,5 +122,61 @@ test "a specialist whose screen is behind doesn't undo another's mark" {
       and e.code == "changed_elsewhere"
     expect sue.send(Server.species.page(name)).mark?.caution == take_a_sample
     expect sue.send(Server.species.page(name)).history.size == 2
+  })
+}
+
+fn fill_in_mark(sam: TestClient, name: Str) -> BrowserTab {
+  tab = sam.open_tab("/species")
+  tab.click("Mark for extra checks")
+  tab.type("Scientific name", name)
+  tab.type("Concern", "CITES-listed")
+  tab.type("What should an auditor check?", ask_for_permit.advice)
+  tab
+}
+
+fn warning(tab: BrowserTab) -> Text { tab.texts(css("dialog .alert p")).join(" ") }
+
+fn species_names(reader: TestClient) -> List<Text> {
+  reader.send(Server.species.list(Query {})).rows.map(row => row.name)
+}
+
+test "a slip in a mark's species is pointed out, and is corrected with the rest kept"
+    with test_tabs {
+  play(() => {
+    people = pine_team()
+    before = species_names(people.ann)
+    tab = fill_in_mark(people.sam, "Khaya ivoriensis")
+    tab.click("Save the mark")
+    expect species_names(people.ann) == before
+    expect warning(tab)
+      == "Khaya ivoriensis is new to the dictionary, which has a similar name: Khaya ivorensis."
+
+    tab.type("Scientific name", ivorensis)
+    expect warning(tab) == "" and not tab.is_visible("Mark it as a new species")
+    tab.click("Save the mark")
+    expect species_names(people.ann) == before
+    expect history(people.ann, ivorensis) == [("sam", :saved(ask_for_permit))]
+    tab.click("Check")
+    type_line(tab, 1, "Mahogany", "Ghana")
+    expect tab.texts(css(".extra-checks .mark > p")) == [ask_for_permit.advice]
+  })
+}
+
+test "a species that's new is marked once that's confirmed, and not by saving again"
+    with test_tabs {
+  play(() => {
+    (people, name) = (pine_team(), "Guibourtia demeusei")
+    tab = fill_in_mark(people.sam, name)
+    tab.double_click("Save the mark")
+    wait(2s)
+    tab.press_in("Scientific name", "enter")
+    wait(2s)
+    tab.click("Save the mark")
+    expect history(people.ann, name).is_empty()
+    expect warning(tab) == "{name} is new to the dictionary, which has no similar name."
+
+    tab.click("Mark it as a new species")
+    expect history(people.ann, name) == [("sam", :saved(ask_for_permit))]
+    expect tab.count(css("dialog[open]")) == 0 and tab.is_visible(name)
   })
 }
