@@ -3,6 +3,7 @@ import calls { Edit, Seen }
 import server/backend { Tx, User }
 import ../share/spelling
 import ./access
+import ./checks_spec { is_known }
 import ./lineage { Lineage }
 import ./mark { Caution, Mark, MarkChange, MarkEntry }
 import ./matching
@@ -80,8 +81,19 @@ export query marked_species(_user: User, db: State) -> List<MarkedSpecies> {
 
 export query may_mark(user: User) -> Bool { access.may_mark(access.reader(user)) }
 
-// A species can be marked before any usage names it.
-export mutation add(edit db: State, edit tx: Tx, species: Text, caution: Caution) {
+// A species can be marked before any usage names it, if she confirms that the name is new.
+export mutation add(
+  edit db: State,
+  edit tx: Tx,
+  species: Text,
+  caution: Caution,
+  is_confirmed: Bool = false,
+) {
+  // Nobody reviews a mark, so it never brings in a name without her knowing.
+  claim if succeeds and not is_confirmed {
+    spelling.species_name(species) is some(marked) and is_known(old db, marked)
+  }
+
   claim if succeeds {
     spelling.species_name(species) is some(marked)
       and db.marks.row(marked) == Mark { caution, stamp: Stamp { user_id: tx.user_id, at: tx.now } }

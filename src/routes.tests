@@ -70,6 +70,7 @@ type Action =
   | retire(Pick)
   | reinstate(Pick)
   | mark(Tree, Alert)
+  | mark_unconfirmed(Tree, Alert)
   | edit_mark(Tree, Alert)
   | unmark(Tree)
   | save(Papers)
@@ -288,7 +289,8 @@ fn Model.apply(edit self, shown: Model, step: Step, new_id: Str) -> Bool {
       if step.action is :retire(_) { @usages[at].trail.push((who.name, "Outdated")) }
       if step.action is :reinstate(_) { @usages[at].trail.push((who.name, "Sound")) }
     }
-    :mark(tree, alert) => {
+    :mark(tree, alert) | :mark_unconfirmed(tree, alert) => {
+      if step.action is :mark_unconfirmed(_, _) and not @known().has(tree) { return false }
       if not @is_specialist(who) or @marked.has(tree) or @is_second_spelling(tree) { return false }
       @history.push((tree, who, :saved(alert.caution())))
       @marked[tree] = alert
@@ -457,7 +459,10 @@ fn Office.post(self, shown: Model, step: Step) -> Reply {
     :send_back(pick) => client.post_call(Server.review.send_back(shown.seen(pick), "Unsourced"))
     :retire(pick) => client.post_call(Server.review.retire(shown.seen(pick), "Outdated"))
     :reinstate(pick) => client.post_call(Server.review.reinstate(shown.seen(pick), "Sound"))
-    :mark(tree, alert) => client.post_call(Server.marks.add(tree.latin, alert.caution()))
+    :mark(tree, alert) =>
+      client.post_call(Server.marks.add(tree.latin, alert.caution(), is_confirmed: true))
+    :mark_unconfirmed(tree, alert) =>
+      client.post_call(Server.marks.add(tree.latin, alert.caution()))
     :edit_mark(tree, alert) => {
       change = Edit.of(shown.alert(tree).caution(), alert.caution())
       client.post_call(Server.marks.reword(tree.latin, change))
@@ -783,6 +788,20 @@ test "any two changes to an offered species' mark at once, beside a recording, a
         Step { who: :ann, action: :record(0) },
       ])
     }
+  })
+}
+
+test "a mark that isn't confirmed is saved just while its name is known" with scenarios {
+  play(() => {
+    (office, stage, is_synonym) = (Office(), each(Stage.all), each(false, true))
+    var model = Model {}
+    office.add_usage(edit model, :ann, stage, is_synonym: is_synonym)
+    office.play_step(edit model, :sam, :mark_unconfirmed(:nigra, :banned))
+    office.play_step(edit model, :sam, :mark_unconfirmed(:alba, :banned))
+    office.play_round(edit model, [
+      Step { who: :sue, action: :retire(0) },
+      Step { who: :sam, action: :mark_unconfirmed(:rubra, :banned) },
+    ])
   })
 }
 
