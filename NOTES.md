@@ -55,6 +55,7 @@ A check:
 
 Marks and shipments:
 - A shipment is flagged whenever a species that it offers has a mark with a different concern from the one that's recorded for it.
+- A name that isn't known is only marked once the specialist has confirmed that it's new.
 - No mark is added, changed or removed without an entry in its history, in the name of the specialist who did it. No entry is ever changed or removed.
 
 ## Other rules that a user would notice
@@ -73,12 +74,13 @@ Marks and shipments:
 - Synonyms are in the same queue as usages, and the same list of their author's. Retiring one parts its names again.
 - An offered species shows its old names, with the synonyms' sources, on screen and in print. A recorded result doesn't keep those.
 - The list of species has one row for each, under its accepted name, and finds it by any of its names or concerns. Each name has its own page, with links to the species' other names, the synonyms that name it in any status, and the species' trade names.
-- A mark and its history stay on the name that it was made on, and are changed on that name's page. Any name can be marked. Wherever a species' mark is shown, all of them are, each with the name that it's on.
+- A mark and its history stay on the name that it was made on, and are changed on that name's page. Any name but a second spelling can be marked. Wherever a species' mark is shown, all of them are, each with the name that it's on.
 - A check takes up to 12 names, and a usage up to 300 species. A line with no name is ignored, and a trade name with no region is unknown.
 - A check's lines last through a reload, until its tab is closed or she signs out. Starting a check from a shipment asks before it replaces other names.
 - A usage or a synonym that's half entered stays on the device, for that account alone and even after a sign-out, until it's sent, cancelled or discarded.
 - Everyone can read a usage on its name's page, whatever its status. Only approved ones are listed in the dictionary, or suggested.
 - Rewording a usage gives it today's date, puts it at the back of the queue, and drops the reason that it was returned for.
+- Saving a mark on a name that isn't known saves nothing yet. The form says that it's new to the dictionary, lists every known species name that's one slip away, and keeps what was typed. Only "Mark it as a new species" confirms it, and changing the name takes that button away.
 - A species can be marked before any usage names it. A check shows the marks of the species that it offers, and separately those of species that only some of its names cover, and those of species that a paper names and none covers.
 - If a usage reads a marked species' name as other species, or as others too, a check says so beside each of its marks. A mark on a species that's named but isn't offered isn't recorded.
 - One specialist alone may retire a usage, even her own, or remove a mark. Each needs a reason of up to 500 characters.

@@ -3,7 +3,7 @@
 A forest auditors' dictionary of trade names. Type the names and regions from an invoice, a permit and a label, and it shows which species fit them all, or which names can't describe the same wood.
 
 - **Auditors** enter the usages and botanical synonyms that they meet, each with a source. They can save a check as a shipment and print it, and it's flagged if the dictionary later gives a different result, or an offered species' marks or concerns change. The limit is that rewording only a mark's advice flags nothing.
-- **Wood specialists** also approve, return, retire and reinstate usages and synonyms, and mark species for extra checks. Nobody approves or reinstates what she entered. A card lists each retirement and reinstatement, with who made it, when and why. A name with no approved usage isn't listed, so its retired cards are reached by its address, such as /names/Sapele. A species' page has the history of its mark, with who added, edited or removed it, and why it was removed.
+- **Wood specialists** also approve, return, retire and reinstate usages and synonyms, and mark species for extra checks. Nobody reviews a mark, so a name that's new to the dictionary is shown with any similar ones, and has to be confirmed. Nobody approves or reinstates what she entered. A card lists each retirement and reinstatement, with who made it, when and why. A name with no approved usage isn't listed, so its retired cards are reached by its address, such as /names/Sapele. A species' page has the history of its mark, with who added, edited or removed it, and why it was removed.
 - **Admins** invite people and give roles. They can demote or disable each other.
 
 Names and regions are compared by their letters and digits alone, without case or accents, so "U.S.A." is "USA" and "Viet Nam" is "Vietnam". The limit is that spacing can't tell two names apart: "Red wood" is "Redwood", and covers the species of both.
@@ -64,6 +64,7 @@ A decision on a usage or a synonym (src/review.stet):
 
 A mark (src/marks.stet and src/species.stet):
 - Adding, editing or removing one touches no other. Adding never replaces one, and one is only removed if it reads as it did on the specialist's screen.
+- A name that isn't known is only marked if the call confirms it as new. That the form asks first, and which similar names it lists, are only tested.
 - Each of those is entered in the mark's history, with its specialist and its time. A removal also has her reason and the concern that she saw. An edit that changes nothing makes no entry.
 - The page of a species' name is sent that name's whole history, and no more. An old name's history stays on its own page.
 

@@ -67,7 +67,7 @@ test "not even a specialist or an admin can tell what's in someone's shipment" w
 fn use_dictionary(outsider: TestClient) {
   _ = enter_teak(outsider)
   _ = enter_synonym(outsider, "Tectona theka", "Tectona grandis")
-  _ = outsider.post_call(Server.marks.add("Tectona grandis", ask_for_permit))
+  _ = outsider.post_call(Server.marks.add("Tectona grandis", ask_for_permit, is_confirmed: true))
   _ = outsider.post_call(Server.species.page("Tectona grandis"))
   _ = outsider.post_call(Server.checks.run([
     Mention { paper: :invoice, name: "teak", region: "teak" },

@@ -42,7 +42,10 @@ pub fn pine_team() -> Team {
   made.approve("Pino", "Mexico", pseudostrobus)
   made.approve("Poplar", "France", hybrid_poplar)
   made.approve("Mahogany", "Ghana", ivorensis)
-  for name in [hybrid_poplar, rosewood] { made.sam.send(Server.marks.add(name, ask_for_permit)) }
+  for name in [hybrid_poplar, rosewood] {
+    made.sam.send(Server.marks.add(name, ask_for_permit, is_confirmed: true))
+  }
+
   made
 }
 
@@ -93,7 +96,7 @@ test "a mark makes a species known while it stands, and a waiting usage doesn't"
     lines = on_permit([(each(nigra, "Dalbergia spp."), "Brazil")])
     people.enter("Rosewood", "Brazil", nigra)
     expect people.ann.send(Server.checks.run(lines)).finding == offering([], unknown: [0])
-    people.sam.send(Server.marks.add(nigra, ask_for_permit))
+    people.sam.send(Server.marks.add(nigra, ask_for_permit, is_confirmed: true))
     report = people.ann.send(Server.checks.run(lines))
     expect report.finding == offering([nigra])
     expect report.marks.map(mark => mark.caution) == [ask_for_permit]

@@ -67,7 +67,7 @@ test "a history outlasts its mark and a restart, though no usage names the speci
   play(() => {
     (people, name) = (kosso_team(), "Dalbergia nigra")
     listed = Caution { concern: :cites, advice: "Ask for the permit" }
-    people.sam.send(Server.marks.add(name, listed))
+    people.sam.send(Server.marks.add(name, listed, is_confirmed: true))
     people.tia.send(Server.marks.remove(name, Seen.of(listed), "Entered by mistake"))
     kill()
     start([])
@@ -83,7 +83,7 @@ test "a species whose name begins with another's has a history of its own" {
   play(() => {
     (people, shorter) = (kosso_team(), "Pterocarpus erina")
     edit_mark(people.tia, kosso, concern: :threatened)
-    people.tia.send(Server.marks.add(shorter, easily_mistaken))
+    people.tia.send(Server.marks.add(shorter, easily_mistaken, is_confirmed: true))
     edit_mark(people.tia, shorter, concern: :cites)
     expect history(people.ann, shorter).size == 2 and history(people.ann, kosso).size == 2
   })

@@ -10,6 +10,7 @@ import ./matching
 import ./showing { Signature }
 import ./spellings
 import ./state { State }
+import ./suggestions
 import ./usage { Reason, Stamp }
 import ./usages { read_species }
 
@@ -108,6 +109,18 @@ export mutation add(
 
   if spellings.refusal_of_name(db, name) is some(reason) {
     fail calls.invalid(reason, field: "species")
+  }
+
+  if not is_confirmed and not spellings.knows(db, name) {
+    similar = suggestions.near_species(db, name)
+    found = if similar.is_empty() {
+      "no similar name"
+    } else {
+      "a similar name: {similar.join(" or ")}"
+    }
+
+    fail calls.invalid("{name} is new to the dictionary, which has {found}.")
+      .with_code("new_species")
   }
 
   save(edit db, tx, name, caution)

@@ -22,6 +22,7 @@ test "a specialist marks a species, edits the mark and removes it" with test_tab
     tab.type("Concern", "Threatened")
     tab.type("What should an auditor check?", "Ask for the permit.")
     tab.click("Save the mark")
+    tab.click("Mark it as a new species")
     expect tab.texts(css("tbody .badge")) == ["Threatened"]
 
     tab.click("Dalbergia nigra")
@@ -97,7 +98,7 @@ test "whichever offered species are marked, a check and its shipment show just t
 
 test "neither an auditor nor an admin can touch a mark" {
   play(() => {
-    specialist("sam").send(Server.marks.add("Dalbergia nigra", ask_for_permit))
+    specialist("sam").send(Server.marks.add("Dalbergia nigra", ask_for_permit, is_confirmed: true))
     (bo, _) = invited("bo", each(:auditor, :admin))
     change = Edit.of(ask_for_permit, take_a_sample)
     expect bo.send(Server.marks.add("Toona ciliata", take_a_sample)) fails e
@@ -112,7 +113,7 @@ test "neither an auditor nor an admin can touch a mark" {
 test "a specialist whose screen is behind doesn't undo another's mark" {
   play(() => {
     (sam, sue, name) = (specialist("sam"), specialist("sue"), "Dalbergia nigra")
-    sam.send(Server.marks.add(name, ask_for_permit))
+    sam.send(Server.marks.add(name, ask_for_permit, is_confirmed: true))
     expect sue.send(Server.marks.add(name, take_a_sample)) fails e
       and e.message.contains("already marked")
     _ = sam.send(Server.marks.reword(name, Edit.of(ask_for_permit, take_a_sample)))
@@ -178,5 +179,15 @@ test "a species that's new is marked once that's confirmed, and not by saving ag
     tab.click("Mark it as a new species")
     expect history(people.ann, name) == [("sam", :saved(ask_for_permit))]
     expect tab.count(css("dialog[open]")) == 0 and tab.is_visible(name)
+  })
+}
+
+test "a second spelling is refused in a mark's form, and can't be confirmed" with test_tabs {
+  play(() => {
+    tab = fill_in_mark(pine_team().sam, "Pinus pseudo-strobus")
+    tab.click("Save the mark")
+    expect tab.texts(css(".field-error"))
+      == ["The dictionary spells Pinus pseudo-strobus as Pinus pseudostrobus."]
+    expect not tab.is_visible("Mark it as a new species")
   })
 }

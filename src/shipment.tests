@@ -253,7 +253,7 @@ test "an old name that comes or goes flags a shipment only if it's marked" {
 test "a marked old name that moves from one offered species to another flags a shipment" {
   play(() => {
     people = permit_team()
-    people.sam.send(Server.marks.add(tecoma, listed))
+    people.sam.send(Server.marks.add(tecoma, listed, is_confirmed: true))
     mistake = rename(people, tecoma, impetiginosus)
     tab = save_ipe(people)
     people.sam.send(Server.review.retire_synonym(mistake, "Misread"))

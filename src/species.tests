@@ -35,7 +35,7 @@ test "each species is listed with its approved names, and its page has what shar
 test "species are found by a trade name, or by their concern" {
   play(() => {
     sam = team().sam
-    sam.send(Server.marks.add("Dalbergia nigra", ask_for_permit))
+    sam.send(Server.marks.add("Dalbergia nigra", ask_for_permit, is_confirmed: true))
     by_name = sam.send(Server.species.list(Query { search: "cailcedrat" }))
     expect by_name.rows.map(row => row.name) == ["Khaya grandifoliola", "Khaya senegalensis"]
     by_concern = sam.send(Server.species.list(Query {}.with_filter_value("concern", "cites")))

@@ -57,8 +57,9 @@ test "a second spelling isn't sent, marked or given another name" {
     expect ann.send(Server.usages.add(bad)) fails e and e.message == refusal
     id = ann.send(Server.usages.add(good))
     expect ann.send(Server.usages.reword(id, Edit.of(good, bad))) fails e and e.message == refusal
-    expect sam.send(Server.marks.add(hyphened_pine, ask_for_permit)) fails e
-      and e.message == refusal
+    expect sam.send(
+      Server.marks.add(hyphened_pine, ask_for_permit, is_confirmed: each(false, true))
+    ) fails e and e.message == refusal
     expect enter_synonym(ann, hyphened_pine, "Pinus oaxacana") fails e
       and (e.message, e.field) == (refusal, "old_name")
     expect enter_synonym(ann, "Pinus oaxacana", hyphened_pine) fails e

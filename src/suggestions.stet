@@ -51,3 +51,9 @@ pub fn near_names(db: State, name: Str) -> List<Text> {
   found.truncate(max_suggestions)
   found
 }
+
+// All the known species names that this one could be a misspelling of.
+pub fn near_species(db: State, name: Str) -> List<Text> {
+  key = key_of(name)
+  known_names(db).filter(known => is_near(key_of(known), key)).sorted()
+}

@@ -2,7 +2,9 @@ import test_tabs { css, role }
 import server/scenarios
 import ./checks { offered, team, type_line }
 import ./main { play }
+import ./marks { ask_for_permit }
 import ./spellings { approve_apart }
+import ./synonyms { rename }
 
 with scenarios
 
@@ -59,5 +61,18 @@ test "species that differ only by a hyphen or a cross are each suggested" {
     approve_apart(people, "Oak", "Iran", oaks)
     expect people.ann.send(Server.suggestions.species("castanei"))
       == ["Quercus castanei-folia", "Quercus castaneifolia", "Quercus × castaneifolia"]
+  })
+}
+
+test "a new name for a mark comes with every known name that's one slip away" {
+  play(() => {
+    people = team()
+    near = "abcdefghi".chars.list().map(letter => "Shorea {letter}urea")
+    people.approve("Meranti", "Sabah", (near[..7] + ["Shorea lurida"]).join(","))
+    _ = rename(people, near[7], "Shorea laevis")
+    people.sam.send(Server.marks.add(near[8], ask_for_permit, is_confirmed: true))
+    people.enter("Seraya", "Sabah", "Shorea purea")
+    expect people.sam.send(Server.marks.add("shorea LUREA", ask_for_permit)) fails e
+      and e.message.ends_with("which has a similar name: {near.join(" or ")}.")
   })
 }

@@ -137,7 +137,7 @@ def try_long_history(specialist, reader):
     name, longest = "Dalbergia nigra", "𠀀" * 500
     listed, banned = ({"concern": concern, "advice": longest} for concern in ("cites", "restricted"))
     for _ in range(HISTORY_LENGTH // 3):
-        specialist.call("marks/add", species=name, caution=listed)
+        specialist.call("marks/add", species=name, caution=listed, is_confirmed=True)
         specialist.call("marks/reword", species=name, change={"was": listed, "now": banned})
         specialist.call("marks/remove", species=name, seen=banned, reason=longest)
     assert len(reader.timed("species/page", species=name)["history"]) == HISTORY_LENGTH

@@ -20,20 +20,43 @@ pub view AddMarkButton(species: Str = "") {
 
 view AddMarkDialog(species: Str, on.close) {
   var draft = Draft<Caution>.blank()
+  var new_name_warning: Text? = none
 
   <dialog.Dialog aria-label="New mark" on.close={on.close()}>
     <form
       edits={edit @draft}
       key={species}
       on.submit={
-        await Server.marks.add(form)
+        await Server.marks.add(form) catch e {
+          if e.code != "new_species" { fail e }
+          @new_name_warning = e.message
+          return
+        }
+
         form.reset()
         await on.close()
       }
     >
       <h2>"Mark a species for extra checks"</h2>
-      <Field label="Scientific name" name="species" value={species} required/>
-      <CautionFields draft={edit @draft} on.cancel={on.close()}/>
+      <Field
+        label="Scientific name"
+        name="species"
+        value={species}
+        required
+        on.input={@new_name_warning = none}
+      />
+      <CautionFields draft={edit @draft}/>
+      if @new_name_warning is some(warning) {
+        <div class="alert warning" role="alert"><p>{warning}</p></div>
+      }
+      <footer>
+        // This stays first, so that neither Enter nor a second click confirms a new name.
+        <button class="primary" name="is_confirmed" value="false">"Save the mark"</button>
+        if @new_name_warning is not none {
+          <button name="is_confirmed" value="true">"Mark it as a new species"</button>
+        }
+        <button type="button" on.click={on.close()}>"Cancel"</button>
+      </footer>
     </form>
   </dialog.Dialog>
 }
@@ -78,12 +101,16 @@ view EditMarkDialog(mark: ShownMark, on.close) {
       }
     >
       <h2>"Extra checks on {mark.species}"</h2>
-      <CautionFields draft={edit @draft} on.cancel={on.close()}/>
+      <CautionFields draft={edit @draft}/>
+      <footer>
+        <button class="primary">"Save the mark"</button>
+        <button type="button" on.click={on.close()}>"Cancel"</button>
+      </footer>
     </form>
   </dialog.Dialog>
 }
 
-view CautionFields(edit draft: Draft<Caution>, on.cancel) {
+view CautionFields(edit draft: Draft<Caution>) {
   <div>
     <label>
       "Concern"
@@ -100,8 +127,4 @@ view CautionFields(edit draft: Draft<Caution>, on.cancel) {
       "What should an auditor check?" <textarea value={edit @draft.advice} required></textarea>
     </label>
   </div>
-  <footer>
-    <button class="primary">"Save the mark"</button>
-    <button type="button" on.click={on.cancel()}>"Cancel"</button>
-  </footer>
 }
