@@ -27,7 +27,7 @@ ADDRESS = f"127.0.0.1:{os.environ['PORT']}"
 class Client:
     cookie = ""
 
-    def call(self, route, **arguments):
+    def call(self, route, is_refused=False, **arguments):
         headers = {
             "content-type": "application/json",
             "origin": f"http://{ADDRESS}",
@@ -39,7 +39,7 @@ class Client:
             link.request("POST", f"/_calls/{route}", body, headers)
             reply = link.getresponse()
             body = reply.read()
-        assert reply.status in (200, 204), (route, reply.status, body)
+        assert reply.status in ((400,) if is_refused else (200, 204)), (route, reply.status, body)
         self.cookie = reply.getheader("set-cookie", self.cookie).split(";")[0]
         return json.loads(body) if body else None
 
@@ -177,6 +177,33 @@ def try_long_chain(author, specialist, query):
     assert len(flagged) == CHAIN_LENGTH
 
 
+def try_spellings(author, specialist):
+    """The longest usage of new names, and then second spellings and slips of them."""
+    new_names = [name + "a" * 66 for name in species(0, MAX_SPECIES)]
+    entry = {"name": "Seraya", "region": "Sabah", "species": new_names, "source": "A permit"}
+    seen = {"id": author.timed("usages/add", proposal=entry), "entry": entry}
+    specialist.timed("review/approve", seen=seen)
+    specialist.timed("review/retire", seen=seen, reason="Misread")
+    specialist.timed("review/reinstate", seen=seen, reason="Sound")
+
+    misspelled = {**entry, "species": new_names[:-1] + [new_names[-1].replace(" ", " x ")]}
+    assert new_names[-1] in str(author.timed("usages/add", is_refused=True, proposal=misspelled))
+    slip = new_names[-1] + "a"
+    assert new_names[-1] in str(specialist.timed("marks/add", is_refused=True, species=slip, caution=CAUTION))
+
+
+def try_named_chain(author, approve):
+    """Each paper names the species at the end of the long chain, and a usage reads it otherwise."""
+    names = species(1000 - CHAIN_LENGTH, CHAIN_LENGTH + 1)
+    for name in names[:MAX_NAMES]:
+        approve(name, "Java", species(0, 1))
+    mentions = [{"paper": "permit", "name": name, "region": "Java"} for name in names[:MAX_NAMES]]
+    report = author.timed("checks/run", mentions=mentions)
+    assert report["finding"]["offered"] == species(0, 1)
+    assert [mark["species"] for mark in report["marks"]] == species(0, 1) + names
+    assert all(lot["names_marked_species"] for lot in author.timed("shipments/list"))
+
+
 def main(author, specialist):
     def approve(name, region, covered):
         entry = {"name": name, "region": region, "species": covered, "source": "A permit"}
@@ -217,6 +244,8 @@ def main(author, specialist):
     try_long_history(specialist, author)
     try_botanical_names(author)
     try_long_chain(author, specialist, query)
+    try_named_chain(author, approve)
+    try_spellings(author, specialist)
 
 
 if __name__ == "__main__":
