@@ -1,9 +1,7 @@
 # Notes
 
 ## Open questions about the spec
-- May a specialist reinstate a usage or a synonym that she entered herself? The ticket on reinstating makes no exception, but it says that what's reinstated is "approved again", and nobody approves what she entered. That rule is kept, so she's refused, even if she was the one who retired it. Any other specialist can do it.
-- What should reinstating a synonym do if its old name has since been given another replacement, or if it would now make a loop? The ticket doesn't say, and every name has to lead to one accepted name. So it's refused with the reason, until the synonym in its way is retired.
-- Should specialists have a list of what's retired? The ticket leaves all else as it is, so there's none. If a name has no approved usage left, only its author's own list links to its page, and anyone else has to type its address, such as /names/Sapele. The same goes for a synonym whose names are no longer known.
+None.
 
 ## Rules that must always hold
 Who may see and do what:
@@ -17,7 +15,7 @@ The dictionary:
 - Every usage has a name, a region, at least one species and a source, and is in the name of whoever entered it.
 - A usage is sent with exactly the species that its author typed or chose.
 - A new or reworded usage has a letter or a digit in its name, and in its region.
-- Nobody approves a usage that she entered herself, and so she can't reinstate it either. A lone specialist's usages wait until there's a second specialist, and an admin isn't one.
+- Nobody approves a usage that she entered herself, and so she can't reinstate it either, even if she retired it. A lone specialist's usages wait until there's a second specialist, and an admin isn't one.
 - A specialist approves exactly the words that she was shown.
 - Only its author can reword or withdraw a usage, and only until it's approved. After that it can be retired and reinstated, but never changed or removed.
 - Reinstating never changes the words or the author of a usage or a synonym.
@@ -85,6 +83,7 @@ Marks and shipments:
 - If a usage reads a marked species' name as other species, or as others too, a check says so beside each of its marks. A mark on a species that's named but isn't offered isn't recorded.
 - One specialist alone may retire a usage, even her own, or remove a mark. Each needs a reason of up to 500 characters.
 - One specialist alone may reinstate a usage or a synonym, with a reason of up to 500 characters, any number of times. It has to be retired at that moment, even if by a later retirement than her page showed. It skips the queue, and counts just as it did before. A refusal says why, and changes nothing.
+- There's no list of what's retired. If a name has no approved usage left, only its author's own list links to its page, and anyone else has to type its address. The same goes for a synonym whose names are no longer known.
 - A card shows who entered it and who first approved it, and then each retirement and reinstatement, oldest first, with who made it, when and why. A check's sources name only the first approval.
 - A species' page has the history of its mark, newest first, for everyone who is signed in. Each adding, edit and removal is one entry, with who did it and when. An adding or an edit gives the concern and advice as saved, and a removal gives its reason and the concern that was removed. A change that's refused or changes nothing makes no entry.
 - The history outlasts the mark, even for a species that no usage names, and goes on if the species is marked again. A removed mark never shows in a check or in the list of species.

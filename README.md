@@ -108,10 +108,10 @@ Any trade name or region (share/spelling.stet):
 - That no reply gives away an email address, and no mutation's reply gives away a shipment's contents.
 - Everything on the page. That includes showing the marks, old names, histories, reinstatements, recorded concerns and flags that it's sent, never being green when a marked species is offered or named, sending just the species that were typed or chosen, showing a specialist all the words that it sends back, the table and the diagram beside a result, printing, and keeping what's typed through a reload.
 
-The largest dictionary that's tested has 5,000 approved usages and 1,000 waiting, with 1,000 shipments each for two people, a genus of 1,670 species, a chain of 500 synonyms and a history of 3,000 entries. A usage and a synonym are each tried with 1,000 reinstatements. A species' page gets its whole history at once, and so does a card. Browsing, suggestions and the hints for an unknown name read all of it each time, and so does a request with a name that has no usage. Every check reads all the approved synonyms.
+The largest dictionary that's tested has 5,000 approved usages and 1,000 waiting, with 1,000 shipments each for two people, a genus of 1,670 species, a chain of 500 synonyms and a history of 3,000 entries. A usage and a synonym are each tried with 1,000 reinstatements. A species' page gets its whole history at once, and so does a card. Browsing, suggestions and the hints for an unknown name read all of it each time, and so do a request with a name that has no usage and the warning for a new name's mark. Every check reads all the approved synonyms.
 
 ## Reading the code
-NOTES.md has the rules in a user's words. Start with src/usage.stet and src/matching.stet, with src/botany.stet and src/lineage.stet for botanical names and synonyms. Then read src/state.stet for what's saved and src/access.stet for who may do what. The screens are in site/src/, and share/ has what both sides use.
+NOTES.md has the rules in a user's words. Start with src/usage.stet and src/matching.stet, with src/botany.stet and src/lineage.stet for botanical names and synonyms. Then read src/state.stet for what's saved and src/access.stet for who may do what. The screens are in site/src/, and share/ has what both sides use. src/spellings.stet refuses second spellings, and src/named_marks.stet finds the marked species that a paper names.
 
 The page uses Stet's look, data table, combobox, dialog, menus, tabs, toasts, tooltips, avatar and icons. It leaves out relative_time, since a report has to show dates, and diff_view, since a result is a set of species and not a text. A mark's history and a card's are plain lists, as the recorded results are, since they're read in one order and have no columns. The Venn diagram is drawn by hand, as there's no part for charts.
 
