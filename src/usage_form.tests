@@ -62,6 +62,8 @@ type Gesture =
   | arrow_to_suggestion(Tree)
   | enter_again(Tree)  // after a click on its chip
   | enter_nothing
+  | end_with_comma(Tree)
+  | start_correcting(then_escapes: Bool)
 
 type Gestures = List<Gesture> where it.size <= 6
 
@@ -106,6 +108,18 @@ fn Gesture.make(self, tab: BrowserTab) -> Tree? {
     :enter_again(tree) => {
       if not listed(tab).has(tree.latin) { return none }
       tab.click(css("form .latin", text: tree.latin))
+      tab.press("enter")
+      none
+    }
+    :end_with_comma(tree) => {
+      tab.type(species_field, "{tree.latin},")
+      tab.press("enter")
+      tree
+    }
+    :start_correcting(then_escapes) => {
+      tab.press_in(species_field, "backspace")
+      if then_escapes { tab.press("escape") }
+      tab.click(species_field)
       tab.press("enter")
       none
     }
