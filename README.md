@@ -10,7 +10,7 @@ Names and regions are compared by their letters and digits alone, without case o
 
 A paper may give a botanical name, such as "Khaya ivorensis" or "Khaya spp.", in any region or with none. It's read by its usages if it has an approved one in that region, and otherwise by the species that the dictionary knows. The limits are that a genus covers only those species, and that "K. ivorensis" and a name with its author, such as "Khaya ivorensis A.Chev.", stay unknown. Names that approved synonyms join are one species, which goes by the name at the end of their chain and has the marks of them all. A check shows the marks of any species that a paper names, and isn't green, even if a usage reads that name as other species.
 
-A species name that isn't known, but differs from a known one only by hyphens or a cross, is a *second spelling*. It's refused with the known one, except in a synonym between the two, which is how a spelling is corrected. The limit is that two spellings that are both known can both be used, and are two species unless an approved synonym joins them. They may be from an earlier version, or their synonym may have been retired. Then they clash, and don't share a mark.
+A species name that isn't known, but differs from a known one only by hyphens or a cross, is a *second spelling*. It's refused, and the refusal gives the known one. It's only allowed in a synonym between the two, which is how a spelling is corrected. The limit is that two spellings that are both known can both be used, and are two species unless an approved synonym joins them. They may be from an earlier version, or their synonym may have been retired. Then they clash, and don't share a mark.
 
 ## Starting it
 It needs Stet, and Node 22.15 or later. Two test scripts need Python 3.
@@ -35,7 +35,7 @@ A check, for any dictionary and any papers (src/matching.stet, src/checks.stet, 
 - Two names are said to clash exactly when both are recognized and they share no species.
 - If names are recognized and nothing is offered, it names two that clash, or else a larger group that shares no species. The group has no name to spare: without any one of them, the rest share a species.
 - Adding or removing unapproved usages or synonyms never changes the result.
-- Every offered species comes with every mark on any of its names. A check has the marks of all the species that any paper covers or names, and no others. No usage can hide the marks of a species that a paper names. That each comes just once is only tested. Each has the name that it's on, and the concern and advice that were saved.
+- Every offered species comes with every mark on any of its names. A check has the marks of all the species that any paper covers or names, and no others. So no usage can hide the marks of a species that a paper names. Each mark has the name that it's on, and the concern and advice that were saved. That it comes just once is only tested.
 - Every offered species comes with the approved synonym of each of its old names, source included, and with no other species'.
 - A name is said to be read as a botanical one exactly when it's recognized without a usage. Telling a genus from a species is only tested.
 - Sources are only cited for a name that has an approved usage in its region. Which sources those are is only tested.
@@ -54,7 +54,7 @@ A shipment (src/shipments.stet and src/privacy.stet):
 - Adding, changing or deleting it makes no difference to what anyone else's queries answer, down to a count, an order or a refusal. Only one function can open it, and that opens it only for its owner.
 
 A decision on a usage or a synonym (src/review.stet):
-- Approving or returning is accepted exactly when a specialist asks, and it's someone else's, is waiting, and has the very words that her page sent back. To be approved, a synonym must also make no loop, and its old name must have no approved replacement. Either must also be well spelled, as below. Retiring is accepted exactly when a specialist asks, and it's approved and has those words.
+- Approving or returning is accepted exactly when a specialist asks, and it's someone else's, is waiting, and has the very words that her page sent back. To be approved, it must also be well spelled, as below. A synonym must also make no loop, and its old name must have no approved replacement. Retiring is accepted exactly when a specialist asks, and it's approved and has those words.
 - Reinstating is accepted exactly when a specialist asks, and it's someone else's, is retired, has those words and is well spelled. A synonym must also make no loop, and its old name must have no approved replacement.
 - A usage is well spelled if it has no second spelling, and no two spellings of a new name. A synonym is if it has no second spelling, or its other name is a known spelling of that one. Neither is sent or reworded unless it's well spelled (src/spellings.stet).
 - An approval puts her name under those words, and a decision on one usage changes no other. The same goes for synonyms.
@@ -73,7 +73,7 @@ Every change to what's saved, even by code that's added later (src/state.stet). 
 - Only its author rewords or withdraws a usage or a synonym, and only until it's approved. Only a specialist approves, returns, retires or reinstates one, and that never changes its words or its author.
 - Every retirement and reinstatement stays on record, in the name of the specialist who made it. No such record is changed or removed, and none is added in any other way.
 - No usage is added or reworded with a blank name or region.
-- A new species name never becomes known beside another spelling of it, unless a synonym joins it to one. If any spelling was known before, that has to be one of those.
+- A second spelling only becomes known by a synonym that joins it to a known spelling. Two spellings of a new name only become known at once by a synonym between them.
 - Only a specialist changes a mark, in her own name, and only its owner changes a shipment.
 - A mark that stands is the newest entry in its history. When it's edited or removed, that entry is kept, and a removal adds one in the name of whoever made it. No entry is changed or removed, and none is added in any other way.
 

@@ -381,7 +381,8 @@ fn is_known_or_alone(before: State, after: State, name: Text) -> Bool {
   spellings.knows(before, name) or spellings.known_spellings(after, name).all(it => it == name)
 }
 
-// If any spelling of these was known, one of them has to be.
+// Whether these are two spellings of one name. If it had a known spelling, that must be one of
+// them.
 fn joins_spellings(before: State, one: Text, other: Text) -> Bool {
   claim result
     == (bare_name(one) == bare_name(other)

@@ -22,6 +22,8 @@ export query mine(user: User, db: State) -> List<ShownSynonym> {
 }
 
 export mutation add(edit db: State, edit tx: Tx, proposal: SynonymProposal) -> Text {
+  claim if succeeds { is_well_spelled(old db, db.synonyms.row(result)) }
+
   entry = read_renaming(db, proposal)
   id = tx.new_id()
   db.synonyms.insert(id, Synonym { entry, author: Stamp { user_id: tx.user_id, at: tx.now } })
@@ -40,6 +42,8 @@ export mutation reword(
   id: Text,
   change: Edit<SynonymProposal>,
 ) -> SynonymProposal {
+  claim if succeeds { is_well_spelled(old db, db.synonyms.row(id)) }
+
   saved = access.synonym_to(db, access.writer(tx), :reword, id)
   entry = read_renaming(db, change.over(SynonymProposal(saved.entry)))
   db.synonyms.put(id, Synonym { entry, author: Stamp { user_id: tx.user_id, at: tx.now } })
@@ -49,6 +53,10 @@ export mutation reword(
 export mutation withdraw(edit db: State, edit tx: Tx, seen: Seen<SynonymWording>) {
   _ = showing.synonym_as_seen(db, tx, :withdraw, seen)
   db.synonyms.remove(seen.value.id)
+}
+
+spec fn is_well_spelled(db: State, row: Synonym?) -> Bool {
+  row is some(saved) and spellings.may_join(db, saved.entry)
 }
 
 fn read_renaming(db: State, proposal: SynonymProposal) -> Renaming {

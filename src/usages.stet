@@ -23,6 +23,8 @@ export query mine(user: User, db: State) -> List<ShownUsage> {
 }
 
 export mutation add(edit db: State, edit tx: Tx, proposal: Proposal) -> Text {
+  claim if succeeds { is_well_spelled(old db, db.usages.row(result)) }
+
   entry = read_entry(db, proposal)
   id = tx.new_id()
   db.usages.insert(id, Usage { entry, author: Stamp { user_id: tx.user_id, at: tx.now } })
@@ -36,6 +38,8 @@ export query wording(user: User, db: State, id: Text) -> Proposal {
 
 // A usage that was returned goes back to the specialists, even if its words are the same.
 export mutation reword(edit db: State, edit tx: Tx, id: Text, change: Edit<Proposal>) -> Proposal {
+  claim if succeeds { is_well_spelled(old db, db.usages.row(id)) }
+
   saved = access.usage_to(db, access.writer(tx), :reword, id)
   entry = read_entry(db, change.over(Proposal(saved.entry)))
   db.usages.put(id, Usage { entry, author: Stamp { user_id: tx.user_id, at: tx.now } })
@@ -47,10 +51,13 @@ export mutation withdraw(edit db: State, edit tx: Tx, seen: Seen<Wording>) {
   db.usages.remove(seen.value.id)
 }
 
+spec fn is_well_spelled(db: State, row: Usage?) -> Bool {
+  row is some(saved) and spellings.may_list(db, saved.entry.species)
+}
+
 fn read_entry(db: State, proposal: Proposal) -> Entry {
-  claim if succeeds {
-    usage_rules.is_named(result) and spellings.may_list(db, result.species)
-  }
+  claim if succeeds { usage_rules.is_named(result) }
+  claim if succeeds { spellings.may_list(db, result.species) }
 
   (name, region) = (unicode.trim(proposal.name), unicode.trim(proposal.region))
   if not has_letter_or_digit(name) {
