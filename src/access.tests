@@ -3,12 +3,12 @@ import server/access_test { Customer }
 import server/scenarios { TestClient, anonymous }
 import server/two_worlds
 import ../share/papers { Mention }
-import ./account { joined, signed_in }
 import ./checks { Team }
+import ./helpers/accounts { invited, joined, signed_in, specialist }
 import ./main { play }
 import ./marks { ask_for_permit }
-import ./people { invited }
-import ./review { seen_newest, specialist }
+import ./people
+import ./review { seen_newest }
 import ./shipment { Details }
 import ./shipments
 import ./species

@@ -3,12 +3,13 @@ import calls { Seen }
 import test_tabs { css, role }
 import server/scenarios { TestClient }
 import ../share/papers { Mention, Mentions }
-import ./account { joined, old_account }
 import ./checks { Team, offered, type_line, verdict }
+import ./helpers/accounts { joined, old_account, specialist }
+import ./helpers/old_stores { old_permit_store }
 import ./main { play }
 import ./marks { ask_for_permit }
 import ./matching { Finding, Pair }
-import ./review { seen_newest, specialist }
+import ./review { seen_newest }
 import ./shipment { is_flagged }
 import ./spellings { approve_apart }
 import ./suggestions
@@ -168,11 +169,6 @@ test "a paper's name field suggests known species beside trade names, once each"
     expect offered(tab) == [senegalensis]
   })
 }
-
-// The server wrote this store before it read botanical names. It has the usages of `permit_team`,
-// and Tia is a second specialist. Ann has saved GH-1, with Sapele and Khaya ivorensis (Ghana),
-// BR-1, with Ipê (Brazil), and PE-1, with Tahuarí (Peru).
-pub const old_permit_store = embed "old_permit_store/"
 
 test "the upgrade flags just the shipment whose permit is now read, and keeps its recorded result"
     with test_tabs {

@@ -1,8 +1,8 @@
 import test_tabs { BrowserTab, css }
 import server/scenarios { TestClient, anonymous, becomes_true }
-import ./account { joined }
+import ./helpers/accounts { joined, specialist }
 import ./main { play }
-import ./review { seen_newest, specialist }
+import ./review { seen_newest }
 import ./usages { proposal }
 
 with scenarios

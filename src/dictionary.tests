@@ -1,7 +1,7 @@
 import test_tabs { css }
 import server/scenarios { wait }
-import ./account { joined }
 import ./checks { team }
+import ./helpers/accounts { joined }
 import ./main { play }
 
 with scenarios

@@ -6,10 +6,11 @@ import ./botany {
   finding, impetiginosus, offering, permit_team, serratifolius, tabebuia, two_clash,
 }
 import ./checks { offered, type_line }
+import ./helpers/accounts { specialist }
 import ./main { play }
 import ./mark { Caution }
 import ./marks
-import ./review { queued_usages, specialist }
+import ./review { queued_usages }
 import ./synonyms { enter_synonym, rename, tecoma }
 import ./usages
 

@@ -4,14 +4,12 @@ import json
 import test_tabs { BrowserTab, css }
 import extra/data_table { Query }
 import server/scenarios { TestClient, kill, move_clock, start, wait }
-import ./account { old_account }
 import ./checks { offered, type_line }
+import ./helpers/accounts { old_account }
+import ./helpers/old_stores { old_ban_store, old_mark_store }
 import ./main { play }
 import ./marks
-import ./shipment {
-  blackwood, easily_mistaken, edit_mark, is_flagged, kosso, kosso_team, old_ban_store,
-  old_mark_store,
-}
+import ./shipment { blackwood, easily_mistaken, edit_mark, is_flagged, kosso, kosso_team }
 import ./species
 
 with scenarios

@@ -3,10 +3,9 @@ import extra/data_table { Query }
 import server/scenarios { TestClient, wait }
 import ./botany { ivorensis, pine_team }
 import ./checks { offered, team, type_line }
+import ./helpers/accounts { invited, specialist }
 import ./main { play }
 import ./mark { history }
-import ./people { invited }
-import ./review { specialist }
 import ./species
 
 with scenarios

@@ -2,13 +2,12 @@
 import calls { Edit }
 import test_tabs { BrowserTab, css }
 import server/scenarios
-import ./account { joined }
 import ./botany { hybrid_poplar, on_permit, pine_team, rosewood }
 import ./checks { Team, offered, type_line, verdict }
+import ./helpers/accounts { joined, specialist }
 import ./main { play }
 import ./mark { Caution }
 import ./marks { ask_for_permit }
-import ./review { specialist }
 import ./shipment { Details, is_flagged }
 import ./shipments
 import ./synonyms { rename }

@@ -1,15 +1,13 @@
 import tasks
 import test_tabs { css }
 import server/scenarios { TestClient, becomes_true, wait }
-import ./account { joined, signed_in }
 import ./checks { team }
+import ./helpers/accounts { invited, joined, signed_in, specialist }
 import ./main { play }
-import ./people { invited }
+import ./people
 import ./usages { enter_teak, many_species, proposal }
 
 with scenarios
-
-pub fn specialist(name: Str) -> TestClient { invited(name, :specialist).0 }
 
 pub fn newest(author: TestClient) -> ShownUsage { copy author.send(Server.usages.mine())[0] }
 

@@ -5,11 +5,11 @@ import tasks
 import extra/data_table { Query }
 import server/scenarios { Reply, TestClient, kill, start }
 import ../share/papers { Mention }
-import ./account { signed_in }
+import ./helpers/accounts { invited, signed_in }
 import ./main { play }
 import ./mark { Caution, Concern, MarkChange, history }
 import ./matching { Finding, Pair }
-import ./people { invited }
+import ./people
 import ./roles { Role }
 import ./shipment { Conclusion, Details, Marked }
 import ./showing { SynonymWording, Wording }

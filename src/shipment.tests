@@ -3,14 +3,15 @@ import calls { Edit, Seen }
 import test_tabs { BrowserTab, css }
 import server/scenarios { TestClient, kill, start }
 import ../share/papers { Mention }
-import ./account { joined, old_account }
-import ./botany { impetiginosus, old_permit_store, on_permit, permit_team, serratifolius, tabebuia }
+import ./botany { impetiginosus, on_permit, permit_team, serratifolius, tabebuia }
 import ./checks { Team, offered }
+import ./helpers/accounts { joined, old_account, specialist }
+import ./helpers/old_stores { old_ban_store, old_mark_store, old_permit_store }
 import ./lineage { listed, threatened }
 import ./main { play }
 import ./mark { Caution, Concern, history }
 import ./marks
-import ./review { specialist }
+import ./review
 import ./shipments
 import ./species
 import ./synonyms { rename, tecoma }
@@ -149,12 +150,6 @@ test "a result isn't recorded if a concern has changed since she saw it" {
     expect recorded_checks(tab) == ["Extra checks: {kosso} (Easily mistaken)"]
   })
 }
-
-// The server wrote these stores on 2027-01-08, before it kept concerns or histories. The first is
-// as `kosso_team` leaves it. In the second, Tia has gone on to change the concern to a ban, and Ann
-// has then saved GH-2 with the same names.
-pub const old_mark_store = embed "old_mark_store/"
-pub const old_ban_store = embed "old_ban_store/"
 
 test "an old result has no concern, and any later edit flags it until today's is recorded" {
   play(files: old_mark_store, () => {

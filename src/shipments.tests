@@ -1,11 +1,11 @@
 import test_tabs { BrowserTab, css }
 import server/scenarios { TestClient, kill, start, wait }
-import ./account { joined, signed_in }
 import ./checks { offered, team, type_line }
+import ./helpers/accounts { invited, joined, signed_in }
 import ./main { play }
 import ./mark { Caution }
 import ./marks { ask_for_permit }
-import ./people { invited }
+import ./people
 import ./usages { many_species }
 
 with scenarios

@@ -4,17 +4,18 @@ import tasks
 import test_tabs { BrowserTab, css }
 import extra/data_table { Query }
 import server/scenarios { TestClient, becomes_true, kill, start, wait }
-import ./account { joined, old_account, signed_in }
 import ./botany {
   anthotheca, finding, impetiginosus, ivorensis, offering, serratifolius, tabebuia, on_permit,
   two_clash,
 }
 import ./checks { Team, offered, type_line }
 import ./dictionary
+import ./helpers/accounts { joined, old_account, signed_in, specialist }
+import ./helpers/old_stores { old_retired_store }
 import ./lineage { listed }
 import ./main { play }
 import ./marks
-import ./review { newest, seen_newest, specialist }
+import ./review { newest, seen_newest }
 import ./shipment { Details, is_flagged }
 import ./shipments
 import ./species
@@ -297,11 +298,6 @@ test "reinstating clears a shipment's flag or raises it, and rewrites no recorde
     expect after.latest == before.latest and after.earlier == before.earlier
   })
 }
-
-// The server wrote this store on 2027-01-08, before anything could be reinstated. It has
-// `four_usages`, and Sam has retired Sapele. Tia has retired Ann's synonym for Tabebuia
-// serratifolia.
-const old_retired_store = embed "old_retired_store/"
 
 test "a usage that was retired before the upgrade comes and goes, and its record outlasts a restart"
     with test_tabs {

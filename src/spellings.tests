@@ -2,12 +2,13 @@
 import calls { Edit }
 import test_tabs { css }
 import server/scenarios
-import ./account { joined, old_account }
 import ./botany { finding, hybrid_poplar, offering, on_permit, pine_team, pseudostrobus, two_clash }
 import ./checks { Team }
+import ./helpers/accounts { joined, old_account, specialist }
+import ./helpers/old_stores { old_poplar_store }
 import ./main { play }
 import ./marks { ask_for_permit }
-import ./review { newest, seen_newest, specialist }
+import ./review { newest, seen_newest }
 import ./synonyms { enter_synonym, rename }
 import ./usages { proposal }
 
@@ -128,11 +129,6 @@ test "a synonym whose name has become a second spelling isn't approved or reinst
       == ["It can't be approved as things stand. {refusal}"]
   })
 }
-
-// The server wrote this store on 2027-01-08, before it refused second spellings. It has all that
-// `pine_team` does, and Sam has approved Pioppo (Italy) for Populus canadensis. Bo's Fir (Greece)
-// is waiting, with both spellings of Abies borisii-regis.
-const old_poplar_store = embed "old_poplar_store/"
 
 test "two spellings that were known before the upgrade are two species, until a synonym joins them" {
   play(files: old_poplar_store, () => {

@@ -1,11 +1,11 @@
 import tasks
 import test_tabs { css }
 import server/scenarios { TestClient, anonymous, kill, start, wait }
-import ./account { joined }
 import ./botany { impetiginosus, ivorensis, permit_team, serratifolius, tabebuia }
 import ./checks { Team }
+import ./helpers/accounts { joined, specialist }
 import ./main { play }
-import ./review { specialist }
+import ./review
 import ./usages { enter_teak }
 
 with scenarios

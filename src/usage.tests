@@ -4,12 +4,13 @@ import extra/data_table { Query }
 import server/scenarios { TestClient }
 import ../share/papers { Mention }
 import ../share/spelling { Written }
-import ./account { joined, old_account }
 import ./checks { Report, Team, offered, type_line, verdict }
 import ./dictionary
+import ./helpers/accounts { joined, old_account, specialist }
+import ./helpers/old_stores { old_store }
 import ./main { play }
 import ./matching { Finding, Pair }
-import ./review { specialist }
+import ./review
 import ./species
 import ./suggestions
 
@@ -164,11 +165,6 @@ test "every query takes a name or a region for its bare letters" (name: Written,
     expect ann.send(Server.species.list(Query {})).rows[0].trade_names == [name.text().trim()]
   })
 }
-
-// The server wrote this store when it still told "U.S.A." from "USA". It has the usages of
-// `punctuated_team`, and also "™" in USA and "Teak" in "™", all approved by Sam. The admin saved
-// Lot 7, with White oak (U.S.A.) and Mongolian oak (Russia).
-const old_store = embed "old_store/"
 
 test "an old shipment whose names now clash is flagged, and keeps its recorded result"
     with test_tabs {

@@ -1,11 +1,11 @@
 // A usage is sent with exactly the species that its author typed or chose.
 import test_tabs { BrowserTab, css, role }
 import server/scenarios { becomes_true, wait }
-import ./account { joined }
 import ./botany { finding, pine_team, pseudostrobus, two_clash }
 import ./checks { Team }
+import ./helpers/accounts { joined, specialist }
 import ./main { play }
-import ./review { newest, seen_newest, specialist }
+import ./review { newest, seen_newest }
 import ./usage { Entry }
 import ./usages { enter_teak, proposal }
 

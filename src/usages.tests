@@ -1,8 +1,8 @@
 import test_tabs { BrowserTab, css }
 import server/scenarios { TestClient, anonymous, becomes_true, kill, start, wait }
-import ./account { joined }
+import ./helpers/accounts { joined, specialist }
 import ./main { play }
-import ./review { newest, queued_usages, seen_newest, specialist }
+import ./review { newest, queued_usages, seen_newest }
 
 with scenarios
 
