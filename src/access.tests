@@ -3,17 +3,20 @@ import server/access_test { Customer }
 import server/scenarios { TestClient, anonymous }
 import server/two_worlds
 import ../share/papers { Mention }
-import ./checks { Team }
+import ./checks
 import ./helpers/accounts { invited, joined, signed_in, specialist }
+import ./helpers/requests { enter_synonym, enter_teak, seen_newest }
+import ./helpers/samples { ask_for_permit }
+import ./helpers/teams { Team }
 import ./main { play }
-import ./marks { ask_for_permit }
+import ./marks
 import ./people
-import ./review { seen_newest }
+import ./review
 import ./shipment { Details }
 import ./shipments
 import ./species
-import ./synonyms { enter_synonym }
-import ./usages { enter_teak }
+import ./synonyms
+import ./usages
 
 // This fails if a user can see or change what's another's, or use what's only for admins. It finds
 // each export by itself, so only those that are meant to be shared are listed.

@@ -2,67 +2,20 @@
 import calls { Seen }
 import test_tabs { css, role }
 import server/scenarios { TestClient }
-import ../share/papers { Mention, Mentions }
-import ./checks { Team, offered, type_line, verdict }
-import ./helpers/accounts { joined, old_account, specialist }
+import ./checks
+import ./helpers/accounts { old_account }
 import ./helpers/old_stores { old_permit_store }
+import ./helpers/requests { finding, offering, on_permit, proposal, seen_newest, two_clash }
+import ./helpers/samples { anthotheca, ask_for_permit, ivorensis, senegalensis, tabebuia }
+import ./helpers/screens { is_flagged, offered, type_line, verdict }
+import ./helpers/teams { approve_apart, permit_team }
 import ./main { play }
-import ./marks { ask_for_permit }
-import ./matching { Finding, Pair }
-import ./review { seen_newest }
-import ./shipment { is_flagged }
-import ./spellings { approve_apart }
+import ./marks
+import ./review
 import ./suggestions
-import ./usages { proposal }
+import ./usages
 
 with scenarios
-
-pub const anthotheca = "Khaya anthotheca"
-pub const ivorensis = "Khaya ivorensis"
-pub const senegalensis = "Khaya senegalensis"
-pub const impetiginosus = "Handroanthus impetiginosus"
-pub const serratifolius = "Handroanthus serratifolius"
-pub const tabebuia = "Tabebuia serratifolia"
-
-pub fn permit_team() -> Team {
-  made = Team { ann: joined("ann"), sam: specialist("sam") }
-  made.approve("Sapele", "Ghana", "Entandrophragma cylindricum")
-  made.approve("Mahogany", "Ghana", "{anthotheca}, {ivorensis}")
-  made.approve("Caïlcédrat", "Mali", senegalensis)
-  made.approve("Ipê", "Brazil", "{impetiginosus}, {serratifolius}")
-  made.approve("Tahuarí", "Peru", tabebuia)
-  made
-}
-
-pub const pseudostrobus = "Pinus pseudostrobus"
-pub const hybrid_poplar = "Populus × canadensis"
-pub const rosewood = "Dalbergia nigra"
-
-pub fn pine_team() -> Team {
-  made = Team { ann: joined("ann"), sam: specialist("sam") }
-  made.approve("Pino", "Mexico", pseudostrobus)
-  made.approve("Poplar", "France", hybrid_poplar)
-  made.approve("Mahogany", "Ghana", ivorensis)
-  for name in [hybrid_poplar, rosewood] {
-    made.sam.send(Server.marks.add(name, ask_for_permit, is_confirmed: true))
-  }
-
-  made
-}
-
-pub fn on_permit(lines: [(Str, Str)]) -> Mentions {
-  lines.map(((name, region)) => Mention { paper: :permit, name, region })
-}
-
-pub fn finding(client: TestClient, lines: [(Str, Str)]) -> Finding {
-  client.send(Server.checks.run(on_permit(lines))).finding
-}
-
-pub fn offering(species: [Str], unknown: [Int] = []) -> Finding {
-  Finding { offered: species.map(name => Text(name)), unknown, clashes: [], clashing_group: [] }
-}
-
-pub const two_clash = Finding { ..offering([]), clashes: [Pair { first: 0, second: 1 }] }
 
 test "a known species name is read in any region or with none, but not if it's cut or added to" {
   play(() => {

@@ -1,41 +1,12 @@
 import test_tabs { BrowserTab, css }
 import server/scenarios { TestClient, anonymous, becomes_true }
-import ./helpers/accounts { joined, specialist }
+import ./helpers/requests { seen_newest }
+import ./helpers/screens { offered, type_line, verdict }
+import ./helpers/teams { team }
 import ./main { play }
-import ./review { seen_newest }
-import ./usages { proposal }
+import ./review
 
 with scenarios
-
-pub data Team { ann: TestClient, sam: TestClient }
-
-pub fn Team.enter(self, name: Str, region: Str, species: Str, source: Str = "A permit") {
-  _ = @ann.send(Server.usages.add(proposal(name, region, species, source: source)))
-}
-
-pub fn Team.approve(self, name: Str, region: Str, species: Str, source: Str = "A permit") {
-  @enter(name, region, species, source: source)
-  @sam.send(Server.review.approve(seen_newest(@ann)))
-}
-
-// Ann is an auditor and Sam is a specialist. They've made a small dictionary.
-pub fn team() -> Team {
-  made = Team { ann: joined("ann"), sam: specialist("sam") }
-  made.approve("Mahogany", "Ghana", "Khaya ivorensis, Khaya anthotheca", source: "Export list")
-  made.approve("mahogany", "ghana", "Khaya senegalensis, Khaya ivorensis", source: "Mill register")
-  made.approve("Mahogany", "Peru", "Swietenia macrophylla")
-  made.approve("Acajou", "Côte d'Ivoire", "Khaya ivorensis, Khaya anthotheca, Khaya grandifoliola")
-  made.approve("Caïlcédrat", "Mali", "Khaya senegalensis, Khaya grandifoliola")
-  made
-}
-
-pub fn type_line(tab: BrowserTab, number: Int, name: Str, region: Str) {
-  tab.type("Name {number}", name)
-  tab.type("Region {number}", region)
-}
-
-pub fn verdict(tab: BrowserTab) -> Text { tab.texts(css(".verdict h2")).join("") }
-pub fn offered(tab: BrowserTab) -> List<Text> { tab.texts(css(".offered .latin")) }
 
 test "each name narrows the species, and the table and the sources show why" with test_tabs {
   play(() => {

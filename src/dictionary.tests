@@ -1,7 +1,7 @@
 import test_tabs { css }
 import server/scenarios { wait }
-import ./checks { team }
 import ./helpers/accounts { joined }
+import ./helpers/teams { team }
 import ./main { play }
 
 with scenarios

@@ -2,23 +2,19 @@
 import calls { Seen }
 import test_tabs { css }
 import server/scenarios
-import ./botany {
-  finding, impetiginosus, offering, permit_team, serratifolius, tabebuia, two_clash,
-}
-import ./checks { offered, type_line }
 import ./helpers/accounts { specialist }
+import ./helpers/requests { enter_synonym, finding, offering, queued_usages, two_clash }
+import ./helpers/samples { impetiginosus, listed, serratifolius, tabebuia, tecoma, threatened }
+import ./helpers/screens { offered, type_line }
+import ./helpers/teams { permit_team, rename }
 import ./main { play }
-import ./mark { Caution }
 import ./marks
-import ./review { queued_usages }
-import ./synonyms { enter_synonym, rename, tecoma }
+import ./review
 import ./usages
 
 with scenarios
 
 const ipe_and_tahuari: [(Str, Str)] = [("Ipê", "Brazil"), ("Tahuarí", "Peru")]
-pub const listed = Caution { concern: :cites, advice: "Ask for the permit." }
-pub const threatened = Caution { concern: :threatened, advice: "Check the origin." }
 
 test "a synonym joins two names only while it's approved, and usages keep their words" {
   play(() => {

@@ -4,19 +4,17 @@ import json
 import test_tabs { BrowserTab, css }
 import extra/data_table { Query }
 import server/scenarios { TestClient, kill, move_clock, start, wait }
-import ./checks { offered, type_line }
 import ./helpers/accounts { old_account }
 import ./helpers/old_stores { old_ban_store, old_mark_store }
+import ./helpers/requests { edit_mark, history }
+import ./helpers/samples { blackwood, easily_mistaken, kosso }
+import ./helpers/screens { is_flagged, offered, type_line }
+import ./helpers/teams { kosso_team }
 import ./main { play }
 import ./marks
-import ./shipment { blackwood, easily_mistaken, edit_mark, is_flagged, kosso, kosso_team }
 import ./species
 
 with scenarios
-
-pub fn history(reader: TestClient, name: Str) -> List<(Text, MarkChange)> {
-  reader.send(Server.species.page(name)).history.map(entry => (entry.by.name, entry.change))
-}
 
 test "each adding and edit is an entry, newest first, and a save that changes nothing isn't" {
   play(() => {

@@ -1,16 +1,16 @@
 import test_tabs { BrowserTab, css }
 import extra/data_table { Query }
 import server/scenarios { TestClient, wait }
-import ./botany { ivorensis, pine_team }
-import ./checks { offered, team, type_line }
 import ./helpers/accounts { invited, specialist }
+import ./helpers/requests { history }
+import ./helpers/samples { ask_for_permit, ivorensis }
+import ./helpers/screens { offered, type_line }
+import ./helpers/teams { pine_team, team }
 import ./main { play }
-import ./mark { history }
 import ./species
 
 with scenarios
 
-pub const ask_for_permit = Caution { concern: :cites, advice: "Ask for the export permit." }
 const take_a_sample = Caution { concern: :lookalike, advice: "Take a sample." }
 
 test "a specialist marks a species, edits the mark and removes it" with test_tabs {

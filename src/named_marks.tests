@@ -2,15 +2,16 @@
 import calls { Edit }
 import test_tabs { BrowserTab, css }
 import server/scenarios
-import ./botany { hybrid_poplar, on_permit, pine_team, rosewood }
-import ./checks { Team, offered, type_line, verdict }
 import ./helpers/accounts { joined, specialist }
+import ./helpers/requests { on_permit }
+import ./helpers/samples { ask_for_permit, hybrid_poplar, rosewood }
+import ./helpers/screens { is_flagged, offered, type_line, verdict }
+import ./helpers/teams { Team, pine_team, rename }
 import ./main { play }
 import ./mark { Caution }
-import ./marks { ask_for_permit }
-import ./shipment { Details, is_flagged }
+import ./marks
+import ./shipment { Details }
 import ./shipments
-import ./synonyms { rename }
 
 with scenarios
 

@@ -1,29 +1,15 @@
 import tasks
 import test_tabs { css }
 import server/scenarios { TestClient, becomes_true, wait }
-import ./checks { team }
 import ./helpers/accounts { invited, joined, signed_in, specialist }
+import ./helpers/requests { enter_teak, newest, proposal, seen_newest }
+import ./helpers/samples { many_species }
+import ./helpers/teams { team }
 import ./main { play }
 import ./people
-import ./usages { enter_teak, many_species, proposal }
+import ./usages
 
 with scenarios
-
-pub fn newest(author: TestClient) -> ShownUsage { copy author.send(Server.usages.mine())[0] }
-
-// The author's newest usage, as a page would send it back.
-pub fn seen_newest(author: TestClient) -> Seen<Wording> {
-  shown = newest(author)
-  Seen.of(Wording { id: shown.id, entry: shown.entry })
-}
-
-// The queue, when it has no synonyms.
-pub fn queued_usages(expert: TestClient) -> List<(ShownUsage, Effect)> {
-  expert.send(Server.review.queue()).map(queued => {
-    :usage(usage, effect) = queued.item else panic("a synonym is waiting")
-    (usage, effect)
-  })
-}
 
 test "a specialist works through the queue, oldest first, and the author sees what she decided"
     with test_tabs {

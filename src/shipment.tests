@@ -2,60 +2,23 @@
 import calls { Edit, Seen }
 import test_tabs { BrowserTab, css }
 import server/scenarios { TestClient, kill, start }
-import ../share/papers { Mention }
-import ./botany { impetiginosus, on_permit, permit_team, serratifolius, tabebuia }
-import ./checks { Team, offered }
-import ./helpers/accounts { joined, old_account, specialist }
+import ./helpers/accounts { old_account, specialist }
 import ./helpers/old_stores { old_ban_store, old_mark_store, old_permit_store }
-import ./lineage { listed, threatened }
+import ./helpers/requests { edit_mark, history, on_permit }
+import ./helpers/samples {
+  blackwood, easily_mistaken, impetiginosus, kosso, listed, serratifolius, tabebuia, tecoma,
+  threatened,
+}
+import ./helpers/screens { is_flagged, offered }
+import ./helpers/teams { Team, kosso_papers, kosso_team, permit_team, rename }
 import ./main { play }
-import ./mark { Caution, Concern, history }
+import ./mark { Caution, Concern }
 import ./marks
 import ./review
 import ./shipments
 import ./species
-import ./synonyms { rename, tecoma }
 
 with scenarios, test_tabs
-
-pub const kosso = "Pterocarpus erinaceus"
-pub const blackwood = "Dalbergia melanoxylon"
-pub const easily_mistaken = Caution { concern: :lookalike, advice: "Check the end grain" }
-
-pub const kosso_papers: Mentions = [
-  Mention { paper: :invoice, name: "Kosso", region: "Ghana" },
-  Mention { paper: :permit, name: "Rosewood", region: "Ghana" },
-]
-
-// Ann is an auditor, and Sam and Tia are specialists.
-pub data KossoTeam { ann: TestClient, sam: TestClient, tia: TestClient }
-
-// Sam has marked kosso as easily mistaken, and Ann has then saved GH-1, which offers it alone.
-pub fn kosso_team() -> KossoTeam {
-  (ann, sam, tia) = (joined("ann"), specialist("sam"), specialist("tia"))
-  people = Team { ann, sam }
-  people.approve("Kosso", "Ghana", kosso)
-  people.approve("Rosewood", "Ghana", "{blackwood}, {kosso}")
-  sam.send(Server.marks.add(kosso, easily_mistaken))
-  _ = ann.send(Server.shipments.add(kosso_papers, Details { reference: "GH-1", note: "" }))
-  KossoTeam { ann, sam, tia }
-}
-
-// What isn't given stays as it is.
-pub fn edit_mark(expert: TestClient, name: Str, concern: Concern? = none, advice: Str? = none) {
-  was = expert.send(Server.species.page(name)).mark?.caution else panic("it isn't marked")
-  now = Caution { concern: concern else was.concern, advice: advice else was.advice }
-  _ = expert.send(Server.marks.reword(name, Edit.of(was, now)))
-}
-
-// Leaves the tab on the shipment's page, which has to agree with the list.
-pub fn is_flagged(tab: BrowserTab, reference: Str = "GH-1") -> Bool {
-  tab.visit("/shipments")
-  row = tab.texts(css("tbody tr")).first_where(it => it.contains(reference)) else panic("no row")
-  tab.click(reference)
-  expect tab.is_visible(css(".changed")) == row.contains("Changed")
-  row.contains("Changed")
-}
 
 // The newest comes first.
 fn recorded_checks(tab: BrowserTab) -> List<Text> {

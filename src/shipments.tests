@@ -1,12 +1,13 @@
 import test_tabs { BrowserTab, css }
 import server/scenarios { TestClient, kill, start, wait }
-import ./checks { offered, team, type_line }
 import ./helpers/accounts { invited, joined, signed_in }
+import ./helpers/samples { ask_for_permit, many_species }
+import ./helpers/screens { offered, type_line }
+import ./helpers/teams { team }
 import ./main { play }
 import ./mark { Caution }
-import ./marks { ask_for_permit }
+import ./marks
 import ./people
-import ./usages { many_species }
 
 with scenarios
 

@@ -4,24 +4,26 @@ import tasks
 import test_tabs { BrowserTab, css }
 import extra/data_table { Query }
 import server/scenarios { TestClient, becomes_true, kill, start, wait }
-import ./botany {
-  anthotheca, finding, impetiginosus, ivorensis, offering, serratifolius, tabebuia, on_permit,
-  two_clash,
-}
-import ./checks { Team, offered, type_line }
 import ./dictionary
 import ./helpers/accounts { joined, old_account, signed_in, specialist }
 import ./helpers/old_stores { old_retired_store }
-import ./lineage { listed }
+import ./helpers/requests {
+  enter_synonym, enter_teak, finding, newest, offering, on_permit, proposal, seen_newest, two_clash,
+}
+import ./helpers/samples {
+  anthotheca, impetiginosus, ivorensis, listed, serratifolius, tabebuia, tecoma,
+}
+import ./helpers/screens { is_flagged, offered, type_line }
+import ./helpers/teams { Team, rename }
 import ./main { play }
 import ./marks
-import ./review { newest, seen_newest }
-import ./shipment { Details, is_flagged }
+import ./review
+import ./shipment { Details }
 import ./shipments
 import ./species
 import ./suggestions
-import ./synonyms { enter_synonym, rename, tecoma }
-import ./usages { enter_teak, proposal }
+import ./synonyms
+import ./usages
 
 with scenarios
 

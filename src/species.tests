@@ -1,13 +1,14 @@
 import test_tabs { css }
 import server/scenarios
-import ./botany { impetiginosus, permit_team, serratifolius, tabebuia }
-import ./checks { team }
-import ./lineage { listed, threatened }
+import ./helpers/requests { enter_synonym }
+import ./helpers/samples {
+  ask_for_permit, impetiginosus, listed, serratifolius, tabebuia, tecoma, threatened,
+}
+import ./helpers/teams { permit_team, rename, team }
 import ./main { play }
-import ./marks { ask_for_permit }
+import ./marks
 import ./review
 import ./suggestions
-import ./synonyms { enter_synonym, rename, tecoma }
 
 with scenarios
 

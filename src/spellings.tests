@@ -2,26 +2,20 @@
 import calls { Edit }
 import test_tabs { css }
 import server/scenarios
-import ./botany { finding, hybrid_poplar, offering, on_permit, pine_team, pseudostrobus, two_clash }
-import ./checks { Team }
+import ./checks
 import ./helpers/accounts { joined, old_account, specialist }
 import ./helpers/old_stores { old_poplar_store }
+import ./helpers/requests {
+  enter_synonym, finding, newest, offering, on_permit, proposal, seen_newest, two_clash,
+}
+import ./helpers/samples { ask_for_permit, hybrid_poplar, pseudostrobus }
+import ./helpers/teams { Team, pine_team, rename }
 import ./main { play }
-import ./marks { ask_for_permit }
-import ./review { newest, seen_newest }
-import ./synonyms { enter_synonym, rename }
-import ./usages { proposal }
+import ./marks
+import ./review
+import ./usages
 
 with scenarios
-
-// Makes each of these spellings known, as a species of its own.
-pub fn approve_apart(people: Team, name: Str, region: Str, species: [Str]) {
-  joins = species[1..].map(other => rename(people, other, species[0]))
-  people.approve(name, region, species.join(","))
-  for seen in joins {
-    people.sam.send(Server.review.retire_synonym(seen, "They differ"))
-  }
-}
 
 const plain_poplar = "Populus canadensis"
 const hyphened_pine = "Pinus pseudo-strobus"

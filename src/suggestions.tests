@@ -1,10 +1,10 @@
 import test_tabs { css, role }
 import server/scenarios
-import ./checks { offered, team, type_line }
+import ./helpers/samples { ask_for_permit }
+import ./helpers/screens { offered, type_line }
+import ./helpers/teams { approve_apart, rename, team }
 import ./main { play }
-import ./marks { ask_for_permit }
-import ./spellings { approve_apart }
-import ./synonyms { rename }
+import ./marks
 
 with scenarios
 

@@ -1,43 +1,14 @@
 import tasks
 import test_tabs { css }
 import server/scenarios { TestClient, anonymous, kill, start, wait }
-import ./botany { impetiginosus, ivorensis, permit_team, serratifolius, tabebuia }
-import ./checks { Team }
 import ./helpers/accounts { joined, specialist }
+import ./helpers/requests { enter_synonym, enter_teak, renaming }
+import ./helpers/samples { impetiginosus, ivorensis, serratifolius, tabebuia, tecoma }
+import ./helpers/teams { permit_team, rename }
 import ./main { play }
 import ./review
-import ./usages { enter_teak }
 
 with scenarios
-
-pub fn renaming(old_name: Str, new_name: Str, source: Str = "A flora") -> SynonymProposal {
-  SynonymProposal { old_name, new_name, source }
-}
-
-// Returns it as a page would send it back.
-pub fn enter_synonym(
-  author: TestClient,
-  old_name: Str,
-  new_name: Str,
-  source: Str = "A flora",
-) -> Seen<SynonymWording> {
-  id = author.send(Server.synonyms.add(renaming(old_name, new_name, source: source)))
-  Seen.of(SynonymWording { id, entry: Renaming { old_name, new_name, source } })
-}
-
-// Ann enters it, and Sam approves it.
-pub fn rename(
-  people: Team,
-  old_name: Str,
-  new_name: Str,
-  source: Str = "A flora",
-) -> Seen<SynonymWording> {
-  seen = enter_synonym(people.ann, old_name, new_name, source: source)
-  people.sam.send(Server.review.approve_synonym(seen))
-  seen
-}
-
-pub const tecoma = "Tecoma serratifolia"
 
 test "a synonym is entered, listed among its author's usages, corrected and withdrawn"
     with test_tabs {

@@ -2,14 +2,16 @@
 import test_tabs { BrowserTab }
 import server/scenarios { wait }
 import ../share/papers { Mention }
-import ./checks { Team, offered, team, type_line }
+import ./helpers/requests { enter_teak, renaming, seen_newest }
+import ./helpers/samples { ask_for_permit }
+import ./helpers/screens { offered, type_line }
+import ./helpers/teams { Team, team }
 import ./main { play }
-import ./marks { ask_for_permit }
-import ./review { seen_newest }
+import ./marks
+import ./review
 import ./shipment { Details }
 import ./shipments
-import ./synonyms { renaming }
-import ./usages { enter_teak }
+import ./synonyms
 
 with scenarios
 

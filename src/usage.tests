@@ -4,13 +4,15 @@ import extra/data_table { Query }
 import server/scenarios { TestClient }
 import ../share/papers { Mention }
 import ../share/spelling { Written }
-import ./checks { Report, Team, offered, type_line, verdict }
+import ./checks { Report }
 import ./dictionary
 import ./helpers/accounts { joined, old_account, specialist }
 import ./helpers/old_stores { old_store }
+import ./helpers/requests { queued_usages }
+import ./helpers/screens { offered, type_line, verdict }
+import ./helpers/teams { Team }
 import ./main { play }
 import ./matching { Finding, Pair }
-import ./review
 import ./species
 import ./suggestions
 
@@ -155,7 +157,7 @@ test "every query takes a name or a region for its bare letters" (name: Written,
     expect ann.send(Server.suggestions.regions(region.letters())) == [region.text().trim()]
 
     people.enter(name.letters(), region.letters(), "Pinus mugo")
-    effect = review.queued_usages(people.sam)[0].1
+    effect = queued_usages(people.sam)[0].1
     expect not effect.is_first_in_region and not effect.is_new_region
 
     people.approve(name.letters(), region.letters(), "Pinus mugo")

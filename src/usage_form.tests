@@ -1,13 +1,14 @@
 // A usage is sent with exactly the species that its author typed or chose.
 import test_tabs { BrowserTab, css, role }
 import server/scenarios { becomes_true, wait }
-import ./botany { finding, pine_team, pseudostrobus, two_clash }
-import ./checks { Team }
 import ./helpers/accounts { joined, specialist }
+import ./helpers/requests { enter_teak, finding, newest, proposal, seen_newest, two_clash }
+import ./helpers/samples { pseudostrobus }
+import ./helpers/teams { Team, pine_team }
 import ./main { play }
-import ./review { newest, seen_newest }
+import ./review
 import ./usage { Entry }
-import ./usages { enter_teak, proposal }
+import ./usages
 
 with scenarios
 

@@ -1,19 +1,12 @@
 import test_tabs { BrowserTab, css }
 import server/scenarios { TestClient, anonymous, becomes_true, kill, start, wait }
 import ./helpers/accounts { joined, specialist }
+import ./helpers/requests { enter_teak, newest, proposal, queued_usages, seen_newest }
+import ./helpers/samples { many_species }
 import ./main { play }
-import ./review { newest, queued_usages, seen_newest }
+import ./review
 
 with scenarios
-
-// The species are separated by commas.
-pub fn proposal(name: Str, region: Str, species: Str, source: Str = "A permit") -> Proposal {
-  Proposal { name, region, species: species.split(',').list().map(part => Text(part)), source }
-}
-
-pub fn enter_teak(author: TestClient) -> Text {
-  author.send(Server.usages.add(proposal("Teak", "Myanmar", "Tectona grandis")))
-}
 
 fn fill_in(tab: BrowserTab, species: [Str]) {
   tab.type("Trade name", "Acajou")
@@ -96,11 +89,6 @@ test "a usage with no species, or a whole genus, is refused and stays in the for
     expect tab.has_text(css("form"), "“Khaya spp.” isn't one species.")
     expect tab.value("Source") == "Permit 114"
   })
-}
-
-// They're in alphabetical order.
-pub fn many_species(count: Int) -> List<Text> {
-  List.filled_by(count, i => "Shorea z{Char(u8(97 + i / 26))}{Char(u8(97 + i % 26))}")
 }
 
 test "a usage with 301 species is refused" {
