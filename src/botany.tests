@@ -2,10 +2,9 @@
 import calls { Seen }
 import test_tabs { css, role }
 import server/scenarios { TestClient }
-import ./checks
 import ./helpers/accounts { old_account }
 import ./helpers/old_stores { old_permit_store }
-import ./helpers/requests { finding, offering, on_permit, proposal, seen_newest, two_clash }
+import ./helpers/requests { finding, offering, proposal, report, seen_newest, two_clash }
 import ./helpers/samples { anthotheca, ask_for_permit, ivorensis, senegalensis, tabebuia }
 import ./helpers/screens { is_flagged, offered, type_line, verdict }
 import ./helpers/teams { approve_apart, permit_team }
@@ -47,15 +46,15 @@ test "a genus with spp. or sp. covers its known species" {
 test "a mark makes a species known while it stands, and a waiting usage doesn't" {
   play(() => {
     (people, nigra) = (permit_team(), "Dalbergia nigra")
-    lines = on_permit([(each(nigra, "Dalbergia spp."), "Brazil")])
+    lines: [(Str, Str)] = [(each(nigra, "Dalbergia spp."), "Brazil")]
     people.enter("Rosewood", "Brazil", nigra)
-    expect people.ann.send(Server.checks.run(lines)).finding == offering([], unknown: [0])
+    expect finding(people.ann, lines) == offering([], unknown: [0])
     people.sam.send(Server.marks.add(nigra, ask_for_permit, is_confirmed: true))
-    report = people.ann.send(Server.checks.run(lines))
-    expect report.finding == offering([nigra])
-    expect report.marks.map(mark => mark.caution) == [ask_for_permit]
+    checked = report(people.ann, lines)
+    expect checked.finding == offering([nigra])
+    expect checked.marks.map(mark => mark.caution) == [ask_for_permit]
     people.sam.send(Server.marks.remove(nigra, Seen.of(ask_for_permit), "Entered by mistake"))
-    expect people.ann.send(Server.checks.run(lines)).finding == offering([], unknown: [0])
+    expect finding(people.ann, lines) == offering([], unknown: [0])
   })
 }
 

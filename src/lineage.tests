@@ -4,7 +4,9 @@ import test_tabs { css }
 import server/scenarios
 import ./helpers/accounts { specialist }
 import ./helpers/requests { enter_synonym, finding, offering, queued_usages, two_clash }
-import ./helpers/samples { impetiginosus, listed, serratifolius, tabebuia, tecoma, threatened }
+import ./helpers/samples {
+  ask_for_permit, impetiginosus, serratifolius, tabebuia, tecoma, threatened,
+}
 import ./helpers/screens { offered, type_line }
 import ./helpers/teams { permit_team, rename }
 import ./main { play }
@@ -60,7 +62,7 @@ test "an offered species is shown once, with its old names and the marks on all 
     people.approve("Ipê", "Brazil", tabebuia)
     _ = rename(people, tabebuia, serratifolius, source: "Grose 2007")
     _ = rename(people, tecoma, tabebuia, source: "Nicholson 1887")
-    people.sam.send(Server.marks.add(tecoma, listed))
+    people.sam.send(Server.marks.add(tecoma, ask_for_permit))
     people.sam.send(Server.marks.add(serratifolius, threatened))
     tab = people.ann.open_tab("/")
     type_line(tab, 1, "Ipê", "Brazil")
@@ -82,14 +84,14 @@ test "a species that's marked only under an old name isn't an all-clear, or drop
     with test_tabs {
   play(() => {
     people = permit_team()
-    people.sam.send(Server.marks.add(tabebuia, listed))
+    people.sam.send(Server.marks.add(tabebuia, ask_for_permit))
     _ = rename(people, tabebuia, serratifolius)
     tab = people.ann.open_tab("/")
     type_line(tab, 1, serratifolius, "")
     expect tab.count(css(".verdict-warning")) == 1
-    expect tab.texts(css(".extra-checks .mark > p")) == [listed.advice]
+    expect tab.texts(css(".extra-checks .mark > p")) == [ask_for_permit.advice]
     type_line(tab, 2, "Sapele", "Ghana")
-    expect tab.texts(css(".other-marks .mark > p")) == [listed.advice]
+    expect tab.texts(css(".other-marks .mark > p")) == [ask_for_permit.advice]
   })
 }
 

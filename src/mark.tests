@@ -4,10 +4,10 @@ import json
 import test_tabs { BrowserTab, css }
 import extra/data_table { Query }
 import server/scenarios { TestClient, kill, move_clock, start, wait }
-import ./helpers/accounts { old_account }
+import ./helpers/accounts { old_account, specialist }
 import ./helpers/old_stores { old_ban_store, old_mark_store }
 import ./helpers/requests { edit_mark, history }
-import ./helpers/samples { blackwood, easily_mistaken, kosso }
+import ./helpers/samples { ask_for_permit, blackwood, easily_mistaken, kosso }
 import ./helpers/screens { is_flagged, offered, type_line }
 import ./helpers/teams { kosso_team }
 import ./main { play }
@@ -18,10 +18,10 @@ with scenarios
 
 test "each adding and edit is an entry, newest first, and a save that changes nothing isn't" {
   play(() => {
-    people = kosso_team()
-    edit_mark(people.tia, kosso, concern: :threatened)
+    (people, tia) = (kosso_team(), specialist("tia"))
+    edit_mark(tia, kosso, concern: :threatened)
     edit_mark(people.sam, kosso)
-    edit_mark(people.tia, kosso, concern: :lookalike)
+    edit_mark(tia, kosso, concern: :lookalike)
     edit_mark(people.sam, kosso, advice: "Take a sample")
     expect history(people.ann, kosso) == [
       ("sam", :saved(Caution { ..easily_mistaken, advice: "Take a sample" })),
@@ -48,12 +48,12 @@ fn try_to_remove(client: TestClient, reason: Str) -> Int {
 
 test "only a specialist with a reason of up to 500 characters removes a mark, and just once" {
   play(() => {
-    (people, longest) = (kosso_team(), "é".repeat(500))
-    for reason in ["", "  ", "é".repeat(501)] { expect try_to_remove(people.tia, reason) == 400 }
+    (people, tia, longest) = (kosso_team(), specialist("tia"), "é".repeat(500))
+    for reason in ["", "  ", "é".repeat(501)] { expect try_to_remove(tia, reason) == 400 }
     expect try_to_remove(people.ann, "Told apart by the new key") == 403
     expect history(people.ann, kosso) == [("sam", :saved(easily_mistaken))]
 
-    expect try_to_remove(people.tia, longest) == 200 and try_to_remove(people.sam, "Again") == 200
+    expect try_to_remove(tia, longest) == 200 and try_to_remove(people.sam, "Again") == 200
     expect history(people.ann, kosso)
       == [("tia", :removed(:lookalike, longest)), ("sam", :saved(easily_mistaken))]
   })
@@ -61,26 +61,25 @@ test "only a specialist with a reason of up to 500 characters removes a mark, an
 
 test "a history outlasts its mark and a restart, though no usage names the species" {
   play(() => {
-    (people, name) = (kosso_team(), "Dalbergia nigra")
-    listed = Caution { concern: :cites, advice: "Ask for the permit" }
-    people.sam.send(Server.marks.add(name, listed, is_confirmed: true))
-    people.tia.send(Server.marks.remove(name, Seen.of(listed), "Entered by mistake"))
+    (people, tia, name) = (kosso_team(), specialist("tia"), "Dalbergia nigra")
+    people.sam.send(Server.marks.add(name, ask_for_permit, is_confirmed: true))
+    tia.send(Server.marks.remove(name, Seen.of(ask_for_permit), "Entered by mistake"))
     kill()
     start([])
     expect people.ann.send(Server.species.list(Query {})).rows.map(row => row.name)
       == [blackwood, kosso]
     expect people.ann.send(Server.species.page(name)).mark is none
     expect history(people.ann, "dalbergia NIGRA")
-      == [("tia", :removed(:cites, "Entered by mistake")), ("sam", :saved(listed))]
+      == [("tia", :removed(:cites, "Entered by mistake")), ("sam", :saved(ask_for_permit))]
   })
 }
 
 test "a species whose name begins with another's has a history of its own" {
   play(() => {
-    (people, shorter) = (kosso_team(), "Pterocarpus erina")
-    edit_mark(people.tia, kosso, concern: :threatened)
-    people.tia.send(Server.marks.add(shorter, easily_mistaken, is_confirmed: true))
-    edit_mark(people.tia, shorter, concern: :cites)
+    (people, tia, shorter) = (kosso_team(), specialist("tia"), "Pterocarpus erina")
+    edit_mark(tia, kosso, concern: :threatened)
+    tia.send(Server.marks.add(shorter, easily_mistaken, is_confirmed: true))
+    edit_mark(tia, shorter, concern: :cites)
     expect history(people.ann, shorter).size == 2 and history(people.ann, kosso).size == 2
   })
 }
@@ -100,9 +99,9 @@ fn remove_by_form(tab: BrowserTab, reason: Str) {
 test "an auditor whose shipment is flagged can read who lifted its mark, and why" with test_tabs {
   set_time_limit(2m)
   play(() => {
-    people = kosso_team()
+    (people, tia) = (kosso_team(), specialist("tia"))
     move_clock(1h)
-    office = people.tia.open_tab("/species/Pterocarpus%20erinaceus")
+    office = tia.open_tab("/species/Pterocarpus%20erinaceus")
     remove_by_form(office, "x".repeat(501))
     expect office.is_visible("Give a reason, in up to 500 characters.")
     office.type("Reason", "Told apart by the new key")
@@ -131,9 +130,9 @@ test "an auditor whose shipment is flagged can read who lifted its mark, and why
 
 test "a concern that's changed and changed back leaves two edits" with test_tabs {
   play(() => {
-    people = kosso_team()
-    edit_mark(people.tia, kosso, concern: :threatened)
-    edit_mark(people.tia, kosso, concern: :lookalike)
+    (people, tia) = (kosso_team(), specialist("tia"))
+    edit_mark(tia, kosso, concern: :threatened)
+    edit_mark(tia, kosso, concern: :lookalike)
     tab = people.ann.open_tab("/species/Pterocarpus%20erinaceus")
     expect tab.texts(css(".history h3")) == [
       "Edited by tia: Easily mistaken",
@@ -148,8 +147,8 @@ test "a concern that's changed and changed back leaves two edits" with test_tabs
 
 test "a removal's reason isn't offered again for the next one" with test_tabs {
   play(() => {
-    people = kosso_team()
-    tab = people.tia.open_tab("/species/Pterocarpus%20erinaceus")
+    (people, tia) = (kosso_team(), specialist("tia"))
+    tab = tia.open_tab("/species/Pterocarpus%20erinaceus")
     remove_by_form(tab, "Entered by mistake")
     people.sam.send(Server.marks.add(kosso, easily_mistaken))
     wait(20s)
@@ -161,8 +160,8 @@ test "a removal's reason isn't offered again for the next one" with test_tabs {
 
 test "a mark that becomes a ban while she types her reason isn't removed unread" with test_tabs {
   play(() => {
-    people = kosso_team()
-    tab = people.tia.open_tab("/species/Pterocarpus%20erinaceus")
+    (people, tia) = (kosso_team(), specialist("tia"))
+    tab = tia.open_tab("/species/Pterocarpus%20erinaceus")
     tab.click("Remove the mark")
     tab.type("Reason", "Told apart by the new key")
     edit_mark(people.sam, kosso, concern: :restricted)

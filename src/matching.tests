@@ -1,4 +1,5 @@
 import ../share/spelling { Written }
+import ./helpers/requests { offering }
 import ./lineage { Lineage }
 import ./usage { Entry, Objection, Stamp, Status }
 
@@ -29,38 +30,37 @@ fn in_ghana(usages: [Usage], names: [Str]) -> Finding {
   find(usages, no_botany, names.map(name => Term(name, "Ghana")))
 }
 
-const nothing = Finding { offered: [], unknown: [], clashes: [], clashing_group: [] }
-
 test "a name covers all its usages' species, and only those that every name covers are offered" {
   usages = [used("X", "ba"), used("x", "cb"), used("Y", "bcd")]
   expect in_ghana(usages, ["X"]).offered == ["a", "b", "c"]
-  expect in_ghana(usages, ["X", "Y", "X"]) == Finding { ..nothing, offered: ["b", "c"] }
+  expect in_ghana(usages, ["X", "Y", "X"]) == offering(["b", "c"])
 }
 
 test "a name that's only known in another region is unknown, and rules nothing out" {
   usages = [used("X", "ab"), used("X", "c", region: "Peru"), used("Y", "a", region: "Peru")]
-  expect in_ghana(usages, ["Y", "X"]) == Finding { ..nothing, offered: ["a", "b"], unknown: [0] }
+  expect in_ghana(usages, ["Y", "X"]) == offering(["a", "b"], unknown: [0])
 }
 
 test "nothing is offered if no name is recognized" {
-  expect in_ghana([used("X", "a")], ["Y", "Z"]) == Finding { ..nothing, unknown: [0, 1] }
-  expect in_ghana([used("X", "a")], []) == nothing
+  expect in_ghana([used("X", "a")], ["Y", "Z"]) == offering([], unknown: [0, 1])
+  expect in_ghana([used("X", "a")], []) == offering([])
 }
 
 test "only the two names that share nothing are said to clash" {
   usages = [used("X", "a"), used("Y", "ab"), used("Z", "b")]
   expect in_ghana(usages, ["X", "Y", "Q", "Z"])
-    == Finding { ..nothing, unknown: [2], clashes: [Pair { first: 0, second: 3 }] }
+    == Finding { ..offering([], unknown: [2]), clashes: [Pair { first: 0, second: 3 }] }
 }
 
 test "three names can clash when no two do, and a fourth isn't blamed" {
   usages = [used("W", "abc"), used("X", "ab"), used("Y", "bc"), used("Z", "ac")]
-  expect in_ghana(usages, ["X", "W", "Y", "Z"]) == Finding { ..nothing, clashing_group: [0, 2, 3] }
+  expect in_ghana(usages, ["X", "W", "Y", "Z"])
+    == Finding { ..offering([]), clashing_group: [0, 2, 3] }
 }
 
 test "grades 1 and 2 of a timber stay apart when they're in Ethiopic digits" {
   usages = [used("ዋንዛ ፩", "a"), used("ዋንዛ ፪", "b")]
-  expect in_ghana(usages, ["ዋንዛ ፩", "ዋንዛ"]) == Finding { ..nothing, offered: ["a"], unknown: [1] }
+  expect in_ghana(usages, ["ዋንዛ ፩", "ዋንዛ"]) == offering(["a"], unknown: [1])
 }
 
 type Few = Int where 0 <= it <= 3

@@ -2,7 +2,7 @@
 import calls { Edit }
 import test_tabs { BrowserTab, css }
 import server/scenarios
-import ./helpers/accounts { joined, specialist }
+import ./helpers/accounts { joined }
 import ./helpers/requests { on_permit }
 import ./helpers/samples { ask_for_permit, hybrid_poplar, rosewood }
 import ./helpers/screens { is_flagged, offered, type_line, verdict }
@@ -101,7 +101,7 @@ test "whichever of its names is given or marked, and whatever usages say, its ma
     with test_tabs {
   set_time_limit(2m)
   play(() => {
-    people = Team { ann: joined("ann"), sam: specialist("sam") }
+    people = Team()
     (old_name, new_name) = ("Populus euramericana", hybrid_poplar)
     _ = rename(people, old_name, new_name)
     marked: List<Text> = each([old_name], [new_name], [old_name, new_name])

@@ -6,7 +6,7 @@ import ./helpers/accounts { old_account, specialist }
 import ./helpers/old_stores { old_ban_store, old_mark_store, old_permit_store }
 import ./helpers/requests { edit_mark, history, on_permit }
 import ./helpers/samples {
-  blackwood, easily_mistaken, impetiginosus, kosso, listed, serratifolius, tabebuia, tecoma,
+  ask_for_permit, blackwood, easily_mistaken, impetiginosus, kosso, serratifolius, tabebuia, tecoma,
   threatened,
 }
 import ./helpers/screens { is_flagged, offered }
@@ -27,10 +27,10 @@ fn recorded_checks(tab: BrowserTab) -> List<Text> {
 
 test "a new export ban flags a shipment, and each recorded result says which concern was seen" {
   play(() => {
-    people = kosso_team()
+    (people, tia) = (kosso_team(), specialist("tia"))
     tab = people.ann.open_tab("/")
     expect not is_flagged(tab)
-    edit_mark(people.tia, kosso, concern: :restricted)
+    edit_mark(tia, kosso, concern: :restricted)
     expect is_flagged(tab)
     expect recorded_checks(tab) == ["Extra checks: {kosso} (Easily mistaken)"]
 
@@ -46,35 +46,35 @@ test "a new export ban flags a shipment, and each recorded result says which con
 
 test "a mark that's removed and added again with another concern flags a shipment" {
   play(() => {
-    people = kosso_team()
-    people.tia.send(Server.marks.remove(kosso, Seen.of(easily_mistaken), "Outdated"))
-    people.tia.send(Server.marks.add(kosso, Caution { ..easily_mistaken, concern: :restricted }))
+    (people, tia) = (kosso_team(), specialist("tia"))
+    tia.send(Server.marks.remove(kosso, Seen.of(easily_mistaken), "Outdated"))
+    tia.send(Server.marks.add(kosso, Caution { ..easily_mistaken, concern: :restricted }))
     expect is_flagged(people.ann.open_tab("/"))
   })
 }
 
 test "any other concern flags a shipment, and changing it back clears the flag" {
   play(() => {
-    people = kosso_team()
+    (people, tia) = (kosso_team(), specialist("tia"))
     tab = people.ann.open_tab("/")
     for concern in Concern.all.filter(it => it is not :lookalike) {
-      edit_mark(people.tia, kosso, concern: concern)
+      edit_mark(tia, kosso, concern: concern)
       expect is_flagged(tab)
     }
 
-    edit_mark(people.tia, kosso, concern: :lookalike)
+    edit_mark(tia, kosso, concern: :lookalike)
     expect not is_flagged(tab)
   })
 }
 
 test "each species keeps its own concern, so two that swap theirs flag a shipment" {
   play(() => {
-    people = kosso_team()
+    (people, tia) = (kosso_team(), specialist("tia"))
     people.sam.send(Server.marks.add(blackwood, Caution { ..easily_mistaken, concern: :cites }))
     details = Details { reference: "GH-2", note: "" }
     _ = people.ann.send(Server.shipments.add([kosso_papers[1]], details))
-    edit_mark(people.tia, kosso, concern: :cites)
-    edit_mark(people.tia, blackwood, concern: :lookalike)
+    edit_mark(tia, kosso, concern: :cites)
+    edit_mark(tia, blackwood, concern: :lookalike)
     tab = people.ann.open_tab("/")
     expect is_flagged(tab, "GH-2")
     expect recorded_checks(tab)
@@ -84,8 +84,8 @@ test "each species keeps its own concern, so two that swap theirs flag a shipmen
 
 test "new advice flags nothing, and nor does a mark on a species that isn't offered" {
   play(() => {
-    people = kosso_team()
-    (tab, tia) = (people.ann.open_tab("/"), people.tia)
+    (people, tia) = (kosso_team(), specialist("tia"))
+    tab = people.ann.open_tab("/")
     edit_mark(tia, kosso, advice: "Take a sample")
     expect not is_flagged(tab)
     edit_mark(tia, kosso)
@@ -100,11 +100,11 @@ test "new advice flags nothing, and nor does a mark on a species that isn't offe
 
 test "a result isn't recorded if a concern has changed since she saw it" {
   play(() => {
-    people = kosso_team()
+    (people, tia) = (kosso_team(), specialist("tia"))
     (ann, id) = (people.ann, copy people.ann.send(Server.shipments.list())[0].id)
-    edit_mark(people.tia, kosso, concern: :threatened)
+    edit_mark(tia, kosso, concern: :threatened)
     seen = Seen.of(ann.send(Server.shipments.page(id)).today)
-    edit_mark(people.tia, kosso, concern: :restricted)
+    edit_mark(tia, kosso, concern: :restricted)
     expect ann.send(Server.shipments.record_today(id, seen)) fails e
       and e.code == "changed_elsewhere"
 
@@ -172,7 +172,7 @@ fn save_ipe(people: Team) -> BrowserTab {
 test "a mark that comes with an old name flags a shipment, and each mark's concern is recorded" {
   play(() => {
     (people, tia) = (permit_team(), specialist("tia"))
-    people.sam.send(Server.marks.add(tabebuia, listed))
+    people.sam.send(Server.marks.add(tabebuia, ask_for_permit))
     people.sam.send(Server.marks.add(serratifolius, threatened))
     tab = save_ipe(people)
     expect offered(tab) == [impetiginosus, serratifolius]
@@ -198,7 +198,7 @@ test "a mark that comes with an old name flags a shipment, and each mark's conce
 test "an old name that comes or goes flags a shipment only if it's marked" {
   play(() => {
     (people, is_marked) = (permit_team(), each(false, true))
-    if is_marked { people.sam.send(Server.marks.add(tabebuia, listed)) }
+    if is_marked { people.sam.send(Server.marks.add(tabebuia, ask_for_permit)) }
     tab = save_ipe(people)
     ipe = rename(people, tabebuia, serratifolius)
     expect is_flagged(tab, "BR-1") == is_marked
@@ -211,7 +211,7 @@ test "an old name that comes or goes flags a shipment only if it's marked" {
 test "a marked old name that moves from one offered species to another flags a shipment" {
   play(() => {
     people = permit_team()
-    people.sam.send(Server.marks.add(tecoma, listed, is_confirmed: true))
+    people.sam.send(Server.marks.add(tecoma, ask_for_permit, is_confirmed: true))
     mistake = rename(people, tecoma, impetiginosus)
     tab = save_ipe(people)
     people.sam.send(Server.review.retire_synonym(mistake, "Misread"))

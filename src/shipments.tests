@@ -2,7 +2,7 @@ import test_tabs { BrowserTab, css }
 import server/scenarios { TestClient, kill, start, wait }
 import ./helpers/accounts { invited, joined, signed_in }
 import ./helpers/samples { ask_for_permit, many_species }
-import ./helpers/screens { offered, type_line }
+import ./helpers/screens { is_flagged, offered, type_line }
 import ./helpers/teams { team }
 import ./main { play }
 import ./mark { Caution }
@@ -155,14 +155,6 @@ test "on a phone, a shipment that's gone says so without scrolling" with test_ta
   })
 }
 
-fn is_shown_as_changed(tab: BrowserTab) -> Bool {
-  tab.visit("/shipments")
-  is_in_list = tab.is_visible("Changed")
-  tab.click("Lot 7")
-  expect (tab.count(css(".changed")) == 1) == is_in_list
-  is_in_list
-}
-
 test "both screens flag a mark that's lost, but not one that's reworded or put back"
     with test_tabs {
   play(() => {
@@ -172,11 +164,11 @@ test "both screens flag a mark that's lost, but not one that's reworded or put b
     tab = people.ann.open_tab("/")
     ask_twice = Caution { ..ask_for_permit, advice: "Ask twice." }
     _ = people.sam.send(Server.marks.reword(name, Edit.of(ask_for_permit, ask_twice)))
-    expect not is_shown_as_changed(tab)
+    expect not is_flagged(tab, "Lot 7")
     people.sam.send(Server.marks.remove(name, Seen.of(ask_twice), "Lifted"))
-    expect is_shown_as_changed(tab)
+    expect is_flagged(tab, "Lot 7")
     people.sam.send(Server.marks.add(name, ask_for_permit))
-    expect not is_shown_as_changed(tab)
+    expect not is_flagged(tab, "Lot 7")
   })
 }
 

@@ -11,10 +11,10 @@ import ./helpers/requests {
   enter_synonym, enter_teak, finding, newest, offering, on_permit, proposal, seen_newest, two_clash,
 }
 import ./helpers/samples {
-  anthotheca, impetiginosus, ivorensis, listed, serratifolius, tabebuia, tecoma,
+  anthotheca, ask_for_permit, impetiginosus, ivorensis, serratifolius, tabebuia, tecoma,
 }
 import ./helpers/screens { is_flagged, offered, type_line }
-import ./helpers/teams { Team, rename }
+import ./helpers/teams { Team, permit_team, rename }
 import ./main { play }
 import ./marks
 import ./review
@@ -26,16 +26,6 @@ import ./synonyms
 import ./usages
 
 with scenarios
-
-// Ann has entered these, and Sam has approved them.
-fn four_usages() -> Team {
-  made = Team { ann: joined("ann"), sam: specialist("sam") }
-  made.approve("Sapele", "Ghana", "Entandrophragma cylindricum")
-  made.approve("Mahogany", "Ghana", "{anthotheca}, {ivorensis}")
-  made.approve("Ipê", "Brazil", "{impetiginosus}, {serratifolius}")
-  made.approve("Tahuarí", "Peru", tabebuia)
-  made
-}
 
 // The name's oldest usage.
 fn card(client: TestClient, name: Str) -> ShownUsage {
@@ -60,7 +50,7 @@ const sapele_and_mahogany: [(Str, Str)] = [("Sapele", "Ghana"), ("Mahogany", "Gh
 test "a reinstated usage counts at once, and its card says who did what, when and why"
     with test_tabs {
   play(() => {
-    (people, tia) = (four_usages(), specialist("tia"))
+    (people, tia) = (permit_team(), specialist("tia"))
     expect finding(tia, sapele_and_mahogany) == two_clash
     wait(24h)
     tab = people.sam.open_tab("/names/Sapele")
@@ -95,7 +85,8 @@ test "a reinstated usage counts at once, and its card says who did what, when an
 
 test "a reinstated usage is back in checks, the list of species and the suggestions" {
   play(() => {
-    sam = four_usages().sam
+    sam = permit_team().sam
+    sam.send(Server.review.retire(seen_card(sam, "Caïlcédrat"), "Leaves no other Khaya"))
     mahogany = seen_card(sam, "Mahogany")
     sam.send(Server.review.retire(mahogany, "Doubtful source"))
     expect finding(sam, [("Khaya spp.", "")]) == offering([], unknown: [0])
@@ -111,7 +102,7 @@ test "a reinstated usage is back in checks, the list of species and the suggesti
 
 test "a reinstated usage is still its name's oldest, so lists go back to its spelling" {
   play(() => {
-    people = four_usages()
+    people = permit_team()
     (sam, sapele) = (people.sam, seen_card(people.sam, "Sapele"))
     people.approve("SAPELE", "GHANA", "Entandrophragma utile")
     before = sam.send(Server.dictionary.list(Query {}))
@@ -125,7 +116,7 @@ test "a reinstated usage is still its name's oldest, so lists go back to its spe
 
 test "neither an auditor nor an admin reinstates a usage or a synonym" with test_tabs {
   play(() => {
-    people = four_usages()
+    people = permit_team()
     (sapele, ipe) = (seen_card(people.sam, "Sapele"), rename(people, tabebuia, serratifolius))
     people.sam.send(Server.review.retire(sapele, "Doubtful source"))
     people.sam.send(Server.review.retire_synonym(ipe, "Disputed"))
@@ -148,7 +139,7 @@ test "neither an auditor nor an admin reinstates a usage or a synonym" with test
 test "a reinstatement needs a reason of up to 500 characters, and a page that's behind is refused"
     with test_tabs {
   play(() => {
-    (sam, tia, longest) = (four_usages().sam, specialist("tia"), "é".repeat(500))
+    (sam, tia, longest) = (permit_team().sam, specialist("tia"), "é".repeat(500))
     sam.send(Server.review.retire(seen_card(sam, "Sapele"), "Doubtful source"))
     (sams, tias) = (sam.open_tab("/names/Sapele"), tia.open_tab("/names/Sapele"))
     for tab in [copy sams, copy tias] { tab.click("Reinstate Sapele in Ghana") }
@@ -207,8 +198,8 @@ test "a specialist's own usage or synonym is left for another to reinstate, whoe
 test "a reinstated synonym joins its names again, with its source and the old name's mark"
     with test_tabs {
   play(() => {
-    (people, title) = (four_usages(), "{tabebuia} → {serratifolius}")
-    people.sam.send(Server.marks.add(tabebuia, listed))
+    (people, title) = (permit_team(), "{tabebuia} → {serratifolius}")
+    people.sam.send(Server.marks.add(tabebuia, ask_for_permit))
     _ = rename(people, tabebuia, serratifolius, source: "Grose 2007")
     tias = specialist("tia").open_tab("/species/Tabebuia%20serratifolia")
     decide(tias, "Retire", title, "Disputed")
@@ -239,7 +230,7 @@ test "a reinstated synonym joins its names again, with its source and the old na
 
 test "a synonym that would now fork or loop stays retired, until the one in its way is retired" {
   play(() => {
-    people = four_usages()
+    people = permit_team()
     (ann, sam, ipe) = (people.ann, people.sam, rename(people, tabebuia, serratifolius))
     sam.send(Server.review.retire_synonym(ipe, "Disputed"))
     _ = rename(people, tecoma, tabebuia)
@@ -263,7 +254,7 @@ test "a synonym that would now fork or loop stays retired, until the one in its 
 
 test "of a reinstatement and an approval at once that would fork or loop, exactly one is accepted" {
   play(() => {
-    (people, tia) = (four_usages(), specialist("tia"))
+    (people, tia) = (permit_team(), specialist("tia"))
     ipe = rename(people, tabebuia, serratifolius)
     people.sam.send(Server.review.retire_synonym(ipe, "Disputed"))
     (old_name, new_name) = each((tabebuia, impetiginosus), (serratifolius, tabebuia))
@@ -283,7 +274,7 @@ test "of a reinstatement and an approval at once that would fork or loop, exactl
 test "reinstating clears a shipment's flag or raises it, and rewrites no recorded result"
     with test_tabs {
   play(() => {
-    (sam, tia, bo) = (four_usages().sam, specialist("tia"), joined("bo"))
+    (sam, tia, bo) = (permit_team().sam, specialist("tia"), joined("bo"))
     (sapele, papers) = (seen_card(sam, "Sapele"), on_permit([("Sapele", "Ghana")]))
     _ = bo.send(Server.shipments.add(papers, Details { reference: "GH-1", note: "" }))
     second = bo.send(Server.shipments.add(papers, Details { reference: "GH-2", note: "" }))

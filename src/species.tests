@@ -2,7 +2,7 @@ import test_tabs { css }
 import server/scenarios
 import ./helpers/requests { enter_synonym }
 import ./helpers/samples {
-  ask_for_permit, impetiginosus, listed, serratifolius, tabebuia, tecoma, threatened,
+  ask_for_permit, impetiginosus, serratifolius, tabebuia, tecoma, threatened,
 }
 import ./helpers/teams { permit_team, rename, team }
 import ./main { play }
@@ -60,7 +60,7 @@ test "a species that's too long once its ligatures are spelled out is refused" {
 test "a species has one row, which any of its names or concerns finds" with test_tabs {
   play(() => {
     people = permit_team()
-    people.sam.send(Server.marks.add(tabebuia, listed))
+    people.sam.send(Server.marks.add(tabebuia, ask_for_permit))
     people.sam.send(Server.marks.add(serratifolius, threatened))
     expect people.ann.send(Server.species.list(Query {})).total == 7
     _ = rename(people, tabebuia, serratifolius)

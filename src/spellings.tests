@@ -2,11 +2,10 @@
 import calls { Edit }
 import test_tabs { css }
 import server/scenarios
-import ./checks
 import ./helpers/accounts { joined, old_account, specialist }
 import ./helpers/old_stores { old_poplar_store }
 import ./helpers/requests {
-  enter_synonym, finding, newest, offering, on_permit, proposal, seen_newest, two_clash,
+  enter_synonym, finding, newest, offering, proposal, report, seen_newest, two_clash,
 }
 import ./helpers/samples { ask_for_permit, hybrid_poplar, pseudostrobus }
 import ./helpers/teams { Team, pine_team, rename }
@@ -138,9 +137,9 @@ test "two spellings that were known before the upgrade are two species, until a 
       and e.message.ends_with("as {plain_poplar} or {hybrid_poplar}.")
 
     _ = rename(people, plain_poplar, hybrid_poplar)
-    report = people.ann.send(Server.checks.run(on_permit(lines)))
-    expect report.finding == offering([hybrid_poplar])
-    expect report.marks.map(mark => mark.species) == [hybrid_poplar]
+    checked = report(people.ann, lines)
+    expect checked.finding == offering([hybrid_poplar])
+    expect checked.marks.map(mark => mark.species) == [hybrid_poplar]
   })
 }
 

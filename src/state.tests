@@ -1,7 +1,7 @@
 // These tests break each rule in `State.rules` on purpose. The mutations never do, so nothing else
 // would notice if a rule were weakened or removed.
+import ./helpers/requests { offering }
 import ./mark { Caution, Concern }
-import ./matching { Finding }
 import ./shipment { Conclusion, Details, Record }
 import ./synonym { Renaming }
 import ./usage { Entry, Objection, Stamp, Status }
@@ -358,10 +358,7 @@ test "a synonym of two spellings is approved unless just a third is known" {
 }
 
 fn shipment_of(owner_id: Str) -> Private<Shipment> {
-  conclusion = Conclusion {
-    finding: Finding { offered: [], unknown: [], clashes: [], clashing_group: [] },
-    marked: [],
-  }
+  conclusion = Conclusion { finding: offering([]), marked: [] }
 
   details = Details { reference: "Lot 7", note: "" }
   Private(owner_id, Shipment {

@@ -2,24 +2,21 @@
 import test_tabs { css }
 import extra/data_table { Query }
 import server/scenarios { TestClient }
-import ../share/papers { Mention }
 import ../share/spelling { Written }
-import ./checks { Report }
 import ./dictionary
-import ./helpers/accounts { joined, old_account, specialist }
+import ./helpers/accounts { old_account }
 import ./helpers/old_stores { old_store }
-import ./helpers/requests { queued_usages }
+import ./helpers/requests { finding, offering, queued_usages, report, two_clash }
 import ./helpers/screens { offered, type_line, verdict }
 import ./helpers/teams { Team }
 import ./main { play }
-import ./matching { Finding, Pair }
 import ./species
 import ./suggestions
 
 with scenarios
 
 fn punctuated_team() -> Team {
-  made = Team { ann: joined("ann"), sam: specialist("sam") }
+  made = Team()
   made.approve("White oak", "USA", "Quercus alba")
   made.approve("Bur oak", "USA", "Quercus macrocarpa")
   made.approve("Mongolian oak", "Russia", "Quercus mongolica")
@@ -31,17 +28,9 @@ fn punctuated_team() -> Team {
   made
 }
 
-// Each line is a name and its region.
-fn report(auditor: TestClient, lines: [(Str, Str)]) -> Report {
-  mentions = lines.map(((name, region)) => Mention { paper: :invoice, name, region })
-  auditor.send(Server.checks.run(mentions))
-}
-
 fn names_found(auditor: TestClient, search: Str) -> List<Text> {
   auditor.send(Server.dictionary.list(Query { search })).rows.map(sense => sense.name)
 }
-
-const nothing = Finding { offered: [], unknown: [], clashes: [], clashing_group: [] }
 
 test "the stops in U.S.A. don't hide a clash" with test_tabs {
   play(() => {
@@ -57,8 +46,8 @@ test "usages in U.S.A. and in USA add up to one meaning, in one region" {
   play(() => {
     people = punctuated_team()
     people.approve("White oak", "U.S.A.", "Quercus macrocarpa")
-    expect report(people.ann, [("White oak", "USA"), ("Bur oak", "USA")]).finding
-      == Finding { ..nothing, offered: ["Quercus macrocarpa"] }
+    expect finding(people.ann, [("White oak", "USA"), ("Bur oak", "USA")])
+      == offering(["Quercus macrocarpa"])
 
     in_usa = people.ann.send(Server.dictionary.list(Query {}.with_filter_value("region", "U.S.A.")))
     expect in_usa.rows.map(it => "{it.name}: {it.species.join(", ")} ({it.source_count})")
@@ -72,14 +61,14 @@ test "usages in U.S.A. and in USA add up to one meaning, in one region" {
 test "a name is recognized with or without its spaces, apostrophes, hyphens and ™" {
   play(() => {
     ann = punctuated_team().ann
-    expect report(ann, [("NGOLLON", "Cameroon"), ("Acajou", "COTE DIVOIRE")]).finding
-      == Finding { ..nothing, offered: ["Khaya ivorensis"] }
+    expect finding(ann, [("NGOLLON", "Cameroon"), ("Acajou", "COTE DIVOIRE")])
+      == offering(["Khaya ivorensis"])
     for name in ["SPF", "S. P. F."] {
-      expect report(ann, [(name, "Canada")]).finding.offered == ["Picea glauca", "Pinus contorta"]
+      expect finding(ann, [(name, "Canada")]).offered == ["Picea glauca", "Pinus contorta"]
     }
 
-    expect report(ann, [("Teak™", "Vietnam")]).finding.offered == ["Tectona grandis"]
-    expect report(ann, [("Ohia", "Hawaii")]).finding.offered == ["Metrosideros polymorpha"]
+    expect finding(ann, [("Teak™", "Vietnam")]).offered == ["Tectona grandis"]
+    expect finding(ann, [("Ohia", "Hawaii")]).offered == ["Metrosideros polymorpha"]
     expect ann.send(Server.dictionary.name_page("spf")).senses.map(it => it.name) == ["S-P-F"]
   })
 }
@@ -92,8 +81,7 @@ test "a rare capital or accent doesn't hide a clash" {
 
     // The first has Cameroon's Latin alpha, and the second the tie that libraries put over "ts".
     line: (Str, Str) = each(("NSⱭ", "CAMEROON"), ("Listvennit\u{fe20}s\u{fe21}a", "Russia"))
-    expect report(people.ann, [line, ("Teak", "Vietnam")]).finding
-      == Finding { ..nothing, clashes: [Pair { first: 0, second: 1 }] }
+    expect finding(people.ann, [line, ("Teak", "Vietnam")]) == two_clash
   })
 }
 
@@ -102,8 +90,7 @@ test "other letters or digits, or another order, make another name" {
     lines: [(Str, Str)] = [
       ("White oak", "U.S."), ("Oak, white", "USA"), ("SPF 2", "Canada"), ("...", "USA"),
     ]
-    expect report(punctuated_team().ann, lines).finding
-      == Finding { ..nothing, unknown: [0, 1, 2, 3] }
+    expect finding(punctuated_team().ann, lines) == offering([], unknown: [0, 1, 2, 3])
   })
 }
 
@@ -147,10 +134,10 @@ test "a search's word doesn't run from a name to its region, or from a genus to 
 
 test "every query takes a name or a region for its bare letters" (name: Written, region: Written) {
   play(() => {
-    people = Team { ann: joined("ann"), sam: specialist("sam") }
+    people = Team()
     ann = people.ann
     people.approve(name.text(), region.text(), "Pinus mugo")
-    expect report(ann, [(name.letters(), region.letters())]).finding.offered == ["Pinus mugo"]
+    expect finding(ann, [(name.letters(), region.letters())]).offered == ["Pinus mugo"]
     expect names_found(ann, "{region.letters()} {name.letters()}") == [name.text().trim()]
     expect ann.send(Server.species.list(Query { search: name.letters() })).total == 1
     expect ann.send(Server.suggestions.names(name.letters())) == [name.text().trim()]
@@ -193,7 +180,7 @@ test "an old usage with just ™ for its name or region doesn't stand for a blan
   play(files: old_store, () => {
     admin = old_account("admin")
     lines: [(Str, Str)] = [("...", "USA"), ("™", "USA"), ("Teak", ""), ("Teak", "™")]
-    expect report(admin, lines).finding == Finding { ..nothing, unknown: [0, 1, 2, 3] }
+    expect finding(admin, lines) == offering([], unknown: [0, 1, 2, 3])
     expect admin.send(Server.dictionary.name_page("™")).usages.map(it => it.entry.name) == ["™"]
   })
 }

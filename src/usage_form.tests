@@ -1,7 +1,7 @@
 // A usage is sent with exactly the species that its author typed or chose.
 import test_tabs { BrowserTab, css, role }
 import server/scenarios { becomes_true, wait }
-import ./helpers/accounts { joined, specialist }
+import ./helpers/accounts { joined }
 import ./helpers/requests { enter_teak, finding, newest, proposal, seen_newest, two_clash }
 import ./helpers/samples { pseudostrobus }
 import ./helpers/teams { Team, pine_team }
@@ -15,7 +15,7 @@ with scenarios
 const species_field = "Species it covers"
 const strobus = "Pinus strobus"
 
-fn listed(tab: BrowserTab) -> List<Text> { tab.texts(css("form .latin")) }
+fn species_in_form(tab: BrowserTab) -> List<Text> { tab.texts(css("form .latin")) }
 
 fn type_for_suggestion(tab: BrowserTab, typed: Str, suggestion: Str) {
   tab.type(species_field, typed)
@@ -31,12 +31,12 @@ test "Enter adds the species that was typed, once, and a suggestion only after a
     type_for_suggestion(tab, "Pinus strob", pseudostrobus)
     tab.press("down")
     tab.press("enter")
-    expect listed(tab) == [pseudostrobus]
+    expect species_in_form(tab) == [pseudostrobus]
     tab.click("Remove: {pseudostrobus}")
     for _ in 0..2 {
       type_for_suggestion(tab, strobus, pseudostrobus)
       tab.press("enter")
-      expect listed(tab) == [strobus]
+      expect species_in_form(tab) == [strobus]
     }
 
     tab.click("Send for review")
@@ -92,7 +92,7 @@ fn Gesture.make(self, tab: BrowserTab) -> Tree? {
       tree
     }
     :click_suggestion(tree) | :arrow_to_suggestion(tree) => {
-      if not tree.is_known or listed(tab).has(tree.latin) { return none }
+      if not tree.is_known or species_in_form(tab).has(tree.latin) { return none }
       type_for_suggestion(tab, tree.latin.cut(' ').0, tree.latin)
       if self is :click_suggestion(_) {
         tab.click(role(:option, tree.latin))
@@ -107,7 +107,7 @@ fn Gesture.make(self, tab: BrowserTab) -> Tree? {
       tree
     }
     :enter_again(tree) => {
-      if not listed(tab).has(tree.latin) { return none }
+      if not species_in_form(tab).has(tree.latin) { return none }
       tab.click(css("form .latin", text: tree.latin))
       tab.press("enter")
       none
@@ -138,7 +138,7 @@ test "however a usage's species are entered, it has just those that were typed o
 ) with test_tabs {
   set_time_limit(5m)
   play(() => {
-    people = Team { ann: joined("ann"), sam: specialist("sam") }
+    people = Team()
     people.approve("Pino", "Peru", Tree.all.filter(it => it.is_known).map(it => it.latin).join(","))
     var meant: List<Text> = ["Abies alba"]
     tab = people.ann.open_tab("/usages/new?name=Pine&region=Chile")
@@ -152,7 +152,7 @@ test "however a usage's species are entered, it has just those that were typed o
 
     for gesture in gestures {
       if gesture.make(tab) is some(tree) and not meant.has(tree.latin) { meant.push(tree.latin) }
-      expect listed(tab).sorted() == meant.sorted()
+      expect species_in_form(tab).sorted() == meant.sorted()
     }
 
     tab.type("Source", "Permit 114")
@@ -184,7 +184,7 @@ test "the first click sends a usage with the species that's still in the field" 
     send_with(tab, "Abies spp.")
     expect tab.has_text(css("form"), "“Abies spp.” isn't one species.")
     expect tab.is_visible("Abies spp. (not one species)") and tab.value("Source") == "Permit 114"
-    expect listed(tab) == ["Abies alba", "Abies grandis"]
+    expect species_in_form(tab) == ["Abies alba", "Abies grandis"]
     expect newest(bo).entry.species == ["Abies alba", "Abies grandis"]
   })
 }

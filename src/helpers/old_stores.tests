@@ -16,9 +16,9 @@ pub const old_ban_store = embed "../old_ban_store/"
 // BR-1, with Ipê (Brazil), and PE-1, with Tahuarí (Peru).
 pub const old_permit_store = embed "../old_permit_store/"
 
-// The server wrote this store on 2027-01-08, before anything could be reinstated. It has
-// `four_usages`, and Sam has retired Sapele. Tia has retired Ann's synonym for Tabebuia
-// serratifolia.
+// The server wrote this store on 2027-01-08, before anything could be reinstated. It has the usages
+// of `permit_team` apart from Caïlcédrat, and Sam has retired Sapele. Tia has retired Ann's synonym
+// for Tabebuia serratifolia.
 pub const old_retired_store = embed "../old_retired_store/"
 
 // The server wrote this store on 2027-01-08, before it refused second spellings. It has all that

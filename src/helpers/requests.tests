@@ -2,7 +2,7 @@
 import calls { Edit, Seen }
 import server/scenarios { TestClient }
 import ../../share/papers { Mention, Mentions }
-import ../checks
+import ../checks { Report }
 import ../mark { Caution, Concern, MarkChange }
 import ../marks
 import ../matching { Finding, Pair }
@@ -70,13 +70,16 @@ pub fn history(reader: TestClient, name: Str) -> List<(Text, MarkChange)> {
 
 // ## Checks
 
+// Each line is a name and its region.
 pub fn on_permit(lines: [(Str, Str)]) -> Mentions {
   lines.map(((name, region)) => Mention { paper: :permit, name, region })
 }
 
-pub fn finding(client: TestClient, lines: [(Str, Str)]) -> Finding {
-  client.send(Server.checks.run(on_permit(lines))).finding
+pub fn report(client: TestClient, lines: [(Str, Str)]) -> Report {
+  client.send(Server.checks.run(on_permit(lines)))
 }
+
+pub fn finding(client: TestClient, lines: [(Str, Str)]) -> Finding { report(client, lines).finding }
 
 pub fn offering(species: [Str], unknown: [Int] = []) -> Finding {
   Finding { offered: species.map(name => Text(name)), unknown, clashes: [], clashing_group: [] }

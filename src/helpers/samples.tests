@@ -20,6 +20,5 @@ pub fn many_species(count: Int) -> List<Text> {
 }
 
 pub const ask_for_permit = Caution { concern: :cites, advice: "Ask for the export permit." }
-pub const listed = Caution { concern: :cites, advice: "Ask for the permit." }
 pub const threatened = Caution { concern: :threatened, advice: "Check the origin." }
 pub const easily_mistaken = Caution { concern: :lookalike, advice: "Check the end grain" }

@@ -13,7 +13,9 @@ pub fn offered(tab: BrowserTab) -> List<Text> { tab.texts(css(".offered .latin")
 pub fn is_flagged(tab: BrowserTab, reference: Str = "GH-1") -> Bool {
   tab.visit("/shipments")
   row = tab.texts(css("tbody tr")).first_where(it => it.contains(reference)) else panic("no row")
+  is_in_list = row.contains("Changed")
   tab.click(reference)
-  expect tab.is_visible(css(".changed")) == row.contains("Changed")
-  row.contains("Changed")
+  expect tab.is_visible(css(".changed")) == is_in_list
+  expect tab.count(css(".changed")) == Int(is_in_list)
+  is_in_list
 }

@@ -15,7 +15,11 @@ import ./samples {
   kosso, pseudostrobus, rosewood, senegalensis, serratifolius, tabebuia,
 }
 
+// Ann is an auditor, and Sam is a specialist.
 pub data Team { ann: TestClient, sam: TestClient }
+
+// Their dictionary is empty.
+pub fn Team.new() -> Team { Team { ann: joined("ann"), sam: specialist("sam") } }
 
 pub fn Team.enter(self, name: Str, region: Str, species: Str, source: Str = "A permit") {
   _ = @ann.send(Server.usages.add(proposal(name, region, species, source: source)))
@@ -47,9 +51,9 @@ pub fn approve_apart(people: Team, name: Str, region: Str, species: [Str]) {
   }
 }
 
-// Ann is an auditor and Sam is a specialist. They've made a small dictionary.
+// Three trade names whose species overlap, so that any two can be the same wood.
 pub fn team() -> Team {
-  made = Team { ann: joined("ann"), sam: specialist("sam") }
+  made = Team()
   made.approve("Mahogany", "Ghana", "Khaya ivorensis, Khaya anthotheca", source: "Export list")
   made.approve("mahogany", "ghana", "Khaya senegalensis, Khaya ivorensis", source: "Mill register")
   made.approve("Mahogany", "Peru", "Swietenia macrophylla")
@@ -58,8 +62,9 @@ pub fn team() -> Team {
   made
 }
 
+// For botanical names and synonyms. Ipê and Tahuarí give one species two names.
 pub fn permit_team() -> Team {
-  made = Team { ann: joined("ann"), sam: specialist("sam") }
+  made = Team()
   made.approve("Sapele", "Ghana", "Entandrophragma cylindricum")
   made.approve("Mahogany", "Ghana", "{anthotheca}, {ivorensis}")
   made.approve("Caïlcédrat", "Mali", senegalensis)
@@ -68,8 +73,9 @@ pub fn permit_team() -> Team {
   made
 }
 
+// For second spellings, and for the marked species that a paper names.
 pub fn pine_team() -> Team {
-  made = Team { ann: joined("ann"), sam: specialist("sam") }
+  made = Team()
   made.approve("Pino", "Mexico", pseudostrobus)
   made.approve("Poplar", "France", hybrid_poplar)
   made.approve("Mahogany", "Ghana", ivorensis)
@@ -85,16 +91,12 @@ pub const kosso_papers: Mentions = [
   Mention { paper: :permit, name: "Rosewood", region: "Ghana" },
 ]
 
-// Ann is an auditor, and Sam and Tia are specialists.
-pub data KossoTeam { ann: TestClient, sam: TestClient, tia: TestClient }
-
 // Sam has marked kosso as easily mistaken, and Ann has then saved GH-1, which offers it alone.
-pub fn kosso_team() -> KossoTeam {
-  (ann, sam, tia) = (joined("ann"), specialist("sam"), specialist("tia"))
-  people = Team { ann, sam }
-  people.approve("Kosso", "Ghana", kosso)
-  people.approve("Rosewood", "Ghana", "{blackwood}, {kosso}")
-  sam.send(Server.marks.add(kosso, easily_mistaken))
-  _ = ann.send(Server.shipments.add(kosso_papers, Details { reference: "GH-1", note: "" }))
-  KossoTeam { ann, sam, tia }
+pub fn kosso_team() -> Team {
+  made = Team()
+  made.approve("Kosso", "Ghana", kosso)
+  made.approve("Rosewood", "Ghana", "{blackwood}, {kosso}")
+  made.sam.send(Server.marks.add(kosso, easily_mistaken))
+  _ = made.ann.send(Server.shipments.add(kosso_papers, Details { reference: "GH-1", note: "" }))
+  made
 }
