@@ -1,8 +1,8 @@
 // Stores that earlier versions of the server wrote. `old_account` signs their people in.
 
 // The server wrote this store when it still told "U.S.A." from "USA". It has the usages of
-// `punctuated_team`, and also "™" in USA and "Teak" in "™", all approved by Sam. The admin saved
-// Lot 7, with White oak (U.S.A.) and Mongolian oak (Russia).
+// `punctuated_team` in punctuation.tests, and also "™" in USA and "Teak" in "™", all approved by
+// Sam. The admin saved Lot 7, with White oak (U.S.A.) and Mongolian oak (Russia).
 pub const old_store = embed "../old_store/"
 
 // The server wrote these stores on 2027-01-08, before it kept concerns or histories. The first is

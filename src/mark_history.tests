@@ -11,6 +11,7 @@ import ./helpers/samples { ask_for_permit, blackwood, easily_mistaken, kosso }
 import ./helpers/screens { is_flagged, offered, type_line }
 import ./helpers/teams { kosso_team }
 import ./main { play }
+import ./mark { Caution }
 import ./marks
 import ./species
 

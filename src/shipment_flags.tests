@@ -15,6 +15,7 @@ import ./main { play }
 import ./mark { Caution, Concern }
 import ./marks
 import ./review
+import ./shipment { Details, Marked }
 import ./shipments
 import ./species
 

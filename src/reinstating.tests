@@ -1,5 +1,5 @@
 // What was retired can be reinstated, and its card shows each time that either was done.
-import calls { Edit }
+import calls { Edit, Seen }
 import tasks
 import test_tabs { BrowserTab, css }
 import extra/data_table { Query }
@@ -20,6 +20,7 @@ import ./marks
 import ./review
 import ./shipment { Details }
 import ./shipments
+import ./showing { ShownUsage, Wording }
 import ./species
 import ./suggestions
 import ./synonyms

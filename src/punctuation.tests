@@ -1,4 +1,4 @@
-// Two spellings of a Term are the same wherever names or regions are compared.
+// Case, accents and punctuation never count, wherever names or regions are compared.
 import test_tabs { css }
 import extra/data_table { Query }
 import server/scenarios { TestClient }
