@@ -1,8 +1,11 @@
 import test_tabs { css }
 import server/scenarios { wait }
 import ./helpers/accounts { joined }
-import ./helpers/teams { team }
+import ./helpers/requests { seen_newest }
+import ./helpers/teams { pine_team, team }
 import ./main { play }
+import ./review
+import ./suggestions
 
 with scenarios
 
@@ -74,5 +77,23 @@ test "a name with a slash or a question mark in it has a page too" with test_tab
     tab.click("Sapele/Sapelli? #1 100%")
     tab.reload()
     expect tab.texts(css(".senses dt")) == ["Congo"]
+  })
+}
+
+test "a name is spelled as its oldest approved usage is, whichever was approved first" {
+  play(() => {
+    people = pine_team()
+    (ann, sapele, sipo) = (people.ann, "Entandrophragma cylindricum", "Entandrophragma utile")
+    people.enter("SAPELE", "GHANA", sapele)
+    older = seen_newest(ann)
+    people.approve("Sapele", "Ghana", sipo)
+    expect ann.send(Server.dictionary.list(Query { search: "sapele" })).rows
+      == [Sense { name: "Sapele", region: "Ghana", species: [sipo], source_count: 1 }]
+
+    people.sam.send(Server.review.approve(older))
+    expect ann.send(Server.dictionary.list(Query { search: "sapele" })).rows
+      == [Sense { name: "SAPELE", region: "GHANA", species: [sapele, sipo], source_count: 2 }]
+    expect ann.send(Server.suggestions.names("sap")) == ["SAPELE"]
+    expect ann.send(Server.dictionary.regions()) == ["France", "Ghana", "Mexico"]
   })
 }

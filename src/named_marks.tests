@@ -1,5 +1,5 @@
 // A check always shows the marks of a species that a paper names.
-import calls { Edit }
+import calls { Edit, Seen }
 import test_tabs { BrowserTab, css }
 import server/scenarios
 import ./helpers/accounts { joined }
@@ -121,5 +121,61 @@ test "whichever of its names is given or marked, and whatever usages say, its ma
     expect notes(tab) == marked.map(_ => "“{given}” (permit, Italy) names this species, {note}")
     tab.click("Shipments")
     expect tab.count(css("tbody .status.warning")) == 1
+  })
+}
+
+// The heading of each section of marks, and then its species.
+fn sections(tab: BrowserTab) -> List<Text> {
+  tab.texts(css(":is(.extra-checks, .named-marks, .other-marks) :is(h2, .mark > .row .latin)"))
+}
+
+test "the verdict lists named species once, in the papers' order, and their marks are in one section"
+    with test_tabs {
+  play(() => {
+    tab = pine_team().ann.open_tab("/")
+    for at, name in ["Populus x canadensis", rosewood, "DALBERGIA NIGRA"] {
+      type_line(tab, at + 1, name, "")
+    }
+
+    poplar = "“Populus x canadensis” (invoice, no region)"
+    expect tab.texts(css(".clashes li")) == [
+      "{poplar} and “Dalbergia nigra” (permit, no region) have no species in common.",
+      "{poplar} and “DALBERGIA NIGRA” (label, no region) have no species in common.",
+    ]
+    expect tab.texts(css(".verdict .warning"))
+      == ["The papers name {hybrid_poplar}, {rosewood}, which are marked for extra checks."]
+    expect sections(tab)
+      == ["Marked species that only some of the names cover", rosewood, hybrid_poplar]
+  })
+}
+
+test "a check has up to three sections of marks, and its row has one badge for them all"
+    with test_tabs {
+  play(() => {
+    (people, cearensis) = (pine_team(), "Dalbergia cearensis")
+    people.approve(rosewood, "Brazil", spruceana)
+    people.approve("Rosewood", "Brazil", "{cearensis}, {spruceana}")
+    for name in [cearensis, spruceana] { people.sam.send(Server.marks.add(name, ask_for_permit)) }
+    tab = people.ann.open_tab("/")
+    type_line(tab, 1, rosewood, "Brazil")
+    type_line(tab, 2, "Rosewood", "Brazil")
+    expect offered(tab) == [spruceana]
+    expect sections(tab) == [
+      "Extra checks needed",
+      spruceana,
+      "Marked species that a paper names",
+      rosewood,
+      "Marked species that only some of the names cover",
+      cearensis,
+    ]
+
+    tab.click("Save as a shipment")
+    tab.type("Reference", "BR-1")
+    tab.click("Save")
+    tab.click("Shipments")
+    expect tab.texts(css("tbody .badge")) == ["Extra checks"]
+    people.sam.send(Server.marks.remove(spruceana, Seen.of(ask_for_permit), "Lifted"))
+    tab.reload()
+    expect tab.texts(css("tbody .badge")) == ["Names a marked species", "Changed"]
   })
 }

@@ -1,17 +1,20 @@
 // A hyphen or a cross doesn't make one species into two.
-import calls { Edit }
+import calls { Edit, Seen }
 import test_tabs { css }
-import server/scenarios
+import server/scenarios { TestClient }
 import ./helpers/accounts { joined, old_account, specialist }
 import ./helpers/old_stores { old_poplar_store }
 import ./helpers/requests {
-  enter_synonym, finding, newest, offering, proposal, report, seen_newest, two_clash,
+  enter_synonym, finding, history, newest, offering, proposal, renaming, report, seen_newest,
+  two_clash,
 }
-import ./helpers/samples { ask_for_permit, hybrid_poplar, pseudostrobus }
+import ./helpers/samples { ask_for_permit, hybrid_poplar, pseudostrobus, rosewood }
 import ./helpers/teams { Team, pine_team, rename }
 import ./main { play }
 import ./marks
 import ./review
+import ./showing { SynonymWording }
+import ./synonyms
 import ./usages
 
 with scenarios
@@ -106,6 +109,13 @@ test "a spelling that has become the second isn't approved or reinstated until a
   })
 }
 
+// The synonym is the only thing in the queue.
+fn expect_refusal(expert: TestClient, waiting: Seen<SynonymWording>, refusal: Str) {
+  expect expert.send(Server.review.approve_synonym(waiting)) fails e and e.message == refusal
+  expect expert.open_tab("/review").texts(css(".effect .danger"))
+    == ["It can't be approved as things stand. {refusal}"]
+}
+
 test "a synonym whose name has become a second spelling isn't approved or reinstated"
     with test_tabs {
   play(() => {
@@ -115,11 +125,52 @@ test "a synonym whose name has become a second spelling isn't approved or reinst
     waiting = enter_synonym(people.ann, plain_fir, "Abies alba")
     people.approve("Fir", "Greece", hyphened_fir)
     refusal = "The dictionary spells {plain_fir} as {hyphened_fir}."
-    expect people.sam.send(Server.review.approve_synonym(waiting)) fails e and e.message == refusal
     expect people.sam.send(Server.review.reinstate_synonym(retired, "Sound")) fails e
       and e.message == refusal
-    expect people.sam.open_tab("/review").texts(css(".effect .danger"))
-      == ["It can't be approved as things stand. {refusal}"]
+    expect_refusal(people.sam, waiting, refusal)
+  })
+}
+
+test "the queue and an approval give the same refusal, and a fork comes before a second spelling"
+    with test_tabs {
+  play(() => {
+    (people, old_name, iroko) = (pine_team(), "Chlorophora excelsa", "Milicia excelsa")
+    first = enter_synonym(people.ann, old_name, "Milicia ex-celsa")
+    second = enter_synonym(people.ann, old_name, iroko)
+    people.approve("Iroko", "Ghana", iroko)
+    people.sam.send(Server.review.approve_synonym(second))
+    expect_refusal(people.sam, first, "Chlorophora excelsa already has an approved replacement.")
+    people.sam.send(Server.review.retire_synonym(second, "Disputed"))
+    expect_refusal(people.sam, first, "The dictionary spells Milicia ex-celsa as Milicia excelsa.")
+  })
+}
+
+test "a returned synonym that's reworded with a second spelling stays as it was" {
+  play(() => {
+    Team { ann, sam } = pine_team()
+    (old_name, new_name) = ("Pinus oaxacana", "Pinus apulcensis")
+    seen = enter_synonym(ann, old_name, new_name)
+    sam.send(Server.review.send_back_synonym(seen, "Which flora?"))
+    change = Edit.of(renaming(old_name, new_name), renaming(old_name, hyphened_pine))
+    expect ann.send(Server.synonyms.reword(seen.value.id, change)) fails e
+      and e.message == "The dictionary spells {hyphened_pine} as {pseudostrobus}."
+      and e.field == "new_name"
+    card = copy ann.send(Server.synonyms.mine())[0]
+    expect card.entry == seen.value.entry and card.status is :returned(_, "Which flora?")
+  })
+}
+
+test "a name that only its mark made known can become the second spelling once that's removed" {
+  play(() => {
+    (people, crossed) = (pine_team(), "Dalbergia × nigra")
+    expect people.enter("Jacaranda", "Brazil", "Dalbergia x nigra") fails e
+      and e.message == "The dictionary spells {crossed} as {rosewood}."
+    people.sam.send(Server.marks.remove(rosewood, Seen.of(ask_for_permit), "Lifted"))
+    people.approve("Jacaranda", "Brazil", "Dalbergia x nigra")
+    marking = Server.marks.add(rosewood, ask_for_permit, is_confirmed: each(false, true))
+    expect people.sam.send(marking) fails e
+      and e.message == "The dictionary spells {rosewood} as {crossed}."
+    expect history(people.ann, rosewood).size == 2
   })
 }
 
