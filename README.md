@@ -56,7 +56,7 @@ A shipment (src/shipments.stet and src/privacy.stet):
 A decision on a usage or a synonym (src/review.stet):
 - Approving or returning is accepted exactly when a specialist asks, and it's someone else's, is waiting, and has the very words that her page sent back. To be approved, it must also be well spelled, as below. A synonym must also make no loop, and its old name must have no approved replacement. Retiring is accepted exactly when a specialist asks, and it's approved and has those words.
 - Reinstating is accepted exactly when a specialist asks, and it's someone else's, is retired, has those words and is well spelled. A synonym must also make no loop, and its old name must have no approved replacement.
-- A usage is well spelled if it has no second spelling, and no two spellings of a new name. A synonym is if it has no second spelling, or its other name is a known spelling of that one. Neither is sent or reworded unless it's well spelled (src/spellings.stet).
+- A usage is well spelled if it has no second spelling, and no two spellings of a new name. A synonym is if it has no second spelling, or its other name is a known spelling of that one. Neither is sent or reworded unless it's well spelled (src/second_spellings.stet).
 - An approval puts her name under those words, and a decision on one usage changes no other. The same goes for synonyms.
 - A retirement or a reinstatement is saved with its specialist, its time and her reason. What's reinstated is approved again, with the same words, author and first approval.
 - A card is sent all of its reinstatements and no others, each with the retirement that it undid (src/showing.stet). The rest of the card, including a retirement that still stands, is only tested. So is which cards a page gets.
@@ -111,7 +111,7 @@ Any trade name or region (share/spelling.stet):
 The largest dictionary that's tested has 5,000 approved usages and 1,000 waiting, with 1,000 shipments each for two people, a genus of 1,670 species, a chain of 500 synonyms and a history of 3,000 entries. A usage and a synonym are each tried with 1,000 reinstatements. A species' page gets its whole history at once, and so does a card. Browsing, suggestions and the hints for an unknown name read all of it each time, and so do a request with a name that has no usage and the warning for a new name's mark. Every check reads all the approved synonyms.
 
 ## Reading the code
-NOTES.md has the rules in a user's words. Start with src/usage.stet and src/matching.stet, with src/botany.stet and src/lineage.stet for botanical names and synonyms. Then read src/state.stet for what's saved and src/access.stet for who may do what. The screens are in site/src/, and share/ has what both sides use. src/spellings.stet refuses second spellings, and src/named_marks.stet finds the marked species that a paper names.
+NOTES.md has the rules in a user's words. Start with src/usage.stet and src/matching.stet, with src/botany.stet and src/lineage.stet for botanical names and synonyms. Then read src/state.stet for what's saved and src/access.stet for who may do what. The screens are in site/src/, and share/ has what both sides use. src/second_spellings.stet refuses second spellings, and src/named_marks.stet finds the marked species that a paper names.
 
 The page uses Stet's look, data table, combobox, dialog, menus, tabs, toasts, tooltips, avatar and icons. It leaves out relative_time, since a report has to show dates, and diff_view, since a result is a set of species and not a text. A mark's history and a card's are plain lists, as the recorded results are, since they're read in one order and have no columns. The Venn diagram is drawn by hand, as there's no part for charts.
 

@@ -8,7 +8,7 @@ import ./lineage { Lineage }
 import ./mark { Caution, Mark, MarkChange, MarkEntry }
 import ./matching
 import ./showing { Signature }
-import ./spellings
+import ./second_spellings
 import ./state { State }
 import ./suggestions
 import ./usage { Reason, Stamp }
@@ -107,11 +107,11 @@ export mutation add(
     fail calls.invalid("{name} is already marked. You can edit that mark on its page.")
   }
 
-  if spellings.refusal_of_name(db, name) is some(reason) {
+  if second_spellings.refusal_of_name(db, name) is some(reason) {
     fail calls.invalid(reason, field: "species")
   }
 
-  if not is_confirmed and not spellings.knows(db, name) {
+  if not is_confirmed and not second_spellings.knows(db, name) {
     similar = suggestions.near_species(db, name)
     found = if similar.is_empty() {
       "no similar name"

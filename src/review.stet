@@ -11,7 +11,7 @@ import ./lineage_spec { adding_stays_sound, ends_of_a_chain, is_sound, may_add, 
 import ./matching
 import ./roles { Role }
 import ./showing { Shown, ShownSynonym, ShownUsage, SynonymWording, Wording, WordsOf }
-import ./spellings { may_join, may_list }
+import ./second_spellings { may_join, may_list }
 import ./state { State }
 import ./synonym { Renaming, Synonym }
 import ./usage { Entry, Objection, Reason, Reinstatement, Stamp, Submission, Usage }
@@ -85,7 +85,7 @@ fn synonym_effect_of(db: State, known: Known, entry: Renaming) -> SynonymEffect 
     refusal: if known.lineage.obstacle_to(entry) is some(obstacle) {
       explain(obstacle, entry)
     } else {
-      spellings.refusal_of_synonym(db, entry)?.0
+      second_spellings.refusal_of_synonym(db, entry)?.0
     },
     accepted_name: known.lineage.accepted(entry.new_name),
     new_species: [entry.old_name, entry.new_name].filter(name => not known.species.has(name)),
@@ -356,11 +356,15 @@ fn refuse_fork_or_loop(db: State, added: Renaming) {
 
 // A name that was new when it was sent may have become a second spelling since.
 fn refuse_misspelled_usage(db: State, entry: Entry) {
-  if spellings.refusal_of_usage(db, entry.species) is some(reason) { fail calls.invalid(reason) }
+  if second_spellings.refusal_of_usage(db, entry.species) is some(reason) {
+    fail calls.invalid(reason)
+  }
 }
 
 fn refuse_misspelled_synonym(db: State, entry: Renaming) {
-  if spellings.refusal_of_synonym(db, entry) is some((reason, _)) { fail calls.invalid(reason) }
+  if second_spellings.refusal_of_synonym(db, entry) is some((reason, _)) {
+    fail calls.invalid(reason)
+  }
 }
 
 fn record_reinstatement(edit db: State, tx: Tx, id: Str, retirement: Objection, reason: Reason) {

@@ -12,7 +12,7 @@ import ./lineage_spec { are_the_same, order_is_ignored }
 import ./mark { Mark, MarkEntry }
 import ./roles { Role }
 import ./shipment { Shipment }
-import ./spellings
+import ./second_spellings
 import ./synonym { Renaming, Synonym }
 import ./usage { Reinstatement, Usage }
 import ./usage_rules
@@ -378,7 +378,8 @@ pub State is saved_state.Stored {
 
 // Whether the name was known already, or is now the only spelling of itself that is.
 fn is_known_or_alone(before: State, after: State, name: Text) -> Bool {
-  spellings.knows(before, name) or spellings.known_spellings(after, name).all(it => it == name)
+  second_spellings.knows(before, name)
+    or second_spellings.known_spellings(after, name).all(it => it == name)
 }
 
 // Whether these are two spellings of one name. If it had a known spelling, that must be one of
@@ -388,9 +389,9 @@ fn joins_spellings(before: State, one: Text, other: Text) -> Bool {
     == (bare_name(one) == bare_name(other)
       and (is_known(before, one)
         or is_known(before, other)
-        or not spellings.is_second_spelling(before, one)))
+        or not second_spellings.is_second_spelling(before, one)))
 
-  known = spellings.known_spellings(before, one)
+  known = second_spellings.known_spellings(before, one)
   prove if not known.is_empty() { known.has(known[0]) }
   bare_name(one) == bare_name(other) and (known.is_empty() or known.has(one) or known.has(other))
 }

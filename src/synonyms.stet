@@ -4,7 +4,7 @@ import unicode
 import server/backend { Tx, User }
 import ./access
 import ./showing { Shown, ShownSynonym, SynonymWording }
-import ./spellings
+import ./second_spellings
 import ./state { State }
 import ./synonym { Renaming, Synonym }
 import ./usage { Source, Stamp }
@@ -56,11 +56,11 @@ export mutation withdraw(edit db: State, edit tx: Tx, seen: Seen<SynonymWording>
 }
 
 spec fn is_well_spelled(db: State, row: Synonym?) -> Bool {
-  row is some(saved) and spellings.may_join(db, saved.entry)
+  row is some(saved) and second_spellings.may_join(db, saved.entry)
 }
 
 fn read_renaming(db: State, proposal: SynonymProposal) -> Renaming {
-  claim if succeeds { spellings.may_join(db, result) }
+  claim if succeeds { second_spellings.may_join(db, result) }
 
   old_name = read_species(proposal.old_name, field: "old_name")
   new_name = read_species(proposal.new_name, field: "new_name")
@@ -69,7 +69,7 @@ fn read_renaming(db: State, proposal: SynonymProposal) -> Renaming {
   }
 
   entry = Renaming { old_name, new_name, source: unicode.trim(proposal.source) }
-  if spellings.refusal_of_synonym(db, entry) is some((reason, field)) {
+  if second_spellings.refusal_of_synonym(db, entry) is some((reason, field)) {
     fail calls.invalid(reason, field: field)
   }
 

@@ -6,7 +6,7 @@ import ../share/limits { max_species }
 import ../share/spelling { has_letter_or_digit }
 import ./access
 import ./showing { Shown, ShownUsage, Wording }
-import ./spellings
+import ./second_spellings
 import ./state { State }
 import ./usage { Entry, Region, Source, SpeciesList, Stamp, TradeName, Usage }
 import ./usage_rules
@@ -52,12 +52,12 @@ export mutation withdraw(edit db: State, edit tx: Tx, seen: Seen<Wording>) {
 }
 
 spec fn is_well_spelled(db: State, row: Usage?) -> Bool {
-  row is some(saved) and spellings.may_list(db, saved.entry.species)
+  row is some(saved) and second_spellings.may_list(db, saved.entry.species)
 }
 
 fn read_entry(db: State, proposal: Proposal) -> Entry {
   claim if succeeds { usage_rules.is_named(result) }
-  claim if succeeds { spellings.may_list(db, result.species) }
+  claim if succeeds { second_spellings.may_list(db, result.species) }
 
   (name, region) = (unicode.trim(proposal.name), unicode.trim(proposal.region))
   if not has_letter_or_digit(name) {
@@ -73,7 +73,7 @@ fn read_entry(db: State, proposal: Proposal) -> Entry {
   species = SpeciesList.of(distinct.sorted())
     else fail calls.invalid("List from 1 to {max_species} species.", field: "species")
 
-  if spellings.refusal_of_usage(db, species) is some(reason) {
+  if second_spellings.refusal_of_usage(db, species) is some(reason) {
     fail calls.invalid(reason, field: "species")
   }
 
