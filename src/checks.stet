@@ -2,6 +2,7 @@
 import server/backend { User }
 import ../share/papers { Mention, Mentions }
 import ../share/spelling { key_of }
+import ./approved_rows { counts_for }
 import ./botany { Botany, genus_keys }
 import ./checks_spec {
   all_usages, is_full_finding, is_name_of, is_understood, may_give, may_mean, names_marked, suits,
@@ -131,7 +132,7 @@ fn old_names_of(db: State, lineage: Lineage, species: [Text]) -> List<OldName> {
   }
 
   wanted = Set.of(species)
-  db.approved_renamings()
+  approved_rows.renamings(db)
     .map(renaming => OldName { accepted_name: lineage.accepted(renaming.old_name), renaming })
     .filter(it => wanted.has(it.accepted_name))
 }
@@ -171,7 +172,7 @@ pub fn botany_for(db: State, mentions: [Mention]) -> Botany {
 fn is_trade_name(db: State, term: Term) -> Bool {
   claim result == has_usage(all_usages(db), term)
 
-  not term.is_blank() and not approved_usages(db, term).is_empty()
+  not term.is_blank() and not approved_rows.usages_of_term(db, term).is_empty()
 }
 
 pub fn finding_for(db: State, botany: Botany, mentions: [Mention]) -> Finding {
@@ -294,10 +295,10 @@ fn usages_for(db: State, terms: [Term]) -> List<Usage> {
 
   claim every term in terms { has_usage(result, term) == has_usage(all_usages(db), term) }
 
-  usages = terms.flat_map(term => approved_usages(db, term))
+  usages = terms.flat_map(term => approved_rows.usages_of_term(db, term))
   prove every usage in usages { all_usages(db).has(usage) }
   prove every term in terms {
-    every usage in approved_usages(db, term) { usages.has(usage) }
+    every usage in approved_rows.usages_of_term(db, term) { usages.has(usage) }
   }
 
   prove every term in terms {
@@ -307,32 +308,6 @@ fn usages_for(db: State, terms: [Term]) -> List<Usage> {
   }
 
   usages
-}
-
-// The index misses none of the usages that count.
-pub fn approved_usages(db: State, term: Term) -> List<Usage> {
-  claim every usage in all_usages(db) {
-    if counts_for(usage, term) { result.has(usage) }
-  }
-
-  // Anyone can pile up usages that don't count, and they mustn't add to the work of a result.
-  claim every usage in result { all_usages(db).has(usage) and counts_for(usage, term) }
-
-  found = db.usages.all_with_key(it => it.approved_term, (term.name, term.region)).values()
-  spec indexed = db.usages.rows_with(it => it.approved_term, (term.name, term.region))
-  prove every (id, usage) in db.usages.entries() {
-    if counts_for(usage, term) { indexed.has(id) }
-  }
-
-  prove every (id, usage) in db.usages.entries() {
-    if indexed.has(id) { found.has(usage) }
-  }
-
-  found
-}
-
-spec fn counts_for(usage: Usage, term: Term) -> Bool {
-  usage.status is :approved(_) and is_about(usage, term)
 }
 
 spec fn is_reading_of(reading: Reading, db: State, mention: Mention) -> Bool {

@@ -3,6 +3,7 @@ import fields
 import extra/data_table { Query, ServerPage }
 import server/backend { User }
 import ../share/spelling { has_every_word, key_of, search_words }
+import ./approved_rows
 import ./checks_spec { all_usages, is_known }
 import ./matching
 import ./showing { Shown, ShownUsage }
@@ -15,35 +16,18 @@ pub data Sense { name: Text, region: Text, species: List<Text>, source_count: In
 
 pub Sense is fields.Fields
 
-// The oldest comes first.
-pub fn approved_entries(db: State) -> List<Entry> {
-  db.usages.all().values().filter(usage => usage.status is :approved(_)).map(usage => usage.entry)
-}
-
 // Once each, the species names that are in an approved usage or synonym, or are marked.
 pub fn known_names(db: State) -> List<Text> {
   claim every name: Text { result.has(name) == is_known(db, name) }
 
-  // Anyone can pile up usages that aren't approved, and they mustn't add to the work of a result.
-  approved = db.usages.all_with_key(it => it.is_approved, true).values()
-  spec indexed = db.usages.rows_with(it => it.is_approved, true)
-  prove every (id, usage) in db.usages.entries() {
-    indexed.has(id) == (usage.status is :approved(_))
-  }
-
-  prove every (id, usage) in db.usages.entries() {
-    if indexed.has(id) { approved.has(usage) }
-  }
-
-  prove every usage in approved { all_usages(db).has(usage) and usage.status is :approved(_) }
-  used = approved.flat_map(usage => usage.entry.species)
+  used = approved_rows.usages(db).flat_map(usage => usage.entry.species)
   prove every name: Text {
     used.has(name) == any usage in all_usages(db) {
       usage.status is :approved(_) and usage.entry.species.has(name)
     }
   }
 
-  renamings = db.approved_renamings()
+  renamings = approved_rows.renamings(db)
   renamed = renamings.map(it => it.old_name) + renamings.map(it => it.new_name)
   prove every name: Text {
     renamed.has(name) == any it in db.all_renamings() { it.old_name == name or it.new_name == name }
@@ -89,13 +73,13 @@ pub fn one_spelling_each(names: [Text]) -> List<Text> {
 }
 
 export query regions(_user: User, db: State) -> List<Text> {
-  one_spelling_each(approved_entries(db).map(entry => entry.region))
+  one_spelling_each(approved_rows.entries(db).map(entry => entry.region))
 }
 
 export query list(_user: User, db: State, query: Query) -> ServerPage<Sense> {
   words = search_words(query.search)
   chosen = Set.of(checked_values(query, "region").map(key_of))
-  var found = senses_of(approved_entries(db))
+  var found = senses_of(approved_rows.entries(db))
   found.retain(sense => chosen.is_empty() or chosen.has(key_of(sense.region)))
   found.retain(
     sense => has_every_word(words, names: [sense.name, sense.region], species: sense.species)

@@ -2,6 +2,7 @@
 // can't hide their marks.
 import ../share/papers { Mention }
 import ../share/spelling { key_of }
+import ./approved_rows
 import ./botany { has_species_key, species_keys }
 import ./checks_spec { is_name_of, names_marked }
 import ./lineage { Lineage }
@@ -71,24 +72,7 @@ fn renamed_under(db: State, key: Text) -> List<Text> {
       and (result.has(it.new_name) or not has_species_key(it.new_name, key))
   }
 
-  synonyms = db.synonyms.all_with_key(it => it.approved_species_key, key).values()
-  spec indexed = db.synonyms.rows_with(it => it.approved_species_key, key)
-  prove every (id, it) in db.synonyms.entries() {
-    if it.status is :approved(_)
-        and (has_species_key(it.entry.old_name, key) or has_species_key(it.entry.new_name, key)) {
-      indexed.has(id)
-    }
-  }
-
-  prove every (id, synonym) in db.synonyms.entries() {
-    if indexed.has(id) { synonyms.has(synonym) }
-  }
-
-  renamings = synonyms.map(it => it.entry)
-  prove every it in db.all_renamings() {
-    if has_species_key(it.old_name, key) or has_species_key(it.new_name, key) { renamings.has(it) }
-  }
-
+  renamings = approved_rows.renamings_with_species_key(db, key)
   names = renamings.map(it => it.old_name) + renamings.map(it => it.new_name)
   prove every it in renamings { names.has(it.old_name) and names.has(it.new_name) }
   names.filter(name => species_keys(name).has(key))

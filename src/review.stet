@@ -3,15 +3,15 @@ import calls { Seen }
 import server/backend { Tx, User }
 import ../share/spelling { key_of }
 import ./access
-import ./checks
+import ./approved_rows
 import ./checks_spec { is_known }
 import ./dictionary
 import ./lineage { Lineage, Obstacle }
 import ./lineage_spec { adding_stays_sound, ends_of_a_chain, is_sound, may_add, stays_sound }
 import ./matching
 import ./roles { Role }
-import ./showing { Shown, ShownSynonym, ShownUsage, SynonymWording, Wording, WordsOf }
 import ./second_spellings { may_join, may_list }
+import ./showing { Shown, ShownSynonym, ShownUsage, SynonymWording, Wording, WordsOf }
 import ./state { State }
 import ./synonym { Renaming, Synonym }
 import ./usage { Entry, Objection, Reason, Reinstatement, Stamp, Submission, Usage }
@@ -59,7 +59,7 @@ export query queue(user: User, db: State) -> List<Queued> {
 data Known { region_keys: Set<Text>, species: Set<Text>, lineage: Lineage }
 
 fn Known.new(db: State) -> Known {
-  entries = dictionary.approved_entries(db)
+  entries = approved_rows.entries(db)
   Known {
     region_keys: Set.of(entries.map(entry => key_of(entry.region))),
     species: Set.of(dictionary.known_names(db)),
@@ -69,7 +69,7 @@ fn Known.new(db: State) -> Known {
 
 fn effect_of(db: State, known: Known, entry: Entry) -> Effect {
   term = entry.term()
-  covered = matching.listed_names(checks.approved_usages(db, term), term)
+  covered = matching.listed_names(approved_rows.usages_of_term(db, term), term)
     .map(name => known.lineage.accepted(name))
   Effect {
     is_first_in_region: covered.is_empty(),

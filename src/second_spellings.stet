@@ -1,6 +1,7 @@
 // Keeps a hyphen or a cross from making one species into two. It goes by indexes, and not by
 // `dictionary.known_names`, since every change to the dictionary asks it.
 import ../share/spelling { bare_name }
+import ./approved_rows
 import ./checks_spec { all_usages, is_known }
 import ./matching
 import ./state { State }
@@ -88,24 +89,7 @@ fn in_usages(db: State, bare: Text) -> List<Text> {
       })
   }
 
-  usages = db.usages.all_with_key(it => it.approved_bare_name, bare).values()
-  spec indexed = db.usages.rows_with(it => it.approved_bare_name, bare)
-  prove every (id, usage) in db.usages.entries() {
-    indexed.has(id)
-      == (usage.status is :approved(_) and any it in usage.entry.species { bare_name(it) == bare })
-  }
-
-  prove every (id, usage) in db.usages.entries() {
-    if indexed.has(id) { usages.has(usage) }
-  }
-
-  prove every usage in usages { all_usages(db).has(usage) and usage.status is :approved(_) }
-  prove every usage in all_usages(db) {
-    every name in usage.entry.species {
-      if usage.status is :approved(_) and bare_name(name) == bare { usages.has(usage) }
-    }
-  }
-
+  usages = approved_rows.usages_with_bare_name(db, bare)
   names = usages.flat_map(usage => usage.entry.species)
   prove every name: Text {
     names.has(name) == any usage in usages { usage.entry.species.has(name) }
@@ -121,24 +105,7 @@ fn in_synonyms(db: State, bare: Text) -> List<Text> {
         and any it in db.all_renamings() { it.old_name == name or it.new_name == name })
   }
 
-  synonyms = db.synonyms.all_with_key(it => it.approved_bare_name, bare).values()
-  spec indexed = db.synonyms.rows_with(it => it.approved_bare_name, bare)
-  prove every (id, it) in db.synonyms.entries() {
-    indexed.has(id)
-      == (it.status is :approved(_)
-        and (bare_name(it.entry.old_name) == bare or bare_name(it.entry.new_name) == bare))
-  }
-
-  prove every (id, synonym) in db.synonyms.entries() {
-    if indexed.has(id) { synonyms.has(synonym) }
-  }
-
-  prove every synonym in synonyms { db.all_renamings().has(synonym.entry) }
-  renamings = synonyms.map(it => it.entry)
-  prove every it in db.all_renamings() {
-    if bare_name(it.old_name) == bare or bare_name(it.new_name) == bare { renamings.has(it) }
-  }
-
+  renamings = approved_rows.renamings_with_bare_name(db, bare)
   names = renamings.map(it => it.old_name) + renamings.map(it => it.new_name)
   prove every name: Text {
     names.has(name) == any it in renamings { it.old_name == name or it.new_name == name }

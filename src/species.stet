@@ -3,6 +3,7 @@ import fields
 import extra/data_table { Query, ServerPage }
 import server/backend { User }
 import ../share/spelling { has_every_word, search_words }
+import ./approved_rows
 import ./dictionary { Sense }
 import ./mark { Concern }
 import ./marks { ShownEntry, ShownMark }
@@ -27,7 +28,7 @@ pub SpeciesRow is fields.Fields
 fn all_rows(db: State) -> List<SpeciesRow> {
   lineage = db.lineage()
   var sold_as = Map.of(dictionary.known_names(db), name => (lineage.accepted(name), List<Text>()))
-  for entry in dictionary.approved_entries(db) {
+  for entry in approved_rows.entries(db) {
     for name in entry.species { sold_as[lineage.accepted(name)].push(entry.name) }
   }
 
@@ -73,7 +74,7 @@ export query page(user: User, db: State, species: Text) -> SpeciesPage {
   (name, lineage) = (read_species(species), db.lineage())
   accepted_name = lineage.accepted(name)
   other_names = lineage.names_of(name).filter(other => other != name)
-  senses = dictionary.senses_of(dictionary.approved_entries(db))
+  senses = dictionary.senses_of(approved_rows.entries(db))
   synonyms = db.synonyms.all_with_key(it => it.species_name, name).to_list()
   SpeciesPage {
     name,

@@ -5,14 +5,15 @@ import server/private_rows { Private }
 import server/saved_state
 import server/store
 import ../share/spelling { bare_name }
+import ./approved_rows
 import ./botany { species_keys }
 import ./checks_spec { is_known }
 import ./lineage { Lineage }
 import ./lineage_spec { are_the_same, order_is_ignored }
 import ./mark { Mark, MarkEntry }
 import ./roles { Role }
-import ./shipment { Shipment }
 import ./second_spellings
+import ./shipment { Shipment }
 import ./synonym { Renaming, Synonym }
 import ./usage { Reinstatement, Usage }
 import ./usage_rules
@@ -154,22 +155,10 @@ pub spec fn State.all_renamings(self) -> [Renaming] {
   @synonyms.entries().filter(((_, it)) => it.status is :approved(_)).map(((_, it)) => it.entry)
 }
 
-pub fn State.approved_renamings(self) -> List<Renaming> {
-  claim are_the_same(result, @all_renamings())
-
-  approved = @synonyms.all_with_key(it => it.is_approved, true).values()
-  spec indexed = @synonyms.rows_with(it => it.is_approved, true)
-  prove every (id, synonym) in @synonyms.entries() {
-    indexed.has(id) == (synonym.status is :approved(_))
-  }
-
-  approved.map(synonym => synonym.entry)
-}
-
 pub fn State.lineage(self) -> Lineage {
   claim result.follows(@all_renamings())
 
-  renamings = @approved_renamings()
+  renamings = approved_rows.renamings(self)
   proof order_is_ignored(renamings, @all_renamings())
   Lineage.of(renamings) else panic("`State.invariants` rules out a fork or a loop")
 }
@@ -371,7 +360,7 @@ pub State is saved_state.Stored {
 
     checks.guard_rule(
       "every species name leads to exactly one accepted name",
-      approves_none or Lineage.of(after.approved_renamings()) is not none,
+      approves_none or Lineage.of(approved_rows.renamings(after)) is not none,
     )
   }
 }

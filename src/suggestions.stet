@@ -1,18 +1,19 @@
 // What the fields offer as someone types, so that everyone keeps to the dictionary's spellings.
 import server/backend { User }
 import ../share/spelling { has_every_word, is_near, key_of, search_words }
-import ./dictionary { approved_entries, known_names, one_spelling_each }
+import ./approved_rows
+import ./dictionary { known_names, one_spelling_each }
 import ./state { State }
 
 const max_suggestions = 8
 
 export query names(_user: User, db: State, typed: Text) -> List<Text> {
-  best_names(approved_entries(db).map(entry => entry.name), typed)
+  best_names(approved_rows.entries(db).map(entry => entry.name), typed)
 }
 
 // A paper may give a trade name or a botanical one.
 export query paper_names(_user: User, db: State, typed: Text) -> List<Text> {
-  trade_names = best_names(approved_entries(db).map(entry => entry.name), typed)
+  trade_names = best_names(approved_rows.entries(db).map(entry => entry.name), typed)
   keys = trade_names.map(key_of)
   best_of(trade_names + best_species(db, typed).filter(name => not keys.has(key_of(name))), typed)
 }
@@ -20,7 +21,7 @@ export query paper_names(_user: User, db: State, typed: Text) -> List<Text> {
 // These aren't ranked by whether the name is known there. An auditor has to give the region that's
 // on the paper, and not the one that makes it fit.
 export query regions(_user: User, db: State, typed: Text) -> List<Text> {
-  best_names(approved_entries(db).map(entry => entry.region), typed)
+  best_names(approved_rows.entries(db).map(entry => entry.region), typed)
 }
 
 export query species(_user: User, db: State, typed: Text) -> List<Text> { best_species(db, typed) }
@@ -46,7 +47,7 @@ fn best_of(take found: List<Text>, typed: Str) -> List<Text> {
 // The approved names that this one could be a misspelling of.
 pub fn near_names(db: State, name: Str) -> List<Text> {
   key = key_of(name)
-  var found = one_spelling_each(approved_entries(db).map(entry => entry.name))
+  var found = one_spelling_each(approved_rows.entries(db).map(entry => entry.name))
   found.retain(known => is_near(key_of(known), key))
   found.truncate(max_suggestions)
   found
