@@ -3,10 +3,9 @@
 import server/store
 import ../share/spelling { bare_name }
 import ./botany { has_species_key }
-import ./checks_spec { all_usages }
 import ./lineage_spec { are_the_same }
 import ./matching_spec { is_about }
-import ./state { State, SynonymIndexes }
+import ./state { State, SynonymIndexes, all_usages }
 import ./synonym { Renaming }
 import ./usage { Entry, Term, Usage }
 

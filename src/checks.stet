@@ -5,17 +5,17 @@ import ../share/spelling { key_of }
 import ./approved_rows { counts_for }
 import ./botany { Botany, genus_keys }
 import ./checks_spec {
-  all_usages, is_full_finding, is_name_of, is_understood, may_give, may_mean, names_marked, suits,
-  term_of,
+  is_full_finding, is_name_of, is_understood, may_mean, names_marked, suits, term_of,
 }
 import ./dictionary
 import ./lineage { Lineage }
 import ./marks { ShownMark }
 import ./matching { Finding, Pair }
-import ./matching_spec { covers, gives, has_usage, is_about, is_alphabetical, is_recognized, lists }
+import ./matching_spec { covers, has_usage, is_alphabetical, is_recognized, lists }
 import ./named_marks
 import ./showing { Signature }
-import ./state { State }
+import ./species_names
+import ./state { State, all_usages }
 import ./suggestions
 import ./synonym { Renaming }
 import ./usage { Entry, Term, Usage }
@@ -166,7 +166,7 @@ pub fn botany_for(db: State, mentions: [Mention]) -> Botany {
     and every mention in mentions { suits(result, db, mention) }
 
   is_needed = not mentions.all(mention => is_trade_name(db, Term(mention.name, mention.region)))
-  Botany(if is_needed { dictionary.known_names(db) } else { [] }, db.lineage())
+  Botany(if is_needed { species_names.all_known(db) } else { [] }, db.lineage())
 }
 
 fn is_trade_name(db: State, term: Term) -> Bool {

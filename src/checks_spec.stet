@@ -6,23 +6,12 @@ import ./botany { Botany, has_key, has_species_key }
 import ./lineage_spec { leads_to }
 import ./matching { Finding }
 import ./matching_spec { has_usage, lists }
-import ./state { State }
-import ./usage { Term, Usage }
-
-pub spec fn all_usages(db: State) -> [Usage] { db.usages.entries().map(((_, usage)) => usage) }
+import ./species_names_spec { is_known }
+import ./state { State, all_usages }
+import ./usage { Term }
 
 pub spec fn term_of(mention: Mention) -> Term {
   Term { name: key_of(mention.name), region: key_of(mention.region) }
-}
-
-pub spec fn is_known(db: State, name: Text) -> Bool {
-  opaque
-
-  db.marks.has(name)
-    or (any usage in all_usages(db) {
-      usage.status is :approved(_) and usage.entry.species.has(name)
-    })
-    or (any it in db.all_renamings() { it.old_name == name or it.new_name == name })
 }
 
 // A species goes by its accepted name.

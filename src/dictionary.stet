@@ -4,7 +4,6 @@ import extra/data_table { Query, ServerPage }
 import server/backend { User }
 import ../share/spelling { has_every_word, key_of, search_words }
 import ./approved_rows
-import ./checks_spec { all_usages, is_known }
 import ./matching
 import ./showing { Shown, ShownUsage }
 import ./state { State }
@@ -15,35 +14,6 @@ import ./usage { Entry, Term }
 pub data Sense { name: Text, region: Text, species: List<Text>, source_count: Int }
 
 pub Sense is fields.Fields
-
-// Once each, the species names that are in an approved usage or synonym, or are marked.
-pub fn known_names(db: State) -> List<Text> {
-  claim every name: Text { result.has(name) == is_known(db, name) }
-
-  used = approved_rows.usages(db).flat_map(usage => usage.entry.species)
-  prove every name: Text {
-    used.has(name) == any usage in all_usages(db) {
-      usage.status is :approved(_) and usage.entry.species.has(name)
-    }
-  }
-
-  renamings = approved_rows.renamings(db)
-  renamed = renamings.map(it => it.old_name) + renamings.map(it => it.new_name)
-  prove every name: Text {
-    renamed.has(name) == any it in db.all_renamings() { it.old_name == name or it.new_name == name }
-  }
-
-  once_each(used + renamed + db.marks.all().keys())
-}
-
-// This is quicker than sorting them, since most come many times.
-fn once_each(names: [Text]) -> List<Text> {
-  claim every name: Text { result.has(name) == names.has(name) }
-
-  var found = List<Text>()
-  for name in Set.of(names) { found.push(name) }
-  found
-}
 
 // A sense is spelled as its first entry is.
 pub fn senses_of(entries: [Entry]) -> List<Sense> {

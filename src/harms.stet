@@ -3,11 +3,12 @@ import ../share/papers { Mention }
 import ../share/spelling { key_of }
 import ./botany { Botany, has_species_key, species_keys }
 import ./checks { finding_for }
-import ./checks_spec { all_usages, is_known, is_name_of, may_give, may_mean, names_marked, suits }
+import ./checks_spec { is_name_of, may_give, may_mean, names_marked, suits }
 import ./lineage { Lineage }
 import ./lineage_spec { are_the_same, ends_of_a_chain, order_is_ignored }
 import ./matching_spec { has_usage, is_about, lists }
-import ./state { State }
+import ./species_names_spec { is_known }
+import ./state { State, all_usages }
 import ./usage { Term, Usage }
 
 // Whatever the usages say, and whatever else is on the papers.

@@ -1,8 +1,7 @@
 // Which species names the approved synonyms join, and which of each species' names is accepted.
 import ./groups { Groups }
 import ./lineage_spec {
-  ends_of_a_chain, has_no_fork, is_accepted, leads_to, leads_to_itself, one_accepted_name,
-  one_step_back,
+  has_no_fork, is_accepted, leads_to, leads_to_itself, one_accepted_name, one_step_back,
 }
 import ./matching
 import ./matching_spec { is_alphabetical }

@@ -3,16 +3,16 @@ import calls { Edit, Seen }
 import server/backend { Tx, User }
 import ../share/spelling
 import ./access
-import ./checks_spec { is_known }
 import ./lineage { Lineage }
 import ./mark { Caution, Mark, MarkChange, MarkEntry }
 import ./matching
-import ./showing { Signature }
 import ./second_spellings
+import ./showing { Signature }
+import ./species_names { read_species }
+import ./species_names_spec { is_known }
 import ./state { State }
 import ./suggestions
 import ./usage { Reason, Stamp }
-import ./usages { read_species }
 
 // `species` is the name that the mark is on, which may be an old one.
 pub data ShownMark { key species: Text, accepted_name: Text, caution: Caution, by: Signature }
@@ -111,7 +111,7 @@ export mutation add(
     fail calls.invalid(reason, field: "species")
   }
 
-  if not is_confirmed and not second_spellings.knows(db, name) {
+  if not is_confirmed and not species_names.knows(db, name) {
     similar = suggestions.near_species(db, name)
     found = if similar.is_empty() {
       "no similar name"

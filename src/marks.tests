@@ -136,7 +136,7 @@ fn fill_in_mark(sam: TestClient, name: Str) -> BrowserTab {
 
 fn warning(tab: BrowserTab) -> Text { tab.texts(css("dialog .alert p")).join(" ") }
 
-fn species_names(reader: TestClient) -> List<Text> {
+fn listed_species(reader: TestClient) -> List<Text> {
   reader.send(Server.species.list(Query {})).rows.map(row => row.name)
 }
 
@@ -144,17 +144,17 @@ test "a slip in a mark's species is pointed out, and is corrected with the rest 
     with test_tabs {
   play(() => {
     people = pine_team()
-    before = species_names(people.ann)
+    before = listed_species(people.ann)
     tab = fill_in_mark(people.sam, "Khaya ivoriensis")
     tab.click("Save the mark")
-    expect species_names(people.ann) == before
+    expect listed_species(people.ann) == before
     expect warning(tab)
       == "Khaya ivoriensis is new to the dictionary, which has a similar name: Khaya ivorensis."
 
     tab.type("Scientific name", ivorensis)
     expect warning(tab) == "" and not tab.is_visible("Mark it as a new species")
     tab.click("Save the mark")
-    expect species_names(people.ann) == before
+    expect listed_species(people.ann) == before
     expect history(people.ann, ivorensis) == [("sam", :saved(ask_for_permit))]
     tab.click("Check")
     type_line(tab, 1, "Mahogany", "Ghana")

@@ -4,14 +4,14 @@ import server/backend { Tx, User }
 import ../share/spelling { key_of }
 import ./access
 import ./approved_rows
-import ./checks_spec { is_known }
-import ./dictionary
 import ./lineage { Lineage, Obstacle }
 import ./lineage_spec { adding_stays_sound, ends_of_a_chain, is_sound, may_add, stays_sound }
 import ./matching
 import ./roles { Role }
 import ./second_spellings { may_join, may_list }
 import ./showing { Shown, ShownSynonym, ShownUsage, SynonymWording, Wording, WordsOf }
+import ./species_names
+import ./species_names_spec { is_known }
 import ./state { State }
 import ./synonym { Renaming, Synonym }
 import ./usage { Entry, Objection, Reason, Reinstatement, Stamp, Submission, Usage }
@@ -39,15 +39,15 @@ export query queue(user: User, db: State) -> List<Queued> {
   var usages = access.reviewable_usages(db, user), synonyms = access.reviewable_synonyms(db, user)
   usages.truncate(queue_length)
   synonyms.truncate(queue_length)
-  known = Known(db)
+  baseline = Baseline(db)
   var oldest = List<Queued>()
   for (id, saved) in usages {
-    item = Waiting.usage(Shown(db, user, id, saved), effect_of(db, known, saved.entry))
+    item = Waiting.usage(Shown(db, user, id, saved), effect_of(db, baseline, saved.entry))
     oldest.push(Queued { id, since: saved.author.at, item })
   }
 
   for (id, saved) in synonyms {
-    item = Waiting.synonym(Shown(db, user, id, saved), synonym_effect_of(db, known, saved.entry))
+    item = Waiting.synonym(Shown(db, user, id, saved), synonym_effect_of(db, baseline, saved.entry))
     oldest.push(Queued { id, since: saved.author.at, item })
   }
 
@@ -56,39 +56,43 @@ export query queue(user: User, db: State) -> List<Queued> {
   oldest
 }
 
-data Known { region_keys: Set<Text>, species: Set<Text>, lineage: Lineage }
+// What each effect is measured against. It takes the whole dictionary, so a queue reads it once.
+data Baseline { region_keys: Set<Text>, known_names: Set<Text>, lineage: Lineage }
 
-fn Known.new(db: State) -> Known {
-  entries = approved_rows.entries(db)
-  Known {
-    region_keys: Set.of(entries.map(entry => key_of(entry.region))),
-    species: Set.of(dictionary.known_names(db)),
+fn Baseline.new(db: State) -> Baseline {
+  Baseline {
+    region_keys: Set.of(approved_rows.usages(db).map(usage => key_of(usage.entry.region))),
+    known_names: Set.of(species_names.all_known(db)),
     lineage: db.lineage(),
   }
 }
 
-fn effect_of(db: State, known: Known, entry: Entry) -> Effect {
+fn Baseline.new_among(self, names: [Text]) -> List<Text> {
+  names.filter(name => not @known_names.has(name))
+}
+
+fn effect_of(db: State, baseline: Baseline, entry: Entry) -> Effect {
   term = entry.term()
   covered = matching.listed_names(approved_rows.usages_of_term(db, term), term)
-    .map(name => known.lineage.accepted(name))
+    .map(name => baseline.lineage.accepted(name))
   Effect {
     is_first_in_region: covered.is_empty(),
-    added_species: matching.distinct(entry.species.map(name => known.lineage.accepted(name)))
+    added_species: matching.distinct(entry.species.map(name => baseline.lineage.accepted(name)))
       .filter(name => not covered.has(name)),
-    is_new_region: not known.region_keys.has(term.region),
-    new_species: entry.species.filter(name => not known.species.has(name)),
+    is_new_region: not baseline.region_keys.has(term.region),
+    new_species: baseline.new_among(entry.species),
   }
 }
 
-fn synonym_effect_of(db: State, known: Known, entry: Renaming) -> SynonymEffect {
+fn synonym_effect_of(db: State, baseline: Baseline, entry: Renaming) -> SynonymEffect {
   SynonymEffect {
-    refusal: if known.lineage.obstacle_to(entry) is some(obstacle) {
+    refusal: if baseline.lineage.obstacle_to(entry) is some(obstacle) {
       explain(obstacle, entry)
     } else {
       second_spellings.refusal_of_synonym(db, entry)?.0
     },
-    accepted_name: known.lineage.accepted(entry.new_name),
-    new_species: [entry.old_name, entry.new_name].filter(name => not known.species.has(name)),
+    accepted_name: baseline.lineage.accepted(entry.new_name),
+    new_species: baseline.new_among([entry.old_name, entry.new_name]),
   }
 }
 

@@ -1,9 +1,7 @@
-// Keeps a hyphen or a cross from making one species into two. It goes by indexes, and not by
-// `dictionary.known_names`, since every change to the dictionary asks it.
+// Keeps a hyphen or a cross from making one species into two.
 import ../share/spelling { bare_name }
-import ./approved_rows
-import ./checks_spec { all_usages, is_known }
-import ./matching
+import ./species_names { known_spellings, knows }
+import ./species_names_spec { is_known }
 import ./state { State }
 import ./synonym { Renaming }
 
@@ -68,55 +66,4 @@ pub fn refusal_of_synonym(db: State, it: Renaming) -> (Text, Text)? {
   if is_correction and (knows(db, it.old_name) or knows(db, it.new_name)) { return none }
   if refusal_of_name(db, it.old_name) is some(reason) { return (reason, "old_name") }
   (try refusal_of_name(db, it.new_name), "new_name")
-}
-
-// The name itself is among them, if it's known.
-pub fn known_spellings(db: State, name: Text) -> List<Text> {
-  claim every other: Text {
-    result.has(other) == (is_known(db, other) and are_alike(name, other))
-  }
-
-  bare = bare_name(name)
-  marked = db.marks.all_with_key(it => it.bare_name, bare).keys()
-  matching.distinct(in_usages(db, bare) + in_synonyms(db, bare) + marked)
-}
-
-fn in_usages(db: State, bare: Text) -> List<Text> {
-  claim every name: Text {
-    result.has(name)
-      == (bare_name(name) == bare and any usage in all_usages(db) {
-        usage.status is :approved(_) and usage.entry.species.has(name)
-      })
-  }
-
-  usages = approved_rows.usages_with_bare_name(db, bare)
-  names = usages.flat_map(usage => usage.entry.species)
-  prove every name: Text {
-    names.has(name) == any usage in usages { usage.entry.species.has(name) }
-  }
-
-  names.filter(name => bare_name(name) == bare)
-}
-
-fn in_synonyms(db: State, bare: Text) -> List<Text> {
-  claim every name: Text {
-    result.has(name)
-      == (bare_name(name) == bare
-        and any it in db.all_renamings() { it.old_name == name or it.new_name == name })
-  }
-
-  renamings = approved_rows.renamings_with_bare_name(db, bare)
-  names = renamings.map(it => it.old_name) + renamings.map(it => it.new_name)
-  prove every name: Text {
-    names.has(name) == any it in renamings { it.old_name == name or it.new_name == name }
-  }
-
-  names.filter(name => bare_name(name) == bare)
-}
-
-pub fn knows(db: State, name: Text) -> Bool {
-  claim result == is_known(db, name)
-
-  // Many usages may list it, and the first test reads none of them.
-  db.usages.count_by(it => it.approved_species, name) > 0 or known_spellings(db, name).has(name)
 }

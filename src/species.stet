@@ -8,9 +8,9 @@ import ./dictionary { Sense }
 import ./mark { Concern }
 import ./marks { ShownEntry, ShownMark }
 import ./showing { Shown, ShownSynonym }
+import ./species_names { read_species }
 import ./state { State }
 import ./table_queries { checked_values, first_order }
-import ./usages { read_species }
 
 // `name` is the one that the mark is on.
 pub data ListedMark { key name: Text, concern: Concern }
@@ -27,7 +27,7 @@ pub SpeciesRow is fields.Fields
 // Every species that has a known name, in the alphabetical order of their accepted names.
 fn all_rows(db: State) -> List<SpeciesRow> {
   lineage = db.lineage()
-  var sold_as = Map.of(dictionary.known_names(db), name => (lineage.accepted(name), List<Text>()))
+  var sold_as = Map.of(species_names.all_known(db), name => (lineage.accepted(name), List<Text>()))
   for entry in approved_rows.entries(db) {
     for name in entry.species { sold_as[lineage.accepted(name)].push(entry.name) }
   }

@@ -7,13 +7,14 @@ import server/store
 import ../share/spelling { bare_name }
 import ./approved_rows
 import ./botany { species_keys }
-import ./checks_spec { is_known }
 import ./lineage { Lineage }
-import ./lineage_spec { are_the_same, order_is_ignored }
+import ./lineage_spec { order_is_ignored }
 import ./mark { Mark, MarkEntry }
 import ./roles { Role }
 import ./second_spellings
 import ./shipment { Shipment }
+import ./species_names
+import ./species_names_spec { is_known }
 import ./synonym { Renaming, Synonym }
 import ./usage { Reinstatement, Usage }
 import ./usage_rules
@@ -142,7 +143,9 @@ pub type State {
 
 pub State is store.Tables
 
-// For claims, which don't go by an index.
+// These two are for claims, which don't go by an index.
+pub spec fn all_usages(db: State) -> [Usage] { db.usages.entries().map(((_, usage)) => usage) }
+
 pub spec fn State.all_renamings(self) -> [Renaming] {
   opaque
 
@@ -367,8 +370,8 @@ pub State is saved_state.Stored {
 
 // Whether the name was known already, or is now the only spelling of itself that is.
 fn is_known_or_alone(before: State, after: State, name: Text) -> Bool {
-  second_spellings.knows(before, name)
-    or second_spellings.known_spellings(after, name).all(it => it == name)
+  species_names.knows(before, name)
+    or species_names.known_spellings(after, name).all(it => it == name)
 }
 
 // Whether these are two spellings of one name. If it had a known spelling, that must be one of
@@ -380,7 +383,7 @@ fn joins_spellings(before: State, one: Text, other: Text) -> Bool {
         or is_known(before, other)
         or not second_spellings.is_second_spelling(before, one)))
 
-  known = second_spellings.known_spellings(before, one)
+  known = species_names.known_spellings(before, one)
   prove if not known.is_empty() { known.has(known[0]) }
   bare_name(one) == bare_name(other) and (known.is_empty() or known.has(one) or known.has(other))
 }

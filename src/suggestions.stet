@@ -2,7 +2,8 @@
 import server/backend { User }
 import ../share/spelling { has_every_word, is_near, key_of, search_words }
 import ./approved_rows
-import ./dictionary { known_names, one_spelling_each }
+import ./dictionary { one_spelling_each }
+import ./species_names
 import ./state { State }
 
 const max_suggestions = 8
@@ -28,7 +29,8 @@ export query species(_user: User, db: State, typed: Text) -> List<Text> { best_s
 
 fn best_species(db: State, typed: Str) -> List<Text> {
   words = search_words(typed)
-  best_of(known_names(db).sorted().filter(name => has_every_word(words, species: [name])), typed)
+  known = species_names.all_known(db).sorted()
+  best_of(known.filter(name => has_every_word(words, species: [name])), typed)
 }
 
 fn best_names(known: [Text], typed: Str) -> List<Text> {
@@ -56,5 +58,5 @@ pub fn near_names(db: State, name: Str) -> List<Text> {
 // All the known species names that this one could be a misspelling of.
 pub fn near_species(db: State, name: Str) -> List<Text> {
   key = key_of(name)
-  known_names(db).filter(known => is_near(key_of(known), key)).sorted()
+  species_names.all_known(db).filter(known => is_near(key_of(known), key)).sorted()
 }

@@ -3,12 +3,12 @@ import calls { Edit, Seen }
 import unicode
 import server/backend { Tx, User }
 import ./access
-import ./showing { Shown, ShownSynonym, SynonymWording }
 import ./second_spellings
+import ./showing { Shown, ShownSynonym, SynonymWording }
+import ./species_names { read_species }
 import ./state { State }
 import ./synonym { Renaming, Synonym }
 import ./usage { Source, Stamp }
-import ./usages { read_species }
 
 // A renaming as it was typed, before its names have been checked.
 pub data SynonymProposal { old_name: Text, new_name: Text, source: Source }

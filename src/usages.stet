@@ -3,10 +3,12 @@ import calls { Edit, Seen }
 import unicode
 import server/backend { Tx, User }
 import ../share/limits { max_species }
+import ../share/lists { once_each }
 import ../share/spelling { has_letter_or_digit }
 import ./access
-import ./showing { Shown, ShownUsage, Wording }
 import ./second_spellings
+import ./showing { Shown, ShownUsage, Wording }
+import ./species_names { read_species }
 import ./state { State }
 import ./usage { Entry, Region, Source, SpeciesList, Stamp, TradeName, Usage }
 import ./usage_rules
@@ -68,9 +70,7 @@ fn read_entry(db: State, proposal: Proposal) -> Entry {
     fail calls.invalid("Use a letter or a digit.", field: "region")
   }
 
-  var distinct = List<Text>()
-  for latin in Set.of(proposal.species.map(typed => read_species(typed))) { distinct.push(latin) }
-  species = SpeciesList.of(distinct.sorted())
+  species = SpeciesList.of(once_each(proposal.species.map(typed => read_species(typed))).sorted())
     else fail calls.invalid("List from 1 to {max_species} species.", field: "species")
 
   if second_spellings.refusal_of_usage(db, species) is some(reason) {
@@ -78,10 +78,4 @@ fn read_entry(db: State, proposal: Proposal) -> Entry {
   }
 
   Entry { name, region, species, source: unicode.trim(proposal.source) }
-}
-
-pub fn read_species(typed: Str, field: Str = "species") -> Text {
-  advice = "Give a genus and an epithet, as in Khaya ivorensis."
-  spelling.species_name(typed)
-    else fail calls.invalid("“{typed.first_bytes(100)}” isn't one species. {advice}", field: field)
 }
