@@ -1,11 +1,9 @@
 // Keeps a hyphen or a cross from making one species into two.
 import ../share/spelling { bare_name }
 import ./species_names { known_spellings, knows }
-import ./species_names_spec { is_known }
+import ./species_names_spec { are_alike, is_known }
 import ./state { State }
 import ./synonym { Renaming }
-
-spec fn are_alike(one: Text, other: Text) -> Bool { bare_name(one) == bare_name(other) }
 
 pub spec fn is_second_spelling(db: State, name: Text) -> Bool {
   not is_known(db, name) and any other: Text { is_known(db, other) and are_alike(name, other) }
@@ -32,6 +30,7 @@ pub fn refusal_of_name(db: State, name: Text) -> Text? {
 
   if knows(db, name) { return none }
   known = known_spellings(db, name)
+  prove if not known.is_empty() { known.has(known[0]) }
   if known.is_empty() { none } else { "The dictionary spells {name} as {known.join(" or ")}." }
 }
 

@@ -5,7 +5,7 @@ import ../share/lists { once_each }
 import ../share/spelling { bare_name }
 import ./approved_rows
 import ./matching
-import ./species_names_spec { is_known }
+import ./species_names_spec { are_alike, is_known }
 import ./state { State }
 import ./synonym { Renaming }
 import ./usage { Usage }
@@ -33,7 +33,7 @@ pub fn knows(db: State, name: Text) -> Bool {
 // The name itself is among them, if it's known.
 pub fn known_spellings(db: State, name: Text) -> List<Text> {
   claim every other: Text {
-    result.has(other) == (is_known(db, other) and bare_name(name) == bare_name(other))
+    result.has(other) == (is_known(db, other) and are_alike(name, other))
   }
 
   bare = bare_name(name)

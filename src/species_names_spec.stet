@@ -1,5 +1,6 @@
-// What it means for a species name to be known. species_names.stet is proved against this, and it
-// never runs.
+// What it means for a species name to be known. species_names.stet is proved against these, and
+// neither of them ever runs.
+import ../share/spelling { bare_name }
 import ./state { State, all_usages }
 
 pub spec fn is_known(db: State, name: Text) -> Bool {
@@ -11,3 +12,6 @@ pub spec fn is_known(db: State, name: Text) -> Bool {
     })
     or (any it in db.all_renamings() { it.old_name == name or it.new_name == name })
 }
+
+// They are two spellings of one name, or the same one.
+pub spec fn are_alike(one: Text, other: Text) -> Bool { bare_name(one) == bare_name(other) }

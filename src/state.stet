@@ -10,14 +10,12 @@ import ./botany { species_keys }
 import ./lineage { Lineage }
 import ./lineage_spec { order_is_ignored }
 import ./mark { Mark, MarkEntry }
+import ./mark_rules
 import ./roles { Role }
-import ./second_spellings
 import ./shipment { Shipment }
-import ./species_names
-import ./species_names_spec { is_known }
+import ./submission_rules
 import ./synonym { Renaming, Synonym }
 import ./usage { Reinstatement, Usage }
-import ./usage_rules
 
 // A form shows the message that follows each `where`.
 pub type UserName = Text
@@ -185,9 +183,12 @@ pub State is saved_state.Stored {
   staff_role = Role.admin.rank()  // The lowest rank for an export that takes `Staff`.
 
   // This runs after every change, whichever mutation, job or sign-up made it. If a rule is broken,
-  // nothing is saved.
+  // nothing is saved. A table's rules are in the `guard_` function that's named for it, unless it
+  // has just one.
   fn rules(before: State, after: State, edit tx: saved_state.Tx) {
-    State { names, usages, marks, synonyms, reinstatements, past_marks, shipments } = after
+    // A new table won't compile until it's listed here.
+    State { names, usages: _, marks: _, synonyms: _, reinstatements: _, past_marks: _, shipments } =
+      after
 
     only_own_name = names.all_changes(before.names, (member_id, _, _) => member_id == tx.user_id)
     tx.guard_rule(
@@ -195,162 +196,18 @@ pub State is saved_state.Stored {
       only_own_name or tx.role >= Role.admin.rank(),
     )
 
-    is_specialist = tx.role == Role.specialist.rank()
-
-    // This follows from the next rule, but is stated by itself so that a slip there can't undo it.
-    no_own_approval = usages.all_new_values(
-      before.usages,
-      usage => (usage.approver_id(), usage.author.user_id),
-      ((approver_id, author_id)) => approver_id != author_id,
-    )
-    kept_no_own_approval =
-      tx.keeps_rule("nobody approves a usage that she entered", no_own_approval)
-    proved require kept_no_own_approval
-
-    follows_review = usages.all_changes(before.usages, (_, old_usage, new_usage) => {
-      usage_rules.is_allowed(old_usage, new_usage, tx.user_id, is_specialist)
-    })
-
-    kept_follows_review = tx.keeps_rule(
-      "only its author words a usage, and only a specialist decides on it",
-      follows_review,
-    )
-    proved require kept_follows_review
-
-    // An old usage may have just "™" for either, so this can't be a type's rule or an invariant.
-    is_named = usages.all_new_values(before.usages, usage => usage.entry, usage_rules.is_named)
-    kept_is_named = tx.keeps_rule("a new or reworded usage has a name and a region", is_named)
-    proved require kept_is_named
-
-    no_own_synonym = synonyms.all_new_values(
-      before.synonyms,
-      synonym => (synonym.approver_id(), synonym.author.user_id),
-      ((approver_id, author_id)) => approver_id != author_id,
-    )
-    kept_no_own_synonym =
-      tx.keeps_rule("nobody approves a synonym that she entered", no_own_synonym)
-    proved require kept_no_own_synonym
-
-    synonyms_follow_review = synonyms.all_changes(
-      before.synonyms,
-      (_, old_synonym, new_synonym) => {
-        usage_rules.is_allowed(old_synonym, new_synonym, tx.user_id, is_specialist)
-      },
-    )
-
-    kept_synonyms_follow_review = tx.keeps_rule(
-      "only its author words a synonym, and only a specialist decides on it",
-      synonyms_follow_review,
-    )
-    proved require kept_synonyms_follow_review
-
-    // The rules on own approvals above see only the first, which is the one that a row keeps.
-    no_own_reinstatement = usages.all_changes(before.usages, (_, was, now) => {
-      not usage_rules.is_own_approval(was, now, tx.user_id)
-    })
-      and synonyms.all_changes(before.synonyms, (_, was, now) => {
-        not usage_rules.is_own_approval(was, now, tx.user_id)
-      })
-
-    kept_no_own_reinstatement =
-      tx.keeps_rule("nobody reinstates what she entered", no_own_reinstatement)
-    proved require kept_no_own_reinstatement
-
-    keeps_retirements = usages.all_changes(before.usages, (id, was, now) => {
-      record = reinstatements.get((id, before.reinstatements.count_under(id)))
-      usage_rules.keeps_retirement(was, now, record, tx.user_id)
-    })
-      and synonyms.all_changes(before.synonyms, (id, was, now) => {
-        record = reinstatements.get((id, before.reinstatements.count_under(id)))
-        usage_rules.keeps_retirement(was, now, record, tx.user_id)
-      })
-
-    kept_keeps_retirements = tx.keeps_rule(
-      "a retirement that's undone stays on record, with who undid it",
-      keeps_retirements,
-    )
-    proved require kept_keeps_retirements
-
-    record_is_fixed = reinstatements.all_old_rows(before.reinstatements, _ => false)
-    kept_record_is_fixed = tx.keeps_rule("no reinstatement is changed or removed", record_is_fixed)
-    proved require kept_record_is_fixed
-
-    no_other_records = reinstatements.all_changes(before.reinstatements, (key, _, _) => {
-      (id, number) = key
-      number == before.reinstatements.count_under(id)
-        and (usage_rules.lost_retirement(before.usages.get(id), usages.get(id)) is not none
-          or usage_rules.lost_retirement(before.synonyms.get(id), synonyms.get(id)) is not none)
-    })
-
-    kept_no_other_records =
-      tx.keeps_rule("a reinstatement is only recorded as it's made", no_other_records)
-    proved require kept_no_other_records
-
-    only_specialists_mark = marks.all_changes(before.marks, (_, _, new_mark) => {
-      is_specialist and (new_mark is none or new_mark?.stamp.user_id == tx.user_id)
-    })
-
-    kept_only_specialists_mark =
-      tx.keeps_rule("only a specialist marks a species, in her own name", only_specialists_mark)
-    proved require kept_only_specialists_mark
-
-    // A new mark is its own entry, so it's the one that goes that has to be kept.
-    keeps_old_marks = marks.all_changes(before.marks, (species, old_mark, new_mark) => {
-      was = old_mark else return true
-      next = before.past_marks.count_under(species)
-      past_marks.get((species, next)) == was.entry()
-        and (new_mark is not none
-          or is_removal(past_marks.get((species, next + 1)), was, tx.user_id))
-    })
-
-    kept_keeps_old_marks =
-      tx.keeps_rule("a mark that's edited or removed stays in its history", keeps_old_marks)
-    proved require kept_keeps_old_marks
-
-    past_is_fixed = past_marks.all_old_rows(before.past_marks, _ => false)
-    kept_past_is_fixed = tx.keeps_rule("no entry in a history is changed or removed", past_is_fixed)
-    proved require kept_past_is_fixed
-
-    no_other_entries = past_marks.all_changes(before.past_marks, (key, _, _) => {
-      (species, number) = key
-      next = before.past_marks.count_under(species)
-      before.marks.has(species)
-        and marks.get(species) != before.marks.get(species)
-        and (number == next or (number == next + 1 and not marks.has(species)))
-    })
-
-    kept_no_other_entries =
-      tx.keeps_rule("a history only grows by a change to its mark", no_other_entries)
-    proved require kept_no_other_entries
-
-    // Old rows may have two spellings of a name, so this can't be an invariant.
-    no_second_spelling = usages.all_changes(before.usages, (_, _, new_usage) => {
-      usage = new_usage else return true
-      usage.status is not :approved(_)
-        or usage.entry.species.all(name => is_known_or_alone(before, after, name))
-    })
-      and marks.all_changes(before.marks, (name, _, new_mark) => {
-        new_mark is none or is_known_or_alone(before, after, name)
-      })
-      and synonyms.all_changes(before.synonyms, (_, _, new_synonym) => {
-        synonym = new_synonym else return true
-        Renaming { old_name, new_name, .. } = synonym.entry
-        synonym.status is not :approved(_)
-          or joins_spellings(before, old_name, new_name)
-          or (is_known_or_alone(before, after, old_name)
-            and is_known_or_alone(before, after, new_name))
-      })
-
-    kept_no_second_spelling = tx.keeps_rule(
-      "a second spelling only becomes known by a synonym that joins it to the first",
-      no_second_spelling,
-    )
-    proved require kept_no_second_spelling
+    submission_rules.guard_usages(before, after, edit tx)
+    submission_rules.guard_synonyms(before, after, edit tx)
+    submission_rules.guard_reinstatements(before, after, edit tx)
+    mark_rules.guard_marks(before, after, edit tx)
+    mark_rules.guard_past_marks(before, after, edit tx)
 
     only_own_shipments = shipments.all_changes(before.shipments, (key, _, new_row) => {
       key.0 == tx.user_id and (new_row is none or new_row?.owner == tx.user_id)
     })
 
+    // A function only leaves the proofs of the rules that it calls to each mutation if it has a
+    // `proved require` of its own, as this does.
     kept_only_own_shipments = tx.keeps_rule("only its owner changes a shipment", only_own_shipments)
     proved require kept_only_own_shipments
   }
@@ -366,31 +223,4 @@ pub State is saved_state.Stored {
       approves_none or Lineage.of(approved_rows.renamings(after)) is not none,
     )
   }
-}
-
-// Whether the name was known already, or is now the only spelling of itself that is.
-fn is_known_or_alone(before: State, after: State, name: Text) -> Bool {
-  species_names.knows(before, name)
-    or species_names.known_spellings(after, name).all(it => it == name)
-}
-
-// Whether these are two spellings of one name. If it had a known spelling, that must be one of
-// them.
-fn joins_spellings(before: State, one: Text, other: Text) -> Bool {
-  claim result
-    == (bare_name(one) == bare_name(other)
-      and (is_known(before, one)
-        or is_known(before, other)
-        or not second_spellings.is_second_spelling(before, one)))
-
-  known = species_names.known_spellings(before, one)
-  prove if not known.is_empty() { known.has(known[0]) }
-  bare_name(one) == bare_name(other) and (known.is_empty() or known.has(one) or known.has(other))
-}
-
-fn is_removal(entry: MarkEntry?, removed: Mark, user_id: Str) -> Bool {
-  entry is some(given)
-    and given.change is :removed(concern, _)
-    and concern == removed.caution.concern
-    and given.stamp.user_id == user_id
 }

@@ -11,7 +11,7 @@ import ./showing { Shown, ShownUsage, Wording }
 import ./species_names { read_species }
 import ./state { State }
 import ./usage { Entry, Region, Source, SpeciesList, Stamp, TradeName, Usage }
-import ./usage_rules
+import ./submission_rules
 
 // An entry as it was typed, before its species have been checked.
 pub data Proposal { name: TradeName, region: Region, species: List<Text>, source: Source }
@@ -58,7 +58,7 @@ spec fn is_well_spelled(db: State, row: Usage?) -> Bool {
 }
 
 fn read_entry(db: State, proposal: Proposal) -> Entry {
-  claim if succeeds { usage_rules.is_named(result) }
+  claim if succeeds { submission_rules.is_named(result) }
   claim if succeeds { second_spellings.may_list(db, result.species) }
 
   (name, region) = (unicode.trim(proposal.name), unicode.trim(proposal.region))
