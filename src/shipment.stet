@@ -37,7 +37,7 @@ data ConclusionV1 { finding: Finding, marked: List<Text> }
 pub ConclusionV1 is store.Row
 
 // Each mark's species, and the name that it's on.
-pub fn Conclusion.marked_names(self) -> List<(Text, Text)> {
+pub fn Conclusion.marked_pairs(self) -> List<(Text, Text)> {
   claim result.size == @marked.size
   claim every at, it in @marked { result[at] == (it.species, it.old_name else it.species) }
 
@@ -46,11 +46,16 @@ pub fn Conclusion.marked_names(self) -> List<(Text, Text)> {
 
 // Results are compared by `==`, so one mustn't be able to say the same thing in two ways.
 pub spec fn Conclusion.is_in_order(self) -> Bool {
-  @finding.is_in_order() and @marked_names().strictly_sorted(comes_before)
+  @finding.is_in_order() and @marked_pairs().strictly_sorted(is_earlier_pair)
 }
 
-pub spec fn comes_before(one: (Text, Text), other: (Text, Text)) -> Bool {
+// By the species, and then by the name that the mark is on.
+pub spec fn is_earlier_pair(one: (Text, Text), other: (Text, Text)) -> Bool {
   one.0 < other.0 or (one.0 == other.0 and one.1 < other.1)
+}
+
+pub spec fn is_earlier_mark(one: Marked, other: Marked) -> Bool {
+  is_earlier_pair((one.species, one.name()), (other.species, other.name()))
 }
 
 pub data Record { at: Moment, conclusion: Conclusion }
