@@ -2,10 +2,12 @@
 import fields
 import icons { Icon }
 import extra/data_table
+import ../../share/lists { once_each }
 import ../../src/checks { Reading, Report }
 import ../../src/marks { ShownMark }
+import ./check_marks { CheckMarks }
 import ./overlap { Overlap }
-import ./species_parts { marked_names_of, MarkIcons, MarkNotice, SpeciesLink }
+import ./species_parts { MarkIcons, MarkNotice, SpeciesLink }
 import ./unknown_names { UnknownNames, WaitingNote }
 import ./usage_card { signed }
 import ./verdict { Verdict }
@@ -14,37 +16,32 @@ pub view ReportView(report: Report, ...div) {
   live recognized = report.readings.filter(reading => not reading.species.is_empty())
   live botanical = report.readings.filter(reading => reading.kind is :species | :genus)
   live trade_names = report.readings.filter(reading => reading.kind is :trade_name)
-  live offered_marks = report.marks.filter(mark => report.finding.offered.has(mark.accepted_name))
-  live covered = Set.of(report.readings.flat_map(reading => reading.species))
-  live named_marks = report.marks.filter(mark => not @covered.has(mark.accepted_name))
-  live other_marks = report.marks.filter(
-    mark => @covered.has(mark.accepted_name) and not report.finding.offered.has(mark.accepted_name)
-  )
+  live marks = CheckMarks(report)
 
   <div class="report" ...>
-    <Verdict report={report}><Overlap readings={@recognized}/></Verdict>
+    <Verdict report={report} marks={@marks}><Overlap readings={@recognized}/></Verdict>
     if not report.finding.unknown.is_empty() {
       <UnknownNames readings={report.finding.unknown.map(at => report.readings[at])}/>
     }
     <Marks
       title="Extra checks needed"
-      marks={@offered_marks}
+      marks={@marks.offered}
       readings={@trade_names}
       class="extra-checks"
     />
     <Marks
       title="Marked species that a paper names"
-      marks={@named_marks}
+      marks={@marks.uncovered}
       readings={@trade_names}
       class="named-marks"
     />
     if not @botanical.is_empty() { <BotanicalNames readings={@botanical}/> }
     if @recognized.size > 1 {
-      <Comparison readings={@recognized} marks={report.marks}/>
+      <Comparison readings={@recognized} marks={@marks}/>
     }
     <Marks
       title="Marked species that only some of the names cover"
-      marks={@other_marks}
+      marks={@marks.partly_covered}
       readings={@trade_names}
       class="other-marks"
     />
@@ -76,11 +73,10 @@ fn notes_on(species: Text, readings: [Reading]) -> List<Text> {
   for reading in readings {
     if not reading.named_marked.has(species) or reading.species == [species] { continue }
     how = if reading.species.has(species) { "as other species too" } else { "otherwise" }
-    note = "{reading.mention.caption()} names this species, though a usage reads it {how}."
-    if not notes.has(note) { notes.push(note) }
+    notes.push("{reading.mention.caption()} names this species, though a usage reads it {how}.")
   }
 
-  notes
+  once_each(notes)
 }
 
 view BotanicalNames(readings: [Reading]) {
@@ -112,13 +108,10 @@ Candidate is fields.Fields
 
 // Every species that any of the names covers, with the nearest to fitting first.
 fn candidates(readings: [Reading]) -> List<Candidate> {
-  var found = List<Candidate>()
-  for species in Set.of(readings.flat_map(reading => reading.species)) {
-    found.push(Candidate {
-      species,
-      misses: readings.count(reading => not reading.species.has(species)),
-    })
-  }
+  found = once_each(readings.flat_map(reading => reading.species)).map(species => Candidate {
+    species,
+    misses: readings.count(reading => not reading.species.has(species)),
+  })
 
   found.sorted_by(candidate => (candidate.misses, candidate.species[..]))
 }
@@ -133,7 +126,7 @@ fn columns_for(readings: [Reading]) -> List<data_table.Column> {
   columns
 }
 
-view Comparison(readings: [Reading], marks: [ShownMark]) {
+view Comparison(readings: [Reading], marks: CheckMarks) {
   // It has no pages, since a printed report would have just the first.
   live table = data_table.table(
     candidates(readings),
@@ -151,7 +144,7 @@ view Comparison(readings: [Reading], marks: [ShownMark]) {
         } else {
           <span class.fits-all={candidate.misses == 0}>
             <SpeciesLink name={candidate.species}/>
-            <MarkIcons marked_names={marked_names_of(marks, candidate.species)}/>
+            <MarkIcons marked_names={marks.marked_names(candidate.species)}/>
           </span>
         }
       }

@@ -4,6 +4,7 @@ import locale
 import extra/data_table { DataTable, Query }
 import ../../share/spelling { has_every_word, search_words }
 import ../../src/shipments { Listed }
+import ./check_marks { Caveat, caveat_of }
 import ./layout { Shell }
 import ./verdict { Outcome, outcome_of, tone_of }
 
@@ -17,8 +18,7 @@ data ShipmentRow {
   matched_words: Text,
   outcome: Outcome,
   summary: Text,
-  needs_checks: Bool,
-  names_marked_species: Bool,
+  caveat: Caveat?,
   has_changed: Bool,
   recorded_at: Moment,
 }
@@ -43,8 +43,7 @@ fn ShipmentRow.new(listed: Listed, query: Query) -> ShipmentRow {
       :clashes => "Names clash"
       :unrecognized => "No name recognized"
     },
-    needs_checks: not listed.today.marked.is_empty(),
-    names_marked_species: listed.names_marked_species,
+    caveat: caveat_of(listed),
     has_changed: listed.has_changed,
     recorded_at: listed.recorded_at,
   }
@@ -90,14 +89,8 @@ view ShipmentCell(row: ShipmentRow, field: Text) {
     "names" => "{row.names}"
     "summary" => {
       <div class="row">
-        <span class="status {tone_of(row.outcome, row.needs_checks or row.names_marked_species)}">
-          {row.summary}
-        </span>
-        if row.needs_checks {
-          <span class="badge warning">"Extra checks"</span>
-        } else if row.names_marked_species {
-          <span class="badge warning">"Names a marked species"</span>
-        }
+        <span class="status {tone_of(row.outcome, row.caveat)}">{row.summary}</span>
+        if row.caveat is some(caveat) { <span class="badge warning">{caveat.badge}</span> }
         if row.has_changed { <span class="badge danger">"Changed"</span> }
       </div>
     }

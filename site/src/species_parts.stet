@@ -24,10 +24,6 @@ pub view MarkIcons(marked_names: [Text]) {
   }
 }
 
-pub fn marked_names_of(marks: [ShownMark], species: Str) -> List<Text> {
-  marks.filter(mark => mark.accepted_name == species).map(mark => mark.species)
-}
-
 pub view ConcernBadge(concern: Concern) {
   <span class="badge warning"><Icon name={icons.flag}/>{concern_title(concern)}</span>
 }

@@ -3,7 +3,8 @@ import icons { Icon }
 import ../../share/papers { Mention }
 import ../../src/checks { Report }
 import ../../src/matching { Finding }
-import ./species_parts { marked_names_of, MarkIcons, SpeciesLink }
+import ./check_marks { Caveat, CheckMarks }
+import ./species_parts { MarkIcons, SpeciesLink }
 
 pub table Outcome | tone: Literal {
   fits            | "success"
@@ -12,9 +13,8 @@ pub table Outcome | tone: Literal {
   unrecognized    | "warning"
 }
 
-// Papers that offer or name a marked species mustn't look like an all-clear.
-pub fn tone_of(outcome: Outcome, has_marks: Bool) -> Literal {
-  if outcome is :fits and has_marks { "warning" } else { outcome.tone }
+pub fn tone_of(outcome: Outcome, caveat: Caveat?) -> Literal {
+  if outcome is :fits and caveat is not none { "warning" } else { outcome.tone }
 }
 
 pub fn outcome_of(finding: Finding) -> Outcome {
@@ -36,15 +36,11 @@ pub fn headline(finding: Finding, name_count: Int) -> Text {
   }
 }
 
-pub view Verdict(report: Report, children: view()) {
+pub view Verdict(report: Report, marks: CheckMarks, children: view()) {
   live finding = report.finding
   live mentions = report.readings.map(reading => reading.mention)
   live outcome = outcome_of(@finding)
-  live named = named_but_not_offered(report)
-  live tone = tone_of(
-    @outcome,
-    not @named.is_empty() or @finding.offered.any(name => is_marked(report, name)),
-  )
+  live tone = tone_of(@outcome, marks.caveat())
 
   <div class="verdict verdict-{@tone}">
     <div class="stack">
@@ -61,15 +57,15 @@ pub view Verdict(report: Report, children: view()) {
         :unrecognized => <p>
           "No species can be offered until a name has an approved usage in its region, or is a known botanical name."
         </p>
-        :fits | :fits_in_part => <Offered report={report}/>
+        :fits | :fits_in_part => <Offered report={report} marks={marks}/>
       }
-      if not @named.is_empty() {
+      if not marks.named_not_offered.is_empty() {
         <p class="warning">
           <b>
             "The papers name "
-            <i>{@named.join(", ")}</i>
+            <i>{marks.named_not_offered.join(", ")}</i>
             ", which "
-            {if @named.size == 1 { "is" } else { "are" }}
+            {if marks.named_not_offered.size == 1 { "is" } else { "are" }}
             " marked for extra checks."
           </b>
         </p>
@@ -79,27 +75,14 @@ pub view Verdict(report: Report, children: view()) {
   </div>
 }
 
-pub fn is_marked(report: Report, species: Str) -> Bool {
-  report.marks.any(mark => mark.accepted_name == species)
-}
-
-fn named_but_not_offered(report: Report) -> List<Text> {
-  var found = List<Text>()
-  for name in Set.of(report.readings.flat_map(reading => reading.named_marked)) {
-    if not report.finding.offered.has(name) { found.push(name) }
-  }
-
-  found
-}
-
-view Offered(report: Report) {
-  live marked_count = report.finding.offered.count(name => is_marked(report, name))
+view Offered(report: Report, marks: CheckMarks) {
+  live marked_count = report.finding.offered.count(name => marks.is_marked(name))
 
   <ul class="offered">
     for name in report.finding.offered {
-      <li class.is-marked={is_marked(report, name)}>
+      <li class.is-marked={marks.is_marked(name)}>
         <SpeciesLink name={name}/>
-        <MarkIcons marked_names={marked_names_of(report.marks, name)}/>
+        <MarkIcons marked_names={marks.marked_names(name)}/>
         for it in report.old_names if it.accepted_name == name key it.renaming.old_name {
           <small class="old-name source">
             "Formerly "
