@@ -7,8 +7,9 @@ import ./mark { Mark }
 import ./roles { Role }
 import ./shipment { Shipment }
 import ./state { State }
+import ./submission { Status, Submission }
 import ./synonym { Synonym }
-import ./usage { Status, Submission, Usage }
+import ./usage { Usage }
 
 // Whoever is asking.
 pub type Caller { id: Text, is_specialist: Bool }
@@ -24,7 +25,7 @@ pub fn writer(tx: Tx) -> Caller {
 
 // ## Usages and synonyms
 
-pub type UsageAction = reword | withdraw | approve | send_back | retire | reinstate
+pub type SubmissionAction = reword | withdraw | approve | send_back | retire | reinstate
 
 pub type Refusal =
   | not_author
@@ -39,13 +40,13 @@ pub type Refusal =
 
 // Returns why the caller may not do this, or none if she may. The page offers just what this
 // allows.
-pub fn refusal<E>(caller: Caller, saved: Submission<E>, action: UsageAction) -> Refusal? {
+pub fn refusal<E>(caller: Caller, saved: Submission<E>, action: SubmissionAction) -> Refusal? {
   is_author = saved.author.user_id == caller.id
   if refusal_by_role(action, caller.is_specialist, is_author) is some(reason) { return reason }
   refusal_by_status(action, saved.status)
 }
 
-table refusal_by_role(action: UsageAction, is_specialist: Bool, is_author: Bool) -> Refusal? {
+table refusal_by_role(action: SubmissionAction, is_specialist: Bool, is_author: Bool) -> Refusal? {
   :reword or :withdraw   | _     | true  => none
   :reword or :withdraw   | _     | false => :not_author
   _                      | false | _     => :not_specialist
@@ -54,7 +55,7 @@ table refusal_by_role(action: UsageAction, is_specialist: Bool, is_author: Bool)
   _                      | true  | _     => none
 }
 
-table refusal_by_status(action: UsageAction, status: Status) -> Refusal? {
+table refusal_by_status(action: SubmissionAction, status: Status) -> Refusal? {
   :reinstate             | :retired(_, _) => none
   :reinstate             | _              => :not_retired
   _                      | :retired(_, _) => :retired
@@ -83,7 +84,7 @@ fn Refusal.message(self, noun: Str) -> Text {
 fn allowed<E>(
   take row: Submission<E>?,
   caller: Caller,
-  action: UsageAction,
+  action: SubmissionAction,
   noun: Str,
 ) -> Submission<E> {
   saved = take row else fail calls.not_found("That {noun} has been withdrawn.")
@@ -91,11 +92,11 @@ fn allowed<E>(
   saved
 }
 
-pub fn usage_to(db: State, caller: Caller, action: UsageAction, id: Str) -> Usage {
+pub fn usage_to(db: State, caller: Caller, action: SubmissionAction, id: Str) -> Usage {
   allowed(db.usages.get(id), caller, action, "usage")
 }
 
-pub fn synonym_to(db: State, caller: Caller, action: UsageAction, id: Str) -> Synonym {
+pub fn synonym_to(db: State, caller: Caller, action: SubmissionAction, id: Str) -> Synonym {
   allowed(db.synonyms.get(id), caller, action, "synonym")
 }
 

@@ -1,5 +1,5 @@
 // A mark says that a species needs extra checks.
-import ./usage { Reason, Stamp }
+import ./attribution { Reason, Stamp }
 
 pub type Concern = cites | threatened | restricted | lookalike | other
 

@@ -3,6 +3,7 @@ import calls { Edit, Seen }
 import server/backend { Tx, User }
 import ../share/spelling
 import ./access
+import ./attribution { Reason, Stamp }
 import ./lineage { Lineage }
 import ./mark { Caution, Mark, MarkChange, MarkEntry }
 import ./matching
@@ -12,7 +13,6 @@ import ./species_names { read_species }
 import ./species_names_spec { is_known }
 import ./state { State }
 import ./suggestions
-import ./usage { Reason, Stamp }
 
 // `species` is the name that the mark is on, which may be an old one.
 pub data ShownMark { key species: Text, accepted_name: Text, caution: Caution, by: Signature }
@@ -177,14 +177,14 @@ export mutation remove(
   add_to_past(edit db, species, saved.entry())
   add_to_past(edit db, species, MarkEntry {
     change: :removed(saved.caution.concern, reason),
-    stamp: Stamp { user_id: tx.user_id, at: tx.now },
+    stamp: Stamp(tx),
   })
 
   db.marks.remove(species)
 }
 
 fn save(edit db: State, tx: Tx, species: Str, caution: Caution) {
-  db.marks.put(species, Mark { caution, stamp: Stamp { user_id: tx.user_id, at: tx.now } })
+  db.marks.put(species, Mark { caution, stamp: Stamp(tx) })
 }
 
 fn add_to_past(edit db: State, species: Str, entry: MarkEntry) {

@@ -1,7 +1,9 @@
 import ../share/spelling { Written }
+import ./attribution { Stamp }
 import ./helpers/requests { offering }
 import ./lineage { Lineage }
-import ./usage { Entry, Objection, Stamp, Status }
+import ./submission { Objection, Status }
+import ./usage { Entry }
 
 const stamp = Stamp { user_id: "sam", at: Moment.epoch() }
 const objection = Objection { stamp, reason: "Unsourced" }

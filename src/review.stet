@@ -4,6 +4,7 @@ import server/backend { Tx, User }
 import ../share/spelling { key_of }
 import ./access
 import ./approved_rows
+import ./attribution { Reason, Stamp }
 import ./lineage { Lineage, Obstacle }
 import ./lineage_spec { adding_stays_sound, ends_of_a_chain, is_sound, may_add, stays_sound }
 import ./matching
@@ -13,8 +14,9 @@ import ./showing { Shown, ShownSynonym, ShownUsage, SynonymWording, Wording, Wor
 import ./species_names
 import ./species_names_spec { is_known }
 import ./state { State }
+import ./submission { Objection, Reinstatement, Submission }
 import ./synonym { Renaming, Synonym }
-import ./usage { Entry, Objection, Reason, Reinstatement, Stamp, Submission, Usage }
+import ./usage { Entry, Usage }
 
 const queue_length = 60
 
@@ -181,8 +183,7 @@ export mutation approve(edit db: State, edit tx: Tx, seen: Seen<Wording>) {
 
   saved = showing.as_seen(db, tx, :approve, seen)
   refuse_misspelled_usage(db, saved.entry)
-  approval = Stamp { user_id: tx.user_id, at: tx.now }
-  db.usages.put(seen.value.id, Usage { ..saved, status: :approved(approval) })
+  db.usages.put(seen.value.id, Usage { ..saved, status: :approved(Stamp(tx)) })
 }
 
 export mutation send_back(edit db: State, edit tx: Tx, seen: Seen<Wording>, reason: Reason) {
@@ -256,8 +257,7 @@ export mutation approve_synonym(edit db: State, edit tx: Tx, seen: Seen<SynonymW
   saved = showing.synonym_as_seen(db, tx, :approve, seen)
   refuse_fork_or_loop(db, saved.entry)
   refuse_misspelled_synonym(db, saved.entry)
-  approval = Stamp { user_id: tx.user_id, at: tx.now }
-  db.synonyms.put(seen.value.id, Synonym { ..saved, status: :approved(approval) })
+  db.synonyms.put(seen.value.id, Synonym { ..saved, status: :approved(Stamp(tx)) })
   proof adding_makes_known(old db, db, seen.value.entry)
   proof if is_sound((old db).all_renamings()) {
     adding_stays_sound((old db).all_renamings(), db.all_renamings(), seen.value.entry)
@@ -372,14 +372,8 @@ fn refuse_misspelled_synonym(db: State, entry: Renaming) {
 }
 
 fn record_reinstatement(edit db: State, tx: Tx, id: Str, retirement: Objection, reason: Reason) {
-  stamp = Stamp { user_id: tx.user_id, at: tx.now }
-  db.reinstatements.insert((id, db.reinstatements.count_under(id)), Reinstatement {
-    retirement,
-    stamp,
-    reason,
-  })
+  record = Reinstatement { retirement, stamp: Stamp(tx), reason }
+  db.reinstatements.insert((id, db.reinstatements.count_under(id)), record)
 }
 
-fn objection(tx: Tx, reason: Reason) -> Objection {
-  Objection { stamp: Stamp { user_id: tx.user_id, at: tx.now }, reason }
-}
+fn objection(tx: Tx, reason: Reason) -> Objection { Objection { stamp: Stamp(tx), reason } }

@@ -1,11 +1,13 @@
 // A usage or a synonym as the page gets it, with people's names in place of their ids.
 import calls { Seen }
 import server/backend { Tx, User }
-import ./access { UsageAction }
+import ./access { SubmissionAction }
 import ./account
+import ./attribution { Stamp }
 import ./state { State }
+import ./submission { Reinstatement, Submission }
 import ./synonym { Renaming, Synonym }
-import ./usage { Entry, Reinstatement, Stamp, Submission, Usage }
+import ./usage { Entry, Usage }
 
 pub data Signature { name: Text, at: Moment }
 
@@ -62,7 +64,7 @@ pub data Shown<E> {
   author: Signature,
   status: ShownStatus,
   reinstatements: List<ShownReinstatement>,  // oldest first
-  actions: List<UsageAction>,                // what this user may do to it
+  actions: List<SubmissionAction>,           // what this user may do to it
 }
 
 pub type ShownUsage = Shown<Entry>
@@ -84,13 +86,13 @@ pub fn Shown.new<E: Copy>(db: State, user: User, id: Str, saved: Submission<E>) 
         :retired(Signature(db, approval), Signature(db, objection.stamp), objection.reason)
     },
     reinstatements: reinstatements_of(db, id),
-    actions: UsageAction.all.filter(action => access.refusal(caller, saved, action) is none),
+    actions: SubmissionAction.all.filter(action => access.refusal(caller, saved, action) is none),
   }
 }
 
 // Returns the saved usage, if the caller may do `action` to it and it reads as it did on her
 // screen.
-pub fn as_seen(db: State, tx: Tx, action: UsageAction, seen: Seen<Wording>) -> Usage {
+pub fn as_seen(db: State, tx: Tx, action: SubmissionAction, seen: Seen<Wording>) -> Usage {
   id = seen.value.id
   saved = access.usage_to(db, access.writer(tx), action, id)
   seen.check_unchanged(Wording { id, entry: saved.entry })
@@ -100,7 +102,7 @@ pub fn as_seen(db: State, tx: Tx, action: UsageAction, seen: Seen<Wording>) -> U
 pub fn synonym_as_seen(
   db: State,
   tx: Tx,
-  action: UsageAction,
+  action: SubmissionAction,
   seen: Seen<SynonymWording>,
 ) -> Synonym {
   id = seen.value.id

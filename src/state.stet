@@ -13,9 +13,10 @@ import ./mark { Mark, MarkEntry }
 import ./mark_rules
 import ./roles { Role }
 import ./shipment { Shipment }
+import ./submission { Reinstatement }
 import ./submission_rules
 import ./synonym { Renaming, Synonym }
-import ./usage { Reinstatement, Usage }
+import ./usage { Usage }
 
 // A form shows the message that follows each `where`.
 pub type UserName = Text

@@ -1,10 +1,12 @@
 // These tests break each rule in `State.rules` on purpose. The mutations never do, so nothing else
 // would notice if a rule were weakened or removed.
+import ./attribution { Stamp }
 import ./helpers/requests { offering }
 import ./mark { Caution, Concern }
 import ./shipment { Conclusion, Details, Record }
+import ./submission { Objection, Status }
 import ./synonym { Renaming }
-import ./usage { Entry, Objection, Stamp, Status }
+import ./usage { Entry }
 
 fn stamp(user_id: Str) -> Stamp { Stamp { user_id, at: Moment.epoch() } }
 

@@ -5,7 +5,8 @@ import ../share/spelling { has_letter_or_digit }
 import ./roles { Role }
 import ./spelling_rules
 import ./state { State }
-import ./usage { Entry, Objection, Reinstatement, Submission }
+import ./submission { Objection, Reinstatement, Submission }
+import ./usage { Entry }
 
 pub fn guard_usages(before: State, after: State, edit tx: Tx) {
   guard_review(

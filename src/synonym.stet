@@ -1,5 +1,5 @@
 // A synonym records that one source replaces a species' name by another.
-import ./usage { Source, Submission }
+import ./submission { Source, Submission }
 
 // What the author wrote.
 pub data Renaming { old_name: Text, new_name: Text, source: Source } where old_name != new_name

@@ -3,12 +3,13 @@ import calls { Edit, Seen }
 import unicode
 import server/backend { Tx, User }
 import ./access
+import ./attribution { Stamp }
 import ./second_spellings
 import ./showing { Shown, ShownSynonym, SynonymWording }
 import ./species_names { read_species }
 import ./state { State }
+import ./submission { Source }
 import ./synonym { Renaming, Synonym }
-import ./usage { Source, Stamp }
 
 // A renaming as it was typed, before its names have been checked.
 pub data SynonymProposal { old_name: Text, new_name: Text, source: Source }
@@ -26,7 +27,7 @@ export mutation add(edit db: State, edit tx: Tx, proposal: SynonymProposal) -> T
 
   entry = read_renaming(db, proposal)
   id = tx.new_id()
-  db.synonyms.insert(id, Synonym { entry, author: Stamp { user_id: tx.user_id, at: tx.now } })
+  db.synonyms.insert(id, Synonym { entry, author: Stamp(tx) })
   id
 }
 
@@ -46,7 +47,7 @@ export mutation reword(
 
   saved = access.synonym_to(db, access.writer(tx), :reword, id)
   entry = read_renaming(db, change.over(SynonymProposal(saved.entry)))
-  db.synonyms.put(id, Synonym { entry, author: Stamp { user_id: tx.user_id, at: tx.now } })
+  db.synonyms.put(id, Synonym { entry, author: Stamp(tx) })
   SynonymProposal(entry)
 }
 

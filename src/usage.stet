@@ -1,46 +1,18 @@
 // A usage records that one source gives a trade name, in a region, to some species.
 import ../share/limits { max_species }
-import ../share/spelling { is_name, is_remark, key_of }
+import ../share/spelling { is_name, key_of }
+import ./submission { Source, Submission }
 
 // A form shows the message that follows each `where`.
 pub type TradeName = Text where is_name(it), "Enter a trade name of up to 80 characters."
 pub type Region = Text where is_name(it), "Enter a region of up to 80 characters."
-
-pub type Source = Text where is_remark(it), "Give the source, in up to 500 characters."
-
-pub type Reason = Text where is_remark(it), "Give a reason, in up to 500 characters."
 
 pub type SpeciesList = List<Text> where 1 <= it.size <= max_species
 
 // What the author wrote.
 pub data Entry { name: TradeName, region: Region, species: SpeciesList, source: Source }
 
-// Who did something, and when.
-pub data Stamp { user_id: Text, at: Moment }
-
-pub data Objection { stamp: Stamp, reason: Reason }
-
-pub type Status =
-  | waiting
-  | approved(Stamp)
-  | returned(Objection)
-  | retired(approval: Stamp, objection: Objection)
-
-// It keeps the retirement that it undid, which the status no longer has.
-pub data Reinstatement { retirement: Objection, stamp: Stamp, reason: Reason }
-
-// Something that's entered for a specialist to review.
-pub data Submission<E> { entry: E, author: Stamp, status: Status = :waiting }
-
 pub type Usage = Submission<Entry>
-
-// It keeps its approval when it's retired.
-pub fn Submission.approver_id(self) -> Text? {
-  match @status {
-    :approved(stamp) | :retired(stamp, _) => stamp.user_id
-    :waiting | :returned(_) => none
-  }
-}
 
 // A trade name in a region, spelled as they're compared.
 pub data Term { name: Text, region: Text }

@@ -6,12 +6,14 @@ import ../share/limits { max_species }
 import ../share/lists { once_each }
 import ../share/spelling { has_letter_or_digit }
 import ./access
+import ./attribution { Stamp }
 import ./second_spellings
 import ./showing { Shown, ShownUsage, Wording }
 import ./species_names { read_species }
 import ./state { State }
-import ./usage { Entry, Region, Source, SpeciesList, Stamp, TradeName, Usage }
+import ./submission { Source }
 import ./submission_rules
+import ./usage { Entry, Region, SpeciesList, TradeName, Usage }
 
 // An entry as it was typed, before its species have been checked.
 pub data Proposal { name: TradeName, region: Region, species: List<Text>, source: Source }
@@ -29,7 +31,7 @@ export mutation add(edit db: State, edit tx: Tx, proposal: Proposal) -> Text {
 
   entry = read_entry(db, proposal)
   id = tx.new_id()
-  db.usages.insert(id, Usage { entry, author: Stamp { user_id: tx.user_id, at: tx.now } })
+  db.usages.insert(id, Usage { entry, author: Stamp(tx) })
   id
 }
 
@@ -44,7 +46,7 @@ export mutation reword(edit db: State, edit tx: Tx, id: Text, change: Edit<Propo
 
   saved = access.usage_to(db, access.writer(tx), :reword, id)
   entry = read_entry(db, change.over(Proposal(saved.entry)))
-  db.usages.put(id, Usage { entry, author: Stamp { user_id: tx.user_id, at: tx.now } })
+  db.usages.put(id, Usage { entry, author: Stamp(tx) })
   Proposal(entry)
 }
 

@@ -46,13 +46,13 @@ pub fn CheckMarks.marked_names(self, species: Str) -> List<Text> {
 
 // Why a result mustn't be green, even if every name fits.
 pub table Caveat | badge: Str {
-  offers_marked | "Extra checks"
-  names_marked | "Names a marked species"
+  offers_marked  | "Extra checks"
+  names_marked   | "Names a marked species"
 }
 
 table caveat_for(offers_marked: Bool, names_marked: Bool) -> Caveat? {
-  true | _ => :offers_marked
-  false | true => :names_marked
+  true  | _     => :offers_marked
+  false | true  => :names_marked
   false | false => none
 }
 

@@ -4,7 +4,7 @@ import extra/data_table { DataTable, FilterOption, Query }
 import ../../src/dictionary { Sense }
 import ./layout { Shell }
 import ./species_parts { SpeciesList }
-import ./usage_card { UsageCard }
+import ./submission_cards { UsageCard }
 
 view DictionaryScreen(
   edit search: Text = "",

@@ -5,7 +5,7 @@ import ../../src/showing { ShownStatus, ShownSynonym, ShownUsage }
 import ../../src/synonyms
 import ../../src/usages
 import ./layout { Shell }
-import ./usage_card { SynonymCard, UsageCard }
+import ./submission_cards { SynonymCard, UsageCard }
 
 table Shelf   | title: Str {
   every_usage | "All"

@@ -1,6 +1,6 @@
 // Asks a specialist why she is returning, retiring, reinstating or removing something.
 import widgets/dialog
-import ../../src/usage { Reason }
+import ../../src/attribution { Reason }
 
 pub view ReasonDialog(
   label: Str,

@@ -8,8 +8,8 @@ import ../../src/marks { ShownMark }
 import ./check_marks { CheckMarks }
 import ./overlap { Overlap }
 import ./species_parts { MarkIcons, MarkNotice, SpeciesLink }
+import ./submission_cards { signed }
 import ./unknown_names { UnknownNames, WaitingNote }
-import ./usage_card { signed }
 import ./verdict { Verdict }
 
 pub view ReportView(report: Report, ...div) {

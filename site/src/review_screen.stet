@@ -1,7 +1,7 @@
 // The usages and synonyms that are waiting for this specialist.
 import ../../src/review { Effect, SynonymEffect }
 import ./layout { Shell }
-import ./usage_card { SynonymCard, UsageCard }
+import ./submission_cards { SynonymCard, UsageCard }
 
 view ReviewScreen() at "/review" in Shell {
   live queue = await Server.review.queue()

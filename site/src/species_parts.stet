@@ -2,7 +2,7 @@
 import icons { Icon }
 import ../../src/mark { Concern }
 import ../../src/marks { ShownMark }
-import ./usage_card { signed }
+import ./submission_cards { signed }
 
 pub table concern_title(concern: Concern) -> Str {
   :cites      => "CITES-listed"

@@ -8,7 +8,7 @@ import ./layout { Shell }
 import ./mark_forms { AddMarkButton, MarkButtons }
 import ./mark_history { MarkHistory }
 import ./species_parts { concern_title, ConcernBadge, MarkNotice, SpeciesLink, SpeciesList }
-import ./usage_card { SynonymCard }
+import ./submission_cards { SynonymCard }
 import ../../src/marks
 
 fn columns() -> List<Column> {

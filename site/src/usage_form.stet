@@ -5,7 +5,7 @@ import router
 import widgets/combobox { MultiSelect, Option }
 import widgets/toasts
 import ../../share/spelling
-import ../../src/usage { Source }
+import ../../src/submission { Source }
 import ../../src/usages { Proposal }
 import ./layout { Shell }
 import ./name_fields { NameField, RegionField, suggested }

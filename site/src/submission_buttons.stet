@@ -3,10 +3,11 @@
 import calls { Seen }
 import icons { Icon }
 import widgets/dialog
+import ../../src/attribution { Reason }
 import ../../src/review
 import ../../src/showing { Shown, ShownSynonym, ShownUsage, WordsOf }
 import ../../src/synonyms
-import ../../src/usage { Reason }
+import ../../src/usage
 import ../../src/usages
 import ./reason_dialog { ReasonDialog }
 

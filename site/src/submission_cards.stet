@@ -2,7 +2,7 @@
 import locale
 import ../../src/showing { ShownReinstatement, ShownStatus, ShownSynonym, ShownUsage, Signature }
 import ./species_parts { SpeciesLink, SpeciesList }
-import ./usage_buttons { SynonymButtons, UsageButtons }
+import ./submission_buttons { SynonymButtons, UsageButtons }
 
 pub view UsageCard(usage: ShownUsage, children: view()) {
   live entry = usage.entry
