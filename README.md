@@ -26,7 +26,7 @@ Sign in at http://127.0.0.1:8081, and invite a specialist under People. The mail
 ## What's proved
 A check's *result* is its offered species, its unknown names and the names that clash. A name is *recognized* if it isn't unknown. A mark's *concern* is its kind, such as CITES-listed. A paper *names* a species if it gives any of its botanical names, and not just its genus.
 
-A check, for any dictionary and any papers (src/matching.stet, src/checks.stet, src/named_marks.stet and src/harms.stet):
+A check, for any dictionary and any papers (src/matching.stet, src/checks.stet, src/named_marks.stet and src/same_results.stet):
 - It takes account of the whole dictionary, and misses no approved usage, known species name or approved synonym.
 - A name with an approved usage in its region covers just its usages' species. Any other name covers just the known species that it matches.
 - Each species is counted once, under its accepted name. The result is the same whichever of its names a usage gives.

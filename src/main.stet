@@ -13,10 +13,10 @@ import server/http
 import server/private_rows
 import server/saved_state
 import ./access
-import ./harms  // so that its proofs are checked
 import ./people
 import ./privacy  // so that its proofs are checked
 import ./routes
+import ./same_results  // so that its proofs are checked
 import ./state { database }
 
 // Only access.open_shipment can look inside a saved shipment.

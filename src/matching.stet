@@ -132,23 +132,8 @@ pub fn find(usages: [Usage], botany: Botany, terms: [Term]) -> Finding {
   }
 }
 
-// The harm that the brief warns of: whatever unapproved usages come or go, no species is lost.
-pub proof fn unapproved_usages_never_narrow(
-  before: [Usage],
-  after: [Usage],
-  botany: Botany,
-  terms: [Term],
-  species: Text,
-) {
-  require every usage in before { usage.status is not :approved(_) or after.has(usage) }
-  require every usage in after { usage.status is not :approved(_) or before.has(usage) }
-  claim find(before, botany, terms).offered.has(species)
-    == find(after, botany, terms).offered.has(species)
-
-  unapproved_usages_change_nothing(before, after, botany, terms)
-}
-
-// Nor does anything else in a finding change, down to which names are in the clashing group.
+// This is the brief's rule that unapproved usages never narrow the result. Nor does anything else
+// in a finding change as they come or go, down to which names are in the clashing group.
 pub proof fn unapproved_usages_change_nothing(
   before: [Usage],
   after: [Usage],

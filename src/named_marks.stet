@@ -4,6 +4,7 @@ import ../share/papers { Mention }
 import ../share/spelling { key_of }
 import ./approved_rows
 import ./botany { has_species_key, species_keys }
+import ./checks
 import ./checks_spec { is_name_of, names_marked }
 import ./lineage { Lineage }
 import ./lineage_spec { ends_of_a_chain }
@@ -76,4 +77,28 @@ fn renamed_under(db: State, key: Text) -> List<Text> {
   names = renamings.map(it => it.old_name) + renamings.map(it => it.new_name)
   prove every it in renamings { names.has(it.old_name) and names.has(it.new_name) }
   names.filter(name => species_keys(name).has(key))
+}
+
+// A check shows those marks, whatever the usages say, and whatever else is on the papers.
+pub proof fn named_marks_are_shown(
+  db: State,
+  mentions: [Mention],
+  at: Int,
+  given: Text,
+  marked: Text,
+  species: Text,
+) {
+  require 0 <= at < mentions.size and key_of(mentions[at].name) == key_of(given)
+  require not key_of(given).is_empty() and species_keys(given) returns _
+  require is_name_of(db, given, species)
+    and is_name_of(db, marked, species)
+    and db.marks.has(marked)
+  require checks.report_on(db, mentions) returns _
+
+  spec report = checks.report_on(db, mentions)
+  claim any shown in report.marks { shown.species == marked }
+
+  prove has_species_key(given, key_of(mentions[at].name))
+  prove names_marked(db, mentions[at], species)
+  prove report.readings[at].named_marked.has(species)
 }

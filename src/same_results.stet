@@ -1,39 +1,15 @@
-// Proves that a check doesn't depend on what it mustn't, or hide a mark. Nothing calls this code.
+// Proves that a check gives the same result whatever is unapproved, and whichever of a species'
+// names a usage gives. Nothing calls this code.
 import ../share/papers { Mention }
-import ../share/spelling { key_of }
-import ./botany { Botany, has_species_key, species_keys }
+import ./botany { Botany }
 import ./checks { finding_for }
-import ./checks_spec { is_name_of, may_give, may_mean, names_marked, suits }
+import ./checks_spec { is_name_of, may_give, may_mean, suits }
 import ./lineage { Lineage }
 import ./lineage_spec { are_the_same, ends_of_a_chain, order_is_ignored }
 import ./matching_spec { has_usage, is_about, lists }
 import ./species_names_spec { is_known }
 import ./state { State, all_usages }
 import ./usage { Term, Usage }
-
-// Whatever the usages say, and whatever else is on the papers.
-pub proof fn named_marks_are_shown(
-  db: State,
-  mentions: [Mention],
-  at: Int,
-  given: Text,
-  marked: Text,
-  species: Text,
-) {
-  require 0 <= at < mentions.size and key_of(mentions[at].name) == key_of(given)
-  require not key_of(given).is_empty() and species_keys(given) returns _
-  require is_name_of(db, given, species)
-    and is_name_of(db, marked, species)
-    and db.marks.has(marked)
-  require checks.report_on(db, mentions) returns _
-
-  spec report = checks.report_on(db, mentions)
-  claim any shown in report.marks { shown.species == marked }
-
-  prove has_species_key(given, key_of(mentions[at].name))
-  prove names_marked(db, mentions[at], species)
-  prove report.readings[at].named_marked.has(species)
-}
 
 spec fn have_the_same_marked_names(then: State, now: State) -> Bool {
   every name: Text { then.marks.has(name) == now.marks.has(name) }
