@@ -1,5 +1,6 @@
 // Fetches approved usages and synonyms by an index, and proves that none is missed. Anyone can pile
-// up rows that aren't approved, and those mustn't add to the work of a request.
+// up rows that aren't approved, and those mustn't add to the work of a request. In each list, the
+// oldest comes first.
 import server/store
 import ../share/spelling { bare_name }
 import ./botany { has_species_key }
@@ -9,7 +10,6 @@ import ./state { State, SynonymIndexes, all_usages }
 import ./synonym { Renaming }
 import ./usage { Entry, Term, Usage }
 
-// The oldest comes first, as it does in each of the lists below.
 inline fn rows_with_key<V: Copy + Owned + Equal, By: store.Indexes<Text, V>, I: store.SavedKey>(
   rows: store.Table<Text, V, store.InMemory, By>,
   index: pure fn(By) -> store.Index<I>,
@@ -39,7 +39,10 @@ pub fn usages(db: State) -> List<Usage> {
   rows_with_key(db.usages, it => it.is_approved, true)
 }
 
-pub fn entries(db: State) -> List<Entry> { usages(db).map(usage => usage.entry) }
+// For browsing and suggestions. It's quicker than `usages`, since it copies only their words.
+pub fn entries(db: State) -> List<Entry> {
+  db.usages.all_with_key(it => it.is_approved, true).map(row => row.read(usage => copy usage.entry))
+}
 
 pub fn usages_of_term(db: State, term: Term) -> List<Usage> {
   claim every usage in all_usages(db) {

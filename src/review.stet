@@ -63,7 +63,7 @@ data Baseline { region_keys: Set<Text>, known_names: Set<Text>, lineage: Lineage
 
 fn Baseline.new(db: State) -> Baseline {
   Baseline {
-    region_keys: Set.of(approved_rows.usages(db).map(usage => key_of(usage.entry.region))),
+    region_keys: Set.of(approved_rows.entries(db).map(entry => key_of(entry.region))),
     known_names: Set.of(species_names.all_known(db)),
     lineage: db.lineage(),
   }
