@@ -55,12 +55,10 @@ Names and searches:
 Entering and reviewing:
 - In a usage's form, Enter adds just the species that was typed or pasted, and once only, whatever its case or spacing. A suggestion is only taken by a click, or after an arrow key has moved to it. A species that's still in the field is sent with the rest, at the first click.
 - A usage or a synonym that's half entered stays on the device, for that account alone and even after a sign-out, until it's sent, cancelled or discarded.
-- Usages and synonyms share one queue, and one list of their author's. Rewording one gives it today's date, puts it at the back of the queue, and drops the reason that it was returned for.
+- Usages and synonyms share one queue, and one list of their author's. Rewording one gives it today's date, and puts it at the back of the queue.
 - One specialist alone may retire a usage or a synonym, even her own, reinstate one or remove a mark. Each needs a reason.
-- Anything that's retired, even by a later retirement than her page showed, can be reinstated, any number of times. It skips the queue, and counts just as it did before.
-- An approval or a reinstatement that's refused says why, and changes nothing.
+- Reinstating skips the queue, and can be done any number of times. An approval or a reinstatement that's refused says why, and changes nothing.
 - A usage's card is on its name's page, for everyone and in any status. A card shows who entered it and who first approved it, and then each retirement and reinstatement, oldest first, with who made it, when and why. A check's sources name only the first approval.
-- There's no list of what's retired. If a name has no approved usage left, only its author's own list links to its page, and anyone else has to type its address. The same goes for a synonym whose names are no longer known.
 
 Checking:
 - A line with no name is ignored, and a trade name with no region is unknown. A paper's name field suggests known species names beside trade names.
@@ -80,8 +78,7 @@ Shipments:
 - A saved shipment's names can't be edited, but a new check can start from them. That asks before it replaces other names.
 - A recorded result keeps the concern of each of an offered species' marks, with the name that it's on, and shows it on screen and in print. It keeps no other marks and no synonyms, and is never rewritten. Recording today's result is refused if it has changed since she saw it, even in just a concern.
 - A shipment is flagged as changed when its species, clashes or unknown names differ from the last recorded result, or when an offered species has another accepted name, has gained or lost a mark, or has another concern. A mark that's moved to another of its names is one lost and one gained. Concerns aren't ranked, so any change counts, and changing it back clears the flag. An unmarked old name flags nothing, and nor does a mark on a species that isn't offered.
-- A result that was recorded before concerns were kept has none, and none is made up for it. While it's a shipment's latest, an offered species' mark that was last added or edited later than it flags the shipment, even if only the advice changed. Recording today's result clears that.
+- A result that was recorded before concerns were kept has none, and none is made up for it. While it's a shipment's latest, an offered species' mark that was added or edited later flags the shipment, even if only the advice changed.
 
 Accounts:
-- Accounts have no quota. Anyone who is signed in can enter usages and synonyms until the server's memory is full, and thousands of large ones slow down browsing. An admin can disable her, but only she can withdraw them.
 - If someone is demoted while a change of hers is under way, it may be refused, even if her new role allows it. Nothing is saved or retried, and she can try again.
