@@ -1,7 +1,5 @@
-import test_tabs { BrowserTab, open_tab }
-import server/scenarios {
-  Checkpoint, Reply, TestClient, anonymous, as_user, becomes_true, checkpoint, last_as_reply,
-}
+import test_tabs { open_tab }
+import server/scenarios { anonymous, checkpoint }
 import ./helpers/accounts { joined, mailed_code, post_join, sign_in_by_form }
 import ./main { play }
 

@@ -1,7 +1,7 @@
 // A paper's botanical names are read without a usage.
 import calls { Seen }
 import test_tabs { css, role }
-import server/scenarios { TestClient }
+import server/scenarios
 import ./helpers/accounts { old_account }
 import ./helpers/old_stores { old_permit_store }
 import ./helpers/requests { finding, offering, proposal, report, seen_newest, two_clash }

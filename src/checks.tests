@@ -1,5 +1,5 @@
-import test_tabs { BrowserTab, css }
-import server/scenarios { TestClient, anonymous, becomes_true }
+import test_tabs { css }
+import server/scenarios { anonymous, becomes_true }
 import ./helpers/requests { seen_newest }
 import ./helpers/screens { offered, type_line, verdict }
 import ./helpers/teams { team }

@@ -1,5 +1,4 @@
 // The names that approved synonyms join are one species.
-import calls { Seen }
 import test_tabs { css }
 import server/scenarios
 import ./helpers/accounts { specialist }

@@ -1,5 +1,5 @@
 import test_tabs { open_tab }
-import server/scenarios { TestClient, anonymous, checkpoint }
+import server/scenarios { anonymous, checkpoint }
 import ./helpers/accounts { id_of, invited, mailed_code, signed_in }
 import ./main { play }
 import ./people

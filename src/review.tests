@@ -1,6 +1,6 @@
 import tasks
 import test_tabs { css }
-import server/scenarios { TestClient, becomes_true, wait }
+import server/scenarios { becomes_true, wait }
 import ./helpers/accounts { invited, joined, signed_in, specialist }
 import ./helpers/requests { enter_teak, newest, proposal, seen_newest }
 import ./helpers/samples { many_species }

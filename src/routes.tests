@@ -6,7 +6,7 @@ import extra/data_table { Query }
 import server/scenarios { Reply, TestClient, kill, start }
 import ../share/papers { Mention }
 import ./helpers/accounts { invited, signed_in }
-import ./helpers/requests { edit_mark, enter_synonym, history }
+import ./helpers/requests { history }
 import ./main { play }
 import ./mark { Caution, Concern, MarkChange }
 import ./matching { Finding, Pair }

@@ -1,7 +1,7 @@
 // A recorded result keeps the concerns that its owner saw, and its shipment is flagged by them.
 import calls { Edit, Seen }
 import test_tabs { BrowserTab, css }
-import server/scenarios { TestClient, kill, start }
+import server/scenarios { kill, start }
 import ./helpers/accounts { old_account, specialist }
 import ./helpers/old_stores { old_ban_store, old_mark_store, old_permit_store }
 import ./helpers/requests { edit_mark, history, on_permit }

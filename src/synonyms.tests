@@ -1,6 +1,6 @@
 import tasks
 import test_tabs { css }
-import server/scenarios { TestClient, anonymous, kill, start, wait }
+import server/scenarios { anonymous, kill, start, wait }
 import ./helpers/accounts { joined, specialist }
 import ./helpers/requests { enter_synonym, enter_teak, renaming }
 import ./helpers/samples { impetiginosus, ivorensis, serratifolius, tabebuia, tecoma }
